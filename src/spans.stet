@@ -1,0 +1,119 @@
+// Stretches of days: when a certificate is valid, and when a voyage runs.
+import time
+
+// A count of days from 1970-01-01, in the years 0 to 9999.
+pub type Day = i32 where -719_528 <= it <= 2_932_896
+
+// The day on which a certificate with no expiry ends: 9999-12-31.
+pub const last_day: Day = 2_932_896
+
+// Both `from` and `until` are included.
+pub data Span { from: Day, until: Day } where from <= until
+
+pub Span is Ordered
+
+pub fn parse_day(text: Str) -> Day? { Day((try time.Date.parse(text)).day_number()) }
+
+pub fn date_of(day: Day) -> time.Date { time.Date.from_day_number(day) }
+
+pub Span is Shown {
+  fn text(self) -> Text {
+    if @from == @until { "{date_of(@from)}" } else { "{date_of(@from)} to {date_of(@until)}" }
+  }
+}
+
+pub fn Span.contains(self, other: Span) -> Bool { (@from <= other.from) & (other.until <= @until) }
+
+pub spec fn has_day(spans: [Span], day: Int) -> Bool {
+  any span in spans { span.from <= day <= span.until }
+}
+
+// The spans are in order, with at least one free day between any two.
+pub spec fn are_apart(spans: [Span]) -> Bool {
+  every j in 0..spans.size {
+    every i in 0..j { spans[i].until + 1 < spans[j].from }
+  }
+}
+
+// Joins duplicates, overlaps and back-to-back renewals into unbroken runs of cover.
+pub fn join(certificates: [Span]) -> List<Span> {
+  claim are_apart(result)
+  claim every day: Int { has_day(result, day) == has_day(certificates, day) }
+
+  in_order = certificates.sorted_by(span => span.from)
+  var runs = List<Span>()
+  for at, span in in_order {
+    invariant are_apart(runs)
+    invariant every run in runs {
+      every later in in_order[at..] { run.from <= later.from }
+    }
+
+    invariant every day: Int { has_day(runs, day) == has_day(in_order[..at], day) }
+
+    if runs.last() is some(last) and span.from <= last.until + 1 {
+      runs[runs.size - 1] = Span { from: last.from, until: max(last.until, span.until) }
+    } else {
+      runs.push(span)
+    }
+  }
+
+  runs
+}
+
+// Tells whether runs that `join` made cover the whole voyage.
+pub fn covers(runs: [Span], voyage: Span) -> Bool {
+  claim if are_apart(runs) {
+    result == every day in Int(voyage.from)..=Int(voyage.until) { has_day(runs, day) }
+  }
+
+  proof if are_apart(runs) { some_day_is_free(runs, voyage) }
+  runs.any(run => run.contains(voyage))
+}
+
+// If no one run spans the voyage, then its first day is free, or the day after that day's run is.
+proof fn some_day_is_free(runs: [Span], voyage: Span) {
+  require are_apart(runs)
+  claim runs.any(run => run.contains(voyage))
+    or any day in Int(voyage.from)..=Int(voyage.until) { not has_day(runs, day) }
+
+  if runs.find_where(run => run.from <= voyage.from <= run.until) is some(at) {
+    prove not has_day(runs, runs[at].until + 1)
+  } else {
+    prove not has_day(runs, voyage.from)
+  }
+}
+
+// Returns the parts of the voyage that runs from `join` leave uncovered.
+pub fn uncovered(runs: [Span], voyage: Span) -> List<Span> {
+  claim if are_apart(runs) {
+    every day: Int {
+      has_day(result, day) == (voyage.from <= day <= voyage.until and not has_day(runs, day))
+    }
+  }
+
+  var lapses = List<Span>(), next = voyage.from
+  for at, run in runs {
+    invariant voyage.from <= next <= voyage.until
+    invariant every earlier in runs[..at] { earlier.until < next }
+    invariant if are_apart(runs) {
+      every day: Int {
+        has_day(lapses, day) == (voyage.from <= day < next and not has_day(runs, day))
+      }
+    }
+
+    if run.from > voyage.until { break }
+    if run.until < next { continue }
+    if run.from > next { lapses.push(Span { from: next, until: run.from - 1 }) }
+    if run.until >= voyage.until { return lapses }
+    next = run.until + 1
+  }
+
+  lapses.push(Span { from: next, until: voyage.until })
+  lapses
+}
+
+// A person is passed exactly if some certificate of theirs is valid on each day at sea.
+pub proof fn passes_only_with_cover_every_day(certificates: [Span], voyage: Span) {
+  claim covers(join(certificates), voyage)
+    == every day in Int(voyage.from)..=Int(voyage.until) { has_day(certificates, day) }
+}
