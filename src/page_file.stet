@@ -1,0 +1,64 @@
+// A file of checksummed pages. Pages are only ever added at its end, so whatever a catalog points
+// to stays as it is, for readers who are still using it and for a restart after a crash.
+import crc
+import io
+
+// A disk may spoil a whole block if the power fails while it writes a part of it.
+const block_bytes = 4096
+
+// The stored data isn't what was written.
+pub data Damaged { reason: Text }
+
+// Where a page is. The checksum is kept here and not in the page, so that it also catches a whole
+// page that's stale or in the wrong place.
+pub data Extent { at: Size, size: Size, checksum: u32 }
+
+pub type PageFile { file: io.File, pub readonly end: Size }
+
+// `end` is the size that the file had at the last commit.
+pub fn PageFile.open(path: Path, end: Size) -> PageFile {
+  file = io.open(path) catch io.Error { reason: :missing, .. } { fail missing() }
+  if file.size() < end { fail cut_short() }
+  PageFile { file, end }
+}
+
+// Drops whatever an unfinished change left after `end`, and starts on a fresh block.
+pub fn PageFile.open_to_append(path: Path, end: Size) -> PageFile {
+  file = io.open_to_write(path, create: false)
+    catch io.Error { reason: :missing, .. } { fail missing() }
+  if file.size() < end { fail cut_short() }
+  file.resize(end)
+  PageFile { file, end: end.round_up(block_bytes) }
+}
+
+// Makes an empty file, in place of any that has this name.
+pub fn PageFile.create(path: Path) -> PageFile {
+  io.remove(path, durable: false)
+  PageFile { file: io.open_to_write(path), end: 0 }
+}
+
+pub fn PageFile.read(self, extent: Extent) -> List<u8> {
+  page = @file.read_exact(extent.at, extent.size) else fail cut_short()
+  if crc.crc32(0, page) != extent.checksum {
+    fail Damaged { reason: "the page at byte {extent.at} has the wrong checksum" }
+  }
+
+  page
+}
+
+pub fn PageFile.append(edit self, page: [u8]) -> Extent {
+  extent = Extent { at: @end, size: page.size, checksum: crc.crc32(0, page) }
+  @file.write_at(@end, page)
+  @end += page.size
+  extent
+}
+
+// Makes every page durable, and returns the size of the file.
+pub fn PageFile.sync(self) -> Size {
+  @file.sync()
+  @file.size()
+}
+
+fn missing() -> Damaged { Damaged { reason: "the page file is missing" } }
+
+fn cut_short() -> Damaged { Damaged { reason: "the page file is cut short" } }
