@@ -24,8 +24,10 @@ pub fn PageFile.open(path: Path, end: Size) -> PageFile {
 
 // Drops whatever an unfinished change left after `end`, and starts on a fresh block.
 pub fn PageFile.open_to_append(path: Path, end: Size) -> PageFile {
-  file = io.open_to_write(path, create: false)
-    catch io.Error { reason: :missing, .. } { fail missing() }
+  file = io.open_to_write(path, create: false) catch io.Error { reason: :missing, .. } {
+    fail missing()
+  }
+
   if file.size() < end { fail cut_short() }
   file.resize(end)
   PageFile { file, end: end.round_up(block_bytes) }

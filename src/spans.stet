@@ -1,5 +1,6 @@
 // Stretches of days: when a certificate is valid, and when a voyage runs.
 import time
+import ./tables { Column }
 
 // A count of days from 1970-01-01, in the years 0 to 9999.
 pub type Day = i32 where -719_528 <= it <= 2_932_896
@@ -11,6 +12,7 @@ pub const last_day: Day = 2_932_896
 pub data Span { from: Day, until: Day } where from <= until
 
 pub Span is Ordered
+pub Span is Column
 
 pub fn parse_day(text: Str) -> Day? { Day((try time.Date.parse(text)).day_number()) }
 

@@ -1,0 +1,42 @@
+// The agency's tables. A seafarer's number is internal. Numbers are handed out in order and never
+// reused, so they can index a bitmap or an array of counters.
+import ./page_file { PageFile }
+import ./spans { Span }
+import ./tables { Column, Table }
+
+pub data Seafarer { id: Text, name: Text }
+
+pub Seafarer is Ordered
+pub Seafarer is Column
+
+// For each kind of certificate, spans of days by the seafarer's number.
+pub type SpansByKind = Map<Text, Table<u32, Span>>
+
+pub data Schema {
+  next_number: u32 = 0,
+  seafarers: Table<u32, Seafarer> = Table.new(),
+  numbers: Table<Text, u32> = Table.new(),  // An index of `seafarers`, by id.
+  certificates: SpansByKind = Map(),
+  berths: Table<Text, Span> = Table.new(),        // Each berth's voyage.
+  requirements: Table<Text, Text> = Table.new(),  // The kinds that each berth requires.
+  substitutes: Table<Text, Text> = Table.new(),   // The kinds that may stand in for each kind.
+}
+
+pub fn Schema.byte_count(self) -> Size {
+  @seafarers.byte_count()
+    + @numbers.byte_count()
+    + @berths.byte_count()
+    + @requirements.byte_count()
+    + @substitutes.byte_count()
+    + @certificates.values().sum(kind => kind.byte_count())
+}
+
+// Copies every table to another file.
+pub fn Schema.move(edit self, from: PageFile, edit to: PageFile) {
+  @seafarers.move(from, edit to)
+  @numbers.move(from, edit to)
+  for _, edit kind in @certificates { kind.move(from, edit to) }
+  @berths.move(from, edit to)
+  @requirements.move(from, edit to)
+  @substitutes.move(from, edit to)
+}

@@ -1,0 +1,132 @@
+// A database is a folder with two files. `pages-N` has the rows, and `catalog` says which of its
+// pages make up each table. A change adds pages, syncs them, and then replaces the catalog in one
+// step. So a crash leaves the old tables or the new ones, and there's never anything to replay.
+import bytes { Bytes }
+import crc
+import io
+import ./page_file { Damaged, PageFile }
+import ./schema { Schema }
+
+const magic = "muster catalog\n"
+const page_file_prefix = "pages-"
+
+// Less unused space than this isn't worth a compaction.
+const min_unused_bytes = 1 << 20
+
+pub data NoDatabase {}
+
+// The new catalog may or may not have replaced the old one.
+pub data Unconfirmed { cause: io.Error }
+
+// `generation` is the N of the page file, and `end` is how much of that file is committed.
+data Catalog { generation: Size, end: Size, schema: Schema }
+
+Catalog is Bytes { is_saved = true }
+
+// The tables as of one moment, and the file that has their pages.
+pub data Database { schema: Schema, file: PageFile }
+
+// Makes an empty database, unless the folder has one already.
+pub fn create(folder: Path) {
+  io.make_folders(folder)
+  _lock = io.lock("{folder}/")
+  catalog = read_catalog(folder) catch NoDatabase(_) {
+    _ = PageFile.create(page_path(folder, 1))
+    Catalog { generation: 1, end: 0, schema: Schema {} }
+  }
+
+  save_catalog(folder, catalog)
+}
+
+// The result stays as it is whatever changes come later, and doesn't hold them up.
+pub fn open(folder: Path) -> Database {
+  _lock = lock(folder, shared: true)
+  catalog = read_catalog(folder)
+  file = PageFile.open(page_path(folder, catalog.generation), catalog.end)
+  Database { schema: catalog.schema, file }
+}
+
+// Saves all that `work` does to the tables, or nothing if it fails. Changes take turns.
+pub fn change<E>(folder: Path, work: pure fn(edit Database) fails E) {
+  _lock = lock(folder, shared: false)
+  catalog = read_catalog(folder)
+  file = PageFile.open_to_append(page_path(folder, catalog.generation), catalog.end)
+  var database = Database { schema: catalog.schema, file }
+  work(edit database)
+  commit(folder, catalog.generation, database.schema, database.file)
+}
+
+// Copies the pages that are in use to a new file, and removes the old one. Unless `is_forced`, it
+// waits until half of the file is unused, so that copying costs no more than the changes did.
+pub fn compact(folder: Path, is_forced: Bool) {
+  _lock = lock(folder, shared: false)
+  var catalog = read_catalog(folder)
+  used = catalog.schema.byte_count()
+  is_due = is_forced or catalog.end - used > max(used, min_unused_bytes)
+  if not is_due and page_file_names(folder).size == 1 { return }
+
+  old_file = PageFile.open(page_path(folder, catalog.generation), catalog.end)
+  generation = catalog.generation + 1
+  var file = PageFile.create(page_path(folder, generation))
+  catalog.schema.move(old_file, edit file) catch e {
+    io.remove(page_path(folder, generation))  // It may be what has filled the disk.
+    fail e
+  }
+
+  commit(folder, generation, catalog.schema, file)
+  for name in page_file_names(folder) {
+    if name != page_file_name(generation) { io.remove("{folder}/{name}") }
+  }
+}
+
+fn commit(folder: Path, generation: Size, schema: Schema, file: PageFile) {
+  // The catalog never points to a page that a power cut could lose.
+  claim before save_catalog(_, _) { io.File.sync returned _ }
+  claim if succeeds { io.save returned _ }
+
+  end = file.sync()
+  save_catalog(folder, Catalog { generation, end, schema })
+}
+
+fn lock(folder: Path, shared: Bool) -> io.Lock {
+  io.lock("{folder}/", shared: shared) catch io.Error { reason: :missing, .. } {
+    fail NoDatabase {}
+  }
+}
+
+fn page_file_name(generation: Size) -> Text { "{page_file_prefix}{generation}" }
+
+fn page_path(folder: Path, generation: Size) -> Path { "{folder}/{page_file_name(generation)}" }
+
+fn page_file_names(folder: Path) -> List<Text> {
+  io.list_names(folder).filter(name => name.strip_prefix(page_file_prefix)?.to_u64() is not none)
+}
+
+fn save_catalog(folder: Path, catalog: Catalog) {
+  var contents = concat([magic, bytes.encode(catalog)])
+  contents.put_le32(crc.crc32(0, contents))
+  io.save("{folder}/catalog", contents) catch cause { fail Unconfirmed { cause } }
+}
+
+fn read_catalog(folder: Path) -> Catalog {
+  contents = io.read("{folder}/catalog") catch io.Error { reason: :missing, .. } {
+    // `create` may have been cut off, but then no page was ever written.
+    for name in page_file_names(folder) {
+      if io.open("{folder}/{name}").size() > 0 { fail Damaged { reason: "the catalog is missing" } }
+    }
+
+    fail NoDatabase {}
+  }
+
+  end = contents.size - 4
+  if end < 0 or contents.le32(end) != crc.crc32(0, contents[..end]) {
+    fail Damaged { reason: "the catalog has the wrong checksum" }
+  }
+
+  if contents[..end].strip_prefix(magic) is some(encoded)
+      and bytes.try_decode<Catalog>(encoded) is some(catalog) {
+    return catalog
+  }
+
+  fail Damaged { reason: "the catalog isn't in a format that this version reads" }
+}
