@@ -2,21 +2,56 @@
 import cli
 import io
 import system
+import ./changes
+import ./dump
 import ./page_file { Damaged }
+import ./records { Batch, Refused, Sheet }
 import ./store
 
 // Finds the seafarers who hold every certificate that a berth requires.
 type Command =
-  | init(database: cli.File)     // make an empty database in a folder
-  | compact(database: cli.File)  // give back the space that changes have left unused
+  | init(database: cli.File)                // make an empty database in a folder
+  | add(database: cli.File, files: Files)   // add the rows of CSV files, all or nothing
+  | dump(database: cli.File, table: Sheet)  // print a table as CSV
+  | compact(database: cli.File)             // give back the space that changes have left unused
+
+type Files = List<cli.FileOrDash> where it.size > 0
 
 Command is cli.Cli
 
 fn run(command: Command) {
   match command {
     :init(database) => store.create(database.path())
+    :add(database, files) => change(database.path(), files)
+    :dump(database, sheet) => {
+      opened = store.open(database.path())
+      io.with_stdout(add => dump.write_sheet(opened, sheet, add))
+    }
     :compact(database) => store.compact(database.path(), is_forced: true)
   }
+}
+
+fn change(folder: Path, to_add: [cli.FileOrDash]) {
+  added = read_batch(to_add)
+  store.change(folder, (edit database) => changes.add(edit database, added))
+  store.compact(folder, is_forced: false) catch e {
+    Log.line("muster: the change is saved, but unused space wasn't given back: {e}")
+  }
+}
+
+fn read_batch(files: [cli.FileOrDash]) -> Batch {
+  var batch = Batch {}
+  for file in files {
+    var parser = records.Parser.new()
+    {
+      io.reader_or_stdin(file.path()).each_line(line => parser.add_line(line, edit batch))
+      parser.finish()
+    } catch Refused(e) {
+      fail Refused { reason: "{file.text()}:{parser.line}: {e.reason}" }
+    }
+  }
+
+  batch
 }
 
 fn report_error(exit_code: u8, message: Str) -> u8 {
@@ -27,6 +62,7 @@ fn main() -> u8 {
   command = cli.read<Command>("muster") catch e { return cli.report(e) }
   run(command) catch failure {
     return match failure {
+      Refused(e) => report_error(1, e.reason)
       io.Error(e) => report_error(2, "{e}")
       store.NoDatabase(_) => report_error(2, "there's no database there; `muster init` makes one")
       store.Unconfirmed(e) => report_error(2, "the change may not have been saved: {e.cause}")

@@ -1,7 +1,33 @@
 // These tests run the real main on a simulated machine.
 import server/scenarios { CommandResult, check_all_or_nothing, read_file, run_command, write_file }
 
+const examples = embed "../examples/"
+
+const add_examples =
+  "add db berths.csv certificates.csv requirements.csv seafarers.csv substitutes.csv"
+
+const certificates = "seafarer,certificate,valid_from,valid_until\n"
+
 fn with_tool(scene: fn()) { scenarios.run(main, autostart: false, scene) }
+
+// Runs the scene with the files of examples/ loaded into `db`.
+fn with_examples(scene: fn()) {
+  with_tool(() => {
+    for (name, contents) in examples { write_file(name, contents) }
+    expect output_of("init db") == ""
+    expect output_of(add_examples) == ""
+    scene()
+  })
+}
+
+// Runs a command that has to succeed.
+fn output_of(arguments: Str, input: Str = "") -> Text {
+  outcome = run_command(arguments, input: input)
+  expect outcome.exit_code == 0 and outcome.stderr == ""
+  outcome.stdout
+}
+
+fn dumps() -> List<Text> { Sheet.all.map(sheet => output_of("dump db {sheet.name}")) }
 
 fn failure(exit_code: u8, message: Str) -> CommandResult {
   CommandResult { exit_code, stderr: "muster: {message}\n" }
@@ -29,4 +55,62 @@ test "init doesn't overwrite what it can't read" with scenarios {
 
 test "whatever fails during init, it can be run again" with scenarios {
   with_tool(() => check_all_or_nothing("init db", reads: ["compact db"]))
+}
+
+test "what's added is dumped, and adding it again changes nothing" with scenarios {
+  with_examples(() => {
+    before = dumps()
+    for sheet in Sheet.all {
+      added = read_file("{sheet.name}.csv") else panic("there's an example of each table")
+      expect before[Int(sheet)].lines().sorted() == added.lines().sorted()
+    }
+
+    _ = output_of(add_examples)
+    _ = output_of("compact db")
+    _ = output_of("init db")
+    expect dumps() == before
+  })
+}
+
+test "adding a seafarer or a berth that's there updates it" with scenarios {
+  with_examples(() => {
+    held = output_of("dump db certificates")
+    _ = output_of("add db -", "seafarer,name\nS1,Ana Cruz")
+    _ = output_of("add db -", "berth,first_day,last_day\nLUZON-AB,2028-01-01,2028-01-01")
+    expect output_of("dump db seafarers").starts_with("seafarer,name\nS1,Ana Cruz\nS2,")
+    expect output_of("dump db berths").contains("LUZON-AB,2028-01-01,2028-01-01\n")
+    expect output_of("dump db certificates") == held
+  })
+}
+
+table BadAddition | input: Str                       | message: Str {
+  no_seafarer     | "seafarer,certificate,valid_from,valid_until\nS0,BT,2027-01-01," | "there's no seafarer S0"
+  no_berth        | "berth,certificate\nB0,BT"       | "there's no berth B0"
+  two_names       | "seafarer,name\nS9,Other"        | "seafarer S9 is given twice, with different details"
+  bad_row         | "berth,certificate\n\nLUZON-AB," | "-:3: certificate is blank"
+}
+
+test "one bad row refuses the whole change" with scenarios {
+  with_examples(() => {
+    before = dumps()
+    write_file("good", "seafarer,name\nS9,Nena")
+    for bad in BadAddition.all {
+      expect run_command("add db good -", input: bad.input) == failure(1, bad.message)
+    }
+
+    expect run_command("add db good x") == failure(2, `"x": no such file or folder`)
+    expect dumps() == before
+  })
+}
+
+test "whatever fails, an addition is saved whole or not at all" with scenarios {
+  with_examples(() => {
+    write_file("person", "seafarer,name\nS9,Nena")
+    write_file("held", "{certificates}S9,MEDICAL,2027-01-01,")
+    check_all_or_nothing("add db person held", reads: ["dump db seafarers", "dump db certificates"])
+  })
+}
+
+test "whatever fails, a compaction loses nothing" with scenarios {
+  with_examples(() => check_all_or_nothing("compact db", reads: ["dump db certificates"]))
 }

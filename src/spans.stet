@@ -1,4 +1,5 @@
 // Stretches of days: when a certificate is valid, and when a voyage runs.
+import bytes { Bytes }
 import time
 import ./tables { Column }
 
@@ -12,6 +13,7 @@ pub const last_day: Day = 2_932_896
 pub data Span { from: Day, until: Day } where from <= until
 
 pub Span is Ordered
+pub Span is Bytes
 pub Span is Column
 
 pub fn parse_day(text: Str) -> Day? { Day((try time.Date.parse(text)).day_number()) }

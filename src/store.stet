@@ -4,6 +4,7 @@
 import bytes { Bytes }
 import crc
 import io
+import ./database { Database }
 import ./page_file { Damaged, PageFile }
 import ./schema { Schema }
 
@@ -22,9 +23,6 @@ pub data Unconfirmed { cause: io.Error }
 data Catalog { generation: Size, end: Size, schema: Schema }
 
 Catalog is Bytes { is_saved = true }
-
-// The tables as of one moment, and the file that has their pages.
-pub data Database { schema: Schema, file: PageFile }
 
 // Makes an empty database, unless the folder has one already.
 pub fn create(folder: Path) {
@@ -47,7 +45,7 @@ pub fn open(folder: Path) -> Database {
 }
 
 // Saves all that `work` does to the tables, or nothing if it fails. Changes take turns.
-pub fn change<E>(folder: Path, work: pure fn(edit Database) fails E) {
+pub fn change<E>(folder: Path, work: fn(edit Database) fails E) {
   _lock = lock(folder, shared: false)
   catalog = read_catalog(folder)
   file = PageFile.open_to_append(page_path(folder, catalog.generation), catalog.end)

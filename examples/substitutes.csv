@@ -1,0 +1,2 @@
+certificate,substitute
+ABLE-DECK,DECK-OFFICER

@@ -1,0 +1,87 @@
+// Applies a batch of rows to the tables, and refuses one that would leave them inconsistent.
+import ./page_file { PageFile }
+import ./records { Batch, Refused }
+import ./schema { Seafarer }
+import ./spans { Span }
+import ./database { Database }
+import ./tables { Column, Table }
+
+// A row that's there already is left as it is. A seafarer or a berth that's there is updated.
+pub fn add(edit database: Database, batch: Batch) {
+  add_seafarers(edit database, batch.seafarers)
+  for kind, rows in numbered_certificates(database, batch) {
+    edit held = database.schema.certificates.get_or_insert(kind, Table.new())
+    insert(edit held, edit database.file, rows)
+  }
+
+  put(edit database.schema.berths, edit database.file, one_each(batch.berths, "berth"))
+  _ = database.voyages_of(keys_of(batch.requirements.sorted()))
+  insert(edit database.schema.requirements, edit database.file, batch.requirements)
+  insert(edit database.schema.substitutes, edit database.file, batch.substitutes)
+}
+
+fn add_seafarers(edit database: Database, rows: [(Text, Seafarer)]) {
+  seafarers = one_each(rows, "seafarer")
+  var numbered = List<(u32, Seafarer)>(), next = database.schema.next_number
+  database.schema.numbers.update(edit database.file, keys_of(seafarers), (at, edit number) => {
+    if number.is_empty() {
+      number.push(next)
+      next = next.checked_add(1) else fail Refused { reason: "there are too many seafarers" }
+    }
+
+    numbered.push((number[0], seafarers[at].1))
+  })
+
+  database.schema.next_number = next
+  numbered.sort_by_int(row => row.0)
+  put(edit database.schema.seafarers, edit database.file, numbered)
+}
+
+// Returns each kind's certificates, by their holders' numbers.
+fn numbered_certificates(database: Database, batch: Batch) -> Map<Text, List<(u32, Span)>> {
+  ids = batch.holders.keys().sorted()
+  var numbers = List.filled(ids.size, u32(0))
+  for at, number in database.numbers_of(ids) { numbers[batch.holders[ids[at]]] = number }
+
+  var by_kind = Map<Text, List<(u32, Span)>>()
+  for kind, rows in batch.certificates {
+    by_kind[kind] = rows.map(row => (numbers[row.holder], row.valid))
+  }
+
+  by_kind
+}
+
+// Sorts the rows and drops repeats. Two that disagree are refused, since either could be right.
+fn one_each<V: Column>(rows: [(Text, V)], noun: Str) -> List<(Text, V)> {
+  var distinct = rows.sorted()
+  distinct.dedup()
+  for at in 1..distinct.size {
+    if distinct[at - 1].0 == distinct[at].0 {
+      fail Refused { reason: "{noun} {distinct[at].0} is given twice, with different details" }
+    }
+  }
+
+  distinct
+}
+
+// Returns the keys of sorted rows, once each.
+fn keys_of<K: Column, V>(rows: [(K, V)]) -> List<K> {
+  var keys = rows.map(row => row.0)
+  keys.dedup()
+  keys
+}
+
+// Gives each key just this value. The rows are sorted, and have different keys.
+fn put<K: Column, V: Column>(edit target: Table<K, V>, edit file: PageFile, rows: [(K, V)]) {
+  target.update(edit file, keys_of(rows), (at, edit values) => values = [rows[at].1])
+}
+
+fn insert<K: Column, V: Column>(edit target: Table<K, V>, edit file: PageFile, rows: [(K, V)]) {
+  in_order = rows.sorted()
+  groups = in_order.chunks_by(row => row.0)
+  target.update(edit file, keys_of(in_order), (at, edit values) => {
+    for (_, value) in groups[at] { values.push(value) }
+    values.sort()
+    values.dedup()
+  })
+}
