@@ -20,6 +20,45 @@ pub fn add(edit database: Database, batch: Batch) {
   insert(edit database.schema.substitutes, edit database.file, batch.substitutes)
 }
 
+// Every row has to be there, so that a mistyped one can't pass for a certificate that was revoked.
+// A seafarer or a berth is found by its id, and takes its certificates or requirements with it.
+pub fn remove(edit database: Database, batch: Batch) {
+  for kind, rows in numbered_certificates(database, batch) {
+    edit held = database.schema.certificates.get_or_insert(kind, Table.new())
+    if delete(edit held, edit database.file, rows) is some((number, valid)) {
+      holder = database.seafarers_at([number])[0]
+      fail Refused { reason: "{holder.id} has no {kind} certificate for {valid}" }
+    }
+  }
+
+  if delete(edit database.schema.requirements, edit database.file, batch.requirements)
+      is some((berth, kind)) {
+    fail Refused { reason: "{berth} doesn't require {kind}" }
+  }
+
+  if delete(edit database.schema.substitutes, edit database.file, batch.substitutes)
+      is some((kind, other)) {
+    fail Refused { reason: "{other} isn't a substitute for {kind}" }
+  }
+
+  remove_seafarers(edit database, keys_of(batch.seafarers.sorted()))
+  remove_berths(edit database, keys_of(batch.berths.sorted()))
+  database.schema.certificates.retain((_, held) => held.row_count() > 0)
+}
+
+fn remove_seafarers(edit database: Database, ids: [Text]) {
+  numbers = database.numbers_of(ids).sorted()
+  clear(edit database.schema.numbers, edit database.file, ids)
+  clear(edit database.schema.seafarers, edit database.file, numbers)
+  for _, edit held in database.schema.certificates { clear(edit held, edit database.file, numbers) }
+}
+
+fn remove_berths(edit database: Database, berths: [Text]) {
+  _ = database.voyages_of(berths)
+  clear(edit database.schema.berths, edit database.file, berths)
+  clear(edit database.schema.requirements, edit database.file, berths)
+}
+
 fn add_seafarers(edit database: Database, rows: [(Text, Seafarer)]) {
   seafarers = one_each(rows, "seafarer")
   var numbered = List<(u32, Seafarer)>(), next = database.schema.next_number
@@ -84,4 +123,33 @@ fn insert<K: Column, V: Column>(edit target: Table<K, V>, edit file: PageFile, r
     values.sort()
     values.dedup()
   })
+}
+
+// Returns the first row that wasn't there, if any.
+fn delete<K: Column, V: Column>(
+  edit target: Table<K, V>,
+  edit file: PageFile,
+  rows: [(K, V)],
+) -> (K, V)? {
+  in_order = rows.sorted()
+  groups = in_order.chunks_by(row => row.0)
+  var absent: (K, V)? = none
+  target.update(edit file, keys_of(in_order), (at, edit values) => {
+    if absent is none {
+      absent = groups[at].first_where(row => not has_sorted(values, row.1))
+    }
+
+    unwanted = groups[at].map(row => row.1)
+    values.retain(value => not has_sorted(unwanted, value))
+  })
+
+  absent
+}
+
+fn has_sorted<V: Column>(values: [V], value: V) -> Bool {
+  values.get(values.partition_point(each => each < value)) == value
+}
+
+fn clear<K: Column, V: Column>(edit target: Table<K, V>, edit file: PageFile, keys: [K]) {
+  target.update(edit file, keys, (_, edit values) => values.clear())
 }

@@ -16,6 +16,12 @@ pub fn Database.voyages_of(self, berths: [Text]) -> List<Span> {
   value_of_each(@schema.berths, @file, berths, "berth")
 }
 
+pub fn Database.seafarers_at(self, numbers: [u32]) -> List<Seafarer> {
+  var found = List<Seafarer>(), reader = @schema.seafarers.reader()
+  reader.look_up(@file, numbers, (_, rows) => found.push(rows.first() else fail unknown_holder()))
+  found
+}
+
 // Returns every seafarer, by number.
 pub fn Database.roster(self) -> Map<u32, Seafarer> {
   var roster = Map<u32, Seafarer>()

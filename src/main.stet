@@ -10,19 +10,26 @@ import ./store
 
 // Finds the seafarers who hold every certificate that a berth requires.
 type Command =
-  | init(database: cli.File)                // make an empty database in a folder
-  | add(database: cli.File, files: Files)   // add the rows of CSV files, all or nothing
-  | dump(database: cli.File, table: Sheet)  // print a table as CSV
-  | compact(database: cli.File)             // give back the space that changes have left unused
+  | init(database: cli.File)                    // make an empty database in a folder
+  | add(database: cli.File, files: Files, Add)  // add the rows of CSV files, all or nothing
+  | remove(database: cli.File, files: Files)    // remove the rows of CSV files, all or nothing
+  | dump(database: cli.File, table: Sheet)      // print a table as CSV
+  | compact(database: cli.File)                 // give back the space that changes have left unused
 
 type Files = List<cli.FileOrDash> where it.size > 0
 
+data Add {
+  remove: List<cli.FileOrDash>,  // first remove this file's rows, in the same change
+}
+
 Command is cli.Cli
+Add is cli.Cli { remove as "--remove FILE" }
 
 fn run(command: Command) {
   match command {
     :init(database) => store.create(database.path())
-    :add(database, files) => change(database.path(), files)
+    :add(database, files, options) => change(database.path(), options.remove, files)
+    :remove(database, files) => change(database.path(), files, [])
     :dump(database, sheet) => {
       opened = store.open(database.path())
       io.with_stdout(add => dump.write_sheet(opened, sheet, add))
@@ -31,9 +38,13 @@ fn run(command: Command) {
   }
 }
 
-fn change(folder: Path, to_add: [cli.FileOrDash]) {
-  added = read_batch(to_add)
-  store.change(folder, (edit database) => changes.add(edit database, added))
+fn change(folder: Path, to_remove: [cli.FileOrDash], to_add: [cli.FileOrDash]) {
+  (removed, added) = (read_batch(to_remove), read_batch(to_add))
+  store.change(folder, (edit database) => {
+    changes.remove(edit database, removed)
+    changes.add(edit database, added)
+  })
+
   store.compact(folder, is_forced: false) catch e {
     Log.line("muster: the change is saved, but unused space wasn't given back: {e}")
   }

@@ -1,5 +1,7 @@
 // These tests run the real main on a simulated machine.
-import server/scenarios { CommandResult, check_all_or_nothing, read_file, run_command, write_file }
+import server/scenarios {
+  CommandResult, check_all_or_nothing, check_concurrent, read_file, run_command, write_file,
+}
 
 const examples = embed "../examples/"
 
@@ -113,4 +115,76 @@ test "whatever fails, an addition is saved whole or not at all" with scenarios {
 
 test "whatever fails, a compaction loses nothing" with scenarios {
   with_examples(() => check_all_or_nothing("compact db", reads: ["dump db certificates"]))
+}
+
+test "a seafarer or a berth takes its rows with it" with scenarios {
+  with_examples(() => {
+    _ = output_of("remove db berths.csv seafarers.csv")
+    _ = output_of("add db berths.csv seafarers.csv")
+    expect output_of("dump db certificates") == certificates
+    expect output_of("dump db requirements") == "berth,certificate\n"
+  })
+}
+
+test "removing all that was added leaves the tables empty" with scenarios {
+  with_examples(() => {
+    _ = output_of(add_examples.replace("add", "remove"))
+    expect dumps() == Sheet.all.map(sheet => "{sheet.header}\n")
+  })
+}
+
+table BadRemoval | input: Str                                       | message: Str {
+  seafarer       | "seafarer,name\nS0,Nena"                         | "there's no seafarer S0"
+  berth          | "berth,first_day,last_day\nB0,2027-01-01,2027-01-01" | "there's no berth B0"
+  certificate    | "seafarer,certificate,valid_from,valid_until\nS4,MEDICAL,2026-12-01,2028-11-29" | "S4 has no MEDICAL certificate for 2026-12-01 to 2028-11-29"
+  requirement    | "berth,certificate\nLUZON-AB,TANKER"             | "LUZON-AB doesn't require TANKER"
+  substitute     | "certificate,substitute\nDECK-OFFICER,ABLE-DECK" | "ABLE-DECK isn't a substitute for DECK-OFFICER"
+}
+
+test "removing a row that isn't there refuses the whole change" with scenarios {
+  with_examples(() => {
+    before = dumps()
+    for bad in BadRemoval.all {
+      expect run_command("remove db certificates.csv -", input: bad.input)
+        == failure(1, bad.message)
+    }
+
+    expect dumps() == before
+  })
+}
+
+// Writes files for commands that correct a certificate and add a seafarer.
+fn write_corrections() {
+  write_file("wrong", "{certificates}S3,MEDICAL,2027-06-04,2029-06-03")
+  write_file("right", "{certificates}S3,MEDICAL,2027-06-01,2029-05-31")
+  write_file("person", "seafarer,name\nS9,Nena")
+}
+
+test "whatever fails, a correction is saved whole or not at all" with scenarios {
+  with_examples(() => {
+    write_corrections()
+    check_all_or_nothing("add db right --remove wrong", reads: ["dump db certificates"])
+  })
+}
+
+table Concurrent | arguments: Str {
+  correct        | "add db right --remove wrong"
+  enlist         | "add db person"
+  dismiss        | "remove db seafarers.csv"
+  compact        | "compact db"
+  init           | "init db"
+  read           | "dump db certificates"
+}
+
+test "two commands at once act as if one ran after the other" (
+  first: Concurrent,
+  second: Concurrent,
+) with scenarios {
+  with_examples(() => {
+    write_corrections()
+    check_concurrent(first.arguments, second.arguments, reads: [
+      "dump db seafarers",
+      "dump db certificates",
+    ])
+  })
 }
