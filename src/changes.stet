@@ -3,13 +3,23 @@ import ./page_file { PageFile }
 import ./records { Batch, Refused }
 import ./schema { Seafarer }
 import ./spans { Span }
+import ./covers { Touched }
 import ./database { Database }
 import ./tables { Column, Table }
 
+pub fn apply(edit database: Database, removed: Batch, added: Batch) {
+  var touched = Touched {}
+  remove(edit database, removed, edit touched)
+  add(edit database, added, edit touched)
+  for (kind, _) in removed.substitutes + added.substitutes { touched.relisted.add(kind) }
+  covers.refresh(edit database, touched)
+}
+
 // A row that's there already is left as it is. A seafarer or a berth that's there is updated.
-pub fn add(edit database: Database, batch: Batch) {
+fn add(edit database: Database, batch: Batch, edit touched: Touched) {
   add_seafarers(edit database, batch.seafarers)
   for kind, rows in numbered_certificates(database, batch) {
+    touched.holders.get_or_insert(kind, []).append(rows.map(row => row.0))
     edit held = database.schema.certificates.get_or_insert(kind, Table.new())
     insert(edit held, edit database.file, rows)
   }
@@ -22,8 +32,9 @@ pub fn add(edit database: Database, batch: Batch) {
 
 // Every row has to be there, so that a mistyped one can't pass for a certificate that was revoked.
 // A seafarer or a berth is found by its id, and takes its certificates or requirements with it.
-pub fn remove(edit database: Database, batch: Batch) {
+fn remove(edit database: Database, batch: Batch, edit touched: Touched) {
   for kind, rows in numbered_certificates(database, batch) {
+    touched.holders.get_or_insert(kind, []).append(rows.map(row => row.0))
     edit held = database.schema.certificates.get_or_insert(kind, Table.new())
     if delete(edit held, edit database.file, rows) is some((number, valid)) {
       holder = database.seafarers_at([number])[0]
@@ -51,6 +62,7 @@ fn remove_seafarers(edit database: Database, ids: [Text]) {
   clear(edit database.schema.numbers, edit database.file, ids)
   clear(edit database.schema.seafarers, edit database.file, numbers)
   for _, edit held in database.schema.certificates { clear(edit held, edit database.file, numbers) }
+  for _, edit index in database.schema.covers { clear(edit index, edit database.file, numbers) }
 }
 
 fn remove_berths(edit database: Database, berths: [Text]) {

@@ -2,6 +2,7 @@
 import cli
 import io
 import system
+import ./audit
 import ./changes
 import ./dump
 import ./page_file { Damaged }
@@ -14,6 +15,8 @@ type Command =
   | add(database: cli.File, files: Files, Add)  // add the rows of CSV files, all or nothing
   | remove(database: cli.File, files: Files)    // remove the rows of CSV files, all or nothing
   | dump(database: cli.File, table: Sheet)      // print a table as CSV
+  | stats(database: cli.File)                   // count the rows, and each certificate's holders
+  | verify(database: cli.File)                  // check every page and index
   | compact(database: cli.File)                 // give back the space that changes have left unused
 
 type Files = List<cli.FileOrDash> where it.size > 0
@@ -34,17 +37,18 @@ fn run(command: Command) {
       opened = store.open(database.path())
       io.with_stdout(add => dump.write_sheet(opened, sheet, add))
     }
+    :stats(database) => io.write_stdout(audit.statistics(store.open(database.path())))
+    :verify(database) => {
+      audit.verify(store.open(database.path()))
+      Console.print("ok")
+    }
     :compact(database) => store.compact(database.path(), is_forced: true)
   }
 }
 
 fn change(folder: Path, to_remove: [cli.FileOrDash], to_add: [cli.FileOrDash]) {
   (removed, added) = (read_batch(to_remove), read_batch(to_add))
-  store.change(folder, (edit database) => {
-    changes.remove(edit database, removed)
-    changes.add(edit database, added)
-  })
-
+  store.change(folder, (edit database) => changes.apply(edit database, removed, added))
   store.compact(folder, is_forced: false) catch e {
     Log.line("muster: the change is saved, but unused space wasn't given back: {e}")
   }

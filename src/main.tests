@@ -1,6 +1,7 @@
 // These tests run the real main on a simulated machine.
 import server/scenarios {
-  CommandResult, check_all_or_nothing, check_concurrent, read_file, run_command, write_file,
+  CommandResult, check_all_or_nothing, check_concurrent, read_file, read_file_bytes, run_command,
+  write_file,
 }
 
 const examples = embed "../examples/"
@@ -186,5 +187,49 @@ test "two commands at once act as if one ran after the other" (
       "dump db seafarers",
       "dump db certificates",
     ])
+  })
+}
+
+test "a holder is counted once, with duplicates and substitutes" with scenarios {
+  with_examples(() => {
+    _ = output_of("add db -", "{certificates}S1,DECK-OFFICER,2020-01-01,2020-12-31")
+    expect output_of("stats db") == """
+      seafarers 5
+      certificates 16
+      berths 3
+      requirements 7
+      substitutes 1
+      holders, counting substitutes, rarest first:
+        TANKER 1
+        DECK-OFFICER 2
+        ABLE-DECK 3
+        BASIC-TRAINING 4
+        MEDICAL 4
+
+      """
+    _ = output_of("remove db substitutes.csv")
+    expect output_of("stats db").contains("ABLE-DECK 2")
+    expect output_of("verify db") == "ok\n"
+  })
+}
+
+type StoredFile = catalog | pages
+
+test "a changed byte or a file that's cut short is reported" (
+  which: StoredFile,
+  position: u16,
+  flip: u8,
+) with scenarios {
+  with_examples(() => {
+    _ = output_of("compact db")  // Now every byte is in use.
+    path = if which is :catalog { "db/catalog" } else { "db/pages-2" }
+    var contents = read_file_bytes(path) else panic("the database has both files")
+    at = Int(position) % contents.size
+    if flip == 0 { contents.truncate(at) } else { contents[at] ^= flip }
+    write_file(path, contents)
+    for command in ["verify db", "compact db"] {
+      outcome = run_command(command)
+      expect outcome.exit_code == 3 and outcome.stdout == ""
+    }
   })
 }

@@ -17,9 +17,10 @@ pub data Schema {
   seafarers: Table<u32, Seafarer> = Table.new(),
   numbers: Table<Text, u32> = Table.new(),  // An index of `seafarers`, by id.
   certificates: SpansByKind = Map(),
-  berths: Table<Text, Span> = Table.new(),        // Each berth's voyage.
+  covers: SpansByKind = Map(),  // An index of `certificates` and `substitutes`. See covers.stet.
+  berths: Table<Text, Span> = Table.new(),  // Each berth's voyage.
   requirements: Table<Text, Text> = Table.new(),  // The kinds that each berth requires.
-  substitutes: Table<Text, Text> = Table.new(),   // The kinds that may stand in for each kind.
+  substitutes: Table<Text, Text> = Table.new(),  // The kinds that may stand in for each kind.
 }
 
 pub fn Schema.byte_count(self) -> Size {
@@ -29,6 +30,7 @@ pub fn Schema.byte_count(self) -> Size {
     + @requirements.byte_count()
     + @substitutes.byte_count()
     + @certificates.values().sum(kind => kind.byte_count())
+    + @covers.values().sum(kind => kind.byte_count())
 }
 
 // Copies every table to another file.
@@ -36,6 +38,7 @@ pub fn Schema.move(edit self, from: PageFile, edit to: PageFile) {
   @seafarers.move(from, edit to)
   @numbers.move(from, edit to)
   for _, edit kind in @certificates { kind.move(from, edit to) }
+  for _, edit kind in @covers { kind.move(from, edit to) }
   @berths.move(from, edit to)
   @requirements.move(from, edit to)
   @substitutes.move(from, edit to)
