@@ -1,0 +1,139 @@
+// Three ways to find who is in every one of some groups, or in all but `allowed` of them. Each
+// returns the people's numbers in order. There have to be more groups than `allowed`, since
+// otherwise the answer is everyone, including those who are in no group.
+import bitset { BitSet }
+
+// A count is stale if `last_group` is from before the current call.
+data Tally { last_group: u32 = 0, count: u32 = 0 }
+
+// A counter for each person. They never need clearing, so a call's cost depends only on its groups.
+pub type Counters { tallies: List<Tally>, groups_seen: u32 = 0 }
+  claim every tally in @tallies { tally.last_group <= @groups_seen }
+
+pub fn Counters.new(people: Size) -> Counters {
+  Counters { tallies: List.filled(people, Tally {}) }
+}
+
+spec fn count_of(tallies: [Tally], stale: Int, person: Int) -> Int {
+  if tallies.get(person) is some(tally) and tally.last_group > stale { tally.count } else { 0 }
+}
+
+// Counts the groups that each member is in. A group counts once, however often it lists someone.
+pub fn Counters.by_counting(edit self, groups: [List<u32>], allowed: Size) -> List<u32> {
+  require allowed < groups.size
+  claim every person: u32 {
+    result.has(person) == (groups.count(group => not group.has(person)) <= allowed)
+  }
+
+  (stale, needed) = (@groups_seen, groups.size - allowed)
+  var found = List<u32>()
+  for done, group in groups {
+    invariant @groups_seen == stale + done
+    invariant every tally in @tallies { tally.last_group <= @groups_seen }
+    invariant every person: u32 {
+      count_of(@tallies, stale, person) == groups[..done].count(each => each.has(person))
+    }
+
+    invariant every person: u32 {
+      found.has(person) == (count_of(@tallies, stale, person) >= needed)
+    }
+
+    @groups_seen += 1
+    spec before = @tallies
+    for at, person in group {
+      invariant @tallies.size == before.size
+      invariant every tally in @tallies { tally.last_group <= @groups_seen }
+      invariant every other in 0..@tallies.size {
+        (@tallies[other].last_group == @groups_seen) == group[..at].any(each => each == other)
+      }
+
+      invariant every other: u32 {
+        count_of(@tallies, stale, other)
+          == count_of(before, stale, other) + Int(group[..at].has(other))
+      }
+
+      invariant every other: u32 {
+        found.has(other) == (count_of(@tallies, stale, other) >= needed)
+      }
+
+      tally = @tallies[person]
+      if tally.last_group == @groups_seen { continue }
+      count = if tally.last_group <= stale { 1 } else { tally.count + 1 }
+      @tallies[person] = Tally { last_group: @groups_seen, count }
+      if count == needed { found.push(person) }
+    }
+  }
+
+  found.sort_by_int(person => person)
+  found
+}
+
+// Works on 64 people at a time. `within[n]` has those who have missed at most n groups so far.
+pub fn by_bitmaps(groups: [Frozen<BitSet>], people: Size, allowed: Size) -> List<Size> {
+  require allowed < groups.size
+  claim every person: Size {
+    result.has(person)
+      == (person < people and groups.count(group => not group.has(person)) <= allowed)
+  }
+
+  var within = List.filled(allowed + 1, BitSet.new().complement(people))
+  for done, group in groups {
+    invariant within.size == allowed + 1
+    invariant every n in 0..allowed + 1 {
+      every person: Size {
+        within[n].has(person)
+          == (person < people and groups[..done].count(each => not each.has(person)) <= n)
+      }
+    }
+
+    spec before = within
+    for missed in reverse 1..allowed + 1 {
+      invariant within.size == allowed + 1
+      invariant every n in 0..missed { identical(within[n], before[n]) }
+      invariant every n in missed..allowed + 1 {
+        every person: Size {
+          within[n].has(person)
+            == ((before[n].has(person) and group.has(person)) or before[n - 1].has(person))
+        }
+      }
+
+      within[missed].retain_all(group)
+      within[missed].add_all(within[missed - 1])
+    }
+
+    within[0].retain_all(group)
+  }
+
+  within[allowed].list()
+}
+
+// Needs only the first `allowed + 1` groups whole, since anyone who is in none of those has missed
+// too many. It then asks each group in turn about just the people who are still in the running.
+pub fn by_probing<E>(
+  first_groups: [List<u32>],
+  group_count: Size,
+  are_members: fn(Int, [u32]) -> List<Bool> fails E,
+) -> List<u32> {
+  require 0 < first_groups.size <= group_count
+
+  allowed = first_groups.size - 1
+  var candidates = first_groups.flat_map(group => copy group)
+  candidates.sort_by_int(person => person)
+  candidates.dedup()
+
+  var misses = List.filled(candidates.size, 0)
+  start = if allowed == 0 { 1 } else { 0 }  // All of a lone group's members are in it.
+  for group in start..group_count {
+    if candidates.is_empty() { break }
+    var kept = 0
+    for at, is_member in are_members(group, candidates) {
+      (candidates[kept], misses[kept]) = (candidates[at], misses[at] + Int(not is_member))
+      kept += Int(misses[kept] <= allowed)
+    }
+
+    candidates.truncate(kept)
+    misses.truncate(kept)
+  }
+
+  candidates
+}
