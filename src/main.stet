@@ -5,19 +5,23 @@ import system
 import ./audit
 import ./changes
 import ./dump
+import ./executor { Question }
 import ./page_file { Damaged }
+import ./plans { Method }
 import ./records { Batch, Refused, Sheet }
+import ./report
 import ./store
 
 // Finds the seafarers who hold every certificate that a berth requires.
 type Command =
-  | init(database: cli.File)                    // make an empty database in a folder
+  | init(database: cli.File)  // make an empty database in a folder
   | add(database: cli.File, files: Files, Add)  // add the rows of CSV files, all or nothing
-  | remove(database: cli.File, files: Files)    // remove the rows of CSV files, all or nothing
-  | dump(database: cli.File, table: Sheet)      // print a table as CSV
-  | stats(database: cli.File)                   // count the rows, and each certificate's holders
-  | verify(database: cli.File)                  // check every page and index
-  | compact(database: cli.File)                 // give back the space that changes have left unused
+  | remove(database: cli.File, files: Files)  // remove the rows of CSV files, all or nothing
+  | find(database: cli.File, berths: List<Text>, Find)  // match people to some berths, or to all
+  | dump(database: cli.File, table: Sheet)  // print a table as CSV
+  | stats(database: cli.File)  // count the rows, and each certificate's holders
+  | verify(database: cli.File)  // check every page and index
+  | compact(database: cli.File)  // give back the space that changes have left unused
 
 type Files = List<cli.FileOrDash> where it.size > 0
 
@@ -25,7 +29,13 @@ data Add {
   remove: List<cli.FileOrDash>,  // first remove this file's rows, in the same change
 }
 
+data Find {
+  missing: Size = 2,  // also list those who lack up to N requirements
+  method: Method?,    // use this method, whichever looks cheapest
+}
+
 Command is cli.Cli
+Find is cli.Cli { missing as "-m --missing N", method as "--method" }
 Add is cli.Cli { remove as "--remove FILE" }
 
 fn run(command: Command) {
@@ -33,6 +43,7 @@ fn run(command: Command) {
     :init(database) => store.create(database.path())
     :add(database, files, options) => change(database.path(), options.remove, files)
     :remove(database, files) => change(database.path(), files, [])
+    :find(database, berths, options) => find(database.path(), berths, options)
     :dump(database, sheet) => {
       opened = store.open(database.path())
       io.with_stdout(add => dump.write_sheet(opened, sheet, add))
@@ -44,6 +55,12 @@ fn run(command: Command) {
     }
     :compact(database) => store.compact(database.path(), is_forced: true)
   }
+}
+
+fn find(folder: Path, berths: [Text], options: Find) {
+  database = store.open(folder)
+  question = Question { berths: copy berths, allowed: options.missing, method: options.method }
+  io.with_stdout(add => executor.run(database, question, answer => report.write_text(answer, add)))
 }
 
 fn change(folder: Path, to_remove: [cli.FileOrDash], to_add: [cli.FileOrDash]) {

@@ -233,3 +233,47 @@ test "a changed byte or a file that's cut short is reported" (
     }
   })
 }
+
+test "every method finds who qualifies and who falls short, and names each gap" with scenarios {
+  with_examples(
+    () => for option in [""] + Method.all.map(method => "--method {method.name}") {
+      expect output_of("find db LUZON-AB {option}") == """
+        LUZON-AB, 2027-03-01 to 2027-08-31: 2 qualified, 2 short
+          qualified  S1 Ana Reyes
+          qualified  S2 Benigno Santos
+          missing 1  S3 Carmela Dizon
+                       MEDICAL: not valid 2027-06-01 to 2027-06-03
+          missing 1  S4 Danilo Peña
+                       ABLE-DECK: not held
+
+        """
+    }
+  )
+}
+
+test "all berths are answered at once, and one with no requirements matches everyone"
+    with scenarios {
+  with_examples(() => {
+    expect output_of("find db --missing 0") == """
+      LUZON-GUEST, 2027-03-01 to 2027-03-07: 5 qualified
+        qualified  S1 Ana Reyes
+        qualified  S2 Benigno Santos
+        qualified  S3 Carmela Dizon
+        qualified  S4 Danilo Peña
+        qualified  S5 Efren Bautista
+      LUZON-AB, 2027-03-01 to 2027-08-31: 2 qualified
+        qualified  S1 Ana Reyes
+        qualified  S2 Benigno Santos
+      VISAYAS-MATE, 2027-04-15 to 2028-01-14: 1 qualified
+        qualified  S2 Benigno Santos
+
+      """
+  })
+}
+
+test "a berth that isn't there is refused before anything is printed" with scenarios {
+  with_examples(() => {
+    expect run_command("find db LUZON-AB NONE") == failure(1, "there's no berth NONE")
+    expect run_command("find db --missing -1").exit_code == 2
+  })
+}
