@@ -18,8 +18,9 @@ pub data Match { seafarer: Seafarer, gaps: List<Gap> }
 
 pub data Berth { id: Text, voyage: Span, kinds: List<Text> }
 
-// Matches are in order of how many gaps they have, and then by id.
-pub data Answer { berth: Berth, plan: Plan, matches: List<Match> }
+// Matches are in order of how many gaps they have, and then by id. `pages_read` is how many
+// pages of the index the method needed that no earlier berth had.
+pub data Answer { berth: Berth, plan: Plan, pages_read: Size, matches: List<Match> }
 
 type Executor {
   database: read Database,
@@ -52,13 +53,15 @@ pub fn run<E>(database: Database, question: Question, report: fn(Answer) fails E
       })
 
       plan = plans.plan(needs, executor.people, question.allowed, question.method)
+      read_before = executor.pages_read(berth.kinds)
       numbers = executor.shortlist(plan, berth.voyage, question.allowed)
+      pages_read = executor.pages_read(berth.kinds) - read_before
       matches = executor.name_gaps(berth, numbers)
       if matches.any(found => found.gaps.size > question.allowed) {
         panic("a method let too many in")
       }
 
-      report(Answer { berth, plan, matches })
+      report(Answer { berth, plan, pages_read, matches })
     }
   }
 }
@@ -170,6 +173,10 @@ fn Executor.bitmap(edit self, kind: Str, voyage: Span) -> Frozen<BitSet> {
 fn Executor.look_up(edit self, kind: Str, numbers: [u32], visit: fn(Int, [Span])) {
   @open(kind)
   @covers[kind].look_up(@database.file, numbers, visit)
+}
+
+fn Executor.pages_read(self, kinds: [Text]) -> Size {
+  kinds.sum(kind => @covers.get(kind)?.pages_read else 0)
 }
 
 // A kind that nobody holds has no index, and reads as an empty one.

@@ -32,6 +32,8 @@ data Add {
 data Find {
   missing: Size = 2,  // also list those who lack up to N requirements
   method: Method?,    // use this method, whichever looks cheapest
+  csv: Bool,          // print CSV, for another program
+  explain: Bool,      // say on standard error how each berth was answered
 }
 
 Command is cli.Cli
@@ -60,7 +62,13 @@ fn run(command: Command) {
 fn find(folder: Path, berths: [Text], options: Find) {
   database = store.open(folder)
   question = Question { berths: copy berths, allowed: options.missing, method: options.method }
-  io.with_stdout(add => executor.run(database, question, answer => report.write_text(answer, add)))
+  io.with_stdout(add => {
+    if options.csv { add(report.csv_header) }
+    executor.run(database, question, answer => {
+      if options.explain { io.print_error(report.explanation(answer)) }
+      if options.csv { report.write_csv(answer, add) } else { report.write_text(answer, add) }
+    })
+  })
 }
 
 fn change(folder: Path, to_remove: [cli.FileOrDash], to_add: [cli.FileOrDash]) {

@@ -277,3 +277,42 @@ test "a berth that isn't there is refused before anything is printed" with scena
     expect run_command("find db --missing -1").exit_code == 2
   })
 }
+
+test "CSV has a row for each stretch of days that's missing" with scenarios {
+  with_examples(() => {
+    _ = output_of("add db -", "{certificates}S4,ABLE-DECK,2027-03-02,2027-07-31")
+    expect output_of("find db LUZON-AB --csv") == """
+      berth,seafarer,name,missing,certificate,first_day,last_day
+      LUZON-AB,S1,Ana Reyes,0,,,
+      LUZON-AB,S2,Benigno Santos,0,,,
+      LUZON-AB,S3,Carmela Dizon,1,MEDICAL,2027-06-01,2027-06-03
+      LUZON-AB,S4,Danilo Peña,1,ABLE-DECK,2027-03-01,2027-03-01
+      LUZON-AB,S4,Danilo Peña,1,ABLE-DECK,2027-08-01,2027-08-31
+
+      """
+  })
+}
+
+test "probing starts with the fewest holders, however many rows they have" with scenarios {
+  with_examples(() => {
+    for year in 2001..2010 {
+      _ = output_of("add db -", "{certificates}S2,TANKER,{year}-01-01,{year}-01-01")
+    }
+
+    expect run_command("find db -m 0 --method probing --explain").stderr == """
+      LUZON-GUEST: everyone is listed
+      LUZON-AB: probing read 3 pages: ABLE-DECK (3), BASIC-TRAINING (4), MEDICAL (4)
+      VISAYAS-MATE: probing read 2 pages: DECK-OFFICER (1), TANKER (1), BASIC-TRAINING (4), MEDICAL (4)
+
+      """
+  })
+}
+
+test "probing reads nothing else if nobody holds the rarest requirement" with scenarios {
+  with_examples(() => {
+    _ = output_of("add db -", "berth,certificate\nLUZON-AB,POLAR")
+    outcome = run_command("find db LUZON-AB -m 0 --explain")
+    expect outcome.stdout == "LUZON-AB, 2027-03-01 to 2027-08-31: 0 qualified\n"
+    expect outcome.stderr.starts_with("LUZON-AB: probing read 0 pages: POLAR (0), ")
+  })
+}

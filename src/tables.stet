@@ -164,7 +164,11 @@ fn read_page<K: Column, V: Column>(file: PageFile, page: Page<K>) -> Rows<K, V> 
 }
 
 // Reads a table's pages as they're needed, and keeps them for later lookups.
-pub type Reader<K, V> { pages: List<Page<K>>, cache: List<Rows<K, V>> }
+pub type Reader<K, V> {
+  pages: List<Page<K>>,
+  cache: List<Rows<K, V>>,
+  pub readonly pages_read: Size = 0,
+}
 
 pub fn Table.reader<K: Column, V: Column>(self) -> Reader<K, V> {
   Reader { pages: @pages, cache: List.filled(@pages.size, Rows<K, V> {}) }
@@ -207,9 +211,9 @@ pub fn Reader.each_page<K: Column, V: Column>(edit self, file: PageFile, visit: 
   }
 }
 
-pub fn Reader.pages_read(self) -> Size { @cache.count(rows => not rows.keys.is_empty()) }
-
 // No stored page is empty, so an empty one hasn't been read yet.
 fn Reader.load<K: Column, V: Column>(edit self, file: PageFile, at: Size) {
-  if @cache[at].keys.is_empty() { @cache[at] = read_page<K, V>(file, @pages[at]) }
+  if not @cache[at].keys.is_empty() { return }
+  @cache[at] = read_page<K, V>(file, @pages[at])
+  @pages_read += 1
 }

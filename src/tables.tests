@@ -72,7 +72,7 @@ fn squares(edit file: PageFile) -> Table<u32, u32> {
 
 test "a lookup reads one page, and a change writes only what it touches" {
   var file = PageFile.create("pages"), table = squares(edit file), reader = table.reader()
-  expect found(edit reader, file, [57]) == [[3249]] and reader.pages_read() == 1
+  expect found(edit reader, file, [57]) == [[3249]] and reader.pages_read == 1
 
   before = copy table.pages
   table.update(edit file, [3, 57], 10, (at, edit values) => if at == 1 { values[0] = 0 })
