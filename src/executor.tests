@@ -1,0 +1,162 @@
+// Compares the engine with a model that's written from the spec, and looks at every person on every
+// day. The world is tiny, so that duplicates, renewals and substitutes keep meeting.
+import random { Rng }
+import system { FakeDisk }
+import ./audit
+import ./changes
+import ./records { Batch, Certificate }
+import ./store
+
+with Fs, Disk, FileInfo, FileControl = FakeDisk.new()
+
+const person_ids: List<Text> = ["p1", "p2", "p3", "p4", "p5"]
+const berth_ids: List<Text> = ["b1", "b2", "b3"]
+const kind_ids: List<Text> = ["A", "B", "C", "D"]
+
+data Held { person: Text, kind: Text, valid: Span }
+
+data Model {
+  people: List<Text> = [],
+  held: List<Held> = [],
+  berths: List<(Text, Span)> = [],
+  requirements: List<(Text, Text)> = [],
+  substitutes: List<(Text, Text)> = [],
+}
+
+// A person's id, and each requirement that they miss: whether it's held at all, and on which days.
+type Line = (Text, List<(Text, Bool, List<Int>)>)
+
+fn days_of(span: Span) -> List<Int> {
+  List.filled_by(span.until - span.from + 1, n => span.from + n)
+}
+
+fn Model.lines(self, berth: Text, voyage: Span, allowed: Int) -> List<Line> {
+  var lines = List<Line>()
+  for person in @people {
+    var gaps = List<(Text, Bool, List<Int>)>()
+    for kind in kind_ids.filter(kind => @requirements.has((berth, kind))) {
+      own = @held.filter(held => {
+        held.person == person and (held.kind == kind or @substitutes.has((kind, held.kind)))
+      })
+
+      days = days_of(voyage).filter(day => not own.any(held => days_of(held.valid).has(day)))
+      if not days.is_empty() { gaps.push((kind, not own.is_empty(), days)) }
+    }
+
+    if gaps.size <= allowed { lines.push((person, gaps)) }
+  }
+
+  lines.sorted_by(line => (line.1.size, line.0))
+}
+
+fn Model.remove(edit self, rows: Model) {
+  gone = rows.berths.map(berth => berth.0)
+  @people.retain(person => not rows.people.has(person))
+  @held.retain(held => not rows.held.has(held) and not rows.people.has(held.person))
+  @berths.retain(berth => not gone.has(berth.0))
+  @requirements.retain(row => not rows.requirements.has(row) and not gone.has(row.0))
+  @substitutes.retain(row => not rows.substitutes.has(row))
+}
+
+fn Model.add(edit self, rows: Model) {
+  for person in rows.people { @people.push_unique(person) }
+  @berths.retain(berth => not rows.berths.any(new => new.0 == berth.0))
+  @berths.extend(rows.berths)
+  @held.extend(rows.held)
+  @requirements.extend(rows.requirements)
+  @substitutes.extend(rows.substitutes)
+}
+
+fn Model.batch(self) -> Batch {
+  var batch = Batch { berths: @berths, requirements: @requirements, substitutes: @substitutes }
+  batch.seafarers = @people.map(id => (id, Seafarer { id, name: "Name" }))
+  for held in @held {
+    holder = batch.holders.get_or_insert(held.person, batch.holders.size)
+    batch.certificates.get_or_insert(held.kind, []).push(Certificate { holder, valid: held.valid })
+  }
+
+  batch
+}
+
+fn some_of<T: Copy + Owned>(edit rng: Rng, items: [T], chance: F64) -> List<T> {
+  items.filter(_ => rng.chance(chance))
+}
+
+fn some_span(edit rng: Rng, longest: Int) -> Span {
+  from = rng.below(6)
+  Span { from: spans.Day(from), until: spans.Day(from + rng.below(longest)) }
+}
+
+fn some_removals(edit rng: Rng, model: Model) -> Model {
+  Model {
+    people: some_of(edit rng, model.people, 0.15),
+    held: some_of(edit rng, model.held, 0.2),
+    berths: some_of(edit rng, model.berths, 0.15),
+    requirements: some_of(edit rng, model.requirements, 0.2),
+    substitutes: some_of(edit rng, model.substitutes, 0.3),
+  }
+}
+
+fn some_additions(edit rng: Rng, model: Model) -> Model {
+  var rows = Model { people: some_of(edit rng, person_ids, 0.5) }
+  rows.berths = some_of(edit rng, berth_ids, 0.5).map(id => (id, some_span(edit rng, 3)))
+  for kind in kind_ids {
+    for person in some_of(edit rng, model.people + rows.people + rows.people, 0.5) {
+      rows.held.push(Held { person, kind, valid: some_span(edit rng, 6) })
+    }
+
+    for berth in some_of(edit rng, model.berths + rows.berths, 0.4) {
+      rows.requirements.push((berth.0, kind))
+    }
+
+    for other in some_of(edit rng, kind_ids, 0.08) { rows.substitutes.push((kind, other)) }
+  }
+
+  rows
+}
+
+fn expect_agrees(database: Database, model: Model, allowed: Size, method: Method?) {
+  var answered = List<(Text, Span)>()
+  run(database, Question { berths: [], allowed, method }, answer => {
+    answered.push((answer.berth.id, answer.berth.voyage))
+    lines = answer.matches.map(found => {
+      (
+        found.seafarer.id,
+        found.gaps.map(gap => (gap.kind, gap.is_held, gap.lapses.flat_map(days_of))),
+      )
+    })
+
+    expect lines == model.lines(answer.berth.id, answer.berth.voyage, allowed)
+
+    for need in answer.plan.needs {
+      expect need.holders == model.people.count(person => model.held.any(held => {
+        held.person == person
+          and (held.kind == need.kind or model.substitutes.has((need.kind, held.kind)))
+      }))
+    }
+  })
+
+  expect answered == model.berths.sorted_by(berth => (berth.1, berth.0))
+}
+
+test "after any changes, every method agrees with a day-by-day model" (seed: u32) {
+  var rng = random.new(seed), model = Model {}
+  store.create("db")
+  for _ in 0..5 {
+    removed = some_removals(edit rng, model)
+    model.remove(removed)
+    added = some_additions(edit rng, model)
+    model.add(added)
+    store.change(
+      "db",
+      (edit database) => changes.apply(edit database, removed.batch(), added.batch()),
+    )
+    store.compact("db", is_forced: rng.chance(0.2))
+
+    database = store.open("db")
+    audit.verify(database)
+    for allowed in 0..4 {
+      for method in Method.all { expect_agrees(database, model, allowed, method) }
+    }
+  }
+}
