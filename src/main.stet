@@ -6,6 +6,7 @@ import ./audit
 import ./changes
 import ./dump
 import ./executor { Question }
+import ./invent { Agency }
 import ./page_file { Damaged }
 import ./plans { Method }
 import ./records { Batch, Refused, Sheet }
@@ -22,6 +23,7 @@ type Command =
   | stats(database: cli.File)  // count the rows, and each certificate's holders
   | verify(database: cli.File)  // check every page and index
   | compact(database: cli.File)  // give back the space that changes have left unused
+  | invent(folder: cli.File, Agency)  // write CSV files of invented records in a new folder
 
 type Files = List<cli.FileOrDash> where it.size > 0
 
@@ -56,6 +58,7 @@ fn run(command: Command) {
       Console.print("ok")
     }
     :compact(database) => store.compact(database.path(), is_forced: true)
+    :invent(folder, agency) => write_invented(folder.path(), agency)
   }
 }
 
@@ -92,6 +95,14 @@ fn read_batch(files: [cli.FileOrDash]) -> Batch {
   }
 
   batch
+}
+
+fn write_invented(folder: Path, agency: Agency) {
+  if io.exists(folder) { fail io.error(folder, :exists) }  // It might have someone's real records.
+  io.make_folders(folder)
+  for sheet in Sheet.all {
+    io.save_with("{folder}/{sheet.name}.csv", add => invent.write_sheet(agency, sheet, add))
+  }
 }
 
 fn report_error(exit_code: u8, message: Str) -> u8 {

@@ -316,3 +316,14 @@ test "probing reads nothing else if nobody holds the rarest requirement" with sc
     expect outcome.stderr.starts_with("LUZON-AB: probing read 0 pages: POLAR (0), ")
   })
 }
+
+test "invented records load, and never replace a folder" with scenarios {
+  with_tool(() => {
+    _ = output_of("invent crew --seafarers 50 --berths 7")
+    _ = output_of("init db")
+    _ = output_of("add db {Sheet.all.map(sheet => "crew/{sheet.name}.csv").join(" ")}")
+    stats = output_of("stats db")
+    expect stats.starts_with("seafarers 50\n") and stats.contains("berths 7\n")
+    expect run_command("invent crew") == failure(2, `"crew": it already exists`)
+  })
+}
