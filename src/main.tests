@@ -223,6 +223,7 @@ test "a changed byte or a file that's cut short is reported" (
   with_examples(() => {
     _ = output_of("compact db")  // Now every byte is in use.
     path = if which is :catalog { "db/catalog" } else { "db/pages-2" }
+    answer = output_of("find db")
     var contents = read_file_bytes(path) else panic("the database has both files")
     at = Int(position) % contents.size
     if flip == 0 { contents.truncate(at) } else { contents[at] ^= flip }
@@ -231,6 +232,11 @@ test "a changed byte or a file that's cut short is reported" (
       outcome = run_command(command)
       expect outcome.exit_code == 3 and outcome.stdout == ""
     }
+
+    // A query reads only some pages, so it may not meet the damage.
+    found = run_command("find db")
+    expect found == CommandResult { stdout: answer }
+      or (found.exit_code == 3 and answer.starts_with(found.stdout))
   })
 }
 

@@ -1,7 +1,37 @@
 #!/bin/sh
-# Tries the built program, $PROGRAM, in an empty folder.
+# Runs the built program, $PROGRAM, on a real disk: many writers at once, kills, and a large agency.
 set -e
 
+count() { "$PROGRAM" stats db | sed -n "s/^$1 //p"; }
+
+"$PROGRAM" invent crew --seafarers 1000000 --berths 24
 "$PROGRAM" init db
-"$PROGRAM" compact db
-"$PROGRAM" --help | grep -q usage
+"$PROGRAM" add db crew/*.csv
+test "$(count seafarers)" = 1000000
+
+expected=$("$PROGRAM" find db --missing 0 | cksum)
+for method in counting bitmaps probing; do
+  test "$("$PROGRAM" find db --missing 0 --method $method | cksum)" = "$expected"
+done
+
+# Twenty writers at once all get their rows in.
+for n in $(seq 20); do
+  printf 'seafarer,name\nNEW%s,Nena\n' "$n" | "$PROGRAM" add db - &
+done
+wait
+test "$(count seafarers)" = 1000020
+
+# A writer that's killed has removed all of its rows or none.
+head -n 200001 crew/seafarers.csv > leavers.csv
+for delay in 0.05 0.1 0.2 0.3 0.5; do
+  timeout -s KILL $delay "$PROGRAM" remove db leavers.csv 2> /dev/null || true
+  left=$(count seafarers)
+  test "$left" = 1000020 || test "$left" = 800020
+done
+test "$("$PROGRAM" verify db)" = ok
+
+# Once most of the page file is unused, the space is given back without being asked for.
+"$PROGRAM" dump db seafarers | grep -v '^NEW' | "$PROGRAM" remove db -
+test "$(count seafarers)" = 20
+test "$(cat db/pages-* | wc -c)" -lt 100000
+test "$("$PROGRAM" verify db)" = ok
