@@ -333,3 +333,12 @@ test "invented records load, and never replace a folder" with scenarios {
     expect run_command("invent crew") == failure(2, `"crew": it already exists`)
   })
 }
+
+test "nothing is added to a page file that's cut short" with scenarios {
+  with_examples(() => {
+    write_file("db/pages-1", "")
+    expect run_command("add db seafarers.csv")
+      == failure(3, "the database is damaged: the page file is cut short")
+    expect read_file("db/pages-1") == ""
+  })
+}
