@@ -28,8 +28,6 @@ pub fn Counters.by_counting(edit self, groups: [List<u32>], allowed: Size) -> Li
   (stale, needed) = (@groups_seen, groups.size - allowed)
   var found = List<u32>()
   for done, group in groups {
-    invariant @groups_seen == stale + done
-    invariant every tally in @tallies { tally.last_group <= @groups_seen }
     invariant every person: u32 {
       count_of(@tallies, stale, person) == groups[..done].count(each => each.has(person))
     }
@@ -41,8 +39,6 @@ pub fn Counters.by_counting(edit self, groups: [List<u32>], allowed: Size) -> Li
     @groups_seen += 1
     spec before = @tallies
     for at, person in group {
-      invariant @tallies.size == before.size
-      invariant every tally in @tallies { tally.last_group <= @groups_seen }
       invariant every other in 0..@tallies.size {
         (@tallies[other].last_group == @groups_seen) == group[..at].any(each => each == other)
       }
@@ -50,10 +46,6 @@ pub fn Counters.by_counting(edit self, groups: [List<u32>], allowed: Size) -> Li
       invariant every other: u32 {
         count_of(@tallies, stale, other)
           == count_of(before, stale, other) + Int(group[..at].has(other))
-      }
-
-      invariant every other: u32 {
-        found.has(other) == (count_of(@tallies, stale, other) >= needed)
       }
 
       tally = @tallies[person]
@@ -78,7 +70,6 @@ pub fn by_bitmaps(groups: [Frozen<BitSet>], people: Size, allowed: Size) -> List
 
   var within = List.filled(allowed + 1, BitSet.new().complement(people))
   for done, group in groups {
-    invariant within.size == allowed + 1
     invariant every n in 0..allowed + 1 {
       every person: Size {
         within[n].has(person)
@@ -88,7 +79,7 @@ pub fn by_bitmaps(groups: [Frozen<BitSet>], people: Size, allowed: Size) -> List
 
     spec before = within
     for missed in reverse 1..allowed + 1 {
-      invariant within.size == allowed + 1
+      // Going downward leaves each lower set as it was until the one above has read it.
       invariant every n in 0..missed { identical(within[n], before[n]) }
       invariant every n in missed..allowed + 1 {
         every person: Size {

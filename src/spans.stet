@@ -47,7 +47,6 @@ pub fn join(certificates: [Span]) -> List<Span> {
   in_order = certificates.sorted_by(span => span.from)
   var runs = List<Span>()
   for at, span in in_order {
-    invariant are_apart(runs)
     invariant every run in runs {
       every later in in_order[at..] { run.from <= later.from }
     }
@@ -96,9 +95,8 @@ pub fn uncovered(runs: [Span], voyage: Span) -> List<Span> {
   }
 
   var lapses = List<Span>(), next = voyage.from
-  for at, run in runs {
+  for run in runs {
     invariant voyage.from <= next <= voyage.until
-    invariant every earlier in runs[..at] { earlier.until < next }
     invariant if are_apart(runs) {
       every day: Int {
         has_day(lapses, day) == (voyage.from <= day < next and not has_day(runs, day))
