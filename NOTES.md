@@ -14,3 +14,18 @@
 4. When only full matches are wanted, probing starts with the requirement that has the fewest holders.
 5. A change is saved whole or not at all, and once it's reported as saved, no crash or power cut loses it.
 6. A damaged file is reported, and never gives a wrong answer.
+
+## Other rules that a user would notice
+- Ids and certificate names are compared exactly, case included, once the spaces around them are dropped. No id or name may be blank or have a control character.
+- Certificate names aren't declared. A requirement that nobody holds is a gap for everyone.
+- A certificate needs its seafarer, and a requirement its berth, in the database or in the same change.
+- An identical row is stored once, so adding a file twice is harmless. Overlapping certificates are all kept.
+- Adding a seafarer or a berth that's there updates the name or the voyage. Two different versions in one change are refused.
+- Removing a row that isn't there refuses the whole change, so that a mistyped revocation is noticed.
+- A seafarer or a berth is removed by its id, whatever its other cells say, and takes its certificates or requirements with it. Removed rows stay in the page file until it's compacted.
+- If a berth has no more requirements than `--missing` allows, everyone is listed, even those who hold nothing.
+- Berths are reported in order of voyage and then id, people by number of gaps and then id, and gaps by name. A gap says "not held" only if the person has neither the certificate nor a substitute, for any dates.
+- Berths are answered independently, so one person may qualify for several at the same time.
+- `init` leaves an existing database as it is, and `invent` refuses a folder that exists.
+- If `find` meets damage partway, it has printed only whole berths, and exits with 3.
+- If a command says that a change may not have been saved, the change is there whole or not at all.
