@@ -1,0 +1,77 @@
+// Many short texts, such as ids or names, in one buffer.
+import ./columns { Numbers }
+
+// A copy of a fixed size is a few instructions, where one of any size is a call.
+const block = 32
+
+// Adds `source[start..end]` to `out`. It's quickest if `source` has a block's bytes after `start`.
+pub inline fn add_part(edit out: List<u8>, source: [u8], start: Size, end: Size) {
+  if end - start <= block and start + block <= source.size {
+    size = out.size + end - start
+    out.extend(source[start..start + block])
+    out.truncate(size)
+  } else {
+    out.extend(source[start..end])
+  }
+}
+
+// Label n is between `bounds[n]` and `bounds[n + 1]`.
+pub type Labels { pub bytes: List<u8> = [], bounds: List<Size> = [0] }
+
+pub fn Labels.new() -> Labels { Labels {} }
+
+pub inline fn Labels.count(self) -> Size { @bounds.size - 1 }
+
+pub inline fn Labels.at(self, at: Size) -> [u8] { @bytes[@bounds[at]..@bounds[at + 1]] }
+
+pub inline fn Labels.push(edit self, label: [u8]) {
+  @bytes.extend(label)
+  @end_label()
+}
+
+// Makes a label of what has been added to `bytes` since the last one.
+pub inline fn Labels.end_label(edit self) { @bounds.push(@bytes.size) }
+
+pub inline fn Labels.add_to(self, edit out: List<u8>, at: Size) {
+  add_part(edit out, @bytes, @bounds[at], @bounds[at + 1])
+}
+
+// Adds the labels of `other` from `start` up to `end`.
+pub fn Labels.extend(edit self, other: Labels, start: Size, end: Size) {
+  shift = @bytes.size - other.bounds[start]
+  @bytes.extend(other.bytes[other.bounds[start]..other.bounds[end]])
+  for bound in other.bounds[start + 1..end + 1] { @bounds.push(bound + shift) }
+}
+
+pub fn Labels.put(self, edit page: List<u8>) {
+  columns.put_sizes(edit page, @bounds)
+  page.extend(@bytes)
+  page.grow_by(block, 0)
+}
+
+// Labels that are read in place from a page.
+pub type Stored { pub readonly bytes: [u8], bounds: Numbers }
+
+// Reads the labels that start at `at`, and moves `at` past them.
+pub fn Stored.read(page: [u8], edit at: Size) -> Stored {
+  from page
+
+  bounds = Numbers.read(page, edit at)
+  if bounds.size == 0 { fail columns.undecodable() }
+  bytes = page.slice(at, at + bounds.at(bounds.size - 1) + block) else fail columns.undecodable()
+  at += bytes.size
+  Stored { bytes, bounds }
+}
+
+pub inline fn Stored.count(self) -> Size { @bounds.size - 1 }
+
+pub inline fn Stored.range(self, at: Size) -> (Size, Size) { (@bounds.at(at), @bounds.at(at + 1)) }
+
+pub inline fn Stored.at(self, at: Size) -> [u8] { @bytes[@bounds.at(at)..@bounds.at(at + 1)] }
+
+pub inline fn Stored.add_to(self, edit out: List<u8>, at: Size) {
+  add_part(edit out, @bytes, @bounds.at(at), @bounds.at(at + 1))
+}
+
+// Labels are checked as they're read from CSV, so this loses nothing.
+pub fn text(label: [u8]) -> Text { label.utf8_lossy() }

@@ -1,0 +1,15 @@
+test "labels read back from memory and from a page" (given: List<List<u8>>) {
+  var first = Labels.new(), all = Labels.new(), page = List<u8>(), at: Size = 0
+  for label in given { first.push(label) }
+  all.extend(first, 0, given.size / 2)
+  all.extend(first, given.size / 2, given.size)
+  all.put(edit page)
+  stored = Stored.read(page, edit at)
+  expect at == page.size and stored.count() == given.size and all.count() == given.size
+  for n, label in given {
+    var twice = List<u8>()
+    all.add_to(edit twice, n)
+    stored.add_to(edit twice, n)
+    expect twice == label + label and stored.at(n) == label[..] and all.at(n) == label[..]
+  }
+}

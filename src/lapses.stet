@@ -1,0 +1,143 @@
+// The index that queries read, for one kind of certificate in one shard. It has who holds the kind
+// or a substitute, and the days on which a holder has no cover. It leaves out the days that are
+// outside the *horizon*, a span that has every voyage in it. So most holders take just one bit.
+import masks
+import ./columns { Numbers }
+import ./rows { Key, Offset, Packed, Row }
+import ./spans { Span }
+
+// One bit for each slot of a shard.
+pub type Slots = List<u64>
+
+pub fn no_slots(people: Size) -> Slots { List.filled(people.ceil_div(64), u64(0)) }
+
+pub inline fn has(slots: [u64], slot: Size) -> Bool { (slots[slot / 64] >> (slot % 64)) & 1 == 1 }
+
+pub inline fn add(edit slots: [u64], slot: Size) { slots[slot / 64] |= u64(1) << (slot % 64) }
+
+pub simd fn count(slots: [u64]) -> Size { slots.sum(word => word.count_ones()) }
+
+pub inline fn each_slot<E>(slots: [u64], visit: fn(Size) fails E) {
+  for at, word in slots {
+    var left = word
+    while left != 0 {
+      visit(at * 64 + masks.first_set_bit(left))
+      left = masks.clear_first_set_bit(left)
+    }
+  }
+}
+
+// Writes the index of these sorted certificates, and returns how many people hold one.
+pub fn put(edit page: List<u8>, certificates: [Row], people: Size, horizon: Span?) -> Size {
+  var held = no_slots(people)
+  for row in certificates { add(edit held, rows.key(row)) }
+  holders = count(held)
+  is_bitmap = holders * 16 > people
+  page.push(u8(is_bitmap))
+  if is_bitmap {
+    columns.put(edit page, held.size, ~u64(0), at => held[at])
+  } else {
+    var slots = List<Size>()
+    each_slot(held, slot => slots.push(slot))
+    columns.put_sizes(edit page, slots)
+  }
+
+  rows.put(edit page, if horizon is some(days) { of_holders(certificates, days) } else { [] })
+  holders
+}
+
+// Returns the stretches of the horizon that each holder's certificates leave uncovered. They have
+// to be sorted. Each possible lapse is stored and only some are kept, which takes no branch.
+pub simd fn of_holders(certificates: [Row], horizon: Span) -> List<Row> {
+  (first, last) = (rows.offset_of(horizon.from), rows.offset_of(horizon.until))
+  var found = List.filled(2 * certificates.size + 1, u64(0)), kept: Size = 0, next = first
+  for at, row in certificates {
+    slot = rows.key(row)
+    end = min(rows.from(row), last + 1)
+    found[kept] = rows.of(slot, next, max(end, 1) - 1)
+    kept += Int(next < end)
+    next = max(next, min(rows.until(row), last) + 1)
+
+    is_last = at + 1 == certificates.size or rows.key(certificates[at + 1]) != slot
+    found[kept] = rows.of(slot, next, last)
+    kept += Int(is_last & (next <= last))
+    next = if is_last { first } else { next }
+  }
+
+  found.truncate(kept)
+  found
+}
+
+// An index that has been read.
+pub type Cover { page: List<u8>, lapses_at: Size, pub readonly held: Slots }
+
+pub simd fn Cover.read(take page: List<u8>, people: Size) -> Cover {
+  var at: Size = 1, held = no_slots(people)
+  holders = Numbers.read(page, edit at)
+  if page[0] == 1 {
+    if holders.size != held.size { fail columns.undecodable() }
+    for n, edit word in held { word = holders.bits_at(n) }
+  } else {
+    for n in 0..holders.size { add(edit held, holders.at(n)) }
+  }
+
+  lapses_at = at
+  _ = Packed.read(page, edit at)
+  Cover { page, lapses_at, held }
+}
+
+// The index of a kind that nobody in the shard holds.
+pub fn Cover.empty(people: Size) -> Cover {
+  var page = List<u8>()
+  rows.put(edit page, [])
+  Cover { page, lapses_at: 0, held: no_slots(people) }
+}
+
+fn Cover.stored(self) -> Packed {
+  var at = @lapses_at
+  Packed.read(@page, edit at) catch _ { panic("the page was checked as it was read") }
+}
+
+// Returns everyone who is covered for the whole voyage, which has to be within the horizon.
+pub simd fn Cover.covered(self, voyage: Span) -> Slots {
+  var slots = copy @held
+  stored = @stored()
+  stored.each_key(0, stored.count(), voyage, (_, slot, overlaps) => {
+    slots[slot / 64] &= ~(u64(overlaps) << (slot % 64))
+  })
+
+  slots
+}
+
+// Tells whether each of some people is covered for the whole voyage. They have to be in order.
+pub simd fn Cover.are_covered(self, slots: [u32], voyage: Span) -> List<Bool> {
+  stored = @stored()
+  var at: Size = 0
+  slots.map(slot => {
+    at = stored.seek(Key(slot), at)
+    var is_covered = has(@held, slot)
+    while at < stored.count() and stored.key_at(at) == slot {
+      is_covered = is_covered & (not rows.overlaps(stored.at(at), voyage))
+      at += 1
+    }
+
+    is_covered
+  })
+}
+
+// Returns the stretches of the voyage that some holders lack, in order. `among` says which, for the
+// slots from `start` on.
+pub simd fn Cover.lapses(self, voyage: Span, among: [u64], start: Key) -> List<Row> {
+  stored = @stored()
+  first = stored.seek(start, 0)
+  end = stored.seek(start + among.size * 64, first)
+  var found = List.filled(end - first + 1, u64(0)), kept: Size = 0
+  stored.each_key(first, end, voyage, (at, slot, overlaps) => {
+    found[kept] = u64(at)
+    kept += Int(overlaps & has(among, slot - start))
+  })
+
+  found.truncate(kept)
+  for edit row in found { row = rows.clipped(stored.at(Size(row)), voyage) }
+  found
+}

@@ -1,0 +1,144 @@
+// A row is a small key and a span of days in one number, so rows sort by key and then by span. The
+// key is usually a person's slot in a shard.
+import sorted/numbers
+import ./columns { Numbers }
+import ./spans { Day, Span }
+
+pub type Row = u64
+
+pub type Key = Int where 0 <= it < 1 << 20
+
+// A day, counted from the first that there is.
+pub type Offset = Int where 0 <= it < 1 << 22
+
+const first_day = -719_528
+const offset_mask = (1 << 22) - 1
+
+pub inline fn of(key: Key, from: Offset, until: Offset) -> Row {
+  (u64(key) << 44) | (u64(from) << 22) | u64(until)
+}
+
+pub fn of_span(key: Key, span: Span) -> Row { of(key, offset_of(span.from), offset_of(span.until)) }
+
+pub inline fn with_key(row: Row, key: Key) -> Row { (u64(key) << 44) | (row & ((1 << 44) - 1)) }
+
+pub inline fn key(row: Row) -> Key { Int(row >> 44) }
+
+pub inline fn from(row: Row) -> Offset { Int((row >> 22) & offset_mask) }
+
+pub inline fn until(row: Row) -> Offset { Int(row & offset_mask) }
+
+pub fn span(row: Row) -> Span { Span { from: day_at(from(row)), until: day_at(until(row)) } }
+
+pub inline fn offset_of(day: Day) -> Offset { day - first_day }
+
+pub inline fn day_at(offset: Offset) -> Day { Day(offset + first_day) }
+
+pub inline fn overlaps(row: Row, days: Span) -> Bool {
+  (from(row) <= offset_of(days.until)) & (until(row) >= offset_of(days.from))
+}
+
+// Returns the part of the row that's within these days, which it has to overlap.
+pub inline fn clipped(row: Row, days: Span) -> Row {
+  of(key(row), max(from(row), offset_of(days.from)), min(until(row), offset_of(days.until)))
+}
+
+// Sorts the rows and drops repeats. Most rows are in place already, or close to it.
+pub fn tidy(edit rows: List<Row>) {
+  var moves_left = rows.size
+  for next in 1..rows.size {
+    row = rows[next]
+    if rows[next - 1] <= row { continue }
+    var at = next
+    while at > 0 and rows[at - 1] > row {
+      rows[at] = rows[at - 1]
+      at -= 1
+    }
+
+    rows[at] = row
+    moves_left -= next - at
+    if moves_left < 0 {
+      numbers.sort_u64s(edit rows)
+      break
+    }
+  }
+
+  rows.dedup()
+}
+
+type KeyBits = Int where 0 <= it <= 20
+type DayBits = Int where 0 <= it <= 22
+
+// Rows that are read in place from a page, where they take only the bits that they need.
+pub type Packed { words: Numbers, base: Offset, key_bits: KeyBits, day_bits: DayBits }
+
+pub simd fn put(edit page: List<u8>, rows: [Row]) {
+  var base: u32 = offset_mask, last: u32 = 0, keys: u32 = 0
+  for row in rows {
+    base = min(base, u32(from(row)))
+    last = max(last, u32(until(row)))
+    keys |= u32(key(row))
+  }
+
+  (key_bits, day_bits) = (KeyBits(keys.bit_width()), DayBits(last.saturating_sub(base).bit_width()))
+  page.put_le32(base)
+  page.extend([u8(key_bits), u8(day_bits)])
+  largest = ((u64(1) << key_bits << day_bits) -% 1) <<% day_bits | ((u64(1) << day_bits) - 1)
+  columns.put(edit page, rows.size, largest, at => {
+    row = rows[at]
+    days = (u64(from(row)) - base) | ((u64(until(row)) - base) << day_bits)
+    u64(key(row)) | (days << key_bits)
+  })
+}
+
+// Reads the rows that start at `at`, and moves `at` past them.
+pub fn Packed.read(page: [u8], edit at: Size) -> Packed {
+  from page
+
+  header = page.slice(at, at + 6) else fail columns.undecodable()
+  at += header.size
+  Packed {
+    base: Offset.of(header.load_le32(0)) else fail columns.undecodable(),
+    key_bits: KeyBits.of(header[4]) else fail columns.undecodable(),
+    day_bits: DayBits.of(header[5]) else fail columns.undecodable(),
+    words: Numbers.read(page, edit at),
+  }
+}
+
+pub inline fn Packed.count(self) -> Size { @words.size }
+
+pub inline fn Packed.key_at(self, at: Size) -> Key {
+  Key(@words.bits_at(at) & ((u64(1) << @key_bits) - 1))
+}
+
+pub inline fn Packed.at(self, at: Size) -> Row {
+  days = @words.bits_at(at) >> @key_bits
+  first = Int(days & ((u64(1) << @day_bits) - 1))
+  of(@key_at(at), @base + first, @base + Int(days >> @day_bits))
+}
+
+pub simd fn Packed.list(self) -> List<Row> { List.filled_by(@count(), at => @at(at)) }
+
+// Returns where this key's rows start or would, in sorted rows. That has to be `start` or later.
+pub inline fn Packed.seek(self, wanted: Key, start: Size) -> Size {
+  columns.gallop(start, @count(), at => @key_at(at) < wanted)
+}
+
+// Visits the key of each row from `start` up to `end`, and whether it shares a day with the span.
+// Callers use that as a number, since a branch on it couldn't be predicted.
+pub inline fn Packed.each_key(
+  self,
+  start: Size,
+  end: Size,
+  during: Span,
+  visit: fn(Size, Key, Bool),
+) {
+  (first, last) = (offset_of(during.from) - @base, offset_of(during.until) - @base)
+  (key_mask, day_mask) = ((u64(1) << @key_bits) - 1, (u64(1) << @day_bits) - 1)
+  for at in start..end {
+    word = @words.bits_at(at)
+    days = word >> @key_bits
+    is_during = (Int(days & day_mask) <= last) & (Int((days >> @day_bits) & day_mask) >= first)
+    visit(at, Key(word & key_mask), is_during)
+  }
+}
