@@ -55,6 +55,28 @@ pub fn PageFile.append(edit self, page: [u8]) -> Extent {
   extent
 }
 
+// Pages that are put together in memory, on any core, and then appended in one write. They're
+// addressed as if they came at `start`, so an extent before that is of a page that's in the file.
+pub type Draft { start: Size, bytes: List<u8> = [] }
+
+pub fn PageFile.draft(self) -> Draft { Draft { start: @end } }
+
+pub inline fn Draft.add(edit self, write: fn(edit List<u8>)) -> Extent {
+  at = @bytes.size
+  write(edit @bytes)
+  Extent { at: @start + at, size: @bytes.size - at, checksum: crc.crc32(0, @bytes[at..]) }
+}
+
+pub fn Draft.size(self) -> Size { @bytes.size }
+
+// Returns where a page is, once the draft has been written at `position`.
+pub fn Draft.placed(self, extent: Extent, position: Size) -> Extent {
+  if extent.at < @start { extent } else { Extent { ..extent, at: extent.at - @start + position } }
+}
+
+// Returns where the draft was written.
+pub fn PageFile.append_draft(edit self, draft: Draft) -> Size { @append(draft.bytes).at }
+
 // Makes every page durable, and returns the size of the file.
 pub fn PageFile.sync(self) -> Size {
   @file.sync()

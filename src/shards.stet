@@ -1,0 +1,154 @@
+// Seafarers are divided by id into shards, each of which has pages for its people, their
+// certificates and its index. So cores work on shards by themselves, and the answers from each in
+// turn are already in order of id.
+import ./columns { Numbers }
+import ./labels { Labels }
+import ./lapses { Cover }
+import ./page_file { Draft, Extent, PageFile }
+import ./roster { Ids, Names, Roster }
+import ./rows { Packed, Row }
+import ./spans { Span }
+
+// The number of a kind of certificate.
+pub type Kind = Size
+
+// One kind in one shard. `holders` counts those who have a substitute, as `index` does.
+pub data Holding {
+  kind: Kind,
+  holders: Size,
+  row_count: Size = 0,
+  certificates: Extent? = none,
+  index: Extent? = none,
+}
+
+// It has the ids from `first_id` up to the next shard's. `holdings` is in order of kind.
+pub data Shard {
+  first_id: List<u8>,
+  people: Size,
+  ids: Extent,
+  names: Extent,
+  joined: Extent,
+  holdings: List<Holding>,
+}
+
+// What the index depends on, apart from the certificates. `substitutes` has a list for each kind.
+pub data Terms { horizon: Span?, substitutes: List<List<Kind>> }
+
+// A shard's people in memory, with the sorted certificates of each kind.
+pub data Crew { roster: Roster = Roster {}, certificates: List<List<Row>> }
+
+pub fn Crew.new(kind_count: Size) -> Crew {
+  Crew { certificates: List.filled(kind_count, List<Row>()) }
+}
+
+// Returns the people from `start` up to `end`.
+pub fn Crew.part(self, start: Size, end: Size) -> Crew {
+  var people = Roster {}
+  people.extend(@roster, start, end)
+  certificates = @certificates.map(all => {
+    first = all.partition_point(row => rows.key(row) < start)
+    all[first..all.partition_point(row => rows.key(row) < end)].map(
+      row => rows.with_key(row, rows.key(row) - start)
+    )
+  })
+
+  Crew { roster: people, certificates }
+}
+
+// Returns the certificates that count for this kind. A substitute's own substitutes don't.
+pub fn Crew.accepted(self, kind: Kind, terms: Terms) -> List<Row> {
+  var all = copy @certificates[kind]
+  for other in terms.substitutes[kind] { all.extend(@certificates[other]) }
+  rows.tidy(edit all)
+  all
+}
+
+pub fn Crew.write(self, terms: Terms, edit draft: Draft) -> Shard {
+  require @roster.count() > 0
+
+  Shard {
+    first_id: copy @roster.ids.at(0),
+    people: @roster.count(),
+    ids: draft.add((edit page) => roster.put_ids(edit page, @roster.ids)),
+    names: draft.add((edit page) => roster.put_names(edit page, @roster.names)),
+    joined: draft.add((edit page) => columns.put_sizes(edit page, @roster.joined)),
+    holdings: @write_holdings(terms, edit draft),
+  }
+}
+
+fn Crew.write_holdings(self, terms: Terms, edit draft: Draft) -> List<Holding> {
+  var holdings = List<Holding>()
+  for kind, own in @certificates {
+    has_others = terms.substitutes[kind].any(other => not @certificates[other].is_empty())
+    if own.is_empty() and not has_others { continue }
+    merged = if has_others { @accepted(kind, terms) } else { [] }
+    accepted = if has_others { merged[..] } else { own[..] }
+    var holding = Holding { kind, holders: 0, row_count: own.size }
+    if not own.is_empty() {
+      holding.certificates = draft.add((edit page) => rows.put(edit page, own))
+    }
+
+    index = draft.add((edit page) => {
+      holding.holders = lapses.put(edit page, accepted, @roster.count(), terms.horizon)
+    })
+
+    holdings.push(Holding { ..holding, index })
+  }
+
+  holdings
+}
+
+// Lets `change` edit the address of each of the shard's pages.
+pub fn Shard.each_extent<E>(edit self, change: fn(edit Extent) fails E) {
+  change(edit @ids)
+  change(edit @names)
+  change(edit @joined)
+  for edit holding in @holdings {
+    if edit holding.certificates is some(extent) { change(edit extent) }
+    if edit holding.index is some(extent) { change(edit extent) }
+  }
+}
+
+pub fn Shard.byte_count(self) -> Size {
+  @ids.size
+    + @names.size
+    + @joined.size
+    + @holdings.sum(holding => (holding.certificates?.size else 0) + (holding.index?.size else 0))
+}
+
+pub fn Shard.holding(self, kind: Kind) -> read Holding? {
+  found = try @holdings.get(@holdings.partition_point(holding => holding.kind < kind))
+  if found.kind == kind { found } else { none }
+}
+
+pub fn Shard.read_ids(self, file: PageFile) -> Labels { Ids.read(file.read(@ids)).part(0, @people) }
+
+pub fn Shard.read_roster(self, file: PageFile) -> Roster {
+  var at: Size = 0
+  Roster {
+    ids: @read_ids(file),
+    names: Names.read(file.read(@names)).all(),
+    joined: Numbers.read(file.read(@joined), edit at).list(),
+  }
+}
+
+// Returns the certificates of one kind, in order.
+pub fn Shard.read_certificates(self, file: PageFile, kind: Kind) -> List<Row> {
+  extent = @holding(kind)?.certificates else return []
+  var at: Size = 0
+  Packed.read(file.read(extent), edit at).list()
+}
+
+pub fn Shard.read_crew(self, file: PageFile, kind_count: Size) -> Crew {
+  var crew = Crew { ..Crew.new(kind_count), roster: @read_roster(file) }
+  for holding in @holdings {
+    crew.certificates[holding.kind] = @read_certificates(file, holding.kind)
+  }
+
+  crew
+}
+
+pub fn Shard.read_cover(self, file: PageFile, kind: Kind) -> Cover {
+  extent = @holding(kind)?.index else return Cover.empty(@people)
+  Cover.read(file.read(extent), @people)
+}

@@ -1,0 +1,44 @@
+import system { FakeDisk }
+
+with Fs, Disk, FileInfo, FileControl = FakeDisk.new()
+
+fn held(slot: rows.Key, from: spans.Day, until: spans.Day) -> Row {
+  rows.of_span(slot, Span { from, until })
+}
+
+fn sample() -> Crew {
+  var people = Roster {}
+  for n, id in ["a", "b", "c"] { people.push(id, "Name of {id}", n % 2) }
+  Crew { roster: people, certificates: [[held(0, 1, 9), held(2, 1, 4)], [held(2, 5, 9)], [], []] }
+}
+
+// Kind 1 stands in for kinds 0 and 2, and kind 2 for kind 3.
+fn stored(crew: Crew, edit file: PageFile) -> Shard {
+  terms = Terms { horizon: Span { from: 0, until: 20 }, substitutes: [[1], [], [1], [2]] }
+  var draft = file.draft(), shard = crew.write(terms, edit draft)
+  _ = file.append("another shard's")
+  position = file.append_draft(draft)
+  shard.each_extent((edit extent) => extent = draft.placed(extent, position))
+  expect shard.byte_count() == draft.size()
+  shard
+}
+
+test "a crew reads back from its shard" {
+  var file = PageFile.create("pages")
+  expect stored(sample(), edit file).read_crew(file, 4) == sample()
+}
+
+test "the index counts a substitute, but not a substitute's own" {
+  var file = PageFile.create("pages")
+  shard = stored(sample(), edit file)
+  expect shard.holdings.map(it => (it.kind, it.holders, it.row_count))
+    == [(0, 2, 2), (1, 1, 1), (2, 1, 0)]
+  expect shard.read_cover(file, 0).covered(Span { from: 2, until: 8 }) == [0b101]
+  expect shard.read_cover(file, 3).held == [0]
+}
+
+test "a part of a crew has its own slots" {
+  part = sample().part(1, 3)
+  expect part.roster.ids.at(0) == "b".bytes and part.roster.joined == [1, 0]
+  expect part.certificates == [[held(1, 1, 4)], [held(1, 5, 9)], [], []]
+}
