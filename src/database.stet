@@ -2,11 +2,50 @@
 import ./page_file { Damaged, PageFile }
 import ./records { Refused }
 import ./schema { Schema, Seafarer }
-import ./spans { Span }
+import ./shards { Kind, Terms }
+import ./spans { Day, Span }
 import ./tables { Column, Table }
 
 // The tables as of one moment, and the file that has their pages.
 pub data Database { schema: Schema, file: PageFile }
+
+// A horizon is widened to a multiple of this, so that most new voyages don't need a new index.
+const horizon_step = 32
+
+// Returns a horizon that has every voyage, which is the present one if that will do.
+pub fn Database.needed_horizon(self) -> Span? {
+  var all: Span? = none
+  @schema.berths.each_row(@file, (_, voyage) => {
+    so_far = all else voyage
+    all = Span { from: min(so_far.from, voyage.from), until: max(so_far.until, voyage.until) }
+  })
+
+  voyages = all else return @schema.horizon
+  if @schema.horizon is some(horizon) and horizon.contains(voyages) { return horizon }
+  from = Int(voyages.from).floor_div(horizon_step) * horizon_step
+  until = (Int(voyages.until).floor_div(horizon_step) + 1) * horizon_step - 1
+  Span { from: Day.of(from) else voyages.from, until: Day.of(until) else voyages.until }
+}
+
+// Gives a number to each kind in the list of substitutes.
+pub fn Database.number_substitutes(edit self) {
+  var names = List<Text>()
+  @schema.substitutes.each_row(@file, (kind, other) => names.extend([kind, other]))
+  for name in names { _ = @schema.number_kind(name) }
+}
+
+pub fn Database.terms(self) -> Terms {
+  var substitutes = List.filled(@schema.kinds.size, List<Kind>())
+  @schema.substitutes.each_row(@file, (kind, other) => {
+    substitutes[@kind_of(kind)].push(@kind_of(other))
+  })
+
+  Terms { horizon: @schema.horizon, substitutes }
+}
+
+fn Database.kind_of(self, name: Str) -> Kind {
+  @schema.kinds.get(name) else fail Damaged { reason: "the substitute {name} has no number" }
+}
 
 pub fn Database.numbers_of(self, ids: [Text]) -> List<u32> {
   value_of_each(@schema.numbers, @file, ids, "seafarer")

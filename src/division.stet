@@ -1,5 +1,5 @@
-// Three ways to find who is in every one of some groups, or in all but `allowed` of them. Each
-// returns the people's numbers in order. There have to be more groups than `allowed`, since
+// Three ways to find who is in every one of some groups, or in all but `allowed` of them. Counting
+// and probing return the people's numbers in order. They need more groups than `allowed`, since
 // otherwise the answer is everyone, including those who are in no group.
 import bitset { BitSet }
 
@@ -60,12 +60,14 @@ pub fn Counters.by_counting(edit self, groups: [List<u32>], allowed: Size) -> Li
   found
 }
 
-// Works on 64 people at a time. `within[n]` has those who have missed at most n groups so far.
-pub fn by_bitmaps(groups: [Frozen<BitSet>], people: Size, allowed: Size) -> List<Size> {
-  require allowed < groups.size
-  claim every person: Size {
-    result.has(person)
-      == (person < people and groups.count(group => not group.has(person)) <= allowed)
+// Works on 64 people at a time. Set n of the result has those who miss at most n groups.
+pub fn by_bitmaps(groups: [Frozen<BitSet>], people: Size, allowed: Size) -> List<BitSet> {
+  claim result.size == allowed + 1
+  claim every n in 0..allowed + 1 {
+    every person: Size {
+      result[n].has(person)
+        == (person < people and groups.count(group => not group.has(person)) <= n)
+    }
   }
 
   var within = List.filled(allowed + 1, BitSet.new().complement(people))
@@ -95,7 +97,7 @@ pub fn by_bitmaps(groups: [Frozen<BitSet>], people: Size, allowed: Size) -> List
     within[0].retain_all(group)
   }
 
-  within[allowed].list()
+  within
 }
 
 // Needs only the first `allowed + 1` groups whole, since anyone who is in none of those has missed

@@ -22,7 +22,8 @@ test "the three methods agree with the definition" (picks: Groups) {
       .filled_by(people, person => u32(person))
       .filter(person => groups.count(group => not group.has(person)) <= allowed)
     expect counters.by_counting(groups, allowed) == expected
-    expect by_bitmaps(bitmaps, people, allowed).map(person => u32(person)) == expected
+    expect by_bitmaps(bitmaps, people, allowed)[allowed].list().map(person => u32(person))
+      == expected
     expect probe(groups, allowed, edit asked) == expected
   }
 }

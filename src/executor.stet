@@ -1,46 +1,75 @@
-// Answers a question about any number of berths. They share each page that's read, and those on
-// the same voyage share their bitmaps too.
+// Answers a question about any number of berths. Each core takes a shard at a time, and answers a
+// group of berths from it. They share each page that's read, and those on the same voyage share
+// their bitmaps too.
 import bitset { BitSet }
-import ./database { Database, unknown_holder }
+import cores
+import io
+import ./database { Database }
 import ./division { Counters }
+import ./lapses { Cover }
+import ./listing { Format, Listing }
+import ./page_file { Damaged, PageFile }
 import ./plans { Method, Need, Plan }
-import ./schema { Seafarer }
+import ./shards { Kind, Shard }
 import ./spans { Span }
-import ./tables { Reader, Table }
+
+// A group's answers are all in memory at once, with a bit for each person in each of their tiers.
+const tiers_in_group = 128
 
 // With no berths, it's about all of them. `allowed` is how many requirements a person may miss.
-pub data Question { berths: List<Text>, allowed: Size, method: Method? }
+pub data Question { berths: List<Text>, allowed: Size, method: Method?, format: Format }
 
-// `is_held` is false if the person has neither this kind nor a substitute, for any dates.
-pub data Gap { kind: Text, is_held: Bool, lapses: List<Span> }
-
-pub data Match { seafarer: Seafarer, gaps: List<Gap> }
-
+// `kinds` is in order of name.
 pub data Berth { id: Text, voyage: Span, kinds: List<Text> }
 
-// Matches are in order of how many gaps they have, and then by id. `pages_read` is how many
-// pages of the index the method needed that no earlier berth had.
-pub data Answer { berth: Berth, plan: Plan, pages_read: Size, matches: List<Match> }
+// How a berth is answered. Both lists have its kinds' positions among those of the group.
+pub data Inquiry { berth: Berth, plan: Plan, by_name: List<Size>, by_rarity: List<Size> }
 
-type Executor {
-  database: read Database,
-  people: Size,
-  seafarers: Reader<u32, Seafarer>,
-  covers: Map<Text, Reader<u32, Span>> = Map(),
-  bitmaps: Map<Text, Frozen<BitSet>> = Map(),  // These are for the current voyage.
-  counters: Counters? = none,
+// The people in a shard who miss the same number of a berth's requirements.
+pub data Tier { slots: BitSet, count: Size }
+
+// One berth in one shard. Those in `tiers[n]` miss n requirements. `pages_read` is how many pages
+// of the index the method needed that no earlier berth of the group had.
+pub data Finding { tiers: List<Tier>, pages_read: Size }
+
+// One shard's part of the answers. It has the index too, if there are gaps to name.
+pub data Share { findings: List<Finding>, listing: Listing, covers: List<Cover?> }
+
+// All that it takes to print the answers for a group of berths, with nothing left to read.
+pub data Answers { inquiries: List<Inquiry>, shares: List<Share>, format: Format }
+
+// Reports on the berths a group at a time, in order of their voyages.
+pub fn run<E>(database: Database, question: Question, report: fn(Answers) fails E) {
+  var kinds = Map<Text, Size>()
+  inquiries = inquiries_for(database, question, edit kinds)
+  numbers = kinds.keys().map(name => database.schema.kinds.get(name))
+  var start: Size = 0
+  while start < inquiries.size {
+    var end = start, tiers = 0
+    while end < inquiries.size and tiers < tiers_in_group {
+      tiers += min(question.allowed, inquiries[end].by_name.size) + 1
+      end += 1
+    }
+
+    group = inquiries[start..end]
+    shares = cores.map(database.schema.shards, shard => {
+      share_of(database.file, shard, numbers, group, question)
+    })
+
+    report(Answers { inquiries: copy group, shares, format: question.format })
+    start = end
+  }
 }
 
-// Reports on each berth, in order of their voyages.
-pub fn run<E>(database: Database, question: Question, report: fn(Answer) fails E) {
-  var executor = Executor {
-    database,
-    people: database.schema.next_number,
-    seafarers: database.schema.seafarers.reader(),
-  }
-
+// Plans each berth, and gives each kind that they require a position in `kinds`.
+fn inquiries_for(
+  database: Database,
+  question: Question,
+  edit kinds: Map<Text, Size>,
+) -> List<Inquiry> {
+  var inquiries = List<Inquiry>(), holders = Map<Text, Size>()
+  people = database.schema.people()
   for together in chosen_berths(database, question.berths).chunks_by(berth => berth.voyage) {
-    executor.bitmaps.clear()
     var sharers = Map<Text, Int>()
     for berth in together {
       for kind in berth.kinds { sharers.increment(kind) }
@@ -48,22 +77,18 @@ pub fn run<E>(database: Database, question: Question, report: fn(Answer) fails E
 
     for berth in together {
       needs = berth.kinds.map(kind => {
-        holders = database.schema.covers.get(kind)?.key_count() else 0
-        Need { kind, holders, sharers: sharers[kind] }
+        count = holders.get_or_insert_by(kind, () => database.schema.holders(kind))
+        Need { kind, holders: count, sharers: sharers[kind] }
       })
 
-      plan = plans.plan(needs, executor.people, question.allowed, question.method)
-      read_before = executor.pages_read(berth.kinds)
-      numbers = executor.shortlist(plan, berth.voyage, question.allowed)
-      pages_read = executor.pages_read(berth.kinds) - read_before
-      matches = executor.name_gaps(berth, numbers)
-      if matches.any(found => found.gaps.size > question.allowed) {
-        panic("a method let too many in")
-      }
-
-      report(Answer { berth, plan, pages_read, matches })
+      plan = plans.plan(needs, people, question.allowed, question.method)
+      by_name = berth.kinds.map(kind => kinds.get_or_insert(kind, kinds.size))
+      by_rarity = plan.needs.map(need => kinds[need.kind])
+      inquiries.push(Inquiry { berth, plan, by_name, by_rarity })
     }
   }
+
+  inquiries
 }
 
 fn chosen_berths(database: Database, asked: [Text]) -> List<Berth> {
@@ -82,105 +107,129 @@ fn chosen_berths(database: Database, asked: [Text]) -> List<Berth> {
   berths.sorted_by(berth => berth.voyage)
 }
 
-// Returns the numbers of the people who miss at most `allowed` requirements, in order.
-fn Executor.shortlist(edit self, plan: Plan, voyage: Span, allowed: Size) -> List<u32> {
-  match plan.method {
-    none => {
-      var everyone = List<u32>()
-      @seafarers.each_page(@database.file, rows => everyone.extend(rows.keys))
-      everyone
+// Works on one shard. Its lists are by the position of a kind. One that nobody has ever held has no
+// number.
+type Executor {
+  file: read PageFile,
+  shard: read Shard,
+  numbers: [Kind?],
+  covers: List<Cover?>,
+  bitmaps: Map<Size, Frozen<BitSet>> = Map(),  // These are for the current voyage.
+  counters: Counters? = none,
+  pages_read: Size = 0,
+}
+
+fn share_of(
+  file: PageFile,
+  shard: Shard,
+  numbers: [Kind?],
+  group: [Inquiry],
+  question: Question,
+) -> Share {
+  var executor = Executor { file, shard, numbers, covers: List.filled_by(numbers.size, _ => none) }
+  var findings = List<Finding>(), listed = BitSet.new()
+  for at, inquiry in group {
+    if at > 0 and group[at - 1].berth.voyage != inquiry.berth.voyage { executor.bitmaps.clear() }
+    finding = executor.find(inquiry, question.allowed)
+    for tier in finding.tiers { listed.add_all(tier.slots) }
+    findings.push(finding)
+  }
+
+  has_gaps = findings.any(finding => finding.tiers[1..].any(tier => tier.count > 0))
+  Share {
+    findings,
+    listing: Listing.read(file, shard, listed, question.format),
+    covers: if has_gaps { take executor.covers } else { [] },
+  }
+}
+
+fn Executor.find(edit self, inquiry: Inquiry, allowed: Size) -> Finding {
+  (kinds, voyage, read_before) = (inquiry.by_rarity, inquiry.berth.voyage, @pages_read)
+  found = match inquiry.plan.method {
+    none | some(:bitmaps) => {
+      groups = kinds.map(kind => @bitmap(kind, voyage))
+      var within = division.by_bitmaps(groups, @shard.people, min(allowed, kinds.size))
+      for n in reverse 1..within.size { within[n].remove_all(within[n - 1]) }
+      return Finding { tiers: tiers_of(within), pages_read: @pages_read - read_before }
     }
     some(:counting) => {
-      groups = plan.needs.map(need => @covered(need.kind, voyage))
-      var counters = @counters.take() else Counters.new(@people)
-      found = counters.by_counting(groups, allowed)
+      groups = kinds.map(kind => @covered(kind, voyage))
+      var counters = @counters.take() else Counters.new(@shard.people)
+      counted = counters.by_counting(groups, allowed)
       @counters = counters
-      found
-    }
-    some(:bitmaps) => {
-      groups = plan.needs.map(need => @bitmap(need.kind, voyage))
-      division.by_bitmaps(groups, @people, allowed).map(number => u32(number))
+      counted
     }
     some(:probing) => {
-      rarest = plan.needs[..allowed + 1].map(need => @covered(need.kind, voyage))
-      division.by_probing(rarest, plan.needs.size, (at, candidates) => {
-        var answers = List<Bool>()
-        @look_up(
-          plan.needs[at].kind,
-          candidates,
-          (_, runs) => answers.push(spans.covers(runs, voyage)),
-        )
-        answers
+      rarest = kinds[..allowed + 1].map(kind => @covered(kind, voyage))
+      division.by_probing(rarest, kinds.size, (at, candidates) => {
+        @cover(kinds[at]).are_covered(candidates, voyage)
       })
     }
   }
+
+  pages_read = @pages_read - read_before
+  Finding { tiers: @sort_into_tiers(found, inquiry, allowed), pages_read }
 }
 
-// Looks up every requirement again for each person, so no method's word is taken for a match.
-fn Executor.name_gaps(edit self, berth: Berth, numbers: [u32]) -> List<Match> {
-  var matches = List<Match>()
-  @seafarers.look_up(@database.file, numbers, (_, rows) => {
-    matches.push(Match { seafarer: rows.first() else fail unknown_holder(), gaps: [] })
-  })
-
-  for kind in berth.kinds {
-    @look_up(kind, numbers, (at, runs) => if not spans.covers(runs, berth.voyage) {
-      lapses = spans.uncovered(runs, berth.voyage)
-      matches[at].gaps.push(Gap { kind, is_held: not runs.is_empty(), lapses })
-    })
+// Counting and probing don't say how many requirements each person misses, so this looks them up.
+fn Executor.sort_into_tiers(
+  edit self,
+  found: [u32],
+  inquiry: Inquiry,
+  allowed: Size,
+) -> List<Tier> {
+  var misses = List.filled(found.size, 0)
+  if allowed > 0 and not found.is_empty() {
+    for kind in inquiry.by_rarity {
+      for at, is_covered in @cover(kind).are_covered(found, inquiry.berth.voyage) {
+        misses[at] += Int(not is_covered)
+      }
+    }
   }
 
-  matches.sort_by(found => (found.gaps.size, found.seafarer.id[..]))
-  matches
+  var tiers = List.filled(allowed + 1, lapses.no_slots(@shard.people))
+  for at, slot in found { lapses.add(edit tiers[misses[at]], slot) }
+  var sets = List<BitSet>()
+  for slots in take tiers { sets.push(BitSet.of_words(slots)) }
+  tiers_of(sets)
+}
+
+fn tiers_of(take sets: List<BitSet>) -> List<Tier> {
+  var tiers = List<Tier>()
+  for slots in take sets {
+    count = lapses.count(slots.key())
+    tiers.push(Tier { slots, count })
+  }
+
+  tiers
 }
 
 // Returns everyone who is covered for the whole voyage, in order.
-fn Executor.covered(edit self, kind: Str, voyage: Span) -> List<u32> {
-  var numbers = List<u32>()
-  @open(kind)
-  @covers[kind].each_page(@database.file, rows => {
-    // Storing every key and keeping only some avoids a branch that can't be predicted.
-    var kept = numbers.size
-    numbers.grow_by(rows.keys.size, 0)
-    for at, run in rows.values {
-      numbers[kept] = rows.keys[at]
-      kept += Int(run.contains(voyage))
-    }
-
-    numbers.truncate(kept)
-  })
-
-  numbers
+fn Executor.covered(edit self, kind: Size, voyage: Span) -> List<u32> {
+  var slots = List<u32>()
+  lapses.each_slot(@bitmap(kind, voyage).key(), slot => slots.push(u32(slot)))
+  slots
 }
 
-fn Executor.bitmap(edit self, kind: Str, voyage: Span) -> Frozen<BitSet> {
+fn Executor.bitmap(edit self, kind: Size, voyage: Span) -> Frozen<BitSet> {
   if not @bitmaps.has(kind) {
-    var words = List.filled(@people.ceil_div(64), u64(0))
-    @open(kind)
-    @covers[kind].each_page(
-      @database.file,
-      rows => for at, number in rows.keys {
-        words[number / 64] |= u64(rows.values[at].contains(voyage)) << (number % 64)
-      },
-    )
-
-    @bitmaps[kind] = Frozen.of(BitSet.of_words(words))
+    slots = @cover(kind).covered(voyage)
+    @bitmaps[kind] = Frozen.of(BitSet.of_words(slots))
   }
 
   @bitmaps[kind]
 }
 
-fn Executor.look_up(edit self, kind: Str, numbers: [u32], visit: fn(Int, [Span])) {
-  @open(kind)
-  @covers[kind].look_up(@database.file, numbers, visit)
-}
+// Reads a kind's index, the first time that it's needed.
+fn Executor.cover(edit self, kind: Size) -> edit Cover fails io.Error | Damaged {
+  if @covers[kind] is none {
+    @covers[kind] = if @numbers[kind] is some(number) and @shard.holding(number) is not none {
+      @pages_read += 1
+      @shard.read_cover(@file, number)
+    } else {
+      Cover.empty(@shard.people)
+    }
+  }
 
-fn Executor.pages_read(self, kinds: [Text]) -> Size {
-  kinds.sum(kind => @covers.get(kind)?.pages_read else 0)
-}
-
-// A kind that nobody holds has no index, and reads as an empty one.
-fn Executor.open(edit self, kind: Str) {
-  if @covers.has(kind) { return }
-  @covers[kind] = (@database.schema.covers.get(kind) else Table<u32, Span>.new()).reader()
+  @covers[kind] else panic("it has just been read")
 }

@@ -1,17 +1,22 @@
 // Compares the engine with a model that's written from the spec, and looks at every person on every
 // day. The world is tiny, so that duplicates, renewals and substitutes keep meeting.
+import csv
 import random { Rng }
-import system { FakeDisk }
+import system { FakeDisk, FakeStdout }
 import ./audit
 import ./changes
+import ./legacy
+import ./report
+import ./schema { Seafarer }
+import ./spans { date_of }
 import ./records { Batch, Certificate }
 import ./store
 
-with Fs, Disk, FileInfo, FileControl = FakeDisk.new()
+with Fs, Disk, FileInfo, FileControl = FakeDisk.new(), Stdout, Console = FakeStdout.new()
 
-const person_ids: List<Text> = ["p1", "p2", "p3", "p4", "p5"]
-const berth_ids: List<Text> = ["b1", "b2", "b3"]
-const kind_ids: List<Text> = ["A", "B", "C", "D"]
+const person_ids: List<Text> = ["p1", "p2", "p3", "p4,\"x\"", "p5"]
+const berth_ids: List<Text> = ["b1", "b2", "b3,x"]
+const kind_ids: List<Text> = ["A", "B", "C", "D,x"]
 
 data Held { person: Text, kind: Text, valid: Span }
 
@@ -69,7 +74,7 @@ fn Model.add(edit self, rows: Model) {
 
 fn Model.batch(self) -> Batch {
   var batch = Batch { berths: @berths, requirements: @requirements, substitutes: @substitutes }
-  batch.seafarers = @people.map(id => (id, Seafarer { id, name: "Name" }))
+  batch.seafarers = @people.map(id => (id, Seafarer { id, name: "Name of {id}" }))
   for held in @held {
     holder = batch.holders.get_or_insert(held.person, batch.holders.size)
     batch.certificates.get_or_insert(held.kind, []).push(Certificate { holder, valid: held.valid })
@@ -115,28 +120,75 @@ fn some_additions(edit rng: Rng, model: Model) -> Model {
   rows
 }
 
-fn expect_agrees(database: Database, model: Model, allowed: Size, method: Method?) {
-  var answered = List<(Text, Span)>()
-  run(database, Question { berths: [], allowed, method }, answer => {
-    answered.push((answer.berth.id, answer.berth.voyage))
-    lines = answer.matches.map(found => {
-      (
-        found.seafarer.id,
-        found.gaps.map(gap => (gap.kind, gap.is_held, gap.lapses.flat_map(days_of))),
-      )
+// Returns each stretch of consecutive days.
+fn stretches(days: [Int]) -> List<Span> {
+  firsts = days.filter(day => not days.has(day - 1))
+  lasts = days.filter(day => not days.has(day + 1))
+  List.filled_by(firsts.size, n => Span { from: spans.Day(firsts[n]), until: spans.Day(lasts[n]) })
+}
+
+fn plain_text(berth: Text, voyage: Span, lines: [Line]) -> Text {
+  short = lines.count(line => not line.1.is_empty())
+  var text = "{berth}, {voyage}: {lines.size - short} qualified"
+  text.add(if short == 0 { "\n" } else { ", {short} short\n" })
+  for (id, gaps) in lines {
+    text.add(if gaps.is_empty() { "  qualified" } else { "  missing {gaps.size}" })
+    text.add("  {id} Name of {id}\n")
+    for (kind, is_held, days) in gaps {
+      dates = stretches(days).map(lapse => "{lapse}").join(", ")
+      text.add("               {kind}: {if is_held { "not valid {dates}" } else { "not held" }}\n")
+    }
+  }
+
+  text
+}
+
+fn plain_csv(berth: Text, lines: [Line]) -> Text {
+  var out = csv.Writer.for_programs(',', line_ending: :lf)
+  for (id, gaps) in lines {
+    person = [berth, id, "Name of {id}", "{gaps.size}"]
+    if gaps.is_empty() { out.write_row(person + ["", "", ""]) }
+    for (kind, _, days) in gaps {
+      for lapse in stretches(days) {
+        out.write_row(person + [kind, "{date_of(lapse.from)}", "{date_of(lapse.until)}"])
+      }
+    }
+  }
+
+  out.take_text()
+}
+
+fn Model.report(self, allowed: Size, format: Format) -> Text {
+  var text = ""
+  for (berth, voyage) in @berths.sorted_by(berth => (berth.1, berth.0)) {
+    lines = @lines(berth, voyage, allowed)
+    text.add(
+      if format is :csv { plain_csv(berth, lines) } else { plain_text(berth, voyage, lines) }
+    )
+  }
+
+  text
+}
+
+fn Model.holders(self, kind: Text) -> Int {
+  @people.count(person => @held.any(held => {
+    held.person == person and (held.kind == kind or @substitutes.has((kind, held.kind)))
+  }))
+}
+
+fn expect_agrees(database: Database, model: Model, allowed: Size, format: Format) {
+  expected = model.report(allowed, format)
+  for method in Method.all {
+    before = Stdout.out.size
+    run(database, Question { berths: [], allowed, method, format }, answers => {
+      report.print_all(answers, explains: false, piece_size: 2)
+      for inquiry in answers.inquiries {
+        for need in inquiry.plan.needs { expect need.holders == model.holders(need.kind) }
+      }
     })
 
-    expect lines == model.lines(answer.berth.id, answer.berth.voyage, allowed)
-
-    for need in answer.plan.needs {
-      expect need.holders == model.people.count(person => model.held.any(held => {
-        held.person == person
-          and (held.kind == need.kind or model.substitutes.has((need.kind, held.kind)))
-      }))
-    }
-  })
-
-  expect answered == model.berths.sorted_by(berth => (berth.1, berth.0))
+    expect Stdout.out[before..].utf8_lossy() == expected
+  }
 }
 
 test "after any changes, every method agrees with a day-by-day model" (seed: u32) {
@@ -153,10 +205,11 @@ test "after any changes, every method agrees with a day-by-day model" (seed: u32
     )
     store.compact("db", is_forced: rng.chance(0.2))
 
-    database = store.open("db")
+    var database = store.open("db")
     audit.verify(database)
+    legacy.convert(edit database, shard_size: 3)
     for allowed in 0..4 {
-      for method in Method.all { expect_agrees(database, model, allowed, method) }
+      for format in Format.all { expect_agrees(database, model, allowed, format) }
     }
   }
 }

@@ -4,11 +4,17 @@ import ./columns { Numbers }
 // A copy of a fixed size is a few instructions, where one of any size is a call.
 const block = 32
 
-// Adds `source[start..end]` to `out`. It's quickest if `source` has a block's bytes after `start`.
-pub inline fn add_part(edit out: List<u8>, source: [u8], start: Size, end: Size) {
-  if end - start <= block and start + block <= source.size {
+// Adds `source[start..end]` to `out`. It's quickest if `source` has `step` bytes after `start`.
+pub inline fn add_part(
+  edit out: List<u8>,
+  source: [u8],
+  start: Size,
+  end: Size,
+  step: Size = block,
+) {
+  if end - start <= step and start + step <= source.size {
     size = out.size + end - start
-    out.extend(source[start..start + block])
+    out.extend(source[start..start + step])
     out.truncate(size)
   } else {
     out.extend(source[start..end])
@@ -19,6 +25,16 @@ pub inline fn add_part(edit out: List<u8>, source: [u8], start: Size, end: Size)
 pub type Labels { pub bytes: List<u8> = [], bounds: List<Size> = [0] }
 
 pub fn Labels.new() -> Labels { Labels {} }
+
+pub fn Labels.with_room(count: Size) -> Labels {
+  var all = Labels {}
+  all.bytes.reserve((count + 2) * block)
+  all.bounds.reserve(count)
+  all
+}
+
+// Makes the last labels as quick to copy as the rest. No more may be added.
+pub fn Labels.pad(edit self) { @bytes.grow_by(2 * block, 0) }
 
 pub inline fn Labels.count(self) -> Size { @bounds.size - 1 }
 
@@ -34,6 +50,11 @@ pub inline fn Labels.end_label(edit self) { @bounds.push(@bytes.size) }
 
 pub inline fn Labels.add_to(self, edit out: List<u8>, at: Size) {
   add_part(edit out, @bytes, @bounds[at], @bounds[at + 1])
+}
+
+// The same, for labels that are often longer than a block.
+pub inline fn Labels.add_long_to(self, edit out: List<u8>, at: Size) {
+  add_part(edit out, @bytes, @bounds[at], @bounds[at + 1], 2 * block)
 }
 
 // Adds the labels of `other` from `start` up to `end`.

@@ -7,6 +7,7 @@ import ./changes
 import ./dump
 import ./executor { Question }
 import ./invent { Agency }
+import ./legacy
 import ./page_file { Damaged }
 import ./plans { Method }
 import ./records { Batch, Refused, Sheet }
@@ -63,15 +64,17 @@ fn run(command: Command) {
 }
 
 fn find(folder: Path, berths: [Text], options: Find) {
-  database = store.open(folder)
-  question = Question { berths: copy berths, allowed: options.missing, method: options.method }
-  io.with_stdout(add => {
-    if options.csv { add(report.csv_header) }
-    executor.run(database, question, answer => {
-      if options.explain { io.print_error(report.explanation(answer)) }
-      if options.csv { report.write_csv(answer, add) } else { report.write_text(answer, add) }
-    })
-  })
+  var database = store.open(folder)
+  legacy.convert(edit database)
+  question = Question {
+    berths: copy berths,
+    allowed: options.missing,
+    method: options.method,
+    format: if options.csv { :csv } else { :text },
+  }
+
+  if options.csv { report.print(report.csv_header) }
+  executor.run(database, question, answers => report.print_all(answers, options.explain))
 }
 
 fn change(folder: Path, to_remove: [cli.FileOrDash], to_add: [cli.FileOrDash]) {

@@ -13,13 +13,14 @@ pub data Damaged { reason: Text }
 // page that's stale or in the wrong place.
 pub data Extent { at: Size, size: Size, checksum: u32 }
 
-pub type PageFile { file: io.File, pub readonly end: Size }
+// A file that's only open for reading keeps what's appended to it in `unsaved`.
+pub type PageFile { file: io.File, pub readonly end: Size, unsaved: List<u8>? = none }
 
 // `end` is the size that the file had at the last commit.
 pub fn PageFile.open(path: Path, end: Size) -> PageFile {
   file = io.open(path) catch io.Error { reason: :missing, .. } { fail missing() }
   if file.size() < end { fail cut_short() }
-  PageFile { file, end }
+  PageFile { file, end, unsaved: [] }
 }
 
 // Drops whatever an unfinished change left after `end`, and starts on a fresh block.
@@ -40,6 +41,11 @@ pub fn PageFile.create(path: Path) -> PageFile {
 }
 
 pub fn PageFile.read(self, extent: Extent) -> List<u8> {
+  if @unsaved is some(tail) and extent.at >= @end - tail.size {
+    start = extent.at - (@end - tail.size)
+    return copy (tail.slice(start, start + extent.size) else fail cut_short())
+  }
+
   page = @file.read_exact(extent.at, extent.size) else fail cut_short()
   if crc.crc32(0, page) != extent.checksum {
     fail Damaged { reason: "the page at byte {extent.at} has the wrong checksum" }
@@ -50,7 +56,7 @@ pub fn PageFile.read(self, extent: Extent) -> List<u8> {
 
 pub fn PageFile.append(edit self, page: [u8]) -> Extent {
   extent = Extent { at: @end, size: page.size, checksum: crc.crc32(0, page) }
-  @file.write_at(@end, page)
+  if edit @unsaved is some(tail) { tail.extend(page) } else { @file.write_at(@end, page) }
   @end += page.size
   extent
 }

@@ -1,49 +1,247 @@
-// Writes the answer for a berth.
-import csv
+// Prints answers. They're cut into pieces, which cores write at the same time.
+import cores
 import io
-import ./executor { Answer, Gap }
-import ./spans { date_of }
+import ./dates
+import ./executor { Answers, Inquiry, Share }
+import ./labels { Labels }
+import ./lapses
+import ./listing { Format }
+import ./rows { Key, Row }
+import ./spans { Span, date_of }
 
 pub const csv_header = "berth,seafarer,name,missing,certificate,first_day,last_day\n"
 
-pub fn write_text(answer: Answer, add: fn([u8]) fails io.Error) {
-  qualified = answer.matches.count(found => found.gaps.is_empty())
-  short = answer.matches.size - qualified
-  add("{answer.berth.id}, {answer.berth.voyage}: {qualified} qualified")
-  add(if short == 0 { "\n" } else { ", {short} short\n" })
-  for found in answer.matches {
-    if found.gaps.is_empty() {
-      add("  qualified  {found.seafarer.id} {found.seafarer.name}\n")
-    } else {
-      add("  missing {found.gaps.size}  {found.seafarer.id} {found.seafarer.name}\n")
-      for gap in found.gaps { add("               {gap.kind}: {describe(gap)}\n") }
-    }
-  }
+// A piece of about this many people stays in a core's cache.
+const default_piece_size = 2048
+
+// Some words of one tier's bitmap, in one shard.
+data Part { misses: Size, share: Size, start: Size, end: Size }
+
+// A berth's first piece has its heading.
+data Piece { berth: Size, is_first: Bool, people: Size = 0, parts: List<Part> = [] }
+
+pub fn print_all(answers: Answers, explains: Bool, piece_size: Size = default_piece_size) {
+  wordings = answers.inquiries.map(inquiry => Wording.new(inquiry, answers.format))
+  _ = cores.fold(
+    pieces_of(answers, piece_size),
+    :in_order,
+    0,
+    piece => {
+      note = if explains and piece.is_first {
+        some(explanation(answers, piece.berth))
+      } else {
+        none
+      }
+
+      (note, write_piece(answers, wordings[piece.berth], piece))
+    },
+    (edit _, take written) => {
+      if written.0 is some(note) { io.print_error(note) }
+      print(written.1)
+    },
+  )
 }
 
-fn describe(gap: Gap) -> Text {
-  if not gap.is_held { return "not held" }
-  "not valid {gap.lapses.map(lapse => "{lapse}").join(", ")}"
-}
+pub fn print(output: [u8]) { io.with_stdout(add => add(output)) }
 
-// Writes a row for each qualified person, and one for each stretch of days that another lacks.
-pub fn write_csv(answer: Answer, add: fn([u8]) fails io.Error) {
-  var out = csv.Writer.for_programs(',', line_ending: :lf)
-  for found in answer.matches {
-    person = [answer.berth.id, found.seafarer.id, found.seafarer.name, "{found.gaps.size}"]
-    if found.gaps.is_empty() { out.write_row(person + ["", "", ""]) }
-    for gap in found.gaps {
-      for lapse in gap.lapses {
-        out.write_row(person + [gap.kind, "{date_of(lapse.from)}", "{date_of(lapse.until)}"])
+fn pieces_of(answers: Answers, piece_size: Size) -> List<Piece> {
+  var pieces = List<Piece>()
+  for berth in 0..answers.inquiries.size {
+    var piece = Piece { berth, is_first: true }
+    for misses in 0..(answers.shares.first()?.findings.get(berth)?.tiers.size else 0) {
+      for share, each_ in answers.shares {
+        tier = each_.findings[berth].tiers[misses]
+        words = tier.slots.key().size
+        cuts = min(tier.count.ceil_div(piece_size), words)
+        for cut in 0..cuts {
+          if piece.people + tier.count / cuts > piece_size {
+            pieces.push(replace(edit piece, Piece { berth, is_first: false }))
+          }
+
+          piece.parts.push(Part {
+            misses,
+            share,
+            start: words * cut / cuts,
+            end: words * (cut + 1) / cuts,
+          })
+
+          piece.people += tier.count / cuts
+        }
       }
     }
 
-    add(out.take_text())
+    pieces.push(piece)
+  }
+
+  pieces
+}
+
+// What a berth's lines have in common. `absent` has the line for each requirement that isn't held
+// at all, and `lapsed` the start of one for each that has lapsed.
+type Wording { format: Format, voyage: Span, berth: List<u8>, absent: Labels, lapsed: Labels }
+
+fn Wording.new(inquiry: Inquiry, format: Format) -> Wording {
+  voyage = inquiry.berth.voyage
+  var berth = List<u8>(), absent = Labels.new(), lapsed = Labels.new()
+  listing.add_cell(edit berth, inquiry.berth.id)
+  for kind in inquiry.berth.kinds {
+    match format {
+      :text => {
+        absent.push("               {kind}: not held\n")
+        lapsed.push("               {kind}: not valid ")
+      }
+      :csv => {
+        var cell = List<u8>()
+        listing.add_cell(edit cell, kind)
+        absent.push(concat([cell, ",{date_of(voyage.from)},{date_of(voyage.until)}\n"]))
+        lapsed.push(concat([cell, ","]))
+      }
+    }
+  }
+
+  lapsed.pad()
+  Wording { format, voyage, berth, absent, lapsed }
+}
+
+// Returns what comes before and after a person's id and name.
+fn Wording.around_person(self, misses: Size) -> Labels {
+  var around = Labels.new()
+  match @format {
+    :text => {
+      around.push(if misses == 0 { "  qualified  " } else { "  missing {misses}  " })
+      around.push("\n")
+    }
+    :csv => {
+      around.push(concat([@berth, ","]))
+      around.push(if misses == 0 { ",0,,,\n" } else { ",{misses}," })
+    }
+  }
+
+  around.pad()
+  around
+}
+
+fn write_piece(answers: Answers, wording: Wording, piece: Piece) -> List<u8> {
+  var out = List<u8>()
+  out.reserve(piece.people * (64 + 64 * (piece.parts.last()?.misses else 0)))
+  if piece.is_first and answers.format is :text { out.extend(heading(answers, piece.berth)) }
+  for part in piece.parts {
+    share = answers.shares[part.share]
+    slots = share.findings[piece.berth].tiers[part.misses].slots.key()[part.start..part.end]
+    people = People {
+      share,
+      slots,
+      start: Key(part.start * 64),
+      around: wording.around_person(part.misses),
+    }
+
+    if part.misses == 0 {
+      write_qualified(edit out, people)
+    } else {
+      write_short(edit out, people, part.misses, answers.inquiries[piece.berth].by_name, wording)
+    }
+  }
+
+  out
+}
+
+fn heading(answers: Answers, at: Size) -> Text {
+  berth = answers.inquiries[at].berth
+  qualified = answers.shares.sum(share => share.findings[at].tiers[0].count)
+  short = answers.shares.sum(share => share.findings[at].tiers[1..].sum(tier => tier.count))
+  "{berth.id}, {berth.voyage}: {qualified} qualified{if short == 0 { "" } else { ", {short} short" }}\n"
+}
+
+// Some people of one tier. `slots` has their bits, from the slot `start` on.
+type People { share: read Share, slots: [u64], start: Key, around: Labels }
+
+inline fn People.add_to(self, edit out: List<u8>, at: Size) {
+  @around.add_to(edit out, 0)
+  @share.listing.add_to(edit out, @start + at)
+  @around.add_to(edit out, 1)
+}
+
+simd fn write_qualified(edit out: List<u8>, people: People) {
+  lapses.each_slot(people.slots, at => people.add_to(edit out, at))
+}
+
+// Looks up every requirement again, for all of the people at once. So no method's word is taken for
+// how many gaps a person has.
+simd fn write_short(
+  edit out: List<u8>,
+  people: People,
+  misses: Size,
+  kinds: [Size],
+  wording: Wording,
+) {
+  // Each person has `misses` places in `gaps`, for the numbers of their lines.
+  var next = List.filled(people.slots.size * 64, u32(0)), places: Size = 0
+  lapses.each_slot(people.slots, at => {
+    next[at] = u32(places)
+    places += misses
+  })
+
+  var gaps = List.filled(places, u32(0)), lines = copy wording.absent
+  var lacking = List.filled(people.slots.size, u64(0))
+  for position, kind in kinds {
+    cover = people.share.covers[kind] else panic("a tier with gaps has had every index read")
+    for n, edit word in lacking { word = people.slots[n] & ~cover.held[people.start / 64 + n] }
+    lapses.each_slot(lacking, at => {
+      gaps[next[at]] = u32(position)
+      next[at] += 1
+    })
+
+    found = cover.lapses(wording.voyage, people.slots, people.start)
+    for n, lapse in found {
+      at = rows.key(lapse) - people.start
+      if n == 0 or rows.key(found[n - 1]) != rows.key(lapse) {
+        gaps[next[at]] = u32(lines.count())
+        next[at] += 1
+        wording.lapsed.add_to(edit lines.bytes, position)
+      } else if wording.format is :text {
+        lines.bytes.extend(", ")
+      } else {
+        lines.bytes.push('\n')
+        people.add_to(edit lines.bytes, at)
+        wording.lapsed.add_to(edit lines.bytes, position)
+      }
+
+      add_days(edit lines.bytes, lapse, wording.format)
+      if n + 1 == found.size or rows.key(found[n + 1]) != rows.key(lapse) {
+        lines.bytes.push('\n')
+        lines.end_label()
+      }
+    }
+  }
+
+  lines.pad()
+  var place: Size = 0
+  lapses.each_slot(people.slots, at => {
+    if next[at] != place + misses { panic("a method miscounted someone's gaps") }
+    for n in 0..misses {
+      if n == 0 or wording.format is :csv { people.add_to(edit out, at) }
+      lines.add_long_to(edit out, gaps[place + n])
+    }
+
+    place += misses
+  })
+}
+
+inline fn add_days(edit out: List<u8>, lapse: Row, format: Format) {
+  dates.add(edit out, rows.from(lapse))
+  if format is :csv {
+    out.push(',')
+    dates.add(edit out, rows.until(lapse))
+  } else if rows.from(lapse) != rows.until(lapse) {
+    out.extend(" to ")
+    dates.add(edit out, rows.until(lapse))
   }
 }
 
-pub fn explanation(answer: Answer) -> Text {
-  method = answer.plan.method else return "{answer.berth.id}: everyone is listed"
-  order = answer.plan.needs.map(need => "{need.kind} ({need.holders})").join(", ")
-  "{answer.berth.id}: {method.name} read {answer.pages_read.with_noun("page", "pages")}: {order}"
+fn explanation(answers: Answers, at: Size) -> Text {
+  Inquiry { berth, plan, .. } = answers.inquiries[at]
+  method = plan.method else return "{berth.id}: everyone is listed"
+  pages = answers.shares.sum(share => share.findings[at].pages_read)
+  order = plan.needs.map(need => "{need.kind} ({need.holders})").join(", ")
+  "{berth.id}: {method.name} read {pages.with_noun("page", "pages")}: {order}"
 }

@@ -1,6 +1,7 @@
 // The agency's tables. A seafarer's number is internal. Numbers are handed out in order and never
 // reused, so they can index a bitmap or an array of counters.
 import ./page_file { PageFile }
+import ./shards { Kind, Shard }
 import ./spans { Span }
 import ./tables { Column, Table }
 
@@ -21,6 +22,20 @@ pub data Schema {
   berths: Table<Text, Span> = Table.new(),  // Each berth's voyage.
   requirements: Table<Text, Text> = Table.new(),  // The kinds that each berth requires.
   substitutes: Table<Text, Text> = Table.new(),  // The kinds that may stand in for each kind.
+  kinds: Map<Text, Kind> = Map(),  // Each kind's number, which is its position here.
+  shards: List<Shard> = [],  // In order of id.
+  horizon: Span? = none,  // The days that the shards' index is about. Every voyage is within it.
+}
+
+// Returns a kind's number, and gives it one if it's new.
+pub fn Schema.number_kind(edit self, name: Str) -> Kind { @kinds.get_or_insert(name, @kinds.size) }
+
+pub fn Schema.people(self) -> Size { @shards.sum(shard => shard.people) }
+
+// Counts the people who have this kind or a substitute for it.
+pub fn Schema.holders(self, name: Str) -> Size {
+  kind = @kinds.get(name) else return 0
+  @shards.sum(shard => shard.holding(kind)?.holders else 0)
 }
 
 pub fn Schema.byte_count(self) -> Size {

@@ -12,6 +12,9 @@ import ./spans { Span }
 // The number of a kind of certificate.
 pub type Kind = Size
 
+// New shards have about this many people, and one that grows past twice as many is split.
+pub const default_size = 16_000
+
 // One kind in one shard. `holders` counts those who have a substitute, as `index` does.
 pub data Holding {
   kind: Kind,
