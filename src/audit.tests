@@ -1,25 +1,18 @@
 import system { FakeDisk }
 import ./changes
-import ./records { Batch, Certificate }
-import ./schema { Schema, Seafarer }
+import ./batches { Batch }
+import ./records
+import ./schema { Schema }
 
 with Fs, Disk, FileInfo, FileControl = FakeDisk.new()
 
 fn sample() -> Database {
   var database = Database { schema: Schema {}, file: PageFile.create("pages") }
-  valid = Span { from: 1, until: 9 }
-  changes.apply(
-    edit database,
-    Batch {},
-    Batch {
-      seafarers: [("S1", Seafarer { id: "S1", name: "Ana" })],
-      holders: Map.of_pairs([("S1", 0)]),
-      certificates: Map.of_pairs([("BT", [Certificate { holder: 0, valid }])]),
-      berths: [("B1", valid)],
-      requirements: [("B1", "BT")],
-    },
-  )
-
+  var batch = records.parse(:seafarers, "S1,Ana").batch
+  batch.append(records.parse(:certificates, "S1,BT,2027-01-01,2027-01-09").batch)
+  batch.append(records.parse(:berths, "B1,2027-01-01,2027-01-09").batch)
+  batch.append(records.parse(:requirements, "B1,BT").batch)
+  changes.apply(edit database, Batch {}, batch)
   database
 }
 

@@ -1,6 +1,8 @@
 // Applies a batch of rows to the tables, and refuses one that would leave them inconsistent.
 import ./page_file { PageFile }
-import ./records { Batch, Refused }
+import ./batches { Batch, Range }
+import ./labels
+import ./records { Refused }
 import ./schema { Seafarer }
 import ./spans { Span }
 import ./covers { Touched }
@@ -17,7 +19,7 @@ pub fn apply(edit database: Database, removed: Batch, added: Batch) {
 
 // A row that's there already is left as it is. A seafarer or a berth that's there is updated.
 fn add(edit database: Database, batch: Batch, edit touched: Touched) {
-  add_seafarers(edit database, batch.seafarers)
+  add_seafarers(edit database, seafarers_of(batch))
   for kind, rows in numbered_certificates(database, batch) {
     touched.holders.get_or_insert(kind, []).append(rows.map(row => row.0))
     edit held = database.schema.certificates.get_or_insert(kind, Table.new())
@@ -52,7 +54,7 @@ fn remove(edit database: Database, batch: Batch, edit touched: Touched) {
     fail Refused { reason: "{other} isn't a substitute for {kind}" }
   }
 
-  remove_seafarers(edit database, keys_of(batch.seafarers.sorted()))
+  remove_seafarers(edit database, keys_of(seafarers_of(batch).sorted()))
   remove_berths(edit database, keys_of(batch.berths.sorted()))
   database.schema.certificates.retain((_, held) => held.row_count() > 0)
 }
@@ -88,16 +90,28 @@ fn add_seafarers(edit database: Database, rows: [(Text, Seafarer)]) {
   put(edit database.schema.seafarers, edit database.file, numbered)
 }
 
+fn seafarers_of(batch: Batch) -> List<(Text, Seafarer)> {
+  var rows = List<(Text, Seafarer)>()
+  batches.each_seafarer(batch.seafarers, Range {}, (id, name) => {
+    rows.push((labels.text(id), Seafarer { id: labels.text(id), name: labels.text(name) }))
+  })
+
+  rows
+}
+
 // Returns each kind's certificates, by their holders' numbers.
 fn numbered_certificates(database: Database, batch: Batch) -> Map<Text, List<(u32, Span)>> {
-  ids = batch.holders.keys().sorted()
-  var numbers = List.filled(ids.size, u32(0))
-  for at, number in database.numbers_of(ids) { numbers[batch.holders[ids[at]]] = number }
-
-  var by_kind = Map<Text, List<(u32, Span)>>()
-  for kind, rows in batch.certificates {
-    by_kind[kind] = rows.map(row => (numbers[row.holder], row.valid))
+  var numbers = Map<Text, u32>(), by_kind = Map<Text, List<(u32, Span)>>()
+  batches.each_certificate(batch.certificates, (id, _, _) => numbers[id] = 0)
+  ids = numbers.keys().sorted()
+  for at, number in database.numbers_of(ids) { numbers[ids[at]] = number }
+  for run in batch.certificates {
+    for kind in run.kinds { _ = by_kind.get_or_insert(kind, []) }
   }
+
+  batches.each_certificate(batch.certificates, (id, kind, valid) => {
+    by_kind[kind].push((numbers[id], valid))
+  })
 
   by_kind
 }

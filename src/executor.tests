@@ -7,9 +7,8 @@ import ./audit
 import ./changes
 import ./legacy
 import ./report
-import ./schema { Seafarer }
 import ./spans { date_of }
-import ./records { Batch, Certificate }
+import ./batches { Batch, Collector }
 import ./store
 
 with Fs, Disk, FileInfo, FileControl = FakeDisk.new(), Stdout, Console = FakeStdout.new()
@@ -74,10 +73,13 @@ fn Model.add(edit self, rows: Model) {
 
 fn Model.batch(self) -> Batch {
   var batch = Batch { berths: @berths, requirements: @requirements, substitutes: @substitutes }
-  batch.seafarers = @people.map(id => (id, Seafarer { id, name: "Name of {id}" }))
-  for held in @held {
-    holder = batch.holders.get_or_insert(held.person, batch.holders.size)
-    batch.certificates.get_or_insert(held.kind, []).push(Certificate { holder, valid: held.valid })
+  var people = Collector {}
+  for id in @people { people.add_seafarer(id, "Name of {id}") }
+  batch.append(people.finish())
+  for piece in @held.chunks(7) {
+    var out = Collector {}
+    for held in piece { out.add_certificate(held.person, held.kind, held.valid) }
+    batch.append(out.finish())
   }
 
   batch

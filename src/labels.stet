@@ -1,4 +1,5 @@
 // Many short texts, such as ids or names, in one buffer.
+import sorted/numbers
 import ./columns { Numbers }
 
 // A copy of a fixed size is a few instructions, where one of any size is a call.
@@ -64,6 +65,47 @@ pub fn Labels.extend(edit self, other: Labels, start: Size, end: Size) {
   for bound in other.bounds[start + 1..end + 1] { @bounds.push(bound + shift) }
 }
 
+pub fn Labels.is_sorted(self) -> Bool {
+  for at in 1..@count() {
+    if @at(at).less(@at(at - 1)) { return false }
+  }
+
+  true
+}
+
+// Returns the labels' positions in the order of the labels.
+pub fn Labels.sorted_order(self) -> List<Size> {
+  var shared = if @count() == 0 { 0 } else { @at(0).size }
+  for at in 1..@count() { shared = @at(0)[..shared].common_prefix(@at(at)).size }
+
+  // A position goes in one number with the first bits that differ, and those are sorted first.
+  position_bits = @count().bit_width()
+  var keys = List.filled_by(@count(), at => {
+    start = @at(at)[shared..].first_items(8).load_le64_padded().swap_bytes()
+    (start >> position_bits << position_bits) | u64(at)
+  })
+
+  numbers.sort_u64s(edit keys)
+  var order = keys.map(key => Size(key & ((u64(1) << position_bits) - 1))), tied: Size = 0
+  for end in 1..=keys.size {
+    if end < keys.size and keys[end] >> position_bits == keys[tied] >> position_bits { continue }
+    if end - tied > 1 { order[tied..end].sort_with((a, b) => @at(a).less(@at(b))) }
+    tied = end
+  }
+
+  order
+}
+
+pub fn Labels.picked(self, positions: [Size]) -> Labels {
+  var chosen = Labels.with_room(positions.size)
+  for at in positions {
+    @add_to(edit chosen.bytes, at)
+    chosen.end_label()
+  }
+
+  chosen
+}
+
 pub fn Labels.put(self, edit page: List<u8>) {
   columns.put_sizes(edit page, @bounds)
   page.extend(@bytes)
@@ -92,6 +134,11 @@ pub inline fn Stored.at(self, at: Size) -> [u8] { @bytes[@bounds.at(at)..@bounds
 
 pub inline fn Stored.add_to(self, edit out: List<u8>, at: Size) {
   add_part(edit out, @bytes, @bounds.at(at), @bounds.at(at + 1))
+}
+
+// Reports print labels as they are, so none may start a line or move the cursor.
+pub fn may_have(char: Char) -> Bool {
+  char != '\t' and char != '\n' and not char.is_unsafe_to_print()
 }
 
 // Labels are checked as they're read from CSV, so this loses nothing.

@@ -13,3 +13,12 @@ test "labels read back from memory and from a page" (given: List<List<u8>>) {
     expect twice == label + label and stored.at(n) == label[..] and all.at(n) == label[..]
   }
 }
+
+test "labels are put in order, even if they differ only near the end" (given: List<(Bool, Text)>) {
+  texts = given.map(((is_long, text_)) => if is_long { "S00000000000{text_}" } else { "S{text_}" })
+  var all = Labels.new()
+  for label in texts { all.push(label) }
+  expect all.is_sorted() == texts.is_sorted()
+  in_order = all.picked(all.sorted_order())
+  expect List.filled_by(in_order.count(), at => text(in_order.at(at))) == texts.sorted()
+}

@@ -3,14 +3,16 @@ import cli
 import io
 import system
 import ./audit
+import ./batches { Batch }
 import ./changes
 import ./dump
 import ./executor { Question }
+import ./intake
 import ./invent { Agency }
 import ./legacy
 import ./page_file { Damaged }
 import ./plans { Method }
-import ./records { Batch, Refused, Sheet }
+import ./records { Refused, Sheet }
 import ./report
 import ./store
 
@@ -87,16 +89,7 @@ fn change(folder: Path, to_remove: [cli.FileOrDash], to_add: [cli.FileOrDash]) {
 
 fn read_batch(files: [cli.FileOrDash]) -> Batch {
   var batch = Batch {}
-  for file in files {
-    var parser = records.Parser.new()
-    {
-      io.reader_or_stdin(file.path()).each_line(line => parser.add_line(line, edit batch))
-      parser.finish()
-    } catch Refused(e) {
-      fail Refused { reason: "{file.text()}:{parser.line}: {e.reason}" }
-    }
-  }
-
+  for file in files { batch.append(intake.read(file.path(), file.text())) }
   batch
 }
 

@@ -2,7 +2,9 @@
 // table it's for.
 import csv
 import system
-import ./schema { Seafarer }
+import ./batches { Batch, Collector }
+import ./labels
+import ./quick_rows { Position }
 import ./spans { Day, Span }
 
 pub table Sheet | header: Str {
@@ -16,21 +18,35 @@ pub table Sheet | header: Str {
 // The input breaks a rule, so nothing is done.
 pub data Refused { reason: Text }
 
-// `holder` is a position in the batch's `holders`.
-pub data Certificate { holder: Size, valid: Span }
+// Some lines of a file. If one of them has a problem, `lines` counts up to that one.
+pub data Parsed { batch: Batch = Batch {}, lines: Size = 0, problem: Text? = none }
 
-// The rows of any number of files. Certificates are most of them, so they're kept compactly.
-pub data Batch {
-  seafarers: List<(Text, Seafarer)> = [],
-  holders: Map<Text, Size> = Map(),
-  certificates: Map<Text, List<Certificate>> = Map(),
-  berths: List<(Text, Span)> = [],
-  requirements: List<(Text, Text)> = [],
-  substitutes: List<(Text, Text)> = [],
+// Parses whole lines that come after the header. Tests turn `is_quick` off, to compare the two.
+pub fn parse(sheet: Sheet, text: [u8], is_quick: Bool = true) -> Parsed {
+  var parser = Parser.new(), quick = quick_rows.Reader.new()
+  var out = Collector {}, position = Position {}
+  _ = parser.rows.add_line(sheet.header)  // Only a file's first line may have a byte-order mark.
+  loop {
+    if is_quick and sheet is :certificates {
+      quick.read_certificates(text, edit position, edit out)
+    }
+
+    if is_quick and sheet is :seafarers { quick_rows.read_seafarers(text, edit position, edit out) }
+    if position.at >= text.size { return Parsed { batch: out.finish(), lines: position.lines } }
+
+    (ended, rest) = text[position.at..].cut('\n')
+    line = if rest is none { ended } else { ended.strip_suffix("\r") else ended }
+    position = Position { at: text.size - (rest?.size else 0), lines: position.lines + 1 }
+    {
+      if parser.read_row(line) { add_row(edit out, sheet, parser.rows.row) }
+    } catch Refused(e) {
+      return Parsed { lines: position.lines, problem: e.reason }
+    }
+  }
 }
 
-// Reads one file, a line at a time.
-pub type Parser { rows: csv.LineReader, sheet: Sheet? = none, pub readonly line: Int = 0 }
+// Reads any line of CSV.
+pub type Parser { rows: csv.LineReader }
 
 pub fn Parser.new() -> Parser {
   var rows = csv.line_reader(',')
@@ -38,23 +54,20 @@ pub fn Parser.new() -> Parser {
   Parser { rows }
 }
 
-pub fn Parser.add_line(edit self, line: [u8], edit batch: Batch) {
-  @line += 1
+// Returns none if the line is blank.
+pub fn Parser.read_header(edit self, line: [u8]) -> Sheet? {
+  if @read_row(line) { sheet_with_header(@rows.row) } else { none }
+}
+
+// Returns false if the line is blank.
+fn Parser.read_row(edit self, line: [u8]) -> Bool {
   var outcome = @rows.add_line(line)
   if @rows.is_mid_row() { outcome = @rows.end() }  // No cell may have a line break.
   match outcome {
-    :need_input => {}
+    :need_input => false
     :invalid(kind) => fail Refused { reason: "{kind.message()}" }
-    :row => if @sheet is some(sheet) {
-      batch.add_row(sheet, @rows.row)
-    } else {
-      @sheet = sheet_with_header(@rows.row)
-    }
+    :row => true
   }
-}
-
-pub fn Parser.finish(self) {
-  if @sheet is none { fail Refused { reason: "there's no header" } }
 }
 
 fn sheet_with_header(cells: [Text]) -> Sheet {
@@ -65,39 +78,32 @@ fn sheet_with_header(cells: [Text]) -> Sheet {
   }
 }
 
-fn Batch.add_row(edit self, sheet: Sheet, cells: [Text]) {
+fn add_row(edit out: Collector, sheet: Sheet, cells: [Text]) {
   match (sheet, cells) {
-    (:seafarers, [id, name]) => {
-      seafarer = Seafarer { id: label(id, "seafarer"), name: label(name, "name") }
-      @seafarers.push((seafarer.id, seafarer))
-    }
+    (:seafarers, [id, name]) => out.add_seafarer(label(id, "seafarer"), label(name, "name"))
     (:certificates, [id, kind, from, until]) => {
       last = if until.trim().is_empty() { spans.last_day } else { day(until, "valid_until") }
       valid = span(day(from, "valid_from"), last)
-      holder = @holders.get_or_insert(label(id, "seafarer"), @holders.size)
-      @certificates.get_or_insert(label(kind, "certificate"), [])
-        .push(Certificate { holder, valid })
+      out.add_certificate(label(id, "seafarer"), label(kind, "certificate"), valid)
     }
-    (:berths, [id, first, last]) =>
-      @berths.push((label(id, "berth"), span(day(first, "first_day"), day(last, "last_day"))))
+    (:berths, [id, first, last]) => out.others.berths.push(
+      (label(id, "berth"), span(day(first, "first_day"), day(last, "last_day")))
+    )
     (:requirements, [id, kind]) =>
-      @requirements.push((label(id, "berth"), label(kind, "certificate")))
+      out.others.requirements.push((label(id, "berth"), label(kind, "certificate")))
     (:substitutes, [kind, other]) =>
-      @substitutes.push((label(kind, "certificate"), label(other, "substitute")))
+      out.others.substitutes.push((label(kind, "certificate"), label(other, "substitute")))
     else => fail Refused { reason: "expected a cell for each of {sheet.header}" }
   }
 }
 
-// Reports print labels as they are, so none may start a line or move the cursor.
 fn label(cell: Str, column: Str) -> Str {
   from cell
 
   text = cell.trim()
   if text.is_empty() { fail Refused { reason: "{column} is blank" } }
   for char in text.chars {
-    if char == '\t' or char == '\n' or char.is_unsafe_to_print() {
-      fail Refused { reason: "{column} has a control character" }
-    }
+    if not labels.may_have(char) { fail Refused { reason: "{column} has a control character" } }
   }
 
   text

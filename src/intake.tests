@@ -1,0 +1,143 @@
+import sim
+import system { FakeDisk, FakeStdin }
+import ./batches { Range }
+import ./labels
+import ./spans { Span }
+
+with Fs, Disk, FileInfo, FileControl = FakeDisk.new(), Stdin = FakeStdin.new("")
+
+data Contents { seafarers: List<(Text, Text)> = [], certificates: List<(Text, Text, Span)> = [] }
+
+fn contents_of(batch: Batch) -> Contents {
+  var found = Contents {}
+  batches.each_seafarer(batch.seafarers, Range {}, (id, name) => {
+    found.seafarers.push((labels.text(id), labels.text(name)))
+  })
+
+  batches.each_certificate(batch.certificates, (id, kind, valid) => {
+    found.certificates.push((id, kind, valid))
+  })
+
+  Contents { seafarers: found.seafarers.sorted(), certificates: found.certificates.sorted() }
+}
+
+fn parse(text: [u8], piece_bytes: PieceBytes = 1000) -> Contents {
+  Fs.files["file"] = copy text
+  contents_of(read("file", "file", piece_bytes))
+}
+
+fn refusal(text: Str) -> Text {
+  _ = parse(text) catch Refused(e) { return e.reason.cut(' ').1 else "" }
+  "accepted"
+}
+
+test "cells are unquoted and trimmed, and blank lines are skipped" {
+  contents = parse("\u{feff}Seafarer, Name\n\n S1 ,\"Peña, José\"\n")
+  expect contents.seafarers == [("S1", "Peña, José")]
+}
+
+test "a certificate with no last day never expires" {
+  contents = parse("seafarer,certificate,valid_from,valid_until\nS1,BT,1970-01-02,\n")
+  expect contents.certificates == [("S1", "BT", Span { from: 1, until: spans.last_day })]
+}
+
+test refusal {
+  ""                                         => "there's no header"
+  "berth,certificate"                        => "accepted"
+  "berth,certificate\nB1"                    => "expected a cell for each of berth,certificate"
+  "berth,certificate\nB1, "                  => "certificate is blank"
+  "berth,certificate\n\"B\n1\",BT"           => "a quote isn't closed"
+  "certificate,substitute\nA,B\u{1b}[2J"     => "substitute has a control character"
+  "berth,first_day,last_day\nB1,2027-01-01," => "last_day isn't a date like 2027-03-31"
+  "berth,first_day,last_day\nB1,2027-02-29,2027-03-01" => "first_day isn't a date like 2027-03-31"
+  "berth,first_day,last_day\nB1,2027-01-02,2027-01-01" => "it ends before it starts"
+}
+
+test "an unknown header is refused" {
+  expect refusal("id,name").starts_with("the header has to be one of `seafarer,name`, ")
+}
+
+const good_labels: List<Text> = [
+  "S1",
+  "S10",
+  "S2",
+  "A B",
+  "Peña",
+  "SEAFARERS-BOOK",
+  "SEAFARERS-1-BOOK-OF-OLD",
+  "SEAFARERS-2-BOOK-OF-OLD",
+  "L".repeat(31),
+  "L".repeat(300),
+  " S1",
+  "S1\t",
+  `"S1"`,
+  `"A, B"`,
+  "\u{feff}S1",
+]
+
+const bad_cells: List<Text> = [
+  "",
+  " ",
+  "A\tB",
+  "A\u{7f}",
+  "A\u{85}",
+  "A\u{202e}",
+  "A\rB",
+  "A\nB",
+  `A"B`,
+  "A,B",
+  "2027-02-29",
+  "1999-01-01",
+  "2027-01-011",
+  "2027-1-01",
+]
+
+// Most lines are valid, so that the quick reader has lines before and after the odd ones.
+fn any_line(sheet: Sheet, has_mistakes: Bool) -> Text {
+  var cells = List.filled_by(2, _ => good_labels[Sim.below(sim.one_of([3, good_labels.size]))])
+  if sheet is :certificates {
+    cells.push(sim.one_of(["2027-01-01", "2027-01-01", "2024-02-29", " 0000-01-01"]))
+    cells.push(sim.one_of(["2027-01-01", "2031-12-31", "9999-12-31", "", " "]))
+  }
+
+  if has_mistakes and Sim.below(10) == 0 { cells[Sim.below(cells.size)] = sim.one_of(bad_cells) }
+  cells.join(",") + sim.one_of(["\n", "\n", "\n", "\r\n", "\n\n"])
+}
+
+test "a file that's read quickly, in pieces, has what the plain parser finds" (
+  is_roster: Bool,
+  has_mistakes: Bool,
+  piece_bytes: u16,
+  trimmed: u8,
+) {
+  sheet: Sheet = if is_roster { :seafarers } else { :certificates }
+  var body = concat([List.filled_by(30, _ => any_line(sheet, has_mistakes)).join("")])
+  body.truncate(body.size - trimmed % 3)
+  plain = records.parse(sheet, body, is_quick: false)
+  text = concat(["\n{sheet.header}\n", body])
+  Stdin.input = text
+  Fs.files["file"] = text
+  paths: List<Path?> = ["file", none]
+  for path in paths {
+    found = read(path, "f", 1 + piece_bytes % 900) catch Refused(e) {
+      expect e.reason == "f:{plain.lines + 2}: {plain.problem else "nothing"}"
+      continue
+    }
+
+    expect plain.problem is none and contents_of(found) == contents_of(plain.batch)
+  }
+}
+
+test "the quick reader takes no line that the plain one refuses" {
+  row = "S1,BT,2027-01-01,2027-12-31\n"
+  for at in 0..row.size {
+    for byte in [u8(0), '\n', '\r', ' ', '"', ',', '9', 0x7f, 0xc3] {
+      var text = concat([row.repeat(8)])
+      text[row.size + at] = byte
+      quick = records.parse(:certificates, text)
+      plain = records.parse(:certificates, text, is_quick: false)
+      expect (quick.lines, quick.problem) == (plain.lines, plain.problem)
+      expect contents_of(quick.batch) == contents_of(plain.batch)
+    }
+  }
+}
