@@ -1,56 +1,86 @@
 // Commands that look at the database as a whole.
-import ./covers
-import ./database { Database, unknown_holder }
+import cores
+import ./database { Database }
+import ./lapses
 import ./page_file { Damaged, PageFile }
-import ./spans { Span }
-import ./tables { Column, Table }
+import ./rows { Row }
+import ./shards { Crew, Kind, Shard, Terms }
+import ./spans
 
 pub fn statistics(database: Database) -> Text {
   schema = database.schema
   var text = """
-    seafarers {schema.seafarers.row_count()}
-    certificates {schema.certificates.values().sum(held => held.row_count())}
+    seafarers {schema.people()}
+    certificates {schema.shards.sum(shard => shard.holdings.sum(holding => holding.row_count))}
     berths {schema.berths.row_count()}
     requirements {schema.requirements.row_count()}
     substitutes {schema.substitutes.row_count()}
     holders, counting substitutes, rarest first:
 
     """
-  for (holders, kind) in schema.covers.map((kind, index) => (index.key_count(), kind)).sorted() {
-    text.add("  {kind} {holders}\n")
+  for (holders, kind) in schema.kinds.map((kind, _) => (schema.holders(kind), kind)).sorted() {
+    if holders > 0 { text.add("  {kind} {holders}\n") }
   }
 
   text
 }
 
-// Reads every page, and works out both indexes again from the tables.
+// Reads every page, and works out the index again from the certificates.
 pub fn verify(database: Database) {
-  (schema, roster) = (database.schema, database.roster())
-  if rows_of(schema.numbers, database.file)
-      != roster.map((number, it) => (it.id, number)).sorted() {
+  (schema, terms) = (database.schema, database.terms())
+  var berths = Set<Text>()
+  schema.berths.each_row(database.file, (berth, _) => _ = berths.add(berth))
+  schema.requirements.each_row(database.file, (berth, _) => if not berths.has(berth) {
+    fail Damaged { reason: "a requirement belongs to no berth" }
+  })
+
+  if database.needed_horizon() != schema.horizon {
+    fail Damaged { reason: "the index doesn't reach every voyage" }
+  }
+
+  names = schema.kinds.keys()
+  _ = cores.map(List.filled_by(schema.shards.size, at => at), at => {
+    shard = schema.shards[at]
+    crew = shard.read_crew(database.file, names.size)
+    verify_roster(shard, crew, schema.shards.get(at + 1)?.first_id)
+    for kind, name in names {
+      if not is_index_sound(database.file, shard, crew, kind, terms) {
+        fail Damaged { reason: "the index for {name} doesn't match the certificates" }
+      }
+    }
+  })
+}
+
+fn verify_roster(shard: Shard, crew: Crew, end: List<u8>?) {
+  ids = crew.roster.ids
+  var is_sound = ids.at(0) == shard.first_id[..]
+    and crew.roster.names.count() == shard.people
+    and crew.roster.count() == shard.people
+  for at in 1..ids.count() { is_sound = is_sound and ids.at(at - 1).less(ids.at(at)) }
+  if not is_sound or (end is some(id) and not ids.at(ids.count() - 1).less(id)) {
     fail Damaged { reason: "the index of ids doesn't match the seafarers" }
   }
 
-  berths = Map.of_pairs(rows_of(schema.berths, database.file))
-  if not rows_of(schema.requirements, database.file).all(row => berths.has(row.0)) {
-    fail Damaged { reason: "a requirement belongs to no berth" }
-  }
-
-  var kinds = Set.of(schema.certificates.keys() + schema.covers.keys())
-  schema.substitutes.each_row(database.file, (kind, _) => _ = kinds.add(kind))
-  for kind in kinds {
-    holders = covers.holders_of(database, kind)
-    if not holders.all(number => roster.has(number)) { fail unknown_holder() }
-    index = schema.covers.get(kind) else Table<u32, Span>.new()
-    if index.key_count() != holders.size
-        or rows_of(index, database.file) != covers.runs_of(database, kind, holders) {
-      fail Damaged { reason: "the index for {kind} doesn't match the certificates" }
-    }
+  if crew.certificates.any(own => own.any(row => rows.key(row) >= shard.people)) {
+    fail Damaged { reason: "a certificate belongs to no seafarer" }
   }
 }
 
-fn rows_of<K: Column, V: Column>(source: Table<K, V>, file: PageFile) -> List<(K, V)> {
-  var rows = List<(K, V)>()
-  source.each_row(file, (key, value) => rows.push((key, value)))
-  rows
+// Goes a person at a time, by the proved functions, and not the way that the index was made.
+fn is_index_sound(file: PageFile, shard: Shard, crew: Crew, kind: Kind, terms: Terms) -> Bool {
+  accepted = crew.accepted(kind, terms)
+  holding = shard.holding(kind) else return accepted.is_empty()
+  var held = lapses.no_slots(shard.people), expected = List<Row>()
+  for own in accepted.chunks_by(row => rows.key(row)) {
+    slot = rows.key(own[0])
+    lapses.add(edit held, slot)
+    horizon = terms.horizon else continue
+    for lapse in spans.uncovered(spans.join(own.map(row => rows.span(row))), horizon) {
+      expected.push(rows.of_span(slot, lapse))
+    }
+  }
+
+  cover = shard.read_cover(file, kind)
+  found = if terms.horizon is some(horizon) { cover.lapses(horizon, held, 0) } else { [] }
+  cover.held == held and holding.holders == lapses.count(held) and found == expected
 }

@@ -3,6 +3,7 @@ import ./changes
 import ./batches { Batch }
 import ./records
 import ./schema { Schema }
+import ./tables { Table }
 
 with Fs, Disk, FileInfo, FileControl = FakeDisk.new()
 
@@ -16,17 +17,21 @@ fn sample() -> Database {
   database
 }
 
-type Loss = numbers | people | berths | certificates | covers
+type Loss = first_id | people | berths | certificates | index | substitutes | holders | horizon
 
 test "verify notices tables that are out of step, though each page is sound" {
   var database = sample()
   expect verify(database) succeeds
+  edit shard = database.schema.shards[0]
   match each(Loss.all) {
-    :numbers => database.schema.numbers = Table.new()
-    :people => (database.schema.numbers, database.schema.seafarers) = (Table.new(), Table.new())
+    :first_id => shard.first_id = copy "S0".bytes
+    :people => shard.people = 2
     :berths => database.schema.berths = Table.new()
-    :certificates => database.schema.certificates.clear()
-    :covers => database.schema.covers.clear()
+    :certificates => shard.holdings[0].certificates = none
+    :index => shard.holdings[0].index = none
+    :substitutes => database.schema.substitutes = database.schema.requirements
+    :holders => shard.holdings[0].holders = 2
+    :horizon => database.schema.horizon = none
   }
 
   expect verify(database) fails Damaged { .. }

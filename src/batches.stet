@@ -35,6 +35,10 @@ pub type Run {
 // The ids from `start` up to `end`, or without end.
 pub data Range { start: List<u8> = [], end: List<u8>? = none }
 
+pub fn is_before(id: [u8], end: List<u8>?) -> Bool {
+  if end is some(last) { id.less(last) } else { true }
+}
+
 pub fn Run.ids(self) -> Ids {
   Ids.read(@id_page) catch _ { panic("it was written here") }
 }
@@ -143,30 +147,27 @@ fn Collector.run(self) -> Run {
   Run { first_id, last_id, id_page, details, kinds: @kinds.keys() }
 }
 
-// Visits the seafarers of these runs that are in the range.
-pub inline fn each_seafarer<E>(runs: [Run], range: Range, visit: fn([u8], [u8]) fails E) {
-  var id = List<u8>()
-  for run in runs {
+pub fn has_any(runs: [Run], range: Range) -> Bool {
+  runs.any(run => {
     (start, end) = run.part(range)
-    if start == end { continue }
-    (ids, names) = (run.ids(), run.names())
-    for at in start..end {
-      id.clear()
-      ids.add_to(edit id, at)
-      visit(id, names.at(at))
-    }
-  }
+    start < end
+  })
 }
 
-// Visits the holder's id, the kind and the days of each certificate.
-pub fn each_certificate<E>(runs: [Run], visit: fn(Text, Text, Span) fails E) {
+// Returns one id in every `stride`, in order.
+pub fn sample_ids(runs: [Run], stride: Size) -> List<List<u8>> {
+  require stride > 0
+
+  var samples = List<List<u8>>(), next: Size = 0
   for run in runs {
-    (ids, (starts, held)) = (run.ids(), run.certificates())
-    for at in 0..ids.count {
-      id = labels.text(ids.at(at))
-      for n in starts.at(at)..starts.at(at + 1) {
-        visit(id, run.kinds[held.key_at(n)], rows.span(held.at(n)))
-      }
+    ids = run.ids()
+    while next < ids.count {
+      samples.push(ids.at(next))
+      next += stride
     }
+
+    next -= ids.count
   }
+
+  samples.sorted()
 }

@@ -1,128 +1,186 @@
 // Applies a batch of rows to the tables, and refuses one that would leave them inconsistent.
-import ./page_file { PageFile }
+import cores
 import ./batches { Batch, Range }
-import ./labels
-import ./records { Refused }
-import ./schema { Seafarer }
-import ./spans { Span }
-import ./covers { Touched }
+import ./columns
+import ./crew_changes { Change, Fault, Numbered, Objection }
 import ./database { Database }
+import ./page_file { Draft, PageFile }
+import ./records { Refused }
+import ./shards { Crew, Shard, ShardSize, Terms }
 import ./tables { Column, Table }
 
-pub fn apply(edit database: Database, removed: Batch, added: Batch) {
-  var touched = Touched {}
-  remove(edit database, removed, edit touched)
-  add(edit database, added, edit touched)
-  for (kind, _) in removed.substitutes + added.substitutes { touched.relisted.add(kind) }
-  covers.refresh(edit database, touched)
-}
-
-// A row that's there already is left as it is. A seafarer or a berth that's there is updated.
-fn add(edit database: Database, batch: Batch, edit touched: Touched) {
-  add_seafarers(edit database, seafarers_of(batch))
-  for kind, rows in numbered_certificates(database, batch) {
-    touched.holders.get_or_insert(kind, []).append(rows.map(row => row.0))
-    edit held = database.schema.certificates.get_or_insert(kind, Table.new())
-    insert(edit held, edit database.file, rows)
+// Removals come first. A row that's there already is left as it is, and a seafarer or a berth
+// that's there is updated.
+pub fn apply(
+  edit database: Database,
+  removed: Batch,
+  added: Batch,
+  shard_size: ShardSize = shards.default_size,
+) {
+  terms_before = database.terms()
+  var objection: Objection? = none
+  change_small_tables(edit database, removed, added) catch Objection(found) { objection = found }
+  database.number_substitutes()
+  database.schema.horizon = database.needed_horizon()
+  change = Change {
+    removed: Numbered.new(removed, edit database.schema),
+    added: Numbered.new(added, edit database.schema),
+    joined: database.schema.next_joined,
   }
 
-  put(edit database.schema.berths, edit database.file, one_each(batch.berths, "berth"))
-  _ = database.voyages_of(keys_of(batch.requirements.sorted()))
-  insert(edit database.schema.requirements, edit database.file, batch.requirements)
-  insert(edit database.schema.substitutes, edit database.file, batch.substitutes)
+  if not added.seafarers.is_empty() {
+    database.schema.next_joined = database.schema.next_joined.checked_add(1)
+      else fail Refused { reason: "there are too many seafarers" }
+  }
+
+  terms = database.terms()
+  work = Work { change, terms, is_index_stale: not terms.is_like(terms_before), shard_size }
+  done = cores.fold(
+    jobs_for(database.schema.shards, added, shard_size),
+    :in_order,
+    Progress { end: database.file.end, objection },
+    job => work.run(job, database),
+    (edit progress, take outcome) => progress.add(outcome, database.file),
+  )
+
+  if done.objection is some(first) { fail Refused { reason: first.reason } }
+  database.schema.shards = take done.shards
+  database.file.grow_to(done.end)
 }
 
-// Every row has to be there, so that a mistyped one can't pass for a certificate that was revoked.
-// A seafarer or a berth is found by its id, and takes its certificates or requirements with it.
-fn remove(edit database: Database, batch: Batch, edit touched: Touched) {
-  for kind, rows in numbered_certificates(database, batch) {
-    touched.holders.get_or_insert(kind, []).append(rows.map(row => row.0))
-    edit held = database.schema.certificates.get_or_insert(kind, Table.new())
-    if delete(edit held, edit database.file, rows) is some((number, valid)) {
-      holder = database.seafarers_at([number])[0]
-      fail Refused { reason: "{holder.id} has no {kind} certificate for {valid}" }
+// One core's work: a range of ids, in the shard with this position. There's none at first.
+data Job { range: Range, shard: Size?, is_whole_shard: Bool }
+
+// Makes a job of each shard, or several if it would gain a shard's worth of people.
+fn jobs_for(present: [Shard], added: Batch, shard_size: ShardSize) -> List<Job> {
+  stride = shard_size.ceil_div(64)
+  samples = batches.sample_ids(added.seafarers, stride)
+  var jobs = List<Job>(), sample: Size = 0
+  for at in 0..max(present.size, 1) {
+    shard = if present.is_empty() { none } else { some(at) }
+    end = present.get(at + 1)?.first_id
+    var start = if at == 0 { List<u8>() } else { copy present[at].first_id }
+    var gained = 0, is_whole_shard = true
+    while samples.get(sample) is some(id) and batches.is_before(id, end) {
+      if gained >= shard_size and start < id {
+        is_whole_shard = false
+        jobs.push(Job { range: Range { start, end: id }, shard, is_whole_shard })
+        (start, gained) = (id, 0)
+      }
+
+      gained += stride
+      sample += 1
+    }
+
+    jobs.push(Job { range: Range { start, end }, shard, is_whole_shard })
+  }
+
+  jobs
+}
+
+data Work { change: Change, terms: Terms, is_index_stale: Bool, shard_size: ShardSize }
+
+// The shards that a job leaves in its range, with their new pages.
+type Outcome = done(List<Shard>, Draft) | refused(Objection)
+
+fn Work.run(self, job: Job, database: Database) -> Outcome {
+  var draft = database.file.draft(), crew = Crew.new(@terms.substitutes.size)
+  if job.shard is some(at) {
+    shard = database.schema.shards[at]
+    if job.is_whole_shard and not @is_index_stale and not @touches(job.range) {
+      return :done([shard], draft)
+    }
+
+    crew = shard.read_crew(database.file, @terms.substitutes.size)
+    if not job.is_whole_shard { crew = part_in(crew, job.range) }
+  }
+
+  crew_changes.apply(edit crew, @change, job.range) catch objection { return :refused(objection) }
+  written = write_shards(crew, @terms, @shard_size, edit draft)
+  :done(written, draft)
+}
+
+fn Work.touches(self, range: Range) -> Bool {
+  (removed, added) = (@change.removed.batch, @change.added.batch)
+  batches.has_any(removed.seafarers, range)
+    or batches.has_any(removed.certificates, range)
+    or batches.has_any(added.seafarers, range)
+    or batches.has_any(added.certificates, range)
+}
+
+fn part_in(crew: Crew, range: Range) -> Crew {
+  ids = crew.roster.ids
+  start = columns.search(0, ids.count(), at => ids.at(at).less(range.start))
+  end = columns.search(start, ids.count(), at => batches.is_before(ids.at(at), range.end))
+  crew.part(start, end)
+}
+
+fn write_shards(crew: Crew, terms: Terms, shard_size: ShardSize, edit draft: Draft) -> List<Shard> {
+  people = crew.roster.count()
+  if people == 0 { return [] }
+  if people <= 2 * shard_size { return [crew.write(terms, edit draft)] }
+  count = people / shard_size
+  List.filled_by(count, n => {
+    crew.part(people * n / count, people * (n + 1) / count).write(terms, edit draft)
+  })
+}
+
+// `end` is where the next draft goes. All jobs run, so that the objection is always the same one.
+data Progress { shards: List<Shard> = [], end: Size, objection: Objection? }
+
+fn Progress.add(edit self, take outcome: Outcome, file: PageFile) {
+  match take outcome {
+    :refused(found) => if not (@objection is some(first) and first.comes_before(found)) {
+      @objection = found
+    }
+    :done(written, draft) => if @objection is none {
+      file.write_draft(draft, @end)
+      for shard in take written {
+        @shards.push(shard)
+        @shards[@shards.size - 1].each_extent((edit extent) => extent = draft.placed(extent, @end))
+      }
+
+      @end += draft.size()
     }
   }
+}
 
-  if delete(edit database.schema.requirements, edit database.file, batch.requirements)
+// Every row that's removed has to be there. A berth is found by its id, and takes its requirements
+// with it.
+fn change_small_tables(edit database: Database, removed: Batch, added: Batch) {
+  if delete(edit database.schema.requirements, edit database.file, removed.requirements)
       is some((berth, kind)) {
-    fail Refused { reason: "{berth} doesn't require {kind}" }
+    fail Objection { fault: :absent_listing, reason: "{berth} doesn't require {kind}" }
   }
 
-  if delete(edit database.schema.substitutes, edit database.file, batch.substitutes)
+  if delete(edit database.schema.substitutes, edit database.file, removed.substitutes)
       is some((kind, other)) {
-    fail Refused { reason: "{other} isn't a substitute for {kind}" }
+    fail Objection { fault: :absent_listing, reason: "{other} isn't a substitute for {kind}" }
   }
 
-  remove_seafarers(edit database, keys_of(seafarers_of(batch).sorted()))
-  remove_berths(edit database, keys_of(batch.berths.sorted()))
-  database.schema.certificates.retain((_, held) => held.row_count() > 0)
-}
-
-fn remove_seafarers(edit database: Database, ids: [Text]) {
-  numbers = database.numbers_of(ids).sorted()
-  clear(edit database.schema.numbers, edit database.file, ids)
-  clear(edit database.schema.seafarers, edit database.file, numbers)
-  for _, edit held in database.schema.certificates { clear(edit held, edit database.file, numbers) }
-  for _, edit index in database.schema.covers { clear(edit index, edit database.file, numbers) }
-}
-
-fn remove_berths(edit database: Database, berths: [Text]) {
-  _ = database.voyages_of(berths)
+  berths = keys_of(removed.berths.sorted())
+  expect_berths(database, berths, :unknown_former_berth)
   clear(edit database.schema.berths, edit database.file, berths)
   clear(edit database.schema.requirements, edit database.file, berths)
+
+  put(edit database.schema.berths, edit database.file, one_each(added.berths))
+  expect_berths(database, keys_of(added.requirements.sorted()), :bad_berth)
+  insert(edit database.schema.requirements, edit database.file, added.requirements)
+  insert(edit database.schema.substitutes, edit database.file, added.substitutes)
 }
 
-fn add_seafarers(edit database: Database, rows: [(Text, Seafarer)]) {
-  seafarers = one_each(rows, "seafarer")
-  var numbered = List<(u32, Seafarer)>(), next = database.schema.next_number
-  database.schema.numbers.update(edit database.file, keys_of(seafarers), (at, edit number) => {
-    if number.is_empty() {
-      number.push(next)
-      next = next.checked_add(1) else fail Refused { reason: "there are too many seafarers" }
-    }
-
-    numbered.push((number[0], seafarers[at].1))
-  })
-
-  database.schema.next_number = next
-  numbered.sort_by_int(row => row.0)
-  put(edit database.schema.seafarers, edit database.file, numbered)
+fn expect_berths(database: Database, berths: [Text], fault: Fault) {
+  _ = database.voyages_of(berths) catch Refused(e) { fail Objection { fault, reason: e.reason } }
 }
 
-fn seafarers_of(batch: Batch) -> List<(Text, Seafarer)> {
-  var rows = List<(Text, Seafarer)>()
-  batches.each_seafarer(batch.seafarers, Range {}, (id, name) => {
-    rows.push((labels.text(id), Seafarer { id: labels.text(id), name: labels.text(name) }))
-  })
-
-  rows
-}
-
-// Returns each kind's certificates, by their holders' numbers.
-fn numbered_certificates(database: Database, batch: Batch) -> Map<Text, List<(u32, Span)>> {
-  var numbers = Map<Text, u32>(), by_kind = Map<Text, List<(u32, Span)>>()
-  batches.each_certificate(batch.certificates, (id, _, _) => numbers[id] = 0)
-  ids = numbers.keys().sorted()
-  for at, number in database.numbers_of(ids) { numbers[ids[at]] = number }
-  for run in batch.certificates {
-    for kind in run.kinds { _ = by_kind.get_or_insert(kind, []) }
-  }
-
-  batches.each_certificate(batch.certificates, (id, kind, valid) => {
-    by_kind[kind].push((numbers[id], valid))
-  })
-
-  by_kind
-}
-
-// Sorts the rows and drops repeats. Two that disagree are refused, since either could be right.
-fn one_each<V: Column>(rows: [(Text, V)], noun: Str) -> List<(Text, V)> {
+// Sorts berths and drops repeats. Two that disagree are refused, since either could be right.
+fn one_each<V: Column>(rows: [(Text, V)]) -> List<(Text, V)> {
   var distinct = rows.sorted()
   distinct.dedup()
   for at in 1..distinct.size {
     if distinct[at - 1].0 == distinct[at].0 {
-      fail Refused { reason: "{noun} {distinct[at].0} is given twice, with different details" }
+      reason = "berth {distinct[at].0} is given twice, with different details"
+      fail Objection { fault: :bad_berth, reason }
     }
   }
 

@@ -1,42 +1,77 @@
-// Writes a table as the CSV that `add` reads.
-import csv
+// Writes a table as the CSV that `add` reads. Seafarers are in the order that they were added.
 import io
-import ./database { Database, unknown_holder }
+import ./database { Database }
+import ./dates
+import ./listing { add_cell }
 import ./records { Sheet }
+import ./rows
 import ./spans { date_of }
 
 pub fn write_sheet(database: Database, sheet: Sheet, add: fn([u8]) fails io.Error) {
-  var out = csv.Writer.for_programs(',', line_ending: :lf)
   add("{sheet.header}\n")
-  each_row(database, sheet, cells => {
-    out.write_row(cells)
-    add(out.take_text())
-  })
-}
-
-fn each_row(database: Database, sheet: Sheet, visit: fn([Text]) fails io.Error) {
+  (schema, file) = (database.schema, database.file)
   match sheet {
-    :seafarers => database.schema.seafarers.each_row(database.file, (_, seafarer) => {
-      visit([seafarer.id, seafarer.name])
+    :seafarers => write_seafarers(database, add)
+    :certificates => write_certificates(database, add)
+    :berths => schema.berths.each_row(file, (berth, voyage) => {
+      add(row_of([berth, "{date_of(voyage.from)}", "{date_of(voyage.until)}"]))
     })
-    :certificates => each_certificate(database, visit)
-    :berths => database.schema.berths.each_row(database.file, (berth, voyage) => {
-      visit([berth, "{date_of(voyage.from)}", "{date_of(voyage.until)}"])
-    })
-    :requirements =>
-      database.schema.requirements.each_row(database.file, (berth, kind) => visit([berth, kind]))
-    :substitutes =>
-      database.schema.substitutes.each_row(database.file, (kind, other) => visit([kind, other]))
+    :requirements => schema.requirements.each_row(file, (berth, kind) => add(row_of([berth, kind])))
+    :substitutes => schema.substitutes.each_row(file, (kind, other) => add(row_of([kind, other])))
   }
 }
 
-fn each_certificate(database: Database, visit: fn([Text]) fails io.Error) {
-  roster = database.roster()
-  for kind in database.schema.certificates.keys().sorted() {
-    database.schema.certificates[kind].each_row(database.file, (number, valid) => {
-      holder = roster.get(number) else fail unknown_holder()
-      until = if valid.until == spans.last_day { "" } else { "{date_of(valid.until)}" }
-      visit([holder.id, kind, "{date_of(valid.from)}", until])
-    })
+fn row_of(cells: [Text]) -> List<u8> {
+  var line = List<u8>()
+  for at, cell in cells {
+    add_cell(edit line, cell)
+    line.push(if at + 1 < cells.size { ',' } else { '\n' })
+  }
+
+  line
+}
+
+fn write_seafarers(database: Database, add: fn([u8]) fails io.Error) {
+  rosters = database.schema.shards.map(shard => shard.read_roster(database.file))
+  var people = List<(Size, Size)>(), line = List<u8>()
+  for shard, roster in rosters {
+    for slot in 0..roster.count() { people.push((shard, slot)) }
+  }
+
+  people.sort_by_int(((shard, slot)) => rosters[shard].joined[slot])
+  for (shard, slot) in people {
+    line.clear()
+    add_cell(edit line, rosters[shard].ids.at(slot))
+    line.push(',')
+    add_cell(edit line, rosters[shard].names.at(slot))
+    line.push('\n')
+    add(line)
+  }
+}
+
+fn write_certificates(database: Database, add: fn([u8]) fails io.Error) {
+  rosters = database.schema.shards.map(shard => shard.read_roster(database.file))
+  var held = List<(Size, rows.Row)>(), line = List<u8>()
+  for name in database.schema.kinds.keys().sorted() {
+    held.clear()
+    for at, shard in database.schema.shards {
+      for row in shard.read_certificates(database.file, database.schema.kinds[name]) {
+        held.push((at, row))
+      }
+    }
+
+    held.sort_by_int(((shard, row)) => rosters[shard].joined[rows.key(row)])
+    for (shard, row) in held {
+      line.clear()
+      add_cell(edit line, rosters[shard].ids.at(rows.key(row)))
+      line.push(',')
+      add_cell(edit line, name)
+      line.push(',')
+      dates.add(edit line, rows.from(row))
+      line.push(',')
+      if rows.span(row).until != spans.last_day { dates.add(edit line, rows.until(row)) }
+      line.push('\n')
+      add(line)
+    }
   }
 }

@@ -5,7 +5,6 @@ import random { Rng }
 import system { FakeDisk, FakeStdout }
 import ./audit
 import ./changes
-import ./legacy
 import ./report
 import ./spans { date_of }
 import ./batches { Batch, Collector }
@@ -16,6 +15,8 @@ with Fs, Disk, FileInfo, FileControl = FakeDisk.new(), Stdout, Console = FakeStd
 const person_ids: List<Text> = ["p1", "p2", "p3", "p4,\"x\"", "p5"]
 const berth_ids: List<Text> = ["b1", "b2", "b3,x"]
 const kind_ids: List<Text> = ["A", "B", "C", "D,x"]
+
+type SmallShard = Int where 1 <= it <= 3
 
 data Held { person: Text, kind: Text, valid: Span }
 
@@ -193,7 +194,10 @@ fn expect_agrees(database: Database, model: Model, allowed: Size, format: Format
   }
 }
 
-test "after any changes, every method agrees with a day-by-day model" (seed: u32) {
+test "after any changes, every method agrees with a day-by-day model" (
+  seed: u32,
+  shard_size: SmallShard,
+) {
   var rng = random.new(seed), model = Model {}
   store.create("db")
   for _ in 0..5 {
@@ -203,13 +207,12 @@ test "after any changes, every method agrees with a day-by-day model" (seed: u32
     model.add(added)
     store.change(
       "db",
-      (edit database) => changes.apply(edit database, removed.batch(), added.batch()),
+      (edit database) => changes.apply(edit database, removed.batch(), added.batch(), shard_size),
     )
     store.compact("db", is_forced: rng.chance(0.2))
 
-    var database = store.open("db")
+    database = store.open("db")
     audit.verify(database)
-    legacy.convert(edit database, shard_size: 3)
     for allowed in 0..4 {
       for format in Format.all { expect_agrees(database, model, allowed, format) }
     }

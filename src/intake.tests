@@ -1,7 +1,7 @@
 import sim
 import system { FakeDisk, FakeStdin }
-import ./batches { Range }
 import ./labels
+import ./rows
 import ./spans { Span }
 
 with Fs, Disk, FileInfo, FileControl = FakeDisk.new(), Stdin = FakeStdin.new("")
@@ -10,13 +10,21 @@ data Contents { seafarers: List<(Text, Text)> = [], certificates: List<(Text, Te
 
 fn contents_of(batch: Batch) -> Contents {
   var found = Contents {}
-  batches.each_seafarer(batch.seafarers, Range {}, (id, name) => {
-    found.seafarers.push((labels.text(id), labels.text(name)))
-  })
+  for run in batch.seafarers {
+    for at in 0..run.ids().count {
+      found.seafarers.push((labels.text(run.ids().at(at)), labels.text(run.names().at(at))))
+    }
+  }
 
-  batches.each_certificate(batch.certificates, (id, kind, valid) => {
-    found.certificates.push((id, kind, valid))
-  })
+  for run in batch.certificates {
+    (starts, held) = run.certificates()
+    for at in 0..run.ids().count {
+      id = labels.text(run.ids().at(at))
+      for n in starts.at(at)..starts.at(at + 1) {
+        found.certificates.push((id, run.kinds[held.key_at(n)], rows.span(held.at(n))))
+      }
+    }
+  }
 
   Contents { seafarers: found.seafarers.sorted(), certificates: found.certificates.sorted() }
 }

@@ -73,6 +73,13 @@ pub fn Labels.is_sorted(self) -> Bool {
   true
 }
 
+// Finds a label among sorted ones, at `start` or later. It's most often the next.
+pub inline fn Labels.find_from(self, label: [u8], start: Size) -> Size? {
+  if start + 1 < @count() and @at(start + 1) == label { return start + 1 }
+  found = columns.gallop(start, @count(), at => @at(at).less(label))
+  if found < @count() and @at(found) == label { found } else { none }
+}
+
 // Returns the labels' positions in the order of the labels.
 pub fn Labels.sorted_order(self) -> List<Size> {
   var shared = if @count() == 0 { 0 } else { @at(0).size }

@@ -1,29 +1,33 @@
-// The first release kept seafarers and certificates in tables, by each person's number.
+// The first release kept seafarers and certificates in tables, by each person's number. Such a
+// database is converted whenever it's opened, until a change or a compaction has saved the result.
 import ./database { Database }
 import ./page_file { Damaged }
-import ./rows { Key }
+import ./rows
 import ./shards { Crew }
+import ./tables { Table }
 
-// Makes shards of what those tables have.
-pub fn convert(edit database: Database, shard_size: Key = shards.default_size) {
-  require shard_size > 0
+const shard_size = shards.default_size
 
-  for name in database.schema.certificates.keys() { _ = database.schema.number_kind(name) }
+pub fn convert(edit database: Database) {
+  if database.schema.is_converted { return }
+  for name in database.schema.old_certificates.keys() { _ = database.schema.number_kind(name) }
   database.number_substitutes()
   database.schema.horizon = database.needed_horizon()
   terms = database.terms()
-  for crew in take read_crews(database, shard_size) {
+  for crew in take read_crews(database) {
     var draft = database.file.draft()
     database.schema.shards.push(crew.write(terms, edit draft))
     _ = database.file.append_draft(draft)
   }
+
+  database.schema.old_seafarers = Table.new()
+  database.schema.old_certificates.clear()
+  database.schema.is_converted = true
 }
 
-fn read_crews(database: Database, shard_size: Key) -> List<Crew> {
-  require shard_size > 0
-
+fn read_crews(database: Database) -> List<Crew> {
   var people = List<(Text, Text, u32)>()
-  database.schema.seafarers.each_row(database.file, (number, it) => {
+  database.schema.old_seafarers.each_row(database.file, (number, it) => {
     people.push((it.id, it.name, number))
   })
 
@@ -35,7 +39,7 @@ fn read_crews(database: Database, shard_size: Key) -> List<Crew> {
     positions[number] = position
   }
 
-  for name, held in database.schema.certificates {
+  for name, held in database.schema.old_certificates {
     kind = database.schema.kinds[name]
     held.each_row(database.file, (number, valid) => {
       position = positions.get(number)

@@ -9,7 +9,6 @@ import ./dump
 import ./executor { Question }
 import ./intake
 import ./invent { Agency }
-import ./legacy
 import ./page_file { Damaged }
 import ./plans { Method }
 import ./records { Refused, Sheet }
@@ -66,8 +65,7 @@ fn run(command: Command) {
 }
 
 fn find(folder: Path, berths: [Text], options: Find) {
-  var database = store.open(folder)
-  legacy.convert(edit database)
+  database = store.open(folder)
   question = Question {
     berths: copy berths,
     allowed: options.missing,

@@ -342,3 +342,61 @@ test "nothing is added to a page file that's cut short" with scenarios {
     expect read_file("db/pages-1") == ""
   })
 }
+
+// The first release wrote this. It has the examples, and then S0 was added with one certificate.
+const first_release = embed "../test/first_release/"
+
+fn with_first_release(scene: fn()) {
+  with_tool(() => {
+    for (name, contents) in first_release { write_file("old/{name}", contents) }
+    write_file("person", "seafarer,name\nS0,Nena")
+    write_file("held", "{certificates}S0,MEDICAL,2027-01-01,")
+    scene()
+  })
+}
+
+test "a database of the first release has the same answers, before and after it's changed"
+    with scenarios {
+  with_first_release(() => {
+    for (name, contents) in examples { write_file(name, contents) }
+    for command in ["init db", add_examples, "add db person held"] { _ = output_of(command) }
+    for change in ["verify old", each("compact old", "add old held")] {
+      _ = output_of(change)
+      for command in ["find", "stats", "verify"] {
+        expect output_of("{command} old") == output_of("{command} db")
+      }
+
+      expect Sheet.all.map(sheet => output_of("dump old {sheet.name}")) == dumps()
+      expect output_of("dump old seafarers").ends_with("S5,Efren Bautista\nS0,Nena\n")
+    }
+  })
+}
+
+test "whatever fails, converting the first release's database loses nothing" with scenarios {
+  with_first_release(() => check_all_or_nothing("remove old held", reads: [
+    "dump old certificates",
+  ]))
+}
+
+// Each is also given with all of those after it, in one change.
+table Mistake   | option: Str | input: Str                        | message: Str {
+  former_holder | "--remove"  | "seafarer,certificate,valid_from,valid_until\nT2,A,2027-01-01,\nT1,A,2027-01-01," | "there's no seafarer T1"
+  certificate   | "--remove"  | "seafarer,certificate,valid_from,valid_until\nS2,Z,2027-01-01,2027-01-01\nS1,A,2027-01-01," | "S2 has no Z certificate for 2027-01-01"
+  requirement   | "--remove"  | "berth,certificate\nB1,A"         | "B1 doesn't require A"
+  leaver        | "--remove"  | "seafarer,name\nT3,Nena"          | "there's no seafarer T3"
+  former_berth  | "--remove"  | "berth,first_day,last_day\nB2,2027-01-01,2027-01-01" | "there's no berth B2"
+  two_names     | ""          | "seafarer,name\nT4,Nena\nT4,Lito" | "seafarer T4 is given twice, with different details"
+  holder        | ""          | "seafarer,certificate,valid_from,valid_until\nT5,A,2027-01-01," | "there's no seafarer T5"
+  berth         | ""          | "berth,certificate\nB3,A"         | "there's no berth B3"
+}
+
+test "of several mistakes, the same one is always reported" with scenarios {
+  with_examples(() => {
+    var arguments = "add db berths.csv"
+    for mistake in reverse Mistake.all {
+      write_file(mistake.name, mistake.input)
+      arguments.add(" {mistake.option} {mistake.name}")
+      expect run_command(arguments) == failure(1, mistake.message)
+    }
+  })
+}

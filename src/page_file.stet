@@ -83,6 +83,20 @@ pub fn Draft.placed(self, extent: Extent, position: Size) -> Extent {
 // Returns where the draft was written.
 pub fn PageFile.append_draft(edit self, draft: Draft) -> Size { @append(draft.bytes).at }
 
+// Cores that are reading the file can't edit it. So they take turns to write drafts past its end,
+// and `grow_to` then makes those a part of it.
+pub fn PageFile.write_draft(self, draft: Draft, position: Size) {
+  require position >= @end
+
+  @file.write_at(position, draft.bytes)
+}
+
+pub fn PageFile.grow_to(edit self, end: Size) {
+  require end >= @end
+
+  @end = end
+}
+
 // Makes every page durable, and returns the size of the file.
 pub fn PageFile.sync(self) -> Size {
   @file.sync()

@@ -1,5 +1,5 @@
-// The agency's tables. A seafarer's number is internal. Numbers are handed out in order and never
-// reused, so they can index a bitmap or an array of counters.
+// What a database has in it: shards for seafarers and their certificates, and tables for the rest.
+import bytes { Bytes }
 import ./page_file { PageFile }
 import ./shards { Kind, Shard }
 import ./spans { Span }
@@ -10,21 +10,26 @@ pub data Seafarer { id: Text, name: Text }
 pub Seafarer is Ordered
 pub Seafarer is Column
 
-// For each kind of certificate, spans of days by the seafarer's number.
-pub type SpansByKind = Map<Text, Table<u32, Span>>
-
 pub data Schema {
-  next_number: u32 = 0,
-  seafarers: Table<u32, Seafarer> = Table.new(),
-  numbers: Table<Text, u32> = Table.new(),  // An index of `seafarers`, by id.
-  certificates: SpansByKind = Map(),
-  covers: SpansByKind = Map(),  // An index of `certificates` and `substitutes`. See covers.stet.
-  berths: Table<Text, Span> = Table.new(),  // Each berth's voyage.
-  requirements: Table<Text, Text> = Table.new(),  // The kinds that each berth requires.
-  substitutes: Table<Text, Text> = Table.new(),  // The kinds that may stand in for each kind.
   kinds: Map<Text, Kind> = Map(),  // Each kind's number, which is its position here.
   shards: List<Shard> = [],  // In order of id.
   horizon: Span? = none,  // The days that the shards' index is about. Every voyage is within it.
+  next_joined: u32 = 0,  // More than the `joined` of anyone on a roster.
+  berths: Table<Text, Span> = Table.new(),  // Each berth's voyage.
+  requirements: Table<Text, Text> = Table.new(),  // The kinds that each berth requires.
+  substitutes: Table<Text, Text> = Table.new(),  // The kinds that may stand in for each kind.
+
+  // The first release had these in place of shards. See legacy.stet.
+  is_converted: Bool = false,
+  old_seafarers: Table<u32, Seafarer> = Table.new(),
+  old_certificates: Map<Text, Table<u32, Span>> = Map(),
+}
+
+pub Schema is Bytes {
+  next_joined as "next_number"
+  old_seafarers as "seafarers"
+  old_certificates as "certificates"
+  removed = ["numbers", "covers"]
 }
 
 // Returns a kind's number, and gives it one if it's new.
@@ -39,21 +44,26 @@ pub fn Schema.holders(self, name: Str) -> Size {
 }
 
 pub fn Schema.byte_count(self) -> Size {
-  @seafarers.byte_count()
-    + @numbers.byte_count()
+  @shards.sum(shard => shard.byte_count())
     + @berths.byte_count()
     + @requirements.byte_count()
     + @substitutes.byte_count()
-    + @certificates.values().sum(kind => kind.byte_count())
-    + @covers.values().sum(kind => kind.byte_count())
 }
 
-// Copies every table to another file.
+// Copies every page that's in use to another file.
 pub fn Schema.move(edit self, from: PageFile, edit to: PageFile) {
-  @seafarers.move(from, edit to)
-  @numbers.move(from, edit to)
-  for _, edit kind in @certificates { kind.move(from, edit to) }
-  for _, edit kind in @covers { kind.move(from, edit to) }
+  require @is_converted
+
+  for edit shard in @shards {
+    var draft = to.draft()
+    shard.each_extent((edit extent) => {
+      page = from.read(extent)
+      extent = draft.add((edit pages) => pages.extend(page))
+    })
+
+    _ = to.append_draft(draft)
+  }
+
   @berths.move(from, edit to)
   @requirements.move(from, edit to)
   @substitutes.move(from, edit to)

@@ -6,7 +6,7 @@ import ./labels { Labels }
 import ./lapses { Cover }
 import ./page_file { Draft, Extent, PageFile }
 import ./roster { Ids, Names, Roster }
-import ./rows { Packed, Row }
+import ./rows { Key, Packed, Row }
 import ./spans { Span }
 
 // The number of a kind of certificate.
@@ -14,6 +14,8 @@ pub type Kind = Size
 
 // New shards have about this many people, and one that grows past twice as many is split.
 pub const default_size = 16_000
+
+pub type ShardSize = Int where 1 <= it <= default_size
 
 // One kind in one shard. `holders` counts those who have a substitute, as `index` does.
 pub data Holding {
@@ -37,6 +39,13 @@ pub data Shard {
 // What the index depends on, apart from the certificates. `substitutes` has a list for each kind.
 pub data Terms { horizon: Span?, substitutes: List<List<Kind>> }
 
+// Tells whether an index for one will do for the other, which may know of fewer kinds.
+pub fn Terms.is_like(self, earlier: Terms) -> Bool {
+  (known, new) =
+    (@substitutes[..earlier.substitutes.size], @substitutes[earlier.substitutes.size..])
+  @horizon == earlier.horizon and known == earlier.substitutes[..] and new.all(it => it.is_empty())
+}
+
 // A shard's people in memory, with the sorted certificates of each kind.
 pub data Crew { roster: Roster = Roster {}, certificates: List<List<Row>> }
 
@@ -56,6 +65,14 @@ pub fn Crew.part(self, start: Size, end: Size) -> Crew {
   })
 
   Crew { roster: people, certificates }
+}
+
+// Changes to a new roster. `moved` has everyone's new slot, in the same order, unless they've left.
+pub fn Crew.renumber(edit self, take people: Roster, moved: [Key?]) {
+  @roster = people
+  for edit own in @certificates {
+    own = own.filter_map(row => moved[rows.key(row)].map(slot => rows.with_key(row, slot)))
+  }
 }
 
 // Returns the certificates that count for this kind. A substitute's own substitutes don't.
@@ -124,7 +141,12 @@ pub fn Shard.holding(self, kind: Kind) -> read Holding? {
   if found.kind == kind { found } else { none }
 }
 
-pub fn Shard.read_ids(self, file: PageFile) -> Labels { Ids.read(file.read(@ids)).part(0, @people) }
+pub fn Shard.read_ids(self, file: PageFile) -> Labels {
+  page = file.read(@ids)
+  ids = Ids.read(page)
+  if ids.count != @people { fail columns.undecodable() }
+  ids.part(0, @people)
+}
 
 pub fn Shard.read_roster(self, file: PageFile) -> Roster {
   var at: Size = 0

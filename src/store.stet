@@ -5,6 +5,7 @@ import bytes { Bytes }
 import crc
 import io
 import ./database { Database }
+import ./legacy
 import ./page_file { Damaged, PageFile }
 import ./schema { Schema }
 
@@ -39,9 +40,14 @@ pub fn create(folder: Path) {
 // The result stays as it is whatever changes come later, and doesn't hold them up.
 pub fn open(folder: Path) -> Database {
   _lock = lock(folder, shared: true)
-  catalog = read_catalog(folder)
+  open_to_read(folder, read_catalog(folder))
+}
+
+fn open_to_read(folder: Path, take catalog: Catalog) -> Database {
   file = PageFile.open(page_path(folder, catalog.generation), catalog.end)
-  Database { schema: catalog.schema, file }
+  var database = Database { schema: take catalog.schema, file }
+  legacy.convert(edit database)
+  database
 }
 
 // Saves all that `work` does to the tables, or nothing if it fails. Changes take turns.
@@ -50,6 +56,7 @@ pub fn change<E>(folder: Path, work: fn(edit Database) fails E) {
   catalog = read_catalog(folder)
   file = PageFile.open_to_append(page_path(folder, catalog.generation), catalog.end)
   var database = Database { schema: catalog.schema, file }
+  legacy.convert(edit database)
   work(edit database)
   commit(folder, catalog.generation, database.schema, database.file)
 }
@@ -58,20 +65,20 @@ pub fn change<E>(folder: Path, work: fn(edit Database) fails E) {
 // waits until half of the file is unused, so that copying costs no more than the changes did.
 pub fn compact(folder: Path, is_forced: Bool) {
   _lock = lock(folder, shared: false)
-  var catalog = read_catalog(folder)
+  catalog = read_catalog(folder)
   used = catalog.schema.byte_count()
   is_due = is_forced or catalog.end - used > max(used, min_unused_bytes)
   if not is_due and page_file_names(folder).size == 1 { return }
 
-  old_file = PageFile.open(page_path(folder, catalog.generation), catalog.end)
   generation = catalog.generation + 1
+  var database = open_to_read(folder, catalog)
   var file = PageFile.create(page_path(folder, generation))
-  catalog.schema.move(old_file, edit file) catch e {
+  database.schema.move(database.file, edit file) catch e {
     io.remove(page_path(folder, generation))  // It may be what has filled the disk.
     fail e
   }
 
-  commit(folder, generation, catalog.schema, file)
+  commit(folder, generation, database.schema, file)
   for name in page_file_names(folder) {
     if name != page_file_name(generation) { io.remove("{folder}/{name}") }
   }

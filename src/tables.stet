@@ -203,14 +203,6 @@ pub fn Reader.look_up<K: Column, V: Column, E>(
   }
 }
 
-// Visits every page's rows, in order.
-pub fn Reader.each_page<K: Column, V: Column>(edit self, file: PageFile, visit: fn(Rows<K, V>)) {
-  for at in 0..@pages.size {
-    @load(file, at)
-    visit(@cache[at])
-  }
-}
-
 // No stored page is empty, so an empty one hasn't been read yet.
 fn Reader.load<K: Column, V: Column>(edit self, file: PageFile, at: Size) {
   if not @cache[at].keys.is_empty() { return }

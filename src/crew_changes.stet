@@ -1,0 +1,194 @@
+// Applies the seafarers and certificates of a change to the people in one range of ids.
+import ./batches { Batch, Range, Run }
+import ./columns
+import ./labels { Labels }
+import ./roster { Roster }
+import ./rows { Key, Row }
+import ./schema { Schema }
+import ./shards { Crew, Kind }
+
+// What a change can get wrong, in the order that it's reported if there's more than one.
+pub type Fault =
+  | unknown_former_holder
+  | absent_certificate
+  | absent_listing
+  | unknown_leaver
+  | unknown_former_berth
+  | two_names
+  | unknown_holder
+  | bad_berth
+
+// Of those with the same fault, the one with the lowest `rank` is reported.
+pub data Objection { fault: Fault, reason: Text, rank: (Size, Size, List<u8>) = (0, 0, []) }
+
+pub fn Objection.comes_before(self, other: Objection) -> Bool {
+  (Int(@fault), @rank) < (Int(other.fault), other.rank)
+}
+
+// A batch, with the number of each kind in each of its runs. `order` has the numbers in the order
+// that the kinds first appear.
+pub type Numbered {
+  pub readonly batch: read Batch,
+  kinds: List<List<Kind>>,
+  order: Map<Kind, Text>,
+}
+
+pub fn Numbered.new(batch: Batch, edit schema: Schema) -> Numbered {
+  from batch
+
+  var order = Map<Kind, Text>()
+  kinds = batch.certificates.map(run => run.kinds.map(name => {
+    kind = schema.number_kind(name)
+    if not order.has(kind) { order[kind] = name }
+    kind
+  }))
+
+  Numbered { batch, kinds, order }
+}
+
+// `joined` is for the seafarers who are new.
+pub data Change { removed: Numbered, added: Numbered, joined: Size }
+
+pub fn apply(edit crew: Crew, change: Change, range: Range) {
+  revoke(edit crew, change.removed, range)
+  dismiss(edit crew, change.removed.batch.seafarers, range)
+  enlist(edit crew, change.added.batch.seafarers, range, change.joined)
+  gather(edit crew.certificates, crew.roster.ids, change.added, range, :unknown_holder)
+}
+
+// Adds the batch's certificates to the list for each kind, and leaves the lists sorted.
+simd fn gather(edit lists: [List<Row>], ids: Labels, given: Numbered, range: Range, fault: Fault) {
+  var id = List<u8>(), unknown: List<u8>? = none
+  for n, run in given.batch.certificates {
+    (start, end) = run.part(range)
+    if start == end { continue }
+    (holders, (starts, held), kinds) = (run.ids(), run.certificates(), given.kinds[n])
+    var slot: Size = 0
+    for at in start..end {
+      id.clear()
+      holders.add_to(edit id, at)
+      slot = ids.find_from(id, slot) else {
+        unknown = min(unknown else id, id)
+        break
+      }
+
+      for position in starts.at(at)..starts.at(at + 1) {
+        row = held.at(position)
+        lists[kinds[rows.key(row)]].push(rows.with_key(row, Key(slot)))
+      }
+    }
+  }
+
+  if unknown is some(first) { fail no_seafarer(fault, first) }
+  for edit list in lists { rows.tidy(edit list) }
+}
+
+// Every row has to be there, so that a mistyped one can't pass for a certificate that was revoked.
+fn revoke(edit crew: Crew, given: Numbered, range: Range) {
+  if given.order.is_empty() { return }
+  var unwanted = List.filled(crew.certificates.size, List<Row>())
+  gather(edit unwanted, crew.roster.ids, given, range, :unknown_former_holder)
+  for rank, kind in given.order.keys() {
+    absent = without(unwanted[kind], crew.certificates[kind])
+    if absent.min_by(row => crew.roster.joined[rows.key(row)]) is some(row) {
+      id = crew.roster.ids.at(rows.key(row))
+      fail Objection {
+        fault: :absent_certificate,
+        reason: "{labels.text(id)} has no {given.order[kind]} certificate for {rows.span(row)}",
+        rank: (rank, crew.roster.joined[rows.key(row)], copy id),
+      }
+    }
+
+    crew.certificates[kind] = without(crew.certificates[kind], unwanted[kind])
+  }
+}
+
+// Both lists are sorted.
+fn without(all: [Row], unwanted: [Row]) -> List<Row> {
+  var at: Size = 0
+  all.filter(row => {
+    at = columns.gallop(at, unwanted.size, n => unwanted[n] < row)
+    unwanted.get(at) != row
+  })
+}
+
+// A seafarer is found by id, and takes their certificates with them.
+fn dismiss(edit crew: Crew, runs: [Run], range: Range) {
+  (leavers, _) = seafarers_in(runs, range)
+  if leavers.count() == 0 { return }
+  var moved = List<Key?>.filled(crew.roster.count(), 0), slot: Size = 0
+  for at in 0..leavers.count() {
+    id = leavers.at(at)
+    slot = crew.roster.ids.find_from(id, slot) else fail no_seafarer(:unknown_leaver, id)
+    moved[slot] = none
+  }
+
+  var kept = Roster {}
+  for old_slot, edit new_slot in moved {
+    if new_slot is none { continue }
+    new_slot = Key(kept.count())
+    kept.extend(crew.roster, old_slot, old_slot + 1)
+  }
+
+  crew.renumber(kept, moved)
+}
+
+// A seafarer who is there already gets the new name. Two that disagree are refused, since either
+// could be right.
+fn enlist(edit crew: Crew, runs: [Run], range: Range, joined: Size) {
+  (ids, names) = seafarers_in(runs, range)
+  if ids.count() == 0 { return }
+  present = replace(edit crew.roster, Roster {})
+  var all = Roster {}, moved = List<Key?>()
+  for at in 0..ids.count() {
+    id = ids.at(at)
+    if at > 0 and ids.at(at - 1) == id {
+      if names.at(at - 1) == names.at(at) { continue }
+      reason = "seafarer {labels.text(id)} is given twice, with different details"
+      fail Objection { fault: :two_names, reason, rank: (0, 0, copy id) }
+    }
+
+    slot = columns.gallop(moved.size, present.count(), n => present.ids.at(n).less(id))
+    carry_over(present, slot, edit all, edit moved)
+    is_known = slot < present.count() and present.ids.at(slot) == id
+    if is_known { moved.push(Key(all.count())) }
+    all.push(id, names.at(at), if is_known { present.joined[slot] } else { joined })
+  }
+
+  carry_over(present, present.count(), edit all, edit moved)
+  crew.renumber(all, moved)
+}
+
+// Copies the people before `end` who haven't been given a new slot yet.
+inline fn carry_over(present: Roster, end: Size, edit all: Roster, edit moved: List<Key?>) {
+  start = moved.size
+  if start == end { return }
+  for n in 0..end - start { moved.push(Key(all.count() + n)) }
+  all.extend(present, start, end)
+}
+
+// Returns the ids and names of the seafarers in the range, in order of id.
+simd fn seafarers_in(runs: [Run], range: Range) -> (Labels, Labels) {
+  var ids = Labels.new(), names = Labels.new(), is_sorted = true
+  for run in runs {
+    (start, end) = run.part(range)
+    if start == end { continue }
+    (run_ids, run_names, first) = (run.ids(), run.names(), ids.count())
+    for at in start..end {
+      run_ids.add_to(edit ids.bytes, at)
+      ids.end_label()
+      run_names.add_to(edit names.bytes, at)
+      names.end_label()
+    }
+
+    if first > 0 and ids.at(first).less(ids.at(first - 1)) { is_sorted = false }
+  }
+
+  if is_sorted { return (ids, names) }
+  order = ids.sorted_order()
+  (ids.picked(order), names.picked(order))
+}
+
+fn no_seafarer(fault: Fault, id: [u8]) -> Objection {
+  Objection { fault, reason: "there's no seafarer {labels.text(id)}", rank: (0, 0, copy id) }
+}
