@@ -3,15 +3,17 @@ import cores
 import ./database { Database }
 import ./lapses
 import ./page_file { Damaged, PageFile }
+import ./recent { Recent }
 import ./rows { Row }
 import ./shards { Crew, Kind, Shard, Terms }
 import ./spans
 
 pub fn statistics(database: Database) -> Text {
   schema = database.schema
+  certificates = cores.map(schema.shards, shard => shard.count_certificates(database.file)).sum()
   var text = """
     seafarers {schema.people()}
-    certificates {schema.shards.sum(shard => shard.holdings.sum(holding => holding.row_count))}
+    certificates {certificates}
     berths {schema.berths.row_count()}
     requirements {schema.requirements.row_count()}
     substitutes {schema.substitutes.row_count()}
@@ -43,8 +45,9 @@ pub fn verify(database: Database) {
     shard = schema.shards[at]
     crew = shard.read_crew(database.file, names.size)
     verify_roster(shard, crew, schema.shards.get(at + 1)?.first_id)
+    added = shard.read_recent(database.file)
     for kind, name in names {
-      if not is_index_sound(database.file, shard, crew, kind, terms) {
+      if not is_index_sound(database.file, shard, added, crew, kind, terms) {
         fail Damaged { reason: "the index for {name} doesn't match the certificates" }
       }
     }
@@ -67,9 +70,16 @@ fn verify_roster(shard: Shard, crew: Crew, end: List<u8>?) {
 }
 
 // Goes a person at a time, by the proved functions, and not the way that the index was made.
-fn is_index_sound(file: PageFile, shard: Shard, crew: Crew, kind: Kind, terms: Terms) -> Bool {
+fn is_index_sound(
+  file: PageFile,
+  shard: Shard,
+  added: Recent,
+  crew: Crew,
+  kind: Kind,
+  terms: Terms,
+) -> Bool {
   accepted = crew.accepted(kind, terms)
-  holding = shard.holding(kind) else return accepted.is_empty()
+  holding = shard.holding(kind) else return accepted.is_empty() and not added.has(kind)
   var held = lapses.no_slots(shard.people), expected = List<Row>()
   for own in accepted.chunks_by(row => rows.key(row)) {
     slot = rows.key(own[0])
@@ -80,7 +90,7 @@ fn is_index_sound(file: PageFile, shard: Shard, crew: Crew, kind: Kind, terms: T
     }
   }
 
-  cover = shard.read_cover(file, kind)
+  cover = shard.read_cover(file, kind, added, terms)
   found = if terms.horizon is some(horizon) { cover.lapses(horizon, held, 0) } else { [] }
   cover.held == held and holding.holders == lapses.count(held) and found == expected
 }

@@ -154,6 +154,15 @@ pub fn has_any(runs: [Run], range: Range) -> Bool {
   })
 }
 
+pub fn count_certificates(runs: [Run], range: Range) -> Size {
+  runs.sum(run => {
+    (start, end) = run.part(range)
+    if start == end { return 0 }
+    (starts, _) = run.certificates()
+    starts.at(end) - starts.at(start)
+  })
+}
+
 // Returns one id in every `stride`, in order.
 pub fn sample_ids(runs: [Run], stride: Size) -> List<List<u8>> {
   require stride > 0

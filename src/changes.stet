@@ -5,7 +5,10 @@ import ./columns
 import ./crew_changes { Change, Fault, Numbered, Objection }
 import ./database { Database }
 import ./page_file { Draft, PageFile }
+import ./recent
 import ./records { Refused }
+import ./roster { Ids }
+import ./rows { Row }
 import ./shards { Crew, Shard, ShardSize, Terms }
 import ./tables { Column, Table }
 
@@ -87,8 +90,8 @@ fn Work.run(self, job: Job, database: Database) -> Outcome {
   var draft = database.file.draft(), crew = Crew.new(@terms.substitutes.size)
   if job.shard is some(at) {
     shard = database.schema.shards[at]
-    if job.is_whole_shard and not @is_index_stale and not @touches(job.range) {
-      return :done([shard], draft)
+    if job.is_whole_shard and @amended(shard, job.range, database.file, edit draft) is some(kept) {
+      return :done([kept], draft)
     }
 
     crew = shard.read_crew(database.file, @terms.substitutes.size)
@@ -100,12 +103,29 @@ fn Work.run(self, job: Job, database: Database) -> Outcome {
   :done(written, draft)
 }
 
-fn Work.touches(self, range: Range) -> Bool {
+// Returns the shard as it is after the change, unless it has to be built again. It doesn't if all
+// that it gets is a few more certificates.
+fn Work.amended(self, shard: Shard, range: Range, file: PageFile, edit draft: Draft) -> Shard? {
   (removed, added) = (@change.removed.batch, @change.added.batch)
-  batches.has_any(removed.seafarers, range)
-    or batches.has_any(removed.certificates, range)
-    or batches.has_any(added.seafarers, range)
-    or batches.has_any(added.certificates, range)
+  if @is_index_stale
+      or batches.has_any(removed.seafarers, range)
+      or batches.has_any(removed.certificates, range)
+      or batches.has_any(added.seafarers, range) {
+    return none
+  }
+
+  count = batches.count_certificates(added.certificates, range)
+  if count == 0 { return shard }
+  if count > recent.limit(shard.people) { return none }
+
+  var new = List.filled(@terms.substitutes.size, List<Row>()), amended = copy shard
+  id_page = file.read(shard.ids)
+  ids = Ids.read(id_page)
+  if crew_changes.gather(edit new, @change.added, range, (id, _) => ids.find(id)) is not none {
+    return none  // Building it will find the stranger, and refuse the change.
+  }
+
+  if amended.add_recent(file, new, @terms, edit draft) { amended } else { none }
 }
 
 fn part_in(crew: Crew, range: Range) -> Crew {

@@ -53,11 +53,28 @@ pub fn apply(edit crew: Crew, change: Change, range: Range) {
   revoke(edit crew, change.removed, range)
   dismiss(edit crew, change.removed.batch.seafarers, range)
   enlist(edit crew, change.added.batch.seafarers, range, change.joined)
-  gather(edit crew.certificates, crew.roster.ids, change.added, range, :unknown_holder)
+  gather_for(edit crew.certificates, crew.roster.ids, change.added, range, :unknown_holder)
 }
 
-// Adds the batch's certificates to the list for each kind, and leaves the lists sorted.
-simd fn gather(edit lists: [List<Row>], ids: Labels, given: Numbered, range: Range, fault: Fault) {
+simd fn gather_for(
+  edit lists: [List<Row>],
+  ids: Labels,
+  given: Numbered,
+  range: Range,
+  fault: Fault,
+) {
+  unknown = gather(edit lists, given, range, (id, start) => ids.find_from(id, start))
+  if unknown is some(id) { fail no_seafarer(fault, id) }
+}
+
+// Adds the batch's certificates to the list for each kind, and leaves the lists sorted. `slot_of`
+// finds an id, and is told a slot that it isn't before. Returns the first id that isn't found.
+pub inline fn gather(
+  edit lists: [List<Row>],
+  given: Numbered,
+  range: Range,
+  slot_of: fn([u8], Size) -> Size?,
+) -> List<u8>? {
   var id = List<u8>(), unknown: List<u8>? = none
   for n, run in given.batch.certificates {
     (start, end) = run.part(range)
@@ -67,7 +84,7 @@ simd fn gather(edit lists: [List<Row>], ids: Labels, given: Numbered, range: Ran
     for at in start..end {
       id.clear()
       holders.add_to(edit id, at)
-      slot = ids.find_from(id, slot) else {
+      slot = slot_of(id, slot) else {
         unknown = min(unknown else id, id)
         break
       }
@@ -79,15 +96,15 @@ simd fn gather(edit lists: [List<Row>], ids: Labels, given: Numbered, range: Ran
     }
   }
 
-  if unknown is some(first) { fail no_seafarer(fault, first) }
   for edit list in lists { rows.tidy(edit list) }
+  unknown
 }
 
 // Every row has to be there, so that a mistyped one can't pass for a certificate that was revoked.
 fn revoke(edit crew: Crew, given: Numbered, range: Range) {
   if given.order.is_empty() { return }
   var unwanted = List.filled(crew.certificates.size, List<Row>())
-  gather(edit unwanted, crew.roster.ids, given, range, :unknown_former_holder)
+  gather_for(edit unwanted, crew.roster.ids, given, range, :unknown_former_holder)
   for rank, kind in given.order.keys() {
     absent = without(unwanted[kind], crew.certificates[kind])
     if absent.min_by(row => crew.roster.joined[rows.key(row)]) is some(row) {

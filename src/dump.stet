@@ -51,11 +51,12 @@ fn write_seafarers(database: Database, add: fn([u8]) fails io.Error) {
 
 fn write_certificates(database: Database, add: fn([u8]) fails io.Error) {
   rosters = database.schema.shards.map(shard => shard.read_roster(database.file))
+  added = database.schema.shards.map(shard => shard.read_recent(database.file))
   var held = List<(Size, rows.Row)>(), line = List<u8>()
   for name in database.schema.kinds.keys().sorted() {
     held.clear()
     for at, shard in database.schema.shards {
-      for row in shard.read_certificates(database.file, database.schema.kinds[name]) {
+      for row in shard.read_certificates(database.file, database.schema.kinds[name], added[at]) {
         held.push((at, row))
       }
     }

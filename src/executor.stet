@@ -10,7 +10,8 @@ import ./lapses { Cover }
 import ./listing { Format, Listing }
 import ./page_file { Damaged, PageFile }
 import ./plans { Method, Need, Plan }
-import ./shards { Kind, Shard }
+import ./recent { Recent }
+import ./shards { Kind, Shard, Terms }
 import ./spans { Span }
 
 // A group's answers are all in memory at once, with a bit for each person in each of their tiers.
@@ -43,6 +44,7 @@ pub fn run<E>(database: Database, question: Question, report: fn(Answers) fails 
   var kinds = Map<Text, Size>()
   inquiries = inquiries_for(database, question, edit kinds)
   numbers = kinds.keys().map(name => database.schema.kinds.get(name))
+  terms = database.terms()
   var start: Size = 0
   while start < inquiries.size {
     var end = start, tiers = 0
@@ -53,7 +55,7 @@ pub fn run<E>(database: Database, question: Question, report: fn(Answers) fails 
 
     group = inquiries[start..end]
     shares = cores.map(database.schema.shards, shard => {
-      share_of(database.file, shard, numbers, group, question)
+      share_of(database.file, shard, terms, numbers, group, question)
     })
 
     report(Answers { inquiries: copy group, shares, format: question.format })
@@ -112,6 +114,8 @@ fn chosen_berths(database: Database, asked: [Text]) -> List<Berth> {
 type Executor {
   file: read PageFile,
   shard: read Shard,
+  terms: read Terms,
+  added: Recent,
   numbers: [Kind?],
   covers: List<Cover?>,
   bitmaps: Map<Size, Frozen<BitSet>> = Map(),  // These are for the current voyage.
@@ -122,11 +126,20 @@ type Executor {
 fn share_of(
   file: PageFile,
   shard: Shard,
+  terms: Terms,
   numbers: [Kind?],
   group: [Inquiry],
   question: Question,
 ) -> Share {
-  var executor = Executor { file, shard, numbers, covers: List.filled_by(numbers.size, _ => none) }
+  var executor = Executor {
+    file,
+    shard,
+    terms,
+    added: shard.read_recent(file),
+    numbers,
+    covers: List.filled_by(numbers.size, _ => none),
+  }
+
   var findings = List<Finding>(), listed = BitSet.new()
   for at, inquiry in group {
     if at > 0 and group[at - 1].berth.voyage != inquiry.berth.voyage { executor.bitmaps.clear() }
@@ -223,9 +236,9 @@ fn Executor.bitmap(edit self, kind: Size, voyage: Span) -> Frozen<BitSet> {
 // Reads a kind's index, the first time that it's needed.
 fn Executor.cover(edit self, kind: Size) -> edit Cover fails io.Error | Damaged {
   if @covers[kind] is none {
-    @covers[kind] = if @numbers[kind] is some(number) and @shard.holding(number) is not none {
-      @pages_read += 1
-      @shard.read_cover(@file, number)
+    @covers[kind] = if @numbers[kind] is some(number) {
+      @pages_read += Int(@shard.holding(number)?.index is not none)
+      @shard.read_cover(@file, number, @added, @terms)
     } else {
       Cover.empty(@shard.people)
     }

@@ -200,10 +200,18 @@ test "after any changes, every method agrees with a day-by-day model" (
 ) {
   var rng = random.new(seed), model = Model {}
   store.create("db")
-  for _ in 0..5 {
-    removed = some_removals(edit rng, model)
+  for step in 0..8 {
+    // Most steps change a bit of everything, and the others add just a few certificates.
+    is_renewal = step is 1 | 2 | 5
+    removed = if is_renewal { Model {} } else { some_removals(edit rng, model) }
     model.remove(removed)
-    added = some_additions(edit rng, model)
+    var added = some_additions(edit rng, model)
+    if is_renewal {
+      added = Model {
+        held: added.held.filter(held => model.people.has(held.person) and rng.chance(0.4)),
+      }
+    }
+
     model.add(added)
     store.change(
       "db",
@@ -213,6 +221,7 @@ test "after any changes, every method agrees with a day-by-day model" (
 
     database = store.open("db")
     audit.verify(database)
+    expect audit.statistics(database).contains("certificates {Set.of(model.held).size}\n")
     for allowed in 0..4 {
       for format in Format.all { expect_agrees(database, model, allowed, format) }
     }

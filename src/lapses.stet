@@ -68,8 +68,15 @@ pub simd fn of_holders(certificates: [Row], horizon: Span) -> List<Row> {
   found
 }
 
-// An index that has been read.
-pub type Cover { page: List<u8>, lapses_at: Size, pub readonly held: Slots }
+// An index that has been read, with the sorted certificates that were added after it was written.
+// `newcomers` are the holders who have only those.
+pub type Cover {
+  page: List<u8>,
+  lapses_at: Size,
+  pub readonly held: Slots,
+  recent: List<Row> = [],
+  newcomers: List<Key> = [],
+}
 
 pub simd fn Cover.read(take page: List<u8>, people: Size) -> Cover {
   var at: Size = 1, held = no_slots(people)
@@ -98,6 +105,18 @@ fn Cover.stored(self) -> Packed {
   Packed.read(@page, edit at) catch _ { panic("the page was checked as it was read") }
 }
 
+pub fn Cover.set_recent(edit self, take certificates: List<Row>) {
+  require @recent.is_empty()
+
+  for row in certificates {
+    if has(@held, rows.key(row)) { continue }
+    add(edit @held, rows.key(row))
+    @newcomers.push(rows.key(row))
+  }
+
+  @recent = certificates
+}
+
 // Returns everyone who is covered for the whole voyage, which has to be within the horizon.
 pub simd fn Cover.covered(self, voyage: Span) -> Slots {
   var slots = copy @held
@@ -106,31 +125,83 @@ pub simd fn Cover.covered(self, voyage: Span) -> Slots {
     slots[slot / 64] &= ~(u64(overlaps) << (slot % 64))
   })
 
+  for slot in @newcomers { slots[slot / 64] &= ~(u64(1) << (slot % 64)) }
+  var at: Size = 0
+  for row in @recent {
+    slot = rows.key(row)
+    if has(slots, slot) | (not rows.overlaps(row, voyage)) { continue }
+    at = stored.seek(slot, at)
+    if @is_mended(stored, at, slot, voyage) { add(edit slots, slot) }
+  }
+
   slots
 }
 
 // Tells whether each of some people is covered for the whole voyage. They have to be in order.
 pub simd fn Cover.are_covered(self, slots: [u32], voyage: Span) -> List<Bool> {
   stored = @stored()
-  var at: Size = 0
+  var at: Size = 0, renewal: Size = 0
   slots.map(slot => {
+    if not has(@held, slot) { return false }
     at = stored.seek(Key(slot), at)
-    var is_covered = has(@held, slot)
+    renewal = columns.gallop(renewal, @recent.size, n => rows.key(@recent[n]) < slot)
+    if renewal < @recent.size and rows.key(@recent[renewal]) == slot {
+      return @is_mended(stored, at, Key(slot), voyage)
+    }
+
     while at < stored.count() and stored.key_at(at) == slot {
-      is_covered = is_covered & (not rows.overlaps(stored.at(at), voyage))
+      if rows.overlaps(stored.at(at), voyage) { return false }
       at += 1
     }
 
-    is_covered
+    true
   })
+}
+
+// Tells whether a holder is covered, with their recent certificates. Their lapses are at `start`.
+fn Cover.is_mended(self, stored: Packed, start: Size, slot: Key, voyage: Span) -> Bool {
+  var is_covered = true, at = start
+  renewals = @recent[@recent.partition_point(row => rows.key(row) < slot)..]
+  if @is_newcomer(slot) {
+    each_left(rows.of_span(slot, voyage), renewals, _ => is_covered = false)
+  }
+
+  while at < stored.count() and stored.key_at(at) == slot {
+    if rows.overlaps(stored.at(at), voyage) {
+      each_left(rows.clipped(stored.at(at), voyage), renewals, _ => is_covered = false)
+    }
+
+    at += 1
+  }
+
+  is_covered
+}
+
+fn Cover.is_newcomer(self, slot: Key) -> Bool {
+  @newcomers.get(@newcomers.partition_point(other => other < slot)) == slot
+}
+
+// Visits what's left of a lapse, after the person's certificates at the start of a sorted list.
+inline fn each_left(lapse: Row, certificates: [Row], visit: fn(Row)) {
+  (slot, last) = (rows.key(lapse), rows.until(lapse))
+  var next = rows.from(lapse)
+  for row in certificates {
+    if rows.key(row) != slot or rows.from(row) > last { break }
+    if rows.until(row) < next { continue }
+    if rows.from(row) > next { visit(rows.of(slot, next, rows.from(row) - 1)) }
+    if rows.until(row) >= last { return }
+    next = rows.until(row) + 1
+  }
+
+  visit(rows.of(slot, next, last))
 }
 
 // Returns the stretches of the voyage that some holders lack, in order. `among` says which, for the
 // slots from `start` on.
 pub simd fn Cover.lapses(self, voyage: Span, among: [u64], start: Key) -> List<Row> {
-  stored = @stored()
+  (stored, end_slot) = (@stored(), start + among.size * 64)
   first = stored.seek(start, 0)
-  end = stored.seek(start + among.size * 64, first)
+  end = stored.seek(end_slot, first)
   var found = List.filled(end - first + 1, u64(0)), kept: Size = 0
   stored.each_key(first, end, voyage, (at, slot, overlaps) => {
     found[kept] = u64(at)
@@ -139,5 +210,20 @@ pub simd fn Cover.lapses(self, voyage: Span, among: [u64], start: Key) -> List<R
 
   found.truncate(kept)
   for edit row in found { row = rows.clipped(stored.at(Size(row)), voyage) }
-  found
+  if @recent.is_empty() { return found }
+  for slot in @newcomers {
+    if start <= slot < end_slot and has(among, slot - start) {
+      found.push(rows.of_span(slot, voyage))
+    }
+  }
+
+  if found.size > kept { rows.tidy(edit found) }
+  var left = List<Row>(), renewal = @recent.partition_point(row => rows.key(row) < start)
+  left.reserve(found.size)
+  for lapse in found {
+    while renewal < @recent.size and rows.key(@recent[renewal]) < rows.key(lapse) { renewal += 1 }
+    each_left(lapse, @recent[renewal..], part => left.push(part))
+  }
+
+  left
 }

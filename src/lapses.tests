@@ -42,6 +42,7 @@ fn expect_agrees(cover: Cover, certificates: [Row], voyage: Span) {
 
 test "the index agrees with joining each person's certificates" (
   given: List<Held>,
+  added: List<Held>,
   start: Near,
   length: Near,
   is_common: Bool,
@@ -53,9 +54,12 @@ test "the index agrees with joining each person's certificates" (
 
   rows.tidy(edit certificates)
   holders = put(edit page, certificates, people, span_of(2, 14))
-  cover = Cover.read(page, people)
+  var cover = Cover.read(page, people)
   expect holders == count(cover.held)
-  expect_agrees(cover, certificates, span_of(2 + start, length / 3))
+  voyage = span_of(2 + start, length / 3)
+  expect_agrees(cover, certificates, voyage)
+  cover.set_recent(rows_of(added))
+  expect_agrees(cover, certificates + rows_of(added), voyage)
 }
 
 test "the horizon can be the whole calendar" {

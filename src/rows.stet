@@ -66,6 +66,22 @@ pub fn tidy(edit rows: List<Row>) {
   rows.dedup()
 }
 
+// Merges two lists that `tidy` has made. It takes no branch on their order.
+pub fn union(first: [Row], second: [Row]) -> List<Row> {
+  var all = List<Row>(), a: Size = 0, b: Size = 0
+  all.reserve(first.size + second.size)
+  while a < first.size and b < second.size {
+    (x, y) = (first[a], second[b])
+    all.push(min(x, y))
+    a += Int(x <= y)
+    b += Int(y <= x)
+  }
+
+  all.extend(first[a..])
+  all.extend(second[b..])
+  all
+}
+
 type KeyBits = Int where 0 <= it <= 20
 type DayBits = Int where 0 <= it <= 22
 

@@ -19,3 +19,11 @@ test "rows sort by key and then by span" (given: List<(Key, Span)>) {
   expected.dedup()
   expect rows.map(row => (key(row), span(row))) == expected
 }
+
+test "a union has each row once" (first: List<u8>, second: List<u8>) {
+  var a = first.map(n => u64(n)), b = second.map(n => u64(n)), both = a + b
+  tidy(edit a)
+  tidy(edit b)
+  tidy(edit both)
+  expect union(a, b) == both
+}

@@ -5,6 +5,7 @@ import ./columns { Numbers }
 import ./labels { Labels }
 import ./lapses { Cover }
 import ./page_file { Draft, Extent, PageFile }
+import ./recent { Recent }
 import ./roster { Ids, Names, Roster }
 import ./rows { Key, Packed, Row }
 import ./spans { Span }
@@ -17,7 +18,8 @@ pub const default_size = 16_000
 
 pub type ShardSize = Int where 1 <= it <= default_size
 
-// One kind in one shard. `holders` counts those who have a substitute, as `index` does.
+// One kind in one shard. `holders` counts those who have a substitute, and those whose
+// certificates are recent. The rest leave out the recent ones.
 pub data Holding {
   kind: Kind,
   holders: Size,
@@ -34,6 +36,7 @@ pub data Shard {
   names: Extent,
   joined: Extent,
   holdings: List<Holding>,
+  recent: Extent? = none,
 }
 
 // What the index depends on, apart from the certificates. `substitutes` has a list for each kind.
@@ -78,8 +81,7 @@ pub fn Crew.renumber(edit self, take people: Roster, moved: [Key?]) {
 // Returns the certificates that count for this kind. A substitute's own substitutes don't.
 pub fn Crew.accepted(self, kind: Kind, terms: Terms) -> List<Row> {
   var all = copy @certificates[kind]
-  for other in terms.substitutes[kind] { all.extend(@certificates[other]) }
-  rows.tidy(edit all)
+  for other in terms.substitutes[kind] { all = rows.union(all, @certificates[other]) }
   all
 }
 
@@ -123,6 +125,7 @@ pub fn Shard.each_extent<E>(edit self, change: fn(edit Extent) fails E) {
   change(edit @ids)
   change(edit @names)
   change(edit @joined)
+  if edit @recent is some(extent) { change(edit extent) }
   for edit holding in @holdings {
     if edit holding.certificates is some(extent) { change(edit extent) }
     if edit holding.index is some(extent) { change(edit extent) }
@@ -133,6 +136,7 @@ pub fn Shard.byte_count(self) -> Size {
   @ids.size
     + @names.size
     + @joined.size
+    + (@recent?.size else 0)
     + @holdings.sum(holding => (holding.certificates?.size else 0) + (holding.index?.size else 0))
 }
 
@@ -157,23 +161,74 @@ pub fn Shard.read_roster(self, file: PageFile) -> Roster {
   }
 }
 
+pub fn Shard.read_recent(self, file: PageFile) -> Recent {
+  if @recent is some(extent) { Recent.read(file.read(extent)) } else { Recent.empty() }
+}
+
 // Returns the certificates of one kind, in order.
-pub fn Shard.read_certificates(self, file: PageFile, kind: Kind) -> List<Row> {
-  extent = @holding(kind)?.certificates else return []
+pub fn Shard.read_certificates(self, file: PageFile, kind: Kind, added: Recent) -> List<Row> {
+  extent = @holding(kind)?.certificates else return added.of_kind(kind)
   var at: Size = 0
-  Packed.read(file.read(extent), edit at).list()
+  built = Packed.read(file.read(extent), edit at).list()
+  if added.has(kind) { rows.union(built, added.of_kind(kind)) } else { built }
+}
+
+// A recent certificate may be one that was there already, so its kind has to be read.
+pub fn Shard.count_certificates(self, file: PageFile) -> Size {
+  added = @read_recent(file)
+  @holdings.sum(holding => if added.has(holding.kind) {
+    @read_certificates(file, holding.kind, added).size
+  } else {
+    holding.row_count
+  })
 }
 
 pub fn Shard.read_crew(self, file: PageFile, kind_count: Size) -> Crew {
   var crew = Crew { ..Crew.new(kind_count), roster: @read_roster(file) }
+  added = @read_recent(file)
   for holding in @holdings {
-    crew.certificates[holding.kind] = @read_certificates(file, holding.kind)
+    crew.certificates[holding.kind] = @read_certificates(file, holding.kind, added)
   }
 
   crew
 }
 
-pub fn Shard.read_cover(self, file: PageFile, kind: Kind) -> Cover {
-  extent = @holding(kind)?.index else return Cover.empty(@people)
-  Cover.read(file.read(extent), @people)
+pub fn Shard.read_cover(self, file: PageFile, kind: Kind, added: Recent, terms: Terms) -> Cover {
+  var cover = if @holding(kind)?.index is some(extent) {
+    Cover.read(file.read(extent), @people)
+  } else {
+    Cover.empty(@people)
+  }
+
+  cover.set_recent(added.accepted(kind, terms.substitutes[kind]))
+  cover
+}
+
+// Adds some certificates of each kind as recent ones, or returns false if there's no room for them.
+pub fn Shard.add_recent(
+  edit self,
+  file: PageFile,
+  new: [List<Row>],
+  terms: Terms,
+  edit draft: Draft,
+) -> Bool {
+  before = @read_recent(file)
+  if before.count() + new.sum(own => own.size) > recent.limit(@people) { return false }
+  var page = List<u8>()
+  recent.put(
+    edit page,
+    List.filled_by(new.size, kind => rows.union(before.of_kind(kind), new[kind])),
+  )
+  @recent = draft.add((edit pages) => pages.extend(page))
+
+  after = Recent.read(page)
+  for kind, own in new {
+    if own.is_empty() and terms.substitutes[kind].all(other => new[other].is_empty()) { continue }
+    holders = lapses.count(@read_cover(file, kind, after, terms).held)
+    at = @holdings.partition_point(holding => holding.kind < kind)
+    if @holding(kind) is none { @holdings.insert(at, Holding { kind, holders }) }
+    @holdings[at].holders = holders
+  }
+
+  true
 }

@@ -13,9 +13,12 @@ fn sample() -> Crew {
 }
 
 // Kind 1 stands in for kinds 0 and 2, and kind 2 for kind 3.
+fn terms() -> Terms {
+  Terms { horizon: Span { from: 0, until: 20 }, substitutes: [[1], [], [1], [2]] }
+}
+
 fn stored(crew: Crew, edit file: PageFile) -> Shard {
-  terms = Terms { horizon: Span { from: 0, until: 20 }, substitutes: [[1], [], [1], [2]] }
-  var draft = file.draft(), shard = crew.write(terms, edit draft)
+  var draft = file.draft(), shard = crew.write(terms(), edit draft)
   _ = file.append("another shard's")
   position = file.append_draft(draft)
   shard.each_extent((edit extent) => extent = draft.placed(extent, position))
@@ -33,12 +36,23 @@ test "the index counts a substitute, but not a substitute's own" {
   shard = stored(sample(), edit file)
   expect shard.holdings.map(it => (it.kind, it.holders, it.row_count))
     == [(0, 2, 2), (1, 1, 1), (2, 1, 0)]
-  expect shard.read_cover(file, 0).covered(Span { from: 2, until: 8 }) == [0b101]
-  expect shard.read_cover(file, 3).held == [0]
+  expect shard.read_cover(file, 0, Recent.empty(), terms()).covered(Span { from: 2, until: 8 })
+    == [0b101]
+  expect shard.read_cover(file, 3, Recent.empty(), terms()).held == [0]
 }
 
 test "a part of a crew has its own slots" {
   part = sample().part(1, 3)
   expect part.roster.ids.at(0) == "b".bytes and part.roster.joined == [1, 0]
   expect part.certificates == [[held(1, 1, 4)], [held(1, 5, 9)], [], []]
+}
+
+test "recent certificates are counted once, and only a few are taken" {
+  var file = PageFile.create("pages"), shard = stored(sample(), edit file), draft = file.draft()
+  expect shard.add_recent(file, [[held(0, 1, 9)], [], [held(1, 3, 4)], []], terms(), edit draft)
+  _ = file.append_draft(draft)
+  expect shard.count_certificates(file) == 4
+  expect shard.holdings.map(it => (it.kind, it.holders)) == [(0, 2), (1, 1), (2, 2), (3, 1)]
+  many = List.filled_by(7, day => held(0, 0, spans.Day(day)))
+  expect not shard.add_recent(file, [many, [], [], []], terms(), edit draft)
 }
