@@ -1,6 +1,7 @@
 import system { FakeDisk }
 import ./changes
 import ./batches { Batch }
+import ./holdings { Holdings }
 import ./records
 import ./schema { Schema }
 import ./tables { Table }
@@ -23,16 +24,18 @@ test "verify notices tables that are out of step, though each page is sound" {
   var database = sample()
   expect verify(database) succeeds
   edit shard = database.schema.shards[0]
+  var holding = shard.holdings.list()[0]
   match each(Loss.all) {
     :first_id => shard.first_id = copy "S0".bytes
     :people => shard.people = 2
     :berths => database.schema.berths = Table.new()
-    :certificates => shard.holdings[0].certificates = none
-    :index => shard.holdings[0].index = none
+    :certificates => holding.certificates = none
+    :index => holding.index = none
     :substitutes => database.schema.substitutes = database.schema.requirements
-    :holders => shard.holdings[0].holders = 2
+    :holders => holding.holders = 2
     :horizon => database.schema.horizon = none
   }
 
+  shard.holdings = Holdings.of([holding])
   expect verify(database) fails Damaged { .. }
 }

@@ -42,6 +42,16 @@ pub inline fn Numbers.bits_at(self, at: Size) -> u64 { @bytes.load_le64(at * @wi
 
 pub inline fn Numbers.at(self, at: Size) -> Size { Size(@bits_at(at)) }
 
+pub inline fn Numbers.each(self, start: Size, end: Size, visit: fn(Size, u64)) {
+  (bytes, width, mask) = (@bytes, @width, @mask)
+  for at in start..end { visit(at, bytes.load_le64(at * width) & mask) }
+}
+
+pub fn Numbers.words(self) -> List<u64> {
+  if @width == 8 { return @bytes[..8 * @size].load_le64s(word => word) }
+  List.filled_by(@size, at => @bits_at(at))
+}
+
 pub fn Numbers.list(self) -> List<Size> { List.filled_by(@size, at => @at(at)) }
 
 pub fn undecodable() -> Damaged { Damaged { reason: "a page can't be decoded" } }

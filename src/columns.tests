@@ -3,7 +3,7 @@ test "numbers of any width read back, one list after another" (first: List<u64>,
   put(edit page, first.size, first.max() else 0, n => first[n])
   put_sizes(edit page, second.map(n => Size(n)))
   wide = Numbers.read(page, edit at)
-  expect List.filled_by(wide.size, n => wide.bits_at(n)) == first
+  expect wide.words() == first
   expect Numbers.read(page, edit at).list() == second.map(n => Size(n))
   expect at == page.size
 }

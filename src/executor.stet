@@ -6,7 +6,7 @@ import cores
 import io
 import ./database { Database }
 import ./division { Counters }
-import ./lapses { Cover }
+import ./lapses { Cover, Slots }
 import ./listing { Format, Listing }
 import ./page_file { Damaged, PageFile }
 import ./plans { Method, Need, Plan }
@@ -27,7 +27,7 @@ pub data Berth { id: Text, voyage: Span, kinds: List<Text> }
 pub data Inquiry { berth: Berth, plan: Plan, by_name: List<Size>, by_rarity: List<Size> }
 
 // The people in a shard who miss the same number of a berth's requirements.
-pub data Tier { slots: BitSet, count: Size }
+pub data Tier { slots: Slots, count: Size }
 
 // One berth in one shard. Those in `tiers[n]` miss n requirements. `pages_read` is how many pages
 // of the index the method needed that no earlier berth of the group had.
@@ -140,11 +140,14 @@ fn share_of(
     covers: List.filled_by(numbers.size, _ => none),
   }
 
-  var findings = List<Finding>(), listed = BitSet.new()
+  var findings = List<Finding>(), listed = lapses.no_slots(shard.people)
   for at, inquiry in group {
     if at > 0 and group[at - 1].berth.voyage != inquiry.berth.voyage { executor.bitmaps.clear() }
     finding = executor.find(inquiry, question.allowed)
-    for tier in finding.tiers { listed.add_all(tier.slots) }
+    for tier in finding.tiers {
+      for n, word in tier.slots { listed[n] |= word }
+    }
+
     findings.push(finding)
   }
 
@@ -163,7 +166,8 @@ fn Executor.find(edit self, inquiry: Inquiry, allowed: Size) -> Finding {
       groups = kinds.map(kind => @bitmap(kind, voyage))
       var within = division.by_bitmaps(groups, @shard.people, min(allowed, kinds.size))
       for n in reverse 1..within.size { within[n].remove_all(within[n - 1]) }
-      return Finding { tiers: tiers_of(within), pages_read: @pages_read - read_before }
+      tiers = within.map(set => Tier.of(set.key()))
+      return Finding { tiers, pages_read: @pages_read - read_before }
     }
     some(:counting) => {
       groups = kinds.map(kind => @covered(kind, voyage))
@@ -202,19 +206,12 @@ fn Executor.sort_into_tiers(
 
   var tiers = List.filled(allowed + 1, lapses.no_slots(@shard.people))
   for at, slot in found { lapses.add(edit tiers[misses[at]], slot) }
-  var sets = List<BitSet>()
-  for slots in take tiers { sets.push(BitSet.of_words(slots)) }
-  tiers_of(sets)
+  tiers.map(slots => Tier.of(slots))
 }
 
-fn tiers_of(take sets: List<BitSet>) -> List<Tier> {
-  var tiers = List<Tier>()
-  for slots in take sets {
-    count = lapses.count(slots.key())
-    tiers.push(Tier { slots, count })
-  }
-
-  tiers
+fn Tier.of(slots: [u64]) -> Tier {
+  count = lapses.count(slots)
+  Tier { slots: if count == 0 { [] } else { copy slots }, count }
 }
 
 // Returns everyone who is covered for the whole voyage, in order.

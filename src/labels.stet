@@ -22,6 +22,22 @@ pub inline fn add_part(
   }
 }
 
+// One text that's added to a great many lines.
+pub type Phrase { start: [u8; block], size: Size, rest: List<u8> }
+
+pub fn Phrase.new(words: [u8]) -> Phrase {
+  var start = [u8(0); block]
+  size = min(words.size, block)
+  start[..size].copy_from(words[..size])
+  Phrase { start, size, rest: copy words[size..] }
+}
+
+pub inline fn Phrase.add_to(self, edit out: List<u8>) {
+  end = out.size + @size
+  out.extend(@start)
+  if @rest.is_empty() { out.truncate(end) } else { out.extend(@rest) }
+}
+
 // Label n is between `bounds[n]` and `bounds[n + 1]`.
 pub type Labels { pub bytes: List<u8> = [], bounds: List<Size> = [0] }
 

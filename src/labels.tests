@@ -7,10 +7,11 @@ test "labels read back from memory and from a page" (given: List<List<u8>>) {
   stored = Stored.read(page, edit at)
   expect at == page.size and stored.count() == given.size and all.count() == given.size
   for n, label in given {
-    var twice = List<u8>()
-    all.add_to(edit twice, n)
-    stored.add_to(edit twice, n)
-    expect twice == label + label and stored.at(n) == label[..] and all.at(n) == label[..]
+    var thrice = List<u8>()
+    all.add_to(edit thrice, n)
+    stored.add_to(edit thrice, n)
+    Phrase(label).add_to(edit thrice)
+    expect thrice == label.repeat(3) and stored.at(n) == label[..] and all.at(n) == label[..]
   }
 }
 

@@ -1,6 +1,7 @@
 // The index that queries read, for one kind of certificate in one shard. It has who holds the kind
 // or a substitute, and the days on which a holder has no cover. It leaves out the days that are
 // outside the *horizon*, a span that has every voyage in it. So most holders take just one bit.
+import hint
 import masks
 import ./columns { Numbers }
 import ./rows { Key, Offset, Packed, Row }
@@ -79,13 +80,12 @@ pub type Cover {
 }
 
 pub simd fn Cover.read(take page: List<u8>, people: Size) -> Cover {
-  var at: Size = 1, held = no_slots(people)
+  var at: Size = 1
   holders = Numbers.read(page, edit at)
-  if page[0] == 1 {
-    if holders.size != held.size { fail columns.undecodable() }
-    for n, edit word in held { word = holders.bits_at(n) }
-  } else {
-    for n in 0..holders.size { add(edit held, holders.at(n)) }
+  var held = if page[0] == 1 { holders.words() } else { no_slots(people) }
+  if held.size != people.ceil_div(64) { fail columns.undecodable() }
+  if page[0] != 1 {
+    holders.each(0, holders.size, (_, slot) => add(edit held, Size(slot)))
   }
 
   lapses_at = at
@@ -121,10 +121,7 @@ pub fn Cover.set_recent(edit self, take certificates: List<Row>) {
 pub simd fn Cover.covered(self, voyage: Span) -> Slots {
   var slots = copy @held
   stored = @stored()
-  stored.each_key(0, stored.count(), voyage, (_, slot, overlaps) => {
-    slots[slot / 64] &= ~(u64(overlaps) << (slot % 64))
-  })
-
+  remove_lapsed(edit slots, stored, voyage)
   for slot in @newcomers { slots[slot / 64] &= ~(u64(1) << (slot % 64)) }
   var at: Size = 0
   for row in @recent {
@@ -135,6 +132,27 @@ pub simd fn Cover.covered(self, voyage: Span) -> Slots {
   }
 
   slots
+}
+
+// Many lapses are quicker to mark in a byte for each slot, and those that miss in a spare one.
+simd fn remove_lapsed(edit slots: [u64], stored: Packed, voyage: Span) {
+  hint.no_inline()
+  if stored.count() < slots.size {
+    return stored.each_key(0, stored.count(), voyage, (_, slot, overlaps) => {
+      slots[slot / 64] &= ~(u64(overlaps) << (slot % 64))
+    })
+  }
+
+  spare = slots.size * 64
+  var marks = List.filled(spare + 1, u8(0))
+  stored.each_key(0, stored.count(), voyage, (_, slot, overlaps) => {
+    marks[if overlaps { slot } else { spare }] = 1
+  })
+
+  for at, edit word in slots {
+    some_marks = marks[at * 64..at * 64 + 64]
+    word &= masks.bitmask_x64(k => some_marks[k] == 0)
+  }
 }
 
 // Tells whether each of some people is covered for the whole voyage. They have to be in order.

@@ -1,8 +1,7 @@
 // The ids and names of the people in one shard who are in an answer, as they're printed.
-import bitset { BitSet }
 import csv
 import ./labels { Labels }
-import ./lapses
+import ./lapses { Slots }
 import ./page_file { PageFile }
 import ./roster { Ids, Names }
 import ./shards { Shard }
@@ -10,16 +9,20 @@ import ./shards { Shard }
 pub type Format = text | csv
 
 // `before` says how many people are listed before each word of `slots`.
-pub type Listing { slots: BitSet, before: List<u32> = [], people: Labels = Labels.new() }
+pub type Listing {
+  slots: Slots,
+  before: List<u32> = [],
+  pub readonly people: Labels = Labels.new(),
+}
 
-pub fn Listing.read(file: PageFile, shard: Shard, take slots: BitSet, format: Format) -> Listing {
-  if slots.is_empty() { return Listing { slots } }
+pub fn Listing.read(file: PageFile, shard: Shard, take slots: Slots, format: Format) -> Listing {
+  if slots.all(word => word == 0) { return Listing { slots: [] } }
   (id_page, name_page) = (file.read(shard.ids), file.read(shard.names))
   (ids, names) = (Ids.read(id_page), Names.read(name_page))
-  var people = joined(ids, names, slots.key(), if format is :csv { ',' } else { ' ' })
-  if format is :csv and may_need_quotes(people) { people = quoted(ids, names, slots.key()) }
+  var people = joined(ids, names, slots, if format is :csv { ',' } else { ' ' })
+  if format is :csv and may_need_quotes(people) { people = quoted(ids, names, slots) }
   people.pad()
-  before = counts_before(slots.key())
+  before = counts_before(slots)
   Listing { slots, before, people }
 }
 
@@ -73,8 +76,8 @@ simd fn counts_before(slots: [u64]) -> List<u32> {
   })
 }
 
-// Adds the id and the name of a person who is listed.
-pub inline fn Listing.add_to(self, edit out: List<u8>, slot: Size) {
-  earlier = @slots.key()[slot / 64] & ((u64(1) << (slot % 64)) - 1)
-  @people.add_to(edit out, @before[slot / 64] + earlier.count_ones())
+// Returns the position in `people` of a person who is listed.
+pub inline fn Listing.position(self, slot: Size) -> Size {
+  earlier = @slots[slot / 64] & ((u64(1) << (slot % 64)) - 1)
+  @before[slot / 64] + earlier.count_ones()
 }

@@ -37,11 +37,11 @@ fn cost(method: Method, needs: [Need], people: Size, allowed: Size) -> F64 {
     // Berths on one voyage share their bitmaps, but each goes through every word of them.
     :bitmaps => {
       words = F64(people.ceil_div(64))
-      3.0 * F64(needs.sum(need => need.holders / need.sharers))
-        + steps * words * F64(2 * allowed + 2)
+      0.5 * F64(needs.sum(need => need.holders / need.sharers))
+        + 0.3 * steps * words * F64(2 * allowed + 2)
     }
 
     // It never looks at more than the holders of the rarest few.
-    :probing => 20.0 * steps * F64(needs[..allowed + 1].sum(need => need.holders))
+    :probing => 12.0 * steps * F64(needs[..allowed + 1].sum(need => need.holders))
   }
 }

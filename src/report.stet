@@ -2,10 +2,10 @@
 import cores
 import io
 import ./dates
-import ./executor { Answers, Inquiry, Share }
-import ./labels { Labels }
-import ./lapses
-import ./listing { Format }
+import ./executor { Answers, Inquiry }
+import ./labels { Labels, Phrase }
+import ./lapses { Cover }
+import ./listing { Format, Listing }
 import ./rows { Key, Row }
 import ./spans { Span, date_of }
 
@@ -51,7 +51,7 @@ fn pieces_of(answers: Answers, piece_size: Size) -> List<Piece> {
     for misses in 0..(answers.shares.first()?.findings.get(berth)?.tiers.size else 0) {
       for share, each_ in answers.shares {
         tier = each_.findings[berth].tiers[misses]
-        words = tier.slots.key().size
+        words = tier.slots.size
         cuts = min(tier.count.ceil_div(piece_size), words)
         for cut in 0..cuts {
           if piece.people + tier.count / cuts > piece_size {
@@ -104,21 +104,13 @@ fn Wording.new(inquiry: Inquiry, format: Format) -> Wording {
 }
 
 // Returns what comes before and after a person's id and name.
-fn Wording.around_person(self, misses: Size) -> Labels {
-  var around = Labels.new()
+fn Wording.around_person(self, misses: Size) -> (Phrase, Phrase) {
   match @format {
-    :text => {
-      around.push(if misses == 0 { "  qualified  " } else { "  missing {misses}  " })
-      around.push("\n")
-    }
-    :csv => {
-      around.push(concat([@berth, ","]))
-      around.push(if misses == 0 { ",0,,,\n" } else { ",{misses}," })
-    }
+    :text =>
+      (Phrase(if misses == 0 { "  qualified  " } else { "  missing {misses}  " }), Phrase("\n"))
+    :csv =>
+      (Phrase(concat([@berth, ","])), Phrase(if misses == 0 { ",0,,,\n" } else { ",{misses}," }))
   }
-
-  around.pad()
-  around
 }
 
 fn write_piece(answers: Answers, wording: Wording, piece: Piece) -> List<u8> {
@@ -127,18 +119,15 @@ fn write_piece(answers: Answers, wording: Wording, piece: Piece) -> List<u8> {
   if piece.is_first and answers.format is :text { out.extend(heading(answers, piece.berth)) }
   for part in piece.parts {
     share = answers.shares[part.share]
-    slots = share.findings[piece.berth].tiers[part.misses].slots.key()[part.start..part.end]
-    people = People {
-      share,
-      slots,
-      start: Key(part.start * 64),
-      around: wording.around_person(part.misses),
-    }
+    slots = share.findings[piece.berth].tiers[part.misses].slots[part.start..part.end]
+    (before, after) = wording.around_person(part.misses)
+    people = People { listing: share.listing, slots, start: Key(part.start * 64), before, after }
 
     if part.misses == 0 {
       write_qualified(edit out, people)
     } else {
-      write_short(edit out, people, part.misses, answers.inquiries[piece.berth].by_name, wording)
+      kinds = answers.inquiries[piece.berth].by_name
+      write_short(edit out, people, part.misses, kinds, share.covers, wording)
     }
   }
 
@@ -153,12 +142,12 @@ fn heading(answers: Answers, at: Size) -> Text {
 }
 
 // Some people of one tier. `slots` has their bits, from the slot `start` on.
-type People { share: read Share, slots: [u64], start: Key, around: Labels }
+type People { listing: read Listing, slots: [u64], start: Key, before: Phrase, after: Phrase }
 
 inline fn People.add_to(self, edit out: List<u8>, at: Size) {
-  @around.add_to(edit out, 0)
-  @share.listing.add_to(edit out, @start + at)
-  @around.add_to(edit out, 1)
+  @before.add_to(edit out)
+  @listing.people.add_to(edit out, @listing.position(@start + at))
+  @after.add_to(edit out)
 }
 
 simd fn write_qualified(edit out: List<u8>, people: People) {
@@ -172,6 +161,7 @@ simd fn write_short(
   people: People,
   misses: Size,
   kinds: [Size],
+  covers: [Cover?],
   wording: Wording,
 ) {
   // Each person has `misses` places in `gaps`, for the numbers of their lines.
@@ -184,7 +174,7 @@ simd fn write_short(
   var gaps = List.filled(places, u32(0)), lines = copy wording.absent
   var lacking = List.filled(people.slots.size, u64(0))
   for position, kind in kinds {
-    cover = people.share.covers[kind] else panic("a tier with gaps has had every index read")
+    cover = covers[kind] else panic("a tier with gaps has had every index read")
     for n, edit word in lacking { word = people.slots[n] & ~cover.held[people.start / 64 + n] }
     lapses.each_slot(lacking, at => {
       gaps[next[at]] = u32(position)

@@ -140,21 +140,26 @@ pub inline fn Packed.seek(self, wanted: Key, start: Size) -> Size {
   columns.gallop(start, @count(), at => @key_at(at) < wanted)
 }
 
-// Visits the key of each row from `start` up to `end`, and whether it shares a day with the span.
-// Callers use that as a number, since a branch on it couldn't be predicted.
+// Visits the key of each row from `start` up to `end` that could share a day with the span, and
+// whether it does. Callers use that as a number, since a branch on it couldn't be predicted.
 pub inline fn Packed.each_key(
   self,
   start: Size,
   end: Size,
   during: Span,
-  visit: fn(Size, Key, Bool),
+  visit: fn(Size, Size, Bool),
 ) {
+  require @key_bits < 20
+
+  // The days are compared where they are in the word, and the differences' signs give the answer.
+  day_mask = (1 << @day_bits) - 1
   (first, last) = (offset_of(during.from) - @base, offset_of(during.until) - @base)
-  (key_mask, day_mask) = ((u64(1) << @key_bits) - 1, (u64(1) << @day_bits) - 1)
-  for at in start..end {
-    word = @words.bits_at(at)
-    days = word >> @key_bits
-    is_during = (Int(days & day_mask) <= last) & (Int((days >> @day_bits) & day_mask) >= first)
-    visit(at, Key(word & key_mask), is_during)
-  }
+  if last < 0 or first > day_mask { return }
+  latest_start = u64(min(last, day_mask)) << @key_bits
+  earliest_end = u64(max(first, 0)) << @day_bits << @key_bits
+  (key_mask, start_mask) = ((u64(1) << @key_bits) - 1, u64(day_mask) << @key_bits)
+  @words.each(start, end, (at, word) => {
+    is_during = ((latest_start -% (word & start_mask)) | (word -% earliest_end)) >> 63 == 0
+    visit(at, Size(word & key_mask), is_during)
+  })
 }

@@ -2,6 +2,7 @@
 // certificates and its index. So cores work on shards by themselves, and the answers from each in
 // turn are already in order of id.
 import ./columns { Numbers }
+import ./holdings { Holding, Holdings }
 import ./labels { Labels }
 import ./lapses { Cover }
 import ./page_file { Draft, Extent, PageFile }
@@ -18,24 +19,14 @@ pub const default_size = 16_000
 
 pub type ShardSize = Int where 1 <= it <= default_size
 
-// One kind in one shard. `holders` counts those who have a substitute, and those whose
-// certificates are recent. The rest leave out the recent ones.
-pub data Holding {
-  kind: Kind,
-  holders: Size,
-  row_count: Size = 0,
-  certificates: Extent? = none,
-  index: Extent? = none,
-}
-
-// It has the ids from `first_id` up to the next shard's. `holdings` is in order of kind.
+// It has the ids from `first_id` up to the next shard's.
 pub data Shard {
   first_id: List<u8>,
   people: Size,
   ids: Extent,
   names: Extent,
   joined: Extent,
-  holdings: List<Holding>,
+  holdings: Holdings,
   recent: Extent? = none,
 }
 
@@ -94,12 +85,12 @@ pub fn Crew.write(self, terms: Terms, edit draft: Draft) -> Shard {
     ids: draft.add((edit page) => roster.put_ids(edit page, @roster.ids)),
     names: draft.add((edit page) => roster.put_names(edit page, @roster.names)),
     joined: draft.add((edit page) => columns.put_sizes(edit page, @roster.joined)),
-    holdings: @write_holdings(terms, edit draft),
+    holdings: Holdings.of(@write_holdings(terms, edit draft)),
   }
 }
 
 fn Crew.write_holdings(self, terms: Terms, edit draft: Draft) -> List<Holding> {
-  var holdings = List<Holding>()
+  var all = List<Holding>()
   for kind, own in @certificates {
     has_others = terms.substitutes[kind].any(other => not @certificates[other].is_empty())
     if own.is_empty() and not has_others { continue }
@@ -114,10 +105,10 @@ fn Crew.write_holdings(self, terms: Terms, edit draft: Draft) -> List<Holding> {
       holding.holders = lapses.put(edit page, accepted, @roster.count(), terms.horizon)
     })
 
-    holdings.push(Holding { ..holding, index })
+    all.push(Holding { ..holding, index })
   }
 
-  holdings
+  all
 }
 
 // Lets `change` edit the address of each of the shard's pages.
@@ -126,10 +117,13 @@ pub fn Shard.each_extent<E>(edit self, change: fn(edit Extent) fails E) {
   change(edit @names)
   change(edit @joined)
   if edit @recent is some(extent) { change(edit extent) }
-  for edit holding in @holdings {
+  var all = @holdings.list()
+  for edit holding in all {
     if edit holding.certificates is some(extent) { change(edit extent) }
     if edit holding.index is some(extent) { change(edit extent) }
   }
+
+  @holdings = Holdings.of(all)
 }
 
 pub fn Shard.byte_count(self) -> Size {
@@ -137,13 +131,11 @@ pub fn Shard.byte_count(self) -> Size {
     + @names.size
     + @joined.size
     + (@recent?.size else 0)
-    + @holdings.sum(holding => (holding.certificates?.size else 0) + (holding.index?.size else 0))
+    + @holdings.list()
+      .sum(holding => (holding.certificates?.size else 0) + (holding.index?.size else 0))
 }
 
-pub fn Shard.holding(self, kind: Kind) -> read Holding? {
-  found = try @holdings.get(@holdings.partition_point(holding => holding.kind < kind))
-  if found.kind == kind { found } else { none }
-}
+pub fn Shard.holding(self, kind: Kind) -> Holding? { @holdings.get(kind) }
 
 pub fn Shard.read_ids(self, file: PageFile) -> Labels {
   page = file.read(@ids)
@@ -176,7 +168,7 @@ pub fn Shard.read_certificates(self, file: PageFile, kind: Kind, added: Recent) 
 // A recent certificate may be one that was there already, so its kind has to be read.
 pub fn Shard.count_certificates(self, file: PageFile) -> Size {
   added = @read_recent(file)
-  @holdings.sum(holding => if added.has(holding.kind) {
+  @holdings.list().sum(holding => if added.has(holding.kind) {
     @read_certificates(file, holding.kind, added).size
   } else {
     holding.row_count
@@ -186,7 +178,7 @@ pub fn Shard.count_certificates(self, file: PageFile) -> Size {
 pub fn Shard.read_crew(self, file: PageFile, kind_count: Size) -> Crew {
   var crew = Crew { ..Crew.new(kind_count), roster: @read_roster(file) }
   added = @read_recent(file)
-  for holding in @holdings {
+  for holding in @holdings.list() {
     crew.certificates[holding.kind] = @read_certificates(file, holding.kind, added)
   }
 
@@ -222,13 +214,15 @@ pub fn Shard.add_recent(
   @recent = draft.add((edit pages) => pages.extend(page))
 
   after = Recent.read(page)
+  var all = @holdings.list()
   for kind, own in new {
     if own.is_empty() and terms.substitutes[kind].all(other => new[other].is_empty()) { continue }
     holders = lapses.count(@read_cover(file, kind, after, terms).held)
-    at = @holdings.partition_point(holding => holding.kind < kind)
-    if @holding(kind) is none { @holdings.insert(at, Holding { kind, holders }) }
-    @holdings[at].holders = holders
+    at = all.partition_point(holding => holding.kind < kind)
+    if all.get(at)?.kind != kind { all.insert(at, Holding { kind, holders }) }
+    all[at].holders = holders
   }
 
+  @holdings = Holdings.of(all)
   true
 }

@@ -34,7 +34,7 @@ test "a crew reads back from its shard" {
 test "the index counts a substitute, but not a substitute's own" {
   var file = PageFile.create("pages")
   shard = stored(sample(), edit file)
-  expect shard.holdings.map(it => (it.kind, it.holders, it.row_count))
+  expect shard.holdings.list().map(it => (it.kind, it.holders, it.row_count))
     == [(0, 2, 2), (1, 1, 1), (2, 1, 0)]
   expect shard.read_cover(file, 0, Recent.empty(), terms()).covered(Span { from: 2, until: 8 })
     == [0b101]
@@ -52,7 +52,7 @@ test "recent certificates are counted once, and only a few are taken" {
   expect shard.add_recent(file, [[held(0, 1, 9)], [], [held(1, 3, 4)], []], terms(), edit draft)
   _ = file.append_draft(draft)
   expect shard.count_certificates(file) == 4
-  expect shard.holdings.map(it => (it.kind, it.holders)) == [(0, 2), (1, 1), (2, 2), (3, 1)]
+  expect shard.holdings.list().map(it => (it.kind, it.holders)) == [(0, 2), (1, 1), (2, 2), (3, 1)]
   many = List.filled_by(7, day => held(0, 0, spans.Day(day)))
   expect not shard.add_recent(file, [many, [], [], []], terms(), edit draft)
 }
