@@ -6,6 +6,10 @@ import io
 // A disk may spoil a whole block if the power fails while it writes a part of it.
 const block_bytes = 4096
 
+// A large change is synced as it goes, while other cores work, so that its commit has less to wait
+// for.
+const early_sync_bytes = 8 << 20
+
 // The stored data isn't what was written.
 pub data Damaged { reason: Text }
 
@@ -89,6 +93,8 @@ pub fn PageFile.write_draft(self, draft: Draft, position: Size) {
   require position >= @end
 
   @file.write_at(position, draft.bytes)
+  written = position - @end
+  if (written + draft.size()) / early_sync_bytes > written / early_sync_bytes { @file.sync() }
 }
 
 pub fn PageFile.grow_to(edit self, end: Size) {

@@ -128,9 +128,10 @@ pub inline fn Packed.key_at(self, at: Size) -> Key {
 }
 
 pub inline fn Packed.at(self, at: Size) -> Row {
-  days = @words.bits_at(at) >> @key_bits
-  first = Int(days & ((u64(1) << @day_bits) - 1))
-  of(@key_at(at), @base + first, @base + Int(days >> @day_bits))
+  word = @words.bits_at(at)
+  days = word >> @key_bits
+  first = days & ((u64(1) << @day_bits) - 1)
+  of(@key_at(at), @base, @base) + ((first << 22) | (days >> @day_bits))
 }
 
 pub simd fn Packed.list(self) -> List<Row> { List.filled_by(@count(), at => @at(at)) }

@@ -15,7 +15,7 @@ import ./spans { Span }
 pub type Kind = Size
 
 // New shards have about this many people, and one that grows past twice as many is split.
-pub const default_size = 16_000
+pub const default_size = 32_000
 
 pub type ShardSize = Int where 1 <= it <= default_size
 
