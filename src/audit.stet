@@ -1,5 +1,6 @@
 // Commands that look at the database as a whole.
 import cores
+import ./batches
 import ./database { Database }
 import ./lapses
 import ./page_file { Damaged, PageFile }
@@ -56,11 +57,11 @@ pub fn verify(database: Database) {
 
 fn verify_roster(shard: Shard, crew: Crew, end: List<u8>?) {
   ids = crew.roster.ids
-  var is_sound = ids.at(0) == shard.first_id[..]
-    and crew.roster.names.count() == shard.people
-    and crew.roster.count() == shard.people
-  for at in 1..ids.count() { is_sound = is_sound and ids.at(at - 1).less(ids.at(at)) }
-  if not is_sound or (end is some(id) and not ids.at(ids.count() - 1).less(id)) {
+  if ids.at(0) != shard.first_id[..]
+      or not ids.is_ascending()
+      or not batches.is_before(ids.at(ids.count() - 1), end)
+      or crew.roster.names.count() != shard.people
+      or crew.roster.count() != shard.people {
     fail Damaged { reason: "the index of ids doesn't match the seafarers" }
   }
 

@@ -1,8 +1,8 @@
 // The rows of any number of files. Seafarers and certificates are nearly all of them, so they're
 // kept packed, in runs that are each in order of id. A shard's rows are one part of each run.
 import ./columns { Numbers }
-import ./labels { Labels, Stored }
-import ./roster { Ids }
+import ./labels { Labels }
+import ./roster { Ids, Names }
 import ./rows { Key, Packed, Row }
 import ./spans { Span }
 
@@ -54,9 +54,8 @@ pub fn Run.part(self, range: Range) -> (Size, Size) {
   )
 }
 
-pub fn Run.names(self) -> Stored {
-  var at: Size = 0
-  Stored.read(@details, edit at) catch _ { panic("it's a run of seafarers") }
+pub fn Run.names(self) -> Names {
+  Names.read(@details) catch _ { panic("it's a run of seafarers") }
 }
 
 pub fn Run.certificates(self) -> (Numbers, Packed) {
@@ -135,7 +134,7 @@ fn Collector.run(self) -> Run {
   var id_page = List<u8>(), details = List<u8>()
   roster.put_ids(edit id_page, @ids)
   if @held.is_empty() {
-    @names.put(edit details)
+    roster.put_names(edit details, @names)
   } else {
     columns.put_sizes(edit details, @starts)
     rows.put(edit details, @held)

@@ -155,6 +155,11 @@ fn dismiss(edit crew: Crew, runs: [Run], range: Range) {
 fn enlist(edit crew: Crew, runs: [Run], range: Range, joined: Size) {
   (ids, names) = seafarers_in(runs, range)
   if ids.count() == 0 { return }
+  if crew.roster.count() == 0 and ids.is_ascending() {
+    crew.roster = Roster { joined: List.filled(ids.count(), joined), ids, names }
+    return
+  }
+
   present = replace(edit crew.roster, Roster {})
   var all = Roster {}, moved = List<Key?>()
   for at in 0..ids.count() {

@@ -12,7 +12,7 @@ fn contents_of(batch: Batch) -> Contents {
   var found = Contents {}
   for run in batch.seafarers {
     for at in 0..run.ids().count {
-      found.seafarers.push((labels.text(run.ids().at(at)), labels.text(run.names().at(at))))
+      found.seafarers.push((labels.text(run.ids().at(at)), labels.text(run.names().all().at(at))))
     }
   }
 

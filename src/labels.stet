@@ -89,6 +89,15 @@ pub fn Labels.is_sorted(self) -> Bool {
   true
 }
 
+// Tells whether they're sorted, with no repeats.
+pub fn Labels.is_ascending(self) -> Bool {
+  for at in 1..@count() {
+    if not @at(at - 1).less(@at(at)) { return false }
+  }
+
+  true
+}
+
 // Finds a label among sorted ones, at `start` or later. It's most often the next.
 pub inline fn Labels.find_from(self, label: [u8], start: Size) -> Size? {
   if start + 1 < @count() and @at(start + 1) == label { return start + 1 }
