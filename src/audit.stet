@@ -21,7 +21,12 @@ pub fn statistics(database: Database) -> Text {
     holders, counting substitutes, rarest first:
 
     """
-  for (holders, kind) in schema.kinds.map((kind, _) => (schema.holders(kind), kind)).sorted() {
+  var totals = List.filled(schema.kinds.size, 0)
+  for shard in schema.shards {
+    for holding in shard.holdings.list() { totals[holding.kind] += holding.holders }
+  }
+
+  for (holders, kind) in schema.kinds.map((name, kind) => (totals[kind], name)).sorted() {
     if holders > 0 { text.add("  {kind} {holders}\n") }
   }
 
@@ -79,7 +84,7 @@ fn is_index_sound(
   kind: Kind,
   terms: Terms,
 ) -> Bool {
-  accepted = crew.accepted(kind, terms)
+  accepted = shards.accepted(crew.certificates, kind, terms)
   holding = shard.holding(kind) else return accepted.is_empty() and not added.has(kind)
   var held = lapses.no_slots(shard.people), expected = List<Row>()
   for own in accepted.chunks_by(row => rows.key(row)) {

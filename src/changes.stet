@@ -104,21 +104,24 @@ fn Work.run(self, job: Job, database: Database) -> Outcome {
 }
 
 // Returns the shard as it is after the change, unless it has to be built again. It doesn't if all
-// that it gets is a few more certificates.
+// that it gets is a few more certificates, or a new index.
 fn Work.amended(self, shard: Shard, range: Range, file: PageFile, edit draft: Draft) -> Shard? {
   (removed, added) = (@change.removed.batch, @change.added.batch)
-  if @is_index_stale
-      or batches.has_any(removed.seafarers, range)
+  if batches.has_any(removed.seafarers, range)
       or batches.has_any(removed.certificates, range)
       or batches.has_any(added.seafarers, range) {
     return none
   }
 
   count = batches.count_certificates(added.certificates, range)
-  if count == 0 { return shard }
-  if count > recent.limit(shard.people) { return none }
+  var amended = copy shard
+  if count == 0 {
+    if @is_index_stale { amended.reindex(file, @terms, edit draft) }
+    return amended
+  }
 
-  var new = List.filled(@terms.substitutes.size, List<Row>()), amended = copy shard
+  if @is_index_stale or count > recent.limit(shard.people) { return none }
+  var new = List.filled(@terms.substitutes.size, List<Row>())
   id_page = file.read(shard.ids)
   ids = Ids.read(id_page)
   if crew_changes.gather(edit new, @change.added, range, (id, _) => ids.find(id)) is not none {

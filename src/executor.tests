@@ -91,7 +91,7 @@ fn some_of<T: Copy + Owned>(edit rng: Rng, items: [T], chance: F64) -> List<T> {
 }
 
 fn some_span(edit rng: Rng, longest: Int) -> Span {
-  from = rng.below(6)
+  from = 28 + rng.below(6)  // A horizon can end on day 31.
   Span { from: spans.Day(from), until: spans.Day(from + rng.below(longest)) }
 }
 
@@ -121,6 +121,19 @@ fn some_additions(edit rng: Rng, model: Model) -> Model {
   }
 
   rows
+}
+
+// Changes that leave the roster alone don't build shards again, so some have to be like that.
+type Focus = anything | renewals | terms
+
+fn Model.only(self, focus: Focus, present: Model, edit rng: Rng) -> Model {
+  match focus {
+    :anything => self
+    :renewals => Model {
+      held: @held.filter(it => present.people.has(it.person) and rng.chance(0.4)),
+    }
+    :terms => Model { berths: @berths, requirements: @requirements, substitutes: @substitutes }
+  }
 }
 
 // Returns each stretch of consecutive days.
@@ -200,18 +213,20 @@ test "after any changes, every method agrees with a day-by-day model" (
 ) {
   var rng = random.new(seed), model = Model {}
   store.create("db")
-  for step in 0..8 {
-    // Most steps change a bit of everything, and the others add just a few certificates.
-    is_renewal = step is 1 | 2 | 5
-    removed = if is_renewal { Model {} } else { some_removals(edit rng, model) }
+  for focus in [
+    Focus.anything,
+    :renewals,
+    :renewals,
+    :terms,
+    :anything,
+    :terms,
+    :renewals,
+    :anything,
+  ] {
+    var removed = some_removals(edit rng, model).only(focus, model, edit rng)
+    removed.held.retain(_ => focus is :anything)
     model.remove(removed)
-    var added = some_additions(edit rng, model)
-    if is_renewal {
-      added = Model {
-        held: added.held.filter(held => model.people.has(held.person) and rng.chance(0.4)),
-      }
-    }
-
+    added = some_additions(edit rng, model).only(focus, model, edit rng)
     model.add(added)
     store.change(
       "db",

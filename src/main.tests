@@ -400,3 +400,18 @@ test "of several mistakes, the same one is always reported" with scenarios {
     }
   })
 }
+
+test "a voyage that's far from the others gets the right answer" with scenarios {
+  with_examples(() => {
+    _ = output_of("add db -", "{certificates}S5,MEDICAL,2040-01-01,")
+    _ = output_of("add db -", "berth,first_day,last_day\nLUZON-AB,2039-12-31,9999-12-31")
+    expect output_of("find db LUZON-AB -m 3").contains("""
+        missing 3  S5 Efren Bautista
+                     ABLE-DECK: not held
+                     BASIC-TRAINING: not held
+                     MEDICAL: not valid 2039-12-31
+
+      """)
+    expect output_of("verify db") == "ok\n"
+  })
+}

@@ -22,24 +22,33 @@ data Piece { berth: Size, is_first: Bool, people: Size = 0, parts: List<Part> = 
 
 pub fn print_all(answers: Answers, explains: Bool, piece_size: Size = default_piece_size) {
   wordings = answers.inquiries.map(inquiry => Wording.new(inquiry, answers.format))
+  pieces = pieces_of(answers, piece_size)
+  if pieces.sum(piece => piece.people) <= piece_size {  // That isn't worth starting the cores for.
+    for piece in pieces { Written.new(answers, wordings, piece, explains).print() }
+    return
+  }
+
   _ = cores.fold(
-    pieces_of(answers, piece_size),
+    pieces,
     :in_order,
     0,
-    piece => {
-      note = if explains and piece.is_first {
-        some(explanation(answers, piece.berth))
-      } else {
-        none
-      }
-
-      (note, write_piece(answers, wordings[piece.berth], piece))
-    },
-    (edit _, take written) => {
-      if written.0 is some(note) { io.print_error(note) }
-      print(written.1)
-    },
+    piece => Written.new(answers, wordings, piece, explains),
+    (edit _, take written) => written.print(),
   )
+}
+
+type Written { explanation: Text?, output: List<u8> }
+
+fn Written.new(answers: Answers, wordings: [Wording], piece: Piece, explains: Bool) -> Written {
+  Written {
+    explanation: if explains and piece.is_first { explanation(answers, piece.berth) } else { none },
+    output: write_piece(answers, wordings[piece.berth], piece),
+  }
+}
+
+fn Written.print(self) {
+  if @explanation is some(line) { io.print_error(line) }
+  print(@output)
 }
 
 pub fn print(output: [u8]) { io.with_stdout(add => add(output)) }

@@ -70,14 +70,22 @@ pub fn Crew.renumber(edit self, take people: Roster, moved: [Key?]) {
 }
 
 // Returns the certificates that count for this kind. A substitute's own substitutes don't.
-pub fn Crew.accepted(self, kind: Kind, terms: Terms) -> List<Row> {
-  var all = copy @certificates[kind]
-  for other in terms.substitutes[kind] { all = rows.union(all, @certificates[other]) }
+pub fn accepted(certificates: [List<Row>], kind: Kind, terms: Terms) -> List<Row> {
+  var all = copy certificates[kind]
+  for other in terms.substitutes[kind] { all = rows.union(all, certificates[other]) }
   all
 }
 
 pub fn Crew.write(self, terms: Terms, edit draft: Draft) -> Shard {
   require @roster.count() > 0
+
+  var all = write_indexes(@certificates, @roster.count(), terms, edit draft)
+  for edit holding in all {
+    own = @certificates[holding.kind]
+    if own.is_empty() { continue }
+    holding.certificates = draft.add((edit page) => rows.put(edit page, own))
+    holding.row_count = own.size
+  }
 
   Shard {
     first_id: copy @roster.ids.at(0),
@@ -85,30 +93,45 @@ pub fn Crew.write(self, terms: Terms, edit draft: Draft) -> Shard {
     ids: draft.add((edit page) => roster.put_ids(edit page, @roster.ids)),
     names: draft.add((edit page) => roster.put_names(edit page, @roster.names)),
     joined: draft.add((edit page) => columns.put_sizes(edit page, @roster.joined)),
-    holdings: Holdings.of(@write_holdings(terms, edit draft)),
+    holdings: Holdings.of(all),
   }
 }
 
-fn Crew.write_holdings(self, terms: Terms, edit draft: Draft) -> List<Holding> {
+// Returns a holding, with just its index, for each kind that someone holds.
+fn write_indexes(
+  certificates: [List<Row>],
+  people: Size,
+  terms: Terms,
+  edit draft: Draft,
+) -> List<Holding> {
   var all = List<Holding>()
-  for kind, own in @certificates {
-    has_others = terms.substitutes[kind].any(other => not @certificates[other].is_empty())
+  for kind, own in certificates {
+    has_others = terms.substitutes[kind].any(other => not certificates[other].is_empty())
     if own.is_empty() and not has_others { continue }
-    merged = if has_others { @accepted(kind, terms) } else { [] }
-    accepted = if has_others { merged[..] } else { own[..] }
-    var holding = Holding { kind, holders: 0, row_count: own.size }
-    if not own.is_empty() {
-      holding.certificates = draft.add((edit page) => rows.put(edit page, own))
-    }
-
+    merged = if has_others { accepted(certificates, kind, terms) } else { [] }
+    var holders: Size = 0
     index = draft.add((edit page) => {
-      holding.holders = lapses.put(edit page, accepted, @roster.count(), terms.horizon)
+      holders =
+        lapses.put(edit page, if has_others { merged[..] } else { own[..] }, people, terms.horizon)
     })
 
-    all.push(Holding { ..holding, index })
+    all.push(Holding { kind, holders, index })
   }
 
   all
+}
+
+// Makes the index again, for new terms, and keeps the other pages. The recent certificates are then
+// in the index too, but merging them a second time changes nothing.
+pub fn Shard.reindex(edit self, file: PageFile, terms: Terms, edit draft: Draft) {
+  certificates = @read_all_certificates(file, terms.substitutes.size)
+  var all = write_indexes(certificates, @people, terms, edit draft)
+  for edit holding in all {
+    before = @holding(holding.kind) else continue
+    (holding.certificates, holding.row_count) = (before.certificates, before.row_count)
+  }
+
+  @holdings = Holdings.of(all)
 }
 
 // Lets `change` edit the address of each of the shard's pages.
@@ -175,14 +198,18 @@ pub fn Shard.count_certificates(self, file: PageFile) -> Size {
   })
 }
 
-pub fn Shard.read_crew(self, file: PageFile, kind_count: Size) -> Crew {
-  var crew = Crew { ..Crew.new(kind_count), roster: @read_roster(file) }
+fn Shard.read_all_certificates(self, file: PageFile, kind_count: Size) -> List<List<Row>> {
+  var all = List.filled(kind_count, List<Row>())
   added = @read_recent(file)
   for holding in @holdings.list() {
-    crew.certificates[holding.kind] = @read_certificates(file, holding.kind, added)
+    all[holding.kind] = @read_certificates(file, holding.kind, added)
   }
 
-  crew
+  all
+}
+
+pub fn Shard.read_crew(self, file: PageFile, kind_count: Size) -> Crew {
+  Crew { roster: @read_roster(file), certificates: @read_all_certificates(file, kind_count) }
 }
 
 pub fn Shard.read_cover(self, file: PageFile, kind: Kind, added: Recent, terms: Terms) -> Cover {
