@@ -5,9 +5,8 @@ import ./database { Database }
 import ./lapses
 import ./page_file { Damaged, PageFile }
 import ./recent { Recent }
-import ./rows { Row }
+import ./rows
 import ./shards { Crew, Kind, Shard, Terms }
-import ./spans
 
 pub fn statistics(database: Database) -> Text {
   schema = database.schema
@@ -75,7 +74,6 @@ fn verify_roster(shard: Shard, crew: Crew, end: List<u8>?) {
   }
 }
 
-// Goes a person at a time, by the proved functions, and not the way that the index was made.
 fn is_index_sound(
   file: PageFile,
   shard: Shard,
@@ -86,17 +84,10 @@ fn is_index_sound(
 ) -> Bool {
   accepted = shards.accepted(crew.certificates, kind, terms)
   holding = shard.holding(kind) else return accepted.is_empty() and not added.has(kind)
-  var held = lapses.no_slots(shard.people), expected = List<Row>()
-  for own in accepted.chunks_by(row => rows.key(row)) {
-    slot = rows.key(own[0])
-    lapses.add(edit held, slot)
-    horizon = terms.horizon else continue
-    for lapse in spans.uncovered(spans.join(own.map(row => rows.span(row))), horizon) {
-      expected.push(rows.of_span(slot, lapse))
-    }
-  }
-
+  var held = lapses.no_slots(shard.people)
+  for row in accepted { lapses.add(edit held, rows.key(row)) }
   cover = shard.read_cover(file, kind, added, terms)
-  found = if terms.horizon is some(horizon) { cover.lapses(horizon, held, 0) } else { [] }
-  cover.held == held and holding.holders == lapses.count(held) and found == expected
+  if cover.held != held or holding.holders != lapses.count(held) { return false }
+  horizon = terms.horizon else return true
+  cover.lapses(horizon, held, 0) == lapses.plain_of_holders(accepted, horizon)
 }

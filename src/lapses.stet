@@ -1,7 +1,6 @@
 // The index that queries read, for one kind of certificate in one shard. It has who holds the kind
 // or a substitute, and the days on which a holder has no cover. It leaves out the days that are
 // outside the *horizon*, a span that has every voyage in it. So most holders take just one bit.
-import hint
 import masks
 import ./columns { Numbers }
 import ./rows { Key, Offset, Packed, Row }
@@ -47,9 +46,26 @@ pub fn put(edit page: List<u8>, certificates: [Row], people: Size, horizon: Span
   holders
 }
 
-// Returns the stretches of the horizon that each holder's certificates leave uncovered. They have
-// to be sorted. Each possible lapse is stored and only some are kept, which takes no branch.
-pub simd fn of_holders(certificates: [Row], horizon: Span) -> List<Row> {
+// Returns the stretches of the horizon that each holder's certificates leave uncovered. It goes a
+// person at a time, by the proved functions, and is what `verify` holds the index to.
+pub fn plain_of_holders(certificates: [Row], horizon: Span) -> List<Row> {
+  require certificates.is_sorted()
+
+  var found = List<Row>()
+  for own in certificates.chunks_by(row => rows.key(row)) {
+    for lapse in spans.uncovered(spans.join(own.map(row => rows.span(row))), horizon) {
+      found.push(rows.of_span(rows.key(own[0]), lapse))
+    }
+  }
+
+  found
+}
+
+// Each possible lapse is stored and only some are kept, which takes no branch.
+simd fn of_holders(certificates: [Row], horizon: Span) -> List<Row> {
+  require certificates.is_sorted()
+  tested claim same as plain_of_holders
+
   (first, last) = (rows.offset_of(horizon.from), rows.offset_of(horizon.until))
   var found = List.filled(2 * certificates.size + 1, u64(0)), kept: Size = 0, next = first
   for at, row in certificates {
@@ -136,7 +152,6 @@ pub simd fn Cover.covered(self, voyage: Span) -> Slots {
 
 // Many lapses are quicker to mark in a byte for each slot, and those that miss in a spare one.
 simd fn remove_lapsed(edit slots: [u64], stored: Packed, voyage: Span) {
-  hint.no_inline()
   if stored.count() < slots.size {
     return stored.each_key(0, stored.count(), voyage, (_, slot, overlaps) => {
       slots[slot / 64] &= ~(u64(overlaps) << (slot % 64))

@@ -168,8 +168,16 @@ test "whatever fails, a correction is saved whole or not at all" with scenarios 
   })
 }
 
+test "whatever fails, a renewal is saved whole or not at all" with scenarios {
+  with_examples(() => {
+    write_corrections()
+    check_all_or_nothing("add db right", reads: ["dump db certificates", "find db"])
+  })
+}
+
 table Concurrent | arguments: Str {
   correct        | "add db right --remove wrong"
+  renew          | "add db right"
   enlist         | "add db person"
   dismiss        | "remove db seafarers.csv"
   compact        | "compact db"
@@ -221,6 +229,7 @@ test "a changed byte or a file that's cut short is reported" (
   flip: u8,
 ) with scenarios {
   with_examples(() => {
+    _ = output_of("add db -", "{certificates}S3,MEDICAL,2027-06-01,2027-06-02")
     _ = output_of("compact db")  // Now every byte is in use.
     path = if which is :catalog { "db/catalog" } else { "db/pages-2" }
     answer = output_of("find db")

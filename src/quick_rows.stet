@@ -1,6 +1,5 @@
 // Reads the rows of the two long tables, as long as they're valid and have no quotes or spare
 // spaces. Any other line is left to the plain parser in records.stet, which decides what's refused.
-import hint
 import masks
 import ./batches { Collector }
 import ./dates
@@ -42,7 +41,6 @@ pub simd fn Reader.read_certificates(
     kind = id_end + 1
     edit entry = seen[hash(line, kind, kind_end)]
     if entry.at == 0 or not same(line[kind..], text[entry.at..], kind_end - id_end) {
-      hint.cold_path()
       if not is_plain(line[kind..kind_end]) { break }
       entry = Seen { at: at + kind, key: out.key_of(labels.text(line[kind..kind_end])) }
     }

@@ -147,7 +147,8 @@ fn heading(answers: Answers, at: Size) -> Text {
   berth = answers.inquiries[at].berth
   qualified = answers.shares.sum(share => share.findings[at].tiers[0].count)
   short = answers.shares.sum(share => share.findings[at].tiers[1..].sum(tier => tier.count))
-  "{berth.id}, {berth.voyage}: {qualified} qualified{if short == 0 { "" } else { ", {short} short" }}\n"
+  ending = if short == 0 { "\n" } else { ", {short} short\n" }
+  "{berth.id}, {berth.voyage}: {qualified} qualified{ending}"
 }
 
 // Some people of one tier. `slots` has their bits, from the slot `start` on.

@@ -56,14 +56,17 @@ def compare(tables):
         for method in ["counting", "bitmaps", "probing"]:
             found = {}
             output = muster("find", "db", "--csv", "-m", str(allowed), "--method", method)
-            for berth, person, _, _, kind, first, last in rows(output):
+            order = defaultdict(list)
+            for berth, person, _, missing, kind, first, last in rows(output):
+                order[berth].append((int(missing), person, kind, first))
                 gaps = found.setdefault((berth, person), {})
                 if kind:
                     gaps[kind] = gaps.get(kind, 0) | days(first, last)
             assert found == answer, (allowed, method)
+            assert all(lines == sorted(lines) for lines in order.values()), (allowed, method)
 
 
-muster("invent", "crew", "--seafarers", "5000", "--berths", "30")
+muster("invent", "crew", "--seafarers", "5000", "--berths", "48")
 muster("init", "db")
 muster("add", "db", *(f"crew/{sheet}.csv" for sheet in SHEETS))
 tables = {sheet: rows(open(f"crew/{sheet}.csv", encoding="utf-8").read()) for sheet in SHEETS}
@@ -74,4 +77,12 @@ with open("revoked.csv", "w", encoding="utf-8") as file:
     csv.writer(file).writerows([("seafarer", "certificate", "valid_from", "valid_until"), *revoked])
 muster("remove", "db", "revoked.csv")
 tables["certificates"] = [row for row in tables["certificates"] if tuple(row) not in revoked]
+compare(tables)
+
+# So few are kept as recent certificates, and merged by each query.
+restored = sorted(revoked)[::7]
+with open("restored.csv", "w", encoding="utf-8") as file:
+    csv.writer(file).writerows([("seafarer", "certificate", "valid_from", "valid_until"), *restored])
+muster("add", "db", "restored.csv")
+tables["certificates"] += restored
 compare(tables)

@@ -23,7 +23,7 @@ test "$(count seafarers)" = 1000020
 
 # A writer that's killed has removed all of its rows or none.
 head -n 200001 crew/seafarers.csv > leavers.csv
-for delay in 0.05 0.1 0.2 0.3 0.5; do
+for delay in 0.01 0.02 0.03 0.04 0.05 0.1 0.2 0.3 0.5; do
   timeout -s KILL $delay "$PROGRAM" remove db leavers.csv 2> /dev/null || true
   left=$(count seafarers)
   test "$left" = 1000020 || test "$left" = 800020
