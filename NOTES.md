@@ -22,9 +22,10 @@
 - An identical row is stored once, so adding a file twice is harmless. Overlapping certificates are all kept.
 - Adding a seafarer or a berth that's there updates the name or the voyage. Two different versions in one change are refused.
 - Removing a row that isn't there refuses the whole change, so that a mistyped revocation is noticed.
-- A seafarer or a berth is removed by its id, whatever its other cells say, and takes its certificates or requirements with it. Removed rows stay in the page file until it's compacted.
+- A seafarer or a berth is removed by its id, whatever its other cells say, and takes its certificates or requirements with it. Removed rows stay in the page file until it's compacted. The name of a kind of certificate stays in the catalog for good.
 - If a berth has no more requirements than `--missing` allows, everyone is listed, even those who hold nothing.
 - Berths are reported in order of voyage and then id, people by number of gaps and then id, and gaps by name. A gap says "not held" only if the person has neither the certificate nor a substitute, for any dates.
+- `dump` lists seafarers in the order of the changes that added them, and then by id. It lists certificates by name, and then in that order.
 - Berths are answered independently, so one person may qualify for several at the same time.
 - `init` leaves an existing database as it is, and `invent` refuses a folder that exists.
 - If `find` meets damage partway, it has printed only whole berths, and exits with 3.

@@ -43,9 +43,11 @@ A file's header says which table it's for. Dates are like 2027-03-31, both ends 
 | substitutes | `certificate,substitute` |
 
 ## How it works
-Tables are sorted, in checksummed pages. A change appends new copies of the pages that it touches, syncs them, and then replaces one catalog file, so a crash leaves the old tables or the new. Writers take turns, and a query keeps the snapshot that it started with.
+Data is kept in checksummed pages. A change appends new pages, syncs them, and then replaces one catalog file, so a crash leaves the old data or the new. Writers take turns, and a query keeps the snapshot that it started with.
 
-An index has each certificate's holders, with renewals and substitutes already joined. From its counts, each berth gets the method that looks cheapest:
+Seafarers are divided by id into *shards* of about 32,000, which all cores load, change and search side by side. A few new certificates go in one small page of each shard, which readers merge with the rest. Any other change to a shard's people or certificates builds that shard again.
+
+A shard's index has each certificate's holders, counting substitutes, and the days on which their cover lapses. It leaves out the days before the first voyage and after the last, so most holders take one bit. A voyage outside those days, or a change of substitutes, makes the index again. From its counts, each berth gets the method that looks cheapest:
 - **Counting** tallies the holders of each requirement. It suits certificates that are all uncommon.
 - **Bitmaps** handle 64 people at a time, and berths on one voyage share them. They suit common certificates.
 - **Probing** starts from the rarest requirement, or the rarest N + 1 if N may be missing, and reads only the pages that could have a remaining candidate.
@@ -57,18 +59,34 @@ To watch it choose:
     ./muster add big crew/*.csv
     ./muster find big SHIP4-MASTER SHIP5-COOK --missing 0 --explain > answer.txt
 
-Those 7.3 million certificates loaded in 3 s and 600 MB of memory. One berth's method then took under 0.1 s, and the full matches for all 120 berths took 2 s.
+## Speed
+`PROGRAM=./muster slow/month.py FOLDER` times a month's work on those million seafarers and 7.3 million certificates. On four cores, with the answers thrown away:
+
+| Work | Time | Memory | In the first release |
+|-|-|-|-|
+| Load the CSV files | 0.24 s | 81 MB | 3.6 s, 596 MB |
+| 20 changes of 2,000 renewals | 0.13 s | under 18 MB | 4.6 s, 40 MB |
+| Full matches for 120 berths at once | 0.05 s | 44 MB | 2.1 s, 212 MB |
+| The same, in 120 commands | 0.57 s | under 18 MB | 20.6 s, 173 MB |
+| Up to 2 missing for 12 berths, as text | 0.12 s | 58 MB | 3.3 s, 420 MB |
+| The same, as CSV | 0.12 s | 58 MB | 4.5 s, 420 MB |
+
+At that size, adding one seafarer takes about 20 ms, and a berth that needs a new index about 60 ms. Each took 11 ms before.
+
+**A database from the first release** still opens. Until its next change or `compact`, every command converts it in memory, which takes about a second for a million seafarers. After that, the first release can't read it.
 
 ## What's proved, and what isn't
 Proved, for every input:
-- Joining a person's certificates adds no day and loses none. The joined cover passes a voyage exactly if each of its days is in some certificate, and a gap has exactly the other days.
-- Given who is covered for each requirement, counting and bitmaps return exactly those who miss no more than is allowed. Being listed twice counts once.
+- The plain way of joining a person's certificates adds no day and loses none. The joined cover passes a voyage exactly if each of its days is in some certificate, and a gap has exactly the other days. `verify` checks the index against that. The index itself is made in a quicker way, which is only tested.
+- Given who in a shard is covered for each requirement, counting and bitmaps return exactly those who miss no more than is allowed. Being listed twice counts once.
 - A plan keeps every requirement, in order of the holder counts that it's given, fewest first.
 - A commit syncs the page file before it saves the catalog.
 
-Checked on every query: each listed person's requirements are looked up again in the index, and nobody is listed with more gaps than are allowed. Each page that's read is checked against its checksum.
+Checked on every query: those who fall short have their requirements looked up again in the index, and each has to have just as many gaps as was found. Full matches aren't looked up again. Each page that's read is checked against its checksum.
 
 Only tested:
+- That the index has the lapses that the plain way finds, with recent certificates or without. See the `tested claim` in src/lapses.stet, and src/lapses.tests.
 - Probing, substitutes, holder counts, keeping the index up to date, berths with no requirements, and whole answers. They're compared with day-by-day models, in src/executor.tests and test/reference.py.
 - That a change is all or nothing, and lasts, through a simulated kill, power cut or disk failure at each file operation, and beside another command.
-- Reading CSV, printing answers, the choice of method, and reporting damage.
+- Reading CSV, dates and printing answers, whose quick versions are compared with plain ones.
+- The choice of method, reporting damage, and converting a database of the first release.
