@@ -1,5 +1,5 @@
 // Compares the engine with a model that's written from the spec, and looks at every person on every
-// day. The world is tiny, so that duplicates, renewals and substitutes keep meeting.
+// day. There are few kinds and days, so that duplicates, renewals and substitutes keep meeting.
 import csv
 import random { Rng }
 import system { FakeDisk, FakeStdout }
@@ -39,11 +39,9 @@ fn Model.lines(self, berth: Text, voyage: Span, allowed: Int) -> List<Line> {
   var lines = List<Line>()
   for person in @people {
     var gaps = List<(Text, Bool, List<Int>)>()
+    theirs = @held.filter(held => held.person == person)
     for kind in kind_ids.filter(kind => @requirements.has((berth, kind))) {
-      own = @held.filter(held => {
-        held.person == person and (held.kind == kind or @substitutes.has((kind, held.kind)))
-      })
-
+      own = theirs.filter(held => held.kind == kind or @substitutes.has((kind, held.kind)))
       days = days_of(voyage).filter(day => not own.any(held => days_of(held.valid).has(day)))
       if not days.is_empty() { gaps.push((kind, not own.is_empty(), days)) }
     }
@@ -105,8 +103,8 @@ fn some_removals(edit rng: Rng, model: Model) -> Model {
   }
 }
 
-fn some_additions(edit rng: Rng, model: Model) -> Model {
-  var rows = Model { people: some_of(edit rng, person_ids, 0.5) }
+fn some_additions(edit rng: Rng, model: Model, ids: [Text]) -> Model {
+  var rows = Model { people: some_of(edit rng, ids, 0.5) }
   rows.berths = some_of(edit rng, berth_ids, 0.5).map(id => (id, some_span(edit rng, 3)))
   for kind in kind_ids {
     for person in some_of(edit rng, model.people + rows.people + rows.people, 0.5) {
@@ -187,24 +185,33 @@ fn Model.report(self, allowed: Size, format: Format) -> Text {
 }
 
 fn Model.holders(self, kind: Text) -> Int {
-  @people.count(person => @held.any(held => {
-    held.person == person and (held.kind == kind or @substitutes.has((kind, held.kind)))
-  }))
+  accepted = @held.filter(held => held.kind == kind or @substitutes.has((kind, held.kind)))
+  Set.of(accepted.map(held => held.person)).size
 }
 
 fn expect_agrees(database: Database, model: Model, allowed: Size, format: Format) {
   expected = model.report(allowed, format)
+  holders = Map.of(kind_ids, kind => (kind, model.holders(kind)))
   for method in Method.all {
     before = Stdout.out.size
     run(database, Question { berths: [], allowed, method, format }, answers => {
       report.print_all(answers, explains: false, piece_size: 2)
       for inquiry in answers.inquiries {
-        for need in inquiry.plan.needs { expect need.holders == model.holders(need.kind) }
+        for need in inquiry.plan.needs { expect need.holders == holders[need.kind] }
       }
     })
 
     expect Stdout.out[before..].utf8_lossy() == expected
   }
+}
+
+fn change(edit model: Model, removed: Model, added: Model, shard_size: shards.ShardSize) {
+  model.remove(removed)
+  model.add(added)
+  store.change(
+    "db",
+    (edit database) => changes.apply(edit database, removed.batch(), added.batch(), shard_size),
+  )
 }
 
 test "after any changes, every method agrees with a day-by-day model" (
@@ -225,13 +232,10 @@ test "after any changes, every method agrees with a day-by-day model" (
   ] {
     var removed = some_removals(edit rng, model).only(focus, model, edit rng)
     removed.held.retain(_ => focus is :anything)
-    model.remove(removed)
-    added = some_additions(edit rng, model).only(focus, model, edit rng)
-    model.add(added)
-    store.change(
-      "db",
-      (edit database) => changes.apply(edit database, removed.batch(), added.batch(), shard_size),
-    )
+    var remaining = copy model
+    remaining.remove(removed)
+    added = some_additions(edit rng, remaining, person_ids).only(focus, remaining, edit rng)
+    change(edit model, removed, added, shard_size)
     store.compact("db", is_forced: rng.chance(0.2))
 
     database = store.open("db")
@@ -241,4 +245,44 @@ test "after any changes, every method agrees with a day-by-day model" (
       for format in Format.all { expect_agrees(database, model, allowed, format) }
     }
   }
+}
+
+// Checks one kind of answer, since the model is slow for a crowd.
+fn expect_crowd_agrees(model: Model, edit rng: Rng) {
+  database = store.open("db")
+  expect database.schema.shards.any(shard => shard.people > 64)
+  audit.verify(database)
+  expect_agrees(database, model, rng.below(4), Format.all[rng.below(2)])
+}
+
+test "every method agrees with the model when a shard's bitmaps have several words" (
+  seed: u32,
+  is_one_shard: Bool,
+) {
+  set_time_limit(120s)
+  var rng = random.new(seed), model = Model {}
+  (ids, shard_size) = (List.filled_by(400, n => "p{n}"), if is_one_shard { 400 } else { 70 })
+  store.create("db")
+
+  // So few hold the first kind that its index has a list of them, and not a bitmap.
+  var crowd = some_additions(edit rng, model, ids)
+  crowd.held.retain(held => held.kind != kind_ids[0] or rng.chance(0.03))
+  crowd.berths = berth_ids.map(id => (id, some_span(edit rng, 3)))
+  change(edit model, Model {}, crowd, shard_size)
+  expect_crowd_agrees(model, edit rng)
+
+  // So few renewals are kept as recent ones.
+  held = some_additions(edit rng, model, []).held
+  renewals = List.filled_by(16, _ => held[rng.below(held.size)])
+  change(edit model, Model {}, Model { held: renewals }, shard_size)
+  expect store.open("db").schema.shards.any(shard => shard.recent is not none)
+  expect_crowd_agrees(model, edit rng)
+
+  terms = some_additions(edit rng, model, []).only(:terms, model, edit rng)
+  change(edit model, Model {}, terms, shard_size)
+  expect_crowd_agrees(model, edit rng)
+
+  // Those who stay move to other slots, and some to other words.
+  change(edit model, Model { people: some_of(edit rng, model.people, 0.05) }, Model {}, shard_size)
+  expect_crowd_agrees(model, edit rng)
 }
