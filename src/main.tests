@@ -154,11 +154,12 @@ test "removing a row that isn't there refuses the whole change" with scenarios {
   })
 }
 
-// Writes files for commands that correct a certificate and add a seafarer.
+// Writes files for commands that correct a certificate, add a seafarer and put off a voyage.
 fn write_corrections() {
   write_file("wrong", "{certificates}S3,MEDICAL,2027-06-04,2029-06-03")
   write_file("right", "{certificates}S3,MEDICAL,2027-06-01,2029-05-31")
   write_file("person", "seafarer,name\nS9,Nena")
+  write_file("voyage", "berth,first_day,last_day\nLUZON-AB,2028-06-01,2029-12-31")
 }
 
 test "whatever fails, a correction is saved whole or not at all" with scenarios {
@@ -180,6 +181,8 @@ table Concurrent | arguments: Str {
   renew          | "add db right"
   enlist         | "add db person"
   dismiss        | "remove db seafarers.csv"
+  reschedule     | "add db voyage"
+  disallow       | "remove db substitutes.csv"
   compact        | "compact db"
   init           | "init db"
   read           | "dump db certificates"
@@ -195,6 +198,24 @@ test "two commands at once act as if one ran after the other" (
       "dump db seafarers",
       "dump db certificates",
     ])
+  })
+}
+
+test "a query beside any other command has the answer from before it or from after it"
+    with scenarios {
+  set_time_limit(120s)
+  with_examples(() => {
+    write_corrections()
+    (query, other) = ("find db", each(Concurrent.all).arguments)
+    (paused, running) = each((query, other), (other, query))
+    check_concurrent(paused, running, reads: [query])
+  })
+}
+
+test "whatever fails, a new voyage is saved with its index or not at all" with scenarios {
+  with_examples(() => {
+    write_corrections()
+    check_all_or_nothing("add db voyage", reads: ["find db", "verify db"])
   })
 }
 

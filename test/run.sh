@@ -1,5 +1,5 @@
 #!/bin/sh
-# Runs the built program, $PROGRAM, on a real disk: many writers at once, kills, and a large agency.
+# Runs the built program, $PROGRAM, on a real disk: many commands at once, kills, and a large agency.
 set -e
 
 count() { "$PROGRAM" stats db | sed -n "s/^$1 //p"; }
@@ -20,6 +20,25 @@ for n in $(seq 20); do
 done
 wait
 test "$(count seafarers)" = 1000020
+
+# Queries beside a writer see all of a change or none of it, even as the page file is replaced.
+before=$("$PROGRAM" find db --missing 0 | cksum)
+awk 'NR == 1 || NR % 500 == 0' crew/certificates.csv > revoked.csv
+"$PROGRAM" remove db revoked.csv
+after=$("$PROGRAM" find db --missing 0 | cksum)
+test "$before" != "$after"
+for _ in 1 2 3; do
+  "$PROGRAM" add db revoked.csv
+  "$PROGRAM" compact db
+  "$PROGRAM" remove db revoked.csv
+done &
+writer=$!
+for _ in $(seq 30); do
+  "$PROGRAM" find db --missing 0 > answer.txt
+  seen=$(cksum < answer.txt)
+  test "$seen" = "$before" || test "$seen" = "$after"
+done
+wait $writer
 
 # A writer that's killed has removed all of its rows or none.
 head -n 200001 crew/seafarers.csv > leavers.csv
