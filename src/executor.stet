@@ -45,6 +45,10 @@ pub fn run<E>(database: Database, question: Question, report: fn(Answers) fails 
   inquiries = inquiries_for(database, question, edit kinds)
   numbers = kinds.keys().map(name => database.schema.kinds.get(name))
   terms = database.terms()
+  if not inquiries.all(inquiry => lapses.reaches(terms.horizon, inquiry.berth.voyage)) {
+    fail Damaged { reason: "the index doesn't reach every voyage" }
+  }
+
   var start: Size = 0
   while start < inquiries.size {
     var end = start, tiers = 0
@@ -237,7 +241,7 @@ fn Executor.cover(edit self, kind: Size) -> edit Cover fails io.Error | Damaged 
       @pages_read += Int(@shard.holding(number)?.index is not none)
       @shard.read_cover(@file, number, @added, @terms)
     } else {
-      Cover.empty(@shard.people)
+      Cover.empty(@shard.people, @terms.horizon)
     }
   }
 

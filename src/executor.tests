@@ -286,3 +286,25 @@ test "every method agrees with the model when a shard's bitmaps have several wor
   change(edit model, Model { people: some_of(edit rng, model.people, 0.05) }, Model {}, shard_size)
   expect_crowd_agrees(model, edit rng)
 }
+
+test "a voyage that the index doesn't reach is reported as damage, and isn't answered" {
+  voyage = Span { from: 10, until: 20 }
+  var model = Model {}
+  store.create("db")
+  added = Model {
+    people: ["p1"],
+    held: [Held { person: "p1", kind: "A", valid: voyage }],
+    berths: [("b1", voyage)],
+    requirements: [("b1", "A")],
+  }
+
+  change(edit model, Model {}, added, 1)
+  var database = store.open("db")
+  database.schema.horizon = voyage
+  expect_agrees(database, model, 0, :text)
+
+  too_short: List<Span?> = [none, Span { from: 11, until: 20 }, Span { from: 10, until: 19 }]
+  database.schema.horizon = each(too_short)
+  question = Question { berths: [], allowed: 0, method: each(Method.all), format: :text }
+  expect run(database, question, _ => panic("there's no answer")) fails Damaged { .. }
+}

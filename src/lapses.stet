@@ -90,12 +90,14 @@ simd fn of_holders(certificates: [Row], horizon: Span) -> List<Row> {
 pub type Cover {
   page: List<u8>,
   lapses_at: Size,
+  horizon: Span?,
   pub readonly held: Slots,
   recent: List<Row> = [],
   newcomers: List<Key> = [],
 }
 
-pub simd fn Cover.read(take page: List<u8>, people: Size) -> Cover {
+// `people` and `horizon` have to be the ones that the page was written with.
+pub simd fn Cover.read(take page: List<u8>, people: Size, horizon: Span?) -> Cover {
   var at: Size = 1
   holders = Numbers.read(page, edit at)
   var held = if page[0] == 1 { holders.words() } else { no_slots(people) }
@@ -106,14 +108,14 @@ pub simd fn Cover.read(take page: List<u8>, people: Size) -> Cover {
 
   lapses_at = at
   _ = Packed.read(page, edit at)
-  Cover { page, lapses_at, held }
+  Cover { page, lapses_at, horizon, held }
 }
 
 // The index of a kind that nobody in the shard holds.
-pub fn Cover.empty(people: Size) -> Cover {
+pub fn Cover.empty(people: Size, horizon: Span?) -> Cover {
   var page = List<u8>()
   rows.put(edit page, [])
-  Cover { page, lapses_at: 0, held: no_slots(people) }
+  Cover { page, lapses_at: 0, horizon, held: no_slots(people) }
 }
 
 fn Cover.stored(self) -> Packed {
@@ -133,8 +135,15 @@ pub fn Cover.set_recent(edit self, take certificates: List<Row>) {
   @recent = certificates
 }
 
-// Returns everyone who is covered for the whole voyage, which has to be within the horizon.
+// An index has no lapses outside its horizon, so it would pass every holder on those days.
+pub fn reaches(horizon: Span?, voyage: Span) -> Bool {
+  horizon is some(days) and days.contains(voyage)
+}
+
+// Returns everyone who is covered for the whole voyage.
 pub simd fn Cover.covered(self, voyage: Span) -> Slots {
+  require reaches(@horizon, voyage)
+
   var slots = copy @held
   stored = @stored()
   remove_lapsed(edit slots, stored, voyage)
@@ -172,6 +181,8 @@ simd fn remove_lapsed(edit slots: [u64], stored: Packed, voyage: Span) {
 
 // Tells whether each of some people is covered for the whole voyage. They have to be in order.
 pub simd fn Cover.are_covered(self, slots: [u32], voyage: Span) -> List<Bool> {
+  require reaches(@horizon, voyage)
+
   stored = @stored()
   var at: Size = 0, renewal: Size = 0
   slots.map(slot => {
@@ -232,6 +243,8 @@ inline fn each_left(lapse: Row, certificates: [Row], visit: fn(Row)) {
 // Returns the stretches of the voyage that some holders lack, in order. `among` says which, for the
 // slots from `start` on.
 pub simd fn Cover.lapses(self, voyage: Span, among: [u64], start: Key) -> List<Row> {
+  require reaches(@horizon, voyage)
+
   (stored, end_slot) = (@stored(), start + among.size * 64)
   first = stored.seek(start, 0)
   end = stored.seek(end_slot, first)

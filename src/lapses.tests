@@ -54,7 +54,7 @@ test "the index agrees with joining each person's certificates" (
 
   rows.tidy(edit certificates)
   holders = put(edit page, certificates, people, span_of(2, 14))
-  var cover = Cover.read(page, people)
+  var cover = Cover.read(page, people, span_of(2, 14))
   expect holders == count(cover.held)
   voyage = span_of(2 + start, length / 3)
   expect_agrees(cover, certificates, voyage)
@@ -67,9 +67,9 @@ test "the horizon can be the whole calendar" {
   certificates = [rows.of_span(0, always_), rows.of_span(1, span_of(0, 1))]
   var page = List<u8>()
   _ = put(edit page, certificates, people, always_)
-  expect_agrees(Cover.read(page, people), certificates, always_)
+  expect_agrees(Cover.read(page, people, always_), certificates, always_)
 }
 
 test "nobody is covered by a kind that nobody holds" {
-  expect_agrees(Cover.empty(people), [], span_of(0, 1))
+  expect_agrees(Cover.empty(people, span_of(0, 1)), [], span_of(0, 1))
 }

@@ -214,9 +214,9 @@ pub fn Shard.read_crew(self, file: PageFile, kind_count: Size) -> Crew {
 
 pub fn Shard.read_cover(self, file: PageFile, kind: Kind, added: Recent, terms: Terms) -> Cover {
   var cover = if @holding(kind)?.index is some(extent) {
-    Cover.read(file.read(extent), @people)
+    Cover.read(file.read(extent), @people, terms.horizon)
   } else {
-    Cover.empty(@people)
+    Cover.empty(@people, terms.horizon)
   }
 
   cover.set_recent(added.accepted(kind, terms.substitutes[kind]))
