@@ -88,6 +88,8 @@ proof fn some_day_is_free(runs: [Span], voyage: Span) {
 
 // Returns the parts of the voyage that runs from `join` leave uncovered.
 pub fn uncovered(runs: [Span], voyage: Span) -> List<Span> {
+  // The lapses are in order, and none is cut in two.
+  claim are_apart(result)
   claim if are_apart(runs) {
     every day: Int {
       has_day(result, day) == (voyage.from <= day <= voyage.until and not has_day(runs, day))
@@ -97,6 +99,7 @@ pub fn uncovered(runs: [Span], voyage: Span) -> List<Span> {
   var lapses = List<Span>(), next = voyage.from
   for run in runs {
     invariant voyage.from <= next <= voyage.until
+    invariant are_apart(lapses) and every lapse in lapses { lapse.until + 1 < next }
     invariant if are_apart(runs) {
       every day: Int {
         has_day(lapses, day) == (voyage.from <= day < next and not has_day(runs, day))
