@@ -1,6 +1,8 @@
 // The index that queries read, for one kind of certificate in one shard. It has who holds the kind
 // or a substitute, and the days on which a holder has no cover. It leaves out the days that are
 // outside the *horizon*, a span that has every voyage in it. So most holders take just one bit.
+part proofs/of_holders
+
 import masks
 import ./columns { Numbers }
 import ./rows { Key, Offset, Packed, Row }
@@ -29,6 +31,8 @@ pub inline fn each_slot<E>(slots: [u64], visit: fn(Size) fails E) {
 
 // Writes the index of these sorted certificates, and returns how many people hold one.
 pub fn put(edit page: List<u8>, certificates: [Row], people: Size, horizon: Span?) -> Size {
+  require certificates.is_sorted()
+
   var held = no_slots(people)
   for row in certificates { add(edit held, rows.key(row)) }
   holders = count(held)
@@ -46,42 +50,115 @@ pub fn put(edit page: List<u8>, certificates: [Row], people: Size, horizon: Span
   holders
 }
 
+// This person has a certificate, but none for this day of the horizon.
+spec fn is_lapsed(certificates: [Row], horizon: Span, slot: Int, day: Int) -> Bool {
+  rows.has_key(certificates, slot)
+    and rows.is_during(horizon, day)
+    and not rows.has_day(certificates, slot, day)
+}
+
+// They have exactly the days that are lapsed, in order, and no stretch is cut in two.
+spec fn are_lapses(found: [Row], certificates: [Row], horizon: Span) -> Bool {
+  rows.are_apart(found) and every slot: Int {
+    every day: Int {
+      rows.has_day(found, slot, day) == is_lapsed(certificates, horizon, slot, day)
+    }
+  }
+}
+
 // Returns the stretches of the horizon that each holder's certificates leave uncovered. It goes a
 // person at a time, by the proved functions, and is what `verify` holds the index to.
 pub fn plain_of_holders(certificates: [Row], horizon: Span) -> List<Row> {
   require certificates.is_sorted()
+  claim rows.are_spans(certificates) and are_lapses(result, certificates, horizon)
 
+  proof rows.sorted_rows_are_in_order(certificates)
   var found = List<Row>()
-  for own in certificates.chunks_by(row => rows.key(row)) {
-    for lapse in spans.uncovered(spans.join(own.map(row => rows.span(row))), horizon) {
-      found.push(rows.of_span(rows.key(own[0]), lapse))
-    }
+  people = certificates.chunks_by(row => rows.key(row))
+  spec var start = 0
+  for at, own in people {
+    invariant 0 <= start <= certificates.size and rows.are_spans(certificates[..start])
+    invariant people[at..] == certificates[start..].chunks_by(row => rows.key(row))
+    invariant every i in 0..start { rows.key(certificates[i]) < slot_at(certificates, start) }
+    invariant are_lapses_before(found, certificates, horizon, slot_at(certificates, start), 0)
+
+    proof first_person(certificates[start..])
+    prove own == people[at..][0] and people[at + 1..] == people[at..][1..]
+    prove own == certificates[start..start + own.size]
+    prove certificates[start..][own.size..] == certificates[start + own.size..]
+    theirs = plain_of_holder(own, horizon)
+    proof adds_person(found, theirs, certificates, horizon, start, start + own.size)
+    found.append(theirs)
+    spec start += own.size
   }
 
+  found
+}
+
+fn plain_of_holder(own: [Row], horizon: Span) -> List<Row> {
+  require not own.is_empty()
+  claim rows.are_spans(own)
+  claim if every row in own { rows.key(row) == rows.key(own[0]) } {
+    are_lapses(result, own, horizon)
+  }
+
+  slot = rows.key(own[0])
+  valid = own.map(row => rows.span(row))
+  lapses = spans.uncovered(spans.join(valid), horizon)
+  found = lapses.map(lapse => rows.of_span(slot, lapse))
+  proof rows.have_same_days(found, slot, lapses)
+  proof if every row in own { rows.key(row) == slot } { rows.have_same_days(own, slot, valid) }
   found
 }
 
 // Each possible lapse is stored and only some are kept, which takes no branch.
 simd fn of_holders(certificates: [Row], horizon: Span) -> List<Row> {
   require certificates.is_sorted()
-  tested claim same as plain_of_holders
+  claim same as plain_of_holders
+  claim if rows.are_spans(certificates) { are_lapses(result, certificates, horizon) }
 
+  proof rows.sorted_rows_are_in_order(certificates)
   (first, last) = (rows.offset_of(horizon.from), rows.offset_of(horizon.until))
   var found = List.filled(2 * certificates.size + 1, u64(0)), kept: Size = 0, next = first
   for at, row in certificates {
+    invariant kept <= 2 * at
+      and first <= next <= last + 1
+      and found.size == 2 * certificates.size + 1
+    invariant if rows.are_spans(certificates) {
+      has_got_to(found[..kept], certificates, horizon, at, next)
+    }
+
+    spec (before, start) = (found[..kept], next)
     slot = rows.key(row)
     end = min(rows.from(row), last + 1)
     found[kept] = rows.of(slot, next, max(end, 1) - 1)
+    spec lapse = found[kept]
     kept += Int(next < end)
     next = max(next, min(rows.until(row), last) + 1)
+    prove found[..kept] == if start < end { before + [lapse] } else { before }
+    proof if rows.are_spans(certificates) {
+      passes_certificate(before, found[..kept], lapse, certificates, horizon, at, start, next)
+    }
 
+    spec middle = found[..kept]
     is_last = at + 1 == certificates.size or rows.key(certificates[at + 1]) != slot
     found[kept] = rows.of(slot, next, last)
+    spec tail = found[kept]
     kept += Int(is_last & (next <= last))
+    prove found[..kept] == if is_last and next <= last { middle + [tail] } else { middle }
+    proof if rows.are_spans(certificates) and is_last {
+      passes_person(middle, found[..kept], tail, certificates, horizon, at, next)
+    }
+
     next = if is_last { first } else { next }
   }
 
   found.truncate(kept)
+  proof if rows.are_spans(certificates)
+      and are_lapses(plain_of_holders(certificates, horizon), certificates, horizon) {
+    rows.same_days_mean_same_rows(found, plain_of_holders(certificates, horizon))
+  }
+
   found
 }
 

@@ -62,6 +62,11 @@ test "the index agrees with joining each person's certificates" (
   expect_agrees(cover, certificates + rows_of(added), voyage)
 }
 
+test "both ways of finding lapses agree" (given: List<Held>, start: Near, length: Near) {
+  (certificates, horizon) = (rows_of(given), span_of(start, length))
+  expect of_holders(certificates, horizon) == plain_of_holders(certificates, horizon)
+}
+
 test "the horizon can be the whole calendar" {
   always_ = Span { from: -719_528, until: spans.last_day }
   certificates = [rows.of_span(0, always_), rows.of_span(1, span_of(0, 1))]

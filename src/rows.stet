@@ -1,5 +1,7 @@
 // A row is a small key and a span of days in one number, so rows sort by key and then by span. The
 // key is usually a person's slot in a shard.
+part proofs/rows
+
 import sorted/numbers
 import ./columns { Numbers }
 import ./spans { Day, Span }
@@ -15,6 +17,8 @@ const first_day = -719_528
 const offset_mask = (1 << 22) - 1
 
 pub inline fn of(key: Key, from: Offset, until: Offset) -> Row {
+  claim is_row(result, key, from, until)
+
   (u64(key) << 44) | (u64(from) << 22) | u64(until)
 }
 
@@ -41,6 +45,47 @@ pub inline fn overlaps(row: Row, days: Span) -> Bool {
 // Returns the part of the row that's within these days, which it has to overlap.
 pub inline fn clipped(row: Row, days: Span) -> Row {
   of(key(row), max(from(row), offset_of(days.from)), min(until(row), offset_of(days.until)))
+}
+
+pub spec fn is_row(row: Row, slot: Int, first: Int, last: Int) -> Bool {
+  key(row) == slot and from(row) == first and until(row) == last
+}
+
+// In claims, a `day` is an offset.
+pub spec fn is_during(days: Span, day: Int) -> Bool { days.from <= day + first_day <= days.until }
+
+pub spec fn has_key(rows: [Row], slot: Int) -> Bool {
+  any row in rows { key(row) == slot }
+}
+
+pub spec fn has_day(rows: [Row], slot: Int, day: Int) -> Bool {
+  any row in rows { key(row) == slot and from(row) <= day <= until(row) }
+}
+
+// No row ends before it starts.
+pub spec fn are_spans(rows: [Row]) -> Bool {
+  every row in rows { from(row) <= until(row) }
+}
+
+// The rows are in order of key, and then of first day.
+pub spec fn are_in_order(rows: [Row]) -> Bool {
+  every j in 0..rows.size {
+    every i in 0..j {
+      key(rows[i]) < key(rows[j])
+        or (key(rows[i]) == key(rows[j]) and from(rows[i]) <= from(rows[j]))
+    }
+  }
+}
+
+// The rows are in order, with at least one free day between any two that have the same key.
+pub spec fn are_apart(rows: [Row]) -> Bool {
+  are_spans(rows) and every j in 0..rows.size {
+    every i in 0..j { ends_before(rows[i], key(rows[j]), from(rows[j])) }
+  }
+}
+
+pub spec fn ends_before(row: Row, slot: Int, day: Int) -> Bool {
+  key(row) < slot or (key(row) == slot and until(row) + 1 < day)
 }
 
 // Sorts the rows and drops repeats. Most rows are in place already, or close to it.

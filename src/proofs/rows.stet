@@ -1,0 +1,83 @@
+// Facts about lists of rows.
+part of rows
+
+pub proof fn sorted_rows_are_in_order(rows: [Row]) {
+  require every i in 1..rows.size { rows[i - 1] <= rows[i] }
+  claim are_in_order(rows)
+
+  prove every j in 0..rows.size {
+    every i in 0..j { rows[i] <= rows[j] }
+  }
+}
+
+pub proof fn one_more(rows: [Row], row: Row) {
+  claim every slot: Int {
+    every day: Int {
+      has_day(rows + [row], slot, day)
+        == (has_day(rows, slot, day) or (key(row) == slot and from(row) <= day <= until(row)))
+    }
+  }
+
+  claim if are_apart(rows)
+      and from(row) <= until(row)
+      and every earlier in rows { ends_before(earlier, key(row), from(row)) } {
+    are_apart(rows + [row])
+  }
+}
+
+// One person's rows mean what their spans do.
+pub proof fn have_same_days(rows: [Row], slot: Int, all: [Span]) {
+  require rows.size == all.size
+  require every i in 0..rows.size {
+    is_row(rows[i], slot, all[i].from - first_day, all[i].until - first_day)
+  }
+
+  claim every other: Int {
+    every day: Int {
+      has_day(rows, other, day) == (other == slot and spans.has_day(all, day + first_day))
+    }
+  }
+
+  claim if spans.are_apart(all) { are_apart(rows) }
+}
+
+// There's only one way to write some days as rows that are apart.
+pub proof fn same_days_mean_same_rows(a: [Row], b: [Row]) {
+  require are_apart(a), are_apart(b)
+  require every slot: Int {
+    every day: Int { has_day(a, slot, day) == has_day(b, slot, day) }
+  }
+
+  claim a == b
+
+  prove every row in a { b.has(row) } by { is_in_both(a, b, row) }
+  prove every row in b { a.has(row) } by { is_in_both(b, a, row) }
+
+  same_members_sorted(a, b, (x, y) => x < y)
+}
+
+proof fn is_in_both(a: [Row], b: [Row], row: Row) {
+  require are_apart(a), are_apart(b), a.has(row)
+  require every slot: Int {
+    every day: Int { has_day(a, slot, day) == has_day(b, slot, day) }
+  }
+
+  claim b.has(row)
+
+  prove has_day(a, key(row), from(row))
+
+  if b.first_where(other => key(other) == key(row) and from(other) <= from(row) <= until(other))
+      is some(other) {
+    is_whole(a, row)
+    is_whole(b, other)
+    prove from(other) == from(row) by { prove not has_day(b, key(row), from(row) - 1) }
+    prove until(other) <= until(row) by { prove not has_day(b, key(row), until(row) + 1) }
+    prove until(other) >= until(row) by { prove not has_day(a, key(row), until(other) + 1) }
+    prove other == row
+  }
+}
+
+proof fn is_whole(rows: [Row], row: Row) {
+  require are_apart(rows), rows.has(row)
+  claim not has_day(rows, key(row), from(row) - 1) and not has_day(rows, key(row), until(row) + 1)
+}
