@@ -7,6 +7,7 @@ import ./page_file { Damaged, PageFile }
 import ./recent { Recent }
 import ./rows
 import ./shards { Crew, Kind, Shard, Terms }
+import ./bitmaps
 
 pub fn statistics(database: Database) -> Text {
   schema = database.schema
@@ -84,10 +85,10 @@ fn is_index_sound(
 ) -> Bool {
   accepted = shards.accepted(crew.certificates, kind, terms)
   holding = shard.holding(kind) else return accepted.is_empty() and not added.has(kind)
-  var held = lapses.no_slots(shard.people)
-  for row in accepted { lapses.add(edit held, rows.key(row)) }
+  var held = bitmaps.no_slots(shard.people)
+  for row in accepted { bitmaps.add(edit held, rows.key(row)) }
   cover = shard.read_cover(file, kind, added, terms)
-  if cover.held != held or holding.holders != lapses.count(held) { return false }
+  if cover.held != held or holding.holders != bitmaps.count(held) { return false }
   horizon = terms.horizon else return true
   cover.lapses(horizon, held, 0) == lapses.plain_of_holders(accepted, horizon)
 }

@@ -1,7 +1,7 @@
 // Three ways to find who is in every one of some groups, or in all but `allowed` of them. Counting
 // and probing return the people's numbers in order. They need more groups than `allowed`, since
 // otherwise the answer is everyone, including those who are in no group.
-import bitset { BitSet }
+import ./bitmaps { Slots, is_in }
 
 // A count is stale if `last_group` is from before the current call.
 data Tally { last_group: u32 = 0, count: u32 = 0 }
@@ -60,22 +60,48 @@ pub fn Counters.by_counting(edit self, groups: [List<u32>], allowed: Size) -> Li
   found
 }
 
-// Works on 64 people at a time. Set n of the result has those who miss at most n groups.
-pub fn by_bitmaps(groups: [Frozen<BitSet>], people: Size, allowed: Size) -> List<BitSet> {
+// Works on 64 people at a time. Set n of the result has those who miss exactly n groups.
+pub fn by_bitmaps(groups: [Frozen<Slots>], people: Size, allowed: Size) -> List<Slots> {
   claim result.size == allowed + 1
   claim every n in 0..allowed + 1 {
-    every person: Size {
-      result[n].has(person)
-        == (person < people and groups.count(group => not group.has(person)) <= n)
+    every person: Int {
+      is_in(result[n], person)
+        == (0 <= person < people and groups.count(group => not is_in(group, person)) == n)
     }
   }
 
-  var within = List.filled(allowed + 1, BitSet.new().complement(people))
+  var sets = missing_at_most(groups, people, allowed)
+  spec within = sets
+  for missed in reverse 1..allowed + 1 {
+    invariant sets.size == allowed + 1
+    invariant every n in 0..missed { identical(sets[n], within[n]) }
+    invariant every n in missed..allowed + 1 {
+      every person: Int {
+        is_in(sets[n], person) == (is_in(within[n], person) and not is_in(within[n - 1], person))
+      }
+    }
+
+    bitmaps.remove_all(edit sets[missed], sets[missed - 1])
+  }
+
+  sets
+}
+
+fn missing_at_most(groups: [Frozen<Slots>], people: Size, allowed: Size) -> List<Slots> {
+  claim result.size == allowed + 1
+  claim every n in 0..allowed + 1 {
+    every person: Int {
+      is_in(result[n], person)
+        == (0 <= person < people and groups.count(group => not is_in(group, person)) <= n)
+    }
+  }
+
+  var within = List.filled(allowed + 1, bitmaps.all_slots(people))
   for done, group in groups {
     invariant every n in 0..allowed + 1 {
-      every person: Size {
-        within[n].has(person)
-          == (person < people and groups[..done].count(each => not each.has(person)) <= n)
+      every person: Int {
+        is_in(within[n], person)
+          == (0 <= person < people and groups[..done].count(each => not is_in(each, person)) <= n)
       }
     }
 
@@ -84,17 +110,17 @@ pub fn by_bitmaps(groups: [Frozen<BitSet>], people: Size, allowed: Size) -> List
       // Going downward leaves each lower set as it was until the one above has read it.
       invariant every n in 0..missed { identical(within[n], before[n]) }
       invariant every n in missed..allowed + 1 {
-        every person: Size {
-          within[n].has(person)
-            == ((before[n].has(person) and group.has(person)) or before[n - 1].has(person))
+        every person: Int {
+          is_in(within[n], person)
+            == ((is_in(before[n], person) and is_in(group, person)) or is_in(before[n - 1], person))
         }
       }
 
-      within[missed].retain_all(group)
-      within[missed].add_all(within[missed - 1])
+      bitmaps.retain_all(edit within[missed], group)
+      bitmaps.add_all(edit within[missed], within[missed - 1])
     }
 
-    within[0].retain_all(group)
+    bitmaps.retain_all(edit within[0], group)
   }
 
   within

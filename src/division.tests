@@ -6,6 +6,12 @@ type Groups = List<List<Pick>> where 1 <= it.size <= 6
 
 fn number_of(pick: Pick) -> u32 { [u32(0), 1, 2, 63, 64, 65, 128, 129][pick] }
 
+fn bitmap_of(group: [u32]) -> Slots {
+  var slots = bitmaps.no_slots(people)
+  for person in group { bitmaps.add(edit slots, person) }
+  slots
+}
+
 fn probe(groups: [List<u32>], allowed: Size, edit asked: List<(Int, Int)>) -> List<u32> {
   by_probing(groups[..allowed + 1], groups.size, (at, candidates) => {
     asked.push((at, candidates.size))
@@ -15,15 +21,18 @@ fn probe(groups: [List<u32>], allowed: Size, edit asked: List<(Int, Int)>) -> Li
 
 test "the three methods agree with the definition" (picks: Groups) {
   groups = picks.map(group => group.map(number_of))
-  bitmaps = groups.map(group => Frozen.of(BitSet.of(group.map(person => Size(person)))))
+  sets = groups.map(group => Frozen.of(bitmap_of(group)))
   var counters = Counters.new(people), asked = List<(Int, Int)>()
   for allowed in 0..groups.size {
     expected = List
       .filled_by(people, person => u32(person))
       .filter(person => groups.count(group => not group.has(person)) <= allowed)
     expect counters.by_counting(groups, allowed) == expected
-    expect by_bitmaps(bitmaps, people, allowed)[allowed].list().map(person => u32(person))
-      == expected
+    for missed, tier in by_bitmaps(sets, people, allowed) {
+      expect bitmaps.list(tier)
+        == expected.filter(person => groups.count(group => not group.has(person)) == missed)
+    }
+
     expect probe(groups, allowed, edit asked) == expected
   }
 }

@@ -1,18 +1,18 @@
 // Answers a question about any number of berths. Each core takes a shard at a time, and answers a
 // group of berths from it. They share each page that's read, and those on the same voyage share
 // their bitmaps too.
-import bitset { BitSet }
 import cores
 import io
 import ./database { Database }
 import ./division { Counters }
-import ./lapses { Cover, Slots }
+import ./lapses { Cover }
 import ./listing { Format, Listing }
 import ./page_file { Damaged, PageFile }
 import ./plans { Method, Need, Plan }
 import ./recent { Recent }
 import ./shards { Kind, Shard, Terms }
 import ./spans { Span }
+import ./bitmaps { Slots }
 
 // A group's answers are all in memory at once, with a bit for each person in each of their tiers.
 const tiers_in_group = 128
@@ -122,7 +122,7 @@ type Executor {
   added: Recent,
   numbers: [Kind?],
   covers: List<Cover?>,
-  bitmaps: Map<Size, Frozen<BitSet>> = Map(),  // These are for the current voyage.
+  bitmaps: Map<Size, Frozen<Slots>> = Map(),  // These are for the current voyage.
   counters: Counters? = none,
   pages_read: Size = 0,
 }
@@ -144,7 +144,7 @@ fn share_of(
     covers: List.filled_by(numbers.size, _ => none),
   }
 
-  var findings = List<Finding>(), listed = lapses.no_slots(shard.people)
+  var findings = List<Finding>(), listed = bitmaps.no_slots(shard.people)
   for at, inquiry in group {
     if at > 0 and group[at - 1].berth.voyage != inquiry.berth.voyage { executor.bitmaps.clear() }
     finding = executor.find(inquiry, question.allowed)
@@ -168,9 +168,8 @@ fn Executor.find(edit self, inquiry: Inquiry, allowed: Size) -> Finding {
   found = match inquiry.plan.method {
     none | some(:bitmaps) => {
       groups = kinds.map(kind => @bitmap(kind, voyage))
-      var within = division.by_bitmaps(groups, @shard.people, min(allowed, kinds.size))
-      for n in reverse 1..within.size { within[n].remove_all(within[n - 1]) }
-      tiers = within.map(set => Tier.of(set.key()))
+      sets = division.by_bitmaps(groups, @shard.people, min(allowed, kinds.size))
+      tiers = sets.map(slots => Tier.of(slots))
       return Finding { tiers, pages_read: @pages_read - read_before }
     }
     some(:counting) => {
@@ -208,27 +207,25 @@ fn Executor.sort_into_tiers(
     }
   }
 
-  var tiers = List.filled(allowed + 1, lapses.no_slots(@shard.people))
-  for at, slot in found { lapses.add(edit tiers[misses[at]], slot) }
+  var tiers = List.filled(allowed + 1, bitmaps.no_slots(@shard.people))
+  for at, slot in found { bitmaps.add(edit tiers[misses[at]], slot) }
   tiers.map(slots => Tier.of(slots))
 }
 
 fn Tier.of(slots: [u64]) -> Tier {
-  count = lapses.count(slots)
+  count = bitmaps.count(slots)
   Tier { slots: if count == 0 { [] } else { copy slots }, count }
 }
 
 // Returns everyone who is covered for the whole voyage, in order.
 fn Executor.covered(edit self, kind: Size, voyage: Span) -> List<u32> {
-  var slots = List<u32>()
-  lapses.each_slot(@bitmap(kind, voyage).key(), slot => slots.push(u32(slot)))
-  slots
+  bitmaps.list(@bitmap(kind, voyage))
 }
 
-fn Executor.bitmap(edit self, kind: Size, voyage: Span) -> Frozen<BitSet> {
+fn Executor.bitmap(edit self, kind: Size, voyage: Span) -> Frozen<Slots> {
   if not @bitmaps.has(kind) {
     slots = @cover(kind).covered(voyage)
-    @bitmaps[kind] = Frozen.of(BitSet.of_words(slots))
+    @bitmaps[kind] = Frozen.of(slots)
   }
 
   @bitmaps[kind]

@@ -7,42 +7,22 @@ import masks
 import ./columns { Numbers }
 import ./rows { Key, Offset, Packed, Row }
 import ./spans { Span }
-
-// One bit for each slot of a shard.
-pub type Slots = List<u64>
-
-pub fn no_slots(people: Size) -> Slots { List.filled(people.ceil_div(64), u64(0)) }
-
-pub inline fn has(slots: [u64], slot: Size) -> Bool { (slots[slot / 64] >> (slot % 64)) & 1 == 1 }
-
-pub inline fn add(edit slots: [u64], slot: Size) { slots[slot / 64] |= u64(1) << (slot % 64) }
-
-pub simd fn count(slots: [u64]) -> Size { slots.sum(word => word.count_ones()) }
-
-pub inline fn each_slot<E>(slots: [u64], visit: fn(Size) fails E) {
-  for at, word in slots {
-    var left = word
-    while left != 0 {
-      visit(at * 64 + masks.first_set_bit(left))
-      left = masks.clear_first_set_bit(left)
-    }
-  }
-}
+import ./bitmaps { Slots }
 
 // Writes the index of these sorted certificates, and returns how many people hold one.
 pub fn put(edit page: List<u8>, certificates: [Row], people: Size, horizon: Span?) -> Size {
   require certificates.is_sorted()
 
-  var held = no_slots(people)
-  for row in certificates { add(edit held, rows.key(row)) }
-  holders = count(held)
+  var held = bitmaps.no_slots(people)
+  for row in certificates { bitmaps.add(edit held, rows.key(row)) }
+  holders = bitmaps.count(held)
   is_bitmap = holders * 16 > people
   page.push(u8(is_bitmap))
   if is_bitmap {
     columns.put(edit page, held.size, ~u64(0), at => held[at])
   } else {
     var slots = List<Size>()
-    each_slot(held, slot => slots.push(slot))
+    bitmaps.each_slot(held, slot => slots.push(slot))
     columns.put_sizes(edit page, slots)
   }
 
@@ -177,10 +157,10 @@ pub type Cover {
 pub simd fn Cover.read(take page: List<u8>, people: Size, horizon: Span?) -> Cover {
   var at: Size = 1
   holders = Numbers.read(page, edit at)
-  var held = if page[0] == 1 { holders.words() } else { no_slots(people) }
+  var held = if page[0] == 1 { holders.words() } else { bitmaps.no_slots(people) }
   if held.size != people.ceil_div(64) { fail columns.undecodable() }
   if page[0] != 1 {
-    holders.each(0, holders.size, (_, slot) => add(edit held, Size(slot)))
+    holders.each(0, holders.size, (_, slot) => bitmaps.add(edit held, Size(slot)))
   }
 
   lapses_at = at
@@ -192,7 +172,7 @@ pub simd fn Cover.read(take page: List<u8>, people: Size, horizon: Span?) -> Cov
 pub fn Cover.empty(people: Size, horizon: Span?) -> Cover {
   var page = List<u8>()
   rows.put(edit page, [])
-  Cover { page, lapses_at: 0, horizon, held: no_slots(people) }
+  Cover { page, lapses_at: 0, horizon, held: bitmaps.no_slots(people) }
 }
 
 fn Cover.stored(self) -> Packed {
@@ -204,8 +184,8 @@ pub fn Cover.set_recent(edit self, take certificates: List<Row>) {
   require @recent.is_empty()
 
   for row in certificates {
-    if has(@held, rows.key(row)) { continue }
-    add(edit @held, rows.key(row))
+    if bitmaps.has(@held, rows.key(row)) { continue }
+    bitmaps.add(edit @held, rows.key(row))
     @newcomers.push(rows.key(row))
   }
 
@@ -228,9 +208,9 @@ pub simd fn Cover.covered(self, voyage: Span) -> Slots {
   var at: Size = 0
   for row in @recent {
     slot = rows.key(row)
-    if has(slots, slot) | (not rows.overlaps(row, voyage)) { continue }
+    if bitmaps.has(slots, slot) | (not rows.overlaps(row, voyage)) { continue }
     at = stored.seek(slot, at)
-    if @is_mended(stored, at, slot, voyage) { add(edit slots, slot) }
+    if @is_mended(stored, at, slot, voyage) { bitmaps.add(edit slots, slot) }
   }
 
   slots
@@ -263,7 +243,7 @@ pub simd fn Cover.are_covered(self, slots: [u32], voyage: Span) -> List<Bool> {
   stored = @stored()
   var at: Size = 0, renewal: Size = 0
   slots.map(slot => {
-    if not has(@held, slot) { return false }
+    if not bitmaps.has(@held, slot) { return false }
     at = stored.seek(Key(slot), at)
     renewal = columns.gallop(renewal, @recent.size, n => rows.key(@recent[n]) < slot)
     if renewal < @recent.size and rows.key(@recent[renewal]) == slot {
@@ -328,14 +308,14 @@ pub simd fn Cover.lapses(self, voyage: Span, among: [u64], start: Key) -> List<R
   var found = List.filled(end - first + 1, u64(0)), kept: Size = 0
   stored.each_key(first, end, voyage, (at, slot, overlaps) => {
     found[kept] = u64(at)
-    kept += Int(overlaps & has(among, slot - start))
+    kept += Int(overlaps & bitmaps.has(among, slot - start))
   })
 
   found.truncate(kept)
   for edit row in found { row = rows.clipped(stored.at(Size(row)), voyage) }
   if @recent.is_empty() { return found }
   for slot in @newcomers {
-    if start <= slot < end_slot and has(among, slot - start) {
+    if start <= slot < end_slot and bitmaps.has(among, slot - start) {
       found.push(rows.of_span(slot, voyage))
     }
   }

@@ -1,3 +1,5 @@
+import ./bitmaps
+
 // The plain version is a person at a time, by the proved functions of spans.stet.
 const people = 200
 
@@ -25,17 +27,18 @@ fn runs_of(certificates: [Row], slot: Int) -> List<Span> {
 }
 
 fn expect_agrees(cover: Cover, certificates: [Row], voyage: Span) {
-  var held = no_slots(people), covered = no_slots(people), lapses = List<Row>()
+  var held = bitmaps.no_slots(people), covered = bitmaps.no_slots(people), lapses = List<Row>()
   for slot in 0..people {
     runs = runs_of(certificates, slot)
     if runs.is_empty() { continue }
-    add(edit held, slot)
-    if spans.covers(runs, voyage) { add(edit covered, slot) }
+    bitmaps.add(edit held, slot)
+    if spans.covers(runs, voyage) { bitmaps.add(edit covered, slot) }
     lapses.append(spans.uncovered(runs, voyage).map(lapse => rows.of_span(slot, lapse)))
   }
 
   expect cover.held == held and cover.covered(voyage) == covered
-  expect cover.are_covered(picked_slots, voyage) == picked_slots.map(slot => has(covered, slot))
+  expect cover.are_covered(picked_slots, voyage)
+    == picked_slots.map(slot => bitmaps.has(covered, slot))
   expect cover.lapses(voyage, held[..1], 0) + cover.lapses(voyage, held[1..], 64) == lapses
   expect cover.lapses(voyage, [2], 0) == lapses.filter(row => rows.key(row) == 1)
 }
@@ -55,7 +58,7 @@ test "the index agrees with joining each person's certificates" (
   rows.tidy(edit certificates)
   holders = put(edit page, certificates, people, span_of(2, 14))
   var cover = Cover.read(page, people, span_of(2, 14))
-  expect holders == count(cover.held)
+  expect holders == bitmaps.count(cover.held)
   voyage = span_of(2 + start, length / 3)
   expect_agrees(cover, certificates, voyage)
   cover.set_recent(rows_of(added))

@@ -1,10 +1,11 @@
 // The ids and names of the people in one shard who are in an answer, as they're printed.
 import csv
 import ./labels { Labels }
-import ./lapses { Slots }
+import ./lapses
 import ./page_file { PageFile }
 import ./roster { Ids, Names }
 import ./shards { Shard }
+import ./bitmaps { Slots }
 
 pub type Format = text | csv
 
@@ -27,8 +28,8 @@ pub fn Listing.read(file: PageFile, shard: Shard, take slots: Slots, format: For
 }
 
 simd fn joined(ids: Ids, names: Names, slots: [u64], separator: u8) -> Labels {
-  var people = Labels.with_room(lapses.count(slots))
-  lapses.each_slot(slots, slot => {
+  var people = Labels.with_room(bitmaps.count(slots))
+  bitmaps.each_slot(slots, slot => {
     ids.add_to(edit people.bytes, slot)
     people.bytes.push(separator)
     names.add_to(edit people.bytes, slot)
@@ -45,7 +46,7 @@ simd fn may_need_quotes(people: Labels) -> Bool {
 
 fn quoted(ids: Ids, names: Names, slots: [u64]) -> Labels {
   var people = Labels.new(), cell = List<u8>()
-  lapses.each_slot(slots, slot => {
+  bitmaps.each_slot(slots, slot => {
     cell.clear()
     ids.add_to(edit cell, slot)
     add_cell(edit people.bytes, cell)

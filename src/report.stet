@@ -8,6 +8,7 @@ import ./lapses { Cover }
 import ./listing { Format, Listing }
 import ./rows { Key, Row }
 import ./spans { Span, date_of }
+import ./bitmaps
 
 pub const csv_header = "berth,seafarer,name,missing,certificate,first_day,last_day\n"
 
@@ -161,7 +162,7 @@ inline fn People.add_to(self, edit out: List<u8>, at: Size) {
 }
 
 simd fn write_qualified(edit out: List<u8>, people: People) {
-  lapses.each_slot(people.slots, at => people.add_to(edit out, at))
+  bitmaps.each_slot(people.slots, at => people.add_to(edit out, at))
 }
 
 // Looks up every requirement again, for all of the people at once. So no method's word is taken for
@@ -176,7 +177,7 @@ simd fn write_short(
 ) {
   // Each person has `misses` places in `gaps`, for the numbers of their lines.
   var next = List.filled(people.slots.size * 64, u32(0)), places: Size = 0
-  lapses.each_slot(people.slots, at => {
+  bitmaps.each_slot(people.slots, at => {
     next[at] = u32(places)
     places += misses
   })
@@ -186,7 +187,7 @@ simd fn write_short(
   for position, kind in kinds {
     cover = covers[kind] else panic("a tier with gaps has had every index read")
     for n, edit word in lacking { word = people.slots[n] & ~cover.held[people.start / 64 + n] }
-    lapses.each_slot(lacking, at => {
+    bitmaps.each_slot(lacking, at => {
       gaps[next[at]] = u32(position)
       next[at] += 1
     })
@@ -216,7 +217,7 @@ simd fn write_short(
 
   lines.pad()
   var place: Size = 0
-  lapses.each_slot(people.slots, at => {
+  bitmaps.each_slot(people.slots, at => {
     if next[at] != place + misses { panic("a method miscounted someone's gaps") }
     for n in 0..misses {
       if n == 0 or wording.format is :csv { people.add_to(edit out, at) }

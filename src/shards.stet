@@ -10,6 +10,7 @@ import ./recent { Recent }
 import ./roster { Ids, Names, Roster }
 import ./rows { Key, Packed, Row }
 import ./spans { Span }
+import ./bitmaps
 
 // The number of a kind of certificate.
 pub type Kind = Size
@@ -244,7 +245,7 @@ pub fn Shard.add_recent(
   var all = @holdings.list()
   for kind, own in new {
     if own.is_empty() and terms.substitutes[kind].all(other => new[other].is_empty()) { continue }
-    holders = lapses.count(@read_cover(file, kind, after, terms).held)
+    holders = bitmaps.count(@read_cover(file, kind, after, terms).held)
     at = all.partition_point(holding => holding.kind < kind)
     if all.get(at)?.kind != kind { all.insert(at, Holding { kind, holders }) }
     all[at].holders = holders
