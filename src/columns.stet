@@ -38,7 +38,18 @@ pub fn Numbers.read(page: [u8], edit at: Size) -> Numbers {
   Numbers { bytes, size, width, mask: if width == 0 { 0 } else { ~u64(0) >> (64 - 8 * width) } }
 }
 
-pub inline fn Numbers.bits_at(self, at: Size) -> u64 { @bytes.load_le64(at * @width) & @mask }
+pub spec fn Numbers.number(self, at: Int) -> u64 {
+  opaque
+
+  start = at * @width
+  if 0 <= start <= @bytes.size - 8 { @bytes.load_le64(start) & @mask } else { 0 }
+}
+
+pub inline fn Numbers.bits_at(self, at: Size) -> u64 {
+  claim result == @number(at)
+
+  @bytes.load_le64(at * @width) & @mask
+}
 
 pub inline fn Numbers.at(self, at: Size) -> Size { Size(@bits_at(at)) }
 
@@ -58,6 +69,12 @@ pub fn undecodable() -> Damaged { Damaged { reason: "a page can't be decoded" } 
 
 // Returns the first position from `low` up to `high` that isn't before the one that's wanted.
 pub inline fn search(low: Size, high: Size, is_before: fn(Size) -> Bool) -> Size {
+  claim if low <= high {
+    low <= result <= high and (result == high or not is_before(result))
+  }
+
+  claim result == low or is_before(result - 1)
+
   var start = low, end = high
   while start < end {
     middle = (start + end) / 2
@@ -69,6 +86,12 @@ pub inline fn search(low: Size, high: Size, is_before: fn(Size) -> Bool) -> Size
 
 // The same as `search`, but quicker if the answer is near `low`.
 pub inline fn gallop(low: Size, high: Size, is_before: fn(Size) -> Bool) -> Size {
+  claim if low <= high {
+    low <= result <= high and (result == high or not is_before(result))
+  }
+
+  claim result == low or is_before(result - 1)
+
   var start = low, step = 1
   while start + step <= high and is_before(start + step - 1) {
     start += step

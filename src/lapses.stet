@@ -218,17 +218,22 @@ pub simd fn Cover.covered(self, voyage: Span) -> Slots {
 
 // Many lapses are quicker to mark in a byte for each slot, and those that miss in a spare one.
 simd fn remove_lapsed(edit slots: [u64], stored: Packed, voyage: Span) {
+  sieve = stored.sieve(voyage) else return
   if stored.count() < slots.size {
-    return stored.each_key(0, stored.count(), voyage, (_, slot, overlaps) => {
-      slots[slot / 64] &= ~(u64(overlaps) << (slot % 64))
-    })
+    for at in 0..stored.count() {
+      (slot, overlaps) = sieve.at(at)
+      bitmaps.remove_if(edit slots, slot, overlaps)
+    }
+
+    return
   }
 
   spare = slots.size * 64
   var marks = List.filled(spare + 1, u8(0))
-  stored.each_key(0, stored.count(), voyage, (_, slot, overlaps) => {
+  for at in 0..stored.count() {
+    (slot, overlaps) = sieve.at(at)
     marks[if overlaps { slot } else { spare }] = 1
-  })
+  }
 
   for at, edit word in slots {
     some_marks = marks[at * 64..at * 64 + 64]
@@ -306,10 +311,13 @@ pub simd fn Cover.lapses(self, voyage: Span, among: [u64], start: Key) -> List<R
   first = stored.seek(start, 0)
   end = stored.seek(end_slot, first)
   var found = List.filled(end - first + 1, u64(0)), kept: Size = 0
-  stored.each_key(first, end, voyage, (at, slot, overlaps) => {
-    found[kept] = u64(at)
-    kept += Int(overlaps & bitmaps.has(among, slot - start))
-  })
+  if stored.sieve(voyage) is some(sieve) {
+    for at in first..end {
+      (slot, overlaps) = sieve.at(at)
+      found[kept] = u64(at)
+      kept += Int(overlaps & bitmaps.has(among, slot - start))
+    }
+  }
 
   found.truncate(kept)
   for edit row in found { row = rows.clipped(stored.at(Size(row)), voyage) }

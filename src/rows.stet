@@ -90,12 +90,22 @@ pub spec fn ends_before(row: Row, slot: Int, day: Int) -> Bool {
 
 // Sorts the rows and drops repeats. Most rows are in place already, or close to it.
 pub fn tidy(edit rows: List<Row>) {
+  claim every i in 1..rows.size { rows[i - 1] < rows[i] }
+  claim every row: Row { rows.has(row) == (old rows).has(row) }
+
   var moves_left = rows.size
   for next in 1..rows.size {
+    invariant is_permutation(rows, old rows)
+    invariant every i in 1..next { rows[i - 1] <= rows[i] }
+
     row = rows[next]
     if rows[next - 1] <= row { continue }
     var at = next
     while at > 0 and rows[at - 1] > row {
+      invariant 0 <= at <= next and is_permutation(rows.with_item_at(at, row), old rows)
+      invariant every i in 1..next + 1 { i == next and at == next or rows[i - 1] <= rows[i] }
+      invariant at == next or row < rows[at]
+
       rows[at] = rows[at - 1]
       at -= 1
     }
@@ -108,14 +118,22 @@ pub fn tidy(edit rows: List<Row>) {
     }
   }
 
+  prove is_permutation(rows, old rows)
+  prove every row: Row { rows.has(row) == (old rows).has(row) }
   rows.dedup()
 }
 
 // Merges two lists that `tidy` has made. It takes no branch on their order.
 pub fn union(first: [Row], second: [Row]) -> List<Row> {
+  claim every row: Row { result.has(row) == (first.has(row) or second.has(row)) }
+
   var all = List<Row>(), a: Size = 0, b: Size = 0
   all.reserve(first.size + second.size)
   while a < first.size and b < second.size {
+    invariant every row: Row {
+      all.has(row) == (first[..a].has(row) or second[..b].has(row))
+    }
+
     (x, y) = (first[a], second[b])
     all.push(min(x, y))
     a += Int(x <= y)
@@ -166,46 +184,142 @@ pub fn Packed.read(page: [u8], edit at: Size) -> Packed {
   }
 }
 
+// Returns the rows that start at `at`, unless they can't be read.
+pub fn packed_at(page: [u8], at: Size) -> Packed? {
+  from page
+
+  var next = at
+  Packed.read(page, edit next) catch _ { return none }
+}
+
+// This word is how the row is stored.
+spec fn Packed.spells(self, word: u64, row: Row) -> Bool {
+  days = word >> @key_bits
+  (first, last) = (days & ((u64(1) << @day_bits) - 1), days >> @day_bits)
+  last < u64(1) << @day_bits
+    and is_row(row, word & ((u64(1) << @key_bits) - 1), @base + first, @base + last)
+}
+
+// The rows that the words stand for, if they're sound.
+pub spec fn Packed.rows(self) -> [Row] {
+  opaque
+
+  claim result.size == @words.size
+
+  range_list(0, @words.size).map(at => @unpacked(@words.number(at)))
+}
+
+spec fn Packed.unpacked(self, word: u64) -> Row {
+  days = word >> @key_bits
+  (first, last) = (days & ((u64(1) << @day_bits) - 1), days >> @day_bits)
+  u64.wrap(((word & ((u64(1) << @key_bits) - 1)) << 44) + ((@base + first) << 22) + @base + last)
+}
+
+// No day is too large for its bits.
+pub spec fn Packed.is_sound(self) -> Bool {
+  every at in 0..@words.size { @spells(@words.number(at), @rows()[at]) }
+}
+
 pub inline fn Packed.count(self) -> Size { @words.size }
 
 pub inline fn Packed.key_at(self, at: Size) -> Key {
+  claim if @is_sound() and at < @count() { result == key(@rows()[at]) }
+
   Key(@words.bits_at(at) & ((u64(1) << @key_bits) - 1))
 }
 
 pub inline fn Packed.at(self, at: Size) -> Row {
+  claim if @is_sound() and at < @count() { result == @rows()[at] }
+
   word = @words.bits_at(at)
   days = word >> @key_bits
   first = days & ((u64(1) << @day_bits) - 1)
   of(@key_at(at), @base, @base) + ((first << 22) | (days >> @day_bits))
 }
 
-pub simd fn Packed.list(self) -> List<Row> { List.filled_by(@count(), at => @at(at)) }
+pub simd fn Packed.list(self) -> List<Row> {
+  claim if @is_sound() { result == @rows() }
+
+  List.filled_by(@count(), at => @at(at))
+}
 
 // Returns where this key's rows start or would, in sorted rows. That has to be `start` or later.
 pub inline fn Packed.seek(self, wanted: Key, start: Size) -> Size {
+  claim if @is_sound() and are_in_order(@rows()) and are_before(@rows(), start, wanted) {
+    is_start_of(@rows(), result, wanted)
+  }
+
   columns.gallop(start, @count(), at => @key_at(at) < wanted)
 }
 
-// Visits the key of each row from `start` up to `end` that could share a day with the span, and
-// whether it does. Callers use that as a number, since a branch on it couldn't be predicted.
-pub inline fn Packed.each_key(
-  self,
-  start: Size,
-  end: Size,
-  during: Span,
-  visit: fn(Size, Size, Bool),
-) {
-  require @key_bits < 20
+// The rows before `at` have lower keys.
+pub spec fn are_before(all: [Row], at: Int, slot: Int) -> Bool {
+  0 <= at <= all.size and every i in 0..at { key(all[i]) < slot }
+}
 
-  // The days are compared where they are in the word, and the differences' signs give the answer.
+pub spec fn is_start_of(all: [Row], at: Int, slot: Int) -> Bool {
+  are_before(all, at, slot) and every i in at..all.size { key(all[i]) >= slot }
+}
+
+// Tests stored rows against some days, without unpacking them. The days are compared where they are
+// in the word, and the differences' signs give the answer.
+pub type Sieve {
+  pub readonly packed: Packed,
+  pub readonly during: Span,
+  latest_start: u64,
+  earliest_end: u64,
+  key_mask: u64,
+  start_mask: u64,
+}
+  claim @packed.key_bits < 20
+  claim every word: u64 {
+    every row: Row {
+      if @packed.spells(word, row) {
+        word & @key_mask == key(row)
+          and is_between(word, @start_mask, @latest_start, @earliest_end) == overlaps(row, @during)
+      }
+    }
+  }
+
+inline fn is_between(word: u64, start_mask: u64, latest_start: u64, earliest_end: u64) -> Bool {
+  ((latest_start -% (word & start_mask)) | (word -% earliest_end)) >> 63 == 0
+}
+
+// Returns none if no row could share a day with the span.
+pub inline fn Packed.sieve(self, during: Span) -> Sieve? {
+  from self
+  require @key_bits < 20
+  claim if result is some(sieve) { identical(sieve.packed, self) and sieve.during == during }
+  claim if result is none and @is_sound() {
+    every row in @rows() { not overlaps(row, during) }
+  }
+
   day_mask = (1 << @day_bits) - 1
   (first, last) = (offset_of(during.from) - @base, offset_of(during.until) - @base)
-  if last < 0 or first > day_mask { return }
-  latest_start = u64(min(last, day_mask)) << @key_bits
-  earliest_end = u64(max(first, 0)) << @day_bits << @key_bits
+  if last < 0 or first > day_mask { return none }
+  (latest, earliest) = (u64(min(last, day_mask)), u64(max(first, 0)))
+  (latest_start, earliest_end) = (latest << @key_bits, earliest << @day_bits << @key_bits)
   (key_mask, start_mask) = ((u64(1) << @key_bits) - 1, u64(day_mask) << @key_bits)
-  @words.each(start, end, (at, word) => {
-    is_during = ((latest_start -% (word & start_mask)) | (word -% earliest_end)) >> 63 == 0
-    visit(at, Size(word & key_mask), is_during)
-  })
+  prove every word: u64 {
+    every row: Row {
+      if @spells(word, row) {
+        is_between(word, start_mask, latest_start, earliest_end) == overlaps(row, during)
+      }
+    }
+  } by {
+    compares_in_place(word, @key_bits, @day_bits, latest, earliest)
+  }
+
+  Sieve { packed: self, during, latest_start, earliest_end, key_mask, start_mask }
+}
+
+// Returns a row's key, and whether it shares a day with the span. Callers use that as a number,
+// since a branch on it couldn't be predicted.
+pub inline fn Sieve.at(self, at: Size) -> (Size, Bool) {
+  claim if @packed.is_sound() and at < @packed.count() {
+    result.0 == key(@packed.rows()[at]) and result.1 == overlaps(@packed.rows()[at], @during)
+  }
+
+  word = @packed.words.bits_at(at)
+  (Size(word & @key_mask), is_between(word, @start_mask, @latest_start, @earliest_end))
 }

@@ -81,3 +81,29 @@ proof fn is_whole(rows: [Row], row: Row) {
   require are_apart(rows), rows.has(row)
   claim not has_day(rows, key(row), from(row) - 1) and not has_day(rows, key(row), until(row) + 1)
 }
+
+proof fn compares_in_place(
+  word: u64,
+  key_bits: KeyBits,
+  day_bits: DayBits,
+  latest: u64,
+  earliest: u64,
+) {
+  spec day_mask = (u64(1) << day_bits) - 1
+  spec (first, last) = ((word >> key_bits) & day_mask, word >> key_bits >> day_bits)
+
+  require key_bits < 20, latest <= day_mask, earliest <= day_mask, last <= day_mask
+
+  claim is_between(
+    word,
+    day_mask <<% key_bits,
+    latest <<% key_bits,
+    earliest <<% day_bits <<% key_bits,
+  ) == (first <= latest and last >= earliest)
+
+  prove word >> 63 == 0 by bits
+  prove (earliest <<% day_bits <<% key_bits) >> 63 == 0 by bits
+  prove (word >= earliest <<% day_bits <<% key_bits) == (last >= earliest) by bits
+  prove ((word & (day_mask <<% key_bits)) <= latest <<% key_bits) == (first <= latest) by bits
+  prove (latest <<% key_bits) >> 63 == 0 by bits
+}
