@@ -8,6 +8,12 @@ pub spec fn is_in(slots: [u64], slot: Int) -> Bool {
   0 <= slot < 64 * slots.size and has_bit(slots[slot / 64], slot % 64)
 }
 
+pub spec fn are_ascending(slots: [u32]) -> Bool {
+  every j in 0..slots.size {
+    every i in 0..j { slots[i] <= slots[j] }
+  }
+}
+
 pub fn no_slots(people: Size) -> Slots {
   claim result.size == people.ceil_div(64)
   claim every slot: Int { not is_in(result, slot) }
@@ -79,6 +85,24 @@ pub simd fn remove_all(edit slots: [u64], others: [u64]) {
   }
 
   for at, edit word in slots { word &= ~others[at] }
+}
+
+// `marks` has a byte for each slot.
+pub inline fn remove_marked(edit slots: [u64], marks: [u8]) {
+  require marks.size >= 64 * slots.size
+  claim every slot: Int {
+    is_in(slots, slot) == (is_in(old slots, slot) and marks[slot] == 0)
+  }
+
+  for at in 0..slots.size {
+    invariant every i in at..slots.size { slots[i] == (old slots)[i] }
+    invariant every slot in 0..64 * at {
+      is_in(slots, slot) == (is_in(old slots, slot) and marks[slot] == 0)
+    }
+
+    some_marks = marks[at * 64..at * 64 + 64]
+    slots[at] &= masks.bitmask_x64(k => some_marks[k] == 0)
+  }
 }
 
 pub simd fn count(slots: [u64]) -> Size {

@@ -1,13 +1,12 @@
 // The index that queries read, for one kind of certificate in one shard. It has who holds the kind
 // or a substitute, and the days on which a holder has no cover. It leaves out the days that are
 // outside the *horizon*, a span that has every voyage in it. So most holders take just one bit.
-part proofs/of_holders
+part proofs/of_holders, proofs/cover
 
-import masks
 import ./columns { Numbers }
 import ./rows { Key, Offset, Packed, Row }
 import ./spans { Span }
-import ./bitmaps { Slots }
+import ./bitmaps { Slots, is_in }
 
 // Writes the index of these sorted certificates, and returns how many people hold one.
 pub fn put(edit page: List<u8>, certificates: [Row], people: Size, horizon: Span?) -> Size {
@@ -153,6 +152,41 @@ pub type Cover {
   newcomers: List<Key> = [],
 }
 
+// The lapses that are in the page.
+spec fn Cover.stored_rows(self) -> [Row] {
+  if rows.packed_at(@page, @lapses_at) is some(packed) { packed.rows() } else { [] }
+}
+
+// What the index says of one person on one day. All that's read from it is claimed in these terms.
+pub spec fn Cover.covers_day(self, slot: Int, day: Int) -> Bool {
+  rows.has_day(@recent, slot, day)
+    or (is_in(@held, slot) and not @is_new(slot) and not rows.has_day(@stored_rows(), slot, day))
+}
+
+pub spec fn Cover.covers(self, slot: Int, voyage: Span) -> Bool {
+  every day: Int {
+    if rows.is_during(voyage, day) { @covers_day(slot, day) }
+  }
+}
+
+spec fn Cover.is_new(self, slot: Int) -> Bool {
+  any newcomer in @newcomers { newcomer == slot }
+}
+
+// What reading the index takes for granted.
+pub spec fn Cover.is_sound(self) -> Bool {
+  (rows.packed_at(@page, @lapses_at) is some(packed) and packed.is_sound())
+    and rows.are_apart(@stored_rows())
+    and rows.are_in_order(@recent)
+    and rows.are_spans(@recent)
+    and (every row in @stored_rows() { is_in(@held, rows.key(row)) and not @is_new(rows.key(row)) })
+    and (every row in @recent { is_in(@held, rows.key(row)) })
+    and (every slot in @newcomers { rows.has_key(@recent, slot) })
+    and every j in 0..@newcomers.size {
+      every i in 0..j { @newcomers[i] < @newcomers[j] }
+    }
+}
+
 // `people` and `horizon` have to be the ones that the page was written with.
 pub simd fn Cover.read(take page: List<u8>, people: Size, horizon: Span?) -> Cover {
   var at: Size = 1
@@ -176,20 +210,62 @@ pub fn Cover.empty(people: Size, horizon: Span?) -> Cover {
 }
 
 fn Cover.stored(self) -> Packed {
-  var at = @lapses_at
-  Packed.read(@page, edit at) catch _ { panic("the page was checked as it was read") }
+  claim result.rows() == @stored_rows()
+  claim if @is_sound() { result.is_sound() }
+
+  rows.packed_at(@page, @lapses_at) else panic("the page was checked as it was read")
 }
 
 pub fn Cover.set_recent(edit self, take certificates: List<Row>) {
   require @recent.is_empty()
+  claim if (old self).is_sound()
+      and rows.are_in_order(old certificates)
+      and rows.are_spans(old certificates) {
+    @is_sound()
+  }
 
-  for row in certificates {
+  claim every slot: Int {
+    is_in(@held, slot) == (is_in(old @held, slot) or rows.has_key(old certificates, slot))
+  }
+
+  claim if (old self).is_sound() {
+    every slot: Int {
+      every day: Int {
+        @covers_day(slot, day)
+          == ((old self).covers_day(slot, day) or rows.has_day(old certificates, slot, day))
+      }
+    }
+  }
+
+  for at, row in certificates {
+    invariant every slot: Int {
+      is_in(@held, slot) == (is_in(old @held, slot) or rows.has_key(certificates[..at], slot))
+    }
+
+    invariant if (old @newcomers).is_empty() {
+      every slot: Int {
+        @is_new(slot) == (is_in(@held, slot) and not is_in(old @held, slot))
+      }
+    }
+
+    invariant if (old @newcomers).is_empty() {
+      every slot in @newcomers { rows.has_key(certificates[..at], slot) }
+    }
+
+    invariant if (old @newcomers).is_empty() and rows.are_in_order(certificates) {
+      every j in 0..@newcomers.size {
+        every i in 0..j { @newcomers[i] < @newcomers[j] }
+      }
+    }
+
     if bitmaps.has(@held, rows.key(row)) { continue }
     bitmaps.add(edit @held, rows.key(row))
     @newcomers.push(rows.key(row))
   }
 
   @recent = certificates
+  prove if (old self).is_sound() { (old @newcomers).is_empty() }
+  prove @stored_rows() == (old self).stored_rows()
 }
 
 // An index has no lapses outside its horizon, so it would pass every holder on those days.
@@ -200,13 +276,45 @@ pub fn reaches(horizon: Span?, voyage: Span) -> Bool {
 // Returns everyone who is covered for the whole voyage.
 pub simd fn Cover.covered(self, voyage: Span) -> Slots {
   require reaches(@horizon, voyage)
+  claim if @is_sound() {
+    every slot: Int { is_in(result, slot) == @covers(slot, voyage) }
+  }
 
   var slots = copy @held
   stored = @stored()
   remove_lapsed(edit slots, stored, voyage)
-  for slot in @newcomers { slots[slot / 64] &= ~(u64(1) << (slot % 64)) }
+  spec unlapsed = slots
+  for at, slot in @newcomers {
+    invariant every other: Int {
+      is_in(slots, other)
+        == (is_in(unlapsed, other) and not any newcomer in @newcomers[..at] { newcomer == other })
+    }
+
+    bitmaps.remove_if(edit slots, slot, true)
+  }
+
+  prove every slot: Int {
+    if @is_sound() and (is_in(slots, slot) or not is_touched(@recent, slot, voyage)) {
+      is_in(slots, slot) == @covers(slot, voyage)
+    }
+  } by {
+    without_renewals(self, slot, voyage)
+  }
+
   var at: Size = 0
-  for row in @recent {
+  for n, row in @recent {
+    invariant if @is_sound() {
+      every slot: Int {
+        if is_in(slots, slot) or not is_touched(@recent[n..], slot, voyage) {
+          is_in(slots, slot) == @covers(slot, voyage)
+        }
+      }
+    }
+
+    invariant if @is_sound() and n < @recent.size {
+      rows.are_before(@stored_rows(), at, rows.key(@recent[n]))
+    }
+
     slot = rows.key(row)
     if bitmaps.has(slots, slot) | (not rows.overlaps(row, voyage)) { continue }
     at = stored.seek(slot, at)
@@ -218,9 +326,22 @@ pub simd fn Cover.covered(self, voyage: Span) -> Slots {
 
 // Many lapses are quicker to mark in a byte for each slot, and those that miss in a spare one.
 simd fn remove_lapsed(edit slots: [u64], stored: Packed, voyage: Span) {
+  claim if stored.is_sound() {
+    every slot: Int {
+      is_in(slots, slot) == (is_in(old slots, slot) and not is_touched(stored.rows(), slot, voyage))
+    }
+  }
+
   sieve = stored.sieve(voyage) else return
   if stored.count() < slots.size {
     for at in 0..stored.count() {
+      invariant if stored.is_sound() {
+        every slot: Int {
+          is_in(slots, slot)
+            == (is_in(old slots, slot) and not is_touched(stored.rows()[..at], slot, voyage))
+        }
+      }
+
       (slot, overlaps) = sieve.at(at)
       bitmaps.remove_if(edit slots, slot, overlaps)
     }
@@ -231,60 +352,149 @@ simd fn remove_lapsed(edit slots: [u64], stored: Packed, voyage: Span) {
   spare = slots.size * 64
   var marks = List.filled(spare + 1, u8(0))
   for at in 0..stored.count() {
+    invariant if stored.is_sound() {
+      every slot in 0..spare {
+        (marks[slot] != 0) == is_touched(stored.rows()[..at], slot, voyage)
+      }
+    }
+
     (slot, overlaps) = sieve.at(at)
     marks[if overlaps { slot } else { spare }] = 1
   }
 
-  for at, edit word in slots {
-    some_marks = marks[at * 64..at * 64 + 64]
-    word &= masks.bitmask_x64(k => some_marks[k] == 0)
-  }
+  bitmaps.remove_marked(edit slots, marks)
 }
 
 // Tells whether each of some people is covered for the whole voyage. They have to be in order.
 pub simd fn Cover.are_covered(self, slots: [u32], voyage: Span) -> List<Bool> {
   require reaches(@horizon, voyage)
+  claim result.size == slots.size
+  claim if @is_sound() and bitmaps.are_ascending(slots) {
+    every n in 0..slots.size { result[n] == @covers(slots[n], voyage) }
+  }
 
   stored = @stored()
-  var at: Size = 0, renewal: Size = 0
-  slots.map(slot => {
-    if not bitmaps.has(@held, slot) { return false }
+  var at: Size = 0, renewal: Size = 0, answers = List.filled(slots.size, false)
+  for n, slot in slots {
+    spec is_fair = @is_sound() and bitmaps.are_ascending(slots)
+
+    invariant answers.size == slots.size and every i in n..slots.size { not answers[i] }
+    invariant if is_fair {
+      every i in 0..n { answers[i] == @covers(slots[i], voyage) }
+    }
+
+    invariant if is_fair and n < slots.size {
+      rows.are_before(@stored_rows(), at, slots[n]) and rows.are_before(@recent, renewal, slots[n])
+    }
+
+    proof if @is_sound() { without_renewals(self, slot, voyage) }
+    if not bitmaps.has(@held, slot) { continue }
     at = stored.seek(Key(slot), at)
-    renewal = columns.gallop(renewal, @recent.size, n => rows.key(@recent[n]) < slot)
-    if renewal < @recent.size and rows.key(@recent[renewal]) == slot {
-      return @is_mended(stored, at, Key(slot), voyage)
+    renewal = columns.gallop(renewal, @recent.size, i => rows.key(@recent[i]) < slot)
+    prove if is_fair { rows.is_start_of(@recent, renewal, slot) }
+    answers[n] = if renewal < @recent.size and rows.key(@recent[renewal]) == slot {
+      @is_mended(stored, at, Key(slot), voyage)
+    } else {
+      prove if is_fair { not rows.has_key(@recent, slot) }
+      not has_lapse(stored, at, Key(slot), voyage)
+    }
+  }
+
+  answers
+}
+
+// The person's lapses are at `start`.
+inline fn has_lapse(stored: Packed, start: Size, slot: Key, voyage: Span) -> Bool {
+  claim if stored.is_sound()
+      and rows.are_in_order(stored.rows())
+      and rows.is_start_of(stored.rows(), start, slot) {
+    result == is_touched(stored.rows(), slot, voyage)
+  }
+
+  var at = start
+  while at < stored.count() and stored.key_at(at) == slot {
+    invariant start <= at
+    invariant if stored.is_sound() {
+      every i in start..min(at, stored.count()) { not rows.overlaps(stored.rows()[i], voyage) }
     }
 
-    while at < stored.count() and stored.key_at(at) == slot {
-      if rows.overlaps(stored.at(at), voyage) { return false }
-      at += 1
-    }
+    if rows.overlaps(stored.at(at), voyage) { return true }
+    at += 1
+  }
 
-    true
-  })
+  false
 }
 
 // Tells whether a holder is covered, with their recent certificates. Their lapses are at `start`.
 fn Cover.is_mended(self, stored: Packed, start: Size, slot: Key, voyage: Span) -> Bool {
-  var is_covered = true, at = start
-  renewals = @recent[@recent.partition_point(row => rows.key(row) < slot)..]
-  if @is_newcomer(slot) {
-    each_left(rows.of_span(slot, voyage), renewals, _ => is_covered = false)
-  }
+  spec all = @stored_rows()
+  spec is_fair = @is_sound()
+    and stored.is_sound()
+    and stored.rows() == all
+    and rows.is_start_of(all, start, slot)
+    and is_in(@held, slot)
+  claim if is_fair { result == @covers(slot, voyage) }
 
+  first = @recent.partition_point(row => rows.key(row) < slot)
+  prove if is_fair { rows.is_start_of(@recent, first, slot) }
+  if @is_newcomer(slot) { return is_filled(rows.of_span(slot, voyage), @recent, first) }
+
+  var at = start
   while at < stored.count() and stored.key_at(at) == slot {
-    if rows.overlaps(stored.at(at), voyage) {
-      each_left(rows.clipped(stored.at(at), voyage), renewals, _ => is_covered = false)
+    invariant start <= at
+    invariant if is_fair {
+      at <= all.size and every i in start..at {
+        every day in rows.from(all[i])..rows.until(all[i]) + 1 {
+          if rows.is_during(voyage, day) { rows.has_day(@recent, slot, day) }
+        }
+      }
+    }
+
+    lapse = stored.at(at)
+    if rows.overlaps(lapse, voyage) and not is_filled(rows.clipped(lapse, voyage), @recent, first) {
+      return false
     }
 
     at += 1
   }
 
-  is_covered
+  true
 }
 
 fn Cover.is_newcomer(self, slot: Key) -> Bool {
+  claim if @is_sound() { result == @is_new(slot) }
+
   @newcomers.get(@newcomers.partition_point(other => other < slot)) == slot
+}
+
+// Tells whether the person's certificates, which are at `start`, have every day of a lapse.
+inline fn is_filled(lapse: Row, certificates: [Row], start: Size) -> Bool {
+  spec is_fair = rows.are_in_order(certificates)
+    and rows.is_start_of(certificates, start, rows.key(lapse))
+    and rows.from(lapse) <= rows.until(lapse)
+  claim if is_fair {
+    result == every day in rows.from(lapse)..rows.until(lapse) + 1 {
+      rows.has_day(certificates, rows.key(lapse), day)
+    }
+  }
+
+  (slot, last) = (rows.key(lapse), rows.until(lapse))
+  var next = rows.from(lapse)
+  for at in start..certificates.size {
+    invariant rows.from(lapse) <= next and (next <= last or not is_fair)
+    invariant every day in rows.from(lapse)..next { rows.has_day(certificates, slot, day) }
+    invariant if is_fair {
+      every i in start..at { rows.until(certificates[i]) < next }
+    }
+
+    row = certificates[at]
+    if rows.key(row) != slot or rows.from(row) > next { break }
+    if rows.until(row) >= last { return true }
+    next = max(next, rows.until(row) + 1)
+  }
+
+  prove if is_fair { not rows.has_day(certificates, slot, next) }
+  false
 }
 
 // Visits what's left of a lapse, after the person's certificates at the start of a sorted list.
