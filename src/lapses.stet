@@ -497,54 +497,244 @@ inline fn is_filled(lapse: Row, certificates: [Row], start: Size) -> Bool {
   false
 }
 
-// Visits what's left of a lapse, after the person's certificates at the start of a sorted list.
-inline fn each_left(lapse: Row, certificates: [Row], visit: fn(Row)) {
-  (slot, last) = (rows.key(lapse), rows.until(lapse))
-  var next = rows.from(lapse)
-  for row in certificates {
-    if rows.key(row) != slot or rows.from(row) > last { break }
-    if rows.until(row) < next { continue }
-    if rows.from(row) > next { visit(rows.of(slot, next, rows.from(row) - 1)) }
-    if rows.until(row) >= last { return }
-    next = rows.until(row) + 1
-  }
-
-  visit(rows.of(slot, next, last))
-}
-
 // Returns the stretches of the voyage that some holders lack, in order. `among` says which, for the
 // slots from `start` on.
 pub simd fn Cover.lapses(self, voyage: Span, among: [u64], start: Key) -> List<Row> {
   require reaches(@horizon, voyage)
-
-  (stored, end_slot) = (@stored(), start + among.size * 64)
-  first = stored.seek(start, 0)
-  end = stored.seek(end_slot, first)
-  var found = List.filled(end - first + 1, u64(0)), kept: Size = 0
-  if stored.sieve(voyage) is some(sieve) {
-    for at in first..end {
-      (slot, overlaps) = sieve.at(at)
-      found[kept] = u64(at)
-      kept += Int(overlaps & bitmaps.has(among, slot - start))
+  claim if @is_sound() { rows.are_apart(result) }
+  claim if @is_sound() {
+    every slot: Int {
+      every day: Int {
+        rows.has_day(result, slot, day)
+          == (is_in(among, slot - start)
+            and is_in(@held, slot)
+            and rows.is_during(voyage, day)
+            and not @covers_day(slot, day))
+      }
     }
+  }
+
+  var found = lapses_among(@stored(), voyage, among, start)
+  if @recent.is_empty() { return found }
+
+  // Apart from their recent certificates, a newcomer lacks the whole voyage.
+  new = whole_voyages(@newcomers, voyage, among, start)
+  prove every row in found {
+    if @is_sound() { not @is_new(rows.key(row)) }
+  } by {
+    prove rows.has_day(found, rows.key(row), rows.from(row))
+  }
+
+  prove every row in new {
+    if @is_sound() { @is_new(rows.key(row)) }
+  } by {
+    prove rows.has_day(new, rows.key(row), rows.from(row))
+  }
+
+  if not new.is_empty() { merge(edit found, new) }
+  without(found, @recent)
+}
+
+simd fn lapses_among(stored: Packed, voyage: Span, among: [u64], start: Key) -> List<Row> {
+  spec all = stored.rows()
+  spec is_fair = stored.is_sound() and rows.are_apart(all)
+  claim if is_fair { are_parts(result, all, voyage, among, start) }
+
+  sieve = stored.sieve(voyage) else return []
+  first = stored.seek(start, 0)
+  end = stored.seek(start + among.size * 64, first)
+  var found = List.filled(end - first + 1, u64(0)), kept: Size = 0
+  spec var parts = List<Row>()
+  for at in first..end {
+    invariant parts.size == kept and kept <= at - first and found.size == end - first + 1
+    invariant if is_fair {
+      every n in 0..kept {
+        found[n] < all.size and parts[n] == rows.clipped(all[found[n]], voyage)
+      }
+    }
+
+    invariant if is_fair {
+      at <= all.size and are_parts(parts, all[..at], voyage, among, start)
+    }
+
+    (slot, overlaps) = sieve.at(at)
+    is_wanted = overlaps & bitmaps.has(among, slot - start)
+    proof if is_fair { takes_part(parts, all, at, voyage, among, start) }
+    spec parts = if is_wanted {
+      parts + [if is_fair { rows.clipped(all[at], voyage) } else { 0 }]
+    } else {
+      parts
+    }
+
+    found[kept] = u64(at)
+    kept += Int(is_wanted)
   }
 
   found.truncate(kept)
   for edit row in found { row = rows.clipped(stored.at(Size(row)), voyage) }
-  if @recent.is_empty() { return found }
-  for slot in @newcomers {
-    if start <= slot < end_slot and bitmaps.has(among, slot - start) {
+  prove if is_fair { found == parts }
+  found
+}
+
+fn whole_voyages(slots: [Key], voyage: Span, among: [u64], start: Key) -> List<Row> {
+  spec is_fair = every j in 0..slots.size {
+    every i in 0..j { slots[i] < slots[j] }
+  }
+
+  claim if is_fair { rows.are_apart(result) }
+  claim every slot: Int {
+    every day: Int {
+      rows.has_day(result, slot, day)
+        == ((any other in slots { other == slot })
+          and is_in(among, slot - start)
+          and rows.is_during(voyage, day))
+    }
+  }
+
+  var found = List<Row>()
+  for at, slot in slots {
+    invariant if is_fair { rows.are_apart(found) }
+    invariant every row in found {
+      any other in slots[..at] { other == rows.key(row) }
+    }
+
+    invariant every one: Int {
+      every day: Int {
+        rows.has_day(found, one, day)
+          == ((any other in slots[..at] { other == one })
+            and is_in(among, one - start)
+            and rows.is_during(voyage, day))
+      }
+    }
+
+    if start <= slot < start + among.size * 64 and bitmaps.has(among, slot - start) {
+      proof rows.one_more(found, rows.of_span(slot, voyage))
       found.push(rows.of_span(slot, voyage))
     }
   }
 
-  if found.size > kept { rows.tidy(edit found) }
-  var left = List<Row>(), renewal = @recent.partition_point(row => rows.key(row) < start)
+  found
+}
+
+// Adds the lapses of other people.
+fn merge(edit found: List<Row>, others: [Row]) {
+  claim every slot: Int {
+    every day: Int {
+      rows.has_day(found, slot, day)
+        == (rows.has_day(old found, slot, day) or rows.has_day(others, slot, day))
+    }
+  }
+
+  claim if rows.are_apart(old found)
+      and rows.are_apart(others)
+      and every row in others { not rows.has_key(old found, rows.key(row)) } {
+    rows.are_apart(found)
+  }
+
+  found.extend(others)
+  rows.tidy(edit found)
+  prove every row: Row { found.has(row) == ((old found).has(row) or others.has(row)) }
+  proof if rows.are_apart(old found)
+      and rows.are_apart(others)
+      and every row in others { not rows.has_key(old found, rows.key(row)) } {
+    rows.merged_rows_are_apart(found, old found, others)
+  }
+}
+
+// Returns what's left of some lapses, after these certificates.
+simd fn without(found: [Row], certificates: [Row]) -> List<Row> {
+  spec is_fair =
+    rows.are_apart(found) and rows.are_in_order(certificates) and rows.are_spans(certificates)
+  claim if is_fair { is_rest(result, found, certificates) }
+
+  first = found.first() else return []
+  var left = List<Row>()
+  var start = certificates.partition_point(row => rows.key(row) < rows.key(first))
   left.reserve(found.size)
-  for lapse in found {
-    while renewal < @recent.size and rows.key(@recent[renewal]) < rows.key(lapse) { renewal += 1 }
-    each_left(lapse, @recent[renewal..], part => left.push(part))
+  for at, lapse in found {
+    invariant if is_fair { is_rest(left, found[..at], certificates) }
+    invariant if is_fair and at < found.size {
+      rows.are_before(certificates, start, rows.key(found[at]))
+    }
+
+    while start < certificates.size and rows.key(certificates[start]) < rows.key(lapse) {
+      invariant if is_fair { rows.are_before(certificates, start, rows.key(lapse)) }
+
+      start += 1
+    }
+
+    prove every row in left {
+      if is_fair { rows.ends_before(row, rows.key(lapse), rows.from(lapse)) }
+    } by {
+      prove rows.has_day(left, rows.key(row), rows.until(row))
+    }
+
+    prove if is_fair { rows.is_start_of(certificates, start, rows.key(lapse)) }
+
+    add_left(edit left, lapse, certificates, start)
+    proof rows.one_more(found[..at], lapse)
+    prove found[..at + 1] == found[..at] + [lapse]
   }
 
   left
+}
+
+// Adds what's left of a lapse, after the person's certificates, which are at `start`.
+inline fn add_left(edit left: List<Row>, lapse: Row, certificates: [Row], start: Size) {
+  spec is_fair = rows.are_in_order(certificates)
+    and rows.are_spans(certificates)
+    and rows.is_start_of(certificates, start, rows.key(lapse))
+    and rows.from(lapse) <= rows.until(lapse)
+    and rows.are_apart(old left)
+    and every row in old left { rows.ends_before(row, rows.key(lapse), rows.from(lapse)) }
+  claim if is_fair {
+    has_gained(
+      left,
+      old left,
+      certificates,
+      rows.key(lapse),
+      rows.from(lapse),
+      rows.until(lapse) + 1,
+    )
+  }
+
+  (slot, last) = (rows.key(lapse), rows.until(lapse))
+  var next = rows.from(lapse)
+  for at in start..certificates.size {
+    invariant if is_fair {
+      rows.from(lapse) <= next <= last
+        and has_gained(left, old left, certificates, slot, rows.from(lapse), next)
+    }
+
+    invariant if is_fair {
+      every row in left { rows.ends_before(row, slot, next) }
+    }
+
+    invariant if is_fair {
+      every i in start..at { rows.until(certificates[i]) < next }
+    }
+
+    row = certificates[at]
+    if rows.key(row) != slot or rows.from(row) > last { break }
+    if rows.until(row) < next { continue }
+    prove if is_fair {
+      every day in next..rows.from(row) { not rows.has_day(certificates, slot, day) }
+    }
+
+    prove every day in rows.from(row)..rows.until(row) + 1 { rows.has_day(certificates, slot, day) }
+    if rows.from(row) > next {
+      proof rows.one_more(left, rows.of(slot, next, rows.from(row) - 1))
+      left.push(rows.of(slot, next, rows.from(row) - 1))
+    }
+
+    if rows.until(row) >= last { return }
+    next = rows.until(row) + 1
+  }
+
+  prove if is_fair {
+    every day in next..last + 1 { not rows.has_day(certificates, slot, day) }
+  }
+
+  proof rows.one_more(left, rows.of(slot, next, last))
+  left.push(rows.of(slot, next, last))
 }

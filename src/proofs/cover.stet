@@ -24,3 +24,63 @@ proof fn without_renewals(cover: Cover, slot: Int, voyage: Span) {
     prove rows.is_during(voyage, day) and rows.has_day(cover.stored_rows(), slot, day)
   }
 }
+
+// `parts` has the days of `all` that are during the voyage, for the people in `among`.
+spec fn are_parts(parts: [Row], all: [Row], voyage: Span, among: [u64], start: Int) -> Bool {
+  rows.are_apart(parts) and every slot: Int {
+    every day: Int {
+      rows.has_day(parts, slot, day)
+        == (rows.has_day(all, slot, day)
+          and rows.is_during(voyage, day)
+          and is_in(among, slot - start))
+    }
+  }
+}
+
+proof fn takes_part(parts: [Row], all: [Row], at: Int, voyage: Span, among: [u64], start: Int) {
+  require 0 <= at < all.size, rows.are_apart(all), are_parts(parts, all[..at], voyage, among, start)
+
+  spec is_wanted = rows.overlaps(all[at], voyage) and is_in(among, rows.key(all[at]) - start)
+  claim are_parts(
+    if is_wanted { parts + [rows.clipped(all[at], voyage)] } else { parts },
+    all[..at + 1],
+    voyage,
+    among,
+    start,
+  )
+
+  prove all[..at + 1] == all[..at] + [all[at]]
+  rows.one_more(all[..at], all[at])
+  rows.one_more(parts, rows.clipped(all[at], voyage))
+  prove every row in parts { rows.ends_before(row, rows.key(all[at]), rows.from(all[at])) } by {
+    prove rows.has_day(parts, rows.key(row), rows.until(row))
+  }
+}
+
+// `left` has the days of `found` that no certificate has.
+spec fn is_rest(left: [Row], found: [Row], certificates: [Row]) -> Bool {
+  rows.are_apart(left) and every slot: Int {
+    every day: Int {
+      rows.has_day(left, slot, day)
+        == (rows.has_day(found, slot, day) and not rows.has_day(certificates, slot, day))
+    }
+  }
+}
+
+// `left` has also got this person's days from `first` up to `end` that no certificate has.
+spec fn has_gained(
+  left: [Row],
+  before: [Row],
+  certificates: [Row],
+  slot: Int,
+  first: Int,
+  end: Int,
+) -> Bool {
+  rows.are_apart(left) and every other: Int {
+    every day: Int {
+      rows.has_day(left, other, day)
+        == (rows.has_day(before, other, day)
+          or (other == slot and first <= day < end and not rows.has_day(certificates, slot, day)))
+    }
+  }
+}

@@ -107,3 +107,27 @@ proof fn compares_in_place(
   prove ((word & (day_mask <<% key_bits)) <= latest <<% key_bits) == (first <= latest) by bits
   prove (latest <<% key_bits) >> 63 == 0 by bits
 }
+
+pub proof fn merged_rows_are_apart(all: [Row], a: [Row], b: [Row]) {
+  require are_apart(a), are_apart(b), every row in b { not has_key(a, key(row)) }
+  require every i in 1..all.size { all[i - 1] < all[i] }
+  require every row in all { a.has(row) or b.has(row) }
+  claim are_apart(all)
+
+  sorted_rows_are_in_order(all)
+  prove every j in 0..all.size {
+    every i in 0..j { all[i] < all[j] }
+  }
+
+  prove every x in a {
+    every y in a {
+      if x < y { ends_before(x, key(y), from(y)) }
+    }
+  }
+
+  prove every x in b {
+    every y in b {
+      if x < y { ends_before(x, key(y), from(y)) }
+    }
+  }
+}
