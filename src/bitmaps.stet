@@ -8,6 +8,10 @@ pub spec fn is_in(slots: [u64], slot: Int) -> Bool {
   0 <= slot < 64 * slots.size and has_bit(slots[slot / 64], slot % 64)
 }
 
+pub spec fn is_listed(slots: [u32], slot: Int) -> Bool {
+  any listed in slots { listed == slot }
+}
+
 pub spec fn are_ascending(slots: [u32]) -> Bool {
   every j in 0..slots.size {
     every i in 0..j { slots[i] <= slots[j] }
@@ -113,14 +117,12 @@ pub simd fn count(slots: [u64]) -> Size {
 
 // Returns the slots in order.
 pub fn list(slots: [u64]) -> List<u32> {
-  claim every slot: Int {
-    is_in(slots, slot) == any listed in result { listed == slot }
-  }
+  claim every slot: Int { is_in(slots, slot) == is_listed(result, slot) }
 
   var found = List<u32>()
   for at, word in slots {
     invariant every slot: Int {
-      (is_in(slots, slot) and slot < 64 * at) == any listed in found { listed == slot }
+      (is_in(slots, slot) and slot < 64 * at) == is_listed(found, slot)
     }
 
     var left = word
@@ -132,7 +134,7 @@ pub fn list(slots: [u64]) -> List<u32> {
       invariant every slot: Int {
         (is_in(slots, slot)
             and (slot < 64 * at or (slot / 64 == at and not has_bit(left, slot % 64))))
-          == any listed in found { listed == slot }
+          == is_listed(found, slot)
       }
 
       found.push(u32(at * 64 + masks.first_set_bit(left)))

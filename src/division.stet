@@ -1,7 +1,7 @@
 // Three ways to find who is in every one of some groups, or in all but `allowed` of them. Counting
 // and probing return the people's numbers in order. They need more groups than `allowed`, since
 // otherwise the answer is everyone, including those who are in no group.
-import ./bitmaps { Slots, is_in }
+import ./bitmaps { Slots, is_in, is_listed }
 
 // A count is stale if `last_group` is from before the current call.
 data Tally { last_group: u32 = 0, count: u32 = 0 }
@@ -21,6 +21,7 @@ spec fn count_of(tallies: [Tally], stale: Int, person: Int) -> Int {
 // Counts the groups that each member is in. A group counts once, however often it lists someone.
 pub fn Counters.by_counting(edit self, groups: [List<u32>], allowed: Size) -> List<u32> {
   require allowed < groups.size
+  claim bitmaps.are_ascending(result)
   claim every person: u32 {
     result.has(person) == (groups.count(group => not group.has(person)) <= allowed)
   }
@@ -126,33 +127,72 @@ fn missing_at_most(groups: [Frozen<Slots>], people: Size, allowed: Size) -> List
   within
 }
 
-// Needs only the first `allowed + 1` groups whole, since anyone who is in none of those has missed
-// too many. It then asks each group in turn about just the people who are still in the running.
-pub fn by_probing<E>(
-  first_groups: [List<u32>],
-  group_count: Size,
-  are_members: fn(Int, [u32]) -> List<Bool> fails E,
-) -> List<u32> {
-  require 0 < first_groups.size <= group_count
+// Probing needs only the first `allowed + 1` groups whole, since anyone who is in none of those has
+// missed too many. Each group in turn is then asked about just the people who are still in the
+// running. `misses` has how many of the groups that were asked lack each of them.
+pub type Probe {
+  pub readonly allowed: Size,
+  pub readonly candidates: List<u32>,
+  pub readonly misses: List<Size>,
+}
+  claim @misses.size == @candidates.size and bitmaps.are_ascending(@candidates)
+  claim every missed in @misses { missed <= @allowed }
 
-  allowed = first_groups.size - 1
+pub fn Probe.new(first_groups: [List<u32>]) -> Probe {
+  require not first_groups.is_empty()
+  claim result.allowed == first_groups.size - 1 and every missed in result.misses { missed == 0 }
+  claim every person: Int {
+    is_listed(result.candidates, person) == any group in first_groups { is_listed(group, person) }
+  }
+
   var candidates = first_groups.flat_map(group => copy group)
   candidates.sort_by_int(person => person)
   candidates.dedup()
+  misses = List<Size>.filled(candidates.size, 0)
+  Probe { allowed: first_groups.size - 1, candidates, misses }
+}
 
-  var misses = List.filled(candidates.size, 0)
-  start = if allowed == 0 { 1 } else { 0 }  // All of a lone group's members are in it.
-  for group in start..group_count {
-    if candidates.is_empty() { break }
-    var kept = 0
-    for at, is_member in are_members(group, candidates) {
-      (candidates[kept], misses[kept]) = (candidates[at], misses[at] + Int(not is_member))
-      kept += Int(misses[kept] <= allowed)
-    }
-
-    candidates.truncate(kept)
-    misses.truncate(kept)
+// Takes one group's answer about each candidate, and drops those who have now missed too many.
+pub fn Probe.narrow(edit self, are_members: [Bool]) {
+  require are_members.size == @candidates.size
+  spec people = old @candidates
+  spec missed = old @misses
+  claim @allowed == old @allowed
+  claim every at in 0..people.size {
+    if missed[at] + Int(not are_members[at]) <= @allowed { is_listed(@candidates, people[at]) }
   }
 
-  candidates
+  claim every n in 0..@candidates.size {
+    any at in 0..people.size {
+      @candidates[n] == people[at] and @misses[n] == missed[at] + Int(not are_members[at])
+    }
+  }
+
+  var kept: Size = 0
+  spec var sources = List<Size>()
+  for at, is_member in are_members {
+    invariant kept <= at
+      and sources.size == kept
+      and @candidates.size == people.size
+      and @misses.size == people.size
+    invariant every i in at..people.size { @candidates[i] == people[i] and @misses[i] == missed[i] }
+    invariant every n in 0..kept {
+      sources[n] < at
+        and @candidates[n] == people[sources[n]]
+        and @misses[n] == missed[sources[n]] + Int(not are_members[sources[n]])
+        and @misses[n] <= @allowed
+    }
+
+    invariant bitmaps.are_ascending(@candidates[..kept])
+    invariant every i in 0..at {
+      if missed[i] + Int(not are_members[i]) <= @allowed { sources.has(i) }
+    }
+
+    (@candidates[kept], @misses[kept]) = (@candidates[at], @misses[at] + Int(not is_member))
+    spec sources = if @misses[kept] <= @allowed { sources + [at] } else { sources }
+    kept += Int(@misses[kept] <= @allowed)
+  }
+
+  @candidates.truncate(kept)
+  @misses.truncate(kept)
 }

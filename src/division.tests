@@ -12,17 +12,18 @@ fn bitmap_of(group: [u32]) -> Slots {
   slots
 }
 
-fn probe(groups: [List<u32>], allowed: Size, edit asked: List<(Int, Int)>) -> List<u32> {
-  by_probing(groups[..allowed + 1], groups.size, (at, candidates) => {
-    asked.push((at, candidates.size))
-    candidates.map(person => groups[at].has(person))
-  })
+fn Probe.ask(edit self, group: [u32]) { @narrow(@candidates.map(person => group.has(person))) }
+
+fn by_probing(groups: [List<u32>], allowed: Size) -> List<u32> {
+  var probe = Probe.new(groups[..allowed + 1])
+  for group in groups { probe.ask(group) }
+  probe.candidates
 }
 
 test "the three methods agree with the definition" (picks: Groups) {
   groups = picks.map(group => group.map(number_of))
   sets = groups.map(group => Frozen.of(bitmap_of(group)))
-  var counters = Counters.new(people), asked = List<(Int, Int)>()
+  var counters = Counters.new(people)
   for allowed in 0..groups.size {
     expected = List
       .filled_by(people, person => u32(person))
@@ -33,7 +34,7 @@ test "the three methods agree with the definition" (picks: Groups) {
         == expected.filter(person => groups.count(group => not group.has(person)) == missed)
     }
 
-    expect probe(groups, allowed, edit asked) == expected
+    expect by_probing(groups, allowed) == expected
   }
 }
 
@@ -42,8 +43,10 @@ test "being listed twice doesn't make up for a missing group" {
   expect counters.by_counting([[7, 7, 8], [8]], 0) == [8]
 }
 
-test "probing asks only about those who are left, and stops when nobody is" {
-  var asked = List<(Int, Int)>()
-  expect probe([[1, 2, 3], [2, 3, 4], [4, 5], [1, 2, 3]], 0, edit asked) == []
-  expect asked == [(1, 3), (2, 2)]
+test "probing asks only about those who are left" {
+  var probe = Probe.new([[1, 2, 3]])
+  probe.ask([2, 3, 4])
+  expect probe.candidates == [2, 3]
+  probe.ask([4, 5])
+  expect probe.candidates == []
 }

@@ -1,10 +1,12 @@
 // Answers a question about any number of berths. Each core takes a shard at a time, and answers a
 // group of berths from it. They share each page that's read, and those on the same voyage share
 // their bitmaps too.
+part proofs/executor
+
 import cores
-import io
+import ./bitmaps { Slots, is_in, is_listed }
 import ./database { Database }
-import ./division { Counters }
+import ./division { Counters, Probe }
 import ./lapses { Cover }
 import ./listing { Format, Listing }
 import ./page_file { Damaged, PageFile }
@@ -12,7 +14,6 @@ import ./plans { Method, Need, Plan }
 import ./recent { Recent }
 import ./shards { Kind, Shard, Terms }
 import ./spans { Span }
-import ./bitmaps { Slots }
 
 // A group's answers are all in memory at once, with a bit for each person in each of their tiers.
 const tiers_in_group = 128
@@ -122,9 +123,52 @@ type Executor {
   added: Recent,
   numbers: [Kind?],
   covers: List<Cover?>,
-  bitmaps: Map<Size, Frozen<Slots>> = Map(),  // These are for the current voyage.
+  voyage: Span? = none,
+  bitmaps: Map<Size, Frozen<Slots>> = Map(),
   counters: Counters? = none,
   pages_read: Size = 0,
+}
+  // A bitmap that's kept is never for another voyage or another kind.
+  claim every kind, slots in @bitmaps {
+    @voyage is some(voyage)
+      and @covers.get(kind) is some(some(cover))
+      and is_bitmap_of(slots, cover, voyage)
+  }
+
+// `index` has a sound Cover for each kind in the shard, and includes those that have been read.
+// A claim about every such index holds whatever is in the pages that haven't been.
+spec fn Executor.has_read_from(self, index: [Cover]) -> Bool {
+  index.size == @covers.size
+    and (every kind in 0..index.size {
+      if @covers[kind] is some(cover) { identical(cover, index[kind]) }
+    })
+    and is_sound(index, @shard.people)
+}
+
+spec fn is_sound(index: [Cover], people: Int) -> Bool {
+  every cover in index {
+    cover.is_sound() and every slot: Int {
+      if is_in(cover.held, slot) { slot < people }
+    }
+  }
+}
+
+spec fn is_covered(index: [Cover], kind: Int, slot: Int, voyage: Span) -> Bool {
+  index.get(kind) is some(cover) and cover.covers(slot, voyage)
+}
+
+// Counts the requirements that a person lacks on one or more days of the voyage.
+spec fn gaps(index: [Cover], kinds: [Size], slot: Int, voyage: Span) -> Int {
+  kinds.count(kind => not is_covered(index, kind, slot, voyage))
+}
+
+// Tier n has everyone in the shard who lacks exactly n requirements, and nobody else.
+spec fn are_tiers(tiers: [Tier], index: [Cover], kinds: [Size], voyage: Span, people: Int) -> Bool {
+  every n in 0..tiers.size {
+    every slot: Int {
+      is_in(tiers[n].slots, slot) == (0 <= slot < people and gaps(index, kinds, slot, voyage) == n)
+    }
+  }
 }
 
 fn share_of(
@@ -145,8 +189,7 @@ fn share_of(
   }
 
   var findings = List<Finding>(), listed = bitmaps.no_slots(shard.people)
-  for at, inquiry in group {
-    if at > 0 and group[at - 1].berth.voyage != inquiry.berth.voyage { executor.bitmaps.clear() }
+  for inquiry in group {
     finding = executor.find(inquiry, question.allowed)
     for tier in finding.tiers {
       for n, word in tier.slots { listed[n] |= word }
@@ -164,66 +207,275 @@ fn share_of(
 }
 
 fn Executor.find(edit self, inquiry: Inquiry, allowed: Size) -> Finding {
-  (kinds, voyage, read_before) = (inquiry.by_rarity, inquiry.berth.voyage, @pages_read)
-  found = match inquiry.plan.method {
-    none | some(:bitmaps) => {
-      groups = kinds.map(kind => @bitmap(kind, voyage))
-      sets = division.by_bitmaps(groups, @shard.people, min(allowed, kinds.size))
-      tiers = sets.map(slots => Tier.of(slots))
-      return Finding { tiers, pages_read: @pages_read - read_before }
-    }
-    some(:counting) => {
-      groups = kinds.map(kind => @covered(kind, voyage))
-      var counters = @counters.take() else Counters.new(@shard.people)
-      counted = counters.by_counting(groups, allowed)
-      @counters = counters
-      counted
-    }
-    some(:probing) => {
-      rarest = kinds[..allowed + 1].map(kind => @covered(kind, voyage))
-      division.by_probing(rarest, kinds.size, (at, candidates) => {
-        @cover(kinds[at]).are_covered(candidates, voyage)
-      })
+  claim if succeeds {
+    result.tiers.size == min(allowed, inquiry.by_rarity.size) + 1
+  }
+
+  claim every index: List<Cover> {
+    if succeeds and @has_read_from(index) {
+      are_tiers(result.tiers, index, inquiry.by_rarity, inquiry.berth.voyage, @shard.people)
     }
   }
 
+  (kinds, voyage, read_before) = (inquiry.by_rarity, inquiry.berth.voyage, @pages_read)
+  found = match inquiry.plan.method {
+    none | some(:bitmaps) => {
+      tiers = @by_bitmaps(kinds, voyage, min(allowed, kinds.size))
+      return Finding { tiers, pages_read: @pages_read - read_before }
+    }
+    some(:counting) => @by_counting(kinds, voyage, allowed)
+    some(:probing) => @by_probing(kinds, voyage, allowed)
+  }
+
   pages_read = @pages_read - read_before
-  Finding { tiers: @sort_into_tiers(found, inquiry, allowed), pages_read }
+  Finding { tiers: @sort_into_tiers(found, kinds, voyage, allowed), pages_read }
+}
+
+fn Executor.by_bitmaps(edit self, kinds: [Size], voyage: Span, allowed: Size) -> List<Tier> {
+  claim if succeeds { result.size == allowed + 1 }
+  claim every index: List<Cover> {
+    if succeeds and @has_read_from(index) { are_tiers(result, index, kinds, voyage, @shard.people) }
+  }
+
+  groups = @bitmaps_of(kinds, voyage)
+  prove every index: List<Cover> {
+    if are_bitmaps(groups, index, kinds, voyage) {
+      every slot: Int {
+        groups.count(group => not is_in(group, slot)) == gaps(index, kinds, slot, voyage)
+      }
+    }
+  } by {
+    bitmaps_count_gaps(groups, index, kinds, voyage)
+  }
+
+  division.by_bitmaps(groups, @shard.people, allowed).map(slots => Tier.of(slots))
+}
+
+fn Executor.by_counting(edit self, kinds: [Size], voyage: Span, allowed: Size) -> List<u32> {
+  require allowed < kinds.size
+  claim every index: List<Cover> {
+    if succeeds and @has_read_from(index) { are_within(result, index, kinds, voyage, allowed) }
+  }
+
+  groups = @lists_of(kinds, voyage)
+  var counters = @counters.take() else Counters.new(@shard.people)
+  found = counters.by_counting(groups, allowed)
+  @counters = counters
+  prove every index: List<Cover> {
+    if are_lists(groups, index, kinds, voyage) { are_within(found, index, kinds, voyage, allowed) }
+  } by {
+    counting_finds_all(found, groups, index, kinds, voyage, allowed)
+  }
+
+  found
+}
+
+fn Executor.by_probing(edit self, kinds: [Size], voyage: Span, allowed: Size) -> List<u32> {
+  require allowed < kinds.size
+  claim every index: List<Cover> {
+    if succeeds and @has_read_from(index) { are_within(result, index, kinds, voyage, allowed) }
+  }
+
+  rarest = @lists_of(kinds[..allowed + 1], voyage)
+  var probe = Probe.new(rarest)
+  start = if allowed == 0 { 1 } else { 0 }  // All of a lone group's members are in it.
+  prove every index: List<Cover> {
+    if are_lists(rarest, index, kinds[..allowed + 1], voyage) {
+      has_asked(probe, start, index, kinds, voyage)
+    }
+  } by {
+    probing_starts(probe, rarest, index, kinds, voyage)
+  }
+
+  for done in start..kinds.size {
+    invariant probe.allowed == allowed
+    invariant every index: List<Cover> {
+      if @has_read_from(index) { has_asked(probe, done, index, kinds, voyage) }
+    }
+
+    if probe.candidates.is_empty() { break }
+    are_members = @are_covered(kinds[done], probe.candidates, voyage)
+    spec before = probe
+    probe.narrow(are_members)
+    prove every index: List<Cover> {
+      if @has_read_from(index) { has_asked(probe, done + 1, index, kinds, voyage) }
+    } by {
+      one_more_kind(index, kinds, done, voyage)
+    }
+  }
+
+  probe.candidates
 }
 
 // Counting and probing don't say how many requirements each person misses, so this looks them up.
 fn Executor.sort_into_tiers(
   edit self,
   found: [u32],
-  inquiry: Inquiry,
+  kinds: [Size],
+  voyage: Span,
   allowed: Size,
 ) -> List<Tier> {
-  var misses = List.filled(found.size, 0)
-  if allowed > 0 and not found.is_empty() {
-    for kind in inquiry.by_rarity {
-      for at, is_covered in @cover(kind).are_covered(found, inquiry.berth.voyage) {
-        misses[at] += Int(not is_covered)
-      }
+  require allowed < kinds.size
+  claim if succeeds { result.size == allowed + 1 }
+  claim every index: List<Cover> {
+    if @has_read_from(index) { (old self).has_read_from(index) }
+  }
+
+  claim every index: List<Cover> {
+    if succeeds and @has_read_from(index) and are_within(found, index, kinds, voyage, allowed) {
+      are_tiers(result, index, kinds, voyage, @shard.people)
     }
   }
 
-  var tiers = List.filled(allowed + 1, bitmaps.no_slots(@shard.people))
-  for at, slot in found { bitmaps.add(edit tiers[misses[at]], slot) }
-  tiers.map(slots => Tier.of(slots))
+  var misses = List<Size>.filled(found.size, 0)
+  if allowed > 0 and not found.is_empty() { misses = @count_gaps(found, kinds, voyage) }
+  tiers = tiers_of(found, misses, @shard.people, allowed)
+  prove every index: List<Cover> {
+    if @has_read_from(index) and are_within(found, index, kinds, voyage, allowed) {
+      are_tiers(tiers, index, kinds, voyage, @shard.people)
+    }
+  } by {
+    prove every at in 0..found.size {
+      is_listed(found, found[at]) and misses[at] == gaps(index, kinds, found[at], voyage)
+    }
+
+    prove every slot: Int {
+      if is_listed(found, slot) { slot < @shard.people }
+    } by {
+      is_in_shard(index, kinds, slot, voyage, @shard.people)
+    }
+  }
+
+  tiers
+}
+
+fn Executor.count_gaps(edit self, slots: [u32], kinds: [Size], voyage: Span) -> List<Size> {
+  claim if succeeds { result.size == slots.size }
+  claim every index: List<Cover> {
+    if @has_read_from(index) { (old self).has_read_from(index) }
+  }
+
+  claim every index: List<Cover> {
+    if succeeds and @has_read_from(index) and bitmaps.are_ascending(slots) {
+      every at in 0..slots.size { result[at] == gaps(index, kinds, slots[at], voyage) }
+    }
+  }
+
+  var misses = List<Size>.filled(slots.size, 0)
+  for done, kind in kinds {
+    invariant misses.size == slots.size
+    invariant every index: List<Cover> {
+      if @has_read_from(index) { (old self).has_read_from(index) }
+    }
+
+    invariant every index: List<Cover> {
+      if @has_read_from(index) and bitmaps.are_ascending(slots) {
+        every at in 0..slots.size { misses[at] == gaps(index, kinds[..done], slots[at], voyage) }
+      }
+    }
+
+    spec before = misses
+    answers = @are_covered(kind, slots, voyage)
+    for at, is_member in answers {
+      invariant misses.size == slots.size
+      invariant every n in 0..slots.size { misses[n] == before[n] + Int(n < at and not answers[n]) }
+
+      misses[at] += Int(not is_member)
+    }
+
+    prove every index: List<Cover> {
+      if @has_read_from(index) and bitmaps.are_ascending(slots) {
+        every at in 0..slots.size {
+          misses[at] == gaps(index, kinds[..done + 1], slots[at], voyage)
+        }
+      }
+    } by {
+      one_more_kind(index, kinds, done, voyage)
+    }
+  }
+
+  misses
+}
+
+fn tiers_of(found: [u32], misses: [Size], people: Size, allowed: Size) -> List<Tier> {
+  require misses.size == found.size
+  claim result.size == allowed + 1
+  claim every n in 0..allowed + 1 {
+    every slot: Int {
+      is_in(result[n].slots, slot)
+        == any at in 0..found.size { found[at] == slot and misses[at] == n }
+    }
+  }
+
+  var sets = List.filled(allowed + 1, bitmaps.no_slots(people))
+  for done, person in found {
+    invariant sets.size == allowed + 1
+    invariant every n in 0..allowed + 1 {
+      every slot: Int {
+        is_in(sets[n], slot) == any at in 0..done { found[at] == slot and misses[at] == n }
+      }
+    }
+
+    bitmaps.add(edit sets[misses[done]], person)
+  }
+
+  sets.map(slots => Tier.of(slots))
 }
 
 fn Tier.of(slots: [u64]) -> Tier {
+  claim every slot: Int { is_in(result.slots, slot) == is_in(slots, slot) }
+
   count = bitmaps.count(slots)
   Tier { slots: if count == 0 { [] } else { copy slots }, count }
 }
 
-// Returns everyone who is covered for the whole voyage, in order.
-fn Executor.covered(edit self, kind: Size, voyage: Span) -> List<u32> {
-  bitmaps.list(@bitmap(kind, voyage))
+// Returns everyone who is covered for the whole voyage, for each kind.
+fn Executor.lists_of(edit self, kinds: [Size], voyage: Span) -> List<List<u32>> {
+  claim if succeeds { result.size == kinds.size }
+  claim every index: List<Cover> {
+    if succeeds and @has_read_from(index) { are_lists(result, index, kinds, voyage) }
+  }
+
+  @bitmaps_of(kinds, voyage).map(slots => bitmaps.list(slots))
+}
+
+fn Executor.bitmaps_of(edit self, kinds: [Size], voyage: Span) -> List<Frozen<Slots>> {
+  claim if succeeds { result.size == kinds.size }
+  claim every index: List<Cover> {
+    if succeeds and @has_read_from(index) { are_bitmaps(result, index, kinds, voyage) }
+  }
+
+  var groups = List<Frozen<Slots>>()
+  for done, kind in kinds {
+    invariant groups.size == done
+    invariant every index: List<Cover> {
+      if @has_read_from(index) { are_bitmaps(groups, index, kinds[..done], voyage) }
+    }
+
+    groups.push(@bitmap(kind, voyage))
+  }
+
+  groups
 }
 
 fn Executor.bitmap(edit self, kind: Size, voyage: Span) -> Frozen<Slots> {
+  claim every index: List<Cover> {
+    if @has_read_from(index) { (old self).has_read_from(index) }
+  }
+
+  claim every index: List<Cover> {
+    if succeeds and @has_read_from(index) {
+      every slot: Int { is_in(result, slot) == is_covered(index, kind, slot, voyage) }
+    }
+  }
+
+  if @voyage != voyage {
+    @bitmaps.clear()
+    @voyage = voyage
+  }
+
   if not @bitmaps.has(kind) {
+    @load(kind)
     slots = @cover(kind).covered(voyage)
     @bitmaps[kind] = Frozen.of(slots)
   }
@@ -231,16 +483,35 @@ fn Executor.bitmap(edit self, kind: Size, voyage: Span) -> Frozen<Slots> {
   @bitmaps[kind]
 }
 
-// Reads a kind's index, the first time that it's needed.
-fn Executor.cover(edit self, kind: Size) -> edit Cover fails io.Error | Damaged {
-  if @covers[kind] is none {
-    @covers[kind] = if @numbers[kind] is some(number) {
-      @pages_read += Int(@shard.holding(number)?.index is not none)
-      @shard.read_cover(@file, number, @added, @terms)
-    } else {
-      Cover.empty(@shard.people, @terms.horizon)
+fn Executor.are_covered(edit self, kind: Size, slots: [u32], voyage: Span) -> List<Bool> {
+  claim if succeeds { result.size == slots.size }
+  claim every index: List<Cover> {
+    if @has_read_from(index) { (old self).has_read_from(index) }
+  }
+
+  claim every index: List<Cover> {
+    if succeeds and @has_read_from(index) and bitmaps.are_ascending(slots) {
+      every at in 0..slots.size { result[at] == is_covered(index, kind, slots[at], voyage) }
     }
   }
 
-  @covers[kind] else panic("it has just been read")
+  @load(kind)
+  @cover(kind).are_covered(slots, voyage)
 }
+
+// Reads a kind's index, the first time that it's needed.
+fn Executor.load(edit self, kind: Size) {
+  claim every index: List<Cover> {
+    if @has_read_from(index) { (old self).has_read_from(index) }
+  }
+
+  if @covers[kind] is not none { return }
+  @covers[kind] = if @numbers[kind] is some(number) {
+    @pages_read += Int(@shard.holding(number)?.index is not none)
+    @shard.read_cover(@file, number, @added, @terms)
+  } else {
+    Cover.empty(@shard.people, @terms.horizon)
+  }
+}
+
+fn Executor.cover(self, kind: Size) -> read Cover { @covers[kind] else panic("it has been loaded") }

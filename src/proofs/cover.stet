@@ -84,3 +84,10 @@ spec fn has_gained(
     }
   }
 }
+
+pub proof fn only_holders_are_covered(cover: Cover, slot: Int, voyage: Span) {
+  require cover.is_sound(), cover.covers(slot, voyage)
+  claim is_in(cover.held, slot)
+
+  prove rows.is_during(voyage, rows.offset_of(voyage.from))
+}
