@@ -12,6 +12,7 @@ import ./listing { Format, Listing }
 import ./page_file { Damaged, PageFile }
 import ./plans { Method, Need, Plan }
 import ./recent { Recent }
+import ./schema { Schema }
 import ./shards { Kind, Shard, Terms }
 import ./spans { Span }
 
@@ -42,9 +43,10 @@ pub data Answers { inquiries: List<Inquiry>, shares: List<Share>, format: Format
 
 // Reports on the berths a group at a time, in order of their voyages.
 pub fn run<E>(database: Database, question: Question, report: fn(Answers) fails E) {
-  var kinds = Map<Text, Size>()
-  inquiries = inquiries_for(database, question, edit kinds)
-  numbers = kinds.keys().map(name => database.schema.kinds.get(name))
+  var kinds = Kinds {}
+  berths = chosen_berths(database, question.berths)
+  inquiries = inquiries_for(database.schema, berths, question, edit kinds)
+  numbers = kinds.names.map(name => database.schema.kinds.get(name))
   terms = database.terms()
   if not inquiries.all(inquiry => lapses.reaches(terms.horizon, inquiry.berth.voyage)) {
     fail Damaged { reason: "the index doesn't reach every voyage" }
@@ -68,34 +70,106 @@ pub fn run<E>(database: Database, question: Question, report: fn(Answers) fails 
   }
 }
 
+// The kinds that a question's berths require. Each is known by its position in `names`.
+type Kinds { names: List<Text> = [], positions: Map<Text, Size> = Map() }
+  claim every name, position in @positions { @names.get(position) == name }
+
+spec fn are_positions(positions: [Size], wanted: [Text], names: [Text]) -> Bool {
+  positions.size == wanted.size
+    and every n in 0..wanted.size { names.get(positions[n]) == wanted[n] }
+}
+
+fn Kinds.positions_of(edit self, wanted: [Text]) -> List<Size> {
+  claim (old @names).is_prefix_of(@names) and are_positions(result, wanted, @names)
+
+  var positions = List<Size>()
+  for done, name in wanted {
+    invariant (old @names).is_prefix_of(@names) and are_positions(positions, wanted[..done], @names)
+    invariant every known, position in @positions { @names.get(position) == known }
+
+    if not @positions.has(name) {
+      @positions[name] = @names.size
+      @names.push(name)
+    }
+
+    positions.push(@positions[name])
+  }
+
+  positions
+}
+
+// The plan has just the berth's requirements, with the catalog's counts of their holders, and
+// `by_rarity` has the plan's order.
+spec fn is_planned(inquiry: Inquiry, schema: Schema, names: [Text]) -> Bool {
+  needs = inquiry.plan.needs
+  is_permutation(needs.map(need => need.kind), inquiry.berth.kinds)
+    and (every need in needs { need.holders == schema.holders(need.kind) })
+    and are_positions(inquiry.by_rarity, needs.map(need => need.kind), names)
+    and are_positions(inquiry.by_name, inquiry.berth.kinds, names)
+}
+
 // Plans each berth, and gives each kind that they require a position in `kinds`.
 fn inquiries_for(
-  database: Database,
+  schema: Schema,
+  berths: [Berth],
   question: Question,
-  edit kinds: Map<Text, Size>,
+  edit kinds: Kinds,
 ) -> List<Inquiry> {
+  claim every inquiry in result { is_planned(inquiry, schema, kinds.names) }
+
   var inquiries = List<Inquiry>(), holders = Map<Text, Size>()
-  people = database.schema.people()
-  for together in chosen_berths(database, question.berths).chunks_by(berth => berth.voyage) {
+  people = schema.people()
+  for together in berths.chunks_by(berth => berth.voyage) {
+    invariant every inquiry in inquiries { is_planned(inquiry, schema, kinds.names) }
+    invariant are_counts(holders, schema)
+
     var sharers = Map<Text, Int>()
     for berth in together {
       for kind in berth.kinds { sharers.increment(kind) }
     }
 
     for berth in together {
-      needs = berth.kinds.map(kind => {
-        count = holders.get_or_insert_by(kind, () => database.schema.holders(kind))
-        Need { kind, holders: count, sharers: sharers[kind] }
-      })
+      invariant every inquiry in inquiries { is_planned(inquiry, schema, kinds.names) }
+      invariant are_counts(holders, schema)
 
+      needs = needs_of(berth, schema, sharers, edit holders)
       plan = plans.plan(needs, people, question.allowed, question.method)
-      by_name = berth.kinds.map(kind => kinds.get_or_insert(kind, kinds.size))
-      by_rarity = plan.needs.map(need => kinds[need.kind])
+      prove is_permutation(plan.needs.map(need => need.kind), needs.map(need => need.kind))
+      by_name = kinds.positions_of(berth.kinds)
+      by_rarity = kinds.positions_of(plan.needs.map(need => need.kind))
       inquiries.push(Inquiry { berth, plan, by_name, by_rarity })
     }
   }
 
   inquiries
+}
+
+spec fn are_counts(holders: Map<Text, Size>, schema: Schema) -> Bool {
+  every kind, count in holders { count == schema.holders(kind) }
+}
+
+// `holders` keeps the counts that have been added up for earlier berths.
+fn needs_of(
+  berth: Berth,
+  schema: Schema,
+  sharers: Map<Text, Int>,
+  edit holders: Map<Text, Size>,
+) -> List<Need> {
+  proved require are_counts(holders, schema)
+  claim are_counts(holders, schema)
+  claim result.map(need => need.kind) == berth.kinds
+  claim every need in result { need.holders == schema.holders(need.kind) }
+
+  var needs = List<Need>()
+  for done, kind in berth.kinds {
+    invariant are_counts(holders, schema) and needs.map(need => need.kind) == berth.kinds[..done]
+    invariant every need in needs { need.holders == schema.holders(need.kind) }
+
+    if not holders.has(kind) { holders[kind] = schema.holders(kind) }
+    needs.push(Need { kind, holders: holders[kind], sharers: sharers[kind] })
+  }
+
+  needs
 }
 
 fn chosen_berths(database: Database, asked: [Text]) -> List<Berth> {
@@ -214,6 +288,19 @@ fn Executor.find(edit self, inquiry: Inquiry, allowed: Size) -> Finding {
   claim every index: List<Cover> {
     if succeeds and @has_read_from(index) {
       are_tiers(result.tiers, index, inquiry.by_rarity, inquiry.berth.voyage, @shard.people)
+    }
+  }
+
+  // For full matches, probing takes only the first requirement's list whole, and does that before
+  // it asks about any other.
+  spec is_full_probe = inquiry.plan.method is some(:probing) and allowed == 0
+  claim before Executor.bitmap(_, kind, _) {
+    if is_full_probe { inquiry.by_rarity.first() == kind }
+  }
+
+  claim before Executor.load(_, kind) {
+    if is_full_probe {
+      inquiry.by_rarity.first() == kind or Executor.lists_of returned _
     }
   }
 
