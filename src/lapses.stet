@@ -194,7 +194,7 @@ pub simd fn Cover.read(take page: List<u8>, people: Size, horizon: Span?) -> Cov
   var held = if page[0] == 1 { holders.words() } else { bitmaps.no_slots(people) }
   if held.size != people.ceil_div(64) { fail columns.undecodable() }
   if page[0] != 1 {
-    holders.each(0, holders.size, (_, slot) => bitmaps.add(edit held, Size(slot)))
+    for n in 0..holders.size { bitmaps.add(edit held, holders.at(n)) }
   }
 
   lapses_at = at

@@ -206,7 +206,7 @@ pub spec fn Packed.rows(self) -> [Row] {
 
   claim result.size == @words.size
 
-  range_list(0, @words.size).map(at => @unpacked(@words.number(at)))
+  range_list(0, @words.size).map(at => @unpacked(@words.all()[at]))
 }
 
 spec fn Packed.unpacked(self, word: u64) -> Row {
@@ -217,7 +217,7 @@ spec fn Packed.unpacked(self, word: u64) -> Row {
 
 // No day is too large for its bits.
 pub spec fn Packed.is_sound(self) -> Bool {
-  every at in 0..@words.size { @spells(@words.number(at), @rows()[at]) }
+  every at in 0..@words.size { @spells(@words.all()[at], @rows()[at]) }
 }
 
 pub inline fn Packed.count(self) -> Size { @words.size }
