@@ -152,10 +152,10 @@ pub type Cover {
   newcomers: List<Key> = [],
 }
 
+spec fn Cover.stored_bytes(self) -> [u8] { @page[min(@lapses_at, @page.size)..] }
+
 // The lapses that are in the page.
-spec fn Cover.stored_rows(self) -> [Row] {
-  if rows.packed_at(@page, @lapses_at) is some(packed) { packed.rows() } else { [] }
-}
+spec fn Cover.stored_rows(self) -> [Row] { rows.rows_in(@stored_bytes()) }
 
 // What the index says of one person on one day. All that's read from it is claimed in these terms.
 pub spec fn Cover.covers_day(self, slot: Int, day: Int) -> Bool {
@@ -175,7 +175,7 @@ spec fn Cover.is_new(self, slot: Int) -> Bool {
 
 // What reading the index takes for granted.
 pub spec fn Cover.is_sound(self) -> Bool {
-  (rows.packed_at(@page, @lapses_at) is some(packed) and packed.is_sound())
+  rows.are_sound(@stored_bytes())
     and rows.are_apart(@stored_rows())
     and rows.are_in_order(@recent)
     and rows.are_spans(@recent)
@@ -213,7 +213,8 @@ fn Cover.stored(self) -> Packed {
   claim result.rows() == @stored_rows()
   claim if @is_sound() { result.is_sound() }
 
-  rows.packed_at(@page, @lapses_at) else panic("the page was checked as it was read")
+  var at = @lapses_at
+  Packed.read(@page, edit at) catch _ { panic("the page was checked as it was read") }
 }
 
 pub fn Cover.set_recent(edit self, take certificates: List<Row>) {

@@ -151,9 +151,45 @@ type DayBits = Int where 0 <= it <= 22
 // Rows that are read in place from a page, where they take only the bits that they need.
 pub type Packed { words: Numbers, base: Offset, key_bits: KeyBits, day_bits: DayBits }
 
+const header_bytes = 6
+
+// These say what the rows at the start of some bytes are.
+pub spec fn is_packed(bytes: [u8]) -> Bool {
+  bytes.size >= header_bytes
+    and bytes.load_le32(0) <= offset_mask
+    and bytes[4] <= 20
+    and bytes[5] <= 22
+    and columns.is_list(bytes[header_bytes..])
+}
+
+pub spec fn rows_in(bytes: [u8]) -> [Row] {
+  if not is_packed(bytes) { return [] }
+  unpacked(columns.list_in(bytes[header_bytes..]), bytes.load_le32(0), bytes[4], bytes[5])
+}
+
+pub spec fn are_sound(bytes: [u8]) -> Bool {
+  is_packed(bytes)
+    and spell(
+      columns.list_in(bytes[header_bytes..]),
+      bytes.load_le32(0),
+      bytes[4],
+      bytes[5],
+      rows_in(bytes),
+    )
+}
+
 pub simd fn put(edit page: List<u8>, rows: [Row]) {
+  spec first = (old page).size
+  claim (old page).is_prefix_of(page) and is_packed(page[first..])
+  claim if are_spans(rows) { are_sound(page[first..]) and rows_in(page[first..]) == rows }
+
   var base: u32 = offset_mask, last: u32 = 0, keys: u32 = 0
-  for row in rows {
+  for at, row in rows {
+    invariant base <= offset_mask and last <= offset_mask and keys < 1 << 20
+    invariant every done in rows[..at] {
+      base <= from(done) and until(done) <= last and key(done) <= keys
+    }
+
     base = min(base, u32(from(row)))
     last = max(last, u32(until(row)))
     keys |= u32(key(row))
@@ -162,20 +198,48 @@ pub simd fn put(edit page: List<u8>, rows: [Row]) {
   (key_bits, day_bits) = (KeyBits(keys.bit_width()), DayBits(last.saturating_sub(base).bit_width()))
   page.put_le32(base)
   page.extend([u8(key_bits), u8(day_bits)])
-  largest = ((u64(1) << key_bits << day_bits) -% 1) <<% day_bits | ((u64(1) << day_bits) - 1)
-  columns.put(edit page, rows.size, largest, at => {
-    row = rows[at]
-    days = (u64(from(row)) - base) | ((u64(until(row)) - base) << day_bits)
-    u64(key(row)) | (days << key_bits)
-  })
+  spec header = page
+  largest = largest_word(key_bits, day_bits)
+  columns.put(edit page, rows.size, largest, at => word_for(rows[at], base, key_bits, day_bits))
+
+  spec words = columns.list_in(page[header.size..])
+  prove page[first..][header_bytes..] == page[header.size..]
+  prove page[first..].load_le32(0) == base
+    and page[first..][4] == key_bits
+    and page[first..][5] == day_bits
+  prove keys < 1 << key_bits and Int(last) - base < 1 << day_bits
+  prove every at in 0..rows.size {
+    if are_spans(rows) { spells(words[at], base, key_bits, day_bits, rows[at]) }
+  } by {
+    word_fits(rows[at], base, key_bits, day_bits)
+  }
+
+  proof if are_spans(rows) {
+    words_have_one_meaning(words, base, key_bits, day_bits, rows)
+  }
+}
+
+inline fn largest_word(key_bits: KeyBits, day_bits: DayBits) -> u64 {
+  ((u64(1) << key_bits << day_bits) -% 1) <<% day_bits | ((u64(1) << day_bits) - 1)
+}
+
+inline fn word_for(row: Row, base: u32, key_bits: KeyBits, day_bits: DayBits) -> u64 {
+  days = (u64(from(row)) - base) | ((u64(until(row)) - base) << day_bits)
+  u64(key(row)) | (days << key_bits)
 }
 
 // Reads the rows that start at `at`, and moves `at` past them.
 pub fn Packed.read(page: [u8], edit at: Size) -> Packed {
   from page
+  spec rest = page[min(old at, page.size)..]
+  claim succeeds == is_packed(rest)
+  claim if succeeds {
+    result.rows() == rows_in(rest) and result.is_sound() == are_sound(rest)
+  }
 
-  header = page.slice(at, at + 6) else fail columns.undecodable()
+  header = page.slice(at, at + header_bytes) else fail columns.undecodable()
   at += header.size
+  prove rest[header_bytes..] == page[at..] and rest.load_le32(0) == header.load_le32(0)
   Packed {
     base: Offset.of(header.load_le32(0)) else fail columns.undecodable(),
     key_bits: KeyBits.of(header[4]) else fail columns.undecodable(),
@@ -184,40 +248,16 @@ pub fn Packed.read(page: [u8], edit at: Size) -> Packed {
   }
 }
 
-// Returns the rows that start at `at`, unless they can't be read.
-pub fn packed_at(page: [u8], at: Size) -> Packed? {
-  from page
-
-  var next = at
-  Packed.read(page, edit next) catch _ { return none }
-}
-
-// This word is how the row is stored.
-spec fn Packed.spells(self, word: u64, row: Row) -> Bool {
-  days = word >> @key_bits
-  (first, last) = (days & ((u64(1) << @day_bits) - 1), days >> @day_bits)
-  last < u64(1) << @day_bits
-    and is_row(row, word & ((u64(1) << @key_bits) - 1), @base + first, @base + last)
-}
-
 // The rows that the words stand for, if they're sound.
 pub spec fn Packed.rows(self) -> [Row] {
-  opaque
-
   claim result.size == @words.size
 
-  range_list(0, @words.size).map(at => @unpacked(@words.all()[at]))
-}
-
-spec fn Packed.unpacked(self, word: u64) -> Row {
-  days = word >> @key_bits
-  (first, last) = (days & ((u64(1) << @day_bits) - 1), days >> @day_bits)
-  u64.wrap(((word & ((u64(1) << @key_bits) - 1)) << 44) + ((@base + first) << 22) + @base + last)
+  unpacked(@words.all(), @base, @key_bits, @day_bits)
 }
 
 // No day is too large for its bits.
 pub spec fn Packed.is_sound(self) -> Bool {
-  every at in 0..@words.size { @spells(@words.all()[at], @rows()[at]) }
+  spell(@words.all(), @base, @key_bits, @day_bits, @rows())
 }
 
 pub inline fn Packed.count(self) -> Size { @words.size }
@@ -274,7 +314,7 @@ pub type Sieve {
   claim @packed.key_bits < 20
   claim every word: u64 {
     every row: Row {
-      if @packed.spells(word, row) {
+      if spells(word, @packed.base, @packed.key_bits, @packed.day_bits, row) {
         word & @key_mask == key(row)
           and is_between(word, @start_mask, @latest_start, @earliest_end) == overlaps(row, @during)
       }
@@ -302,7 +342,7 @@ pub inline fn Packed.sieve(self, during: Span) -> Sieve? {
   (key_mask, start_mask) = ((u64(1) << @key_bits) - 1, u64(day_mask) << @key_bits)
   prove every word: u64 {
     every row: Row {
-      if @spells(word, row) {
+      if spells(word, @base, @key_bits, @day_bits, row) {
         is_between(word, start_mask, latest_start, earliest_end) == overlaps(row, during)
       }
     }

@@ -82,6 +82,67 @@ proof fn is_whole(rows: [Row], row: Row) {
   claim not has_day(rows, key(row), from(row) - 1) and not has_day(rows, key(row), until(row) + 1)
 }
 
+// This word is how the row is stored.
+spec fn spells(word: u64, base: Int, key_bits: KeyBits, day_bits: DayBits, row: Row) -> Bool {
+  days = word >> key_bits
+  (first, last) = (days & ((u64(1) << day_bits) - 1), days >> day_bits)
+  last < u64(1) << day_bits
+    and is_row(row, word & ((u64(1) << key_bits) - 1), base + first, base + last)
+}
+
+spec fn spell(words: [u64], base: Int, key_bits: KeyBits, day_bits: DayBits, all: [Row]) -> Bool {
+  words.size == all.size
+    and every at in 0..words.size { spells(words[at], base, key_bits, day_bits, all[at]) }
+}
+
+spec fn unpacked(words: [u64], base: Int, key_bits: KeyBits, day_bits: DayBits) -> [Row] {
+  opaque
+
+  claim result.size == words.size
+
+  words.map(word => row_for(word, base, key_bits, day_bits))
+}
+
+spec fn row_for(word: u64, base: Int, key_bits: KeyBits, day_bits: DayBits) -> Row {
+  days = word >> key_bits
+  (first, last) = (days & ((u64(1) << day_bits) - 1), days >> day_bits)
+  u64.wrap(((word & ((u64(1) << key_bits) - 1)) << 44) + ((base + first) << 22) + base + last)
+}
+
+proof fn words_have_one_meaning(
+  words: [u64],
+  base: Int,
+  key_bits: KeyBits,
+  day_bits: DayBits,
+  all: [Row],
+) {
+  require spell(words, base, key_bits, day_bits, all)
+  claim unpacked(words, base, key_bits, day_bits) == all
+
+  unfold unpacked(words, base, key_bits, day_bits)
+  prove every at in 0..words.size { row_for(words[at], base, key_bits, day_bits) == all[at] }
+}
+
+proof fn word_fits(row: Row, base: u32, key_bits: KeyBits, day_bits: DayBits) {
+  require key(row) < 1 << key_bits,
+    base <= from(row) <= until(row),
+    until(row) - base < 1 << day_bits
+  claim word_for(row, base, key_bits, day_bits) <= largest_word(key_bits, day_bits)
+  claim spells(word_for(row, base, key_bits, day_bits), base, key_bits, day_bits, row)
+
+  fields_fit(u64(key(row)), u64(from(row) - base), u64(until(row) - base), key_bits, day_bits)
+}
+
+proof fn fields_fit(slot: u64, first: u64, last: u64, key_bits: KeyBits, day_bits: DayBits) {
+  require slot < u64(1) << key_bits, first < u64(1) << day_bits, last < u64(1) << day_bits
+
+  spec word = slot | ((first | (last <<% day_bits)) <<% key_bits)
+  claim word <= largest_word(key_bits, day_bits) by bits
+  claim word & ((u64(1) << key_bits) - 1) == slot by bits
+  claim (word >> key_bits) & ((u64(1) << day_bits) - 1) == first by bits
+  claim word >> key_bits >> day_bits == last by bits
+}
+
 proof fn compares_in_place(
   word: u64,
   key_bits: KeyBits,
