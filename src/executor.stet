@@ -12,6 +12,7 @@ import ./listing { Format, Listing }
 import ./page_file { Damaged, PageFile }
 import ./plans { Method, Need, Plan }
 import ./recent { Recent }
+import ./rows { Row }
 import ./schema { Schema }
 import ./shards { Kind, Shard, Terms }
 import ./spans { Span }
@@ -277,6 +278,32 @@ fn share_of(
     findings,
     listing: Listing.read(file, shard, listed, question.format),
     covers: if has_gaps { take executor.covers } else { [] },
+  }
+}
+
+// From the certificates to the answer. `accepted` has those that count for each kind, by position.
+// Someone is called qualified exactly if, for each requirement and each day at sea, they have one.
+pub proof fn qualified_means_covered_every_day(
+  inquiry: Inquiry,
+  tiers: [Tier],
+  index: [Cover],
+  accepted: [List<Row>],
+  horizon: Span,
+  people: Int,
+) {
+  spec kinds = inquiry.by_rarity
+  spec voyage = inquiry.berth.voyage
+
+  require index.size == accepted.size, every kind in kinds { kind < index.size }
+  require every kind, cover in index { cover.stands_for(accepted[kind], horizon) }
+  require horizon.contains(voyage), tiers.size > 0, are_tiers(tiers, index, kinds, voyage, people)
+
+  claim every slot in 0..people {
+    is_in(tiers[0].slots, slot) == every kind in kinds {
+      every day: Int {
+        if rows.is_during(voyage, day) { rows.has_day(accepted[kind], slot, day) }
+      }
+    }
   }
 }
 

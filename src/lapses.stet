@@ -1,7 +1,7 @@
 // The index that queries read, for one kind of certificate in one shard. It has who holds the kind
 // or a substitute, and the days on which a holder has no cover. It leaves out the days that are
 // outside the *horizon*, a span that has every voyage in it. So most holders take just one bit.
-part proofs/of_holders, proofs/cover
+part proofs/of_holders, proofs/index_page, proofs/cover
 
 import ./columns { Numbers }
 import ./rows { Key, Offset, Packed, Row }
@@ -11,22 +11,56 @@ import ./bitmaps { Slots, is_in }
 // Writes the index of these sorted certificates, and returns how many people hold one.
 pub fn put(edit page: List<u8>, certificates: [Row], people: Size, horizon: Span?) -> Size {
   require certificates.is_sorted()
+  spec first = (old page).size
+  claim (old page).is_prefix_of(page)
+  claim if horizon is some(days) and rows.are_spans(certificates) {
+    is_page_of(page[first..], certificates, people, days)
+  }
 
-  var held = bitmaps.no_slots(people)
-  for row in certificates { bitmaps.add(edit held, rows.key(row)) }
+  held = holders_of(certificates, people)
   holders = bitmaps.count(held)
   is_bitmap = holders * 16 > people
   page.push(u8(is_bitmap))
-  if is_bitmap {
-    columns.put(edit page, held.size, ~u64(0), at => held[at])
-  } else {
-    var slots = List<Size>()
-    bitmaps.each_slot(held, slot => slots.push(slot))
-    columns.put_sizes(edit page, slots)
+  put_holders(edit page, held, is_bitmap)
+  spec middle = page
+  found = if horizon is some(days) { of_holders(certificates, days) } else { [] }
+  rows.put(edit page, found)
+  proof columns.more_may_follow(middle[first + 1..], page[first + 1..])
+  prove page[first..][1..] == page[first + 1..] and page[first..][0] == u8(is_bitmap)
+  prove page[first..][1 + columns.end_of(page[first + 1..])..] == page[middle.size..]
+  holders
+}
+
+fn holders_of(certificates: [Row], people: Size) -> Slots {
+  claim result.size == people.ceil_div(64)
+  claim every slot: Int { is_in(result, slot) == rows.has_key(certificates, slot) }
+
+  var held = bitmaps.no_slots(people)
+  for at, row in certificates {
+    invariant every slot: Int { is_in(held, slot) == rows.has_key(certificates[..at], slot) }
+
+    bitmaps.add(edit held, rows.key(row))
   }
 
-  rows.put(edit page, if horizon is some(days) { of_holders(certificates, days) } else { [] })
-  holders
+  held
+}
+
+fn put_holders(edit page: List<u8>, held: [u64], is_bitmap: Bool) {
+  spec first = (old page).size
+  claim (old page).is_prefix_of(page)
+    and columns.is_list(page[first..])
+    and first + columns.end_of(page[first..]) == page.size
+  claim if is_bitmap { columns.list_in(page[first..]) == held }
+  claim every slot: Int {
+    has_holder(columns.list_in(page[first..]), is_bitmap, slot) == is_in(held, slot)
+  }
+
+  if is_bitmap {
+    return columns.put(edit page, held.size, ~u64(0), at => held[at])
+  }
+
+  slots = bitmaps.list(held)
+  columns.put(edit page, slots.size, u64(slots.max() else 0), at => u64(slots[at]))
 }
 
 // This person has a certificate, but none for this day of the horizon.
@@ -187,23 +221,69 @@ pub spec fn Cover.is_sound(self) -> Bool {
     }
 }
 
+// On each day of the horizon, the index says just what these certificates do.
+pub spec fn Cover.stands_for(self, certificates: [Row], horizon: Span) -> Bool {
+  @is_sound()
+    and @horizon == horizon
+    and (every slot: Int { is_in(@held, slot) == rows.has_key(certificates, slot) })
+    and every slot: Int {
+      every day: Int {
+        if rows.is_during(horizon, day) {
+          @covers_day(slot, day) == rows.has_day(certificates, slot, day)
+        }
+      }
+    }
+}
+
 // `people` and `horizon` have to be the ones that the page was written with.
 pub simd fn Cover.read(take page: List<u8>, people: Size, horizon: Span?) -> Cover {
+  claim every certificates: List<Row> {
+    if horizon is some(days) and is_page_of(old page, certificates, people, days) {
+      succeeds and result.stands_for(certificates, days)
+    }
+  }
+
   var at: Size = 1
   holders = Numbers.read(page, edit at)
-  var held = if page[0] == 1 { holders.words() } else { bitmaps.no_slots(people) }
+  held = if page[0] == 1 { holders.words() } else { bitmap_of(holders, people) }
   if held.size != people.ceil_div(64) { fail columns.undecodable() }
-  if page[0] != 1 {
-    for n in 0..holders.size { bitmaps.add(edit held, holders.at(n)) }
-  }
 
   lapses_at = at
   _ = Packed.read(page, edit at)
-  Cover { page, lapses_at, horizon, held }
+  cover = Cover { page, lapses_at, horizon, held }
+  prove every certificates: List<Row> {
+    if horizon is some(days) and is_page_of(old page, certificates, people, days) {
+      cover.stands_for(certificates, days)
+    }
+  } by {
+    if horizon is some(days) { lapses_give_cover(cover, certificates, days) }
+  }
+
+  cover
+}
+
+inline fn bitmap_of(holders: Numbers, people: Size) -> Slots {
+  claim result.size == people.ceil_div(64)
+  claim every slot: Int {
+    is_in(result, slot) == has_holder(holders.all(), false, slot)
+  }
+
+  var held = bitmaps.no_slots(people)
+  for at in 0..holders.size {
+    invariant every slot: Int {
+      is_in(held, slot) == has_holder(holders.all()[..at], false, slot)
+    }
+
+    bitmaps.add(edit held, holders.at(at))
+  }
+
+  held
 }
 
 // The index of a kind that nobody in the shard holds.
 pub fn Cover.empty(people: Size, horizon: Span?) -> Cover {
+  claim if horizon is some(days) { result.stands_for([], days) }
+
   var page = List<u8>()
   rows.put(edit page, [])
   Cover { page, lapses_at: 0, horizon, held: bitmaps.no_slots(people) }
@@ -218,13 +298,8 @@ fn Cover.stored(self) -> Packed {
 }
 
 pub fn Cover.set_recent(edit self, take certificates: List<Row>) {
-  require @recent.is_empty()
-  claim if (old self).is_sound()
-      and rows.are_in_order(old certificates)
-      and rows.are_spans(old certificates) {
-    @is_sound()
-  }
-
+  require @recent.is_empty(), certificates.is_sorted()
+  claim if (old self).is_sound() and rows.are_spans(old certificates) { @is_sound() }
   claim every slot: Int {
     is_in(@held, slot) == (is_in(old @held, slot) or rows.has_key(old certificates, slot))
   }
@@ -238,6 +313,7 @@ pub fn Cover.set_recent(edit self, take certificates: List<Row>) {
     }
   }
 
+  proof rows.sorted_rows_are_in_order(certificates)
   for at, row in certificates {
     invariant every slot: Int {
       is_in(@held, slot) == (is_in(old @held, slot) or rows.has_key(certificates[..at], slot))
@@ -253,7 +329,7 @@ pub fn Cover.set_recent(edit self, take certificates: List<Row>) {
       every slot in @newcomers { rows.has_key(certificates[..at], slot) }
     }
 
-    invariant if (old @newcomers).is_empty() and rows.are_in_order(certificates) {
+    invariant if (old @newcomers).is_empty() {
       every j in 0..@newcomers.size {
         every i in 0..j { @newcomers[i] < @newcomers[j] }
       }

@@ -73,9 +73,7 @@ test "both ways of finding lapses agree" (given: List<Held>, start: Near, length
 test "the horizon can be the whole calendar" {
   always_ = Span { from: -719_528, until: spans.last_day }
   certificates = [rows.of_span(0, always_), rows.of_span(1, span_of(0, 1))]
-  var page = List<u8>()
-  _ = put(edit page, certificates, people, always_)
-  expect_agrees(Cover.read(page, people, always_), certificates, always_)
+  expect_agrees(written_and_read(certificates, [], people, always_), certificates, always_)
 }
 
 test "nobody is covered by a kind that nobody holds" {

@@ -72,6 +72,12 @@ pub fn Crew.renumber(edit self, take people: Roster, moved: [Key?]) {
 
 // Returns the certificates that count for this kind. A substitute's own substitutes don't.
 pub fn accepted(certificates: [List<Row>], kind: Kind, terms: Terms) -> List<Row> {
+  claim every row: Row {
+    result.has(row)
+      == (certificates[kind].has(row)
+        or any other in terms.substitutes[kind] { certificates[other].has(row) })
+  }
+
   var all = copy certificates[kind]
   for other in terms.substitutes[kind] { all = rows.union(all, certificates[other]) }
   all
