@@ -15,6 +15,9 @@ import ./records { Refused, Sheet }
 import ./report
 import ./store
 
+// No command can save a catalog without syncing its pages. `create` writes no pages.
+claim never uses store.save_catalog except [store.commit, store.create]
+
 // Finds the seafarers who hold every certificate that a berth requires.
 type Command =
   | init(database: cli.File)  // make an empty database in a folder

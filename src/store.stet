@@ -52,6 +52,9 @@ fn open_to_read(folder: Path, take catalog: Catalog) -> Database {
 
 // Saves all that `work` does to the tables, or nothing if it fails. Changes take turns.
 pub fn change<E>(folder: Path, work: fn(edit Database) fails E) {
+  // A change is never reported as saved unless it was committed.
+  claim if succeeds { commit returned _ }
+
   _lock = lock(folder, shared: false)
   catalog = read_catalog(folder)
   file = PageFile.open_to_append(page_path(folder, catalog.generation), catalog.end)
@@ -64,6 +67,9 @@ pub fn change<E>(folder: Path, work: fn(edit Database) fails E) {
 // Copies the pages that are in use to a new file, and removes the old one. Unless `is_forced`, it
 // waits until half of the file is unused, so that copying costs no more than the changes did.
 pub fn compact(folder: Path, is_forced: Bool) {
+  // The old page file stays until the catalog points to the new one.
+  claim before remove_other_page_files(_, kept) { commit(generation: kept) returned _ }
+
   _lock = lock(folder, shared: false)
   catalog = read_catalog(folder)
   used = catalog.schema.byte_count()
@@ -79,6 +85,10 @@ pub fn compact(folder: Path, is_forced: Bool) {
   }
 
   commit(folder, generation, database.schema, file)
+  remove_other_page_files(folder, generation)
+}
+
+fn remove_other_page_files(folder: Path, generation: Size) {
   for name in page_file_names(folder) {
     if name != page_file_name(generation) { io.remove("{folder}/{name}") }
   }
@@ -87,6 +97,7 @@ pub fn compact(folder: Path, is_forced: Bool) {
 fn commit(folder: Path, generation: Size, schema: Schema, file: PageFile) {
   // The catalog never points to a page that a power cut could lose.
   claim before save_catalog(_, _) { io.File.sync returned _ }
+  claim never uses files except [io.File.sync, io.File.size, save_catalog]
   claim if succeeds { io.save returned _ }
 
   end = file.sync()
