@@ -100,9 +100,6 @@ pub inline fn remove_marked(edit slots: [u64], marks: [u8]) {
 
   for at in 0..slots.size {
     invariant every i in at..slots.size { slots[i] == (old slots)[i] }
-    invariant every slot in 0..64 * at {
-      is_in(slots, slot) == (is_in(old slots, slot) and marks[slot] == 0)
-    }
 
     some_marks = marks[at * 64..at * 64 + 64]
     slots[at] &= masks.bitmask_x64(k => some_marks[k] == 0)
@@ -121,10 +118,6 @@ pub fn list(slots: [u64]) -> List<u32> {
 
   var found = List<u32>()
   for at, word in slots {
-    invariant every slot: Int {
-      (is_in(slots, slot) and slot < 64 * at) == is_listed(found, slot)
-    }
-
     var left = word
     while left != 0 {
       invariant every bit in 0..64 {

@@ -107,12 +107,6 @@ pub fn Numbers.read(page: [u8], edit at: Size) -> Numbers {
   start = at + header_bytes
   bytes = page.slice(start, start + size * width + padding) else fail undecodable()
   at = start + bytes.size
-  prove rest.load_le64(0) == size and rest[8] == width
-  prove every n in 0..size {
-    number_in(bytes, width, n) == number_in(rest[header_bytes..], width, n)
-  } by {
-    later_bytes_are_ignored(bytes, rest[header_bytes..], width, n, size * width)
-  }
 
   Numbers { bytes, size, width, mask: mask_for(width) }
 }

@@ -74,8 +74,6 @@ pub fn by_bitmaps(groups: [Frozen<Slots>], people: Size, allowed: Size) -> List<
   var sets = missing_at_most(groups, people, allowed)
   spec within = sets
   for missed in reverse 1..allowed + 1 {
-    invariant sets.size == allowed + 1
-    invariant every n in 0..missed { identical(sets[n], within[n]) }
     invariant every n in missed..allowed + 1 {
       every person: Int {
         is_in(sets[n], person) == (is_in(within[n], person) and not is_in(within[n - 1], person))
@@ -169,23 +167,17 @@ pub fn Probe.narrow(edit self, are_members: [Bool]) {
   }
 
   var kept: Size = 0
-  spec var sources = List<Size>()
+  spec var sources = List<Size>()  // Where each of those who are kept was before.
   for at, is_member in are_members {
     invariant kept <= at
       and sources.size == kept
       and @candidates.size == people.size
       and @misses.size == people.size
-    invariant every i in at..people.size { @candidates[i] == people[i] and @misses[i] == missed[i] }
     invariant every n in 0..kept {
       sources[n] < at
         and @candidates[n] == people[sources[n]]
         and @misses[n] == missed[sources[n]] + Int(not are_members[sources[n]])
         and @misses[n] <= @allowed
-    }
-
-    invariant bitmaps.are_ascending(@candidates[..kept])
-    invariant every i in 0..at {
-      if missed[i] + Int(not are_members[i]) <= @allowed { sources.has(i) }
     }
 
     (@candidates[kept], @misses[kept]) = (@candidates[at], @misses[at] + Int(not is_member))

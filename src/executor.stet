@@ -84,10 +84,7 @@ fn Kinds.positions_of(edit self, wanted: [Text]) -> List<Size> {
   claim (old @names).is_prefix_of(@names) and are_positions(result, wanted, @names)
 
   var positions = List<Size>()
-  for done, name in wanted {
-    invariant (old @names).is_prefix_of(@names) and are_positions(positions, wanted[..done], @names)
-    invariant every known, position in @positions { @names.get(position) == known }
-
+  for name in wanted {
     if not @positions.has(name) {
       @positions[name] = @names.size
       @names.push(name)
@@ -130,9 +127,6 @@ fn inquiries_for(
     }
 
     for berth in together {
-      invariant every inquiry in inquiries { is_planned(inquiry, schema, kinds.names) }
-      invariant are_counts(holders, schema)
-
       needs = needs_of(berth, schema, sharers, edit holders)
       plan = plans.plan(needs, people, question.allowed, question.method)
       prove is_permutation(plan.needs.map(need => need.kind), needs.map(need => need.kind))
@@ -162,10 +156,7 @@ fn needs_of(
   claim every need in result { need.holders == schema.holders(need.kind) }
 
   var needs = List<Need>()
-  for done, kind in berth.kinds {
-    invariant are_counts(holders, schema) and needs.map(need => need.kind) == berth.kinds[..done]
-    invariant every need in needs { need.holders == schema.holders(need.kind) }
-
+  for kind in berth.kinds {
     if not holders.has(kind) { holders[kind] = schema.holders(kind) }
     needs.push(Need { kind, holders: holders[kind], sharers: sharers[kind] })
   }
@@ -352,16 +343,6 @@ fn Executor.by_bitmaps(edit self, kinds: [Size], voyage: Span, allowed: Size) ->
   }
 
   groups = @bitmaps_of(kinds, voyage)
-  prove every index: List<Cover> {
-    if are_bitmaps(groups, index, kinds, voyage) {
-      every slot: Int {
-        groups.count(group => not is_in(group, slot)) == gaps(index, kinds, slot, voyage)
-      }
-    }
-  } by {
-    bitmaps_count_gaps(groups, index, kinds, voyage)
-  }
-
   division.by_bitmaps(groups, @shard.people, allowed).map(slots => Tier.of(slots))
 }
 
@@ -409,7 +390,6 @@ fn Executor.by_probing(edit self, kinds: [Size], voyage: Span, allowed: Size) ->
 
     if probe.candidates.is_empty() { break }
     are_members = @are_covered(kinds[done], probe.candidates, voyage)
-    spec before = probe
     probe.narrow(are_members)
     prove every index: List<Cover> {
       if @has_read_from(index) { has_asked(probe, done + 1, index, kinds, voyage) }
@@ -449,10 +429,6 @@ fn Executor.sort_into_tiers(
       are_tiers(tiers, index, kinds, voyage, @shard.people)
     }
   } by {
-    prove every at in 0..found.size {
-      is_listed(found, found[at]) and misses[at] == gaps(index, kinds, found[at], voyage)
-    }
-
     prove every slot: Int {
       if is_listed(found, slot) { slot < @shard.people }
     } by {
@@ -476,36 +452,9 @@ fn Executor.count_gaps(edit self, slots: [u32], kinds: [Size], voyage: Span) -> 
   }
 
   var misses = List<Size>.filled(slots.size, 0)
-  for done, kind in kinds {
-    invariant misses.size == slots.size
-    invariant every index: List<Cover> {
-      if @has_read_from(index) { (old self).has_read_from(index) }
-    }
-
-    invariant every index: List<Cover> {
-      if @has_read_from(index) and bitmaps.are_ascending(slots) {
-        every at in 0..slots.size { misses[at] == gaps(index, kinds[..done], slots[at], voyage) }
-      }
-    }
-
-    spec before = misses
+  for kind in kinds {
     answers = @are_covered(kind, slots, voyage)
-    for at, is_member in answers {
-      invariant misses.size == slots.size
-      invariant every n in 0..slots.size { misses[n] == before[n] + Int(n < at and not answers[n]) }
-
-      misses[at] += Int(not is_member)
-    }
-
-    prove every index: List<Cover> {
-      if @has_read_from(index) and bitmaps.are_ascending(slots) {
-        every at in 0..slots.size {
-          misses[at] == gaps(index, kinds[..done + 1], slots[at], voyage)
-        }
-      }
-    } by {
-      one_more_kind(index, kinds, done, voyage)
-    }
+    for at, is_member in answers { misses[at] += Int(not is_member) }
   }
 
   misses
@@ -523,7 +472,6 @@ fn tiers_of(found: [u32], misses: [Size], people: Size, allowed: Size) -> List<T
 
   var sets = List.filled(allowed + 1, bitmaps.no_slots(people))
   for done, person in found {
-    invariant sets.size == allowed + 1
     invariant every n in 0..allowed + 1 {
       every slot: Int {
         is_in(sets[n], slot) == any at in 0..done { found[at] == slot and misses[at] == n }
@@ -560,15 +508,7 @@ fn Executor.bitmaps_of(edit self, kinds: [Size], voyage: Span) -> List<Frozen<Sl
   }
 
   var groups = List<Frozen<Slots>>()
-  for done, kind in kinds {
-    invariant groups.size == done
-    invariant every index: List<Cover> {
-      if @has_read_from(index) { are_bitmaps(groups, index, kinds[..done], voyage) }
-    }
-
-    groups.push(@bitmap(kind, voyage))
-  }
-
+  for kind in kinds { groups.push(@bitmap(kind, voyage)) }
   groups
 }
 

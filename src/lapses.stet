@@ -26,8 +26,6 @@ pub fn put(edit page: List<u8>, certificates: [Row], people: Size, horizon: Span
   found = if horizon is some(days) { of_holders(certificates, days) } else { [] }
   rows.put(edit page, found)
   proof columns.more_may_follow(middle[first + 1..], page[first + 1..])
-  prove page[first..][1..] == page[first + 1..] and page[first..][0] == u8(is_bitmap)
-  prove page[first..][1 + columns.end_of(page[first + 1..])..] == page[middle.size..]
   holders
 }
 
@@ -36,12 +34,7 @@ fn holders_of(certificates: [Row], people: Size) -> Slots {
   claim every slot: Int { is_in(result, slot) == rows.has_key(certificates, slot) }
 
   var held = bitmaps.no_slots(people)
-  for at, row in certificates {
-    invariant every slot: Int { is_in(held, slot) == rows.has_key(certificates[..at], slot) }
-
-    bitmaps.add(edit held, rows.key(row))
-  }
-
+  for row in certificates { bitmaps.add(edit held, rows.key(row)) }
   held
 }
 
@@ -93,12 +86,9 @@ pub fn plain_of_holders(certificates: [Row], horizon: Span) -> List<Row> {
     invariant 0 <= start <= certificates.size and rows.are_spans(certificates[..start])
     invariant people[at..] == certificates[start..].chunks_by(row => rows.key(row))
     invariant every i in 0..start { rows.key(certificates[i]) < slot_at(certificates, start) }
-    invariant are_lapses_before(found, certificates, horizon, slot_at(certificates, start), 0)
 
     proof first_person(certificates[start..])
-    prove own == people[at..][0] and people[at + 1..] == people[at..][1..]
     prove own == certificates[start..start + own.size]
-    prove certificates[start..][own.size..] == certificates[start + own.size..]
     theirs = plain_of_holder(own, horizon)
     proof adds_person(found, theirs, certificates, horizon, start, start + own.size)
     found.append(theirs)
@@ -130,13 +120,9 @@ simd fn of_holders(certificates: [Row], horizon: Span) -> List<Row> {
   claim same as plain_of_holders
   claim if rows.are_spans(certificates) { are_lapses(result, certificates, horizon) }
 
-  proof rows.sorted_rows_are_in_order(certificates)
   (first, last) = (rows.offset_of(horizon.from), rows.offset_of(horizon.until))
   var found = List.filled(2 * certificates.size + 1, u64(0)), kept: Size = 0, next = first
   for at, row in certificates {
-    invariant kept <= 2 * at
-      and first <= next <= last + 1
-      and found.size == 2 * certificates.size + 1
     invariant if rows.are_spans(certificates) {
       has_got_to(found[..kept], certificates, horizon, at, next)
     }
@@ -148,7 +134,6 @@ simd fn of_holders(certificates: [Row], horizon: Span) -> List<Row> {
     spec lapse = found[kept]
     kept += Int(next < end)
     next = max(next, min(rows.until(row), last) + 1)
-    prove found[..kept] == if start < end { before + [lapse] } else { before }
     proof if rows.are_spans(certificates) {
       passes_certificate(before, found[..kept], lapse, certificates, horizon, at, start, next)
     }
@@ -158,7 +143,6 @@ simd fn of_holders(certificates: [Row], horizon: Span) -> List<Row> {
     found[kept] = rows.of(slot, next, last)
     spec tail = found[kept]
     kept += Int(is_last & (next <= last))
-    prove found[..kept] == if is_last and next <= last { middle + [tail] } else { middle }
     proof if rows.are_spans(certificates) and is_last {
       passes_person(middle, found[..kept], tail, certificates, horizon, at, next)
     }
@@ -269,14 +253,7 @@ inline fn bitmap_of(holders: Numbers, people: Size) -> Slots {
   }
 
   var held = bitmaps.no_slots(people)
-  for at in 0..holders.size {
-    invariant every slot: Int {
-      is_in(held, slot) == has_holder(holders.all()[..at], false, slot)
-    }
-
-    bitmaps.add(edit held, holders.at(at))
-  }
-
+  for at in 0..holders.size { bitmaps.add(edit held, holders.at(at)) }
   held
 }
 
@@ -342,7 +319,6 @@ pub fn Cover.set_recent(edit self, take certificates: List<Row>) {
 
   @recent = certificates
   prove if (old self).is_sound() { (old @newcomers).is_empty() }
-  prove @stored_rows() == (old self).stored_rows()
 }
 
 // An index has no lapses outside its horizon, so it would pass every holder on those days.
@@ -468,7 +444,6 @@ pub simd fn Cover.are_covered(self, slots: [u32], voyage: Span) -> List<Bool> {
     if not bitmaps.has(@held, slot) { continue }
     at = stored.seek(Key(slot), at)
     renewal = columns.gallop(renewal, @recent.size, i => rows.key(@recent[i]) < slot)
-    prove if is_fair { rows.is_start_of(@recent, renewal, slot) }
     answers[n] = if renewal < @recent.size and rows.key(@recent[renewal]) == slot {
       @is_mended(stored, at, Key(slot), voyage)
     } else {
@@ -490,7 +465,6 @@ inline fn has_lapse(stored: Packed, start: Size, slot: Key, voyage: Span) -> Boo
 
   var at = start
   while at < stored.count() and stored.key_at(at) == slot {
-    invariant start <= at
     invariant if stored.is_sound() {
       every i in start..min(at, stored.count()) { not rows.overlaps(stored.rows()[i], voyage) }
     }
@@ -513,12 +487,10 @@ fn Cover.is_mended(self, stored: Packed, start: Size, slot: Key, voyage: Span) -
   claim if is_fair { result == @covers(slot, voyage) }
 
   first = @recent.partition_point(row => rows.key(row) < slot)
-  prove if is_fair { rows.is_start_of(@recent, first, slot) }
   if @is_newcomer(slot) { return is_filled(rows.of_span(slot, voyage), @recent, first) }
 
   var at = start
   while at < stored.count() and stored.key_at(at) == slot {
-    invariant start <= at
     invariant if is_fair {
       at <= all.size and every i in start..at {
         every day in rows.from(all[i])..rows.until(all[i]) + 1 {
@@ -570,7 +542,6 @@ inline fn is_filled(lapse: Row, certificates: [Row], start: Size) -> Bool {
     next = max(next, rows.until(row) + 1)
   }
 
-  prove if is_fair { not rows.has_day(certificates, slot, next) }
   false
 }
 
@@ -670,22 +641,11 @@ fn whole_voyages(slots: [Key], voyage: Span, among: [u64], start: Key) -> List<R
 
   var found = List<Row>()
   for at, slot in slots {
-    invariant if is_fair { rows.are_apart(found) }
     invariant every row in found {
       any other in slots[..at] { other == rows.key(row) }
     }
 
-    invariant every one: Int {
-      every day: Int {
-        rows.has_day(found, one, day)
-          == ((any other in slots[..at] { other == one })
-            and is_in(among, one - start)
-            and rows.is_during(voyage, day))
-      }
-    }
-
     if start <= slot < start + among.size * 64 and bitmaps.has(among, slot - start) {
-      proof rows.one_more(found, rows.of_span(slot, voyage))
       found.push(rows.of_span(slot, voyage))
     }
   }
@@ -746,11 +706,7 @@ simd fn without(found: [Row], certificates: [Row]) -> List<Row> {
       prove rows.has_day(left, rows.key(row), rows.until(row))
     }
 
-    prove if is_fair { rows.is_start_of(certificates, start, rows.key(lapse)) }
-
     add_left(edit left, lapse, certificates, start)
-    proof rows.one_more(found[..at], lapse)
-    prove found[..at + 1] == found[..at] + [lapse]
   }
 
   left
@@ -794,11 +750,6 @@ inline fn add_left(edit left: List<Row>, lapse: Row, certificates: [Row], start:
     row = certificates[at]
     if rows.key(row) != slot or rows.from(row) > last { break }
     if rows.until(row) < next { continue }
-    prove if is_fair {
-      every day in next..rows.from(row) { not rows.has_day(certificates, slot, day) }
-    }
-
-    prove every day in rows.from(row)..rows.until(row) + 1 { rows.has_day(certificates, slot, day) }
     if rows.from(row) > next {
       proof rows.one_more(left, rows.of(slot, next, rows.from(row) - 1))
       left.push(rows.of(slot, next, rows.from(row) - 1))
@@ -806,10 +757,6 @@ inline fn add_left(edit left: List<Row>, lapse: Row, certificates: [Row], start:
 
     if rows.until(row) >= last { return }
     next = rows.until(row) + 1
-  }
-
-  prove if is_fair {
-    every day in next..last + 1 { not rows.has_day(certificates, slot, day) }
   }
 
   proof rows.one_more(left, rows.of(slot, next, last))

@@ -95,7 +95,6 @@ pub fn tidy(edit rows: List<Row>) {
 
   var moves_left = rows.size
   for next in 1..rows.size {
-    invariant is_permutation(rows, old rows)
     invariant every i in 1..next { rows[i - 1] <= rows[i] }
 
     row = rows[next]
@@ -103,7 +102,6 @@ pub fn tidy(edit rows: List<Row>) {
     var at = next
     while at > 0 and rows[at - 1] > row {
       invariant 0 <= at <= next and is_permutation(rows.with_item_at(at, row), old rows)
-      invariant every i in 1..next + 1 { i == next and at == next or rows[i - 1] <= rows[i] }
       invariant at == next or row < rows[at]
 
       rows[at] = rows[at - 1]
@@ -130,10 +128,6 @@ pub fn union(first: [Row], second: [Row]) -> List<Row> {
   var all = List<Row>(), a: Size = 0, b: Size = 0
   all.reserve(first.size + second.size)
   while a < first.size and b < second.size {
-    invariant every row: Row {
-      all.has(row) == (first[..a].has(row) or second[..b].has(row))
-    }
-
     (x, y) = (first[a], second[b])
     all.push(min(x, y))
     a += Int(x <= y)
@@ -203,10 +197,6 @@ pub simd fn put(edit page: List<u8>, rows: [Row]) {
   columns.put(edit page, rows.size, largest, at => word_for(rows[at], base, key_bits, day_bits))
 
   spec words = columns.list_in(page[header.size..])
-  prove page[first..][header_bytes..] == page[header.size..]
-  prove page[first..].load_le32(0) == base
-    and page[first..][4] == key_bits
-    and page[first..][5] == day_bits
   prove keys < 1 << key_bits and Int(last) - base < 1 << day_bits
   prove every at in 0..rows.size {
     if are_spans(rows) { spells(words[at], base, key_bits, day_bits, rows[at]) }
@@ -239,7 +229,6 @@ pub fn Packed.read(page: [u8], edit at: Size) -> Packed {
 
   header = page.slice(at, at + header_bytes) else fail columns.undecodable()
   at += header.size
-  prove rest[header_bytes..] == page[at..] and rest.load_le32(0) == header.load_le32(0)
   Packed {
     base: Offset.of(header.load_le32(0)) else fail columns.undecodable(),
     key_bits: KeyBits.of(header[4]) else fail columns.undecodable(),

@@ -98,8 +98,13 @@ pub fn uncovered(runs: [Span], voyage: Span) -> List<Span> {
 
   var lapses = List<Span>(), next = voyage.from
   for run in runs {
+    // The days before `next` are settled.
     invariant voyage.from <= next <= voyage.until
+
+    // A covered day comes between the last lapse and any later one.
     invariant are_apart(lapses) and every lapse in lapses { lapse.until + 1 < next }
+
+    // Of the settled days, the lapses have those that no run has.
     invariant if are_apart(runs) {
       every day: Int {
         has_day(lapses, day) == (voyage.from <= day < next and not has_day(runs, day))

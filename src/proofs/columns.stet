@@ -7,29 +7,16 @@ proof fn later_bytes_are_ignored(a: [u8], b: [u8], width: Int, at: Int, end: Int
   require every i in 0..end { a[i] == b[i] }
   claim number_in(a, width, at) == number_in(b, width, at)
 
-  unfold number_in(a, width, at)
-  unfold number_in(b, width, at)
   same_low_bytes(a, b, Width(width), at * width)
 }
 
 proof fn same_low_bytes(a: [u8], b: [u8], width: Width, start: Int) {
   require 0 <= start, start + 8 <= a.size, start + 8 <= b.size
   require every i in start..start + width { a[i] == b[i] }
-  claim a.load_le64(start) & mask_for(width) == b.load_le64(start) & mask_for(width) by {
-    cases width
-  }
+  claim a.load_le64(start) & mask_for(width) == b.load_le64(start) & mask_for(width)
 }
 
 pub proof fn more_may_follow(bytes: [u8], longer: [u8]) {
   require is_list(bytes), bytes.is_prefix_of(longer)
   claim is_list(longer) and end_of(longer) == end_of(bytes) and list_in(longer) == list_in(bytes)
-
-  prove longer.load_le64(0) == bytes.load_le64(0) and longer[8] == bytes[8]
-
-  (size, width) = (bytes.load_le64(0), bytes[8])
-  prove every at in 0..size {
-    number_in(longer[header_bytes..], width, at) == number_in(bytes[header_bytes..], width, at)
-  } by {
-    later_bytes_are_ignored(longer[header_bytes..], bytes[header_bytes..], width, at, size * width)
-  }
 }

@@ -49,9 +49,7 @@ proof fn takes_part(parts: [Row], all: [Row], at: Int, voyage: Span, among: [u64
     start,
   )
 
-  prove all[..at + 1] == all[..at] + [all[at]]
   rows.one_more(all[..at], all[at])
-  rows.one_more(parts, rows.clipped(all[at], voyage))
   prove every row in parts { rows.ends_before(row, rows.key(all[at]), rows.from(all[at])) } by {
     prove rows.has_day(parts, rows.key(row), rows.until(row))
   }

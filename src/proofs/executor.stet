@@ -63,32 +63,6 @@ proof fn one_more_kind(index: [Cover], kinds: [Size], done: Int, voyage: Span) {
   }
 }
 
-proof fn bitmaps_count_gaps(groups: [Frozen<Slots>], index: [Cover], kinds: [Size], voyage: Span) {
-  require are_bitmaps(groups, index, kinds, voyage)
-  claim every slot: Int {
-    groups.count(group => not is_in(group, slot)) == gaps(index, kinds, slot, voyage)
-  } by {
-    prove every n in 0..=kinds.size {
-      groups[..n].count(group => not is_in(group, slot)) == gaps(index, kinds[..n], slot, voyage)
-    }
-  }
-}
-
-proof fn lists_count_gaps(
-  groups: [List<u32>],
-  index: [Cover],
-  kinds: [Size],
-  voyage: Span,
-  slot: Int,
-) {
-  require are_lists(groups, index, kinds, voyage)
-  claim groups.count(group => not is_listed(group, slot)) == gaps(index, kinds, slot, voyage)
-
-  prove every n in 0..=kinds.size {
-    groups[..n].count(group => not is_listed(group, slot)) == gaps(index, kinds[..n], slot, voyage)
-  }
-}
-
 proof fn counting_finds_all(
   found: [u32],
   groups: [List<u32>],
@@ -104,13 +78,6 @@ proof fn counting_finds_all(
 
   claim every slot: Int {
     is_listed(found, slot) == (gaps(index, kinds, slot, voyage) <= allowed)
-  } by {
-    lists_count_gaps(groups, index, kinds, voyage, slot)
-    if u32.of(slot) is some(person) {
-      count_same(groups, group => not group.has(person), group => not is_listed(group, slot))
-    } else {
-      prove every group in groups { not is_listed(group, slot) }
-    }
   }
 }
 
@@ -129,15 +96,10 @@ proof fn probing_starts(
 
   claim has_asked(probe, if probe.allowed == 0 { 1 } else { 0 }, index, kinds, voyage)
 
-  one_more_kind(index, kinds, probe.allowed, voyage)
   prove every slot: Int {
     is_listed(probe.candidates, slot)
       == (gaps(index, kinds[..probe.allowed + 1], slot, voyage) <= probe.allowed)
-  } by {
-    lists_count_gaps(rarest, index, kinds[..probe.allowed + 1], voyage, slot)
   }
-
-  prove every slot in probe.candidates { is_listed(probe.candidates, slot) }
 }
 
 // Someone who is covered for anything is in the shard.

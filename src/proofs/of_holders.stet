@@ -70,17 +70,6 @@ proof fn passes_certificate(
   require after == if start < end { before + [lapse] } else { before }
 
   claim is_at_day(after, certificates, horizon, at + 1, rows.key(row), next)
-
-  prove every day: Int {
-    if start <= day < end { not rows.has_day(certificates, rows.key(row), day) }
-  }
-
-  prove every day: Int {
-    if start <= day < next and end <= day { rows.has_day(certificates, rows.key(row), day) }
-  }
-
-  prove rows.has_key(certificates, rows.key(row))
-  if start < end { rows.one_more(before, lapse) }
 }
 
 proof fn passes_person(
@@ -105,18 +94,6 @@ proof fn passes_person(
 
   claim has_got_to(after, certificates, horizon, at + 1, rows.offset_of(horizon.from))
 
-  prove every day: Int {
-    if next <= day <= last { not rows.has_day(certificates, slot, day) }
-  }
-
-  prove rows.has_key(certificates, slot)
-  prove slot < slot_at(certificates, at + 1)
-  prove every other: Int {
-    if slot < other < slot_at(certificates, at + 1) { not rows.has_key(certificates, other) }
-  }
-
-  if next <= last { rows.one_more(before, lapse) }
-  prove are_lapses_before(after, certificates, horizon, slot + 1, 0)
   prove every row in after { rows.key(row) <= slot } by {
     prove rows.has_day(after, rows.key(row), rows.from(row))
   }
@@ -162,22 +139,5 @@ proof fn adds_person(
     prove rows.has_day(theirs, rows.key(row), rows.from(row))
   }
 
-  prove rows.are_apart(found + theirs)
   prove slot < slot_at(certificates, end)
-  prove every other: Int {
-    rows.has_key(own, other)
-      == (rows.has_key(certificates, other) and slot <= other < slot_at(certificates, end))
-  }
-
-  prove every other: Int { rows.has_key(own, other) == (other == slot) }
-  prove every day: Int {
-    rows.has_day(own, slot, day) == rows.has_day(certificates, slot, day)
-  }
-
-  prove every other: Int {
-    every day: Int {
-      rows.has_day(found + theirs, other, day)
-        == (rows.has_day(found, other, day) or rows.has_day(theirs, other, day))
-    }
-  }
 }

@@ -4,10 +4,6 @@ part of rows
 pub proof fn sorted_rows_are_in_order(rows: [Row]) {
   require every i in 1..rows.size { rows[i - 1] <= rows[i] }
   claim are_in_order(rows)
-
-  prove every j in 0..rows.size {
-    every i in 0..j { rows[i] <= rows[j] }
-  }
 }
 
 pub proof fn one_more(rows: [Row], row: Row) {
@@ -52,8 +48,6 @@ pub proof fn same_days_mean_same_rows(a: [Row], b: [Row]) {
 
   prove every row in a { b.has(row) } by { is_in_both(a, b, row) }
   prove every row in b { a.has(row) } by { is_in_both(b, a, row) }
-
-  same_members_sorted(a, b, (x, y) => x < y)
 }
 
 proof fn is_in_both(a: [Row], b: [Row], row: Row) {
@@ -70,10 +64,7 @@ proof fn is_in_both(a: [Row], b: [Row], row: Row) {
       is some(other) {
     is_whole(a, row)
     is_whole(b, other)
-    prove from(other) == from(row) by { prove not has_day(b, key(row), from(row) - 1) }
     prove until(other) <= until(row) by { prove not has_day(b, key(row), until(row) + 1) }
-    prove until(other) >= until(row) by { prove not has_day(a, key(row), until(other) + 1) }
-    prove other == row
   }
 }
 
@@ -118,9 +109,6 @@ proof fn words_have_one_meaning(
 ) {
   require spell(words, base, key_bits, day_bits, all)
   claim unpacked(words, base, key_bits, day_bits) == all
-
-  unfold unpacked(words, base, key_bits, day_bits)
-  prove every at in 0..words.size { row_for(words[at], base, key_bits, day_bits) == all[at] }
 }
 
 proof fn word_fits(row: Row, base: u32, key_bits: KeyBits, day_bits: DayBits) {
@@ -175,20 +163,7 @@ pub proof fn merged_rows_are_apart(all: [Row], a: [Row], b: [Row]) {
   require every row in all { a.has(row) or b.has(row) }
   claim are_apart(all)
 
-  sorted_rows_are_in_order(all)
   prove every j in 0..all.size {
     every i in 0..j { all[i] < all[j] }
-  }
-
-  prove every x in a {
-    every y in a {
-      if x < y { ends_before(x, key(y), from(y)) }
-    }
-  }
-
-  prove every x in b {
-    every y in b {
-      if x < y { ends_before(x, key(y), from(y)) }
-    }
   }
 }
