@@ -1,13 +1,13 @@
 // Commands that look at the database as a whole.
 import cores
 import ./batches
+import ./bitmaps
 import ./database { Database }
 import ./lapses
 import ./page_file { Damaged, PageFile }
 import ./recent { Recent }
 import ./rows
 import ./shards { Crew, Kind, Shard, Terms }
-import ./bitmaps
 
 pub fn statistics(database: Database) -> Text {
   schema = database.schema

@@ -1,11 +1,11 @@
 // The ids and names of the people in one shard who are in an answer, as they're printed.
 import csv
+import ./bitmaps { Slots }
 import ./labels { Labels }
 import ./lapses
 import ./page_file { PageFile }
 import ./roster { Ids, Names }
 import ./shards { Shard }
-import ./bitmaps { Slots }
 
 pub type Format = text | csv
 

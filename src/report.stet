@@ -1,6 +1,7 @@
 // Prints answers. They're cut into pieces, which cores write at the same time.
 import cores
 import io
+import ./bitmaps
 import ./dates
 import ./executor { Answers, Inquiry }
 import ./labels { Labels, Phrase }
@@ -8,7 +9,6 @@ import ./lapses { Cover }
 import ./listing { Format, Listing }
 import ./rows { Key, Row }
 import ./spans { Span, date_of }
-import ./bitmaps
 
 pub const csv_header = "berth,seafarer,name,missing,certificate,first_day,last_day\n"
 

@@ -1,6 +1,7 @@
 // Seafarers are divided by id into shards, each of which has pages for its people, their
 // certificates and its index. So cores work on shards by themselves, and the answers from each in
 // turn are already in order of id.
+import ./bitmaps
 import ./columns { Numbers }
 import ./holdings { Holding, Holdings }
 import ./labels { Labels }
@@ -10,7 +11,6 @@ import ./recent { Recent }
 import ./roster { Ids, Names, Roster }
 import ./rows { Key, Packed, Row }
 import ./spans { Span }
-import ./bitmaps
 
 // The number of a kind of certificate.
 pub type Kind = Size
