@@ -76,17 +76,27 @@ At that size, adding one seafarer takes about 20 ms, and a berth that needs a ne
 **A database from the first release** still opens. Until its next change or `compact`, every command converts it in memory, which takes about a second for a million seafarers. After that, the first release can't read it.
 
 ## What's proved, and what isn't
-Proved, for every input:
-- The plain way of joining a person's certificates adds no day and loses none. The joined cover passes a voyage exactly if each of its days is in some certificate, and a gap has exactly the other days. `verify` checks the index against that. The index itself is made in a quicker way, which is only tested.
-- Given who in a shard is covered for each requirement, counting and bitmaps return exactly those who miss no more than is allowed. Being listed twice counts once.
-- A plan keeps every requirement, in order of the holder counts that it's given, fewest first.
-- A commit syncs the page file before it saves the catalog.
+### Proved
+These hold for every input, of calls that return. The lemmas are in src/proofs/.
+- **The index says what the certificates do.** Write a kind's index from some certificates, read that page back and merge recent ones with it. It then covers a person on a day of its horizon exactly if one of their certificates has that day. So duplicates add nothing, and back-to-back renewals leave no gap. The quick way of finding lapses gives the same as the plain one, which `verify` uses. (src/lapses.stet, src/cover.stet)
+- **Qualified means covered on every day.** From such indexes, counting, bitmaps and probing each put a shard's people in the right tiers. Tier N has everyone who lacks exactly N requirements on some day of the voyage, and nobody else, for each N up to `--missing`. So the qualified are just those who lack none, which is everyone if the berth has no requirements. That includes the bitmaps that berths share, and holds whatever is in the pages that probing skips. (src/methods.stet)
+- **A holder's gap has exactly the days that aren't covered,** in order, and no stretch is cut in two. (src/gaps.stet)
+- **Probing starts with the rarest requirement.** A berth's plan has just its requirements, in order of the catalog's holder counts, fewest first. For full matches, probing starts with the first, and takes no other's list whole. (src/plans.stet, src/executor.stet, src/methods.stet)
+- **Saving is done in the right order.** A change succeeds only after its commit, which syncs the page file and then saves the catalog. Only `init` saves a catalog in any other way. A compaction clears away the old page file only after it has committed the new one. (src/store.stet)
 
-Checked on every query: those who fall short have their requirements looked up again in the index, and each has to have just as many gaps as was found. Full matches aren't looked up again. Each page that's read is checked against its checksum.
+The proofs about answers stop at the files on one side, and at printing on the other. They take it as given that the page which a query reads for a kind was written from that kind's certificates and its substitutes', for the shard's present people and the catalog's horizon. They end with people's positions in a shard, and with days as numbers.
 
-Only tested:
-- That the index has the lapses that the plain way finds, with recent certificates or without. See the `tested claim` in src/lapses.stet, and src/lapses.tests.
-- Probing, substitutes, holder counts, keeping the index up to date, berths with no requirements, and whole answers. They're compared with day-by-day models, in src/executor.tests and test/reference.py.
+### Checked as it runs
+- Each page that's read has to match its checksum.
+- Each voyage has to be within the index's horizon. If it isn't, `find` reports damage and answers nothing.
+- Certificates have to be in order when they're indexed or merged.
+- As those who fall short are printed, their requirements are looked up again, and each has to have just as many gaps as was found. Full matches aren't looked up again, since their tier is proved.
+
+### Only tested
+- Keeping the index and the holder counts up to date as people, certificates, substitutes and voyages change, and finding the right page for a kind. `verify` checks a database for that.
+- Looking up a berth's requirements, going through every berth and shard, and printing the answer, with its ids, names, totals and "not held" lines.
+- Whole answers, and so both of those, are compared with day-by-day models. src/executor.tests has histories of 5 people and of about 200, and test/reference.py has 5,000.
 - That a change is all or nothing, and lasts, through a simulated kill, power cut or disk failure at each file operation, and beside another command.
-- Reading CSV, dates and printing answers, whose quick versions are compared with plain ones.
+- That `find` beside a change or a compaction has the answer from before it or from after it, in a simulation and on a real disk.
+- Reading CSV and dates, whose quick versions are compared with plain ones.
 - The choice of method, reporting damage, and converting a database of the first release.
