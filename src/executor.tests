@@ -261,7 +261,7 @@ test "every method agrees with the model when a shard's bitmaps have several wor
 ) {
   set_time_limit(120s)
   var rng = random.new(seed), model = Model {}
-  (ids, shard_size) = (List.filled_by(400, n => "p{n}"), if is_one_shard { 400 } else { 70 })
+  (ids, shard_size) = (List.filled_by(400, n => "p{n}"), if is_one_shard { 400 } else { 100 })
   store.create("db")
 
   // So few hold the first kind that its index has a list of them, and not a bitmap.
