@@ -119,6 +119,7 @@ fn write_indexes(
     var holders: Size = 0
     index = draft.add((edit page) => {
       holders =
+        // allow(slow-guard): The index's proof needs them in order, and it's one quick pass.
         lapses.put(edit page, if has_others { merged[..] } else { own[..] }, people, terms.horizon)
     })
 
