@@ -106,6 +106,16 @@ test "one bad row refuses the whole change" with scenarios {
   })
 }
 
+test "files that were joined into one are refused" with scenarios {
+  with_examples(() => {
+    before = dumps()
+    joined = "certificate,substitute\nA,B\nberth,certificate\nLUZON-GUEST,MEDICAL\n"
+    expect run_command("add db -", input: joined)
+      == failure(1, "-:3: this is another header, so it has to start a file of its own")
+    expect dumps() == before
+  })
+}
+
 test "whatever fails, an addition is saved whole or not at all" with scenarios {
   with_examples(() => {
     write_file("person", "seafarer,name\nS9,Nena")
