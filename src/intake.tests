@@ -149,3 +149,42 @@ test "the quick reader takes no line that the plain one refuses" {
     }
   }
 }
+
+const sample_rows: List<Text> = [
+  "S1,Ana\n",
+  "S1,BT,2027-01-01,\n",
+  "B1,2027-01-01,2027-01-09\n",
+  "B1,BT\n",
+  "BT,AT\n",
+]
+
+// Returns a file of some rows, with its header in any of the ways that it may be written.
+fn any_file(sheet: Sheet, row_count: Size) -> Text {
+  cells = sheet.header.split(',').map(cell => {
+    sim.one_of([Text(cell), Text(cell), cell.upper_ascii(), " {cell}\t", "\"{cell}\""])
+  })
+
+  header = sim.one_of(["", "\u{feff}"]) + cells.join(",") + sim.one_of(["\n", "\r\n"])
+  header + sample_rows[Int(sheet)].repeat(row_count)
+}
+
+test "no line that could start a file is taken for a row of another" (
+  first: Sheet,
+  second: Sheet,
+  row_count: u8,
+  piece_bytes: u16,
+) {
+  (start, rest) = (any_file(first, row_count), any_file(second, 10))
+  for file in [start, rest] { expect refusal(file) == "accepted" }
+  Stdin.input = concat([start, rest])
+  Fs.files["file"] = concat([start, rest])
+  paths: List<Path?> = ["file", none]
+  for path in paths {
+    _ = read(path, "f", 1 + piece_bytes % 900) catch Refused(e) {
+      expect e.reason.starts_with("f:{Int(row_count) + 2}: ")
+      continue
+    }
+
+    panic("the joined files were accepted")
+  }
+}
