@@ -17,6 +17,7 @@
 
 ## Other rules that a user would notice
 - Ids and certificate names are compared exactly, case included, once the spaces around them are dropped. No id or name may be blank or have a control character.
+- A file has one header. A later line that is any table's header is refused, so that joined files can't put rows in the wrong table.
 - Certificate names aren't declared. A requirement that nobody holds is a gap for everyone.
 - A certificate needs its seafarer, and a requirement its berth, in the database or in the same change.
 - An identical row is stored once, so adding a file twice is harmless. Overlapping certificates are all kept.

@@ -4,6 +4,7 @@ import masks
 import ./batches { Collector }
 import ./dates
 import ./labels
+import ./records
 import ./rows { Key }
 import ./spans
 
@@ -95,7 +96,7 @@ pub simd fn read_seafarers(text: [u8], edit position: Position, edit out: Collec
     size = rest.find('\n') else return
     line = if size > 0 and rest[size - 1] == '\r' { rest[..size - 1] } else { rest[..size] }
     (id, some(name)) = line.cut(',') else return
-    if not is_plain(id) or not is_plain(name) { return }
+    if not is_plain(id) or not is_plain(name) or records.may_end_header(name) { return }
     out.add_seafarer(id, name)
     position = Position { at: position.at + size + 1, lines: position.lines + 1 }
   }

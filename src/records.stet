@@ -56,7 +56,11 @@ pub fn Parser.new() -> Parser {
 
 // Returns none if the line is blank.
 pub fn Parser.read_header(edit self, line: [u8]) -> Sheet? {
-  if @read_row(line) { sheet_with_header(@rows.row) } else { none }
+  if not @read_row(line) { return none }
+  sheet_with_header(@rows.row) else {
+    known = Sheet.all.map(sheet => "`{sheet.header}`").join(", ")
+    fail Refused { reason: "the header has to be one of {known}" }
+  }
 }
 
 // Returns false if the line is blank.
@@ -70,15 +74,28 @@ fn Parser.read_row(edit self, line: [u8]) -> Bool {
   }
 }
 
-fn sheet_with_header(cells: [Text]) -> Sheet {
-  header = cells.map(cell => cell.trim().lower_ascii()).join(",")
-  Sheet.all.first_where(sheet => sheet.header == header) else {
-    known = Sheet.all.map(sheet => "`{sheet.header}`").join(", ")
-    fail Refused { reason: "the header has to be one of {known}" }
-  }
+// A byte-order mark is still there if the header isn't on the first line.
+fn sheet_with_header(cells: [Text]) -> Sheet? {
+  header = cells.map(cell => cell.trim_prefix("\u{feff}").trim().lower_ascii()).join(",")
+  Sheet.all.first_where(sheet => sheet.header == header)
+}
+
+const last_columns: List<Text> =
+  Sheet.all.map(sheet => Text(sheet.header.cut_last(',').1 else panic("it has two columns")))
+
+// A quick test of a line's last cell, which every header passes.
+pub inline fn may_end_header(cell: [u8]) -> Bool {
+  last_columns.any(column => cell.equals_no_case_ascii(column))
 }
 
 fn add_row(edit out: Collector, sheet: Sheet, cells: [Text]) {
+  // If files were joined, the rows that follow may be for another table.
+  if cells.last() is some(last)
+      and may_end_header(last.trim())
+      and sheet_with_header(cells) is not none {
+    fail Refused { reason: "this is another header, so it has to start a file of its own" }
+  }
+
   match (sheet, cells) {
     (:seafarers, [id, name]) => out.add_seafarer(label(id, "seafarer"), label(name, "name"))
     (:certificates, [id, kind, from, until]) => {
