@@ -28,6 +28,7 @@
 - Berths are reported in order of voyage and then id, people by number of gaps and then id, and gaps by name. A gap says "not held" only if the person has neither the certificate nor a substitute, for any dates.
 - `dump` lists seafarers in the order of the changes that added them, and then by id. It lists certificates by name, and then in that order.
 - Berths are answered independently, so one person may qualify for several at the same time.
+- Changes and compactions keep the files' permissions and group, and their owner if root runs them.
 - `init` leaves an existing database as it is, and `invent` refuses a folder that exists.
 - If `find` meets damage partway, it has printed only whole berths, and exits with 3.
 - If a voyage that `find` is asked about is outside the days that the index has, that's damage too, and no berth is printed.

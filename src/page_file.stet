@@ -38,10 +38,13 @@ pub fn PageFile.open_to_append(path: Path, end: Size) -> PageFile {
   PageFile { file, end: end.round_up(block_bytes) }
 }
 
-// Makes an empty file, in place of any that has this name.
-pub fn PageFile.create(path: Path) -> PageFile {
+// Makes an empty file, in place of any that has this name. If it's to take over from another, it
+// gets that one's owner and permissions.
+pub fn PageFile.create(path: Path, replacing: Path? = none) -> PageFile {
   io.remove(path, durable: false)
-  PageFile { file: io.open_to_write(path), end: 0 }
+  file = io.create_new(path, replacing)
+  io.sync_parent(path)
+  PageFile { file, end: 0 }
 }
 
 pub fn PageFile.read(self, extent: Extent) -> List<u8> {

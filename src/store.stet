@@ -78,7 +78,7 @@ pub fn compact(folder: Path, is_forced: Bool) {
 
   generation = catalog.generation + 1
   var database = open_to_read(folder, catalog)
-  var file = PageFile.create(page_path(folder, generation))
+  var file = PageFile.create(page_path(folder, generation), page_path(folder, catalog.generation))
   database.schema.move(database.file, edit file) catch e {
     io.remove(page_path(folder, generation))  // It may be what has filled the disk.
     fail e
