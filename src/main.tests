@@ -412,6 +412,13 @@ test "a database of the first release has the same answers, before and after it'
   })
 }
 
+test "only a change or a compaction converts the first release's database" with scenarios {
+  with_first_release(() => {
+    _ = output_of(each("init old", "find old", "stats old", "verify old", "dump old berths"))
+    for (name, contents) in first_release { expect read_file_bytes("old/{name}") == contents }
+  })
+}
+
 test "whatever fails, converting the first release's database loses nothing" with scenarios {
   with_first_release(() => check_all_or_nothing("remove old held", reads: [
     "dump old certificates",
