@@ -27,6 +27,10 @@ Catalog is Bytes { is_saved = true }
 
 // Makes an empty database, unless the folder has one already.
 pub fn create(folder: Path) {
+  // It writes nothing over a database, even one that it can't read.
+  claim before save_catalog(_, _) { read_catalog failed NoDatabase(_) }
+  claim before PageFile.create(_, _) { read_catalog failed NoDatabase(_) }
+
   io.make_folders(folder)
   _lock = io.lock("{folder}/")
   catalog = read_catalog(folder) catch NoDatabase(_) {
