@@ -33,12 +33,12 @@ pub fn create(folder: Path) {
 
   io.make_folders(folder)
   _lock = io.lock("{folder}/")
-  catalog = read_catalog(folder) catch NoDatabase(_) {
+  _ = read_catalog(folder) catch NoDatabase(_) {
     _ = PageFile.create(page_path(folder, 1))
-    Catalog { generation: 1, end: 0, schema: Schema {} }
+    return save_catalog(folder, Catalog { generation: 1, end: 0, schema: Schema {} })
   }
 
-  save_catalog(folder, catalog)
+  io.sync(folder)  // An earlier run may have been killed before the catalog's name was durable.
 }
 
 // The result stays as it is whatever changes come later, and doesn't hold them up.
