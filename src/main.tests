@@ -1,7 +1,7 @@
 // These tests run the real main on a simulated machine.
 import server/scenarios {
-  CommandResult, check_all_or_nothing, check_concurrent, read_file, read_file_bytes, run_command,
-  write_file,
+  CommandResult, check_all_or_nothing, check_concurrent, main_host, read_file, read_file_bytes,
+  run_command, write_file,
 }
 
 const examples = embed "../examples/"
@@ -371,6 +371,16 @@ test "invented records load, and never replace a folder" with scenarios {
     stats = output_of("stats db")
     expect stats.starts_with("seafarers 50\n") and stats.contains("berths 7\n")
     expect run_command("invent crew") == failure(2, `"crew": it already exists`)
+  })
+}
+
+test "a change that doesn't fit leaves the disk no fuller" with scenarios {
+  with_examples(() => {
+    _ = output_of("invent crew --seafarers 1000")
+    main_host().edit_disk(disk => { disk.free_bytes = 20_000 })
+    expect run_command("add db crew/seafarers.csv crew/certificates.csv")
+      == failure(2, `"db/pages-1": the disk is full`)
+    expect run_command("compact db") == CommandResult {}
   })
 }
 
