@@ -1,5 +1,6 @@
 import file_details
 import system { FakeDisk }
+import ./records { Refused }
 
 with Fs, Disk, FileInfo, FileControl = FakeDisk.new()
 
@@ -20,4 +21,39 @@ test "compaction doesn't change who may read or write the files" {
   compact("db", is_forced: true)
   expect io.list_names("db") == ["catalog", "pages-2"]
   for name in io.list_names("db") { expect access_to("db/{name}") == (mode, user, group) }
+}
+
+type Step = change | refused_change | compaction
+
+fn set_substitute(edit database: Database, other: Str) {
+  database.schema.substitutes.update(edit database.file, ["A"], (_, edit all) => all = [
+    Text(other),
+  ])
+}
+
+fn take_step(step: Step) {
+  if step is :compaction { return compact("db", is_forced: true) }
+  change("db", (edit database) => {
+    set_substitute(edit database, "C")
+    if step is :refused_change { fail Refused { reason: "it's the last row that's wrong" } }
+  })
+}
+
+test "whatever fails, a step that saves nothing leaves the files as they were" {
+  create("db")
+  change("db", (edit database) => set_substitute(edit database, "B"))
+  before = copy Fs.files
+  step = each(Step.all)
+
+  // A second fault could stop it from tidying up.
+  if step is not :refused_change {
+    if each(true, false) {
+      Fs.failing_changes = [each(0..16)]
+    } else {
+      Fs.free_bytes = 32 * each(0..16)
+    }
+  }
+
+  take_step(step) catch _ {}
+  expect Fs.files == before or Fs.files["db/catalog"] != before["db/catalog"]
 }
