@@ -32,4 +32,5 @@
 - `init` leaves an existing database as it is, and `invent` refuses a folder that exists.
 - If `find` meets damage partway, it has printed only whole berths, and exits with 3.
 - If a voyage that `find` is asked about is outside the days that the index has, that's damage too, and no berth is printed.
+- A change or a compaction that fails gives back the disk space that it took. If it's killed, the next change does.
 - If a command says that a change may not have been saved, the change is there whole or not at all.

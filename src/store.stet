@@ -63,9 +63,14 @@ pub fn change<E>(folder: Path, work: fn(edit Database) fails E) {
   catalog = read_catalog(folder)
   file = PageFile.open_to_append(page_path(folder, catalog.generation), catalog.end)
   var database = Database { schema: catalog.schema, file }
-  legacy.convert(edit database)
-  work(edit database)
-  commit(folder, catalog.generation, database.schema, database.file)
+  {
+    legacy.convert(edit database)
+    work(edit database)
+    commit(folder, catalog.generation, database.schema, database.file)
+  } catch e {
+    drop_uncommitted(folder)
+    fail e
+  }
 }
 
 // Copies the pages that are in use to a new file, and removes the old one. Unless `is_forced`, it
@@ -82,14 +87,27 @@ pub fn compact(folder: Path, is_forced: Bool) {
 
   generation = catalog.generation + 1
   var database = open_to_read(folder, catalog)
-  var file = PageFile.create(page_path(folder, generation), page_path(folder, catalog.generation))
-  database.schema.move(database.file, edit file) catch e {
-    io.remove(page_path(folder, generation))  // It may be what has filled the disk.
+  {
+    replaced = page_path(folder, catalog.generation)
+    var file = PageFile.create(page_path(folder, generation), replaced)
+    database.schema.move(database.file, edit file)
+    commit(folder, generation, database.schema, file)
+  } catch e {
+    drop_uncommitted(folder)
     fail e
   }
 
-  commit(folder, generation, database.schema, file)
   remove_other_page_files(folder, generation)
+}
+
+// Gives back the space that a failed change or compaction took, which may have filled the disk. It
+// reads the catalog again, since a commit that fails may still have replaced it.
+fn drop_uncommitted(folder: Path) {
+  {
+    catalog = read_catalog(folder)
+    _ = PageFile.open_to_append(page_path(folder, catalog.generation), catalog.end)
+    io.remove(page_path(folder, catalog.generation + 1))
+  } catch _ {}  // The first failure is the one to report, and the next change tidies up too.
 }
 
 fn remove_other_page_files(folder: Path, generation: Size) {
