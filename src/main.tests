@@ -320,7 +320,17 @@ test "all berths are answered at once, and one with no requirements matches ever
 test "a berth that isn't there is refused before anything is printed" with scenarios {
   with_examples(() => {
     expect run_command("find db LUZON-AB NONE") == failure(1, "there's no berth NONE")
+    expect run_command("find db NONE --csv") == failure(1, "there's no berth NONE")
     expect run_command("find db --missing -1").exit_code == 2
+  })
+}
+
+test "CSV has one header, however many groups of berths there are" with scenarios {
+  with_tool(() => {
+    berths = List.filled_by(each(0, 1, 300), n => "B{n},2027-01-01,2027-01-01\n")
+    _ = output_of("init db")
+    _ = output_of("add db -", "berth,first_day,last_day\n{berths.join("")}")
+    expect output_of("find db --csv") == report.csv_header
   })
 }
 
