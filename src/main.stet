@@ -68,6 +68,9 @@ fn run(command: Command) {
 }
 
 fn find(folder: Path, berths: [Text], options: Find) {
+  // Nothing is printed until every berth has been found, so a refusal can't pass for an answer.
+  claim before io.with_stdout(_) { executor.chosen_berths returned _ }
+
   database = store.open(folder)
   question = Question {
     berths: copy berths,
