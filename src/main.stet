@@ -79,8 +79,13 @@ fn find(folder: Path, berths: [Text], options: Find) {
     format: if options.csv { :csv } else { :text },
   }
 
-  if options.csv { report.print(report.csv_header) }
-  executor.run(database, question, answers => report.print_all(answers, options.explain))
+  var is_header_due = options.csv
+  executor.run(database, question, answers => {
+    if replace(edit is_header_due, false) { report.print(report.csv_header) }
+    report.print_all(answers, options.explain)
+  })
+
+  if is_header_due { report.print(report.csv_header) }  // There are no berths.
 }
 
 fn change(folder: Path, to_remove: [cli.FileOrDash], to_add: [cli.FileOrDash]) {
