@@ -60,7 +60,7 @@ fn run(command: Command) {
     :stats(database) => io.write_stdout(audit.statistics(store.open(database.path())))
     :verify(database) => {
       audit.verify(store.open(database.path()))
-      Console.print("ok")
+      io.write_stdout("ok\n")
     }
     :compact(database) => store.compact(database.path(), is_forced: true)
     :invent(folder, agency) => write_invented(folder.path(), agency)
