@@ -280,6 +280,18 @@ test "a changed byte or a file that's cut short is reported" (
   })
 }
 
+test "damage that's met after a change is saved is reported in words" with scenarios {
+  with_examples(() => {
+    var pages = read_file_bytes("db/pages-1") else panic("the database has a page file")
+    pages[pages.size - 1] ^= 1
+    write_file("db/pages-1", pages)
+    write_file("db/pages-2", "")  // A compaction was killed, so the next change runs another.
+    outcome = run_command("add db -", input: "berth,certificate\n")
+    expect outcome.exit_code == 0
+    expect outcome.stderr.contains("wasn't given back: the database is damaged: ")
+  })
+}
+
 test "every method finds who qualifies and who falls short, and names each gap" with scenarios {
   with_examples(
     () => for option in [""] + Method.all.map(method => "--method {method.name}") {
