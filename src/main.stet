@@ -91,8 +91,15 @@ fn find(folder: Path, berths: [Text], options: Find) {
 fn change(folder: Path, to_remove: [cli.FileOrDash], to_add: [cli.FileOrDash]) {
   (removed, added) = (read_batch(to_remove), read_batch(to_add))
   store.change(folder, (edit database) => changes.apply(edit database, removed, added))
-  store.compact(folder, is_forced: false) catch e {
-    Log.line("muster: the change is saved, but unused space wasn't given back: {e}")
+  store.compact(folder, is_forced: false) catch failure {
+    reason = match failure {
+      io.Error(e) => "{e}"
+      store.NoDatabase(_) => "the database is gone"
+      store.Unconfirmed(e) => "{e.cause}"
+      Damaged(e) => "the database is damaged: {e.reason}"
+    }
+
+    io.print_error("muster: the change is saved, but unused space wasn't given back: {reason}")
   }
 }
 
