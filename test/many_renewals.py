@@ -4,6 +4,7 @@ import os
 import subprocess
 from datetime import date, timedelta
 
+CERTIFICATES = "seafarer,certificate,valid_from,valid_until"
 COUNT = 4000  # A shard of 32,000 people has room for this many recent certificates.
 
 
@@ -24,18 +25,34 @@ def day(number):
 
 def add_days(database, days):
     rows = [f"S0,PASS,{day(number)},{day(number)}" for number in days]
-    add(database, "seafarer,certificate,valid_from,valid_until", rows)
+    add(database, CERTIFICATES, rows)
 
 
 def prepare(database, built, recent, last_day):
     muster("init", database)
     add(database, "berth,first_day,last_day", [f"B,{day(0)},{day(last_day)}"])
-    add(database, "berth,certificate", ["B,PASS"])
+    add(database, "berth,certificate", ["B,PASS", "B,MEDICAL"])
     add(database, "seafarer,name", [f"S{n},Nena" for n in range(32000)])
+    add(database, CERTIFICATES, ["S0,MEDICAL,2027-01-01,"])
     add_days(database, built)
     add(database, "seafarer,name", ["S0,Nena"])  # This builds the shard again.
     add_days(database, recent)
 
 
-prepare("db", range(0, 2 * COUNT, 2), range(1, 2 * COUNT, 2), 2 * COUNT)
-assert muster("find", "db", "-m", "0").endswith(": 0 qualified\n")
+# The recent certificates fill lapses, repeat older ones, or are all that the person has.
+SHAPES = [
+    (range(0, 2 * COUNT, 2), range(1, 2 * COUNT, 2)),
+    (range(2 * COUNT), range(COUNT)),
+    ([], range(COUNT)),
+]
+
+for shape, (built, recent) in enumerate(SHAPES):
+    for uncovered in [0, 1]:
+        database, last_day = f"db{shape}-{uncovered}", max([*built, *recent]) + uncovered
+        prepare(database, built, recent, last_day)
+        gap = f"B,S0,Nena,1,PASS,{day(last_day)},{day(last_day)}"
+        for method in ["counting", "bitmaps", "probing"]:
+            for missing in [0, 1]:
+                answer = muster("find", database, "--csv", "-m", str(missing), "--method", method)
+                found = [line for line in answer.splitlines() if line.startswith("B,S0,")]
+                assert found == ([gap] * missing if uncovered else ["B,S0,Nena,0,,,"])
