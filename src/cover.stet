@@ -196,8 +196,13 @@ pub simd fn Cover.covered(self, voyage: Span) -> Slots {
     without_renewals(self, slot, voyage)
   }
 
-  var at: Size = 0
+  // A person may have many recent certificates, and is only looked at for the first.
+  var at: Size = 0, settled: Key? = none
   for n, row in @recent {
+    invariant if @is_sound() and settled is some(slot) {
+      is_in(slots, slot) == @covers(slot, voyage)
+    }
+
     invariant if @is_sound() {
       every slot: Int {
         if is_in(slots, slot) or not is_touched(@recent[n..], slot, voyage) {
@@ -212,6 +217,8 @@ pub simd fn Cover.covered(self, voyage: Span) -> Slots {
 
     slot = rows.key(row)
     if bitmaps.has(slots, slot) | (not rows.overlaps(row, voyage)) { continue }
+    if settled == slot { continue }
+    settled = slot
     at = stored.seek(slot, at)
     if @is_mended(stored, at, slot, voyage) { bitmaps.add(edit slots, slot) }
   }
