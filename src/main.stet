@@ -89,6 +89,9 @@ fn find(folder: Path, berths: [Text], options: Find) {
 }
 
 fn change(folder: Path, to_remove: [cli.FileOrDash], to_add: [cli.FileOrDash]) {
+  // A failure to save is never passed over.
+  claim if succeeds { store.change returned _ }
+
   (removed, added) = (read_batch(to_remove), read_batch(to_add))
   store.change(folder, (edit database) => changes.apply(edit database, removed, added))
   store.compact(folder, is_forced: false) catch failure {

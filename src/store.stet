@@ -78,6 +78,11 @@ pub fn change<E>(folder: Path, work: fn(edit Database) fails E) {
 pub fn compact(folder: Path, is_forced: Bool) {
   // The old page file stays until the catalog points to the new one.
   claim before remove_other_page_files(_, kept) { commit(generation: kept) returned _ }
+  claim before start_page_file(_, new, _) {
+    last read_catalog returned catalog and new > catalog.generation
+  }
+
+  claim never uses io.remove except [start_page_file, drop_uncommitted, remove_other_page_files]
 
   _lock = lock(folder, shared: false)
   catalog = read_catalog(folder)
@@ -88,8 +93,7 @@ pub fn compact(folder: Path, is_forced: Bool) {
   generation = catalog.generation + 1
   var database = open_to_read(folder, catalog)
   {
-    replaced = page_path(folder, catalog.generation)
-    var file = PageFile.create(page_path(folder, generation), replaced)
+    var file = start_page_file(folder, generation, replacing: catalog.generation)
     database.schema.move(database.file, edit file)
     commit(folder, generation, database.schema, file)
   } catch e {
@@ -98,6 +102,10 @@ pub fn compact(folder: Path, is_forced: Bool) {
   }
 
   remove_other_page_files(folder, generation)
+}
+
+fn start_page_file(folder: Path, generation: Size, replacing: Size) -> PageFile {
+  PageFile.create(page_path(folder, generation), page_path(folder, replacing))
 }
 
 // Gives back the space that a failed change or compaction took, which may have filled the disk. It
