@@ -6,6 +6,9 @@
 - **May one certificate meet two requirements?** Here it may, if it's listed as a substitute, as a higher grade stands in for a lower one.
 - **Do substitutes differ from berth to berth?** Here one list serves all berths. It works in one direction, and a substitute's own substitutes don't count.
 - **How many is "a few"?** Two, unless `--missing` says otherwise.
+- **Should "never expires" be spelled out?** Here it's a blank `valid_until`, and a file's last line needs no line ending. So if a file or a pipe is cut just after a certificate's last comma, that certificate never expires, and its holder may be called qualified. Asking for a word, or for a last line ending, would catch that, but would refuse files that load today. A cut between two lines can't be noticed either way.
+- **Is a non-breaking space a space?** Here only ASCII spaces and tabs are dropped from around a cell. So `MEDICAL` with a non-breaking space after it is another certificate, which looks the same when it's printed. Dropping those too would strand any rows that are already saved with one.
+- **Must a copy that's made of hard links be safe to change?** Here it isn't. After `cp -al db copy` the two share a page file, and changing both damages the one that was changed first. That's reported, but its change is lost. Refusing to change a file that has two names would also stop a database whose linked copies are only read.
 
 ## Rules that must always hold
 1. Nobody is called qualified unless every requirement is covered on every day of the voyage. Duplicates never make up for a missing certificate.
@@ -16,7 +19,7 @@
 6. A damaged file is reported, and never gives a wrong answer.
 
 ## Other rules that a user would notice
-- Ids and certificate names are compared exactly, case included, once the spaces around them are dropped. No id or name may be blank or have a control character.
+- Ids and certificate names are compared exactly, case included, once the spaces around them in a file are dropped. No id or name may be blank or have a control character.
 - A file has one header. A later line that is any table's header is refused, so that joined files can't put rows in the wrong table.
 - Certificate names aren't declared. A requirement that nobody holds is a gap for everyone.
 - A certificate needs its seafarer, and a requirement its berth, in the database or in the same change.
@@ -28,6 +31,7 @@
 - Berths are reported in order of voyage and then id, people by number of gaps and then id, and gaps by name. A gap says "not held" only if the person has neither the certificate nor a substitute, for any dates.
 - `dump` lists seafarers in the order of the changes that added them, and then by id. It lists certificates by name, and then in that order.
 - Berths are answered independently, so one person may qualify for several at the same time.
+- Any file in a database's folder that's named `pages-` and a number is taken to be the database's, and is removed if it isn't in use.
 - Changes and compactions keep the files' permissions and group, and their owner if root runs them.
 - `init` leaves an existing database as it is, and `invent` refuses a folder that exists.
 - If `find` meets damage partway, it has printed only whole berths, and exits with 3.

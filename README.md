@@ -82,9 +82,10 @@ These hold for every input, of calls that return. The lemmas are in src/proofs/.
 - **Qualified means covered on every day.** From such indexes, counting, bitmaps and probing each put a shard's people in the right tiers. Tier N has everyone who lacks exactly N requirements on some day of the voyage, and nobody else, for each N up to `--missing`. So the qualified are just those who lack none, which is everyone if the berth has no requirements. That includes the bitmaps that berths share, and holds whatever is in the pages that probing skips. (src/methods.stet)
 - **A holder's gap has exactly the days that aren't covered,** in order, and no stretch is cut in two. (src/gaps.stet)
 - **Probing starts with the rarest requirement.** A berth's plan has just its requirements, in order of the catalog's holder counts, fewest first. For full matches, probing starts with the first, and takes no other's list whole. (src/plans.stet, src/executor.stet, src/methods.stet)
-- **Saving is done in the right order.** A change succeeds only after its commit, which syncs the page file and then saves the catalog. Only `init` saves a catalog in any other way. A compaction clears away the old page file only after it has committed the new one. (src/store.stet)
+- **Saving is done in the right order.** `add` and `remove` succeed only after a commit, which syncs the page file and then saves the catalog. Only `init` saves a catalog in any other way, and only where there's no database. A compaction writes to a page file with a higher number, and clears away the others only after it has committed that one. (src/store.stet, src/main.stet)
+- **`find` prints nothing until it has found every berth that it was asked about.** (src/main.stet)
 
-The proofs about answers stop at the files on one side, and at printing on the other. They take it as given that the page which a query reads for a kind was written from that kind's certificates and its substitutes', for the shard's present people and the catalog's horizon. They end with people's positions in a shard, and with days as numbers.
+The proofs about answers stop at the files on one side, and at printing on the other. They take it as given that the page which a query reads for a kind was written from that kind's certificates and its substitutes', for the shard's present people and the catalog's horizon, and that the recent certificates which are merged with it are the rest. They end with people's positions in a shard, and with days as numbers.
 
 ### Checked as it runs
 - Each page that's read has to match its checksum.
@@ -93,10 +94,11 @@ The proofs about answers stop at the files on one side, and at printing on the o
 - As those who fall short are printed, their requirements are looked up again, and each has to have just as many gaps as was found. Full matches aren't looked up again, since their tier is proved.
 
 ### Only tested
-- Keeping the index and the holder counts up to date as people, certificates, substitutes and voyages change, and finding the right page for a kind. `verify` checks a database for that.
+- Keeping the index and the holder counts up to date as people, certificates, substitutes and voyages change, and finding the right page and recent certificates for a kind. `verify` checks a database for that.
 - Looking up a berth's requirements, going through every berth and shard, and printing the answer, with its ids, names, totals and "not held" lines.
 - Whole answers, and so both of those, are compared with day-by-day models. src/executor.tests has histories of 5 people and of about 200, and test/reference.py has 5,000.
 - That a change is all or nothing, and lasts, through a simulated kill, power cut or disk failure at each file operation, and beside another command.
+- That the right files are synced and removed, that they keep their permissions, and that a failed change gives back its space.
 - That `find` beside a change or a compaction has the answer from before it or from after it, in a simulation and on a real disk.
-- Reading CSV and dates, whose quick versions are compared with plain ones.
+- Reading CSV and dates, whose quick versions are compared with plain ones, and refusing files that were joined.
 - The choice of method, reporting damage, and converting a database of the first release.
