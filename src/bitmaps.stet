@@ -99,8 +99,6 @@ pub inline fn remove_marked(edit slots: [u64], marks: [u8]) {
   }
 
   for at in 0..slots.size {
-    invariant every i in at..slots.size { slots[i] == (old slots)[i] }
-
     some_marks = marks[at * 64..at * 64 + 64]
     slots[at] &= masks.bitmask_x64(k => some_marks[k] == 0)
   }

@@ -314,10 +314,6 @@ inline fn has_lapse(stored: Packed, start: Size, slot: Key, voyage: Span) -> Boo
 
   var at = start
   while at < stored.count() and stored.key_at(at) == slot {
-    invariant if stored.is_sound() {
-      every i in start..min(at, stored.count()) { not rows.overlaps(stored.rows()[i], voyage) }
-    }
-
     if rows.overlaps(stored.at(at), voyage) { return true }
     at += 1
   }

@@ -96,6 +96,7 @@ proof fn probing_starts(
 
   claim has_asked(probe, if probe.allowed == 0 { 1 } else { 0 }, index, kinds, voyage)
 
+  // Someone who is in none of the first groups has missed too many already.
   prove every slot: Int {
     is_listed(probe.candidates, slot)
       == (gaps(index, kinds[..probe.allowed + 1], slot, voyage) <= probe.allowed)

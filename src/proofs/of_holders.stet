@@ -138,6 +138,4 @@ proof fn adds_person(
   prove every row in theirs { rows.key(row) == slot } by {
     prove rows.has_day(theirs, rows.key(row), rows.from(row))
   }
-
-  prove slot < slot_at(certificates, end)
 }

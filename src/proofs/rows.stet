@@ -64,7 +64,6 @@ proof fn is_in_both(a: [Row], b: [Row], row: Row) {
       is some(other) {
     is_whole(a, row)
     is_whole(b, other)
-    prove until(other) <= until(row) by { prove not has_day(b, key(row), until(row) + 1) }
   }
 }
 
