@@ -116,6 +116,27 @@ test "files that were joined into one are refused" with scenarios {
   })
 }
 
+const cut_off = "the file may be cut off after this line's last comma; "
+  + "if the certificate really never expires, end the line"
+
+test "a file that's cut off after a certificate's last comma is refused" with scenarios {
+  with_examples(() => {
+    before = dumps()
+    blank = each("", " ", "\t", `""`, `" "`)
+    cut = "{certificates}S4,TANKER,2026-01-01,2030-12-31\nS4,ABLE-DECK,2020-01-01,{blank}"
+    write_file("cut", cut)
+    for command in ["add db", "remove db", "add db berths.csv --remove"] {
+      for name in ["cut", "-"] {
+        expect run_command("{command} {name}", input: cut) == failure(1, "{name}:3: {cut_off}")
+      }
+    }
+
+    expect dumps() == before
+    _ = output_of("add db -", cut + each("\n", "\r\n"))
+    expect output_of("find db LUZON-AB").contains("qualified  S4")
+  })
+}
+
 test "whatever fails, an addition is saved whole or not at all" with scenarios {
   with_examples(() => {
     write_file("person", "seafarer,name\nS9,Nena")
