@@ -188,3 +188,34 @@ test "no line that could start a file is taken for a row of another" (
     panic("the joined files were accepted")
   }
 }
+
+// Returns a valid line, with its dates in any of the ways that they may be written.
+fn any_certificate(number: Size) -> Text {
+  dates = ["2020-01-01", sim.one_of(["2024-12-31", "2024-12-31", ""])].map(date => {
+    sim.one_of([Text(date), Text(date), " {date}\t", "\"{date}\"", "\" {date} \""])
+  })
+
+  "S{number},ABLE-DECK,{dates.join(",")}" + sim.one_of(["\n", "\n", "\r\n", "\n\n"])
+}
+
+test "wherever certificates are cut off, they're refused or are some of the whole file's" (
+  is_piped: Bool,
+  piece_bytes: u16,
+) {
+  header = "{Sheet.certificates.header}\n"
+  text = header + List.filled_by(6, n => any_certificate(n)).join("")
+  whole = parse(text).certificates
+  path: Path? = if is_piped { none } else { "file" }
+  for size in header.size..=text.size {
+    cut = text[..size]
+    Stdin.input = concat([cut])
+    Fs.files["file"] = concat([cut])
+    found = contents_of(read(path, "f", 1 + piece_bytes % 300)) catch Refused(e) {
+      expect e.reason.starts_with("f:{cut.count("\n") + 1}: ")
+      expect not ["\n", ",2024-12-31", "2024-12-31\t", `2024-12-31"`].any(end => cut.ends_with(end))
+      continue
+    }
+
+    expect found.certificates == whole.first_items(cut.count("ABLE-DECK"))
+  }
+}
