@@ -6,7 +6,6 @@
 - **May one certificate meet two requirements?** Here it may, if it's listed as a substitute, as a higher grade stands in for a lower one.
 - **Do substitutes differ from berth to berth?** Here one list serves all berths. It works in one direction, and a substitute's own substitutes don't count.
 - **How many is "a few"?** Two, unless `--missing` says otherwise.
-- **Should "never expires" be spelled out?** Here it's a blank `valid_until`, and a file's last line needs no line ending. So if a file or a pipe is cut just after a certificate's last comma, that certificate never expires, and its holder may be called qualified. Asking for a word, or for a last line ending, would catch that, but would refuse files that load today. A cut between two lines can't be noticed either way.
 - **Is a non-breaking space a space?** Here only ASCII spaces and tabs are dropped from around a cell. So `MEDICAL` with a non-breaking space after it is another certificate, which looks the same when it's printed. Dropping those too would strand any rows that are already saved with one.
 - **Must a copy that's made of hard links be safe to change?** Here it isn't. After `cp -al db copy` the two share a page file, and changing both damages the one that was changed first. That's reported, but its change is lost. Refusing to change a file that has two names would also stop a database whose linked copies are only read.
 
@@ -17,6 +16,7 @@
 4. When only full matches are wanted, probing starts with the requirement that has the fewest holders.
 5. A change is saved whole or not at all, and once it's reported as saved, no crash or power cut loses it.
 6. A damaged file is reported, and never gives a wrong answer.
+7. Wherever an added certificates file is cut off, nobody gains a day of cover that the whole file wouldn't give.
 
 ## Other rules that a user would notice
 - Ids and certificate names are compared exactly, case included, once the spaces around them in a file are dropped. No id or name may be blank or have a control character.

@@ -42,6 +42,8 @@ A file's header says which table it's for. Dates are like 2027-03-31, both ends 
 | requirements | `berth,certificate` |
 | substitutes | `certificate,substitute` |
 
+A file's last line needs no line ending, unless it's a certificate with a blank `valid_until` (spaces and `""` are blank too). That's refused, whether it's added or removed, since the file may have been cut off before the date. **A cut between lines, or inside the last name of another table, can't be noticed.**
+
 ## How it works
 Data is kept in checksummed pages. A change appends new pages, syncs them, and then replaces one catalog file, so a crash leaves the old data or the new. Writers take turns, and a query keeps the snapshot that it started with.
 
@@ -100,5 +102,5 @@ The proofs about answers stop at the files on one side, and at printing on the o
 - That a change is all or nothing, and lasts, through a simulated kill, power cut or disk failure at each file operation, and beside another command.
 - That the right files are synced and removed, that they keep their permissions, and that a failed change gives back its space.
 - That `find` beside a change or a compaction has the answer from before it or from after it, in a simulation and on a real disk.
-- Reading CSV and dates, whose quick versions are compared with plain ones, and refusing files that were joined.
+- Reading CSV and dates, whose quick versions are compared with plain ones, and refusing files that were joined or cut off.
 - The choice of method, reporting damage, and converting a database of the first release.

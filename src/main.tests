@@ -87,7 +87,7 @@ test "adding a seafarer or a berth that's there updates it" with scenarios {
 }
 
 table BadAddition | input: Str                       | message: Str {
-  no_seafarer     | "seafarer,certificate,valid_from,valid_until\nS0,BT,2027-01-01," | "there's no seafarer S0"
+  no_seafarer     | "seafarer,certificate,valid_from,valid_until\nS0,BT,2027-01-01,\n" | "there's no seafarer S0"
   no_berth        | "berth,certificate\nB0,BT"       | "there's no berth B0"
   two_names       | "seafarer,name\nS9,Other"        | "seafarer S9 is given twice, with different details"
   bad_row         | "berth,certificate\n\nLUZON-AB," | "-:3: certificate is blank"
@@ -140,7 +140,7 @@ test "a file that's cut off after a certificate's last comma is refused" with sc
 test "whatever fails, an addition is saved whole or not at all" with scenarios {
   with_examples(() => {
     write_file("person", "seafarer,name\nS9,Nena")
-    write_file("held", "{certificates}S9,MEDICAL,2027-01-01,")
+    write_file("held", "{certificates}S9,MEDICAL,2027-01-01,\n")
     check_all_or_nothing("add db person held", reads: ["dump db seafarers", "dump db certificates"])
   })
 }
@@ -443,7 +443,7 @@ fn with_first_release(scene: fn()) {
   with_tool(() => {
     for (name, contents) in first_release { write_file("old/{name}", contents) }
     write_file("person", "seafarer,name\nS0,Nena")
-    write_file("held", "{certificates}S0,MEDICAL,2027-01-01,")
+    write_file("held", "{certificates}S0,MEDICAL,2027-01-01,\n")
     scene()
   })
 }
@@ -480,13 +480,13 @@ test "whatever fails, converting the first release's database loses nothing" wit
 
 // Each is also given with all of those after it, in one change.
 table Mistake   | option: Str | input: Str                        | message: Str {
-  former_holder | "--remove"  | "seafarer,certificate,valid_from,valid_until\nT2,A,2027-01-01,\nT1,A,2027-01-01," | "there's no seafarer T1"
-  certificate   | "--remove"  | "seafarer,certificate,valid_from,valid_until\nS2,Z,2027-01-01,2027-01-01\nS1,A,2027-01-01," | "S2 has no Z certificate for 2027-01-01"
+  former_holder | "--remove"  | "seafarer,certificate,valid_from,valid_until\nT2,A,2027-01-01,\nT1,A,2027-01-01,\n" | "there's no seafarer T1"
+  certificate   | "--remove"  | "seafarer,certificate,valid_from,valid_until\nS2,Z,2027-01-01,2027-01-01\nS1,A,2027-01-01,\n" | "S2 has no Z certificate for 2027-01-01"
   requirement   | "--remove"  | "berth,certificate\nB1,A"         | "B1 doesn't require A"
   leaver        | "--remove"  | "seafarer,name\nT3,Nena"          | "there's no seafarer T3"
   former_berth  | "--remove"  | "berth,first_day,last_day\nB2,2027-01-01,2027-01-01" | "there's no berth B2"
   two_names     | ""          | "seafarer,name\nT4,Nena\nT4,Lito" | "seafarer T4 is given twice, with different details"
-  holder        | ""          | "seafarer,certificate,valid_from,valid_until\nT5,A,2027-01-01," | "there's no seafarer T5"
+  holder        | ""          | "seafarer,certificate,valid_from,valid_until\nT5,A,2027-01-01,\n" | "there's no seafarer T5"
   berth         | ""          | "berth,certificate\nB3,A"         | "there's no berth B3"
 }
 
@@ -503,7 +503,7 @@ test "of several mistakes, the same one is always reported" with scenarios {
 
 test "a voyage that's far from the others gets the right answer" with scenarios {
   with_examples(() => {
-    _ = output_of("add db -", "{certificates}S5,MEDICAL,2040-01-01,")
+    _ = output_of("add db -", "{certificates}S5,MEDICAL,2040-01-01,\n")
     _ = output_of("add db -", "berth,first_day,last_day\nLUZON-AB,2039-12-31,9999-12-31")
     expect output_of("find db LUZON-AB -m 3").contains("""
         missing 3  S5 Efren Bautista

@@ -21,7 +21,8 @@ pub data Refused { reason: Text }
 // Some lines of a file. If one of them has a problem, `lines` counts up to that one.
 pub data Parsed { batch: Batch = Batch {}, lines: Size = 0, problem: Text? = none }
 
-// Parses whole lines that come after the header. Tests turn `is_quick` off, to compare the two.
+// Parses whole lines that come after the header. Only a file's last line may have no ending. Tests
+// turn `is_quick` off, to compare the two.
 pub fn parse(sheet: Sheet, text: [u8], is_quick: Bool = true) -> Parsed {
   var parser = Parser.new(), quick = quick_rows.Reader.new()
   var out = Collector {}, position = Position {}
@@ -38,7 +39,9 @@ pub fn parse(sheet: Sheet, text: [u8], is_quick: Bool = true) -> Parsed {
     line = if rest is none { ended } else { ended.strip_suffix("\r") else ended }
     position = Position { at: text.size - (rest?.size else 0), lines: position.lines + 1 }
     {
-      if parser.read_row(line) { add_row(edit out, sheet, parser.rows.row) }
+      if parser.read_row(line) {
+        add_row(edit out, sheet, parser.rows.row, is_ended: rest is not none)
+      }
     } catch Refused(e) {
       return Parsed { lines: position.lines, problem: e.reason }
     }
@@ -88,7 +91,7 @@ pub inline fn may_end_header(cell: [u8]) -> Bool {
   last_columns.any(column => cell.equals_no_case_ascii(column))
 }
 
-fn add_row(edit out: Collector, sheet: Sheet, cells: [Text]) {
+fn add_row(edit out: Collector, sheet: Sheet, cells: [Text], is_ended: Bool) {
   // If files were joined, the rows that follow may be for another table.
   if cells.last() is some(last)
       and may_end_header(last.trim())
@@ -99,7 +102,7 @@ fn add_row(edit out: Collector, sheet: Sheet, cells: [Text]) {
   match (sheet, cells) {
     (:seafarers, [id, name]) => out.add_seafarer(label(id, "seafarer"), label(name, "name"))
     (:certificates, [id, kind, from, until]) => {
-      last = if until.trim().is_empty() { spans.last_day } else { day(until, "valid_until") }
+      last = expiry(until, is_ended)
       valid = span(day(from, "valid_from"), last)
       out.add_certificate(label(id, "seafarer"), label(kind, "certificate"), valid)
     }
@@ -124,6 +127,16 @@ fn label(cell: Str, column: Str) -> Str {
   }
 
   text
+}
+
+// A blank never expires, but it's also what's left of a date if the file is cut off before it.
+fn expiry(cell: Str, is_line_ended: Bool) -> Day {
+  if not cell.trim().is_empty() { return day(cell, "valid_until") }
+  if is_line_ended { return spans.last_day }
+  fail Refused {
+    reason: "the file may be cut off after this line's last comma; "
+      + "if the certificate really never expires, end the line",
+  }
 }
 
 fn day(cell: Str, column: Str) -> Day {

@@ -16,7 +16,7 @@ def muster(*arguments, given=""):
 
 
 def add(database, header, rows):
-    muster("add", database, "-", given="\n".join([header, *rows]))
+    muster("add", database, "-", given="\n".join([header, *rows, ""]))
 
 
 def day(number):
