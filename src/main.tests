@@ -1,4 +1,5 @@
 // These tests run the real main on a simulated machine.
+import file_details
 import server/scenarios {
   CommandResult, check_all_or_nothing, check_concurrent, main_host, read_file, read_file_bytes,
   run_command, write_file,
@@ -513,5 +514,30 @@ test "a voyage that's far from the others gets the right answer" with scenarios 
 
       """)
     expect output_of("verify db") == "ok\n"
+  })
+}
+
+// Does what `cp -al` does.
+fn link(from: Path, to: Path) {
+  io.make_folders(to)
+  for name in io.list_names(from) { file_details.make_hard_link("{from}/{name}", "{to}/{name}") }
+}
+
+test "a change to a linked copy, even a refused one, leaves the database whole" with scenarios {
+  with_examples(() => {
+    before = output_of("dump db seafarers")
+    link("db", "copy")
+    _ = output_of("add db -", "seafarer,name\nS6,Nena")
+    is_refused = each(false, true)
+    outcome = run_command(
+      if is_refused { "remove copy -" } else { "add copy -" },
+      input: "seafarer,name\nS7,Lito",
+    )
+
+    expect outcome
+      == if is_refused { failure(1, "there's no seafarer S7") } else { CommandResult {} }
+    for folder in ["db", "copy"] { expect output_of("verify {folder}") == "ok\n" }
+    expect output_of("dump db seafarers") == "{before}S6,Nena\n"
+    expect output_of("dump copy seafarers") == if is_refused { before } else { "{before}S7,Lito\n" }
   })
 }
