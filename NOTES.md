@@ -7,7 +7,6 @@
 - **Do substitutes differ from berth to berth?** Here one list serves all berths. It works in one direction, and a substitute's own substitutes don't count.
 - **How many is "a few"?** Two, unless `--missing` says otherwise.
 - **Is a non-breaking space a space?** Here only ASCII spaces and tabs are dropped from around a cell. So `MEDICAL` with a non-breaking space after it is another certificate, which looks the same when it's printed. Dropping those too would strand any rows that are already saved with one.
-- **Must a copy that's made of hard links be safe to change?** Here it isn't. After `cp -al db copy` the two share a page file, and changing both damages the one that was changed first. That's reported, but its change is lost. Refusing to change a file that has two names would also stop a database whose linked copies are only read.
 
 ## Rules that must always hold
 1. Nobody is called qualified unless every requirement is covered on every day of the voyage. Duplicates never make up for a missing certificate.
@@ -17,6 +16,7 @@
 5. A change is saved whole or not at all, and once it's reported as saved, no crash or power cut loses it.
 6. A damaged file is reported, and never gives a wrong answer.
 7. Wherever an added certificates file is cut off, nobody gains a day of cover that the whole file wouldn't give.
+8. Nothing done to one database changes or damages a copy of it.
 
 ## Other rules that a user would notice
 - Ids and certificate names are compared exactly, case included, once the spaces around them in a file are dropped. No id or name may be blank or have a control character.
@@ -32,6 +32,7 @@
 - `dump` lists seafarers in the order of the changes that added them, and then by id. It lists certificates by name, and then in that order.
 - Berths are answered independently, so one person may qualify for several at the same time.
 - Any file in a database's folder that's named `pages-` and a number is taken to be the database's, and is removed if it isn't in use.
+- A change to a linked copy first copies every page that's in use, so it reports damage in any of them. If it's refused or fails, the copy stays linked, and the next change takes as long.
 - Changes and compactions keep the files' permissions and group, and their owner if root runs them.
 - `init` leaves an existing database as it is, and `invent` refuses a folder that exists.
 - If `find` meets damage partway, it has printed only whole berths, and exits with 3.

@@ -47,6 +47,8 @@ A file's last line needs no line ending, unless it's a certificate with a blank 
 ## How it works
 Data is kept in checksummed pages. A change appends new pages, syncs them, and then replaces one catalog file, so a crash leaves the old data or the new. Writers take turns, and a query keeps the snapshot that it started with.
 
+A copy that's made of hard links, as by `cp -al` while no change is running, behaves as an ordinary copy does. A change to a database that shares its page file moves to a new one, so the first change after linking takes the time and space of a compaction too.
+
 Seafarers are divided by id into *shards* of about 32,000, which all cores load, change and search side by side. A few new certificates go in one small page of each shard, which readers merge with the rest. Any other change to a shard's people or certificates builds that shard again.
 
 A shard's index has each certificate's holders, counting substitutes, and the days on which their cover lapses. It leaves out the days before the first voyage and after the last, so most holders take one bit. A voyage outside those days, or a change of substitutes, makes the index again. From its counts, each berth gets the method that looks cheapest:
@@ -84,7 +86,8 @@ These hold for every input, of calls that return. The lemmas are in src/proofs/.
 - **Qualified means covered on every day.** From such indexes, counting, bitmaps and probing each put a shard's people in the right tiers. Tier N has everyone who lacks exactly N requirements on some day of the voyage, and nobody else, for each N up to `--missing`. So the qualified are just those who lack none, which is everyone if the berth has no requirements. That includes the bitmaps that berths share, and holds whatever is in the pages that probing skips. (src/methods.stet)
 - **A holder's gap has exactly the days that aren't covered,** in order, and no stretch is cut in two. (src/gaps.stet)
 - **Probing starts with the rarest requirement.** A berth's plan has just its requirements, in order of the catalog's holder counts, fewest first. For full matches, probing starts with the first, and takes no other's list whole. (src/plans.stet, src/executor.stet, src/methods.stet)
-- **Saving is done in the right order.** `add` and `remove` succeed only after a commit, which syncs the page file and then saves the catalog. Only `init` saves a catalog in any other way, and only where there's no database. A compaction writes to a page file with a higher number, and clears away the others only after it has committed that one. (src/store.stet, src/main.stet)
+- **Saving is done in the right order.** `add` and `remove` succeed only after a commit, which syncs the page file and then saves the catalog. Only `init` saves a catalog in any other way, and only where there's no database. A compaction, or a change to a linked copy, writes to a page file with a higher number, and clears away the others only after it has committed that one. (src/store.stet, src/main.stet)
+- **A page file that's there is only cut or added to after the check for linked copies has found none.** The check itself is only tested. (src/page_file.stet, src/main.stet)
 - **`find` prints nothing until it has found every berth that it was asked about.** (src/main.stet)
 
 The proofs about answers stop at the files on one side, and at printing on the other. They take it as given that the page which a query reads for a kind was written from that kind's certificates and its substitutes', for the shard's present people and the catalog's horizon, and that the recent certificates which are merged with it are the rest. They end with people's positions in a shard, and with days as numbers.
@@ -101,6 +104,7 @@ The proofs about answers stop at the files on one side, and at printing on the o
 - Whole answers, and so both of those, are compared with day-by-day models. src/executor.tests has histories of 5 people and of about 200, and test/reference.py has 5,000.
 - That a change is all or nothing, and lasts, through a simulated kill, power cut or disk failure at each file operation, and beside another command.
 - That the right files are synced and removed, that they keep their permissions, and that a failed change gives back its space.
+- That linked copies have the same answers as ordinary ones, whatever is done to either, through faults and at the same time.
 - That `find` beside a change or a compaction has the answer from before it or from after it, in a simulation and on a real disk.
 - Reading CSV and dates, whose quick versions are compared with plain ones, and refusing files that were joined or cut off.
 - The choice of method, reporting damage, and converting a database of the first release.

@@ -9,7 +9,7 @@ import ./dump
 import ./executor { Question }
 import ./intake
 import ./invent { Agency }
-import ./page_file { Damaged }
+import ./page_file { Damaged, PageFile }
 import ./plans { Method }
 import ./records { Refused, Sheet }
 import ./report
@@ -17,6 +17,9 @@ import ./store
 
 // No command can save a catalog without syncing its pages. `create` writes no pages.
 claim never uses store.save_catalog except [store.commit, store.create]
+
+// No command can write in a page file that's there without asking whether a copy shares it.
+claim never uses io.open_to_write except [PageFile.open_to_append]
 
 // Finds the seafarers who hold every certificate that a berth requires.
 type Command =

@@ -1,6 +1,7 @@
 // A file of checksummed pages. Pages are only ever added at its end, so whatever a catalog points
 // to stays as it is, for readers who are still using it and for a restart after a crash.
 import crc
+import file_details
 import io
 
 // A disk may spoil a whole block if the power fails while it writes a part of it.
@@ -23,19 +24,35 @@ pub type PageFile { file: io.File, pub readonly end: Size, unsaved: List<u8>? = 
 // `end` is the size that the file had at the last commit.
 pub fn PageFile.open(path: Path, end: Size) -> PageFile {
   file = io.open(path) catch io.Error { reason: :missing, .. } { fail missing() }
-  if file.size() < end { fail cut_short() }
+  details = file_details.metadata_of(file)
+  if details.size < end { fail cut_short() }
+  if details.links > 1 { file.lock(shared: true) }  // See `is_shared`.
   PageFile { file, end, unsaved: [] }
 }
 
-// Drops whatever an unfinished change left after `end`, and starts on a fresh block.
-pub fn PageFile.open_to_append(path: Path, end: Size) -> PageFile {
+// Drops whatever an unfinished change left after `end`, and starts on a fresh block. Returns none
+// if the file is shared with a copy of the database, whose pages may be what's after `end`.
+pub fn PageFile.open_to_append(path: Path, end: Size) -> PageFile? {
+  claim before io.File.resize(_, _) { is_shared returned false }
+  claim if succeeds and result is not none { is_shared returned false }
+
   file = io.open_to_write(path, create: false) catch io.Error { reason: :missing, .. } {
     fail missing()
   }
 
   if file.size() < end { fail cut_short() }
+  if is_shared(file) { return none }
   file.resize(end)
   PageFile { file, end: end.round_up(block_bytes) }
+}
+
+// A copy that's made of hard links has another name for the file. Its queries may still be reading
+// after it has given up that name, so they hold a lock.
+fn is_shared(file: io.File) -> Bool {
+  if file_details.metadata_of(file).links > 1 { return true }
+  file.lock(wait: 0s) catch io.Error { reason: :busy, .. } { return true }
+  file.unlock()
+  false
 }
 
 // Makes an empty file, in place of any that has this name. If it's to take over from another, it

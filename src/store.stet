@@ -1,6 +1,9 @@
 // A database is a folder with two files. `pages-N` has the rows, and `catalog` says which of its
 // pages make up each table. A change adds pages, syncs them, and then replaces the catalog in one
 // step. So a crash leaves the old tables or the new ones, and there's never anything to replay.
+//
+// A copy that's made of hard links shares both files. The catalog is never written in place, and a
+// change moves to a page file of its own before it adds any pages.
 import bytes { Bytes }
 import crc
 import io
@@ -59,9 +62,24 @@ pub fn change<E>(folder: Path, work: fn(edit Database) fails E) {
   // A change is never reported as saved unless it was committed.
   claim if succeeds { commit returned _ }
 
+  // If it moves to a new page file, it does so as a compaction does.
+  claim before remove_other_page_files(_, kept) { commit(generation: kept) returned _ }
+  claim before start_page_file(_, new, _) {
+    last read_catalog returned catalog and new > catalog.generation
+  }
+
+  claim never uses io.remove except [start_page_file, drop_uncommitted, remove_other_page_files]
+
   _lock = lock(folder, shared: false)
   catalog = read_catalog(folder)
-  file = PageFile.open_to_append(page_path(folder, catalog.generation), catalog.end)
+  file = PageFile.open_to_append(page_path(folder, catalog.generation), catalog.end) else {
+    generation = commit_to_new_file(folder, catalog, work)
+
+    // It's saved, and `compact` tries again.
+    remove_other_page_files(folder, generation) catch _ {}
+    return
+  }
+
   var database = Database { schema: catalog.schema, file }
   {
     legacy.convert(edit database)
@@ -90,18 +108,31 @@ pub fn compact(folder: Path, is_forced: Bool) {
   is_due = is_forced or catalog.end - used > max(used, min_unused_bytes)
   if not is_due and page_file_names(folder).size == 1 { return }
 
+  generation = commit_to_new_file(folder, catalog, (edit _) => {})
+  remove_other_page_files(folder, generation)
+}
+
+// Copies the pages that are in use to a new file, and commits them with what `work` does there. The
+// old file is only read. Returns the new one's generation.
+fn commit_to_new_file<E>(
+  folder: Path,
+  take catalog: Catalog,
+  work: fn(edit Database) fails E,
+) -> Size {
   generation = catalog.generation + 1
-  var database = open_to_read(folder, catalog)
+  present = open_to_read(folder, catalog)
   {
-    var file = start_page_file(folder, generation, replacing: catalog.generation)
-    database.schema.move(database.file, edit file)
-    commit(folder, generation, database.schema, file)
+    file = start_page_file(folder, generation, replacing: catalog.generation)
+    var database = Database { schema: take present.schema, file }
+    database.schema.move(present.file, edit database.file)
+    work(edit database)
+    commit(folder, generation, database.schema, database.file)
   } catch e {
     drop_uncommitted(folder)
     fail e
   }
 
-  remove_other_page_files(folder, generation)
+  generation
 }
 
 fn start_page_file(folder: Path, generation: Size, replacing: Size) -> PageFile {

@@ -10,7 +10,7 @@ fn access_to(path: Path) -> (Int, Int, Int) {
   (details.mode, details.user, details.group)
 }
 
-test "compaction doesn't change who may read or write the files" {
+test "a new page file doesn't change who may read or write the files" {
   create("db")
   (mode, user, group) = each((0o600, 0, 0), (0o660, 1000, 50))
   for name in io.list_names("db") {
@@ -18,7 +18,9 @@ test "compaction doesn't change who may read or write the files" {
     file_details.chown("db/{name}", user, group)
   }
 
-  compact("db", is_forced: true)
+  step = each(Step.compaction, :change)
+  if step is :change { file_details.make_hard_link("db/pages-1", "copy") }
+  take_step(step)
   expect io.list_names("db") == ["catalog", "pages-2"]
   for name in io.list_names("db") { expect access_to("db/{name}") == (mode, user, group) }
 }
@@ -42,6 +44,7 @@ fn take_step(step: Step) {
 test "whatever fails, a step that saves nothing leaves the files as they were" {
   create("db")
   change("db", (edit database) => set_substitute(edit database, "B"))
+  if each(false, true) { file_details.make_hard_link("db/pages-1", "copy") }
   before = copy Fs.files
   step = each(Step.all)
 
@@ -56,4 +59,17 @@ test "whatever fails, a step that saves nothing leaves the files as they were" {
 
   take_step(step) catch _ {}
   expect Fs.files == before or Fs.files["db/catalog"] != before["db/catalog"]
+}
+
+test "a change stays in a page file that isn't shared, even beside a query" {
+  create("db")
+  if each(false, true) {
+    file_details.make_hard_link("db/pages-1", "copy")
+    _ = open("db")
+    io.remove("copy")
+  }
+
+  _query = open("db")
+  take_step(:change)
+  expect io.list_names("db") == ["catalog", "pages-1"]
 }

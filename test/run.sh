@@ -40,6 +40,20 @@ for _ in $(seq 30); do
 done
 wait $writer
 
+# Copies that are made of hard links take changes at the same time, or are killed, independently.
+for copy in linked killed; do cp -al db $copy; done
+timeout -s KILL 0.02 "$PROGRAM" add killed revoked.csv || true
+"$PROGRAM" add linked revoked.csv &
+writer=$!
+printf 'seafarer,name\nNEW1,Lito\n' | "$PROGRAM" add db -
+wait $writer
+"$PROGRAM" dump db seafarers | grep -qx NEW1,Lito
+"$PROGRAM" dump linked seafarers | grep -qx NEW1,Nena
+test "$("$PROGRAM" find linked --missing 0 | cksum)" = "$before"
+test "$("$PROGRAM" find db --missing 0 | sed 's/ NEW1 Lito$/ NEW1 Nena/' | cksum)" = "$after"
+for copy in db linked killed; do test "$("$PROGRAM" verify $copy)" = ok; done
+rm -r linked killed
+
 # A writer that's killed has removed all of its rows or none.
 head -n 200001 crew/seafarers.csv > leavers.csv
 for delay in 0.01 0.02 0.03 0.04 0.05 0.1 0.2 0.3 0.5; do
