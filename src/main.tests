@@ -139,6 +139,16 @@ test "a file that's cut off after a certificate's last comma is refused" with sc
   })
 }
 
+test "a certificate's name that ends with an invisible space is refused" with scenarios {
+  with_examples(() => {
+    before = dumps()
+    write_file("pasted", "{certificates}S4,TANKER,2020-01-01,\nS4,ABLE-DECK\u{a0} ,2020-01-01,\n")
+    expect run_command("add db pasted")
+      == failure(1, "pasted:3: certificate begins or ends with an invisible space")
+    expect dumps() == before
+  })
+}
+
 test "whatever fails, an addition is saved whole or not at all" with scenarios {
   with_examples(() => {
     write_file("person", "seafarer,name\nS9,Nena")
