@@ -219,3 +219,58 @@ test "wherever certificates are cut off, they're refused or are some of the whol
     expect found.certificates == whole.first_items(cut.count("ABLE-DECK"))
   }
 }
+
+const invisible: List<Text> = ["\u{a0}", "\u{2007}", "\u{202f}", "\u{200b}", "\u{feff}"]
+
+type Place = start | inside | end | alone
+
+// Returns a sample row with a space put in one of its cells, which is written in any way.
+fn row_with(sheet: Sheet, column: Size, space: Str, place: Place) -> Text {
+  var cells = sample_rows[Int(sheet)].trim().split(',').map(cell => Text(cell))
+  cell = match place {
+    :start => "{space}{cells[column]}"
+    :inside => "{cells[column]}{space}ñ"
+    :end => "{cells[column]}{space}"
+    :alone => Text(space)
+  }
+
+  cells[column] = sim.one_of([cell, cell, " {cell}\t", "\"{cell}\"", "\" {cell} \""])
+  cells.join(",") + "\n"
+}
+
+table Label   | sheet: Sheet  | column: Size {
+  seafarer    | :seafarers    | 0
+  name        | :seafarers    | 1
+  holder      | :certificates | 0
+  held        | :certificates | 1
+  berth       | :berths       | 0
+  requiring   | :requirements | 0
+  required    | :requirements | 1
+  substituted | :substitutes  | 0
+  substitute  | :substitutes  | 1
+}
+
+test "nothing that's matched by name is added with an invisible space at either end" (
+  rows_before: u8,
+  piece_bytes: u16,
+) {
+  (space, path) = (sim.one_of(invisible), sim.one_of<Path?>(["file", none]))
+  for label in Label.all {
+    for place in Place.all {
+      (sheet, sample) = (label.sheet, sample_rows[Int(label.sheet)])
+      before = rows_before % 20
+      row = row_with(sheet, label.column, space, place)
+      Stdin.input = concat([any_file(sheet, before), row, sample.repeat(10)])
+      Fs.files["file"] = Stdin.input
+      is_allowed = label is :name or place is :inside
+      _ = read(path, "f", 1 + piece_bytes % 900) catch Refused(e) {
+        column = sheet.header.split(',').list()[label.column]
+        expect e.reason == "f:{before + 2}: {column} begins or ends with an invisible space"
+        expect not is_allowed
+        continue
+      }
+
+      expect is_allowed
+    }
+  }
+}
