@@ -6,7 +6,6 @@
 - **May one certificate meet two requirements?** Here it may, if it's listed as a substitute, as a higher grade stands in for a lower one.
 - **Do substitutes differ from berth to berth?** Here one list serves all berths. It works in one direction, and a substitute's own substitutes don't count.
 - **How many is "a few"?** Two, unless `--missing` says otherwise.
-- **Is a non-breaking space a space?** Here only ASCII spaces and tabs are dropped from around a cell. So `MEDICAL` with a non-breaking space after it is another certificate, which looks the same when it's printed. Dropping those too would strand any rows that are already saved with one.
 
 ## Rules that must always hold
 1. Nobody is called qualified unless every requirement is covered on every day of the voyage. Duplicates never make up for a missing certificate.
@@ -20,6 +19,7 @@
 
 ## Other rules that a user would notice
 - Ids and certificate names are compared exactly, case included, once the spaces around them in a file are dropped. No id or name may be blank or have a control character.
+- An id or a certificate's name that was saved with an invisible space at an end can't be named in a new row. Its rows can be removed, and added again without the space.
 - A file has one header. A later line that is any table's header is refused, so that joined files can't put rows in the wrong table.
 - Certificate names aren't declared. A requirement that nobody holds is a gap for everyone.
 - A certificate needs its seafarer, and a requirement its berth, in the database or in the same change.

@@ -44,6 +44,8 @@ A file's header says which table it's for. Dates are like 2027-03-31, both ends 
 
 A file's last line needs no line ending, unless it's a certificate with a blank `valid_until` (spaces and `""` are blank too). That's refused, whether it's added or removed, since the file may have been cut off before the date. **A cut between lines, or inside the last name of another table, can't be noticed.**
 
+A row can't be added if a seafarer's id, a berth's id or a certificate's name begins or ends with an invisible space (U+00A0, U+2007, U+202F, U+200B or U+FEFF), as pasting from a web page may leave. Those are allowed inside a cell and in a person's name, and rows that were saved with one still work and can be removed. **Other names that look alike count as different,** such as two that differ by a space inside them, or by a letter from another alphabet.
+
 ## How it works
 Data is kept in checksummed pages. A change appends new pages, syncs them, and then replaces one catalog file, so a crash leaves the old data or the new. Writers take turns, and a query keeps the snapshot that it started with.
 
@@ -106,5 +108,5 @@ The proofs about answers stop at the files on one side, and at printing on the o
 - That the right files are synced and removed, that they keep their permissions, and that a failed change gives back its space.
 - That linked copies have the same answers as ordinary ones, whatever is done to either, through faults and at the same time.
 - That `find` beside a change or a compaction has the answer from before it or from after it, in a simulation and on a real disk.
-- Reading CSV and dates, whose quick versions are compared with plain ones, and refusing files that were joined or cut off.
+- Reading CSV and dates, whose quick versions are compared with plain ones, and refusing files that were joined or cut off, and invisible spaces.
 - The choice of method, reporting damage, and converting a database of the first release.

@@ -10,10 +10,10 @@ with Fs, Disk, FileInfo, FileControl = FakeDisk.new()
 
 fn sample() -> Database {
   var database = Database { schema: Schema {}, file: PageFile.create("pages") }
-  var batch = records.parse(:seafarers, "S1,Ana").batch
-  batch.append(records.parse(:certificates, "S1,BT,2027-01-01,2027-01-09").batch)
-  batch.append(records.parse(:berths, "B1,2027-01-01,2027-01-09").batch)
-  batch.append(records.parse(:requirements, "B1,BT").batch)
+  var batch = records.parse(:seafarers, "S1,Ana", :add).batch
+  batch.append(records.parse(:certificates, "S1,BT,2027-01-01,2027-01-09", :add).batch)
+  batch.append(records.parse(:berths, "B1,2027-01-01,2027-01-09", :add).batch)
+  batch.append(records.parse(:requirements, "B1,BT", :add).batch)
   changes.apply(edit database, Batch {}, batch)
   database
 }

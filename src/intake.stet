@@ -3,7 +3,7 @@
 import cores
 import io
 import ./batches { Batch }
-import ./records { Parsed, Parser, Refused, Sheet }
+import ./records { Parsed, Parser, Purpose, Refused, Sheet }
 
 // A piece of this size stays in a core's cache while it's parsed.
 const default_piece_bytes = 1 << 18
@@ -17,12 +17,17 @@ type PieceBytes = Int where 1 <= it <= default_piece_bytes
 data Progress { name: Text, lines: Size, batch: Batch = Batch {} }
 
 // Reads a file, or standard input if there's no path. `name` is for messages.
-pub fn read(path: Path?, name: Str, piece_bytes: PieceBytes = default_piece_bytes) -> Batch {
-  some(named) = path else return read_stream(io.stdin(), name, piece_bytes)
+pub fn read(
+  path: Path?,
+  name: Str,
+  purpose: Purpose,
+  piece_bytes: PieceBytes = default_piece_bytes,
+) -> Batch {
+  some(named) = path else return read_stream(io.stdin(), name, purpose, piece_bytes)
   file = io.open(named)
   var reader = file.reader()
-  size = reader.size() else return read_stream(reader, name, piece_bytes)
-  if size <= piece_bytes { return read_stream(reader, name, piece_bytes) }
+  size = reader.size() else return read_stream(reader, name, purpose, piece_bytes)
+  if size <= piece_bytes { return read_stream(reader, name, purpose, piece_bytes) }
 
   var progress = Progress { name, lines: 0 }
   sheet = read_header(edit reader, edit progress)
@@ -32,7 +37,7 @@ pub fn read(path: Path?, name: Str, piece_bytes: PieceBytes = default_piece_byte
     starts,
     :in_order,
     progress,
-    start => parse_piece(file, sheet, start, min(start + piece_bytes, size), size),
+    start => parse_piece(file, sheet, purpose, start, min(start + piece_bytes, size), size),
     (edit so_far, take parsed) => so_far.add(parsed),
   )
 
@@ -40,18 +45,25 @@ pub fn read(path: Path?, name: Str, piece_bytes: PieceBytes = default_piece_byte
 }
 
 // Parses the lines that begin from `start` up to `end`. The header comes before them.
-fn parse_piece(file: io.File, sheet: Sheet, start: Size, end: Size, size: Size) -> Parsed {
+fn parse_piece(
+  file: io.File,
+  sheet: Sheet,
+  purpose: Purpose,
+  start: Size,
+  end: Size,
+  size: Size,
+) -> Parsed {
   var bytes = read_part(file, start - 1, min(end + overlap, size))
   first = bytes[..end - start].find('\n') else return Parsed {}
   var searched = end - start
   loop {
     if bytes[searched..].find('\n') is some(at) {
-      return records.parse(sheet, bytes[first + 1..searched + at + 1])
+      return records.parse(sheet, bytes[first + 1..searched + at + 1], purpose)
     }
 
     searched = bytes.size
     next = start - 1 + searched
-    if next == size { return records.parse(sheet, bytes[first + 1..]) }
+    if next == size { return records.parse(sheet, bytes[first + 1..], purpose) }
     bytes.append(read_part(file, next, min(next + searched, size)))
   }
 }
@@ -63,19 +75,24 @@ fn read_part(file: io.File, start: Int, end: Int) -> List<u8> {
 
 data Stream { reader: io.Reader, piece_bytes: PieceBytes }
 
-fn read_stream(take input: io.Reader, name: Str, piece_bytes: PieceBytes) -> Batch {
+fn read_stream(
+  take input: io.Reader,
+  name: Str,
+  purpose: Purpose,
+  piece_bytes: PieceBytes,
+) -> Batch {
   var stream = Stream { reader: input, piece_bytes }, progress = Progress { name, lines: 0 }
   sheet = read_header(edit stream.reader, edit progress)
 
   // Most inputs are one piece, which isn't worth starting the cores for.
-  if stream.next() is some(piece) { progress.add(records.parse(sheet, piece)) }
+  if stream.next() is some(piece) { progress.add(records.parse(sheet, piece, purpose)) }
   if stream.reader.fill(1) == 0 { return take progress.batch }
   (done, _) = cores.fold_stream(
     stream,
     Stream.next,
     :in_order,
     progress,
-    piece => records.parse(sheet, piece),
+    piece => records.parse(sheet, piece, purpose),
     (edit so_far, take parsed) => so_far.add(parsed),
   )
 

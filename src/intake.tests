@@ -31,7 +31,7 @@ fn contents_of(batch: Batch) -> Contents {
 
 fn parse(text: [u8], piece_bytes: PieceBytes = 1000) -> Contents {
   Fs.files["file"] = copy text
-  contents_of(read("file", "file", piece_bytes))
+  contents_of(read("file", "file", :add, piece_bytes))
 }
 
 fn refusal(text: Str) -> Text {
@@ -118,16 +118,17 @@ test "a file that's read quickly, in pieces, has what the plain parser finds" (
   piece_bytes: u16,
   trimmed: u8,
 ) {
+  purpose = each(Purpose.all)
   sheet: Sheet = if is_roster { :seafarers } else { :certificates }
   var body = concat([List.filled_by(30, _ => any_line(sheet, has_mistakes)).join("")])
   body.truncate(body.size - trimmed % 3)
-  plain = records.parse(sheet, body, is_quick: false)
+  plain = records.parse(sheet, body, purpose, is_quick: false)
   text = concat(["\n{sheet.header}\n", body])
   Stdin.input = text
   Fs.files["file"] = text
   paths: List<Path?> = ["file", none]
   for path in paths {
-    found = read(path, "f", 1 + piece_bytes % 900) catch Refused(e) {
+    found = read(path, "f", purpose, 1 + piece_bytes % 900) catch Refused(e) {
       expect e.reason == "f:{plain.lines + 2}: {plain.problem else "nothing"}"
       continue
     }
@@ -142,8 +143,8 @@ test "the quick reader takes no line that the plain one refuses" {
     for byte in [u8(0), '\n', '\r', ' ', '"', ',', '9', 0x7f, 0xc3] {
       var text = concat([row.repeat(8)])
       text[row.size + at] = byte
-      quick = records.parse(:certificates, text)
-      plain = records.parse(:certificates, text, is_quick: false)
+      quick = records.parse(:certificates, text, :add)
+      plain = records.parse(:certificates, text, :add, is_quick: false)
       expect (quick.lines, quick.problem) == (plain.lines, plain.problem)
       expect contents_of(quick.batch) == contents_of(plain.batch)
     }
@@ -180,7 +181,7 @@ test "no line that could start a file is taken for a row of another" (
   Fs.files["file"] = concat([start, rest])
   paths: List<Path?> = ["file", none]
   for path in paths {
-    _ = read(path, "f", 1 + piece_bytes % 900) catch Refused(e) {
+    _ = read(path, "f", :add, 1 + piece_bytes % 900) catch Refused(e) {
       expect e.reason.starts_with("f:{Int(row_count) + 2}: ")
       continue
     }
@@ -210,7 +211,7 @@ test "wherever certificates are cut off, they're refused or are some of the whol
     cut = text[..size]
     Stdin.input = concat([cut])
     Fs.files["file"] = concat([cut])
-    found = contents_of(read(path, "f", 1 + piece_bytes % 300)) catch Refused(e) {
+    found = contents_of(read(path, "f", :add, 1 + piece_bytes % 300)) catch Refused(e) {
       expect e.reason.starts_with("f:{cut.count("\n") + 1}: ")
       expect not ["\n", ",2024-12-31", "2024-12-31\t", `2024-12-31"`].any(end => cut.ends_with(end))
       continue
@@ -254,6 +255,7 @@ test "nothing that's matched by name is added with an invisible space at either 
   rows_before: u8,
   piece_bytes: u16,
 ) {
+  purpose = each(Purpose.all)
   (space, path) = (sim.one_of(invisible), sim.one_of<Path?>(["file", none]))
   for label in Label.all {
     for place in Place.all {
@@ -262,8 +264,8 @@ test "nothing that's matched by name is added with an invisible space at either 
       row = row_with(sheet, label.column, space, place)
       Stdin.input = concat([any_file(sheet, before), row, sample.repeat(10)])
       Fs.files["file"] = Stdin.input
-      is_allowed = label is :name or place is :inside
-      _ = read(path, "f", 1 + piece_bytes % 900) catch Refused(e) {
+      is_allowed = label is :name or place is :inside or purpose is :remove
+      _ = read(path, "f", purpose, 1 + piece_bytes % 900) catch Refused(e) {
         column = sheet.header.split(',').list()[label.column]
         expect e.reason == "f:{before + 2}: {column} begins or ends with an invisible space"
         expect not is_allowed

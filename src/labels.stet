@@ -173,5 +173,12 @@ pub fn may_have(char: Char) -> Bool {
   char != '\t' and char != '\n' and not char.is_unsafe_to_print()
 }
 
+const invisible_spaces: List<Text> = ["\u{a0}", "\u{2007}", "\u{202f}", "\u{200b}", "\u{feff}"]
+
+// Such a label looks just like the one without the space, but doesn't match it.
+pub fn has_invisible_end(label: Str) -> Bool {
+  invisible_spaces.any(space => label.starts_with(space) or label.ends_with(space))
+}
+
 // Labels are checked as they're read from CSV, so this loses nothing.
 pub fn text(label: [u8]) -> Text { label.utf8_lossy() }

@@ -11,7 +11,7 @@ import ./intake
 import ./invent { Agency }
 import ./page_file { Damaged, PageFile }
 import ./plans { Method }
-import ./records { Refused, Sheet }
+import ./records { Purpose, Refused, Sheet }
 import ./report
 import ./store
 
@@ -95,7 +95,7 @@ fn change(folder: Path, to_remove: [cli.FileOrDash], to_add: [cli.FileOrDash]) {
   // A failure to save is never passed over.
   claim if succeeds { store.change returned _ }
 
-  (removed, added) = (read_batch(to_remove), read_batch(to_add))
+  (removed, added) = (read_batch(to_remove, :remove), read_batch(to_add, :add))
   store.change(folder, (edit database) => changes.apply(edit database, removed, added))
   store.compact(folder, is_forced: false) catch failure {
     reason = match failure {
@@ -109,9 +109,9 @@ fn change(folder: Path, to_remove: [cli.FileOrDash], to_add: [cli.FileOrDash]) {
   }
 }
 
-fn read_batch(files: [cli.FileOrDash]) -> Batch {
+fn read_batch(files: [cli.FileOrDash], purpose: Purpose) -> Batch {
   var batch = Batch {}
-  for file in files { batch.append(intake.read(file.path(), file.text())) }
+  for file in files { batch.append(intake.read(file.path(), file.text(), purpose)) }
   batch
 }
 

@@ -149,6 +149,32 @@ test "a certificate's name that ends with an invisible space is refused" with sc
   })
 }
 
+test "rows that were saved with invisible spaces are answered, dumped and removed" with scenarios {
+  with_examples(() => {
+    before = dumps()
+    files = [
+      "seafarer,name\nS6\u{200b},Nena\n",
+      "{certificates}S6\u{200b},POLAR\u{a0},2020-01-01,\n",
+      "berth,first_day,last_day\n\u{202f}ICE,2027-03-01,2027-03-07\n",
+      "berth,certificate\n\u{202f}ICE,POLAR\u{a0}\n",
+      "certificate,substitute\nPOLAR\u{a0},\"\u{feff}ARCTIC\"\n",
+    ]
+
+    // This saves them as an earlier release did.
+    for sheet in Sheet.all {
+      write_file(sheet.name, files[Int(sheet)])
+      saved = intake.read("./{sheet.name}", sheet.name, :remove)
+      store.change("db", (edit database) => changes.apply(edit database, Batch {}, saved))
+    }
+
+    expect output_of("find db \u{202f}ICE -m 0").ends_with("qualified  S6\u{200b} Nena\n")
+    for at, dumped in dumps() { expect dumped.lines().has(files[at].lines()[1]) }
+    _ = output_of("remove db certificates requirements substitutes")
+    _ = output_of("add db berths.csv --remove seafarers --remove berths")
+    expect dumps() == before
+  })
+}
+
 test "whatever fails, an addition is saved whole or not at all" with scenarios {
   with_examples(() => {
     write_file("person", "seafarer,name\nS9,Nena")

@@ -96,7 +96,10 @@ pub simd fn read_seafarers(text: [u8], edit position: Position, edit out: Collec
     size = rest.find('\n') else return
     line = if size > 0 and rest[size - 1] == '\r' { rest[..size - 1] } else { rest[..size] }
     (id, some(name)) = line.cut(',') else return
-    if not is_plain(id) or not is_plain(name) or records.may_end_header(name) { return }
+    if not is_plain(id) or not is_plain(name, is_id: false) or records.may_end_header(name) {
+      return
+    }
+
     out.add_seafarer(id, name)
     position = Position { at: position.at + size + 1, lines: position.lines + 1 }
   }
@@ -104,17 +107,17 @@ pub simd fn read_seafarers(text: [u8], edit position: Position, edit out: Collec
 
 const ordinary = ascii_set_where(c => c is ' '..='~' and c != ',' and c != '"')
 
-// Tells whether a cell is a valid label just as it's written.
-inline fn is_plain(cell: [u8]) -> Bool {
+// Tells whether a cell is a valid label just as it's written. A kind counts as an id.
+inline fn is_plain(cell: [u8], is_id: Bool = true) -> Bool {
   if cell.is_empty() or cell[0] == ' ' or cell[cell.size - 1] == ' ' { return false }
-  cell.skip(0, ordinary) == cell.size or is_plain_unicode(cell)
+  cell.skip(0, ordinary) == cell.size or is_plain_unicode(cell, is_id)
 }
 
-fn is_plain_unicode(cell: [u8]) -> Bool {
+fn is_plain_unicode(cell: [u8], is_id: Bool) -> Bool {
   text = cell.utf8() else return false
   for char in text.chars {
     if char == ',' or char == '"' or not labels.may_have(char) { return false }
   }
 
-  true
+  not (is_id and labels.has_invisible_end(text))
 }

@@ -15,6 +15,9 @@ pub table Sheet | header: Str {
   substitutes   | "certificate,substitute"
 }
 
+// What a file's rows are read for.
+pub type Purpose = add | remove
+
 // The input breaks a rule, so nothing is done.
 pub data Refused { reason: Text }
 
@@ -23,7 +26,7 @@ pub data Parsed { batch: Batch = Batch {}, lines: Size = 0, problem: Text? = non
 
 // Parses whole lines that come after the header. Only a file's last line may have no ending. Tests
 // turn `is_quick` off, to compare the two.
-pub fn parse(sheet: Sheet, text: [u8], is_quick: Bool = true) -> Parsed {
+pub fn parse(sheet: Sheet, text: [u8], purpose: Purpose, is_quick: Bool = true) -> Parsed {
   var parser = Parser.new(), quick = quick_rows.Reader.new()
   var out = Collector {}, position = Position {}
   _ = parser.rows.add_line(sheet.header)  // Only a file's first line may have a byte-order mark.
@@ -40,7 +43,7 @@ pub fn parse(sheet: Sheet, text: [u8], is_quick: Bool = true) -> Parsed {
     position = Position { at: text.size - (rest?.size else 0), lines: position.lines + 1 }
     {
       if parser.read_row(line) {
-        add_row(edit out, sheet, parser.rows.row, is_ended: rest is not none)
+        add_row(edit out, sheet, parser.rows.row, purpose, is_ended: rest is not none)
       }
     } catch Refused(e) {
       return Parsed { lines: position.lines, problem: e.reason }
@@ -91,7 +94,7 @@ pub inline fn may_end_header(cell: [u8]) -> Bool {
   last_columns.any(column => cell.equals_no_case_ascii(column))
 }
 
-fn add_row(edit out: Collector, sheet: Sheet, cells: [Text], is_ended: Bool) {
+fn add_row(edit out: Collector, sheet: Sheet, cells: [Text], purpose: Purpose, is_ended: Bool) {
   // If files were joined, the rows that follow may be for another table.
   if cells.last() is some(last)
       and may_end_header(last.trim())
@@ -100,19 +103,26 @@ fn add_row(edit out: Collector, sheet: Sheet, cells: [Text], is_ended: Bool) {
   }
 
   match (sheet, cells) {
-    (:seafarers, [id, name]) => out.add_seafarer(label(id, "seafarer"), label(name, "name"))
+    (:seafarers, [id, name]) =>
+      out.add_seafarer(identifier(id, "seafarer", purpose), label(name, "name"))
     (:certificates, [id, kind, from, until]) => {
       last = expiry(until, is_ended)
       valid = span(day(from, "valid_from"), last)
-      out.add_certificate(label(id, "seafarer"), label(kind, "certificate"), valid)
+      out.add_certificate(
+        identifier(id, "seafarer", purpose),
+        identifier(kind, "certificate", purpose),
+        valid,
+      )
     }
     (:berths, [id, first, last]) => out.others.berths.push(
-      (label(id, "berth"), span(day(first, "first_day"), day(last, "last_day")))
+      (identifier(id, "berth", purpose), span(day(first, "first_day"), day(last, "last_day")))
     )
-    (:requirements, [id, kind]) =>
-      out.others.requirements.push((label(id, "berth"), label(kind, "certificate")))
-    (:substitutes, [kind, other]) =>
-      out.others.substitutes.push((label(kind, "certificate"), label(other, "substitute")))
+    (:requirements, [id, kind]) => out.others.requirements.push(
+      (identifier(id, "berth", purpose), identifier(kind, "certificate", purpose))
+    )
+    (:substitutes, [kind, other]) => out.others.substitutes.push(
+      (identifier(kind, "certificate", purpose), identifier(other, "substitute", purpose))
+    )
     else => fail Refused { reason: "expected a cell for each of {sheet.header}" }
   }
 }
@@ -124,6 +134,19 @@ fn label(cell: Str, column: Str) -> Str {
   if text.is_empty() { fail Refused { reason: "{column} is blank" } }
   for char in text.chars {
     if not labels.may_have(char) { fail Refused { reason: "{column} has a control character" } }
+  }
+
+  text
+}
+
+// Reads a seafarer's id, a berth's or a certificate's name. Earlier releases saved them with
+// invisible spaces, so those may still be removed.
+fn identifier(cell: Str, column: Str, purpose: Purpose) -> Str {
+  from cell
+
+  text = label(cell, column)
+  if purpose is :add and labels.has_invisible_end(text) {
+    fail Refused { reason: "{column} begins or ends with an invisible space" }
   }
 
   text
