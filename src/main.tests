@@ -149,6 +149,36 @@ test "a certificate's name that ends with an invisible space is refused" with sc
   })
 }
 
+test "invisible spaces and unended lines load wherever they do no harm" with scenarios {
+  with_tool(() => {
+    write_file("seafarers", "\u{feff}seafarer,name\nS1,Ana Reyes\u{a0}\nS2,Danilo Peña")
+    write_file("berths", "berth,first_day,last_day\nLUZON-AB,2027-03-01,2027-08-31")
+    write_file("required", "berth,certificate\nLUZON-AB,ABLE\u{a0}DECK\nLUZON-AB,MEDICAL")
+    write_file(
+      "held",
+      "{certificates}S1,ABLE\u{a0}DECK,2024-05-02,\nS1,MEDICAL,2026-06-01,2028-05-31\n"
+        + "S2,ABLE\u{a0}DECK,2020-01-01,\r\nS2,MEDICAL,2025-07-01,2027-06-30",
+    )
+
+    _ = output_of("init db")
+    _ = output_of("add db seafarers berths required held")
+    expect run_command("add db -", input: "{certificates}S2,MEDICAL,2027-07-01, ")
+      == failure(1, "-:2: {cut_off}")
+    expect run_command("remove db -", input: "{certificates}S1,ABLE\u{a0}DECK,2024-05-02,")
+      == failure(1, "-:2: {cut_off}")
+    substitutes = "certificate,substitute\nMEDICAL,ABLE\u{a0}DECK\nMEDICAL,\u{200b}SEA-MEDICAL\n"
+    expect run_command("add db -", input: substitutes)
+      == failure(1, "-:3: substitute begins or ends with an invisible space")
+    expect output_of("find db LUZON-AB") == """
+      LUZON-AB, 2027-03-01 to 2027-08-31: 1 qualified, 1 short
+        qualified  S1 Ana Reyes\u{a0}
+        missing 1  S2 Danilo Peña
+                     MEDICAL: not valid 2027-07-01 to 2027-08-31
+
+      """
+  })
+}
+
 test "rows that were saved with invisible spaces are answered, dumped and removed" with scenarios {
   with_examples(() => {
     before = dumps()
