@@ -1,11 +1,7 @@
 # Notes
 
 ## Open questions about the spec
-- **Who counts as a holder, for "the fewest holders"?** Here it's each person who has the certificate or one of its substitutes on record, counted once, whatever the dates. Counting only those who are valid for the voyage would mean reading every list, which is what probing is there to avoid.
-- **May a substitute take over in the middle of a voyage?** Here it may: each day has to be covered by the certificate or by a listed substitute.
-- **May one certificate meet two requirements?** Here it may, if it's listed as a substitute, as a higher grade stands in for a lower one.
-- **Do substitutes differ from berth to berth?** Here one list serves all berths. It works in one direction, and a substitute's own substitutes don't count.
-- **How many is "a few"?** Two, unless `--missing` says otherwise.
+None.
 
 ## Rules that must always hold
 1. Nobody is called qualified unless every requirement is covered on every day of the voyage. Duplicates never make up for a missing certificate.
@@ -18,6 +14,11 @@
 8. Nothing done to one database changes or damages a copy of it.
 
 ## Other rules that a user would notice
+- A holder, for "the fewest holders", is each person who has the certificate or one of its substitutes on record, counted once, whatever the dates.
+- A substitute may take over in the middle of a voyage: each day has to be covered by the certificate or by a listed substitute.
+- One certificate may meet two requirements, if it's listed as a substitute.
+- One list of substitutes serves all berths. It works in one direction, and a substitute's own substitutes don't count.
+- "A few" is two, unless `--missing` says otherwise.
 - Ids and certificate names are compared exactly, case included, once the spaces around them in a file are dropped. No id or name may be blank or have a control character.
 - An id or a certificate's name that was saved with an invisible space at an end can't be named in a new row. Its rows can be removed, and added again without the space.
 - A file has one header. A later line that is any table's header is refused, so that joined files can't put rows in the wrong table.
@@ -37,5 +38,6 @@
 - `init` leaves an existing database as it is, and `invent` refuses a folder that exists.
 - If `find` meets damage partway, it has printed only whole berths, and exits with 3.
 - If a voyage that `find` is asked about is outside the days that the index has, that's damage too, and no berth is printed.
+- An index page needn't record its horizon, which only the catalog has.
 - A change or a compaction that fails gives back the disk space that it took. If it's killed, the next change does.
 - If a command says that a change may not have been saved, the change is there whole or not at all.
