@@ -177,6 +177,7 @@ const invisible_spaces: List<Text> = ["\u{a0}", "\u{2007}", "\u{202f}", "\u{200b
 
 // Such a label looks just like the one without the space, but doesn't match it.
 pub fn has_invisible_end(label: Str) -> Bool {
+  if label.is_ascii() { return false }
   invisible_spaces.any(space => label.starts_with(space) or label.ends_with(space))
 }
 
