@@ -89,7 +89,7 @@ These hold for every input, of calls that return. The lemmas are in src/proofs/.
 - **A holder's gap has exactly the days that aren't covered,** in order, and no stretch is cut in two. (src/gaps.stet)
 - **Probing starts with the rarest requirement.** A berth's plan has just its requirements, in order of the catalog's holder counts, fewest first. For full matches, probing starts with the first, and takes no other's list whole. (src/plans.stet, src/executor.stet, src/methods.stet)
 - **Saving is done in the right order.** `add` and `remove` succeed only after a commit, which syncs the page file and then saves the catalog. Only `init` saves a catalog in any other way, and only where there's no database. A compaction, or a change to a linked copy, writes to a page file with a higher number, and clears away the others only after it has committed that one. (src/store.stet, src/main.stet)
-- **A page file that's there is only cut or added to after the check for linked copies has found none.** The check itself is only tested. (src/page_file.stet, src/main.stet)
+- **A page file is reopened for adding, and its leftovers cut off, only once the check for linked copies has found none.** The check itself is only tested, and so is that nothing else writes to a shared file. (src/page_file.stet, src/main.stet)
 - **`find` prints nothing until it has found every berth that it was asked about.** (src/main.stet)
 
 The proofs about answers stop at the files on one side, and at printing on the other. They take it as given that the page which a query reads for a kind was written from that kind's certificates and its substitutes', for the shard's present people and the catalog's horizon, and that the recent certificates which are merged with it are the rest. They end with people's positions in a shard, and with days as numbers.
