@@ -8,6 +8,7 @@ import ./page_file { Damaged, PageFile }
 import ./recent { Recent }
 import ./rows
 import ./shards { Crew, Kind, Shard, Terms }
+import ./spans { Span }
 
 pub fn statistics(database: Database) -> Text {
   schema = database.schema
@@ -18,6 +19,7 @@ pub fn statistics(database: Database) -> Text {
     berths {schema.berths.row_count()}
     requirements {schema.requirements.row_count()}
     substitutes {schema.substitutes.row_count()}
+    signons {schema.signons.row_count()}
     holders, counting substitutes, rarest first:
 
     """
@@ -36,8 +38,8 @@ pub fn statistics(database: Database) -> Text {
 // Reads every page, and works out the index again from the certificates.
 pub fn verify(database: Database) {
   (schema, terms) = (database.schema, database.terms())
-  var berths = Set<Text>()
-  schema.berths.each_row(database.file, (berth, _) => _ = berths.add(berth))
+  var berths = Map<Text, Span>()
+  schema.berths.each_row(database.file, (berth, voyage) => berths[berth] = voyage)
   schema.requirements.each_row(database.file, (berth, _) => if not berths.has(berth) {
     fail Damaged { reason: "a requirement belongs to no berth" }
   })
@@ -58,6 +60,18 @@ pub fn verify(database: Database) {
       }
     }
   })
+
+  verify_signons(database, berths)
+}
+
+// Someone who has fallen short since they were signed on isn't damage.
+fn verify_signons(database: Database, berths: Map<Text, Span>) {
+  all = database.signons()
+  if all.any(signon => berths.get(signon.berth) != signon.voyage) {
+    fail Damaged { reason: "a sign-on doesn't match any berth's voyage" }
+  }
+
+  _ = database.locate_saved(all)
 }
 
 fn verify_roster(shard: Shard, crew: Crew, end: List<u8>?) {

@@ -4,6 +4,7 @@ import ./batches { Batch }
 import ./holdings { Holdings }
 import ./records
 import ./schema { Schema }
+import ./signons { Posting }
 import ./tables { Table }
 
 with Fs, Disk, FileInfo, FileControl = FakeDisk.new()
@@ -14,6 +15,7 @@ fn sample() -> Database {
   batch.append(records.parse(:certificates, "S1,BT,2027-01-01,2027-01-09", :add).batch)
   batch.append(records.parse(:berths, "B1,2027-01-01,2027-01-09", :add).batch)
   batch.append(records.parse(:requirements, "B1,BT", :add).batch)
+  batch.append(records.parse(:signons, "S1,B1", :add).batch)
   changes.apply(edit database, Batch {}, batch)
   database
 }
@@ -38,4 +40,25 @@ test "verify notices tables that are out of step, though each page is sound" {
 
   shard.holdings = Holdings.of([holding])
   expect verify(database) fails Damaged { .. }
+}
+
+table BadSignon | seafarer: Str | berth: Str | extra_days: Int | reason: Str {
+  stranger      | "S2"          | "B2"       | 0               | "a sign-on belongs to no seafarer"
+  no_berth      | "S1"          | "B3"       | 0               | "a sign-on doesn't match any berth's voyage"
+  stale         | "S1"          | "B2"       | 1               | "a sign-on doesn't match any berth's voyage"
+}
+
+test "verify notices a sign-on that no change would have saved" {
+  var database = sample()
+  var batch = records.parse(:berths, "B2,2027-01-09,2027-01-19", :add).batch
+  changes.apply(edit database, Batch {}, batch)
+
+  bad = each(BadSignon.all)
+  days = database.voyages_of(["B2"])[0]
+  voyage = Span { ..days, until: spans.Day(days.until + bad.extra_days) }
+  database.schema.signons.update(edit database.file, [Text(bad.seafarer)], (_, edit postings) => {
+    postings.push(Posting { berth: bad.berth, voyage })
+  })
+
+  expect verify(database) fails Damaged { reason: bad.reason }
 }

@@ -12,6 +12,7 @@ pub data Batch {
   berths: List<(Text, Span)> = [],
   requirements: List<(Text, Text)> = [],
   substitutes: List<(Text, Text)> = [],
+  signons: List<(Text, Text)> = [],
 }
 
 pub fn Batch.append(edit self, take other: Batch) {
@@ -20,6 +21,7 @@ pub fn Batch.append(edit self, take other: Batch) {
   @berths.append(take other.berths)
   @requirements.append(take other.requirements)
   @substitutes.append(take other.substitutes)
+  @signons.append(take other.signons)
 }
 
 // An id may come more than once. In a run of seafarers, `details` has each one's name. In one of
@@ -151,6 +153,18 @@ pub fn has_any(runs: [Run], range: Range) -> Bool {
     (start, end) = run.part(range)
     start < end
   })
+}
+
+pub fn each_id(runs: [Run], visit: fn([u8])) {
+  var id = List<u8>()
+  for run in runs {
+    ids = run.ids()
+    for at in 0..ids.count {
+      id.clear()
+      ids.add_to(edit id, at)
+      visit(id)
+    }
+  }
 }
 
 pub fn count_certificates(runs: [Run], range: Range) -> Size {

@@ -10,6 +10,7 @@ import ./records { Refused }
 import ./roster { Ids }
 import ./rows { Row }
 import ./shards { Crew, Shard, ShardSize, Terms }
+import ./signon_changes
 import ./tables { Column, Table }
 
 // Removals come first. A row that's there already is left as it is, and a seafarer or a berth
@@ -49,6 +50,7 @@ pub fn apply(
   if done.objection is some(first) { fail Refused { reason: first.reason } }
   database.schema.shards = take done.shards
   database.file.grow_to(done.end)
+  signon_changes.apply(edit database, removed, added)
 }
 
 // One core's work: a range of ids, in the shard with this position. There's none at first.

@@ -1,8 +1,12 @@
 // An open database, and the lookups that several commands share.
+import cores
 import ./page_file { Damaged, PageFile }
 import ./records { Refused }
+import ./roster { Ids }
+import ./rows { Key }
 import ./schema { Schema }
 import ./shards { Kind, Terms }
+import ./signons { Signon }
 import ./spans { Day, Span }
 
 // The tables as of one moment, and the file that has their pages.
@@ -54,4 +58,51 @@ pub fn Database.voyages_of(self, berths: [Text]) -> List<Span> {
   })
 
   found
+}
+
+// The berths may be in any order, and may repeat.
+pub fn Database.voyages_by_berth(self, berths: [Text]) -> Map<Text, Span> {
+  var ids = berths.sorted()
+  ids.dedup()
+  voyages = @voyages_of(ids)
+  Map.of_pairs(List.filled_by(ids.size, at => (ids[at], voyages[at])))
+}
+
+pub fn Database.signons(self) -> List<Signon> { signons.read(@schema.signons, @file) }
+
+// A sign-on, with its person's slot in their shard.
+pub data Located { slot: Key, signon: Signon }
+
+// There's no seafarer with this id.
+pub data Stranger { id: Text }
+
+// Returns those of the sign-ons that are in each shard. They have to be in order of seafarer.
+pub fn Database.locate(self, wanted: [Signon]) -> List<List<Located>> {
+  count = @schema.shards.size
+  first = wanted.first() else return List.filled(count, List<Located>())
+  if count == 0 { fail Stranger { id: first.seafarer } }
+
+  var bounds: List<Size> = [0]
+  for shard in @schema.shards[1..] {
+    bounds.push(wanted.partition_point(signon => signon.seafarer.bytes.less(shard.first_id)))
+  }
+
+  bounds.push(wanted.size)
+  slots = cores.map(List.filled_by(count, at => at), at => {
+    own = wanted[bounds[at]..bounds[at + 1]]
+    if own.is_empty() { return List<Size?>() }
+    page = @file.read(@schema.shards[at].ids)
+    ids = Ids.read(page)
+    own.map(signon => ids.find(signon.seafarer))
+  })
+
+  List.filled_by(count, at => List.filled_by(slots[at].size, n => {
+    signon = wanted[bounds[at] + n]
+    Located { slot: Key(slots[at][n] else fail Stranger { id: signon.seafarer }), signon }
+  }))
+}
+
+// The same, for sign-ons that have been saved.
+pub fn Database.locate_saved(self, wanted: [Signon]) -> List<List<Located>> {
+  @locate(wanted) catch Stranger(_) { fail Damaged { reason: "a sign-on belongs to no seafarer" } }
 }

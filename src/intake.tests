@@ -157,6 +157,7 @@ const sample_rows: List<Text> = [
   "B1,2027-01-01,2027-01-09\n",
   "B1,BT\n",
   "BT,AT\n",
+  "S1,B1\n",
 ]
 
 // Returns a file of some rows, with its header in any of the ways that it may be written.
@@ -249,6 +250,8 @@ table Label   | sheet: Sheet  | column: Size {
   required    | :requirements | 1
   substituted | :substitutes  | 0
   substitute  | :substitutes  | 1
+  signed_on   | :signons      | 0
+  filled      | :signons      | 1
 }
 
 test "nothing that's matched by name is added with an invisible space at either end" (

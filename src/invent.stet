@@ -9,6 +9,9 @@ pub data Agency {
   seed: u32 = 1,          // the same seed gives the same records
 }
 
+// Nobody is signed on yet.
+pub const sheets: List<Sheet> = [:seafarers, :certificates, :berths, :requirements, :substitutes]
+
 // Voyages start in the half year from this day, which is 2027-02-01.
 const season = 20_850
 
@@ -48,7 +51,7 @@ pub fn write_sheet<E>(agency: Agency, sheet: Sheet, add: fn([u8]) fails E) {
       add(certificates(edit rng, person_id(person)))
     }
     :berths => for berth in 0..agency.berths {
-      var ship = random.stream(agency.seed, Sheet.all.size + berth / Rank.all.size)
+      var ship = random.stream(agency.seed, sheets.size + berth / Rank.all.size)
       start = season + ship.below(180)
       add("{berth_id(berth)},{dates(start, start + ship.between(60, 270))}\n")
     }
@@ -61,6 +64,7 @@ pub fn write_sheet<E>(agency: Agency, sheet: Sheet, add: fn([u8]) fails E) {
       }
     }
     :substitutes => add(substitutes)
+    :signons => {}
   }
 }
 

@@ -118,7 +118,7 @@ fn read_batch(files: [cli.FileOrDash], purpose: Purpose) -> Batch {
 fn write_invented(folder: Path, agency: Agency) {
   if io.exists(folder) { fail io.error(folder, :exists) }  // It might have someone's real records.
   io.make_folders(folder)
-  for sheet in Sheet.all {
+  for sheet in invent.sheets {
     io.save_with("{folder}/{sheet.name}.csv", add => invent.write_sheet(agency, sheet, add))
   }
 }

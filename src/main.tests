@@ -11,11 +11,13 @@ const examples = embed "../examples/"
 const add_examples =
   "add db berths.csv certificates.csv requirements.csv seafarers.csv substitutes.csv"
 
+const signons = "seafarer,berth\n"
+
 const certificates = "seafarer,certificate,valid_from,valid_until\n"
 
 fn with_tool(scene: fn()) { scenarios.run(main, autostart: false, scene) }
 
-// Runs the scene with the files of examples/ loaded into `db`.
+// Runs the scene with the files of examples/ loaded into `db`, apart from the sign-ons.
 fn with_examples(scene: fn()) {
   with_tool(() => {
     for (name, contents) in examples { write_file(name, contents) }
@@ -64,13 +66,14 @@ test "whatever fails during init, it can be run again" with scenarios {
 
 test "what's added is dumped, and adding it again changes nothing" with scenarios {
   with_examples(() => {
+    _ = output_of("add db signons.csv")
     before = dumps()
     for sheet in Sheet.all {
       added = read_file("{sheet.name}.csv") else panic("there's an example of each table")
       expect before[Int(sheet)].lines().sorted() == added.lines().sorted()
     }
 
-    _ = output_of(add_examples)
+    _ = output_of("{add_examples} signons.csv")
     _ = output_of("compact db")
     _ = output_of("init db")
     expect dumps() == before
@@ -93,6 +96,8 @@ table BadAddition | input: Str                       | message: Str {
   no_berth        | "berth,certificate\nB0,BT"       | "there's no berth B0"
   two_names       | "seafarer,name\nS9,Other"        | "seafarer S9 is given twice, with different details"
   bad_row         | "berth,certificate\n\nLUZON-AB," | "-:3: certificate is blank"
+  no_hand         | "seafarer,berth\nS0,LUZON-GUEST" | "there's no seafarer S0"
+  no_post         | "seafarer,berth\nS9,B0"          | "there's no berth B0"
 }
 
 test "one bad row refuses the whole change" with scenarios {
@@ -188,6 +193,7 @@ test "rows that were saved with invisible spaces are answered, dumped and remove
       "berth,first_day,last_day\n\u{202f}ICE,2027-03-01,2027-03-07\n",
       "berth,certificate\n\u{202f}ICE,POLAR\u{a0}\n",
       "certificate,substitute\nPOLAR\u{a0},\"\u{feff}ARCTIC\"\n",
+      "{signons}S6\u{200b},\u{202f}ICE\n",
     ]
 
     // This saves them as an earlier release did.
@@ -199,7 +205,7 @@ test "rows that were saved with invisible spaces are answered, dumped and remove
 
     expect output_of("find db \u{202f}ICE -m 0").ends_with("qualified  S6\u{200b} Nena\n")
     for at, dumped in dumps() { expect dumped.lines().has(files[at].lines()[1]) }
-    _ = output_of("remove db certificates requirements substitutes")
+    _ = output_of("remove db certificates requirements substitutes signons")
     _ = output_of("add db berths.csv --remove seafarers --remove berths")
     expect dumps() == before
   })
@@ -228,7 +234,8 @@ test "a seafarer or a berth takes its rows with it" with scenarios {
 
 test "removing all that was added leaves the tables empty" with scenarios {
   with_examples(() => {
-    _ = output_of(add_examples.replace("add", "remove"))
+    _ = output_of("add db signons.csv")
+    _ = output_of("{add_examples.replace("add", "remove")} signons.csv")
     expect dumps() == Sheet.all.map(sheet => "{sheet.header}\n")
   })
 }
@@ -239,6 +246,7 @@ table BadRemoval | input: Str                                       | message: S
   certificate    | "seafarer,certificate,valid_from,valid_until\nS4,MEDICAL,2026-12-01,2028-11-29" | "S4 has no MEDICAL certificate for 2026-12-01 to 2028-11-29"
   requirement    | "berth,certificate\nLUZON-AB,TANKER"             | "LUZON-AB doesn't require TANKER"
   substitute     | "certificate,substitute\nDECK-OFFICER,ABLE-DECK" | "ABLE-DECK isn't a substitute for DECK-OFFICER"
+  signon         | "seafarer,berth\nS1,LUZON-AB"                    | "S1 isn't signed on to LUZON-AB"
 }
 
 test "removing a row that isn't there refuses the whole change" with scenarios {
@@ -327,6 +335,7 @@ test "a holder is counted once, with duplicates and substitutes" with scenarios 
       berths 3
       requirements 7
       substitutes 1
+      signons 0
       holders, counting substitutes, rarest first:
         TANKER 1
         DECK-OFFICER 2
@@ -350,6 +359,7 @@ test "a changed byte or a file that's cut short is reported" (
 ) with scenarios {
   with_examples(() => {
     _ = output_of("add db -", "{certificates}S3,MEDICAL,2027-06-01,2027-06-02")
+    _ = output_of("add db signons.csv")
     _ = output_of("compact db")  // Now every byte is in use.
     path = if which is :catalog { "db/catalog" } else { "db/pages-2" }
     answer = output_of("find db")
@@ -478,7 +488,8 @@ test "invented records load, and never replace a folder" with scenarios {
   with_tool(() => {
     _ = output_of("invent crew --seafarers 50 --berths 7")
     _ = output_of("init db")
-    _ = output_of("add db {Sheet.all.map(sheet => "crew/{sheet.name}.csv").join(" ")}")
+    expect io.list_names("crew").size == 5
+    _ = output_of("add db {io.list_names("crew").map(name => "crew/{name}").join(" ")}")
     stats = output_of("stats db")
     expect stats.starts_with("seafarers 50\n") and stats.contains("berths 7\n")
     expect run_command("invent crew") == failure(2, `"crew": it already exists`)
@@ -556,6 +567,7 @@ table Mistake   | option: Str | input: Str                        | message: Str
   two_names     | ""          | "seafarer,name\nT4,Nena\nT4,Lito" | "seafarer T4 is given twice, with different details"
   holder        | ""          | "seafarer,certificate,valid_from,valid_until\nT5,A,2027-01-01,\n" | "there's no seafarer T5"
   berth         | ""          | "berth,certificate\nB3,A"         | "there's no berth B3"
+  signon        | ""          | "seafarer,berth\nT6,LUZON-GUEST"  | "there's no seafarer T6"
 }
 
 test "of several mistakes, the same one is always reported" with scenarios {
@@ -705,5 +717,44 @@ test "a query keeps its answer as its database leaves a page file to a copy that
 
     expect found == CommandResult { stdout: answer }
     if meanwhile is some(exit_codes) { expect exit_codes == [0, 1, 0] and operation < 24 }
+  })
+}
+
+test "sign-ons are dumped by seafarer and then berth, counted, and leave with either"
+    with scenarios {
+  with_examples(() => {
+    write_file("person", "seafarer,name\nS10,Nena")
+    write_file("berth", "berth,first_day,last_day\nZAMBO,2027-01-01,2027-01-02")
+    write_file("other", "berth,first_day,last_day\nAKLAN,2029-01-01,2029-01-02")
+    given = "{signons}S2,VISAYAS-MATE\nS10,ZAMBO\nS10,AKLAN\nS1,LUZON-AB\nS10,ZAMBO\n"
+    _ = output_of("add db - person berth other", given)
+    expect output_of("dump db signons")
+      == "{signons}S1,LUZON-AB\nS10,AKLAN\nS10,ZAMBO\nS2,VISAYAS-MATE\n"
+    expect output_of("stats db").contains("substitutes 1\nsignons 4\nholders")
+
+    // What's removed has lost its sign-ons, even if it comes back in the same change.
+    _ = output_of(each("remove db berth", "add db berth --remove berth"))
+    expect output_of("dump db signons") == "{signons}S1,LUZON-AB\nS10,AKLAN\nS2,VISAYAS-MATE\n"
+    _ = output_of(each("remove db person", "add db person --remove person"))
+    expect output_of("dump db signons") == "{signons}S1,LUZON-AB\nS2,VISAYAS-MATE\n"
+    expect output_of("verify db") == "ok\n"
+  })
+}
+
+test "nobody can be signed on in a database that has no seafarers" with scenarios {
+  with_tool(() => {
+    write_file("berth", "berth,first_day,last_day\nB1,2027-01-01,2027-01-02")
+    _ = output_of("init db")
+    expect run_command("add db berth -", input: "{signons}S1,B1")
+      == failure(1, "there's no seafarer S1")
+  })
+}
+
+test "a database of the first release has no sign-ons, and takes some" with scenarios {
+  with_first_release(() => {
+    expect output_of("dump old signons") == signons
+    _ = output_of("add old -", "{signons}S1,LUZON-AB")
+    expect output_of("dump old signons") == "{signons}S1,LUZON-AB\n"
+    expect output_of("verify old") == "ok\n"
   })
 }

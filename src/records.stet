@@ -13,6 +13,7 @@ pub table Sheet | header: Str {
   berths        | "berth,first_day,last_day"
   requirements  | "berth,certificate"
   substitutes   | "certificate,substitute"
+  signons       | "seafarer,berth"
 }
 
 // What a file's rows are read for.
@@ -122,6 +123,9 @@ fn add_row(edit out: Collector, sheet: Sheet, cells: [Text], purpose: Purpose, i
     )
     (:substitutes, [kind, other]) => out.others.substitutes.push(
       (identifier(kind, "certificate", purpose), identifier(other, "substitute", purpose))
+    )
+    (:signons, [id, berth]) => out.others.signons.push(
+      (identifier(id, "seafarer", purpose), identifier(berth, "berth", purpose))
     )
     else => fail Refused { reason: "expected a cell for each of {sheet.header}" }
   }

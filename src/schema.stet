@@ -2,6 +2,7 @@
 import bytes { Bytes }
 import ./page_file { PageFile }
 import ./shards { Kind, Shard }
+import ./signons { Posting }
 import ./spans { Span }
 import ./tables { Column, Table }
 
@@ -18,6 +19,7 @@ pub data Schema {
   berths: Table<Text, Span> = Table.new(),  // Each berth's voyage.
   requirements: Table<Text, Text> = Table.new(),  // The kinds that each berth requires.
   substitutes: Table<Text, Text> = Table.new(),  // The kinds that may stand in for each kind.
+  signons: Table<Text, Posting> = Table.new(),  // The berths that each seafarer is signed on to.
 
   // The first release had these in place of shards. See legacy.stet.
   is_converted: Bool = false,
@@ -48,6 +50,7 @@ pub fn Schema.byte_count(self) -> Size {
     + @berths.byte_count()
     + @requirements.byte_count()
     + @substitutes.byte_count()
+    + @signons.byte_count()
 }
 
 // Copies every page that's in use to another file.
@@ -67,4 +70,5 @@ pub fn Schema.move(edit self, from: PageFile, edit to: PageFile) {
   @berths.move(from, edit to)
   @requirements.move(from, edit to)
   @substitutes.move(from, edit to)
+  @signons.move(from, edit to)
 }

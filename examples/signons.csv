@@ -1,0 +1,2 @@
+seafarer,berth
+S1,LUZON-AB

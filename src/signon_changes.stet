@@ -1,0 +1,53 @@
+// Applies a change to the sign-ons. That comes after the other tables, since they're judged by how
+// things stand after all of it.
+import ./batches { Batch }
+import ./database { Database, Stranger }
+import ./records { Refused }
+import ./signons { Signon }
+
+// A seafarer's id and a berth's.
+type Pair = (Text, Text)
+
+pub fn apply(edit database: Database, removed: Batch, added: Batch) {
+  if not may_affect(database, removed, added) { return }
+  kept = remaining(database.signons(), removed)
+  all = with_voyages(database, kept + added.signons)
+  were_kept = Set.of(kept)
+  new = all.filter(signon => not were_kept.has((signon.seafarer, signon.berth)))
+  _ = database.locate(new) catch Stranger(e) {
+    fail Refused { reason: "there's no seafarer {e.id}" }
+  }
+
+  signons.write(edit database.schema.signons, edit database.file, all)
+}
+
+// Most changes, such as a day's renewals, needn't read the sign-ons.
+fn may_affect(database: Database, removed: Batch, added: Batch) -> Bool {
+  if not removed.signons.is_empty() or not added.signons.is_empty() { return true }
+  database.schema.signons.row_count() > 0
+    and not (removed.seafarers.is_empty() and removed.berths.is_empty() and added.berths.is_empty())
+}
+
+// Every sign-on that's removed has to be there. A seafarer or a berth takes its sign-ons with it.
+fn remaining(saved: [Signon], removed: Batch) -> List<Pair> {
+  pairs = saved.map(signon => (signon.seafarer, signon.berth))
+  (present, unwanted) = (Set.of(pairs), Set.of(removed.signons))
+  if removed.signons.filter(pair => not present.has(pair)).min() is some((seafarer, berth)) {
+    fail Refused { reason: "{seafarer} isn't signed on to {berth}" }
+  }
+
+  var staying = Set.of(saved.map(signon => copy signon.seafarer.bytes))
+  batches.each_id(removed.seafarers, id => _ = staying.swap_remove(id))
+  closed = Set.of(removed.berths.map(berth => berth.0))
+  pairs.filter(
+    pair => staying.has(pair.0.bytes) and not closed.has(pair.1) and not unwanted.has(pair)
+  )
+}
+
+// Sorts the pairs, drops repeats, and looks up each berth's voyage as it is now.
+fn with_voyages(database: Database, take pairs: List<Pair>) -> List<Signon> {
+  var distinct = pairs.sorted()
+  distinct.dedup()
+  voyages = database.voyages_by_berth(distinct.map(pair => pair.1))
+  distinct.map(((seafarer, berth)) => Signon { seafarer, berth, voyage: voyages[berth] })
+}
