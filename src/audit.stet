@@ -8,6 +8,7 @@ import ./page_file { Damaged, PageFile }
 import ./recent { Recent }
 import ./rows
 import ./shards { Crew, Kind, Shard, Terms }
+import ./signons
 import ./spans { Span }
 
 pub fn statistics(database: Database) -> Text {
@@ -72,6 +73,7 @@ fn verify_signons(database: Database, berths: Map<Text, Span>) {
   }
 
   _ = database.locate_saved(all)
+  if signons.first_clash(all) is some(clash) { fail Damaged { reason: clash.reason() } }
 }
 
 fn verify_roster(shard: Shard, crew: Crew, end: List<u8>?) {

@@ -46,15 +46,18 @@ table BadSignon | seafarer: Str | berth: Str | extra_days: Int | reason: Str {
   stranger      | "S2"          | "B2"       | 0               | "a sign-on belongs to no seafarer"
   no_berth      | "S1"          | "B3"       | 0               | "a sign-on doesn't match any berth's voyage"
   stale         | "S1"          | "B2"       | 1               | "a sign-on doesn't match any berth's voyage"
+  two_people    | "S0"          | "B1"       | 0               | "berth B1 can't have both S0 and S1"
+  two_berths    | "S1"          | "B2"       | 0               | "S1 can't be in both B1 and B2, which share a day"
 }
 
 test "verify notices a sign-on that no change would have saved" {
   var database = sample()
   var batch = records.parse(:berths, "B2,2027-01-09,2027-01-19", :add).batch
+  batch.append(records.parse(:seafarers, "S0,Nena", :add).batch)
   changes.apply(edit database, Batch {}, batch)
 
   bad = each(BadSignon.all)
-  days = database.voyages_of(["B2"])[0]
+  days = database.voyages_of([if bad is :two_people { "B1" } else { "B2" }])[0]
   voyage = Span { ..days, until: spans.Day(days.until + bad.extra_days) }
   database.schema.signons.update(edit database.file, [Text(bad.seafarer)], (_, edit postings) => {
     postings.push(Posting { berth: bad.berth, voyage })

@@ -758,3 +758,75 @@ test "a database of the first release has no sign-ons, and takes some" with scen
     expect output_of("verify old") == "ok\n"
   })
 }
+
+// Runs the scene with S1 in LUZON-AB, and S2 in CEBU, which starts on the day after that ends.
+fn with_signons(scene: fn()) {
+  with_examples(() => {
+    write_file("cebu", "berth,first_day,last_day\nCEBU,2027-09-01,2027-12-31")
+    write_file("hired", "{signons}S1,LUZON-AB\nS2,CEBU")
+    _ = output_of("add db cebu hired")
+    scene()
+  })
+}
+
+table DoubleBooking | input: Str                                       | message: Str {
+  filled            | "seafarer,berth\nS2,LUZON-AB"                    | "berth LUZON-AB can't have both S1 and S2"
+  both_new          | "seafarer,berth\nS5,LUZON-GUEST\nS4,LUZON-GUEST" | "berth LUZON-GUEST can't have both S4 and S5"
+  at_sea            | "seafarer,berth\nS1,LUZON-GUEST"                 | "S1 can't be in both LUZON-AB and LUZON-GUEST, which share a day"
+  earlier           | "seafarer,berth\nS2,VISAYAS-MATE"                | "S2 can't be in both VISAYAS-MATE and CEBU, which share a day"
+}
+
+test "a berth never has two people, nor a person two berths on one day" with scenarios {
+  with_signons(() => {
+    before = dumps()
+    for bad in DoubleBooking.all {
+      expect run_command("add db -", input: bad.input) == failure(1, bad.message)
+    }
+
+    expect dumps() == before
+  })
+}
+
+test "a person may join on the day after leaving, and no voyage may then move closer"
+    with scenarios {
+  with_signons(() => {
+    write_file("leaving", "{signons}S2,CEBU")
+    _ = output_of("add db - --remove leaving", "{signons}S1,CEBU")
+    before = dumps()
+    moved = each("LUZON-AB,2027-03-01,2027-09-01", "CEBU,2027-08-31,2027-12-31")
+    write_file("moved", "berth,first_day,last_day\n{moved}")
+    expect run_command("add db moved")
+      == failure(1, "S1 can't be in both LUZON-AB and CEBU, which share a day")
+    expect dumps() == before
+
+    _ = output_of("add db moved --remove -", "{signons}S1,CEBU")
+    expect output_of("verify db") == "ok\n"
+  })
+}
+
+test "whatever fails, one change swaps two people or does nothing" with scenarios {
+  with_signons(() => {
+    write_file("swapped", "{signons}S2,LUZON-AB\nS1,CEBU")
+    check_all_or_nothing("add db swapped --remove hired", reads: ["dump db signons", "verify db"])
+    expect output_of("dump db signons") == "{signons}S1,CEBU\nS2,LUZON-AB\n"
+  })
+}
+
+// Each is accepted by itself, and at most one of the two can be.
+table Rivals | first: Str                       | second: Str {
+  one_berth  | "seafarer,berth\nS4,LUZON-GUEST" | "seafarer,berth\nS5,LUZON-GUEST"
+  one_person | "seafarer,berth\nS5,LUZON-GUEST" | "seafarer,berth\nS5,SPARE"
+  new_dates  | "seafarer,berth\nS2,LUZON-GUEST" | "berth,first_day,last_day\nCEBU,2027-03-07,2027-12-31"
+}
+
+test "two changes at once can't make a double booking between them" with scenarios {
+  with_signons(() => {
+    _ = output_of("add db -", "berth,first_day,last_day\nSPARE,2027-03-07,2027-03-09")
+    rivals = each(Rivals.all)
+    write_file("first", rivals.first)
+    write_file("second", rivals.second)
+    (paused, running) = each(("add db first", "add db second"), ("add db second", "add db first"))
+    check_concurrent(paused, running, reads: ["dump db signons", "dump db berths", "verify db"])
+    expect [paused, running].map(command => run_command(command).exit_code).sorted() == [0, 1]
+  })
+}

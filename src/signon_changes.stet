@@ -18,6 +18,7 @@ pub fn apply(edit database: Database, removed: Batch, added: Batch) {
     fail Refused { reason: "there's no seafarer {e.id}" }
   }
 
+  if signons.first_clash(all) is some(clash) { fail Refused { reason: clash.reason() } }
   signons.write(edit database.schema.signons, edit database.file, all)
 }
 

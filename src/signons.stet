@@ -1,7 +1,7 @@
 // Who is signed on to which berth.
 import bytes { Bytes }
 import ./page_file { PageFile }
-import ./spans { Span }
+import ./spans { Span, share_a_day }
 import ./tables { Column, Table }
 
 // What's stored for a seafarer. It repeats the berth's voyage, so that a query can tell who is away
@@ -13,6 +13,71 @@ pub Posting is Bytes
 pub Posting is Column
 
 pub data Signon { seafarer: Text, berth: Text, voyage: Span }
+
+// Two sign-ons that can't both stand.
+pub type Clash = two_people(Signon, Signon) | two_berths(Signon, Signon)
+
+pub fn Clash.reason(self) -> Text {
+  match self {
+    :two_people(a, b) => "berth {a.berth} can't have both {a.seafarer} and {b.seafarer}"
+    :two_berths(a, b) => "{a.seafarer} can't be in both {a.berth} and {b.berth}, which share a day"
+  }
+}
+
+pub spec fn has_one_to_a_berth(all: [Signon]) -> Bool {
+  every a in all {
+    every b in all {
+      if a != b { a.berth != b.berth }
+    }
+  }
+}
+
+pub spec fn has_nobody_in_two_places(all: [Signon]) -> Bool {
+  every a in all {
+    every b in all {
+      if a != b and a.seafarer == b.seafarer { not share_a_day(a.voyage, b.voyage) }
+    }
+  }
+}
+
+pub fn first_clash(all: [Signon]) -> Clash? {
+  claim (result is none) == (has_one_to_a_berth(all) and has_nobody_in_two_places(all))
+
+  two_people(all) else two_berths(all)
+}
+
+fn two_people(all: [Signon]) -> Clash? {
+  claim (result is none) == has_one_to_a_berth(all)
+
+  var filled = Map<Text, Signon>()
+  for signon in all {
+    if filled.get(signon.berth) is some(other) and other != signon {
+      return :two_people(other, signon)
+    }
+
+    filled[signon.berth] = signon
+  }
+
+  none
+}
+
+// In order of first day, a voyage that shares a day with any earlier one does with the latest.
+fn two_berths(all: [Signon]) -> Clash? {
+  claim (result is none) == has_nobody_in_two_places(all)
+
+  var latest = Map<Text, Signon>()
+  for signon in all.sorted_by(signon => signon.voyage.from) {
+    if latest.get(signon.seafarer) is some(other)
+        and other != signon
+        and other.voyage.overlaps(signon.voyage) {
+      return :two_berths(other, signon)
+    }
+
+    latest[signon.seafarer] = signon
+  }
+
+  none
+}
 
 // Returns them in order of seafarer, and then of berth.
 pub fn read(stored: Table<Text, Posting>, file: PageFile) -> List<Signon> {
@@ -27,6 +92,8 @@ pub fn read(stored: Table<Text, Posting>, file: PageFile) -> List<Signon> {
 // Replaces all that's stored with these, which are in the order that `read` returns. Only the pages
 // that differ are written.
 pub fn write(edit stored: Table<Text, Posting>, edit file: PageFile, all: [Signon]) {
+  proved require has_one_to_a_berth(all) and has_nobody_in_two_places(all)
+
   var people = all.map(signon => signon.seafarer)
   stored.each_row(file, (seafarer, _) => people.push(seafarer))
   people.sort()

@@ -28,6 +28,22 @@ pub Span is Shown {
 
 pub fn Span.contains(self, other: Span) -> Bool { (@from <= other.from) & (other.until <= @until) }
 
+pub fn Span.overlaps(self, other: Span) -> Bool {
+  claim result == share_a_day(self, other)
+
+  spec first = max(@from, other.from)
+  prove if @from <= other.until and other.from <= @until { is_in_both(self, other, first) }
+  @from <= other.until and other.from <= @until
+}
+
+pub spec fn share_a_day(first: Span, second: Span) -> Bool {
+  any day: Int { is_in_both(first, second, day) }
+}
+
+spec fn is_in_both(first: Span, second: Span, day: Int) -> Bool {
+  first.from <= day <= first.until and second.from <= day <= second.until
+}
+
 pub spec fn has_day(spans: [Span], day: Int) -> Bool {
   any span in spans { span.from <= day <= span.until }
 }
