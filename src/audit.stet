@@ -50,7 +50,7 @@ pub fn verify(database: Database) {
   }
 
   names = schema.kinds.keys()
-  _ = cores.map(List.filled_by(schema.shards.size, at => at), at => {
+  _ = cores.map(schema.shard_positions(), at => {
     shard = schema.shards[at]
     crew = shard.read_crew(database.file, names.size)
     verify_roster(shard, crew, schema.shards.get(at + 1)?.first_id)

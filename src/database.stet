@@ -88,7 +88,7 @@ pub fn Database.locate(self, wanted: [Signon]) -> List<List<Located>> {
   }
 
   bounds.push(wanted.size)
-  slots = cores.map(List.filled_by(count, at => at), at => {
+  slots = cores.map(@schema.shard_positions(), at => {
     own = wanted[bounds[at]..bounds[at + 1]]
     if own.is_empty() { return List<Size?>() }
     page = @file.read(@schema.shards[at].ids)

@@ -1,7 +1,7 @@
 // Answers a question about any number of berths. Each core takes a shard at a time, and answers a
 // group of berths from it. They share each page that's read, and those on the same voyage share
 // their bitmaps too.
-part methods, proofs/executor
+part methods, posts, proofs/executor
 
 import cores
 import ./bitmaps { Slots, is_in, is_listed }
@@ -12,7 +12,7 @@ import ./listing { Format, Listing }
 import ./page_file { Damaged, PageFile }
 import ./plans { Method, Need, Plan }
 import ./recent { Recent }
-import ./rows { Row }
+import ./rows { Key, Row }
 import ./schema { Schema }
 import ./shards { Kind, Shard, Terms }
 import ./spans { Span }
@@ -48,10 +48,7 @@ pub fn run<E>(database: Database, question: Question, report: fn(Answers) fails 
   berths = chosen_berths(database, question.berths)
   inquiries = inquiries_for(database.schema, berths, question, edit kinds)
   numbers = kinds.names.map(name => database.schema.kinds.get(name))
-  terms = database.terms()
-  if not inquiries.all(inquiry => lapses.reaches(terms.horizon, inquiry.berth.voyage)) {
-    fail Damaged { reason: "the index doesn't reach every voyage" }
-  }
+  terms = terms_for(database, berths)
 
   var start: Size = 0
   while start < inquiries.size {
@@ -69,6 +66,15 @@ pub fn run<E>(database: Database, question: Question, report: fn(Answers) fails 
     report(Answers { inquiries: copy group, shares, format: question.format })
     start = end
   }
+}
+
+fn terms_for(database: Database, berths: [Berth]) -> Terms {
+  terms = database.terms()
+  if not berths.all(berth => lapses.reaches(terms.horizon, berth.voyage)) {
+    fail Damaged { reason: "the index doesn't reach every voyage" }
+  }
+
+  terms
 }
 
 // The kinds that a question's berths require. Each is known by its position in `names`.
@@ -188,15 +194,7 @@ fn share_of(
   group: [Inquiry],
   question: Question,
 ) -> Share {
-  var executor = Executor {
-    file,
-    shard,
-    terms,
-    added: shard.read_recent(file),
-    numbers,
-    covers: List.filled_by(numbers.size, _ => none),
-  }
-
+  var executor = Executor.new(file, shard, terms, numbers)
   var findings = List<Finding>(), listed = bitmaps.no_slots(shard.people)
   for inquiry in group {
     finding = executor.find(inquiry, question.allowed)

@@ -307,4 +307,5 @@ test "a voyage that the index doesn't reach is reported as damage, and isn't ans
   database.schema.horizon = each(too_short)
   question = Question { berths: [], allowed: 0, method: each(Method.all), format: :text }
   expect run(database, question, _ => panic("there's no answer")) fails Damaged { .. }
+  expect manning(database, [], :text) fails Damaged { .. }
 }

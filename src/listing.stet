@@ -16,8 +16,10 @@ pub type Listing {
   pub readonly people: Labels = Labels.new(),
 }
 
+pub fn Listing.empty() -> Listing { Listing { slots: [] } }
+
 pub fn Listing.read(file: PageFile, shard: Shard, take slots: Slots, format: Format) -> Listing {
-  if slots.all(word => word == 0) { return Listing { slots: [] } }
+  if slots.all(word => word == 0) { return Listing.empty() }
   (id_page, name_page) = (file.read(shard.ids), file.read(shard.names))
   (ids, names) = (Ids.read(id_page), Names.read(name_page))
   var people = joined(ids, names, slots, if format is :csv { ',' } else { ' ' })

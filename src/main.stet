@@ -27,6 +27,7 @@ type Command =
   | add(database: cli.File, files: Files, Add)  // add the rows of CSV files, all or nothing
   | remove(database: cli.File, files: Files)  // remove the rows of CSV files, all or nothing
   | find(database: cli.File, berths: List<Text>, Find)  // match people to some berths, or to all
+  | crew(database: cli.File, berths: List<Text>, Crew)  // show who is in some berths, or in all
   | dump(database: cli.File, table: Sheet)  // print a table as CSV
   | stats(database: cli.File)  // count the rows, and each certificate's holders
   | verify(database: cli.File)  // check every page and index
@@ -46,7 +47,13 @@ data Find {
   explain: Bool,      // say on standard error how each berth was answered
 }
 
+data Crew {
+  csv: Bool,       // print CSV, for another program
+  problems: Bool,  // show only the berths that are open, or whose person is short
+}
+
 Command is cli.Cli
+Crew is cli.Cli
 Find is cli.Cli { missing as "-m --missing N", method as "--method" }
 Add is cli.Cli { remove as "--remove FILE" }
 
@@ -56,6 +63,7 @@ fn run(command: Command) {
     :add(database, files, options) => change(database.path(), options.remove, files)
     :remove(database, files) => change(database.path(), files, [])
     :find(database, berths, options) => find(database.path(), berths, options)
+    :crew(database, berths, options) => crew(database.path(), berths, options)
     :dump(database, sheet) => {
       opened = store.open(database.path())
       io.with_stdout(add => dump.write_sheet(opened, sheet, add))
@@ -89,6 +97,13 @@ fn find(folder: Path, berths: [Text], options: Find) {
   })
 
   if is_header_due { report.print(report.csv_header) }  // There are no berths.
+}
+
+fn crew(folder: Path, berths: [Text], options: Crew) {
+  claim before io.with_stdout(_) { executor.manning returned _ }
+
+  manning = executor.manning(store.open(folder), berths, if options.csv { :csv } else { :text })
+  report.print_crew(manning, only_problems: options.problems)
 }
 
 fn change(folder: Path, to_remove: [cli.FileOrDash], to_add: [cli.FileOrDash]) {

@@ -362,7 +362,7 @@ test "a changed byte or a file that's cut short is reported" (
     _ = output_of("add db signons.csv")
     _ = output_of("compact db")  // Now every byte is in use.
     path = if which is :catalog { "db/catalog" } else { "db/pages-2" }
-    answer = output_of("find db")
+    answers = ["find db", "crew db"].map(query => (Text(query), output_of(query)))
     var contents = read_file_bytes(path) else panic("the database has both files")
     at = Int(position) % contents.size
     if flip == 0 { contents.truncate(at) } else { contents[at] ^= flip }
@@ -373,9 +373,11 @@ test "a changed byte or a file that's cut short is reported" (
     }
 
     // A query reads only some pages, so it may not meet the damage.
-    found = run_command("find db")
-    expect found == CommandResult { stdout: answer }
-      or (found.exit_code == 3 and answer.starts_with(found.stdout))
+    for (query, answer) in answers {
+      found = run_command(query)
+      expect found == CommandResult { stdout: answer }
+        or (found.exit_code == 3 and answer.starts_with(found.stdout))
+    }
   })
 }
 
@@ -432,6 +434,7 @@ test "a berth that isn't there is refused before anything is printed" with scena
   with_examples(() => {
     expect run_command("find db LUZON-AB NONE") == failure(1, "there's no berth NONE")
     expect run_command("find db NONE --csv") == failure(1, "there's no berth NONE")
+    expect run_command("crew db LUZON-AB NONE --csv") == failure(1, "there's no berth NONE")
     expect run_command("find db --missing -1").exit_code == 2
   })
 }
@@ -442,6 +445,7 @@ test "CSV has one header, however many groups of berths there are" with scenario
     _ = output_of("init db")
     _ = output_of("add db -", "berth,first_day,last_day\n{berths.join("")}")
     expect output_of("find db --csv") == report.csv_header
+    expect output_of("crew db --csv").count(report.csv_header) == 1
   })
 }
 
@@ -828,5 +832,42 @@ test "two changes at once can't make a double booking between them" with scenari
     (paused, running) = each(("add db first", "add db second"), ("add db second", "add db first"))
     check_concurrent(paused, running, reads: ["dump db signons", "dump db berths", "verify db"])
     expect [paused, running].map(command => run_command(command).exit_code).sorted() == [0, 1]
+  })
+}
+
+test "crew shows how each person's papers stand now, however many they lack" with scenarios {
+  with_signons(() => {
+    expect output_of("crew db LUZON-AB LUZON-AB")
+      == "LUZON-AB, 2027-03-01 to 2027-08-31: signed on\n  qualified  S1 Ana Reyes\n"
+
+    // A revoked certificate, a longer voyage and a new requirement all leave the sign-on.
+    _ = output_of("remove db -", "{certificates}S1,ABLE-DECK,2024-05-02,\n")
+    _ = output_of("add db -", "berth,first_day,last_day\nLUZON-AB,2025-05-30,2027-08-31")
+    _ = output_of("add db -", "berth,certificate\nLUZON-AB,POLAR")
+    problems = """
+      LUZON-AB, 2025-05-30 to 2027-08-31: signed on
+        missing 3  S1 Ana Reyes
+                     ABLE-DECK: not held
+                     MEDICAL: not valid 2025-05-30 to 2025-05-31
+                     POLAR: not held
+      LUZON-GUEST, 2027-03-01 to 2027-03-07: open
+      VISAYAS-MATE, 2027-04-15 to 2028-01-14: open
+
+      """
+    expect output_of("crew db --problems") == problems
+    expect output_of("crew db")
+      == "{problems}CEBU, 2027-09-01 to 2027-12-31: signed on\n  qualified  S2 Benigno Santos\n"
+    expect output_of("crew db --csv") == """
+      berth,seafarer,name,missing,certificate,first_day,last_day
+      LUZON-AB,S1,Ana Reyes,3,ABLE-DECK,2025-05-30,2027-08-31
+      LUZON-AB,S1,Ana Reyes,3,MEDICAL,2025-05-30,2025-05-31
+      LUZON-AB,S1,Ana Reyes,3,POLAR,2025-05-30,2027-08-31
+      LUZON-GUEST,,,,,,
+      VISAYAS-MATE,,,,,,
+      CEBU,S2,Benigno Santos,0,,,
+
+      """
+    expect output_of("crew db CEBU --problems") == ""
+    expect output_of("crew db CEBU --problems --csv") == report.csv_header
   })
 }

@@ -22,6 +22,17 @@ type Executor {
       and is_bitmap_of(slots, cover, voyage)
   }
 
+fn Executor.new(file: PageFile, shard: Shard, terms: Terms, numbers: [Kind?]) -> Executor {
+  Executor {
+    file,
+    shard,
+    terms,
+    added: shard.read_recent(file),
+    numbers,
+    covers: List.filled_by(numbers.size, _ => none),
+  }
+}
+
 // `index` has a sound Cover for each kind in the shard, and includes those that have been read.
 // A claim about every such index holds whatever is in the pages that haven't been.
 spec fn Executor.has_read_from(self, index: [Cover]) -> Bool {

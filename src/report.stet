@@ -3,7 +3,7 @@ import cores
 import io
 import ./bitmaps
 import ./dates
-import ./executor { Answers, Inquiry }
+import ./executor { Answers, Berth, Inquiry, Manning, Post }
 import ./labels { Labels, Phrase }
 import ./lapses { Cover }
 import ./listing { Format, Listing }
@@ -22,7 +22,7 @@ data Part { misses: Size, share: Size, start: Size, end: Size }
 data Piece { berth: Size, is_first: Bool, people: Size = 0, parts: List<Part> = [] }
 
 pub fn print_all(answers: Answers, explains: Bool, piece_size: Size = default_piece_size) {
-  wordings = answers.inquiries.map(inquiry => Wording.new(inquiry, answers.format))
+  wordings = answers.inquiries.map(inquiry => Wording.new(inquiry.berth, answers.format))
   pieces = pieces_of(answers, piece_size)
   if pieces.sum(piece => piece.people) <= piece_size {  // That isn't worth starting the cores for.
     for piece in pieces { Written.new(answers, wordings, piece, explains).print() }
@@ -90,11 +90,11 @@ fn pieces_of(answers: Answers, piece_size: Size) -> List<Piece> {
 // at all, and `lapsed` the start of one for each that has lapsed.
 type Wording { format: Format, voyage: Span, berth: List<u8>, absent: Labels, lapsed: Labels }
 
-fn Wording.new(inquiry: Inquiry, format: Format) -> Wording {
-  voyage = inquiry.berth.voyage
+fn Wording.new(about: Berth, format: Format) -> Wording {
+  voyage = about.voyage
   var berth = List<u8>(), absent = Labels.new(), lapsed = Labels.new()
-  listing.add_cell(edit berth, inquiry.berth.id)
-  for kind in inquiry.berth.kinds {
+  listing.add_cell(edit berth, about.id)
+  for kind in about.kinds {
     match format {
       :text => {
         absent.push("               {kind}: not held\n")
@@ -150,6 +150,38 @@ fn heading(answers: Answers, at: Size) -> Text {
   short = answers.shares.sum(share => share.findings[at].tiers[1..].sum(tier => tier.count))
   ending = if short == 0 { "\n" } else { ", {short} short\n" }
   "{berth.id}, {berth.voyage}: {qualified} qualified{ending}"
+}
+
+pub fn print_crew(manning: Manning, only_problems: Bool) {
+  var out = List<u8>()
+  if manning.format is :csv { out.extend(csv_header) }
+  for post in manning.posts {
+    if post.is_problem() or not only_problems { write_post(edit out, manning, post) }
+  }
+
+  print(out)
+}
+
+// A berth's person is written as a tier of one.
+fn write_post(edit out: List<u8>, manning: Manning, post: Post) {
+  wording = Wording.new(post.berth, manning.format)
+  if manning.format is :text {
+    state = if post.hand is none { "open" } else { "signed on" }
+    out.extend("{post.berth.id}, {post.berth.voyage}: {state}\n")
+  } else if post.hand is none {
+    out.extend(concat([wording.berth, ",,,,,,\n"]))
+  }
+
+  hand = post.hand else return
+  (papers, misses, bit) = (manning.papers[hand.shard], hand.lacking.size, hand.slot % 64)
+  (before, after) = wording.around_person(misses)
+  slots = [u64(1) << bit]
+  people = People { listing: papers.listing, slots, start: hand.slot - bit, before, after }
+  if misses == 0 {
+    write_qualified(edit out, people)
+  } else {
+    write_short(edit out, people, misses, post.by_name, papers.covers, wording)
+  }
 }
 
 // Some people of one tier. `slots` has their bits, from the slot `start` on.

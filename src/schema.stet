@@ -39,6 +39,8 @@ pub fn Schema.number_kind(edit self, name: Str) -> Kind { @kinds.get_or_insert(n
 
 pub fn Schema.people(self) -> Size { @shards.sum(shard => shard.people) }
 
+pub fn Schema.shard_positions(self) -> List<Size> { List.filled_by(@shards.size, at => at) }
+
 // Counts the people who have this kind or a substitute for it.
 pub fn Schema.holders(self, name: Str) -> Size {
   kind = @kinds.get(name) else return 0

@@ -6,7 +6,8 @@ test -c /dev/full || { echo "there is no /dev/full" > "$SKIP_FILE"; exit 0; }
 "$PROGRAM" invent crew
 "$PROGRAM" init db
 "$PROGRAM" add db crew/*.csv
-for command in "find db" "find db --csv" "dump db certificates" "stats db" "verify db"; do
+for command in "find db" "find db --csv" "crew db" \
+    "dump db certificates" "stats db" "verify db"; do
   code=0
   "$PROGRAM" $command > /dev/full 2> /dev/null || code=$?
   test $code = 2 || { echo "$command exited with $code"; exit 1; }
