@@ -14,12 +14,13 @@ import ./signon_changes
 import ./tables { Column, Table }
 
 // Removals come first. A row that's there already is left as it is, and a seafarer or a berth
-// that's there is updated.
+// that's there is updated. With `allows_short`, a new sign-on's person needn't be qualified.
 pub fn apply(
   edit database: Database,
   removed: Batch,
   added: Batch,
   shard_size: ShardSize = shards.default_size,
+  allows_short: Bool = false,
 ) {
   terms_before = database.terms()
   var objection: Objection? = none
@@ -50,7 +51,7 @@ pub fn apply(
   if done.objection is some(first) { fail Refused { reason: first.reason } }
   database.schema.shards = take done.shards
   database.file.grow_to(done.end)
-  signon_changes.apply(edit database, removed, added)
+  signon_changes.apply(edit database, removed, added, allows_short)
 }
 
 // One core's work: a range of ids, in the shard with this position. There's none at first.

@@ -38,6 +38,7 @@ type Files = List<cli.FileOrDash> where it.size > 0
 
 data Add {
   remove: List<cli.FileOrDash>,  // first remove this file's rows, in the same change
+  allow_short: Bool,             // sign people on even if they aren't qualified
 }
 
 data Find {
@@ -60,8 +61,9 @@ Add is cli.Cli { remove as "--remove FILE" }
 fn run(command: Command) {
   match command {
     :init(database) => store.create(database.path())
-    :add(database, files, options) => change(database.path(), options.remove, files)
-    :remove(database, files) => change(database.path(), files, [])
+    :add(database, files, options) =>
+      change(database.path(), options.remove, files, options.allow_short)
+    :remove(database, files) => change(database.path(), files, [], allows_short: false)
     :find(database, berths, options) => find(database.path(), berths, options)
     :crew(database, berths, options) => crew(database.path(), berths, options)
     :dump(database, sheet) => {
@@ -106,12 +108,15 @@ fn crew(folder: Path, berths: [Text], options: Crew) {
   report.print_crew(manning, only_problems: options.problems)
 }
 
-fn change(folder: Path, to_remove: [cli.FileOrDash], to_add: [cli.FileOrDash]) {
+fn change(folder: Path, to_remove: [cli.FileOrDash], to_add: [cli.FileOrDash], allows_short: Bool) {
   // A failure to save is never passed over.
   claim if succeeds { store.change returned _ }
 
   (removed, added) = (read_batch(to_remove, :remove), read_batch(to_add, :add))
-  store.change(folder, (edit database) => changes.apply(edit database, removed, added))
+  store.change(folder, (edit database) => {
+    changes.apply(edit database, removed, added, allows_short: allows_short)
+  })
+
   store.compact(folder, is_forced: false) catch failure {
     reason = match failure {
       io.Error(e) => "{e}"

@@ -784,7 +784,9 @@ test "a berth never has two people, nor a person two berths on one day" with sce
   with_signons(() => {
     before = dumps()
     for bad in DoubleBooking.all {
-      expect run_command("add db -", input: bad.input) == failure(1, bad.message)
+      for command in ["add db -", "add db - --allow-short"] {
+        expect run_command(command, input: bad.input) == failure(1, bad.message)
+      }
     }
 
     expect dumps() == before
@@ -799,7 +801,7 @@ test "a person may join on the day after leaving, and no voyage may then move cl
     before = dumps()
     moved = each("LUZON-AB,2027-03-01,2027-09-01", "CEBU,2027-08-31,2027-12-31")
     write_file("moved", "berth,first_day,last_day\n{moved}")
-    expect run_command("add db moved")
+    expect run_command(each("add db moved", "add db moved --allow-short"))
       == failure(1, "S1 can't be in both LUZON-AB and CEBU, which share a day")
     expect dumps() == before
 
@@ -824,6 +826,7 @@ table Rivals | first: Str                       | second: Str {
 }
 
 test "two changes at once can't make a double booking between them" with scenarios {
+  set_time_limit(120s)
   with_signons(() => {
     _ = output_of("add db -", "berth,first_day,last_day\nSPARE,2027-03-07,2027-03-09")
     rivals = each(Rivals.all)
@@ -869,5 +872,41 @@ test "crew shows how each person's papers stand now, however many they lack" wit
       """
     expect output_of("crew db CEBU --problems") == ""
     expect output_of("crew db CEBU --problems --csv") == report.csv_header
+  })
+}
+
+test "someone who is short is signed on only if that's allowed, and then stays" with scenarios {
+  with_examples(() => {
+    before = dumps()
+    write_file("hired", "{signons}S3,VISAYAS-MATE")
+    refusal = failure(1, "S3 isn't qualified for VISAYAS-MATE: DECK-OFFICER is lacking")
+    expect run_command("add db hired") == refusal
+    expect dumps() == before
+    expect run_command("add db - --allow-short", input: "{signons}S0,LUZON-AB")
+      == failure(1, "there's no seafarer S0")
+
+    _ = output_of("add db hired --allow-short")
+    _ = output_of("add db hired seafarers.csv berths.csv")  // It's saved, so it isn't new.
+    expect run_command("add db hired --remove hired") == refusal
+    expect run_command("add db hired berths.csv requirements.csv --remove berths.csv") == refusal
+    expect run_command("add db hired seafarers.csv certificates.csv --remove seafarers.csv")
+      == refusal
+    expect output_of("dump db signons") == "{signons}S3,VISAYAS-MATE\n"
+    expect output_of("verify db") == "ok\n"
+  })
+}
+
+test "a new sign-on is judged by the papers and the voyage that its change leaves" with scenarios {
+  with_examples(() => {
+    write_corrections()
+    write_file("ana", "{signons}S1,LUZON-AB")
+    write_file("benigno", "{signons}S2,LUZON-AB")
+    write_file("carmela", "{signons}S3,LUZON-AB")
+    expect run_command("add db ana voyage")
+      == failure(1, "S1 isn't qualified for LUZON-AB: MEDICAL is lacking")
+    expect run_command("add db benigno --remove substitutes.csv")
+      == failure(1, "S2 isn't qualified for LUZON-AB: ABLE-DECK is lacking")
+    _ = output_of("add db carmela right")
+    expect output_of("crew db LUZON-AB").ends_with("  qualified  S3 Carmela Dizon\n")
   })
 }

@@ -2,13 +2,14 @@
 // things stand after all of it.
 import ./batches { Batch }
 import ./database { Database, Stranger }
+import ./executor
 import ./records { Refused }
 import ./signons { Signon }
 
 // A seafarer's id and a berth's.
 type Pair = (Text, Text)
 
-pub fn apply(edit database: Database, removed: Batch, added: Batch) {
+pub fn apply(edit database: Database, removed: Batch, added: Batch, allows_short: Bool) {
   if not may_affect(database, removed, added) { return }
   kept = remaining(database.signons(), removed)
   all = with_voyages(database, kept + added.signons)
@@ -20,6 +21,17 @@ pub fn apply(edit database: Database, removed: Batch, added: Batch) {
 
   if signons.first_clash(all) is some(clash) { fail Refused { reason: clash.reason() } }
   signons.write(edit database.schema.signons, edit database.file, all)
+  if not allows_short and not new.is_empty() { expect_qualified(database, new) }
+}
+
+// Asks what `crew` would show if the change were committed, so the two can't disagree.
+fn expect_qualified(database: Database, new: [Signon]) {
+  for post in executor.manning(database, new.map(signon => signon.berth), :text).posts {
+    hand = post.hand else panic("someone has just been signed on")
+    if hand.lacking.first() is some(kind) {
+      fail Refused { reason: "{hand.id} isn't qualified for {post.berth.id}: {kind} is lacking" }
+    }
+  }
 }
 
 // Most changes, such as a day's renewals, needn't read the sign-ons.
