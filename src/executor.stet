@@ -1,11 +1,11 @@
 // Answers a question about any number of berths. Each core takes a shard at a time, and answers a
 // group of berths from it. They share each page that's read, and those on the same voyage share
 // their bitmaps too.
-part methods, posts, proofs/executor
+part away, methods, posts, proofs/executor
 
 import cores
 import ./bitmaps { Slots, is_in, is_listed }
-import ./database { Database }
+import ./database { Database, Located }
 import ./division { Counters, Probe }
 import ./lapses { Cover }
 import ./listing { Format, Listing }
@@ -21,7 +21,13 @@ import ./spans { Span }
 const tiers_in_group = 128
 
 // With no berths, it's about all of them. `allowed` is how many requirements a person may miss.
-pub data Question { berths: List<Text>, allowed: Size, method: Method?, format: Format }
+pub data Question {
+  berths: List<Text>,
+  allowed: Size,
+  method: Method?,
+  format: Format,
+  with_away: Bool = false,
+}
 
 // `kinds` is in order of name.
 pub data Berth { id: Text, voyage: Span, kinds: List<Text> }
@@ -33,8 +39,9 @@ pub data Inquiry { berth: Berth, plan: Plan, by_name: List<Size>, by_rarity: Lis
 pub data Tier { slots: Slots, count: Size }
 
 // One berth in one shard. Those in `tiers[n]` miss n requirements. `pages_read` is how many pages
-// of the index the method needed that no earlier berth of the group had.
-pub data Finding { tiers: List<Tier>, pages_read: Size }
+// of the index the method needed that no earlier berth of the group had. `away` is how many
+// people were left out of the tiers.
+pub data Finding { tiers: List<Tier>, pages_read: Size, away: Size = 0 }
 
 // One shard's part of the answers. It has the index too, if there are gaps to name.
 pub data Share { findings: List<Finding>, listing: Listing, covers: List<Cover?> }
@@ -49,6 +56,7 @@ pub fn run<E>(database: Database, question: Question, report: fn(Answers) fails 
   inquiries = inquiries_for(database.schema, berths, question, edit kinds)
   numbers = kinds.names.map(name => database.schema.kinds.get(name))
   terms = terms_for(database, berths)
+  located = database.locate_saved(if question.with_away { [] } else { database.signons() })
 
   var start: Size = 0
   while start < inquiries.size {
@@ -59,8 +67,16 @@ pub fn run<E>(database: Database, question: Question, report: fn(Answers) fails 
     }
 
     group = inquiries[start..end]
-    shares = cores.map(database.schema.shards, shard => {
-      share_of(database.file, shard, terms, numbers, group, question)
+    shares = cores.map(database.schema.shard_positions(), at => {
+      share_of(
+        database.file,
+        database.schema.shards[at],
+        located[at],
+        terms,
+        numbers,
+        group,
+        question,
+      )
     })
 
     report(Answers { inquiries: copy group, shares, format: question.format })
@@ -189,6 +205,7 @@ fn chosen_berths(database: Database, asked: [Text]) -> List<Berth> {
 fn share_of(
   file: PageFile,
   shard: Shard,
+  located: [Located],
   terms: Terms,
   numbers: [Kind?],
   group: [Inquiry],
@@ -197,7 +214,7 @@ fn share_of(
   var executor = Executor.new(file, shard, terms, numbers)
   var findings = List<Finding>(), listed = bitmaps.no_slots(shard.people)
   for inquiry in group {
-    finding = executor.find(inquiry, question.allowed)
+    finding = executor.offer(inquiry, question.allowed, located)
     for tier in finding.tiers {
       for n, word in tier.slots { listed[n] |= word }
     }

@@ -46,6 +46,7 @@ data Find {
   method: Method?,    // use this method, whichever looks cheapest
   csv: Bool,          // print CSV, for another program
   explain: Bool,      // say on standard error how each berth was answered
+  with_away: Bool,    // also list those who are signed on to another berth on those days
 }
 
 data Crew {
@@ -90,6 +91,7 @@ fn find(folder: Path, berths: [Text], options: Find) {
     allowed: options.missing,
     method: options.method,
     format: if options.csv { :csv } else { :text },
+    with_away: options.with_away,
   }
 
   var is_header_due = options.csv

@@ -910,3 +910,130 @@ test "a new sign-on is judged by the papers and the voyage that its change leave
     expect output_of("crew db LUZON-AB").ends_with("  qualified  S3 Carmela Dizon\n")
   })
 }
+
+test "find leaves out those who are away, and counts the ones that it would have listed"
+    with scenarios {
+  with_examples(() => {
+    method = each([""] + Method.all.map(method => "--method {method.name}"))
+    queries = ["find db {method}", "find db --csv {method}"]
+    before = queries.map(query => output_of(query))
+    write_file("hired", "{signons}S1,LUZON-AB\nS3,LUZON-GUEST\nS5,VISAYAS-MATE")
+    _ = output_of("add db hired --allow-short")
+    expect queries.map(query => output_of("{query} --with-away")) == before
+
+    expect output_of("find db LUZON-AB {method}") == """
+      LUZON-AB, 2027-03-01 to 2027-08-31: 2 qualified, 1 short, 1 away
+        qualified  S1 Ana Reyes
+        qualified  S2 Benigno Santos
+        missing 1  S4 Danilo Peña
+                     ABLE-DECK: not held
+
+      """
+    expect output_of("find db LUZON-GUEST --csv {method}") == """
+      berth,seafarer,name,missing,certificate,first_day,last_day
+      LUZON-GUEST,S2,Benigno Santos,0,,,
+      LUZON-GUEST,S3,Carmela Dizon,0,,,
+      LUZON-GUEST,S4,Danilo Peña,0,,,
+      LUZON-GUEST,S5,Efren Bautista,0,,,
+
+      """
+    _ = output_of("add db - --remove hired", "{signons}S2,LUZON-AB")
+    expect output_of("find db VISAYAS-MATE -m 0 {method}")
+      == "VISAYAS-MATE, 2027-04-15 to 2028-01-14: 0 qualified, 1 away\n"
+  })
+}
+
+test "the ticket's crew is signed on, relieved and shown" with scenarios {
+  with_tool(() => {
+    write_file(
+      "people",
+      """
+        seafarer,name
+        S1,Ana Reyes
+        S2,Benigno Santos
+        S3,Carmela Dizon
+        S4,Danilo Peña
+        """,
+    )
+    write_file(
+      "held",
+      certificates + """
+        S1,ABLE-DECK,2024-05-02,
+        S1,MEDICAL,2025-06-01,2027-05-31
+        S1,MEDICAL,2027-06-01,2029-05-31
+        S2,DECK-OFFICER,2026-02-01,2031-01-31
+        S2,MEDICAL,2026-11-15,2028-11-14
+        S3,ABLE-DECK,2022-08-19,
+        S3,MEDICAL,2025-06-01,2027-05-31
+        S3,MEDICAL,2027-06-04,2029-06-03
+        S4,MEDICAL,2026-12-01,2028-11-30
+        """,
+    )
+    write_file(
+      "berths",
+      """
+        berth,first_day,last_day
+        LUZON-AB,2027-03-01,2027-08-31
+        CEBU-AB,2027-09-01,2027-12-31
+        BOHOL-MATE,2027-08-31,2027-10-15
+        PANAY-AB,2027-05-01,2027-08-30
+        """,
+    )
+    able = ["LUZON-AB", "CEBU-AB", "PANAY-AB"].map(id => "{id},ABLE-DECK\n{id},MEDICAL\n").join("")
+    write_file("required", "berth,certificate\n{able}BOHOL-MATE,DECK-OFFICER\nBOHOL-MATE,MEDICAL")
+    write_file("substitutes", "certificate,substitute\nABLE-DECK,DECK-OFFICER")
+    write_file("hired", "{signons}S1,LUZON-AB\nS1,CEBU-AB\nS2,BOHOL-MATE\nS1,LUZON-AB")
+    write_file("late", "berth,first_day,last_day\nLUZON-AB,2027-03-01,2027-09-01")
+    write_file("relief", "{signons}S3,LUZON-AB")
+    write_file("leaving", "{signons}S1,LUZON-AB")
+    write_file("revoked", "{certificates}S2,MEDICAL,2026-11-15,2028-11-14")
+
+    _ = output_of("init db")
+    _ = output_of("add db hired people held berths required substitutes")
+    expect run_command("add db late --allow-short")
+      == failure(1, "S1 can't be in both LUZON-AB and CEBU-AB, which share a day")
+    expect run_command("add db relief --remove leaving")
+      == failure(1, "S3 isn't qualified for LUZON-AB: MEDICAL is lacking")
+    expect output_of("find db BOHOL-MATE LUZON-AB PANAY-AB") == """
+      LUZON-AB, 2027-03-01 to 2027-08-31: 1 qualified, 2 short, 1 away
+        qualified  S1 Ana Reyes
+        missing 1  S3 Carmela Dizon
+                     MEDICAL: not valid 2027-06-01 to 2027-06-03
+        missing 1  S4 Danilo Peña
+                     ABLE-DECK: not held
+      PANAY-AB, 2027-05-01 to 2027-08-30: 1 qualified, 2 short, 1 away
+        qualified  S2 Benigno Santos
+        missing 1  S3 Carmela Dizon
+                     MEDICAL: not valid 2027-06-01 to 2027-06-03
+        missing 1  S4 Danilo Peña
+                     ABLE-DECK: not held
+      BOHOL-MATE, 2027-08-31 to 2027-10-15: 1 qualified, 2 short, 1 away
+        qualified  S2 Benigno Santos
+        missing 1  S3 Carmela Dizon
+                     DECK-OFFICER: not held
+        missing 1  S4 Danilo Peña
+                     DECK-OFFICER: not held
+
+      """
+    _ = output_of("add db relief --remove leaving --remove revoked --allow-short")
+    expect output_of("crew db") == """
+      LUZON-AB, 2027-03-01 to 2027-08-31: signed on
+        missing 1  S3 Carmela Dizon
+                     MEDICAL: not valid 2027-06-01 to 2027-06-03
+      PANAY-AB, 2027-05-01 to 2027-08-30: open
+      BOHOL-MATE, 2027-08-31 to 2027-10-15: signed on
+        missing 1  S2 Benigno Santos
+                     MEDICAL: not held
+      CEBU-AB, 2027-09-01 to 2027-12-31: signed on
+        qualified  S1 Ana Reyes
+
+      """
+    expect output_of("crew db --problems --csv") == """
+      berth,seafarer,name,missing,certificate,first_day,last_day
+      LUZON-AB,S3,Carmela Dizon,1,MEDICAL,2027-06-01,2027-06-03
+      PANAY-AB,,,,,,
+      BOHOL-MATE,S2,Benigno Santos,1,MEDICAL,2027-08-31,2027-10-15
+
+      """
+  })
+}

@@ -148,8 +148,11 @@ fn heading(answers: Answers, at: Size) -> Text {
   berth = answers.inquiries[at].berth
   qualified = answers.shares.sum(share => share.findings[at].tiers[0].count)
   short = answers.shares.sum(share => share.findings[at].tiers[1..].sum(tier => tier.count))
-  ending = if short == 0 { "\n" } else { ", {short} short\n" }
-  "{berth.id}, {berth.voyage}: {qualified} qualified{ending}"
+  away = answers.shares.sum(share => share.findings[at].away)
+  var line = "{berth.id}, {berth.voyage}: {qualified} qualified"
+  if short > 0 { line.add(", {short} short") }
+  if away > 0 { line.add(", {away} away") }
+  line + "\n"
 }
 
 pub fn print_crew(manning: Manning, only_problems: Bool) {
