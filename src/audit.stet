@@ -72,7 +72,10 @@ fn verify_signons(database: Database, berths: Map<Text, Span>) {
     fail Damaged { reason: "a sign-on doesn't match any berth's voyage" }
   }
 
-  _ = database.locate_saved(all)
+  if database.first_stranger(all.map(signon => signon.seafarer)) is not none {
+    fail Damaged { reason: "a sign-on belongs to no seafarer" }
+  }
+
   if signons.first_clash(all) is some(clash) { fail Damaged { reason: clash.reason() } }
 }
 

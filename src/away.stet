@@ -5,9 +5,7 @@ part of executor
 // The person is signed on to another berth, which shares a day with this one.
 spec fn is_away(located: [Located], slot: Int, berth: Berth) -> Bool {
   any one in located {
-    one.slot == slot
-      and one.signon.berth != berth.id
-      and spans.share_a_day(one.signon.voyage, berth.voyage)
+    one.slot == slot and one.berth != berth.id and spans.share_a_day(one.voyage, berth.voyage)
   }
 }
 
@@ -53,7 +51,7 @@ fn away_from(berth: Berth, located: [Located], people: Size) -> Slots {
 
   var away = bitmaps.no_slots(people)
   for one in located {
-    if one.signon.voyage.overlaps(berth.voyage) and one.signon.berth != berth.id {
+    if one.voyage.overlaps(berth.voyage) and one.berth != berth.id {
       bitmaps.add(edit away, one.slot)
     }
   }

@@ -1,12 +1,12 @@
 // An open database, and the lookups that several commands share.
-import cores
+import ./labels
 import ./page_file { Damaged, PageFile }
 import ./records { Refused }
 import ./roster { Ids }
 import ./rows { Key }
 import ./schema { Schema }
 import ./shards { Kind, Terms }
-import ./signons { Signon }
+import ./signons { Posting, Signon }
 import ./spans { Day, Span }
 
 // The tables as of one moment, and the file that has their pages.
@@ -71,38 +71,37 @@ pub fn Database.voyages_by_berth(self, berths: [Text]) -> Map<Text, Span> {
 pub fn Database.signons(self) -> List<Signon> { signons.read(@schema.signons, @file) }
 
 // A sign-on, with its person's slot in their shard.
-pub data Located { slot: Key, signon: Signon }
+pub data Located { slot: Key, berth: Text, voyage: Span }
 
-// There's no seafarer with this id.
-pub data Stranger { id: Text }
-
-// Returns those of the sign-ons that are in each shard. They have to be in order of seafarer.
-pub fn Database.locate(self, wanted: [Signon]) -> List<List<Located>> {
-  count = @schema.shards.size
-  first = wanted.first() else return List.filled(count, List<Located>())
-  if count == 0 { fail Stranger { id: first.seafarer } }
-
-  var bounds: List<Size> = [0]
-  for shard in @schema.shards[1..] {
-    bounds.push(wanted.partition_point(signon => signon.seafarer.bytes.less(shard.first_id)))
-  }
-
-  bounds.push(wanted.size)
-  slots = cores.map(@schema.shard_positions(), at => {
-    own = wanted[bounds[at]..bounds[at + 1]]
-    if own.is_empty() { return List<Size?>() }
-    page = @file.read(@schema.shards[at].ids)
-    ids = Ids.read(page)
-    own.map(signon => ids.find(signon.seafarer))
+// Returns the sign-ons of the people in the shard with this position.
+pub fn Database.signons_in(self, at: Size) -> List<Located> {
+  shard = @schema.shards[at]
+  end = @schema.shards.get(at + 1).map(next => labels.text(next.first_id))
+  var found = List<(Text, Posting)>()
+  @schema.signons.each_row_in(@file, labels.text(shard.first_id), end, (id, posting) => {
+    found.push((id, posting))
   })
 
-  List.filled_by(count, at => List.filled_by(slots[at].size, n => {
-    signon = wanted[bounds[at] + n]
-    Located { slot: Key(slots[at][n] else fail Stranger { id: signon.seafarer }), signon }
-  }))
+  if found.is_empty() { return [] }
+  page = @file.read(shard.ids)
+  ids = Ids.read(page)
+  var located = List<Located>()
+  for (id, posting) in take found {
+    slot = ids.find(id) else fail Damaged { reason: "a sign-on belongs to no seafarer" }
+    located.push(Located { slot: Key(slot), berth: take posting.berth, voyage: posting.voyage })
+  }
+
+  located
 }
 
-// The same, for sign-ons that have been saved.
-pub fn Database.locate_saved(self, wanted: [Signon]) -> List<List<Located>> {
-  @locate(wanted) catch Stranger(_) { fail Damaged { reason: "a sign-on belongs to no seafarer" } }
+// Returns the first of these ids that's no seafarer's. It's quickest if they're in order.
+pub fn Database.first_stranger(self, wanted: [Text]) -> Text? {
+  for together in wanted.chunks_by(id => @schema.shard_for(id)) {
+    at = @schema.shard_for(together[0]) else return together[0]
+    page = @file.read(@schema.shards[at].ids)
+    ids = Ids.read(page)
+    if together.first_where(id => ids.find(id) is none) is some(id) { return id }
+  }
+
+  none
 }

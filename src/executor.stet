@@ -56,7 +56,6 @@ pub fn run<E>(database: Database, question: Question, report: fn(Answers) fails 
   inquiries = inquiries_for(database.schema, berths, question, edit kinds)
   numbers = kinds.names.map(name => database.schema.kinds.get(name))
   terms = terms_for(database, berths)
-  located = database.locate_saved(if question.with_away { [] } else { database.signons() })
 
   var start: Size = 0
   while start < inquiries.size {
@@ -68,15 +67,8 @@ pub fn run<E>(database: Database, question: Question, report: fn(Answers) fails 
 
     group = inquiries[start..end]
     shares = cores.map(database.schema.shard_positions(), at => {
-      share_of(
-        database.file,
-        database.schema.shards[at],
-        located[at],
-        terms,
-        numbers,
-        group,
-        question,
-      )
+      located = if question.with_away { [] } else { database.signons_in(at) }
+      share_of(database.file, database.schema.shards[at], located, terms, numbers, group, question)
     })
 
     report(Answers { inquiries: copy group, shares, format: question.format })

@@ -2,7 +2,7 @@
 part of executor
 
 // The person in a berth. `lacking` has the requirements that they don't meet, in order of name.
-pub data Hand { id: Text, shard: Size, slot: Key, lacking: List<Text> }
+pub data Hand { shard: Size, slot: Key, lacking: List<Text> }
 
 // A berth, which is open if it has no hand. `by_name` has its kinds' positions in `covers`.
 pub data Post { berth: Berth, by_name: List<Size>, hand: Hand? = none }
@@ -26,19 +26,19 @@ pub fn manning(database: Database, asked: [Text], format: Format) -> Manning {
 
   numbers = kinds.names.map(name => database.schema.kinds.get(name))
   terms = terms_for(database, berths)
-  located = database.locate_saved(database.signons().filter(signon => positions.has(signon.berth)))
   papers = cores.map(database.schema.shard_positions(), at => {
-    if located[at].is_empty() {
+    located = database.signons_in(at).filter(one => positions.has(one.berth))
+    if located.is_empty() {
       return Papers { hands: [], listing: Listing.empty(), covers: [] }
     }
 
     shard = database.schema.shards[at]
     var executor = Executor.new(database.file, shard, terms, numbers)
     var hands = List<(Size, Hand)>(), listed = bitmaps.no_slots(shard.people)
-    for one in located[at] {
-      post = positions[one.signon.berth]
+    for one in located {
+      post = positions[one.berth]
       lacking = executor.lacking(posts[post], one.slot)
-      hands.push((post, Hand { id: one.signon.seafarer, shard: at, slot: one.slot, lacking }))
+      hands.push((post, Hand { shard: at, slot: one.slot, lacking }))
       bitmaps.add(edit listed, one.slot)
     }
 

@@ -41,6 +41,11 @@ pub fn Schema.people(self) -> Size { @shards.sum(shard => shard.people) }
 
 pub fn Schema.shard_positions(self) -> List<Size> { List.filled_by(@shards.size, at => at) }
 
+// Returns the position of the only shard that could have this id.
+pub fn Schema.shard_for(self, id: [u8]) -> Size? {
+  Size.of(@shards.partition_point(shard => not id.less(shard.first_id)) - 1)
+}
+
 // Counts the people who have this kind or a substitute for it.
 pub fn Schema.holders(self, name: Str) -> Size {
   kind = @kinds.get(name) else return 0

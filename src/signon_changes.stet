@@ -1,7 +1,7 @@
 // Applies a change to the sign-ons. That comes after the other tables, since they're judged by how
 // things stand after all of it.
 import ./batches { Batch }
-import ./database { Database, Stranger }
+import ./database { Database }
 import ./executor
 import ./records { Refused }
 import ./signons { Signon }
@@ -15,8 +15,8 @@ pub fn apply(edit database: Database, removed: Batch, added: Batch, allows_short
   all = with_voyages(database, kept + added.signons)
   were_kept = Set.of(kept)
   new = all.filter(signon => not were_kept.has((signon.seafarer, signon.berth)))
-  _ = database.locate(new) catch Stranger(e) {
-    fail Refused { reason: "there's no seafarer {e.id}" }
+  if database.first_stranger(new.map(signon => signon.seafarer)) is some(id) {
+    fail Refused { reason: "there's no seafarer {id}" }
   }
 
   if signons.first_clash(all) is some(clash) { fail Refused { reason: clash.reason() } }
@@ -26,10 +26,12 @@ pub fn apply(edit database: Database, removed: Batch, added: Batch, allows_short
 
 // Asks what `crew` would show if the change were committed, so the two can't disagree.
 fn expect_qualified(database: Database, new: [Signon]) {
-  for post in executor.manning(database, new.map(signon => signon.berth), :text).posts {
+  hired = Map.of(new, signon => (signon.berth, signon.seafarer))
+  for post in executor.manning(database, hired.keys(), :text).posts {
     hand = post.hand else panic("someone has just been signed on")
     if hand.lacking.first() is some(kind) {
-      fail Refused { reason: "{hand.id} isn't qualified for {post.berth.id}: {kind} is lacking" }
+      berth = post.berth.id
+      fail Refused { reason: "{hired[berth]} isn't qualified for {berth}: {kind} is lacking" }
     }
   }
 }

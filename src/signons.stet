@@ -4,6 +4,9 @@ import ./page_file { PageFile }
 import ./spans { Span, share_a_day }
 import ./tables { Column, Table }
 
+// A query reads each shard's sign-ons by themselves, so a page shouldn't have many of another's.
+const page_rows = 64
+
 // What's stored for a seafarer. It repeats the berth's voyage, so that a query can tell who is away
 // without reading every berth.
 pub data Posting { berth: Text, voyage: Span }
@@ -100,7 +103,7 @@ pub fn write(edit stored: Table<Text, Posting>, edit file: PageFile, all: [Signo
   people.dedup()
 
   var next: Size = 0
-  stored.update(edit file, people, (at, edit postings) => {
+  stored.update(edit file, people, page_rows, (at, edit postings) => {
     postings.clear()
     while all.get(next) is some(signon) and signon.seafarer == people[at] {
       postings.push(Posting { berth: signon.berth, voyage: signon.voyage })

@@ -41,6 +41,25 @@ pub fn Table.each_row<K: Column, V: Column, E>(self, file: PageFile, visit: fn(K
   }
 }
 
+// Visits the rows whose keys are from `start` up to `end`, or without end. It reads only the pages
+// that could have one.
+pub fn Table.each_row_in<K: Column, V: Column, E>(
+  self,
+  file: PageFile,
+  start: K,
+  end: K?,
+  visit: fn(K, V) fails E,
+) {
+  for page in @pages[max(@pages.partition_point(page => page.first_key <= start), 1) - 1..] {
+    if end is some(limit) and limit <= page.first_key { return }
+    rows = read_page<K, V>(file, page)
+    for at in rows.keys.partition_point(key => key < start)..rows.keys.size {
+      if end is some(limit) and limit <= rows.keys[at] { return }
+      visit(rows.keys[at], rows.values[at])
+    }
+  }
+}
+
 // Lets `change` edit the values of each of `keys`, which it's given the position of. A key that's
 // left with no values is gone.
 pub fn Table.update<K: Column, V: Column, E>(

@@ -32,6 +32,13 @@ fn expect_holds(table: Table<u32, u32>, file: PageFile, model: [List<u32>]) {
   for key, values in model { expected.append(values.map(value => (u32(key), value))) }
   table.each_row(file, (key, value) => scanned.push((key, value)))
   expect scanned == expected
+  ranges: List<(u32, u32?)> = [(0, 0), (0, 4), (3, 9), (7, 8), (5, none), (12, none)]
+  for (start, end) in ranges {
+    scanned.clear()
+    table.each_row_in(file, start, end, (key, value) => scanned.push((key, value)))
+    expect scanned == expected.filter(row => start <= row.0 < (end else 12))
+  }
+
   expect table.row_count() == expected.size
   expect table.key_count() == model.count(values => not values.is_empty())
   for stride in [5, 2, 1] {
