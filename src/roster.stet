@@ -82,14 +82,18 @@ pub fn Ids.at(self, slot: Size) -> List<u8> {
   id
 }
 
-// Returns how many of the ids come before this one.
+// Returns how many of the ids come before this one. They're compared where they are, since the
+// zeros that fill one out don't change whether it comes before another id.
 pub fn Ids.count_before(self, id: [u8]) -> Size {
-  var other = List<u8>()
-  columns.search(0, @count, slot => {
-    other.clear()
-    @add_to(edit other, slot)
-    other.less(id)
+  started = columns.search(0, @groups.count(), group => {
+    @groups.at(group)[..@shared.at(group) + @widths.at(group)].less(id)
   })
+
+  group = Size.of(started - 1) else return 0
+  (bytes, shared, width) = (@groups.at(group), @shared.at(group), @widths.at(group))
+  (first, end) = (group * ids_in_group, min(started * ids_in_group, @count))
+  rest = id.strip_prefix(bytes[..shared]) else return end
+  first + columns.search(0, end - first, n => bytes[shared + n * width..][..width].less(rest))
 }
 
 pub fn Ids.find(self, id: [u8]) -> Size? {
