@@ -5,6 +5,7 @@ import random { Rng }
 import system { FakeDisk, FakeStdout }
 import ./audit
 import ./changes
+import ./records { Refused }
 import ./report
 import ./spans { date_of }
 import ./batches { Batch, Collector }
@@ -26,6 +27,7 @@ data Model {
   berths: List<(Text, Span)> = [],
   requirements: List<(Text, Text)> = [],
   substitutes: List<(Text, Text)> = [],
+  signons: List<(Text, Text)> = [],
 }
 
 // A person's id, and each requirement that they miss: whether it's held at all, and on which days.
@@ -59,6 +61,7 @@ fn Model.remove(edit self, rows: Model) {
   @berths.retain(berth => not gone.has(berth.0))
   @requirements.retain(row => not rows.requirements.has(row) and not gone.has(row.0))
   @substitutes.retain(row => not rows.substitutes.has(row))
+  @signons.retain(row => not (rows.signons.has(row) or rows.people.has(row.0) or gone.has(row.1)))
 }
 
 fn Model.add(edit self, rows: Model) {
@@ -68,10 +71,59 @@ fn Model.add(edit self, rows: Model) {
   @held.extend(rows.held)
   @requirements.extend(rows.requirements)
   @substitutes.extend(rows.substitutes)
+  for row in rows.signons { @signons.push_unique(row) }
+}
+
+fn Model.voyage(self, berth: Text) -> Span {
+  @berths.first_where(row => row.0 == berth)?.1 else panic("the berth is there")
+}
+
+fn Model.is_away(self, person: Text, berth: Text) -> Bool {
+  @signons.any(((who, other)) => {
+    who == person
+      and other != berth
+      and days_of(@voyage(other)).any(day => days_of(@voyage(berth)).has(day))
+  })
+}
+
+// Returns a person's line for a berth, however many requirements they lack.
+fn Model.line(self, person: Text, berth: Text) -> Line {
+  Model { ..self, people: [person] }.lines(berth, @voyage(berth), kind_ids.size)[0]
+}
+
+// Returns each message that could refuse a change which leaves this model, with these new sign-ons.
+fn Model.refusals(self, new: [(Text, Text)], allows_short: Bool) -> List<Text> {
+  var found = List<Text>()
+  for (person, berth) in new {
+    if not @people.has(person) { found.push("there's no seafarer {person}") }
+    if not @berths.any(row => row.0 == berth) { found.push("there's no berth {berth}") }
+  }
+
+  if not found.is_empty() { return found }
+  for (person, berth) in @signons {
+    for (other_person, other) in @signons {
+      if berth == other and person != other_person {
+        found.push("berth {berth} can't have both {person} and {other_person}")
+      }
+
+      if (Model { ..self, signons: [(other_person, other)] }).is_away(person, berth) {
+        found.push("{person} can't be in both {berth} and {other}, which share a day")
+      }
+    }
+
+    if new.has((person, berth))
+        and not allows_short
+        and @line(person, berth).1.first() is some(gap) {
+      found.push("{person} isn't qualified for {berth}: {gap.0} is lacking")
+    }
+  }
+
+  found
 }
 
 fn Model.batch(self) -> Batch {
   var batch = Batch { berths: @berths, requirements: @requirements, substitutes: @substitutes }
+  batch.signons = @signons
   var people = Collector {}
   for id in @people { people.add_seafarer(id, "Name of {id}") }
   batch.append(people.finish())
@@ -141,10 +193,15 @@ fn stretches(days: [Int]) -> List<Span> {
   List.filled_by(firsts.size, n => Span { from: spans.Day(firsts[n]), until: spans.Day(lasts[n]) })
 }
 
-fn plain_text(berth: Text, voyage: Span, lines: [Line]) -> Text {
+fn plain_heading(berth: Text, voyage: Span, lines: [Line], away: Int) -> Text {
   short = lines.count(line => not line.1.is_empty())
   var text = "{berth}, {voyage}: {lines.size - short} qualified"
-  text.add(if short == 0 { "\n" } else { ", {short} short\n" })
+  text.add(if short == 0 { "" } else { ", {short} short" })
+  text + if away == 0 { "\n" } else { ", {away} away\n" }
+}
+
+fn plain_text(lines: [Line]) -> Text {
+  var text = ""
   for (id, gaps) in lines {
     text.add(if gaps.is_empty() { "  qualified" } else { "  missing {gaps.size}" })
     text.add("  {id} Name of {id}\n")
@@ -172,13 +229,34 @@ fn plain_csv(berth: Text, lines: [Line]) -> Text {
   out.take_text()
 }
 
-fn Model.report(self, allowed: Size, format: Format) -> Text {
+fn Model.report(self, allowed: Size, format: Format, with_away: Bool) -> Text {
   var text = ""
   for (berth, voyage) in @berths.sorted_by(berth => (berth.1, berth.0)) {
-    lines = @lines(berth, voyage, allowed)
-    text.add(
-      if format is :csv { plain_csv(berth, lines) } else { plain_text(berth, voyage, lines) }
-    )
+    all = @lines(berth, voyage, allowed)
+    lines = all.filter(line => with_away or not @is_away(line.0, berth))
+    if format is :text {
+      text.add(plain_heading(berth, voyage, lines, all.size - lines.size))
+    }
+
+    text.add(if format is :csv { plain_csv(berth, lines) } else { plain_text(lines) })
+  }
+
+  text
+}
+
+fn Model.crew(self, format: Format, only_problems: Bool) -> Text {
+  var text = Text(if format is :csv { report.csv_header } else { "" })
+  for (berth, voyage) in @berths.sorted_by(berth => (berth.1, berth.0)) {
+    lines = @signons.filter(row => row.1 == berth).map(row => @line(row.0, berth))
+    if only_problems and lines.any(line => line.1.is_empty()) { continue }
+    var open = csv.Writer.for_programs(',', line_ending: :lf)
+    open.write_row([berth, "", "", "", "", "", ""])
+    text.add(match (format, lines.is_empty()) {
+      (:text, true) => "{berth}, {voyage}: open\n"
+      (:text, false) => "{berth}, {voyage}: signed on\n{plain_text(lines)}"
+      (:csv, true) => open.take_text()
+      (:csv, false) => plain_csv(berth, lines)
+    })
   }
 
   text
@@ -189,12 +267,18 @@ fn Model.holders(self, kind: Text) -> Int {
   Set.of(accepted.map(held => held.person)).size
 }
 
-fn expect_agrees(database: Database, model: Model, allowed: Size, format: Format) {
-  expected = model.report(allowed, format)
+fn expect_agrees(
+  database: Database,
+  model: Model,
+  allowed: Size,
+  format: Format,
+  with_away: Bool = false,
+) {
+  expected = model.report(allowed, format, with_away)
   holders = Map.of(kind_ids, kind => (kind, model.holders(kind)))
   for method in Method.all {
     before = Stdout.out.size
-    run(database, Question { berths: [], allowed, method, format }, answers => {
+    run(database, Question { berths: [], allowed, method, format, with_away }, answers => {
       report.print_all(answers, explains: false, piece_size: 2)
       for inquiry in answers.inquiries {
         for need in inquiry.plan.needs { expect need.holders == holders[need.kind] }
@@ -205,13 +289,38 @@ fn expect_agrees(database: Database, model: Model, allowed: Size, format: Format
   }
 }
 
-fn change(edit model: Model, removed: Model, added: Model, shard_size: shards.ShardSize) {
-  model.remove(removed)
-  model.add(added)
-  store.change(
-    "db",
-    (edit database) => changes.apply(edit database, removed.batch(), added.batch(), shard_size),
-  )
+fn expect_crew_agrees(database: Database, model: Model) {
+  for format in Format.all {
+    for only_problems in [false, true] {
+      before = Stdout.out.size
+      report.print_crew(manning(database, [], format), only_problems)
+      expect Stdout.out[before..].utf8_lossy() == model.crew(format, only_problems)
+    }
+  }
+}
+
+// The change has to be refused exactly if the model says so, and for one of its reasons.
+fn change(
+  edit model: Model,
+  removed: Model,
+  added: Model,
+  shard_size: shards.ShardSize,
+  allows_short: Bool = false,
+) {
+  var after = copy model
+  after.remove(removed)
+  new = added.signons.filter(row => not after.signons.has(row))
+  after.add(added)
+  refusals = after.refusals(new, allows_short)
+  store.change("db", (edit database) => {
+    changes.apply(edit database, removed.batch(), added.batch(), shard_size, allows_short)
+  }) catch Refused(e) {
+    expect refusals.has(e.reason)
+    return
+  }
+
+  expect refusals == []
+  model = after
 }
 
 test "after any changes, every method agrees with a day-by-day model" (
@@ -247,12 +356,53 @@ test "after any changes, every method agrees with a day-by-day model" (
   }
 }
 
+test "whatever is tried, sign-ons are refused, shown and left out as the model says" (
+  seed: u32,
+  shard_size: SmallShard,
+) {
+  set_time_limit(120s)
+  var rng = random.new(seed), model = Model {}
+  store.create("db")
+  for step in 0..30 {
+    // Most changes are only to sign-ons, so that a few pile up between the others.
+    (is_wide, focus) = (step % 3 == 0, if step == 0 { :anything } else { Focus.all[rng.below(3)] })
+    var removed = Model {}, added = Model {}, remaining = copy model
+    if is_wide {
+      removed = some_removals(edit rng, model).only(focus, model, edit rng)
+      remaining.remove(removed)
+      added = some_additions(edit rng, remaining, person_ids).only(focus, remaining, edit rng)
+    }
+
+    removed.signons = some_of(edit rng, model.signons, 0.15)
+    added.signons = some_of(edit rng, model.signons, 0.15)
+    for berth in some_of(edit rng, berth_ids, if is_wide { 0.1 } else { 0.4 }) {
+      added.signons.push((person_ids[rng.below(person_ids.size)], berth))
+    }
+
+    change(edit model, removed, added, shard_size, allows_short: rng.chance(0.5))
+    store.compact("db", is_forced: rng.chance(0.1))
+
+    database = store.open("db")
+    audit.verify(database)
+    expect database.signons().map(it => (it.seafarer, it.berth)) == model.signons.sorted()
+    expect_crew_agrees(database, model)
+    expect_agrees(
+      database,
+      model,
+      rng.below(4),
+      Format.all[rng.below(2)],
+      with_away: rng.chance(0.2),
+    )
+  }
+}
+
 // Checks one kind of answer, since the model is slow for a crowd.
 fn expect_crowd_agrees(model: Model, edit rng: Rng) {
   database = store.open("db")
   expect database.schema.shards.any(shard => shard.people > 64)
   audit.verify(database)
   expect_agrees(database, model, rng.below(4), Format.all[rng.below(2)])
+  expect_crew_agrees(database, model)
 }
 
 test "every method agrees with the model when a shard's bitmaps have several words" (
@@ -268,7 +418,11 @@ test "every method agrees with the model when a shard's bitmaps have several wor
   var crowd = some_additions(edit rng, model, ids)
   crowd.held.retain(held => held.kind != kind_ids[0] or rng.chance(0.03))
   crowd.berths = berth_ids.map(id => (id, some_span(edit rng, 3)))
-  change(edit model, Model {}, crowd, shard_size)
+  for n, id in berth_ids {
+    crowd.signons.push((crowd.people[50 * n + rng.below(50)], id))
+  }
+
+  change(edit model, Model {}, crowd, shard_size, allows_short: true)
   expect_crowd_agrees(model, edit rng)
 
   // So few renewals are kept as recent ones.
