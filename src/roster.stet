@@ -85,15 +85,22 @@ pub fn Ids.at(self, slot: Size) -> List<u8> {
 // Returns how many of the ids come before this one. They're compared where they are, since the
 // zeros that fill one out don't change whether it comes before another id.
 pub fn Ids.count_before(self, id: [u8]) -> Size {
-  started = columns.search(0, @groups.count(), group => {
-    @groups.at(group)[..@shared.at(group) + @widths.at(group)].less(id)
-  })
-
+  started = columns.search(0, @groups.count(), group => @first_in(group).less(id))
   group = Size.of(started - 1) else return 0
-  (bytes, shared, width) = (@groups.at(group), @shared.at(group), @widths.at(group))
-  (first, end) = (group * ids_in_group, min(started * ids_in_group, @count))
-  rest = id.strip_prefix(bytes[..shared]) else return end
-  first + columns.search(0, end - first, n => bytes[shared + n * width..][..width].less(rest))
+  end = min(started * ids_in_group, @count)
+  rest = id.strip_prefix(@groups.at(group)[..@shared.at(group)]) else return end
+  columns.search(group * ids_in_group, end, slot => @rest_at(slot).less(rest))
+}
+
+fn Ids.first_in(self, group: Size) -> [u8] {
+  @groups.at(group)[..@shared.at(group) + @widths.at(group)]
+}
+
+// Returns what follows the start that an id shares with its group.
+fn Ids.rest_at(self, slot: Size) -> [u8] {
+  group = slot / ids_in_group
+  width = @widths.at(group)
+  @groups.at(group)[@shared.at(group) + slot % ids_in_group * width..][..width]
 }
 
 pub fn Ids.find(self, id: [u8]) -> Size? {

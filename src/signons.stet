@@ -53,7 +53,10 @@ fn two_people(all: [Signon]) -> Clash? {
   claim (result is none) == has_one_to_a_berth(all)
 
   var filled = Map<Text, Signon>()
-  for signon in all {
+  for at, signon in all {
+    invariant every berth, other in filled { other.berth == berth and all.has(other) }
+    invariant every done in all[..at] { filled.get(done.berth) == done }
+
     if filled.get(signon.berth) is some(other) and other != signon {
       return :two_people(other, signon)
     }
@@ -69,7 +72,15 @@ fn two_berths(all: [Signon]) -> Clash? {
   claim (result is none) == has_nobody_in_two_places(all)
 
   var latest = Map<Text, Signon>()
-  for signon in all.sorted_by(signon => signon.voyage.from) {
+  in_order = all.sorted_by(signon => signon.voyage.from)
+  for at, signon in in_order {
+    invariant has_nobody_in_two_places(in_order[..at])
+    invariant every id, other in latest { other.seafarer == id and in_order[..at].has(other) }
+    invariant every done in in_order[..at] {
+      latest.get(done.seafarer) is some(last)
+        and (done == last or done.voyage.until < last.voyage.from)
+    }
+
     if latest.get(signon.seafarer) is some(other)
         and other != signon
         and other.voyage.overlaps(signon.voyage) {
