@@ -101,8 +101,10 @@ pub fn tidy(edit rows: List<Row>) {
     if rows[next - 1] <= row { continue }
     var at = next
     while at > 0 and rows[at - 1] > row {
-      // `at` is a hole for `row`, which belongs before all that has been moved.
+      // `at` is a hole for `row`.
       invariant 0 <= at <= next and is_permutation(rows.with_item_at(at, row), old rows)
+
+      // `row` belongs before all that has been moved.
       invariant at == next or row < rows[at]
 
       rows[at] = rows[at - 1]
