@@ -290,6 +290,7 @@ table Concurrent | arguments: Str {
   dismiss        | "remove db seafarers.csv"
   reschedule     | "add db voyage"
   disallow       | "remove db substitutes.csv"
+  sign_on        | "add db signons.csv"
   compact        | "compact db"
   init           | "init db"
   read           | "dump db certificates"
@@ -304,6 +305,7 @@ test "two commands at once act as if one ran after the other" (
     check_concurrent(first.arguments, second.arguments, reads: [
       "dump db seafarers",
       "dump db certificates",
+      "dump db signons",
     ])
   })
 }
