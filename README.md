@@ -17,13 +17,25 @@ Build it with `stet build -o muster`, and try it on the invented records in exam
 
 Ana renewed her medical back to back, and Carmela three days late. Benigno has a listed substitute. Danilo's second basic training doesn't make up for what he lacks.
 
+The examples have Ana signed on to LUZON-AB, so she isn't offered for other berths on those days:
+
+    $ ./muster find db LUZON-GUEST
+    LUZON-GUEST, 2027-03-01 to 2027-03-07: 4 qualified, 1 away
+      ...
+    $ ./muster crew db
+    LUZON-GUEST, 2027-03-01 to 2027-03-07: open
+    LUZON-AB, 2027-03-01 to 2027-08-31: signed on
+      qualified  S1 Ana Reyes
+    VISAYAS-MATE, 2027-04-15 to 2028-01-14: open
+
 ## Commands
 | Command | What it does |
 |-|-|
 | `init DB` | Makes an empty database in a folder. |
-| `add DB FILE... [--remove FILE]` | Adds the rows of CSV files (`-` is standard input), all or nothing. `--remove` first takes rows out, in the same change. |
+| `add DB FILE... [--remove FILE]` | Adds the rows of CSV files (`-` is standard input), all or nothing. `--remove` first takes rows out, in the same change. `--allow-short` signs people on even if they aren't qualified. |
 | `remove DB FILE...` | Removes rows, all or nothing. |
-| `find DB [BERTH...]` | Answers these berths, or all. `--missing N` is how many requirements a person may lack: 2 by default, and 0 for full matches only. `--csv` is for programs, `--explain` shows the plan, and `--method` overrides it. |
+| `find DB [BERTH...]` | Answers these berths, or all. `--missing N` is how many requirements a person may lack: 2 by default, and 0 for full matches only. `--csv` is for programs, `--explain` shows the plan, and `--method` overrides it. `--with-away` answers as if there were no sign-ons. |
+| `crew DB [BERTH...]` | Shows who is in these berths, or all, and how their papers stand now. `--problems` keeps only the berths that are open or whose person is short. `--csv` has `find`'s columns, and an open berth has only its id. |
 | `dump DB TABLE` | Prints a table as CSV. |
 | `stats DB` | Counts the rows, and each certificate's holders. |
 | `verify DB` | Checks every page in use, and the indexes. |
@@ -41,10 +53,21 @@ A file's header says which table it's for. Dates are like 2027-03-31, both ends 
 | berths | `berth,first_day,last_day` |
 | requirements | `berth,certificate` |
 | substitutes | `certificate,substitute` |
+| signons | `seafarer,berth` |
 
 A file's last line needs no line ending, unless it's a certificate with a blank `valid_until` (spaces and `""` are blank too). That's refused, whether it's added or removed, since the file may have been cut off before the date. **A cut between lines, or inside the last name of another table, can't be noticed.**
 
 A row can't be added if a seafarer's id, a berth's id or a certificate's name begins or ends with an invisible space (U+00A0, U+2007, U+202F, U+200B or U+FEFF), as pasting from a web page may leave. Those are allowed inside a cell and in a person's name, and rows that were saved with one still work and can be removed. **Other names that look alike count as different,** such as two that differ by a space inside them, or by a letter from another alphabet.
+
+## Sign-ons
+A sign-on puts a person in a berth for its whole voyage. Each change is judged by how things stand after all of it, so one change can swap two people. It's refused if:
+- a berth would have two people.
+- a person would have two berths that share a day, by a new sign-on or by changed dates. Joining the day after leaving is fine.
+- a new sign-on's person isn't qualified, unless `--allow-short` is given. One that's already saved isn't new, unless the change also removes it.
+
+A change that leaves someone who is already signed on short is accepted, and `crew --problems` shows them.
+
+`find` leaves out those who are *away*: signed on to another berth that shares a day with the one being answered. The heading counts those who would otherwise have been listed. A berth's own person is treated as anyone else, and holder counts don't change.
 
 ## How it works
 Data is kept in checksummed pages. A change appends new pages, syncs them, and then replaces one catalog file, so a crash leaves the old data or the new. Writers take turns, and a query keeps the snapshot that it started with.
@@ -57,6 +80,8 @@ A shard's index has each certificate's holders, counting substitutes, and the da
 - **Counting** tallies the holders of each requirement. It suits certificates that are all uncommon.
 - **Bitmaps** handle 64 people at a time, and berths on one voyage share them. They suit common certificates.
 - **Probing** starts from the rarest requirement, or the rarest N + 1 if N may be missing, and reads only the pages that could have a remaining candidate.
+
+Sign-ons are stored by seafarer, each with a copy of its voyage. Once a method has run in a shard, those who are away are taken out of its answer. A change to sign-ons or berths, or one that removes seafarers, checks all of the sign-ons again. Other changes don't read them.
 
 To watch it choose:
 
@@ -79,6 +104,10 @@ To watch it choose:
 
 At that size, adding one seafarer takes about 20 ms, and a berth that needs a new index about 60 ms. Each took 11 ms before.
 
+With 10,000 sign-ons (test/many_signons.py), adding them or running `crew` takes about 0.1 s. `find` for one berth takes up to 2 ms more than the 5 to 35 ms that it takes with none, a change to a berth about 25 ms more, and renewals no more.
+
+**A database from before sign-ons** opens with none. Once this release has changed or compacted it, earlier ones report that they can't read it.
+
 **A database from the first release** still opens. Until its next change or `compact`, every command converts it in memory, which takes about a second for a million seafarers. After that, the first release can't read it.
 
 ## What's proved, and what isn't
@@ -87,16 +116,19 @@ These hold for every input, of calls that return. The lemmas are in src/proofs/.
 - **The index says what the certificates do.** Write a kind's index from some certificates, read that page back and merge recent ones with it. It then covers a person on a day of its horizon exactly if one of their certificates has that day. So duplicates add nothing, and back-to-back renewals leave no gap. The quick way of finding lapses gives the same as the plain one, which `verify` uses. (src/lapses.stet, src/cover.stet)
 - **Qualified means covered on every day.** From such indexes, counting, bitmaps and probing each put a shard's people in the right tiers. Tier N has everyone who lacks exactly N requirements on some day of the voyage, and nobody else, for each N up to `--missing`. So the qualified are just those who lack none, which is everyone if the berth has no requirements. That includes the bitmaps that berths share, and holds whatever is in the pages that probing skips. (src/methods.stet)
 - **A holder's gap has exactly the days that aren't covered,** in order, and no stretch is cut in two. (src/gaps.stet)
+- **Those who are away are left out, and nobody else.** Given a shard's sign-ons, the tiers that `find` lists lose exactly the people who have another berth that shares a day with this one, whichever method ran. Finding the shard's sign-ons is only tested. (src/away.stet)
+- **Sign-ons are written only if no berth has two people, and nobody has two berths that share a day.** The check objects exactly if one of those is so. That it's run whenever a voyage changes, and is given the voyages as they are now, is only tested. (src/signons.stet)
+- **`crew` counts exactly the requirements that a person lacks** on some day of the voyage, from the same indexes. So it calls them qualified only if there are none. (src/posts.stet)
 - **Probing starts with the rarest requirement.** A berth's plan has just its requirements, in order of the catalog's holder counts, fewest first. For full matches, probing starts with the first, and takes no other's list whole. (src/plans.stet, src/executor.stet, src/methods.stet)
 - **Saving is done in the right order.** `add` and `remove` succeed only after a commit, which syncs the page file and then saves the catalog. Only `init` saves a catalog in any other way, and only where there's no database. A compaction, or a change to a linked copy, writes to a page file with a higher number, and clears away the others only after it has committed that one. (src/store.stet, src/main.stet)
 - **A page file is reopened for adding, and its leftovers cut off, only once the check for linked copies has found none.** The check itself is only tested, and so is that nothing else writes to a shared file. (src/page_file.stet, src/main.stet)
-- **`find` prints nothing until it has found every berth that it was asked about.** (src/main.stet)
+- **`find` prints nothing until it has found every berth that it was asked about,** and `crew` nothing until it has looked up everyone in them. (src/main.stet)
 
 The proofs about answers stop at the files on one side, and at printing on the other. They take it as given that the page which a query reads for a kind was written from that kind's certificates and its substitutes', for the shard's present people and the catalog's horizon, and that the recent certificates which are merged with it are the rest. They end with people's positions in a shard, and with days as numbers.
 
 ### Checked as it runs
 - Each page that's read has to match its checksum.
-- Each voyage has to be within the index's horizon. If it isn't, `find` reports damage and answers nothing.
+- Each voyage has to be within the index's horizon. If it isn't, `find` and `crew` report damage and answer nothing.
 - Certificates have to be in order when they're indexed or merged.
 - As those who fall short are printed, their requirements are looked up again, and each has to have just as many gaps as was found. Full matches aren't looked up again, since their tier is proved.
 
@@ -104,6 +136,8 @@ The proofs about answers stop at the files on one side, and at printing on the o
 - Keeping the index and the holder counts up to date as people, certificates, substitutes and voyages change, and finding the right page and recent certificates for a kind. `verify` checks a database for that.
 - Looking up a berth's requirements, going through every berth and shard, and printing the answer, with its ids, names, totals and "not held" lines.
 - Whole answers, and so both of those, are compared with day-by-day models. src/executor.tests has histories of 5 people and of about 200, and test/reference.py has 5,000.
+- Storing sign-ons, removing them with their seafarer or berth, telling which are new and refusing those who are short, finding each berth's person, and the count of those who are away. src/executor.tests compares those with the model, along with each refusal and all that `crew` prints. `verify` checks the stored sign-ons.
+- That two changes at once can't make a double booking between them.
 - That a change is all or nothing, and lasts, through a simulated kill, power cut or disk failure at each file operation, and beside another command.
 - That the right files are synced and removed, that they keep their permissions, and that a failed change gives back its space.
 - That linked copies have the same answers as ordinary ones, whatever is done to either, through faults and at the same time.
