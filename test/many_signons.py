@@ -1,5 +1,5 @@
 #!/usr/bin/env python3
-"""Signs 10,000 of a million seafarers on, checks the answers, and prints how long each step takes."""
+"""Signs 10,000 of a million seafarers on, checks the answers, and prints each step's time."""
 import csv
 import io
 import os
@@ -40,7 +40,8 @@ muster("add", "db", *(f"crew/{name}" for name in os.listdir("crew")))
 voyages = {berth: (first, last) for berth, first, last in rows(muster("dump", "db", "berths"))}
 hands = {berth: f"S{100 * n + 1 + n % 97:07}" for n, berth in enumerate(voyages)}
 required = rows(muster("dump", "db", "requirements"))
-write("papers.csv", CERTIFICATES, [f"{hands[berth]},{kind},2020-01-01," for berth, kind in required])
+papers = [f"{hands[berth]},{kind},2020-01-01," for berth, kind in required]
+write("papers.csv", CERTIFICATES, papers)
 write("signons.csv", "seafarer,berth", [f"{person},{berth}" for berth, person in hands.items()])
 muster("add", "db", "papers.csv")
 
@@ -50,9 +51,9 @@ timed("find", "db", BERTH, "-m", "0")
 timed("add", "db", "signons.csv")
 timed("find", "db", BERTH, "-m", "0")
 assert muster("find", "db", BERTH, "--csv", "--with-away") == everyone
-assert [(row[0], row[1], row[3]) for row in rows(timed("crew", "db", "--csv"))] == [
-    (berth, hands[berth], "0") for berth in sorted(voyages, key=lambda berth: (voyages[berth], berth))
-]
+in_order = sorted(voyages, key=lambda berth: (voyages[berth], berth))
+shown = [(row[0], row[1], row[3]) for row in rows(timed("crew", "db", "--csv"))]
+assert shown == [(berth, hands[berth], "0") for berth in in_order]
 
 start, end = voyages[BERTH]
 away = {hands[other] for other, (first, last) in voyages.items() if first <= end and start <= last}
