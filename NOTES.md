@@ -15,6 +15,7 @@ None.
 9. Nobody is ever signed on to two berths that share a day, and no berth ever has two people, even if commands run at once or crash.
 10. Unless it's asked to, `find` never offers someone who is away: signed on to another berth that shares a day with the one being answered.
 11. `crew` calls a person qualified only if they are now, and names each gap exactly.
+12. A merge loses no certificate and no sign-on, and changes nobody else's records. It's a change, so rules 5, 8 and 9 hold for it too.
 
 ## Other rules that a user would notice
 - A holder, for "the fewest holders", is each person who has the certificate or one of its substitutes on record, counted once, whatever the dates.
@@ -36,6 +37,9 @@ None.
 - `dump` lists seafarers in the order of the changes that added them, and then by id. It lists certificates by name, and then in that order.
 - Berths are answered independently, so a person who isn't away may be offered for several at the same time.
 - A sign-on that's removed and added in one change is new, so its person has to be qualified. That's also so if it was removed along with its seafarer or its berth.
+- A merge is refused if the two people have berths that share a day, since it would have to break rule 9 or rule 12. The message names both berths, and one of the sign-ons has to be removed first.
+- A merge reports the same id twice before an unknown id, and that before berths that share a day. Its ids are taken exactly as they're given.
+- The rows that a merge moves aren't new, so either id, or a certificate's name, may have been saved with an invisible space.
 - Of several mistakes in a change, one in another table is reported before any in its sign-ons, and someone who is short is reported last.
 - `--explain` is about the method, which runs before those who are away are left out. So it may say "everyone is listed" though some are away.
 - `invent` writes no sign-ons.
