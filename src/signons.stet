@@ -1,6 +1,7 @@
 // Who is signed on to which berth.
 import bytes { Bytes }
 import ./page_file { PageFile }
+import ./records { Refused }
 import ./spans { Span, share_a_day }
 import ./tables { Column, Table }
 
@@ -112,6 +113,40 @@ pub fn write(edit stored: Table<Text, Posting>, edit file: PageFile, all: [Signo
   stored.each_row(file, (seafarer, _) => people.push(seafarer))
   people.sort()
   people.dedup()
+  write_for(edit stored, edit file, people, all)
+}
+
+// Gives `duplicate`'s sign-ons to `keep`, who has to be someone else. Every berth keeps one person,
+// so nobody else's sign-ons need to be read.
+pub fn merge(edit stored: Table<Text, Posting>, edit file: PageFile, keep: Text, duplicate: Text) {
+  people = [keep, duplicate].sorted()
+  var theirs = List<Signon>(), reader = stored.reader()
+  reader.look_up(
+    file,
+    people,
+    (at, postings) => for posting in postings {
+      theirs.push(Signon { seafarer: people[at], berth: posting.berth, voyage: posting.voyage })
+    },
+  )
+
+  write_for(edit stored, edit file, people, given_to(keep, theirs))
+}
+
+// Returns the sign-ons as one person's, in order of berth, and refuses any two that share a day.
+fn given_to(keep: Text, theirs: [Signon]) -> List<Signon> {
+  all = theirs.map(signon => Signon { ..signon, seafarer: keep }).sorted_by(it => it.berth[..])
+  if first_clash(all) is some(clash) { fail Refused { reason: clash.reason() } }
+  all
+}
+
+// Replaces the sign-ons of these people, who are in order. `all` has only theirs.
+fn write_for(
+  edit stored: Table<Text, Posting>,
+  edit file: PageFile,
+  people: [Text],
+  all: [Signon],
+) {
+  proved require has_one_to_a_berth(all) and has_nobody_in_two_places(all)
 
   var next: Size = 0
   stored.update(edit file, people, page_rows, (at, edit postings) => {
