@@ -22,6 +22,18 @@ pub fn apply(
   shard_size: ShardSize = shards.default_size,
   allows_short: Bool = false,
 ) {
+  apply_except_signons(edit database, removed, added, shard_size)
+  signon_changes.apply(edit database, removed, added, allows_short)
+}
+
+// The caller has to see to the sign-ons, including those of any seafarer or berth that this
+// changes.
+pub fn apply_except_signons(
+  edit database: Database,
+  removed: Batch,
+  added: Batch,
+  shard_size: ShardSize,
+) {
   terms_before = database.terms()
   var objection: Objection? = none
   change_small_tables(edit database, removed, added) catch Objection(found) { objection = found }
@@ -51,7 +63,6 @@ pub fn apply(
   if done.objection is some(first) { fail Refused { reason: first.reason } }
   database.schema.shards = take done.shards
   database.file.grow_to(done.end)
-  signon_changes.apply(edit database, removed, added, allows_short)
 }
 
 // One core's work: a range of ids, in the shard with this position. There's none at first.

@@ -9,6 +9,7 @@ import ./dump
 import ./executor { Question }
 import ./intake
 import ./invent { Agency }
+import ./merges
 import ./page_file { Damaged, PageFile }
 import ./plans { Method }
 import ./records { Purpose, Refused, Sheet }
@@ -26,6 +27,7 @@ type Command =
   | init(database: cli.File)  // make an empty database in a folder
   | add(database: cli.File, files: Files, Add)  // add the rows of CSV files, all or nothing
   | remove(database: cli.File, files: Files)  // remove the rows of CSV files, all or nothing
+  | merge(database: cli.File, keep: Text, duplicate: Text)  // make one seafarer of two, by id
   | find(database: cli.File, berths: List<Text>, Find)  // match people to some berths, or to all
   | crew(database: cli.File, berths: List<Text>, Crew)  // show who is in some berths, or in all
   | dump(database: cli.File, table: Sheet)  // print a table as CSV
@@ -65,6 +67,7 @@ fn run(command: Command) {
     :add(database, files, options) =>
       change(database.path(), options.remove, files, options.allow_short)
     :remove(database, files) => change(database.path(), files, [], allows_short: false)
+    :merge(database, keep, duplicate) => merge(database.path(), keep, duplicate)
     :find(database, berths, options) => find(database.path(), berths, options)
     :crew(database, berths, options) => crew(database.path(), berths, options)
     :dump(database, sheet) => {
@@ -119,6 +122,20 @@ fn change(folder: Path, to_remove: [cli.FileOrDash], to_add: [cli.FileOrDash], a
     changes.apply(edit database, removed, added, allows_short: allows_short)
   })
 
+  give_back_space(folder)
+}
+
+fn merge(folder: Path, keep: Text, duplicate: Text) {
+  // A merge is one change, and a failure to save it is never passed over.
+  claim store.change.calls.size <= 1
+  claim if succeeds { store.change returned _ }
+
+  store.change(folder, (edit database) => merges.apply(edit database, keep, duplicate))
+  give_back_space(folder)
+}
+
+// This comes after a change has been saved, so a failure here isn't the command's.
+fn give_back_space(folder: Path) {
   store.compact(folder, is_forced: false) catch failure {
     reason = match failure {
       io.Error(e) => "{e}"

@@ -1039,3 +1039,133 @@ test "the ticket's crew is signed on, relieved and shown" with scenarios {
       """
   })
 }
+
+// Runs the scene with the ticket's records, in which Ana is both S1 and S7.
+fn with_ana_twice(scene: fn()) {
+  with_tool(() => {
+    write_file("people", "seafarer,name\nS1,Ana M. Reyes\nS2,Benigno Santos\nS7,Ana Reyes")
+    write_file(
+      "held",
+      certificates + """
+        S1,BASIC,2025-01-10,2030-01-09
+        S1,MEDICAL,2025-06-01,2027-05-31
+        S2,BASIC,2023-09-01,
+        S2,MEDICAL,2026-11-15,2028-11-14
+        S7,BASIC,2025-01-10,2030-01-09
+        S7,MEDICAL,2027-06-01,2029-05-31
+        """,
+    )
+    write_file(
+      "berths",
+      """
+        berth,first_day,last_day
+        LUZON-AB,2027-03-01,2027-08-31
+        BOHOL-AB,2027-01-10,2027-02-10
+        CEBU-AB,2027-02-01,2027-02-20
+        PALAWAN-AB,2027-10-01,2027-12-31
+        """,
+    )
+    write_file(
+      "required",
+      """
+        berth,certificate
+        LUZON-AB,BASIC
+        LUZON-AB,MEDICAL
+        BOHOL-AB,BASIC
+        BOHOL-AB,TANKER
+        CEBU-AB,BASIC
+        PALAWAN-AB,MEDICAL
+        """,
+    )
+    write_file("hired", "{signons}S1,BOHOL-AB\nS7,PALAWAN-AB")
+    _ = output_of("init db")
+    _ = output_of("add db people held berths required hired --allow-short")
+    scene()
+  })
+}
+
+test "a merge makes one person who qualifies, and keeps a sign-on that they're short for"
+    with scenarios {
+  with_ana_twice(() => {
+    expect run_command("merge db S7 S1") == CommandResult {}
+    expect output_of("find db LUZON-AB CEBU-AB") == """
+      CEBU-AB, 2027-02-01 to 2027-02-20: 1 qualified, 1 away
+        qualified  S2 Benigno Santos
+      LUZON-AB, 2027-03-01 to 2027-08-31: 2 qualified
+        qualified  S2 Benigno Santos
+        qualified  S7 Ana Reyes
+
+      """
+    expect output_of("crew db") == """
+      BOHOL-AB, 2027-01-10 to 2027-02-10: signed on
+        missing 1  S7 Ana Reyes
+                     TANKER: not held
+      CEBU-AB, 2027-02-01 to 2027-02-20: open
+      LUZON-AB, 2027-03-01 to 2027-08-31: open
+      PALAWAN-AB, 2027-10-01 to 2027-12-31: signed on
+        qualified  S7 Ana Reyes
+
+      """
+    expect run_command("merge db S1 S2") == failure(1, "there's no seafarer S1")
+    expect output_of("dump db certificates") == certificates + """
+      S2,BASIC,2023-09-01,
+      S7,BASIC,2025-01-10,2030-01-09
+      S2,MEDICAL,2026-11-15,2028-11-14
+      S7,MEDICAL,2025-06-01,2027-05-31
+      S7,MEDICAL,2027-06-01,2029-05-31
+
+      """
+    expect output_of("stats db").ends_with("  BASIC 2\n  MEDICAL 2\n")
+    expect output_of("verify db") == "ok\n"
+  })
+}
+
+test "a merged person keeps their name and place, and the other id starts afresh" with scenarios {
+  with_ana_twice(() => {
+    _ = output_of("add db -", "seafarer,name\nS0,Ana Cruz")
+    _ = output_of("merge db S0 S1")
+    people = "seafarer,name\nS2,Benigno Santos\nS7,Ana Reyes\nS0,Ana Cruz\n"
+    expect output_of("dump db seafarers") == people
+    before = dumps()
+    _ = output_of("add db -", "seafarer,name\nS1,Lito")
+    expect dumps() == ["{people}S1,Lito\n"] + before[1..]
+  })
+}
+
+table BadMerge | ids: Str | message: Str {
+  same         | "S7 S7"  | "S7 can't be merged with itself"
+  same_unknown | "S9 S9"  | "S9 can't be merged with itself"
+  no_keep      | "S9 S1"  | "there's no seafarer S9"
+  no_duplicate | "S1 S0"  | "there's no seafarer S0"
+  neither      | "S9 S0"  | "there's no seafarer S9"
+  nor_reversed | "S0 S9"  | "there's no seafarer S0"
+  at_sea       | "S2 S1"  | "S2 can't be in both BOHOL-AB and CEBU-AB, which share a day"
+}
+
+test "a merge that's refused says why, and changes nothing" with scenarios {
+  with_ana_twice(() => {
+    _ = output_of("add db -", "{signons}S2,CEBU-AB")
+    before = dumps()
+    for bad in BadMerge.all {
+      expect run_command("merge db {bad.ids}") == failure(1, bad.message)
+    }
+
+    expect dumps() == before
+  })
+}
+
+test "a merge reports a wrong command line, a missing database and damage as add does"
+    with scenarios {
+  with_ana_twice(() => {
+    for ids in ["", "S7", "S7 S1 S2", "S7 S1 --allow-short"] {
+      expect run_command("merge db {ids}").exit_code == 2
+    }
+
+    expect run_command("merge other S7 S1") == run_command("add other people")
+    _ = output_of("init other")
+    expect run_command("merge other S7 S1") == failure(1, "there's no seafarer S7")
+    write_file("db/pages-1", "")
+    expect run_command("merge db S7 S1")
+      == failure(3, "the database is damaged: the page file is cut short")
+  })
+}
