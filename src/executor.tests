@@ -5,6 +5,8 @@ import random { Rng }
 import system { FakeDisk, FakeStdout }
 import ./audit
 import ./changes
+import ./dump
+import ./merges
 import ./records { Refused }
 import ./report
 import ./spans { date_of }
@@ -396,6 +398,87 @@ test "whatever is tried, sign-ons are refused, shown and left out as the model s
   }
 }
 
+// Returns the model with `keep` wherever it had `duplicate`.
+fn Model.merged(self, keep: Text, duplicate: Text) -> Model {
+  Model {
+    ..self,
+    people: @people.filter(person => person != duplicate),
+    held: @held.map(it => if it.person == duplicate { Held { ..it, person: keep } } else { it }),
+    signons: @signons.map(row => if row.0 == duplicate { (keep, row.1) } else { row }),
+  }
+}
+
+fn dumped(sheet: records.Sheet) -> List<Text> {
+  var text = List<u8>()
+  dump.write_sheet(store.open("db"), sheet, piece => text.extend(piece))
+  text.utf8_lossy().lines()[1..].map(line => Text(line))
+}
+
+fn plain_line(cells: [Text]) -> Text {
+  var out = csv.Writer.for_programs(',', line_ending: :lf)
+  out.write_row(cells)
+  out.take_text().trim_end()
+}
+
+// The merge has to be refused exactly if the model says so. Every row is then compared.
+fn merge(edit model: Model, keep: Text, duplicate: Text, shard_size: shards.ShardSize) {
+  after = model.merged(keep, duplicate)
+  refusals: List<Text> = if keep == duplicate {
+    ["{keep} can't be merged with itself"]
+  } else if [keep, duplicate].first_where(id => not model.people.has(id)) is some(id) {
+    ["there's no seafarer {id}"]
+  } else {
+    after.refusals([], allows_short: false)
+  }
+
+  var people = dumped(:seafarers)
+  {
+    store.change("db", (edit database) => merges.apply(edit database, keep, duplicate, shard_size))
+    expect refusals == []
+    model = after
+    people.retain(line => line != plain_line([duplicate, "Name of {duplicate}"]))
+  } catch Refused(e) {
+    expect refusals.has(e.reason)
+  }
+
+  held = Set.of(model.held).map(it => {
+    plain_line([it.person, it.kind, "{date_of(it.valid.from)}", "{date_of(it.valid.until)}"])
+  })
+
+  expect dumped(:seafarers) == people
+  expect dumped(:certificates).sorted() == held.sorted()
+  expect dumped(:signons) == model.signons.sorted().map(row => plain_line([row.0, row.1]))
+}
+
+test "a merge moves every row of one person and no others, or is refused, as the model says" (
+  seed: u32,
+  shard_size: SmallShard,
+) {
+  set_time_limit(120s)
+  var rng = random.new(seed), model = Model {}
+  store.create("db")
+  for _ in 0..8 {
+    // Renewals leave recent certificates, and thin additions leave room for more of them.
+    for focus in [Focus.anything, :renewals] {
+      var added = some_additions(edit rng, model, person_ids).only(focus, model, edit rng)
+      added.held = some_of(edit rng, added.held, 0.3)
+      change(edit model, Model {}, added, shard_size)
+    }
+
+    for berth in berth_ids {
+      hired = Model { signons: [(person_ids[rng.below(person_ids.size)], berth)] }
+      change(edit model, Model {}, hired, shard_size, allows_short: true)
+    }
+
+    keep = person_ids[rng.below(person_ids.size)]
+    merge(edit model, keep, person_ids[rng.below(person_ids.size)], shard_size)
+    database = store.open("db")
+    audit.verify(database)
+    expect_crew_agrees(database, model)
+    expect_agrees(database, model, rng.below(4), Format.all[rng.below(2)])
+  }
+}
+
 // Checks one kind of answer, since the model is slow for a crowd.
 fn expect_crowd_agrees(model: Model, edit rng: Rng) {
   database = store.open("db")
@@ -438,6 +521,10 @@ test "every method agrees with the model when a shard's bitmaps have several wor
 
   // Those who stay move to other slots, and some to other words.
   change(edit model, Model { people: some_of(edit rng, model.people, 0.05) }, Model {}, shard_size)
+  expect_crowd_agrees(model, edit rng)
+
+  (keep, duplicate) = (rng.below(model.people.size), rng.below(model.people.size))
+  merge(edit model, copy model.people[keep], copy model.people[duplicate], shard_size)
   expect_crowd_agrees(model, edit rng)
 }
 
