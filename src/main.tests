@@ -291,6 +291,7 @@ table Concurrent | arguments: Str {
   reschedule     | "add db voyage"
   disallow       | "remove db substitutes.csv"
   sign_on        | "add db signons.csv"
+  merge          | "merge db S3 S1"
   compact        | "compact db"
   init           | "init db"
   read           | "dump db certificates"
@@ -657,6 +658,7 @@ table Act    | command: Str | rest: Str {
   enlist     | "add"        | "person"
   correct    | "add"        | "right --remove wrong"
   reschedule | "add"        | "voyage"
+  merge      | "merge"      | "S4 S5"
   refused    | "remove"     | "stranger"
   compact    | "compact"    | ""
   init       | "init"       | ""
@@ -1167,5 +1169,85 @@ test "a merge reports a wrong command line, a missing database and damage as add
     write_file("db/pages-1", "")
     expect run_command("merge db S7 S1")
       == failure(3, "the database is damaged: the page file is cut short")
+  })
+}
+
+const merge_reads: List<Text> = [
+  "dump db seafarers",
+  "dump db certificates",
+  "dump db signons",
+  "verify db",
+]
+
+test "whatever fails, a merge is saved whole or not at all" with scenarios {
+  set_time_limit(120s)
+  with_ana_twice(() => check_all_or_nothing("merge db S7 S1", reads: merge_reads))
+}
+
+table MergeRival | arguments: Str {
+  reversed       | "merge db S1 S7"
+  onward         | "merge db S2 S7"
+  renewal        | "add db renewal"
+  sign_on        | "add db cebu"
+}
+
+test "a merge beside another change to the same people loses nothing and books nobody twice"
+    with scenarios {
+  set_time_limit(120s)
+  with_ana_twice(() => {
+    write_file("renewal", "{certificates}S1,TANKER,2027-01-01,\n")
+    write_file("cebu", "{signons}S7,CEBU-AB")  // That shares days with S1's berth.
+    (merging, other) = ("merge db S7 S1", each(MergeRival.all).arguments)
+    (paused, running) = each((merging, other), (other, merging))
+    check_concurrent(paused, running, reads: merge_reads)
+  })
+}
+
+test "with a changed byte, a merge reports damage and saves nothing, or moves every row" (
+  position: u16,
+) with scenarios {
+  with_ana_twice(() => {
+    _ = output_of("compact db")  // Now every byte is in use.
+    whole = io.read("db/pages-2")
+    var damaged = copy whole
+    damaged[Int(position) % whole.size] ^= 1
+    write_file("db/pages-2", damaged)
+    catalog = io.read("db/catalog")
+    outcome = run_command("merge db S7 S1")
+    if outcome.exit_code == 3 {
+      expect io.read("db/catalog") == catalog
+      return
+    }
+
+    // The byte is in a page that a merge doesn't read, such as an index.
+    expect outcome == CommandResult {}
+    expect output_of("dump db certificates").count("S7,") == 3
+    expect output_of("dump db signons") == "{signons}S7,BOHOL-AB\nS7,PALAWAN-AB\n"
+  })
+}
+
+test "a database of the first release can be merged in" with scenarios {
+  with_first_release(() => {
+    held = output_of("dump old certificates")
+    _ = output_of("merge old S5 S0")
+    expect output_of("dump old certificates").lines().sorted()
+      == held.replace("S0,", "S5,").lines().sorted()
+    expect output_of("verify old") == "ok\n"
+  })
+}
+
+test "rows that were saved with invisible spaces can be merged" with scenarios {
+  with_ana_twice(() => {
+    write_file("person", "seafarer,name\nS2\u{a0},Benigno Santos")
+    write_file("polar", "{certificates}S2\u{a0},POLAR\u{200b},2020-01-01,\n")
+    for name in ["person", "polar"] {
+      saved = intake.read("./{name}", name, :remove)  // As an earlier release saved it.
+      store.change("db", (edit database) => changes.apply(edit database, Batch {}, saved))
+    }
+
+    (keep, duplicate) = each(("S2", "S2\u{a0}"), ("S2\u{a0}", "S2"))
+    _ = output_of("merge db {keep} {duplicate}")
+    expect output_of("dump db certificates").ends_with("{keep},POLAR\u{200b},2020-01-01,\n")
+    expect output_of("stats db").starts_with("seafarers 3\ncertificates 7\n")
   })
 }
