@@ -132,8 +132,30 @@ pub fn merge(edit stored: Table<Text, Posting>, edit file: PageFile, keep: Text,
   write_for(edit stored, edit file, people, given_to(keep, theirs))
 }
 
+spec fn as_if_of(seafarer: Text, all: [Signon]) -> [Signon] {
+  all.map(signon => Signon { seafarer, berth: signon.berth, voyage: signon.voyage })
+}
+
 // Returns the sign-ons as one person's, in order of berth, and refuses any two that share a day.
 fn given_to(keep: Text, theirs: [Signon]) -> List<Signon> {
+  // None is lost or made up, and each keeps its berth and its voyage.
+  claim if succeeds { is_permutation(result, as_if_of(keep, theirs)) }
+
+  // They're refused only if they'd be a double booking.
+  claim succeeds
+    == (has_one_to_a_berth(as_if_of(keep, theirs))
+      and has_nobody_in_two_places(as_if_of(keep, theirs)))
+
+  // They make no double booking with other people's sign-ons, though those aren't checked again.
+  claim every others: List<Signon> {
+    if succeeds
+        and (every other in others { other.seafarer != keep and not theirs.has(other) })
+        and has_one_to_a_berth(others + theirs)
+        and has_nobody_in_two_places(others) {
+      has_one_to_a_berth(others + result) and has_nobody_in_two_places(others + result)
+    }
+  }
+
   all = theirs.map(signon => Signon { ..signon, seafarer: keep }).sorted_by(it => it.berth[..])
   if first_clash(all) is some(clash) { fail Refused { reason: clash.reason() } }
   all
