@@ -34,6 +34,7 @@ The examples have Ana signed on to LUZON-AB, so she isn't offered for other bert
 | `init DB` | Makes an empty database in a folder. |
 | `add DB FILE... [--remove FILE]` | Adds the rows of CSV files (`-` is standard input), all or nothing. `--remove` first takes rows out, in the same change. `--allow-short` signs people on even if they aren't qualified. |
 | `remove DB FILE...` | Removes rows, all or nothing. |
+| `merge DB KEEP DUPLICATE` | Makes one seafarer of two, all or nothing. The last two are their ids. |
 | `find DB [BERTH...]` | Answers these berths, or all. `--missing N` is how many requirements a person may lack: 2 by default, and 0 for full matches only. `--csv` is for programs, `--explain` shows the plan, and `--method` overrides it. `--with-away` answers as if there were no sign-ons. |
 | `crew DB [BERTH...]` | Shows who is in these berths, or all, and how their papers stand now. `--problems` keeps only the berths that are open or whose person is short. `--csv` has `find`'s columns, and an open berth has only its id. |
 | `dump DB TABLE` | Prints a table as CSV. |
@@ -69,6 +70,11 @@ A change that leaves someone who is already signed on short is accepted, and `cr
 
 `find` leaves out those who are *away*: signed on to another berth that shares a day with the one being answered. The heading counts those who would otherwise have been listed. A berth's own person is treated as anyone else, and holder counts don't change.
 
+## Merging
+If a person is on file twice, `merge DB KEEP DUPLICATE` gives KEEP all of DUPLICATE's certificates and sign-ons, and removes DUPLICATE. KEEP's name and place in `dump` stay as they were. A certificate row that both had is stored once, and the person needn't be qualified for a sign-on that moves.
+
+It's refused if the ids are the same, if either is unknown, or **if the two are signed on to berths that share a day.** Remove the wrong sign-on, and then merge them.
+
 ## How it works
 Data is kept in checksummed pages. A change appends new pages, syncs them, and then replaces one catalog file, so a crash leaves the old data or the new. Writers take turns, and a query keeps the snapshot that it started with.
 
@@ -81,7 +87,7 @@ A shard's index has each certificate's holders, counting substitutes, and the da
 - **Bitmaps** handle 64 people at a time, and berths on one voyage share them. They suit common certificates.
 - **Probing** starts from the rarest requirement, or the rarest N + 1 if N may be missing, and reads only the pages that could have a remaining candidate.
 
-Sign-ons are stored by seafarer, each with a copy of its voyage. Once a method has run in a shard, those who are away are taken out of its answer. A change to sign-ons or berths, or one that removes seafarers, checks all of the sign-ons again. Other changes don't read them.
+Sign-ons are stored by seafarer, each with a copy of its voyage. Once a method has run in a shard, those who are away are taken out of its answer. A change to sign-ons or berths, or one that removes seafarers, checks all of the sign-ons again. A merge checks only its two people's, and other changes don't read them.
 
 To watch it choose:
 
@@ -106,6 +112,8 @@ At that size, adding one seafarer takes about 20 ms, and a berth that needs a ne
 
 With 10,000 sign-ons (test/many_signons.py), adding them or running `crew` takes about 0.1 s. `find` for one berth takes up to 2 ms more than the 5 to 35 ms that it takes with none, a change to a berth about 25 ms more, and renewals no more.
 
+A merge takes about 20 ms, or 50 ms if all of the million are signed on (test/large_merge.py).
+
 **A database from before sign-ons** opens with none. Once this release has changed or compacted it, earlier ones report that they can't read it.
 
 **A database from the first release** still opens. Until its next change or `compact`, every command converts it in memory, which takes about a second for a million seafarers. After that, the first release can't read it.
@@ -117,10 +125,11 @@ These hold for every input, of calls that return. The lemmas are in src/proofs/.
 - **Qualified means covered on every day.** From such indexes, counting, bitmaps and probing each put a shard's people in the right tiers. Tier N has everyone who lacks exactly N requirements on some day of the voyage, and nobody else, for each N up to `--missing`. So the qualified are just those who lack none, which is everyone if the berth has no requirements. That includes the bitmaps that berths share, and holds whatever is in the pages that probing skips. (src/methods.stet)
 - **A holder's gap has exactly the days that aren't covered,** in order, and no stretch is cut in two. (src/gaps.stet)
 - **Those who are away are left out, and nobody else.** Given a shard's sign-ons, the tiers that `find` lists lose exactly the people who have another berth that shares a day with this one, whichever method ran. Finding the shard's sign-ons is only tested. (src/away.stet)
-- **Sign-ons are written only if no berth has two people, and nobody has two berths that share a day.** The check objects exactly if one of those is so. That it's run whenever a voyage changes, and is given the voyages as they are now, is only tested. (src/signons.stet)
+- **`add` and `remove` write sign-ons only if no berth has two people, and nobody has two berths that share a day.** The check objects exactly if one of those is so. That it's run whenever a voyage changes, and is given the voyages as they are now, is only tested. (src/signons.stet)
+- **A merge keeps each of the two people's sign-ons, and makes no double booking.** Given their sign-ons, it writes the same berths and voyages as KEEP's, or refuses exactly if those would be a double booking. They then clash with nobody else's, if there was no clash before. Finding and storing them is only tested. (src/signons.stet)
 - **`crew` counts exactly the requirements that a person lacks** on some day of the voyage, from the same indexes. So it calls them qualified only if there are none. (src/posts.stet)
 - **Probing starts with the rarest requirement.** A berth's plan has just its requirements, in order of the catalog's holder counts, fewest first. For full matches, probing starts with the first, and takes no other's list whole. (src/plans.stet, src/executor.stet, src/methods.stet)
-- **Saving is done in the right order.** `add` and `remove` succeed only after a commit, which syncs the page file and then saves the catalog. Only `init` saves a catalog in any other way, and only where there's no database. A compaction, or a change to a linked copy, writes to a page file with a higher number, and clears away the others only after it has committed that one. (src/store.stet, src/main.stet)
+- **Saving is done in the right order.** `add`, `remove` and `merge` succeed only after a commit, which syncs the page file and then saves the catalog. Only `init` saves a catalog in any other way, and only where there's no database. A compaction, or a change to a linked copy, writes to a page file with a higher number, and clears away the others only after it has committed that one. (src/store.stet, src/main.stet)
 - **A page file is reopened for adding, and its leftovers cut off, only once the check for linked copies has found none.** The check itself is only tested, and so is that nothing else writes to a shared file. (src/page_file.stet, src/main.stet)
 - **`find` prints nothing until it has found every berth that it was asked about,** and `crew` nothing until it has looked up everyone in them. (src/main.stet)
 
@@ -137,6 +146,7 @@ The proofs about answers stop at the files on one side, and at printing on the o
 - Looking up a berth's requirements, going through every berth and shard, and printing the answer, with its ids, names, totals and "not held" lines.
 - Whole answers, and so both of those, are compared with day-by-day models. src/executor.tests has histories of 5 people and of about 200, and test/reference.py has 5,000.
 - Storing sign-ons, removing them with their seafarer or berth, telling which are new and refusing those who are short, finding each berth's person, and the count of those who are away. src/executor.tests compares those with the model, along with each refusal and all that `crew` prints. `verify` checks the stored sign-ons.
+- That a merge loses no certificate, changes nobody else's records, and refuses the same id twice or an unknown one. src/executor.tests compares every row with the model, and test/large_merge.py does so for a million people.
 - That two changes at once can't make a double booking between them.
 - That a change is all or nothing, and lasts, through a simulated kill, power cut or disk failure at each file operation, and beside another command.
 - That the right files are synced and removed, that they keep their permissions, and that a failed change gives back its space.
