@@ -80,7 +80,7 @@ Data is kept in checksummed pages. A change appends new pages, syncs them, and t
 
 A copy that's made of hard links, as by `cp -al` while no change is running, behaves as an ordinary copy does. A change to a database that shares its page file moves to a new one, so the first change after linking takes the time and space of a compaction too.
 
-Seafarers are divided by id into *shards* of about 32,000, which all cores load, change and search side by side. A few new certificates go in one small page of each shard, which readers merge with the rest. Any other change to a shard's people or certificates builds that shard again.
+Seafarers are divided by id into *shards* of about 32,000, which all cores load, change and search side by side. A few new certificates, the *recent* ones, go in one small page of each shard, which readers merge with the rest. Any other change to a shard's people or certificates builds that shard again.
 
 A shard's index has each certificate's holders, counting substitutes, and the days on which their cover lapses. It leaves out the days before the first voyage and after the last, so most holders take one bit. A voyage outside those days, or a change of substitutes, makes the index again. From its counts, each berth gets the method that looks cheapest:
 - **Counting** tallies the holders of each requirement. It suits certificates that are all uncommon.
@@ -120,29 +120,42 @@ A merge takes about 20 ms, or 50 ms if all of the million are signed on (test/la
 
 ## What's proved, and what isn't
 ### Proved
-These hold for every input, of calls that return. The lemmas are in src/proofs/.
-- **The index says what the certificates do.** Write a kind's index from some certificates, read that page back and merge recent ones with it. It then covers a person on a day of its horizon exactly if one of their certificates has that day. So duplicates add nothing, and back-to-back renewals leave no gap. The quick way of finding lapses gives the same as the plain one, which `verify` uses. (src/lapses.stet, src/cover.stet)
-- **Qualified means covered on every day.** From such indexes, counting, bitmaps and probing each put a shard's people in the right tiers. Tier N has everyone who lacks exactly N requirements on some day of the voyage, and nobody else, for each N up to `--missing`. So the qualified are just those who lack none, which is everyone if the berth has no requirements. That includes the bitmaps that berths share, and holds whatever is in the pages that probing skips. (src/methods.stet)
-- **A holder's gap has exactly the days that aren't covered,** in order, and no stretch is cut in two. (src/gaps.stet)
-- **Those who are away are left out, and nobody else.** Given a shard's sign-ons, the tiers that `find` lists lose exactly the people who have another berth that shares a day with this one, whichever method ran. Finding the shard's sign-ons is only tested. (src/away.stet)
-- **`add` and `remove` write sign-ons only if no berth has two people, and nobody has two berths that share a day.** The check objects exactly if one of those is so. That it's run whenever a voyage changes, and is given the voyages as they are now, is only tested. (src/signons.stet)
-- **A merge keeps each of the two people's sign-ons, and makes no double booking.** Given their sign-ons, it writes the same berths and voyages as KEEP's, or refuses exactly if those would be a double booking. They then clash with nobody else's, if there was no clash before. Finding and storing them is only tested. (src/signons.stet)
-- **`crew` counts exactly the requirements that a person lacks** on some day of the voyage, from the same indexes. So it calls them qualified only if there are none. (src/posts.stet)
-- **Probing starts with the rarest requirement.** A berth's plan has just its requirements, in order of the catalog's holder counts, fewest first. For full matches, probing starts with the first, and takes no other's list whole. (src/plans.stet, src/executor.stet, src/methods.stet)
-- **Saving is done in the right order.** `add`, `remove` and `merge` succeed only after a commit, which syncs the page file and then saves the catalog. Only `init` saves a catalog in any other way, and only where there's no database. A compaction, or a change to a linked copy, writes to a page file with a higher number, and clears away the others only after it has committed that one. (src/store.stet, src/main.stet)
-- **A page file is reopened for adding, and its leftovers cut off, only once the check for linked copies has found none.** The check itself is only tested, and so is that nothing else writes to a shared file. (src/page_file.stet, src/main.stet)
-- **`find` prints nothing until it has found every berth that it was asked about,** and `crew` nothing until it has looked up everyone in them. (src/main.stet)
+Each of these holds for every input, though none says that a command will finish. The lemmas are in src/proofs/.
 
-The proofs about answers stop at the files on one side, and at printing on the other. They take it as given that the page which a query reads for a kind was written from that kind's certificates and its substitutes', for the shard's present people and the catalog's horizon, and that the recent certificates which are merged with it are the rest. They end with people's positions in a shard, and with days as numbers.
+**Answers**
+- **The index says what the certificates do.** On each day that's in the index, it has a person covered exactly if one of their certificates is valid then, counting recent ones. So duplicates add nothing, and back-to-back renewals leave no gap. (src/lapses.stet, src/cover.stet)
+- **Qualified means covered on every day.** Counting, bitmaps and probing each find exactly the people who lack no requirement on any day of the voyage, which is everyone if the berth has none. They also find exactly those who lack one, two and so on, up to `--missing`. That holds when berths share bitmaps, and when probing skips pages. (src/methods.stet)
+- **A holder's gap has exactly the days that aren't covered,** in order, and no stretch is cut in two. (src/gaps.stet)
+- **Those who are away are left out, and nobody else,** whichever method ran. (src/away.stet)
+- **`crew` counts exactly the requirements that a person lacks** on some day of the voyage. (src/posts.stet)
+- **For full matches, probing starts with the rarest requirement,** by the stored counts of holders. It never goes through all the holders of another. (src/plans.stet, src/executor.stet, src/methods.stet)
+- **`find` and `crew` print no answer until they've finished looking up the berths,** and `crew` the people in them too. Refusing an unknown berth is only tested. (src/main.stet)
+
+The proofs about answers stop at the files on one side, and at printing on the other. They take it as given that a query is handed the berth's requirements, the sign-ons, and the right index, which is up to date. Finding those is only tested, and so is printing the result with its ids, names and dates.
+
+**Sign-ons**
+
+A *double booking* is a berth with two people, or a person with two berths that share a day.
+- **The check for double bookings refuses every one, and nothing else.** `add`, `remove` and `merge` write only a list of sign-ons that has none. (src/signons.stet)
+- **A merge keeps each of the two people's sign-ons.** They all become KEEP's, with the same berths and voyages, and they're refused only if that would be a double booking. They make none with anyone else's, if there was none before. (src/signons.stet)
+
+These two are about the list of sign-ons that they're given. It's only tested that the list is complete, has the voyages as they are now, is checked whenever a voyage changes, and is then stored correctly.
+
+**Saving**
+- **`add`, `remove` and `merge` succeed only after a commit,** which syncs the pages and then saves the catalog. Only `init` saves a catalog in another way, and only after it has found no database. (src/store.stet, src/main.stet)
+- **A compaction clears away old page files only after it has committed,** and it writes to a file with a higher number. So does a change to a linked copy. (src/store.stet)
+- **A change adds to a page file, or cuts off its leftovers, only after a check has found no linked copy.** The check itself is only tested, and so is that nothing else writes to a shared file. (src/page_file.stet, src/main.stet)
+
+These three prove just the order of the steps. It's only tested that a commit has the whole change in it, and that the right files are synced and removed, including when a change fails. **They don't protect a database whose folder is moved or replaced while a change or a compaction is running.** That can lose the change, and destroy the database that's moved in (REVIEWS.md).
 
 ### Checked as it runs
 - Each page that's read has to match its checksum.
-- Each voyage has to be within the index's horizon. If it isn't, `find` and `crew` report damage and answer nothing.
+- Each voyage has to be within the days that the index has. If it isn't, `find` and `crew` report damage and answer nothing.
 - Certificates have to be in order when they're indexed or merged.
-- As those who fall short are printed, their requirements are looked up again, and each has to have just as many gaps as was found. Full matches aren't looked up again, since their tier is proved.
+- As those who fall short are printed, their requirements are looked up again, and each has to have just as many gaps as was found. Full matches aren't looked up again, since finding them is proved.
 
 ### Only tested
-- Keeping the index and the holder counts up to date as people, certificates, substitutes and voyages change, and finding the right page and recent certificates for a kind. `verify` checks a database for that.
+- Keeping the index and the holder counts up to date as people, certificates, substitutes and voyages change, and finding the right page and recent rows for each kind of certificate. `verify` checks a database for that.
 - Looking up a berth's requirements, going through every berth and shard, and printing the answer, with its ids, names, totals and "not held" lines.
 - Whole answers, and so both of those, are compared with day-by-day models. src/executor.tests has histories of 5 people and of about 200, and test/reference.py has 5,000.
 - Storing sign-ons, removing them with their seafarer or berth, telling which are new and refusing those who are short, finding each berth's person, and the count of those who are away. src/executor.tests compares those with the model, along with each refusal and all that `crew` prints. `verify` checks the stored sign-ons.
