@@ -39,3 +39,44 @@ All but the last are as README.md or NOTES.md describes. Each was tried, and gav
 - A certificates file cut at every byte, bad UTF-8, stray quotes, bare CRs, `dump` piped into `add` and `remove`, a full disk for the output, and one database inside another.
 - A folder or a CSV file that's reached through a symbolic link. A catalog or a page file that links out of its folder is refused, with exit code 2.
 - 200,000 kinds of certificate, 300,000 certificates for one person, 70,000 requirements for one berth, a 3 MB id, 4,000 files in one change, and 7.3 million rows in random order.
+
+## 2027-01-07, second review, at 624098c
+The code is the same as in the review above, so its bugs are still open. This one looked where that one didn't.
+
+### Bugs
+
+**1. `add` panics on 1.1 million seafarers, if they come in files of 500 that aren't in order of id.** An export that's made a page at a time could look like that.
+
+    muster invent crew --seafarers 1100000
+    mkdir parts
+    tail -n +2 crew/seafarers.csv | shuf |
+      split -l 500 -a 4 --filter='(echo seafarer,name; cat) > $FILE.csv' - parts/
+    muster init db && muster add db parts/*.csv crew/certificates.csv
+
+- Right answer: it loads them and exits with 0. Every row is valid, no limit is documented, and the same rows load from files of 499 or 501.
+- What it did: it exited with 101, and said "stopped: Where at src/crew_changes.stet:94 (not a valid Key)". That happened in five runs of five. Nothing was saved, and `verify` passed.
+- The seafarers' files alone do it too, at line 188, in a database that has the examples' five people.
+- So do files of 100 or 250, and files of 1,000 with 2.4 million people. It didn't happen with exactly a million, or with the files in order of id.
+
+**2. Minor: `init db/.` is refused.** It should do what `init db`, `init db/` and `init .` do. It exits with 2 and says that the path is invalid, whether or not the folder is there.
+
+### For the owner to decide
+Each was tried with the examples loaded, unless it gives a size. Each exited with 0 and gave no warning.
+- **`--remove` with several files removes only the first one's rows, and adds the rest.** In `add db new.csv --remove revoked*.csv`, the shell gives it two files, which revoke Ana's first medical and Benigno's. Benigno keeps his, and is still qualified for LUZON-AB. The usage does say one file for each `--remove`.
+- **Adding a certificate again with an earlier expiry doesn't correct it,** though adding a seafarer or a berth again does. After `S2,MEDICAL,2026-11-15,2027-04-01`, Benigno is still qualified until August.
+- **A revocation isn't remembered.** Remove Benigno's medical and add examples/certificates.csv again, and he's qualified again.
+- **A berth's id that's used again for a later voyage keeps its person, unchecked.** After `LUZON-AB,2030-03-01,2030-08-31`, Ana is signed on for 2030 with two certificates expired. `crew` does show that.
+- **A file that's cut inside its last name can make people qualified.** `LUZON-GUEST,TANKER-ADVANCED` cut to `TANKER` passes Benigno, and the substitute `TANKER,MEDICAL-TANKER` cut to `MEDICAL` is saved. Such a file lacks its last line ending, which README.md allows.
+- **A mistyped id in a removal deletes the wrong person, though the name doesn't match.** Removing `S1,Efren Bautista` deletes Ana Reyes, her papers and her sign-on.
+- **A joined file is noticed only if its header is one of the six.** A seafarers file followed by `seafarer,rank` and `S1,Bosun` renames Ana to "Bosun", and adds a person called "rank".
+- **`find --csv` prints a name like `=1+1` as it is,** so a spreadsheet may take it for a formula.
+- **A merge among a million seafarers took over a second in two cases,** where the ticket asks for well under one. It took 1.2 s as the first change to a database of the first release. It took 1.5 s with 150 kinds of medical that all stand in for each other, where a berth that needs a new index took 14 s.
+
+### Tried, with nothing found
+- Databases of a million seafarers that were built and changed by four earlier versions (14c0bff, 945ecbe, 0abb4ca and 0512e88). `find` and `dump` gave the same in each and in this version, before and after `compact`. The three from before sign-ons then refused the database, and left it intact.
+- Signals during `add -`, pipes that are slow or don't block, named pipes, closed standard streams, and one core. Limits on file size and open files, which stopped `add` with nothing saved.
+- A CSV file that's emptied or renamed over while it's read. A `find` and a `dump` that were held up through a merge, a linked copy, compactions and the removal of their folder.
+- Odd folder names, options before the database, extreme values of `--missing`, UTF-16 and Latin-1, spaces around quotes, the year 0, and owners and permissions through a merge and a compaction.
+- 500,000 past sign-ons, the same million seafarers added 100 times in random order, and 255 to 65,537 requirements that someone meets, by each method.
+
+Real power cuts and running as another user still haven't been tried.
