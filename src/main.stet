@@ -1,5 +1,6 @@
 // The `muster` command: reads the arguments, runs one command, and turns a failure into a message.
 import cli
+import file_details
 import io
 import system
 import ./audit
@@ -21,6 +22,34 @@ claim never uses store.save_catalog except [store.commit, store.create]
 
 // No command can write in a page file that's there without asking whether a copy shares it.
 claim never uses io.open_to_write except [PageFile.open_to_append]
+
+// A path may come to lead to another database. So it's only good for reading input, or for making
+// or opening a folder, and all other files are reached through a folder that's open.
+claim never uses files except [
+  intake.read,
+  io.exists,
+  io.make_folders,
+  io.Folder.open_to_read,
+  io.Folder.open_to_edit,
+  io.Folder.create_new,
+  io.Folder.list_names,
+  io.Folder.lock,
+  io.Folder.open,
+  io.Folder.open_to_write,
+  io.Folder.read,
+  io.Folder.remove,
+  io.Folder.save,
+  io.Folder.save_with,
+  io.Folder.sync,
+  io.File.lock,
+  io.File.read_exact,
+  io.File.resize,
+  io.File.size,
+  io.File.sync,
+  io.File.unlock,
+  io.File.write_at,
+  file_details.metadata_of,
+]
 
 // Finds the seafarers who hold every certificate that a berth requires.
 type Command =
@@ -62,6 +91,11 @@ Find is cli.Cli { missing as "-m --missing N", method as "--method" }
 Add is cli.Cli { remove as "--remove FILE" }
 
 fn run(command: Command) {
+  // A command works in one folder from start to end, whatever happens to the folder's name. It's
+  // the one that was there before the input was read, which may be slow to come.
+  claim io.Folder.open_to_read.calls.size + io.Folder.open_to_edit.calls.size <= 1
+  claim before intake.read(_, _, _) { io.Folder.open_to_edit called }
+
   match command {
     :init(database) => store.create(database.path())
     :add(database, files, options) =>
