@@ -16,6 +16,7 @@ None.
 10. Unless it's asked to, `find` never offers someone who is away: signed on to another berth that shares a day with the one being answered.
 11. `crew` calls a person qualified only if they are now, and names each gap exactly.
 12. A merge loses no certificate and no sign-on, and changes nobody else's records. It's a change, so rules 5, 8 and 9 hold for it too.
+13. A command never changes or damages any database but the one that it started on, whatever happens to the folder's name. A change that's reported as saved is in that one.
 
 ## Other rules that a user would notice
 - A holder, for "the fewest holders", is each person who has the certificate or one of its substitutes on record, counted once, whatever the dates.
@@ -44,6 +45,8 @@ None.
 - `--explain` is about the method, which runs before those who are away are left out. So it may say "everyone is listed" though some are away.
 - `invent` writes no sign-ons.
 - Any file in a database's folder that's named `pages-` and a number is taken to be the database's, and is removed if it isn't in use.
+- A command's database is the one that's there before it reads its files. If that's deleted before the change is saved, it exits with 2.
+- A database's folder may be reached through a symbolic link, but its catalog and its page file can't be links. That's refused with exit code 2.
 - A change to a linked copy first copies every page that's in use, so it reports damage in any of them. If it's refused or fails, the copy stays linked, and the next change takes as long.
 - Changes and compactions keep the files' permissions and group, and their owner if root runs them.
 - `init` leaves an existing database as it is, and `invent` refuses a folder that exists.

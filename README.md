@@ -78,6 +78,8 @@ It's refused if the ids are the same, if either is unknown, or **if the two are 
 ## How it works
 Data is kept in checksummed pages. A change appends new pages, syncs them, and then replaces one catalog file, so a crash leaves the old data or the new. Writers take turns, and a query keeps the snapshot that it started with.
 
+A command opens the database's folder once, as it starts. If the folder is then renamed, or a link to it is switched, the command finishes in that same folder, and a backup that takes its name is untouched. **To put a backup back while commands may be running, swap whole folders. Copying its files into the database's folder isn't safe.**
+
 A copy that's made of hard links, as by `cp -al` while no change is running, behaves as an ordinary copy does. A change to a database that shares its page file moves to a new one, so the first change after linking takes the time and space of a compaction too.
 
 Seafarers are divided by id into *shards* of about 32,000, which all cores load, change and search side by side. A few new certificates, the *recent* ones, go in one small page of each shard, which readers merge with the rest. Any other change to a shard's people or certificates builds that shard again.
@@ -146,7 +148,10 @@ These two are about the list of sign-ons that they're given. It's only tested th
 - **A compaction clears away old page files only after it has committed,** and it writes to a file with a higher number. So does a change to a linked copy. (src/store.stet)
 - **A change adds to a page file, or cuts off its leftovers, only after a check has found no linked copy.** The check itself is only tested, and so is that nothing else writes to a shared file. (src/page_file.stet, src/main.stet)
 
-These three prove just the order of the steps. It's only tested that a commit has the whole change in it, and that the right files are synced and removed, including when a change fails. **They don't protect a database whose folder is moved or replaced while a change or a compaction is running.** That can lose the change, and destroy the database that's moved in (REVIEWS.md).
+These three prove just the order of the steps. It's only tested that a commit has the whole change in it, and that the right files are synced and removed, including when a change fails.
+
+**One database**
+- **A command opens at most one folder, and reaches a database's files only through that,** never by their paths. `add` and `remove` open it before they read their input. (src/main.stet)
 
 ### Checked as it runs
 - Each page that's read has to match its checksum.
@@ -163,6 +168,7 @@ These three prove just the order of the steps. It's only tested that a commit ha
 - That two changes at once can't make a double booking between them.
 - That a change is all or nothing, and lasts, through a simulated kill, power cut or disk failure at each file operation, and beside another command.
 - That the right files are synced and removed, that they keep their permissions, and that a failed change gives back its space.
+- That a command finishes on its own database, and spares a backup that's put back at any of its file operations. test/backup_put_back.py does so on a real disk.
 - That linked copies have the same answers as ordinary ones, whatever is done to either, through faults and at the same time.
 - That `find` beside a change or a compaction has the answer from before it or from after it, in a simulation and on a real disk.
 - Reading CSV and dates, whose quick versions are compared with plain ones, and refusing files that were joined or cut off, and invisible spaces.

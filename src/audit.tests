@@ -1,3 +1,4 @@
+import io
 import system { FakeDisk }
 import ./changes
 import ./batches { Batch }
@@ -10,7 +11,11 @@ import ./tables { Table }
 with Fs, Disk, FileInfo, FileControl = FakeDisk.new()
 
 fn sample() -> Database {
-  var database = Database { schema: Schema {}, file: PageFile.create("pages") }
+  var database = Database {
+    schema: Schema {},
+    file: PageFile.create(io.Folder.open_to_edit("."), "pages"),
+  }
+
   var batch = records.parse(:seafarers, "S1,Ana", :add).batch
   batch.append(records.parse(:certificates, "S1,BT,2027-01-01,2027-01-09", :add).batch)
   batch.append(records.parse(:berths, "B1,2027-01-01,2027-01-09", :add).batch)

@@ -314,7 +314,7 @@ fn change(
   new = added.signons.filter(row => not after.signons.has(row))
   after.add(added)
   refusals = after.refusals(new, allows_short)
-  store.change("db", (edit database) => {
+  store.change(store.open_folder("db"), (edit database) => {
     changes.apply(edit database, removed.batch(), added.batch(), shard_size, allows_short)
   }) catch Refused(e) {
     expect refusals.has(e.reason)
@@ -347,7 +347,7 @@ test "after any changes, every method agrees with a day-by-day model" (
     remaining.remove(removed)
     added = some_additions(edit rng, remaining, person_ids).only(focus, remaining, edit rng)
     change(edit model, removed, added, shard_size)
-    store.compact("db", is_forced: rng.chance(0.2))
+    store.compact(store.open_folder("db"), is_forced: rng.chance(0.2))
 
     database = store.open("db")
     audit.verify(database)
@@ -382,7 +382,7 @@ test "whatever is tried, sign-ons are refused, shown and left out as the model s
     }
 
     change(edit model, removed, added, shard_size, allows_short: rng.chance(0.5))
-    store.compact("db", is_forced: rng.chance(0.1))
+    store.compact(store.open_folder("db"), is_forced: rng.chance(0.1))
 
     database = store.open("db")
     audit.verify(database)
@@ -433,7 +433,10 @@ fn merge(edit model: Model, keep: Text, duplicate: Text, shard_size: shards.Shar
 
   var people = dumped(:seafarers)
   {
-    store.change("db", (edit database) => merges.apply(edit database, keep, duplicate, shard_size))
+    store.change(
+      store.open_folder("db"),
+      (edit database) => merges.apply(edit database, keep, duplicate, shard_size),
+    )
     expect refusals == []
     model = after
     people.retain(line => line != plain_line([duplicate, "Name of {duplicate}"]))

@@ -21,7 +21,7 @@ import ./store
 claim never uses store.save_catalog except [store.commit, store.create]
 
 // No command can write in a page file that's there without asking whether a copy shares it.
-claim never uses io.open_to_write except [PageFile.open_to_append]
+claim never uses io.Folder.open_to_write except [PageFile.open_to_append]
 
 // A path may come to lead to another database. So it's only good for reading input, or for making
 // or opening a folder, and all other files are reached through a folder that's open.
@@ -113,7 +113,7 @@ fn run(command: Command) {
       audit.verify(store.open(database.path()))
       io.write_stdout("ok\n")
     }
-    :compact(database) => store.compact(database.path(), is_forced: true)
+    :compact(database) => store.compact(store.open_folder(database.path()), is_forced: true)
     :invent(folder, agency) => write_invented(folder.path(), agency)
   }
 }
@@ -147,11 +147,16 @@ fn crew(folder: Path, berths: [Text], options: Crew) {
   report.print_crew(manning, only_problems: options.problems)
 }
 
-fn change(folder: Path, to_remove: [cli.FileOrDash], to_add: [cli.FileOrDash], allows_short: Bool) {
+fn change(path: Path, to_remove: [cli.FileOrDash], to_add: [cli.FileOrDash], allows_short: Bool) {
   // A failure to save is never passed over.
   claim if succeeds { store.change returned _ }
 
-  (removed, added) = (read_batch(to_remove, :remove), read_batch(to_add, :add))
+  folder = store.open_folder(path) catch failure {
+    _ = read_batches(to_remove, to_add)  // A mistake in the input is reported first.
+    fail failure
+  }
+
+  (removed, added) = read_batches(to_remove, to_add)
   store.change(folder, (edit database) => {
     changes.apply(edit database, removed, added, allows_short: allows_short)
   })
@@ -159,17 +164,18 @@ fn change(folder: Path, to_remove: [cli.FileOrDash], to_add: [cli.FileOrDash], a
   give_back_space(folder)
 }
 
-fn merge(folder: Path, keep: Text, duplicate: Text) {
+fn merge(path: Path, keep: Text, duplicate: Text) {
   // A merge is one change, and a failure to save it is never passed over.
   claim store.change.calls.size <= 1
   claim if succeeds { store.change returned _ }
 
+  folder = store.open_folder(path)
   store.change(folder, (edit database) => merges.apply(edit database, keep, duplicate))
   give_back_space(folder)
 }
 
 // This comes after a change has been saved, so a failure here isn't the command's.
-fn give_back_space(folder: Path) {
+fn give_back_space(folder: io.Folder) {
   store.compact(folder, is_forced: false) catch failure {
     reason = match failure {
       io.Error(e) => "{e}"
@@ -182,17 +188,22 @@ fn give_back_space(folder: Path) {
   }
 }
 
+fn read_batches(to_remove: [cli.FileOrDash], to_add: [cli.FileOrDash]) -> (Batch, Batch) {
+  (read_batch(to_remove, :remove), read_batch(to_add, :add))
+}
+
 fn read_batch(files: [cli.FileOrDash], purpose: Purpose) -> Batch {
   var batch = Batch {}
   for file in files { batch.append(intake.read(file.path(), file.text(), purpose)) }
   batch
 }
 
-fn write_invented(folder: Path, agency: Agency) {
-  if io.exists(folder) { fail io.error(folder, :exists) }  // It might have someone's real records.
-  io.make_folders(folder)
+fn write_invented(path: Path, agency: Agency) {
+  if io.exists(path) { fail io.error(path, :exists) }  // It might have someone's real records.
+  io.make_folders(path)
+  folder = io.Folder.open_to_edit(path)
   for sheet in invent.sheets {
-    io.save_with("{folder}/{sheet.name}.csv", add => invent.write_sheet(agency, sheet, add))
+    folder.save_with("{sheet.name}.csv", add => invent.write_sheet(agency, sheet, add))
   }
 }
 

@@ -200,7 +200,10 @@ test "rows that were saved with invisible spaces are answered, dumped and remove
     for sheet in Sheet.all {
       write_file(sheet.name, files[Int(sheet)])
       saved = intake.read("./{sheet.name}", sheet.name, :remove)
-      store.change("db", (edit database) => changes.apply(edit database, Batch {}, saved))
+      store.change(
+        store.open_folder("db"),
+        (edit database) => changes.apply(edit database, Batch {}, saved),
+      )
     }
 
     expect output_of("find db \u{202f}ICE -m 0").ends_with("qualified  S6\u{200b} Nena\n")
@@ -1242,7 +1245,10 @@ test "rows that were saved with invisible spaces can be merged" with scenarios {
     write_file("polar", "{certificates}S2\u{a0},POLAR\u{200b},2020-01-01,\n")
     for name in ["person", "polar"] {
       saved = intake.read("./{name}", name, :remove)  // As an earlier release saved it.
-      store.change("db", (edit database) => changes.apply(edit database, Batch {}, saved))
+      store.change(
+        store.open_folder("db"),
+        (edit database) => changes.apply(edit database, Batch {}, saved),
+      )
     }
 
     (keep, duplicate) = each(("S2", "S2\u{a0}"), ("S2\u{a0}", "S2"))

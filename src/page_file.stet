@@ -22,8 +22,8 @@ pub data Extent { at: Size, size: Size, checksum: u32 }
 pub type PageFile { file: io.File, pub readonly end: Size, unsaved: List<u8>? = none }
 
 // `end` is the size that the file had at the last commit.
-pub fn PageFile.open(path: Path, end: Size) -> PageFile {
-  file = io.open(path) catch io.Error { reason: :missing, .. } { fail missing() }
+pub fn PageFile.open(folder: io.Folder, name: Str, end: Size) -> PageFile {
+  file = folder.open(name) catch io.Error { reason: :missing, .. } { fail missing(folder) }
   details = file_details.metadata_of(file)
   if details.size < end { fail cut_short() }
   if details.links > 1 { file.lock(shared: true) }  // See `is_shared`.
@@ -32,12 +32,12 @@ pub fn PageFile.open(path: Path, end: Size) -> PageFile {
 
 // Drops whatever an unfinished change left after `end`, and starts on a fresh block. Returns none
 // if the file is shared with a copy of the database, whose pages may be what's after `end`.
-pub fn PageFile.open_to_append(path: Path, end: Size) -> PageFile? {
+pub fn PageFile.open_to_append(folder: io.Folder, name: Str, end: Size) -> PageFile? {
   claim before io.File.resize(_, _) { is_shared returned false }
   claim if succeeds and result is not none { is_shared returned false }
 
-  file = io.open_to_write(path, create: false) catch io.Error { reason: :missing, .. } {
-    fail missing()
+  file = folder.open_to_write(name, create: false) catch io.Error { reason: :missing, .. } {
+    fail missing(folder)
   }
 
   if file.size() < end { fail cut_short() }
@@ -57,10 +57,10 @@ fn is_shared(file: io.File) -> Bool {
 
 // Makes an empty file, in place of any that has this name. If it's to take over from another, it
 // gets that one's owner and permissions.
-pub fn PageFile.create(path: Path, replacing: Path? = none) -> PageFile {
-  io.remove(path, durable: false)
-  file = io.create_new(path, replacing)
-  io.sync_parent(path)
+pub fn PageFile.create(folder: io.Folder, name: Str, replacing: Str? = none) -> PageFile {
+  folder.remove(name, durable: false)
+  file = folder.create_new(name, replacing)
+  folder.sync()
   PageFile { file, end: 0 }
 }
 
@@ -129,6 +129,10 @@ pub fn PageFile.sync(self) -> Size {
   @file.size()
 }
 
-fn missing() -> Damaged { Damaged { reason: "the page file is missing" } }
+fn missing(folder: io.Folder) -> Damaged {
+  // It isn't damage if the whole database has been deleted since its catalog was read.
+  if folder.list_names().is_empty() { fail folder.error("", :missing) }
+  Damaged { reason: "the page file is missing" }
+}
 
 fn cut_short() -> Damaged { Damaged { reason: "the page file is cut short" } }

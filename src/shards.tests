@@ -1,3 +1,4 @@
+import io
 import system { FakeDisk }
 
 with Fs, Disk, FileInfo, FileControl = FakeDisk.new()
@@ -27,12 +28,12 @@ fn stored(crew: Crew, edit file: PageFile) -> Shard {
 }
 
 test "a crew reads back from its shard" {
-  var file = PageFile.create("pages")
+  var file = PageFile.create(io.Folder.open_to_edit("."), "pages")
   expect stored(sample(), edit file).read_crew(file, 4) == sample()
 }
 
 test "the index counts a substitute, but not a substitute's own" {
-  var file = PageFile.create("pages")
+  var file = PageFile.create(io.Folder.open_to_edit("."), "pages")
   shard = stored(sample(), edit file)
   expect shard.holdings.list().map(it => (it.kind, it.holders, it.row_count))
     == [(0, 2, 2), (1, 1, 1), (2, 1, 0)]
@@ -48,7 +49,9 @@ test "a part of a crew has its own slots" {
 }
 
 test "recent certificates are counted once, and only a few are taken" {
-  var file = PageFile.create("pages"), shard = stored(sample(), edit file), draft = file.draft()
+  var file = PageFile.create(io.Folder.open_to_edit("."), "pages")
+  var shard = stored(sample(), edit file)
+  var draft = file.draft()
   expect shard.add_recent(file, [[held(0, 1, 9)], [], [held(1, 3, 4)], []], terms(), edit draft)
   _ = file.append_draft(draft)
   expect shard.count_certificates(file) == 4

@@ -4,6 +4,9 @@
 //
 // A copy that's made of hard links shares both files. The catalog is never written in place, and a
 // change moves to a page file of its own before it adds any pages.
+//
+// A command opens the folder once, and reaches its files through that. So it stays with one
+// database, even if the folder is renamed and another takes its place.
 import bytes { Bytes }
 import crc
 import io
@@ -29,36 +32,46 @@ data Catalog { generation: Size, end: Size, schema: Schema }
 Catalog is Bytes { is_saved = true }
 
 // Makes an empty database, unless the folder has one already.
-pub fn create(folder: Path) {
+pub fn create(path: Path) {
   // It writes nothing over a database, even one that it can't read.
   claim before save_catalog(_, _) { read_catalog failed NoDatabase(_) }
-  claim before PageFile.create(_, _) { read_catalog failed NoDatabase(_) }
+  claim before PageFile.create(_, _, _) { read_catalog failed NoDatabase(_) }
 
-  io.make_folders(folder)
-  _lock = io.lock("{folder}/")
+  io.make_folders(path)
+  folder = open_folder(path)
+  _lock = folder.lock()
   _ = read_catalog(folder) catch NoDatabase(_) {
-    _ = PageFile.create(page_path(folder, 1))
+    _ = PageFile.create(folder, page_file_name(1))
     return save_catalog(folder, Catalog { generation: 1, end: 0, schema: Schema {} })
   }
 
-  io.sync(folder)  // An earlier run may have been killed before the catalog's name was durable.
+  folder.sync()  // An earlier run may have been killed before the catalog's name was durable.
 }
 
 // The result stays as it is whatever changes come later, and doesn't hold them up.
-pub fn open(folder: Path) -> Database {
-  _lock = lock(folder, shared: true)
+pub fn open(path: Path) -> Database {
+  folder = io.Folder.open_to_read("{path}/") catch io.Error { reason: :missing, .. } {
+    fail NoDatabase {}
+  }
+
+  _lock = folder.lock(shared: true)
   open_to_read(folder, read_catalog(folder))
 }
 
-fn open_to_read(folder: Path, take catalog: Catalog) -> Database {
-  file = PageFile.open(page_path(folder, catalog.generation), catalog.end)
+fn open_to_read(folder: io.Folder, take catalog: Catalog) -> Database {
+  file = PageFile.open(folder, page_file_name(catalog.generation), catalog.end)
   var database = Database { schema: take catalog.schema, file }
   legacy.convert(edit database)
   database
 }
 
+// Opens a database's folder, for changes and compactions.
+pub fn open_folder(path: Path) -> io.Folder {
+  io.Folder.open_to_edit("{path}/") catch io.Error { reason: :missing, .. } { fail NoDatabase {} }
+}
+
 // Saves all that `work` does to the tables, or nothing if it fails. Changes take turns.
-pub fn change<E>(folder: Path, work: fn(edit Database) fails E) {
+pub fn change<E>(folder: io.Folder, work: fn(edit Database) fails E) {
   // A change is never reported as saved unless it was committed.
   claim if succeeds { commit returned _ }
 
@@ -68,11 +81,15 @@ pub fn change<E>(folder: Path, work: fn(edit Database) fails E) {
     last read_catalog returned catalog and new > catalog.generation
   }
 
-  claim never uses io.remove except [start_page_file, drop_uncommitted, remove_other_page_files]
+  claim never uses io.Folder.remove except [
+    start_page_file,
+    drop_uncommitted,
+    remove_other_page_files,
+  ]
 
-  _lock = lock(folder, shared: false)
+  _lock = folder.lock()
   catalog = read_catalog(folder)
-  file = PageFile.open_to_append(page_path(folder, catalog.generation), catalog.end) else {
+  file = PageFile.open_to_append(folder, page_file_name(catalog.generation), catalog.end) else {
     generation = commit_to_new_file(folder, catalog, work)
 
     // It's saved, and `compact` tries again.
@@ -93,16 +110,20 @@ pub fn change<E>(folder: Path, work: fn(edit Database) fails E) {
 
 // Copies the pages that are in use to a new file, and removes the old one. Unless `is_forced`, it
 // waits until half of the file is unused, so that copying costs no more than the changes did.
-pub fn compact(folder: Path, is_forced: Bool) {
+pub fn compact(folder: io.Folder, is_forced: Bool) {
   // The old page file stays until the catalog points to the new one.
   claim before remove_other_page_files(_, kept) { commit(generation: kept) returned _ }
   claim before start_page_file(_, new, _) {
     last read_catalog returned catalog and new > catalog.generation
   }
 
-  claim never uses io.remove except [start_page_file, drop_uncommitted, remove_other_page_files]
+  claim never uses io.Folder.remove except [
+    start_page_file,
+    drop_uncommitted,
+    remove_other_page_files,
+  ]
 
-  _lock = lock(folder, shared: false)
+  _lock = folder.lock()
   catalog = read_catalog(folder)
   used = catalog.schema.byte_count()
   is_due = is_forced or catalog.end - used > max(used, min_unused_bytes)
@@ -115,7 +136,7 @@ pub fn compact(folder: Path, is_forced: Bool) {
 // Copies the pages that are in use to a new file, and commits them with what `work` does there. The
 // old file is only read. Returns the new one's generation.
 fn commit_to_new_file<E>(
-  folder: Path,
+  folder: io.Folder,
   take catalog: Catalog,
   work: fn(edit Database) fails E,
 ) -> Size {
@@ -135,61 +156,53 @@ fn commit_to_new_file<E>(
   generation
 }
 
-fn start_page_file(folder: Path, generation: Size, replacing: Size) -> PageFile {
-  PageFile.create(page_path(folder, generation), page_path(folder, replacing))
+fn start_page_file(folder: io.Folder, generation: Size, replacing: Size) -> PageFile {
+  PageFile.create(folder, page_file_name(generation), page_file_name(replacing))
 }
 
 // Gives back the space that a failed change or compaction took, which may have filled the disk. It
 // reads the catalog again, since a commit that fails may still have replaced it.
-fn drop_uncommitted(folder: Path) {
+fn drop_uncommitted(folder: io.Folder) {
   {
     catalog = read_catalog(folder)
-    _ = PageFile.open_to_append(page_path(folder, catalog.generation), catalog.end)
-    io.remove(page_path(folder, catalog.generation + 1))
+    _ = PageFile.open_to_append(folder, page_file_name(catalog.generation), catalog.end)
+    folder.remove(page_file_name(catalog.generation + 1))
   } catch _ {}  // The first failure is the one to report, and the next change tidies up too.
 }
 
-fn remove_other_page_files(folder: Path, generation: Size) {
+fn remove_other_page_files(folder: io.Folder, generation: Size) {
   for name in page_file_names(folder) {
-    if name != page_file_name(generation) { io.remove("{folder}/{name}") }
+    if name != page_file_name(generation) { folder.remove(name) }
   }
 }
 
-fn commit(folder: Path, generation: Size, schema: Schema, file: PageFile) {
+fn commit(folder: io.Folder, generation: Size, schema: Schema, file: PageFile) {
   // The catalog never points to a page that a power cut could lose.
   claim before save_catalog(_, _) { io.File.sync returned _ }
   claim never uses files except [io.File.sync, io.File.size, save_catalog]
-  claim if succeeds { io.save returned _ }
+  claim if succeeds { io.Folder.save returned _ }
 
   end = file.sync()
   save_catalog(folder, Catalog { generation, end, schema })
 }
 
-fn lock(folder: Path, shared: Bool) -> io.Lock {
-  io.lock("{folder}/", shared: shared) catch io.Error { reason: :missing, .. } {
-    fail NoDatabase {}
-  }
-}
-
 fn page_file_name(generation: Size) -> Text { "{page_file_prefix}{generation}" }
 
-fn page_path(folder: Path, generation: Size) -> Path { "{folder}/{page_file_name(generation)}" }
-
-fn page_file_names(folder: Path) -> List<Text> {
-  io.list_names(folder).filter(name => name.strip_prefix(page_file_prefix)?.to_u64() is not none)
+fn page_file_names(folder: io.Folder) -> List<Text> {
+  folder.list_names().filter(name => name.strip_prefix(page_file_prefix)?.to_u64() is not none)
 }
 
-fn save_catalog(folder: Path, catalog: Catalog) {
+fn save_catalog(folder: io.Folder, catalog: Catalog) {
   var contents = concat([magic, bytes.encode(catalog)])
   contents.put_le32(crc.crc32(0, contents))
-  io.save("{folder}/catalog", contents) catch cause { fail Unconfirmed { cause } }
+  folder.save("catalog", contents) catch cause { fail Unconfirmed { cause } }
 }
 
-fn read_catalog(folder: Path) -> Catalog {
-  contents = io.read("{folder}/catalog") catch io.Error { reason: :missing, .. } {
+fn read_catalog(folder: io.Folder) -> Catalog {
+  contents = folder.read("catalog") catch io.Error { reason: :missing, .. } {
     // `create` may have been cut off, but then no page was ever written.
     for name in page_file_names(folder) {
-      if io.open("{folder}/{name}").size() > 0 { fail Damaged { reason: "the catalog is missing" } }
+      if folder.open(name).size() > 0 { fail Damaged { reason: "the catalog is missing" } }
     }
 
     fail NoDatabase {}

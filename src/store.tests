@@ -34,8 +34,8 @@ fn set_substitute(edit database: Database, other: Str) {
 }
 
 fn take_step(step: Step) {
-  if step is :compaction { return compact("db", is_forced: true) }
-  change("db", (edit database) => {
+  if step is :compaction { return compact(open_folder("db"), is_forced: true) }
+  change(open_folder("db"), (edit database) => {
     set_substitute(edit database, "C")
     if step is :refused_change { fail Refused { reason: "it's the last row that's wrong" } }
   })
@@ -43,7 +43,7 @@ fn take_step(step: Step) {
 
 test "whatever fails, a step that saves nothing leaves the files as they were" {
   create("db")
-  change("db", (edit database) => set_substitute(edit database, "B"))
+  change(open_folder("db"), (edit database) => set_substitute(edit database, "B"))
   if each(false, true) { file_details.make_hard_link("db/pages-1", "copy") }
   before = copy Fs.files
   step = each(Step.all)

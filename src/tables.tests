@@ -1,3 +1,4 @@
+import io
 import system { FakeDisk }
 
 with Fs, Disk, FileInfo, FileControl = FakeDisk.new()
@@ -48,7 +49,7 @@ fn expect_holds(table: Table<u32, u32>, file: PageFile, model: [List<u32>]) {
 }
 
 test "a table and its earlier versions agree with plain lists" (steps: Steps, size: SmallPage) {
-  var file = PageFile.create("pages"), table = Table<u32, u32>.new()
+  var file = PageFile.create(io.Folder.open_to_edit("."), "pages"), table = Table<u32, u32>.new()
   var model = List.filled(12, List<u32>())
   for step in steps {
     (old_table, old_model) = (copy table, copy model)
@@ -60,7 +61,7 @@ test "a table and its earlier versions agree with plain lists" (steps: Steps, si
     expect_holds(old_table, file, old_model)
   }
 
-  var other = PageFile.create("other")
+  var other = PageFile.create(io.Folder.open_to_edit("."), "other")
   table.move(file, edit other)
   expect_holds(table, other, model)
   expect other.end == table.byte_count()
@@ -78,7 +79,9 @@ fn squares(edit file: PageFile) -> Table<u32, u32> {
 }
 
 test "a lookup reads one page, and a change writes only what it touches" {
-  var file = PageFile.create("pages"), table = squares(edit file), reader = table.reader()
+  var file = PageFile.create(io.Folder.open_to_edit("."), "pages")
+  var table = squares(edit file)
+  var reader = table.reader()
   expect found(edit reader, file, [57]) == [[3249]] and reader.pages_read == 1
 
   before = copy table.pages
@@ -87,7 +90,7 @@ test "a lookup reads one page, and a change writes only what it touches" {
 }
 
 test "a changed byte is reported" (position: u16, flip: u8) {
-  var file = PageFile.create("pages"), table = squares(edit file)
+  var file = PageFile.create(io.Folder.open_to_edit("."), "pages"), table = squares(edit file)
   Fs.files["pages"][Int(position) % file.end] ^= max(flip, 1)
   expect table.each_row(file, (_, _) => {}) fails Damaged { .. }
 }
