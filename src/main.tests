@@ -1348,3 +1348,48 @@ test "whenever a database is deleted for a backup, a command on it spares the ba
       or (outcome.exit_code, outcome.stdout) == (2, "")
   })
 }
+
+// Runs the scene with Ana signed on to LUZON-AB, and files for right and wrong ways to change that.
+fn with_luzon(scene: fn()) {
+  with_tool(() => {
+    write_file("people.csv", "seafarer,name\nS1,Ana Reyes\nS2,Benigno Santos\nS5,Efren Bautista\n")
+    write_file(
+      "held.csv",
+      certificates + """
+        S1,BASIC,2025-01-10,2030-01-09
+        S1,MEDICAL,2025-06-01,2027-05-31
+        S1,MEDICAL,2027-06-01,2029-05-31
+        S2,BASIC,2023-09-01,2028-08-31
+        S2,MEDICAL,2026-11-15,2028-11-14
+        """,
+    )
+    write_file("luzon.csv", "berth,first_day,last_day\nLUZON-AB,2027-03-01,2027-08-31\n")
+    write_file("required.csv", "berth,certificate\nLUZON-AB,BASIC\nLUZON-AB,MEDICAL\n")
+    write_file("signons.csv", "{signons}S1,LUZON-AB\n")
+    _ = output_of("init db")
+    _ = output_of("add db people.csv held.csv luzon.csv required.csv signons.csv")
+
+    write_file("new.csv", "seafarer,name\nS9,Jose Cruz\n")
+    write_file("revoked1.csv", "{certificates}S1,MEDICAL,2025-06-01,2027-05-31\n")
+    write_file("revoked2.csv", "{certificates}S2,MEDICAL,2026-11-15,2028-11-14\n")
+    scene()
+  })
+}
+
+fn follows_removal(file: Str) -> CommandResult {
+  failure(
+    2,
+    "{file} comes straight after a file to remove; repeat --remove for each file, "
+      + "or put the files to add first",
+  )
+}
+
+test "a second file after --remove isn't taken for one to add" with scenarios {
+  with_luzon(() => {
+    before = dumps()
+    expect run_command("add db new.csv --remove revoked1.csv revoked2.csv")
+      == follows_removal("revoked2.csv")
+    expect run_command("add db --remove=revoked1.csv -") == follows_removal("-")
+    expect dumps() == before
+  })
+}
