@@ -1393,3 +1393,45 @@ test "a second file after --remove isn't taken for one to add" with scenarios {
     expect dumps() == before
   })
 }
+
+type Argument = to_add | to_remove | joined_removal | allow_short | dashes
+
+// There's a seafarer to remove for each.
+type Arguments = List<Argument> where it.size <= 5
+
+test "in any order, each file is added or removed as it seems to be, or nothing is done" (
+  arguments: Arguments,
+  database_at: u8,
+) with scenarios {
+  with_examples(() => {
+    before = output_of("dump db seafarers").lines().map(line => Text(line))
+    var words = List<Text>(), expected = copy before, has_dashes = false
+    for n, argument in arguments {
+      (leaver, joiner) = (before[n + 1], "T{n},Nena")
+      write_file("out{n}", "seafarer,name\n{leaver}")
+      write_file("in{n}", "seafarer,name\n{joiner}")
+      if has_dashes or argument is :to_add {
+        words.push("in{n}")
+        expected.push(joiner)
+      } else if argument is :to_remove | :joined_removal {
+        words.push("--remove{if argument is :to_remove { " " } else { "=" }}out{n}")
+        expected.retain(line => line != leaver)
+      } else {
+        has_dashes = argument is :dashes
+        words.push(if has_dashes { "--" } else { "--allow-short" })
+      }
+    }
+
+    first_file = words.find_where(word => word.starts_with("in")) else return
+    words.insert(Int(database_at) % (first_file + 1), "db")
+    outcome = run_command("add {words.join(" ")}")
+    unclear = List
+      .filled_by(words.size - 1, n => (words[n], words[n + 1]))
+      .first_where(((first, next)) => first.starts_with("--remove") and next.starts_with("in"))
+
+    expect outcome
+      == if unclear is some((_, file)) { follows_removal(file) } else { CommandResult {} }
+    expect output_of("dump db seafarers").lines().map(line => Text(line))
+      == if unclear is none { expected } else { before }
+  })
+}
