@@ -31,6 +31,7 @@ None.
 - A certificate needs its seafarer, a requirement its berth, and a sign-on both, in the database or in the same change.
 - An identical row is stored once, so adding a file twice is harmless. Overlapping certificates are all kept.
 - Adding a seafarer or a berth that's there updates the name or the voyage. Two different versions in one change are refused.
+- A file to add, even `-`, that comes straight after `--remove FILE` is refused before anything is read. It isn't straight after if the database, another option or `--` is between them.
 - Removing a row that isn't there refuses the whole change, so that a mistyped revocation is noticed.
 - A seafarer or a berth is removed by its id, whatever its other cells say, and takes its certificates or requirements with it, and its sign-ons. Removed rows stay in the page file until it's compacted. The name of a kind of certificate stays in the catalog for good.
 - If a berth has no more requirements than `--missing` allows, everyone is listed, even those who hold nothing.

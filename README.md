@@ -32,7 +32,7 @@ The examples have Ana signed on to LUZON-AB, so she isn't offered for other bert
 | Command | What it does |
 |-|-|
 | `init DB` | Makes an empty database in a folder. |
-| `add DB FILE... [--remove FILE]` | Adds the rows of CSV files (`-` is standard input), all or nothing. `--remove` first takes rows out, in the same change. `--allow-short` signs people on even if they aren't qualified. |
+| `add DB FILE... [--remove FILE]` | Adds the rows of CSV files (`-` is standard input), all or nothing. `--remove` first takes one file's rows out, in the same change, and can be repeated. A file to add can't come straight after that one, so put those first. `--allow-short` signs people on even if they aren't qualified. |
 | `remove DB FILE...` | Removes rows, all or nothing. |
 | `merge DB KEEP DUPLICATE` | Makes one seafarer of two, all or nothing. The last two are their ids. |
 | `find DB [BERTH...]` | Answers these berths, or all. `--missing N` is how many requirements a person may lack: 2 by default, and 0 for full matches only. `--csv` is for programs, `--explain` shows the plan, and `--method` overrides it. `--with-away` answers as if there were no sign-ons. |

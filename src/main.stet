@@ -207,12 +207,36 @@ fn write_invented(path: Path, agency: Agency) {
   }
 }
 
+// A shell makes several files of `--remove revoked*.csv`, and all but the first would be added.
+// Returns the first file to add that's in such a place. The arguments have to be a valid `add`.
+fn file_after_removal(arguments: [Text]) -> Text? {
+  var has_database = false, follows_removal = false
+  for at in 1..arguments.size {
+    argument = arguments[at]
+    if argument == "--" { break }
+    is_removal = arguments[at - 1] == "--remove" or argument.starts_with("--remove=")
+    if not is_removal and (argument == "-" or not argument.starts_with("-")) {
+      if has_database and follows_removal { return argument }
+      has_database = true
+    }
+
+    follows_removal = is_removal
+  }
+
+  none
+}
+
 fn report_error(exit_code: u8, message: Str) -> u8 {
   io.report(exit_code, "muster: {system.unquoted_line(message)}")
 }
 
 fn main() -> u8 {
   command = cli.read<Command>("muster") catch e { return cli.report(e) }
+  if command is :add(_, _, _) and file_after_removal(Env.args().map(it => "{it}")) is some(file) {
+    advice = "repeat --remove for each file, or put the files to add first"
+    return report_error(2, "{file} comes straight after a file to remove; {advice}")
+  }
+
   run(command) catch failure {
     return match failure {
       Refused(e) => report_error(1, e.reason)
