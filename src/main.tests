@@ -1372,6 +1372,9 @@ fn with_luzon(scene: fn()) {
     write_file("new.csv", "seafarer,name\nS9,Jose Cruz\n")
     write_file("revoked1.csv", "{certificates}S1,MEDICAL,2025-06-01,2027-05-31\n")
     write_file("revoked2.csv", "{certificates}S2,MEDICAL,2026-11-15,2028-11-14\n")
+    write_file("moved.csv", "berth,first_day,last_day\nLUZON-AB,2027-03-02,2027-08-31\n")
+    write_file("ana.csv", "seafarer,name\nS1,Ana Reyes\n")
+    write_file("married.csv", "seafarer,name\nS1,Ana Reyes-Cruz\n")
     scene()
   })
 }
@@ -1433,5 +1436,20 @@ test "in any order, each file is added or removed as it seems to be, or nothing 
       == if unclear is some((_, file)) { follows_removal(file) } else { CommandResult {} }
     expect output_of("dump db seafarers").lines().map(line => Text(line))
       == if unclear is none { expected } else { before }
+  })
+}
+
+fn added_again(what: Str) -> CommandResult {
+  failure(1, "{what} is both removed and added; to correct it, add the new row by itself")
+}
+
+test "a seafarer or a berth can't be corrected by removing it in the same change" with scenarios {
+  with_luzon(() => {
+    before = dumps()
+    expect run_command("add db moved.csv --remove luzon.csv") == added_again("berth LUZON-AB")
+    expect run_command("add db married.csv --remove ana.csv") == added_again("seafarer S1")
+    expect run_command("add db luzon.csv required.csv signons.csv --remove luzon.csv")
+      == added_again("berth LUZON-AB")
+    expect dumps() == before
   })
 }
