@@ -301,6 +301,15 @@ fn expect_crew_agrees(database: Database, model: Model) {
   }
 }
 
+// Returns a message for each seafarer and berth that a change both removes and adds.
+fn added_again(removed: Model, added: Model) -> List<Text> {
+  people = removed.people.filter(id => added.people.has(id)).map(id => "seafarer {id}")
+  berths = removed.berths.filter(row => added.berths.any(new => new.0 == row.0))
+  (people + berths.map(row => "berth {row.0}")).map(
+    what => "{what} is both removed and added; to correct it, add the new row by itself"
+  )
+}
+
 // The change has to be refused exactly if the model says so, and for one of its reasons.
 fn change(
   edit model: Model,
@@ -313,7 +322,8 @@ fn change(
   after.remove(removed)
   new = added.signons.filter(row => not after.signons.has(row))
   after.add(added)
-  refusals = after.refusals(new, allows_short)
+  var refusals = added_again(removed, added)
+  if refusals.is_empty() { refusals = after.refusals(new, allows_short) }
   store.change(store.open_folder("db"), (edit database) => {
     changes.apply(edit database, removed.batch(), added.batch(), shard_size, allows_short)
   }) catch Refused(e) {
@@ -323,6 +333,20 @@ fn change(
 
   expect refusals == []
   model = after
+}
+
+// If one change is refused for adding what it removes, this starts afresh with two.
+fn change_or_start_afresh(
+  edit model: Model,
+  removed: Model,
+  added: Model,
+  shard_size: shards.ShardSize,
+  allows_short: Bool = false,
+) {
+  change(edit model, removed, added, shard_size, allows_short)
+  if added_again(removed, added).is_empty() { return }
+  change(edit model, removed, Model {}, shard_size)
+  change(edit model, Model {}, added, shard_size, allows_short)
 }
 
 test "after any changes, every method agrees with a day-by-day model" (
@@ -346,7 +370,7 @@ test "after any changes, every method agrees with a day-by-day model" (
     var remaining = copy model
     remaining.remove(removed)
     added = some_additions(edit rng, remaining, person_ids).only(focus, remaining, edit rng)
-    change(edit model, removed, added, shard_size)
+    change_or_start_afresh(edit model, removed, added, shard_size)
     store.compact(store.open_folder("db"), is_forced: rng.chance(0.2))
 
     database = store.open("db")
@@ -381,7 +405,7 @@ test "whatever is tried, sign-ons are refused, shown and left out as the model s
       added.signons.push((person_ids[rng.below(person_ids.size)], berth))
     }
 
-    change(edit model, removed, added, shard_size, allows_short: rng.chance(0.5))
+    change_or_start_afresh(edit model, removed, added, shard_size, allows_short: rng.chance(0.5))
     store.compact(store.open_folder("db"), is_forced: rng.chance(0.1))
 
     database = store.open("db")
