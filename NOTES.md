@@ -17,6 +17,7 @@ None.
 11. `crew` calls a person qualified only if they are now, and names each gap exactly.
 12. A merge loses no certificate and no sign-on, and changes nobody else's records. It's a change, so rules 5, 8 and 9 hold for it too.
 13. A command never changes or damages any database but the one that it started on, whatever happens to the folder's name. A change that's reported as saved is in that one.
+14. A seafarer or a berth is never removed by a change that adds it again.
 
 ## Other rules that a user would notice
 - A holder, for "the fewest holders", is each person who has the certificate or one of its substitutes on record, counted once, whatever the dates.
@@ -38,11 +39,11 @@ None.
 - Berths are reported in order of voyage and then id, people by number of gaps and then id, and gaps by name. A gap says "not held" only if the person has neither the certificate nor a substitute, for any dates.
 - `dump` lists seafarers in the order of the changes that added them, and then by id. It lists certificates by name, and then in that order.
 - Berths are answered independently, so a person who isn't away may be offered for several at the same time.
-- A sign-on that's removed and added in one change is new, so its person has to be qualified. That's also so if it was removed along with its seafarer or its berth.
+- A sign-on that's removed and added in one change is new, so its person has to be qualified.
 - A merge is refused if the two people have berths that share a day, since it would have to break rule 9 or rule 12. The message names both berths, and one of the sign-ons has to be removed first.
 - A merge reports the same id twice before an unknown id, and that before berths that share a day. Its ids are taken exactly as they're given.
 - The rows that a merge moves aren't new, so either id, or a certificate's name, may have been saved with an invisible space.
-- Of several mistakes in a change, one in another table is reported before any in its sign-ons, and someone who is short is reported last.
+- Of several mistakes in a change whose files can be read, an id that's both removed and added is reported first. One in another table is reported before any in its sign-ons, and someone who is short is reported last.
 - `--explain` is about the method, which runs before those who are away are left out. So it may say "everyone is listed" though some are away.
 - `invent` writes no sign-ons.
 - Any file in a database's folder that's named `pages-` and a number is taken to be the database's, and is removed if it isn't in use.

@@ -56,6 +56,8 @@ A file's header says which table it's for. Dates are like 2027-03-31, both ends 
 | substitutes | `certificate,substitute` |
 | signons | `seafarer,berth` |
 
+To correct a seafarer's name or a berth's days, add the new row by itself. Removing a seafarer or a berth takes its certificates, requirements and sign-ons with it, so a change that both removes and adds the same id is refused. To start afresh, use two commands. Rows of the other tables may be removed and added in one change.
+
 A file's last line needs no line ending, unless it's a certificate with a blank `valid_until` (spaces and `""` are blank too). That's refused, whether it's added or removed, since the file may have been cut off before the date. **A cut between lines, or inside the last name of another table, can't be noticed.**
 
 A row can't be added if a seafarer's id, a berth's id or a certificate's name begins or ends with an invisible space (U+00A0, U+2007, U+202F, U+200B or U+FEFF), as pasting from a web page may leave. Those are allowed inside a cell and in a person's name, and rows that were saved with one still work and can be removed. **Other names that look alike count as different,** such as two that differ by a space inside them, or by a letter from another alphabet.

@@ -14,7 +14,8 @@ import ./signon_changes
 import ./tables { Column, Table }
 
 // Removals come first. A row that's there already is left as it is, and a seafarer or a berth
-// that's there is updated. With `allows_short`, a new sign-on's person needn't be qualified.
+// that's there is updated, but can't also be removed. With `allows_short`, a new sign-on's person
+// needn't be qualified.
 pub fn apply(
   edit database: Database,
   removed: Batch,
@@ -185,6 +186,11 @@ fn Progress.add(edit self, take outcome: Outcome, file: PageFile) {
 // Every row that's removed has to be there. A berth is found by its id, and takes its requirements
 // with it.
 fn change_small_tables(edit database: Database, removed: Batch, added: Batch) {
+  berths = keys_of(removed.berths.sorted())
+  if added.berths.map(row => row.0).filter(id => has_sorted(berths, id)).min() is some(id) {
+    fail crew_changes.added_again("berth", id)
+  }
+
   if delete(edit database.schema.requirements, edit database.file, removed.requirements)
       is some((berth, kind)) {
     fail Objection { fault: :absent_listing, reason: "{berth} doesn't require {kind}" }
@@ -195,7 +201,6 @@ fn change_small_tables(edit database: Database, removed: Batch, added: Batch) {
     fail Objection { fault: :absent_listing, reason: "{other} isn't a substitute for {kind}" }
   }
 
-  berths = keys_of(removed.berths.sorted())
   expect_berths(database, berths, :unknown_former_berth)
   clear(edit database.schema.berths, edit database.file, berths)
   clear(edit database.schema.requirements, edit database.file, berths)

@@ -9,6 +9,7 @@ import ./shards { Crew, Kind }
 
 // What a change can get wrong, in the order that it's reported if there's more than one.
 pub type Fault =
+  | added_again
   | unknown_former_holder
   | absent_certificate
   | absent_listing
@@ -49,11 +50,33 @@ pub fn Numbered.new(batch: Batch, edit schema: Schema) -> Numbered {
 // `joined` is for the seafarers who are new.
 pub data Change { removed: Numbered, added: Numbered, joined: Size }
 
+// Some rows of seafarers, in order of id.
+data People { ids: Labels, names: Labels }
+
 pub fn apply(edit crew: Crew, change: Change, range: Range) {
+  leavers = seafarers_in(change.removed.batch.seafarers, range)
+  joiners = seafarers_in(change.added.batch.seafarers, range)
+  expect_apart(leavers.ids, joiners.ids)
   revoke(edit crew, change.removed, range)
-  dismiss(edit crew, change.removed.batch.seafarers, range)
-  enlist(edit crew, change.added.batch.seafarers, range, change.joined)
+  dismiss(edit crew, leavers)
+  enlist(edit crew, joiners, change.joined)
   gather_for(edit crew.certificates, crew.roster.ids, change.added, range, :unknown_holder)
+}
+
+fn expect_apart(leavers: Labels, joiners: Labels) {
+  var next: Size = 0
+  for at in 0..leavers.count() {
+    id = leavers.at(at)
+    next = columns.gallop(next, joiners.count(), n => joiners.at(n).less(id))
+    if next < joiners.count() and joiners.at(next) == id { fail added_again("seafarer", id) }
+  }
+}
+
+// It looks like a correction, but a seafarer or a berth would lose all of its other rows.
+pub fn added_again(noun: Str, id: [u8]) -> Objection {
+  advice = "to correct it, add the new row by itself"
+  reason = "{noun} {labels.text(id)} is both removed and added; {advice}"
+  Objection { fault: :added_again, reason, rank: (0, 0, copy id) }
 }
 
 simd fn gather_for(
@@ -130,12 +153,11 @@ fn without(all: [Row], unwanted: [Row]) -> List<Row> {
 }
 
 // A seafarer is found by id, and takes their certificates with them.
-fn dismiss(edit crew: Crew, runs: [Run], range: Range) {
-  (leavers, _) = seafarers_in(runs, range)
-  if leavers.count() == 0 { return }
+fn dismiss(edit crew: Crew, leavers: People) {
+  if leavers.ids.count() == 0 { return }
   var moved = List<Key?>.filled(crew.roster.count(), 0), slot: Size = 0
-  for at in 0..leavers.count() {
-    id = leavers.at(at)
+  for at in 0..leavers.ids.count() {
+    id = leavers.ids.at(at)
     slot = crew.roster.ids.find_from(id, slot) else fail no_seafarer(:unknown_leaver, id)
     moved[slot] = none
   }
@@ -152,8 +174,8 @@ fn dismiss(edit crew: Crew, runs: [Run], range: Range) {
 
 // A seafarer who is there already gets the new name. Two that disagree are refused, since either
 // could be right.
-fn enlist(edit crew: Crew, runs: [Run], range: Range, joined: Size) {
-  (ids, names) = seafarers_in(runs, range)
+fn enlist(edit crew: Crew, take joiners: People, joined: Size) {
+  People { ids, names } = take joiners
   if ids.count() == 0 { return }
   if crew.roster.count() == 0 and ids.is_ascending() {
     crew.roster = Roster { joined: List.filled(ids.count(), joined), ids, names }
@@ -189,8 +211,7 @@ inline fn carry_over(present: Roster, end: Size, edit all: Roster, edit moved: L
   all.extend(present, start, end)
 }
 
-// Returns the ids and names of the seafarers in the range, in order of id.
-simd fn seafarers_in(runs: [Run], range: Range) -> (Labels, Labels) {
+simd fn seafarers_in(runs: [Run], range: Range) -> People {
   var ids = Labels.new(), names = Labels.new(), is_sorted = true
   for run in runs {
     (start, end) = run.part(range)
@@ -206,9 +227,9 @@ simd fn seafarers_in(runs: [Run], range: Range) -> (Labels, Labels) {
     if first > 0 and ids.at(first).less(ids.at(first - 1)) { is_sorted = false }
   }
 
-  if is_sorted { return (ids, names) }
+  if is_sorted { return People { ids, names } }
   order = ids.sorted_order()
-  (ids.picked(order), names.picked(order))
+  People { ids: ids.picked(order), names: names.picked(order) }
 }
 
 fn no_seafarer(fault: Fault, id: [u8]) -> Objection {

@@ -569,6 +569,7 @@ test "whatever fails, converting the first release's database loses nothing" wit
 
 // Each is also given with all of those after it, in one change.
 table Mistake   | option: Str | input: Str                        | message: Str {
+  added_again   | "--remove"  | "seafarer,name\nT4,Nena"          | "seafarer T4 is both removed and added; to correct it, add the new row by itself"
   former_holder | "--remove"  | "seafarer,certificate,valid_from,valid_until\nT2,A,2027-01-01,\nT1,A,2027-01-01,\n" | "there's no seafarer T1"
   certificate   | "--remove"  | "seafarer,certificate,valid_from,valid_until\nS2,Z,2027-01-01,2027-01-01\nS1,A,2027-01-01,\n" | "S2 has no Z certificate for 2027-01-01"
   requirement   | "--remove"  | "berth,certificate\nB1,A"         | "B1 doesn't require A"
@@ -743,10 +744,13 @@ test "sign-ons are dumped by seafarer and then berth, counted, and leave with ei
       == "{signons}S1,LUZON-AB\nS10,AKLAN\nS10,ZAMBO\nS2,VISAYAS-MATE\n"
     expect output_of("stats db").contains("substitutes 1\nsignons 4\nholders")
 
-    // What's removed has lost its sign-ons, even if it comes back in the same change.
-    _ = output_of(each("remove db berth", "add db berth --remove berth"))
+    // What's removed has lost its sign-ons, even if it comes back.
+    comes_back = each(false, true)
+    _ = output_of("remove db berth")
+    if comes_back { _ = output_of("add db berth") }
     expect output_of("dump db signons") == "{signons}S1,LUZON-AB\nS10,AKLAN\nS2,VISAYAS-MATE\n"
-    _ = output_of(each("remove db person", "add db person --remove person"))
+    _ = output_of("remove db person")
+    if comes_back { _ = output_of("add db person") }
     expect output_of("dump db signons") == "{signons}S1,LUZON-AB\nS2,VISAYAS-MATE\n"
     expect output_of("verify db") == "ok\n"
   })
@@ -895,9 +899,10 @@ test "someone who is short is signed on only if that's allowed, and then stays" 
     _ = output_of("add db hired --allow-short")
     _ = output_of("add db hired seafarers.csv berths.csv")  // It's saved, so it isn't new.
     expect run_command("add db hired --remove hired") == refusal
-    expect run_command("add db hired berths.csv requirements.csv --remove berths.csv") == refusal
+    expect run_command("add db hired berths.csv requirements.csv --remove berths.csv")
+      == added_again("berth LUZON-AB")
     expect run_command("add db hired seafarers.csv certificates.csv --remove seafarers.csv")
-      == refusal
+      == added_again("seafarer S1")
     expect output_of("dump db signons") == "{signons}S3,VISAYAS-MATE\n"
     expect output_of("verify db") == "ok\n"
   })
