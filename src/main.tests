@@ -1458,3 +1458,41 @@ test "a seafarer or a berth can't be corrected by removing it in the same change
     expect dumps() == before
   })
 }
+
+test "a row that isn't the saved one removes no seafarer and no berth" with scenarios {
+  with_luzon(() => {
+    before = dumps()
+    write_file("mistyped.csv", "seafarer,name\nS1,Efren Bautista\n")
+    for command in ["remove db", "add db new.csv --remove"] {
+      expect run_command("{command} mistyped.csv")
+        == failure(1, "seafarer S1 is saved as Ana Reyes, not Efren Bautista")
+      expect run_command("{command} moved.csv") == failure(
+        1,
+        "berth LUZON-AB is saved as 2027-03-01 to 2027-08-31, not 2027-03-02 to 2027-08-31",
+      )
+    }
+
+    expect run_command("remove db -", input: "seafarer,name\nS1,")
+      == failure(1, "-:2: name is blank")
+    expect run_command("remove db -", input: "berth,first_day,last_day\nLUZON-AB,,")
+      == failure(1, "-:2: first_day isn't a date like 2027-03-31")
+    expect dumps() == before
+  })
+}
+
+test "one change corrects a berth and a name, revokes papers and removes someone" with scenarios {
+  with_luzon(() => {
+    write_file("efren.csv", "seafarer,name\nS5,Efren Bautista\n")
+    removals = "--remove revoked1.csv --remove revoked2.csv --remove efren.csv"
+    _ = output_of("add db moved.csv married.csv {removals}")
+    expect output_of("find db LUZON-AB") == """
+      LUZON-AB, 2027-03-02 to 2027-08-31: 0 qualified, 2 short
+        missing 1  S1 Ana Reyes-Cruz
+                     MEDICAL: not valid 2027-03-02 to 2027-05-31
+        missing 1  S2 Benigno Santos
+                     MEDICAL: not held
+
+      """
+    expect output_of("dump db signons") == "{signons}S1,LUZON-AB\n"
+  })
+}
