@@ -23,8 +23,11 @@ type SmallShard = Int where 1 <= it <= 3
 
 data Held { person: Text, kind: Text, valid: Span }
 
+// The `people` are all named "Name of" and their id. `misnamed` has ids with other names, to
+// remove.
 data Model {
   people: List<Text> = [],
+  misnamed: List<(Text, Text)> = [],
   held: List<Held> = [],
   berths: List<(Text, Span)> = [],
   requirements: List<(Text, Text)> = [],
@@ -128,6 +131,7 @@ fn Model.batch(self) -> Batch {
   batch.signons = @signons
   var people = Collector {}
   for id in @people { people.add_seafarer(id, "Name of {id}") }
+  for (id, name) in @misnamed { people.add_seafarer(id, name) }
   batch.append(people.finish())
   for piece in @held.chunks(7) {
     var out = Collector {}
@@ -310,6 +314,14 @@ fn added_again(removed: Model, added: Model) -> List<Text> {
   )
 }
 
+// Returns a message for each seafarer and berth to remove whose row isn't the saved one.
+fn Model.mismatches(self, removed: Model) -> List<Text> {
+  removed.misnamed.map(((id, name)) => "seafarer {id} is saved as Name of {id}, not {name}")
+    + removed.berths
+      .filter(row => not @berths.has(row))
+      .map(((id, voyage)) => "berth {id} is saved as {@voyage(id)}, not {voyage}")
+}
+
 // The change has to be refused exactly if the model says so, and for one of its reasons.
 fn change(
   edit model: Model,
@@ -323,6 +335,7 @@ fn change(
   new = added.signons.filter(row => not after.signons.has(row))
   after.add(added)
   var refusals = added_again(removed, added)
+  if refusals.is_empty() { refusals = model.mismatches(removed) }
   if refusals.is_empty() { refusals = after.refusals(new, allows_short) }
   store.change(store.open_folder("db"), (edit database) => {
     changes.apply(edit database, removed.batch(), added.batch(), shard_size, allows_short)
@@ -503,6 +516,49 @@ test "a merge moves every row of one person and no others, or is refused, as the
     audit.verify(database)
     expect_crew_agrees(database, model)
     expect_agrees(database, model, rng.below(4), Format.all[rng.below(2)])
+  }
+}
+
+// Returns some removals with one row that's nearly right, and perhaps the right one as well.
+fn with_slip(edit rng: Rng, model: Model) -> Model {
+  var removed = some_removals(edit rng, model)
+  if rng.chance(0.5) and rng.choice(model.people) is some(id) {
+    other = person_ids.filter(it => it != id)[rng.below(person_ids.size - 1)]
+    names: List<Text> = [
+      "Name of {other}",
+      "Name of",
+      "Name of {id}.",
+      "name of {id}",
+      "Name  of {id}",
+      "of {id}",
+    ]
+    removed.misnamed.push((id, names[rng.below(names.size)]))
+  } else if rng.choice(model.berths) is some((id, voyage)) {
+    wrong = match rng.below(3) {
+      0 => Span { ..voyage, from: spans.Day(voyage.from - 1) }
+      1 => Span { ..voyage, until: spans.Day(voyage.until + 1) }
+      else => some_span(edit rng, 3)
+    }
+
+    removed.berths.insert(rng.below(removed.berths.size + 1), (id, wrong))
+  }
+
+  removed
+}
+
+test "a seafarer or a berth is removed by its saved row, and by no other" (
+  seed: u32,
+  shard_size: SmallShard,
+) {
+  var rng = random.new(seed), model = Model {}
+  store.create("db")
+  for _ in 0..8 {
+    change(edit model, Model {}, some_additions(edit rng, model, person_ids), shard_size)
+    change(edit model, with_slip(edit rng, model), Model {}, shard_size)
+    change(edit model, some_removals(edit rng, model), Model {}, shard_size)
+    expect dumped(:seafarers).sorted()
+      == model.people.map(id => plain_line([id, "Name of {id}"])).sorted()
+    expect_agrees(store.open("db"), model, kind_ids.size, :csv)
   }
 }
 

@@ -1496,3 +1496,25 @@ test "one change corrects a berth and a name, revokes papers and removes someone
     expect output_of("dump db signons") == "{signons}S1,LUZON-AB\n"
   })
 }
+
+const odd_names: List<Text> = [
+  "Ana",
+  "Ana  Reyes",
+  `"Reyes, Ana"`,
+  `"Ana ""Anita"" Reyes"`,
+  " Peña ",
+  "\u{feff}Ana\u{a0}",
+  "=1+1",
+]
+
+test "any seafarer's or berth's row that dump prints can be removed" with scenarios {
+  with_first_release(() => {
+    people = List.filled_by(odd_names.size, n => "T{n},{odd_names[n]}\n").join("")
+    _ = output_of("add old -", "seafarer,name\n{people}")
+    _ = output_of("add old -", "berth,first_day,last_day\n\"A,B\",0000-01-01,9999-12-31")
+    for sheet in [Sheet.seafarers, :berths] {
+      _ = output_of("remove old -", output_of("dump old {sheet.name}"))
+      expect output_of("dump old {sheet.name}") == "{sheet.header}\n"
+    }
+  })
+}
