@@ -17,7 +17,7 @@ None.
 11. `crew` calls a person qualified only if they are now, and names each gap exactly.
 12. A merge loses no certificate and no sign-on, and changes nobody else's records. It's a change, so rules 5, 8 and 9 hold for it too.
 13. A command never changes or damages any database but the one that it started on, whatever happens to the folder's name. A change that's reported as saved is in that one.
-14. A seafarer or a berth is never removed by a change that adds it again.
+14. Except by a merge, a seafarer or a berth is removed only by its exact saved row, and never by a change that adds it again.
 
 ## Other rules that a user would notice
 - A holder, for "the fewest holders", is each person who has the certificate or one of its substitutes on record, counted once, whatever the dates.
@@ -34,7 +34,8 @@ None.
 - Adding a seafarer or a berth that's there updates the name or the voyage. Two different versions in one change are refused.
 - A file to add, even `-`, that comes straight after `--remove FILE` is refused before anything is read. It isn't straight after if the database, another option or `--` is between them.
 - Removing a row that isn't there refuses the whole change, so that a mistyped revocation is noticed.
-- A seafarer or a berth is removed by its id, whatever its other cells say, and takes its certificates or requirements with it, and its sign-ons. Removed rows stay in the page file until it's compacted. The name of a kind of certificate stays in the catalog for good.
+- A name in a row to remove is compared exactly, as ids are. If a change has several rows to remove for one id, each has to be the saved one.
+- Removed rows stay in the page file until it's compacted. The name of a kind of certificate stays in the catalog for good.
 - If a berth has no more requirements than `--missing` allows, everyone is listed, even those who hold nothing.
 - Berths are reported in order of voyage and then id, people by number of gaps and then id, and gaps by name. A gap says "not held" only if the person has neither the certificate nor a substitute, for any dates.
 - `dump` lists seafarers in the order of the changes that added them, and then by id. It lists certificates by name, and then in that order.

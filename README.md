@@ -56,7 +56,9 @@ A file's header says which table it's for. Dates are like 2027-03-31, both ends 
 | substitutes | `certificate,substitute` |
 | signons | `seafarer,berth` |
 
-To correct a seafarer's name or a berth's days, add the new row by itself. Removing a seafarer or a berth takes its certificates, requirements and sign-ons with it, so a change that both removes and adds the same id is refused. To start afresh, use two commands. Rows of the other tables may be removed and added in one change.
+A seafarer or a berth is removed only by its whole row as it's saved, with the name or both days, which `dump` prints. Any other row is refused, and the message shows what's saved. Removing one takes its certificates, requirements and sign-ons with it.
+
+So to correct a name or a berth's days, add the new row by itself. A change that both removes and adds the same seafarer's id or berth's id is refused. To start afresh, use two commands. Rows of the other tables may be removed and added in one change.
 
 A file's last line needs no line ending, unless it's a certificate with a blank `valid_until` (spaces and `""` are blank too). That's refused, whether it's added or removed, since the file may have been cut off before the date. **A cut between lines, or inside the last name of another table, can't be noticed.**
 
@@ -167,6 +169,8 @@ These three prove just the order of the steps. It's only tested that a commit ha
 - Whole answers, and so both of those, are compared with day-by-day models. src/executor.tests has histories of 5 people and of about 200, and test/reference.py has 5,000.
 - Storing sign-ons, removing them with their seafarer or berth, telling which are new and refusing those who are short, finding each berth's person, and the count of those who are away. src/executor.tests compares those with the model, along with each refusal and all that `crew` prints. `verify` checks the stored sign-ons.
 - That a merge loses no certificate, changes nobody else's records, and refuses the same id twice or an unknown one. src/executor.tests compares every row with the model, and test/large_merge.py does so for a million people.
+- That a seafarer or a berth is removed only by its saved row, and never by a change that adds it again, which src/executor.tests compares with the model.
+- That a file to add is refused if it comes straight after `--remove FILE`, and only then.
 - That two changes at once can't make a double booking between them.
 - That a change is all or nothing, and lasts, through a simulated kill, power cut or disk failure at each file operation, and beside another command.
 - That the right files are synced and removed, that they keep their permissions, and that a failed change gives back its space.

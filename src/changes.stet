@@ -183,8 +183,7 @@ fn Progress.add(edit self, take outcome: Outcome, file: PageFile) {
   }
 }
 
-// Every row that's removed has to be there. A berth is found by its id, and takes its requirements
-// with it.
+// Every row that's removed has to be there. A berth takes its requirements with it.
 fn change_small_tables(edit database: Database, removed: Batch, added: Batch) {
   berths = keys_of(removed.berths.sorted())
   if added.berths.map(row => row.0).filter(id => has_sorted(berths, id)).min() is some(id) {
@@ -201,7 +200,15 @@ fn change_small_tables(edit database: Database, removed: Batch, added: Batch) {
     fail Objection { fault: :absent_listing, reason: "{other} isn't a substitute for {kind}" }
   }
 
-  expect_berths(database, berths, :unknown_former_berth)
+  expect_berths(database, berths, :absent_berth)
+  saved = database.voyages_by_berth(berths)
+  if removed.berths.filter(((id, voyage)) => saved[id] != voyage).min() is some((id, given)) {
+    fail Objection {
+      fault: :absent_berth,
+      reason: "berth {id} is saved as {saved[id]}, not {given}",
+    }
+  }
+
   clear(edit database.schema.berths, edit database.file, berths)
   clear(edit database.schema.requirements, edit database.file, berths)
 

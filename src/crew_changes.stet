@@ -13,8 +13,8 @@ pub type Fault =
   | unknown_former_holder
   | absent_certificate
   | absent_listing
-  | unknown_leaver
-  | unknown_former_berth
+  | absent_leaver
+  | absent_berth
   | two_names
   | unknown_holder
   | bad_berth
@@ -152,13 +152,21 @@ fn without(all: [Row], unwanted: [Row]) -> List<Row> {
   })
 }
 
-// A seafarer is found by id, and takes their certificates with them.
+// A seafarer takes their certificates with them. The name has to match too, so that a mistyped id
+// can't remove someone else.
 fn dismiss(edit crew: Crew, leavers: People) {
   if leavers.ids.count() == 0 { return }
   var moved = List<Key?>.filled(crew.roster.count(), 0), slot: Size = 0
   for at in 0..leavers.ids.count() {
     id = leavers.ids.at(at)
-    slot = crew.roster.ids.find_from(id, slot) else fail no_seafarer(:unknown_leaver, id)
+    slot = crew.roster.ids.find_from(id, slot) else fail no_seafarer(:absent_leaver, id)
+    (saved, given) = (crew.roster.names.at(slot), leavers.names.at(at))
+    if saved != given {
+      difference = "is saved as {labels.text(saved)}, not {labels.text(given)}"
+      reason = "seafarer {labels.text(id)} {difference}"
+      fail Objection { fault: :absent_leaver, reason, rank: (0, 0, copy id) }
+    }
+
     moved[slot] = none
   }
 

@@ -3,9 +3,9 @@ import ./batches { Batch, Collector }
 import ./changes
 import ./database { Database }
 import ./records { Refused }
-import ./roster { Ids }
+import ./roster { Ids, Names }
 import ./rows
-import ./shards { ShardSize }
+import ./shards { Shard, ShardSize }
 import ./signons
 
 // Gives `keep` all of `duplicate`'s certificates and sign-ons, and removes `duplicate`.
@@ -24,16 +24,17 @@ pub fn apply(
   }
 
   signons.merge(edit database.schema.signons, edit database.file, keep, duplicate)
-  moved = certificates_of(database, duplicate, given_to: keep)
-  var leaver = Collector {}
-  leaver.add_seafarer(duplicate, name: "")  // A seafarer is removed by id alone.
+  shard = database.schema.shards[database.schema.shard_for(duplicate) else panic("they were found")]
+  slot = Ids.read(database.file.read(shard.ids)).find(duplicate) else panic("they were found")
+  moved = certificates_of(database, shard, slot, given_to: keep)
+  var leaver = Collector {}, name = List<u8>()
+  Names.read(database.file.read(shard.names)).add_to(edit name, slot)
+  leaver.add_seafarer(duplicate, name)
   changes.apply_except_signons(edit database, leaver.finish(), moved, shard_size)
 }
 
 // Returns all of a seafarer's certificates, as rows to add for someone else.
-fn certificates_of(database: Database, holder: Str, given_to: Str) -> Batch {
-  shard = database.schema.shards[database.schema.shard_for(holder) else panic("they were found")]
-  slot = Ids.read(database.file.read(shard.ids)).find(holder) else panic("they were found")
+fn certificates_of(database: Database, shard: Shard, slot: Size, given_to: Str) -> Batch {
   added = shard.read_recent(database.file)
   var batch = Batch {}
   for name, kind in database.schema.kinds {
