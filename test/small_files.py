@@ -1,0 +1,43 @@
+#!/usr/bin/env python3
+"""Loads 1.1 million seafarers who come in no order, in many small files."""
+import os
+import random
+import subprocess
+
+COUNT = 1_100_000
+EXAMPLE = "S1,Ana Reyes\n"
+
+
+def muster(*arguments, text=None):
+    command = [os.environ["PROGRAM"], *arguments]
+    return subprocess.run(
+        command, check=True, input=text, stdout=subprocess.PIPE, encoding="utf-8", timeout=60
+    ).stdout
+
+
+def write_parts(size):
+    os.mkdir(str(size))
+    for start in range(0, COUNT, size):
+        with open(f"{size}/{start}.csv", "w", encoding="utf-8") as file:
+            file.write(header + "".join(shuffled[start:start + size]))
+    return [f"{size}/{start}.csv" for start in range(0, COUNT, size)]
+
+
+muster("invent", "crew", "--seafarers", str(COUNT))
+with open("crew/seafarers.csv", encoding="utf-8") as file:
+    header, *people = file.readlines()
+shuffled = random.Random(1).sample(people, COUNT)
+
+muster("init", "whole")
+muster("add", "whole", "crew/seafarers.csv", "crew/certificates.csv")
+muster("init", "db")
+parts = write_parts(500)
+muster("add", "db", *parts, "crew/certificates.csv")
+assert muster("verify", "db") == "ok\n"
+assert muster("stats", "db") == muster("stats", "whole")
+
+for n, files in enumerate([parts, write_parts(100)]):
+    muster("init", f"db{n}")
+    muster("add", f"db{n}", "-", text=header + EXAMPLE)
+    muster("add", f"db{n}", *files)
+    assert muster("dump", f"db{n}", "seafarers") == header + EXAMPLE + "".join(people)
