@@ -18,6 +18,7 @@ None.
 12. A merge loses no certificate and no sign-on, and changes nobody else's records. It's a change, so rules 5, 8 and 9 hold for it too.
 13. A command never changes or damages any database but the one that it started on, whatever happens to the folder's name. A change that's reported as saved is in that one.
 14. Except by a merge, a seafarer or a berth is removed only by its exact saved row, and never by a change that adds it again.
+15. Valid rows load, however they're ordered or divided among files.
 
 ## Other rules that a user would notice
 - A holder, for "the fewest holders", is each person who has the certificate or one of its substitutes on record, counted once, whatever the dates.

@@ -177,5 +177,6 @@ These three prove just the order of the steps. It's only tested that a commit ha
 - That a command finishes on its own database, and spares a backup that's put back at any of its file operations. test/backup_put_back.py does so on a real disk.
 - That linked copies have the same answers as ordinary ones, whatever is done to either, through faults and at the same time.
 - That `find` beside a change or a compaction has the answer from before it or from after it, in a simulation and on a real disk.
+- That seafarers load in any order, from files of any size. test/small_files.py has 1.1 million, in files of 100 and 500.
 - Reading CSV and dates, whose quick versions are compared with plain ones, and refusing files that were joined or cut off, and invisible spaces.
 - The choice of method, reporting damage, and converting a database of the first release.

@@ -69,9 +69,16 @@ pub fn apply_except_signons(
 // One core's work: a range of ids, in the shard with this position. There's none at first.
 data Job { range: Range, shard: Size?, is_whole_shard: Bool }
 
+// A job may get this many shards' worth of people that its samples didn't stand for. With the four
+// or fewer that it's known to have, that's well within the 32 that a row's key can number.
+const max_unsampled_shards = 16
+
 // Makes a job of each shard, or several if it would gain a shard's worth of people.
 fn jobs_for(present: [Shard], added: Batch, shard_size: ShardSize) -> List<Job> {
-  stride = shard_size.ceil_div(64)
+  // Each run may have `stride - 1` ids in a range after its last sample there. Those can all fall
+  // in one job, so the more runs there are, the closer the samples have to be.
+  unsampled_per_run = max_unsampled_shards * shard_size / max(added.seafarers.size, 1)
+  stride = min(shard_size.ceil_div(64), unsampled_per_run + 1)
   samples = batches.sample_ids(added.seafarers, stride)
   var jobs = List<Job>(), sample: Size = 0
   for at in 0..max(present.size, 1) {
