@@ -155,7 +155,7 @@ These two are about the list of sign-ons that they're given. It's only tested th
 These three prove just the order of the steps. It's only tested that a commit has the whole change in it, and that the right files are synced and removed, including when a change fails.
 
 **One database**
-- **A command opens at most one folder, and reaches a database's files only through that,** never by their paths. `add` and `remove` open it before they read their input. (src/main.stet)
+- **A command opens at most one folder, and reaches a database's files only through that,** never by their paths. `add` and `remove` open it before they read their input, which changes no file. (src/main.stet, src/intake.stet)
 
 ### Checked as it runs
 - Each page that's read has to match its checksum.

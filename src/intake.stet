@@ -23,6 +23,9 @@ pub fn read(
   purpose: Purpose,
   piece_bytes: PieceBytes = default_piece_bytes,
 ) -> Batch {
+  // It's the only code that opens a file by its path, and it changes none.
+  claim never uses files except [files.read]
+
   some(named) = path else return read_stream(io.stdin(), name, purpose, piece_bytes)
   file = io.open(named)
   var reader = file.reader()
