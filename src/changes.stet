@@ -2,16 +2,16 @@
 import cores
 import ./batches { Batch, Range }
 import ./columns
-import ./crew_changes { Change, Fault, Numbered, Objection }
+import ./crew_changes { Change, Numbered }
 import ./database { Database }
 import ./page_file { Draft, PageFile }
 import ./recent
-import ./records { Refused }
 import ./roster { Ids }
 import ./rows { Row }
 import ./shards { Crew, Shard, ShardSize, Terms }
 import ./signon_changes
 import ./tables { Column, Table }
+import ./refusals { Rank, Refused }
 
 // Removals come first. A row that's there already is left as it is, and a seafarer or a berth
 // that's there is updated, but can't also be removed. With `allows_short`, a new sign-on's person
@@ -36,8 +36,8 @@ pub fn apply_except_signons(
   shard_size: ShardSize,
 ) {
   terms_before = database.terms()
-  var objection: Objection? = none
-  change_small_tables(edit database, removed, added) catch Objection(found) { objection = found }
+  var refusal: Refused? = none
+  change_small_tables(edit database, removed, added) catch Refused(found) { refusal = found }
   database.number_substitutes()
   database.schema.horizon = database.needed_horizon()
   change = Change {
@@ -56,12 +56,12 @@ pub fn apply_except_signons(
   done = cores.fold(
     jobs_for(database.schema.shards, added, shard_size),
     :in_order,
-    Progress { end: database.file.end, objection },
+    Progress { end: database.file.end, refusal },
     job => work.run(job, database),
     (edit progress, take outcome) => progress.add(outcome, database.file),
   )
 
-  if done.objection is some(first) { fail Refused { reason: first.reason } }
+  if done.refusal is some(first) { fail first }
   database.schema.shards = take done.shards
   database.file.grow_to(done.end)
 }
@@ -106,7 +106,7 @@ fn jobs_for(present: [Shard], added: Batch, shard_size: ShardSize) -> List<Job> 
 data Work { change: Change, terms: Terms, is_index_stale: Bool, shard_size: ShardSize }
 
 // The shards that a job leaves in its range, with their new pages.
-type Outcome = done(List<Shard>, Draft) | refused(Objection)
+type Outcome = done(List<Shard>, Draft) | refused(Refused)
 
 fn Work.run(self, job: Job, database: Database) -> Outcome {
   var draft = database.file.draft(), crew = Crew.new(@terms.substitutes.size)
@@ -120,7 +120,7 @@ fn Work.run(self, job: Job, database: Database) -> Outcome {
     if not job.is_whole_shard { crew = part_in(crew, job.range) }
   }
 
-  crew_changes.apply(edit crew, @change, job.range) catch objection { return :refused(objection) }
+  crew_changes.apply(edit crew, @change, job.range) catch refusal { return :refused(refusal) }
   written = write_shards(crew, @terms, @shard_size, edit draft)
   :done(written, draft)
 }
@@ -170,15 +170,15 @@ fn write_shards(crew: Crew, terms: Terms, shard_size: ShardSize, edit draft: Dra
   })
 }
 
-// `end` is where the next draft goes. All jobs run, so that the objection is always the same one.
-data Progress { shards: List<Shard> = [], end: Size, objection: Objection? }
+// `end` is where the next draft goes. All jobs run, so that the refusal is always the same one.
+data Progress { shards: List<Shard> = [], end: Size, refusal: Refused? }
 
 fn Progress.add(edit self, take outcome: Outcome, file: PageFile) {
   match take outcome {
-    :refused(found) => if not (@objection is some(first) and first.comes_before(found)) {
-      @objection = found
+    :refused(found) => if not (@refusal is some(first) and first.rank.comes_before(found.rank)) {
+      @refusal = found
     }
-    :done(written, draft) => if @objection is none {
+    :done(written, draft) => if @refusal is none {
       file.write_draft(draft, @end)
       for shard in take written {
         @shards.push(shard)
@@ -194,49 +194,43 @@ fn Progress.add(edit self, take outcome: Outcome, file: PageFile) {
 fn change_small_tables(edit database: Database, removed: Batch, added: Batch) {
   berths = keys_of(removed.berths.sorted())
   if added.berths.map(row => row.0).filter(id => has_sorted(berths, id)).min() is some(id) {
-    fail crew_changes.added_again("berth", id)
+    fail refusals.added_again("berth", id)
   }
 
   if delete(edit database.schema.requirements, edit database.file, removed.requirements)
       is some((berth, kind)) {
-    fail Objection { fault: :absent_listing, reason: "{berth} doesn't require {kind}" }
+    fail Refused { reason: "{berth} doesn't require {kind}", rank: Rank { fault: :absent_listing } }
   }
 
   if delete(edit database.schema.substitutes, edit database.file, removed.substitutes)
       is some((kind, other)) {
-    fail Objection { fault: :absent_listing, reason: "{other} isn't a substitute for {kind}" }
+    fail Refused {
+      reason: "{other} isn't a substitute for {kind}",
+      rank: Rank { fault: :absent_listing },
+    }
   }
 
-  expect_berths(database, berths, :absent_berth)
-  saved = database.voyages_by_berth(berths)
+  saved = database.voyages_by_berth(berths, if_unknown: :absent_berth)
   if removed.berths.filter(((id, voyage)) => saved[id] != voyage).min() is some((id, given)) {
-    fail Objection {
-      fault: :absent_berth,
-      reason: "berth {id} is saved as {saved[id]}, not {given}",
-    }
+    fail refusals.not_as_saved("berth", id, "{saved[id]}", "{given}", :absent_berth)
   }
 
   clear(edit database.schema.berths, edit database.file, berths)
   clear(edit database.schema.requirements, edit database.file, berths)
 
   put(edit database.schema.berths, edit database.file, one_each(added.berths))
-  expect_berths(database, keys_of(added.requirements.sorted()), :bad_berth)
+  _ = database.voyages_of(keys_of(added.requirements.sorted()), if_unknown: :bad_berth)
   insert(edit database.schema.requirements, edit database.file, added.requirements)
   insert(edit database.schema.substitutes, edit database.file, added.substitutes)
 }
 
-fn expect_berths(database: Database, berths: [Text], fault: Fault) {
-  _ = database.voyages_of(berths) catch Refused(e) { fail Objection { fault, reason: e.reason } }
-}
-
-// Sorts berths and drops repeats. Two that disagree are refused, since either could be right.
+// Sorts berths and drops repeats.
 fn one_each<V: Column>(rows: [(Text, V)]) -> List<(Text, V)> {
   var distinct = rows.sorted()
   distinct.dedup()
   for at in 1..distinct.size {
     if distinct[at - 1].0 == distinct[at].0 {
-      reason = "berth {distinct[at].0} is given twice, with different details"
-      fail Objection { fault: :bad_berth, reason }
+      fail refusals.given_twice("berth", distinct[at].0, :bad_berth)
     }
   }
 

@@ -2,29 +2,11 @@
 import ./batches { Batch, Range, Run }
 import ./columns
 import ./labels { Labels }
+import ./refusals { Fault, Rank, Refused }
 import ./roster { Roster }
 import ./rows { Key, Row }
 import ./schema { Schema }
 import ./shards { Crew, Kind }
-
-// What a change can get wrong, in the order that it's reported if there's more than one.
-pub type Fault =
-  | added_again
-  | unknown_former_holder
-  | absent_certificate
-  | absent_listing
-  | absent_leaver
-  | absent_berth
-  | two_names
-  | unknown_holder
-  | bad_berth
-
-// Of those with the same fault, the one with the lowest `rank` is reported.
-pub data Objection { fault: Fault, reason: Text, rank: (Size, Size, List<u8>) = (0, 0, []) }
-
-pub fn Objection.comes_before(self, other: Objection) -> Bool {
-  (Int(@fault), @rank) < (Int(other.fault), other.rank)
-}
 
 // A batch, with the number of each kind in each of its runs. `order` has the numbers in the order
 // that the kinds first appear.
@@ -68,15 +50,10 @@ fn expect_apart(leavers: Labels, joiners: Labels) {
   for at in 0..leavers.count() {
     id = leavers.at(at)
     next = columns.gallop(next, joiners.count(), n => joiners.at(n).less(id))
-    if next < joiners.count() and joiners.at(next) == id { fail added_again("seafarer", id) }
+    if next < joiners.count() and joiners.at(next) == id {
+      fail refusals.added_again("seafarer", id)
+    }
   }
-}
-
-// It looks like a correction, but a seafarer or a berth would lose all of its other rows.
-pub fn added_again(noun: Str, id: [u8]) -> Objection {
-  advice = "to correct it, add the new row by itself"
-  reason = "{noun} {labels.text(id)} is both removed and added; {advice}"
-  Objection { fault: :added_again, reason, rank: (0, 0, copy id) }
 }
 
 simd fn gather_for(
@@ -87,7 +64,7 @@ simd fn gather_for(
   fault: Fault,
 ) {
   unknown = gather(edit lists, given, range, (id, start) => ids.find_from(id, start))
-  if unknown is some(id) { fail no_seafarer(fault, id) }
+  if unknown is some(id) { fail refusals.no_seafarer(id, fault) }
 }
 
 // Adds the batch's certificates to the list for each kind, and leaves the lists sorted. `slot_of`
@@ -128,14 +105,13 @@ fn revoke(edit crew: Crew, given: Numbered, range: Range) {
   if given.order.is_empty() { return }
   var unwanted = List.filled(crew.certificates.size, List<Row>())
   gather_for(edit unwanted, crew.roster.ids, given, range, :unknown_former_holder)
-  for rank, kind in given.order.keys() {
+  for kind_order, kind in given.order.keys() {
     absent = without(unwanted[kind], crew.certificates[kind])
     if absent.min_by(row => crew.roster.joined[rows.key(row)]) is some(row) {
-      id = crew.roster.ids.at(rows.key(row))
-      fail Objection {
-        fault: :absent_certificate,
+      (id, joined) = (crew.roster.ids.at(rows.key(row)), crew.roster.joined[rows.key(row)])
+      fail Refused {
         reason: "{labels.text(id)} has no {given.order[kind]} certificate for {rows.span(row)}",
-        rank: (rank, crew.roster.joined[rows.key(row)], copy id),
+        rank: Rank { fault: :absent_certificate, kind_order, joined, id: copy id },
       }
     }
 
@@ -152,19 +128,16 @@ fn without(all: [Row], unwanted: [Row]) -> List<Row> {
   })
 }
 
-// A seafarer takes their certificates with them. The name has to match too, so that a mistyped id
-// can't remove someone else.
+// A seafarer takes their certificates with them.
 fn dismiss(edit crew: Crew, leavers: People) {
   if leavers.ids.count() == 0 { return }
   var moved = List<Key?>.filled(crew.roster.count(), 0), slot: Size = 0
   for at in 0..leavers.ids.count() {
     id = leavers.ids.at(at)
-    slot = crew.roster.ids.find_from(id, slot) else fail no_seafarer(:absent_leaver, id)
+    slot = crew.roster.ids.find_from(id, slot) else fail refusals.no_seafarer(id, :absent_leaver)
     (saved, given) = (crew.roster.names.at(slot), leavers.names.at(at))
     if saved != given {
-      difference = "is saved as {labels.text(saved)}, not {labels.text(given)}"
-      reason = "seafarer {labels.text(id)} {difference}"
-      fail Objection { fault: :absent_leaver, reason, rank: (0, 0, copy id) }
+      fail refusals.not_as_saved("seafarer", id, saved, given, :absent_leaver)
     }
 
     moved[slot] = none
@@ -180,8 +153,7 @@ fn dismiss(edit crew: Crew, leavers: People) {
   crew.renumber(kept, moved)
 }
 
-// A seafarer who is there already gets the new name. Two that disagree are refused, since either
-// could be right.
+// A seafarer who is there already gets the new name.
 fn enlist(edit crew: Crew, take joiners: People, joined: Size) {
   People { ids, names } = take joiners
   if ids.count() == 0 { return }
@@ -196,8 +168,7 @@ fn enlist(edit crew: Crew, take joiners: People, joined: Size) {
     id = ids.at(at)
     if at > 0 and ids.at(at - 1) == id {
       if names.at(at - 1) == names.at(at) { continue }
-      reason = "seafarer {labels.text(id)} is given twice, with different details"
-      fail Objection { fault: :two_names, reason, rank: (0, 0, copy id) }
+      fail refusals.given_twice("seafarer", id, :two_names)
     }
 
     slot = columns.gallop(moved.size, present.count(), n => present.ids.at(n).less(id))
@@ -238,8 +209,4 @@ simd fn seafarers_in(runs: [Run], range: Range) -> People {
   if is_sorted { return People { ids, names } }
   order = ids.sorted_order()
   People { ids: ids.picked(order), names: names.picked(order) }
-}
-
-fn no_seafarer(fault: Fault, id: [u8]) -> Objection {
-  Objection { fault, reason: "there's no seafarer {labels.text(id)}", rank: (0, 0, copy id) }
 }

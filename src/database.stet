@@ -1,13 +1,13 @@
 // An open database, and the lookups that several commands share.
 import ./labels
 import ./page_file { Damaged, PageFile }
-import ./records { Refused }
 import ./roster { Ids }
 import ./rows { Key }
 import ./schema { Schema }
 import ./shards { Kind, Terms }
 import ./signons { Posting, Signon }
 import ./spans { Day, Span }
+import ./refusals { Fault }
 
 // The tables as of one moment, and the file that has their pages.
 pub data Database { schema: Schema, file: PageFile }
@@ -50,21 +50,25 @@ fn Database.kind_of(self, name: Str) -> Kind {
   @schema.kinds.get(name) else fail Damaged { reason: "the substitute {name} has no number" }
 }
 
-// The berths have to be in order.
-pub fn Database.voyages_of(self, berths: [Text]) -> List<Span> {
+// The berths have to be in order. The first that isn't there is refused.
+pub fn Database.voyages_of(self, berths: [Text], if_unknown: Fault = :other) -> List<Span> {
   var found = List<Span>(), reader = @schema.berths.reader()
   reader.look_up(@file, berths, (at, voyages) => {
-    found.push(voyages.first() else fail Refused { reason: "there's no berth {berths[at]}" })
+    found.push(voyages.first() else fail refusals.no_berth(berths[at], if_unknown))
   })
 
   found
 }
 
 // The berths may be in any order, and may repeat.
-pub fn Database.voyages_by_berth(self, berths: [Text]) -> Map<Text, Span> {
+pub fn Database.voyages_by_berth(
+  self,
+  berths: [Text],
+  if_unknown: Fault = :other,
+) -> Map<Text, Span> {
   var ids = berths.sorted()
   ids.dedup()
-  voyages = @voyages_of(ids)
+  voyages = @voyages_of(ids, if_unknown)
   Map.of_pairs(List.filled_by(ids.size, at => (ids[at], voyages[at])))
 }
 

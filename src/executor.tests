@@ -7,11 +7,12 @@ import ./audit
 import ./changes
 import ./dump
 import ./merges
-import ./records { Refused }
+import ./records
 import ./report
 import ./spans { date_of }
 import ./batches { Batch, Collector }
 import ./store
+import ./refusals { Refused }
 
 with Fs, Disk, FileInfo, FileControl = FakeDisk.new(), Stdout, Console = FakeStdout.new()
 

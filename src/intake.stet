@@ -3,7 +3,8 @@
 import cores
 import io
 import ./batches { Batch }
-import ./records { Parsed, Parser, Purpose, Refused, Sheet }
+import ./records { Parsed, Parser, Purpose, Sheet }
+import ./refusals { Refused }
 
 // A piece of this size stays in a core's cache while it's parsed.
 const default_piece_bytes = 1 << 18

@@ -3,6 +3,7 @@ import system { FakeDisk, FakeStdin }
 import ./labels
 import ./rows
 import ./spans { Span }
+import ./refusals { Refused }
 
 with Fs, Disk, FileInfo, FileControl = FakeDisk.new(), Stdin = FakeStdin.new("")
 

@@ -13,9 +13,10 @@ import ./invent { Agency }
 import ./merges
 import ./page_file { Damaged, PageFile }
 import ./plans { Method }
-import ./records { Purpose, Refused, Sheet }
+import ./records { Purpose, Sheet }
 import ./report
 import ./store
+import ./refusals { Refused }
 
 // No command can save a catalog without syncing its pages. `create` writes no pages.
 claim never uses store.save_catalog except [store.commit, store.create]

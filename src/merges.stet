@@ -2,11 +2,11 @@
 import ./batches { Batch, Collector }
 import ./changes
 import ./database { Database }
-import ./records { Refused }
 import ./roster { Ids, Names }
 import ./rows
 import ./shards { Shard, ShardSize }
 import ./signons
+import ./refusals { Refused }
 
 // Gives `keep` all of `duplicate`'s certificates and sign-ons, and removes `duplicate`.
 pub fn apply(
@@ -19,9 +19,7 @@ pub fn apply(
     fail Refused { reason: "{keep} can't be merged with itself" }
   }
 
-  if database.first_stranger([keep, duplicate]) is some(id) {
-    fail Refused { reason: "there's no seafarer {id}" }
-  }
+  if database.first_stranger([keep, duplicate]) is some(id) { fail refusals.no_seafarer(id) }
 
   signons.merge(edit database.schema.signons, edit database.file, keep, duplicate)
   shard = database.schema.shards[database.schema.shard_for(duplicate) else panic("they were found")]

@@ -5,6 +5,7 @@ import system
 import ./batches { Batch, Collector }
 import ./labels
 import ./quick_rows { Position }
+import ./refusals { Refused }
 import ./spans { Day, Span }
 
 pub table Sheet | header: Str {
@@ -18,9 +19,6 @@ pub table Sheet | header: Str {
 
 // What a file's rows are read for.
 pub type Purpose = add | remove
-
-// The input breaks a rule, so nothing is done.
-pub data Refused { reason: Text }
 
 // Some lines of a file. If one of them has a problem, `lines` counts up to that one.
 pub data Parsed { batch: Batch = Batch {}, lines: Size = 0, problem: Text? = none }

@@ -3,8 +3,8 @@
 import ./batches { Batch }
 import ./database { Database }
 import ./executor
-import ./records { Refused }
 import ./signons { Signon }
+import ./refusals { Refused }
 
 // A seafarer's id and a berth's.
 type Pair = (Text, Text)
@@ -16,7 +16,7 @@ pub fn apply(edit database: Database, removed: Batch, added: Batch, allows_short
   were_kept = Set.of(kept)
   new = all.filter(signon => not were_kept.has((signon.seafarer, signon.berth)))
   if database.first_stranger(new.map(signon => signon.seafarer)) is some(id) {
-    fail Refused { reason: "there's no seafarer {id}" }
+    fail refusals.no_seafarer(id)
   }
 
   if signons.first_clash(all) is some(clash) { fail Refused { reason: clash.reason() } }

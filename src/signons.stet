@@ -1,9 +1,9 @@
 // Who is signed on to which berth.
 import bytes { Bytes }
 import ./page_file { PageFile }
-import ./records { Refused }
 import ./spans { Span, share_a_day }
 import ./tables { Column, Table }
+import ./refusals { Refused }
 
 // A query reads each shard's sign-ons by themselves, so a page shouldn't have many of another's.
 const page_rows = 64

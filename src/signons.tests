@@ -1,5 +1,6 @@
 import io
 import system { FakeDisk }
+import ./refusals { Refused }
 
 with Fs, Disk, FileInfo, FileControl = FakeDisk.new()
 
@@ -35,5 +36,5 @@ test "sign-ons can't become one person's if they share even a day" {
   expect given_to("S1", [
     first,
     Signon { ..next, voyage: Span { from: 5, until: 9 } },
-  ]) fails Refused { reason: "S1 can't be in both B2 and B1, which share a day" }
+  ]) fails Refused { reason: "S1 can't be in both B2 and B1, which share a day", .. }
 }

@@ -1,6 +1,6 @@
 import file_details
 import system { FakeDisk }
-import ./records { Refused }
+import ./refusals { Refused }
 
 with Fs, Disk, FileInfo, FileControl = FakeDisk.new()
 
