@@ -1,6 +1,7 @@
 // Applies a batch of rows to the tables, and refuses one that would leave them inconsistent.
 import cores
 import ./batches { Batch, Range }
+import ./berth_changes
 import ./columns
 import ./crew_changes { Change, Numbered }
 import ./database { Database }
@@ -10,8 +11,7 @@ import ./roster { Ids }
 import ./rows { Row }
 import ./shards { Crew, Shard, ShardSize, Terms }
 import ./signon_changes
-import ./tables { Column, Table }
-import ./refusals { Rank, Refused }
+import ./refusals { Refused }
 
 // Removals come first. A row that's there already is left as it is, and a seafarer or a berth
 // that's there is updated, but can't also be removed. With `allows_short`, a new sign-on's person
@@ -37,7 +37,7 @@ pub fn apply_except_signons(
 ) {
   terms_before = database.terms()
   var refusal: Refused? = none
-  change_small_tables(edit database, removed, added) catch Refused(found) { refusal = found }
+  berth_changes.apply(edit database, removed, added) catch Refused(found) { refusal = found }
   database.number_substitutes()
   database.schema.horizon = database.needed_horizon()
   change = Change {
@@ -188,102 +188,4 @@ fn Progress.add(edit self, take outcome: Outcome, file: PageFile) {
       @end += draft.size()
     }
   }
-}
-
-// Every row that's removed has to be there. A berth takes its requirements with it.
-fn change_small_tables(edit database: Database, removed: Batch, added: Batch) {
-  berths = keys_of(removed.berths.sorted())
-  if added.berths.map(row => row.0).filter(id => has_sorted(berths, id)).min() is some(id) {
-    fail refusals.added_again("berth", id)
-  }
-
-  if delete(edit database.schema.requirements, edit database.file, removed.requirements)
-      is some((berth, kind)) {
-    fail Refused { reason: "{berth} doesn't require {kind}", rank: Rank { fault: :absent_listing } }
-  }
-
-  if delete(edit database.schema.substitutes, edit database.file, removed.substitutes)
-      is some((kind, other)) {
-    fail Refused {
-      reason: "{other} isn't a substitute for {kind}",
-      rank: Rank { fault: :absent_listing },
-    }
-  }
-
-  saved = database.voyages_by_berth(berths, if_unknown: :absent_berth)
-  if removed.berths.filter(((id, voyage)) => saved[id] != voyage).min() is some((id, given)) {
-    fail refusals.not_as_saved("berth", id, "{saved[id]}", "{given}", :absent_berth)
-  }
-
-  clear(edit database.schema.berths, edit database.file, berths)
-  clear(edit database.schema.requirements, edit database.file, berths)
-
-  put(edit database.schema.berths, edit database.file, one_each(added.berths))
-  _ = database.voyages_of(keys_of(added.requirements.sorted()), if_unknown: :bad_berth)
-  insert(edit database.schema.requirements, edit database.file, added.requirements)
-  insert(edit database.schema.substitutes, edit database.file, added.substitutes)
-}
-
-// Sorts berths and drops repeats.
-fn one_each<V: Column>(rows: [(Text, V)]) -> List<(Text, V)> {
-  var distinct = rows.sorted()
-  distinct.dedup()
-  for at in 1..distinct.size {
-    if distinct[at - 1].0 == distinct[at].0 {
-      fail refusals.given_twice("berth", distinct[at].0, :bad_berth)
-    }
-  }
-
-  distinct
-}
-
-// Returns the keys of sorted rows, once each.
-fn keys_of<K: Column, V>(rows: [(K, V)]) -> List<K> {
-  var keys = rows.map(row => row.0)
-  keys.dedup()
-  keys
-}
-
-// Gives each key just this value. The rows are sorted, and have different keys.
-fn put<K: Column, V: Column>(edit target: Table<K, V>, edit file: PageFile, rows: [(K, V)]) {
-  target.update(edit file, keys_of(rows), (at, edit values) => values = [rows[at].1])
-}
-
-fn insert<K: Column, V: Column>(edit target: Table<K, V>, edit file: PageFile, rows: [(K, V)]) {
-  in_order = rows.sorted()
-  groups = in_order.chunks_by(row => row.0)
-  target.update(edit file, keys_of(in_order), (at, edit values) => {
-    for (_, value) in groups[at] { values.push(value) }
-    values.sort()
-    values.dedup()
-  })
-}
-
-// Returns the first row that wasn't there, if any.
-fn delete<K: Column, V: Column>(
-  edit target: Table<K, V>,
-  edit file: PageFile,
-  rows: [(K, V)],
-) -> (K, V)? {
-  in_order = rows.sorted()
-  groups = in_order.chunks_by(row => row.0)
-  var absent: (K, V)? = none
-  target.update(edit file, keys_of(in_order), (at, edit values) => {
-    if absent is none {
-      absent = groups[at].first_where(row => not has_sorted(values, row.1))
-    }
-
-    unwanted = groups[at].map(row => row.1)
-    values.retain(value => not has_sorted(unwanted, value))
-  })
-
-  absent
-}
-
-fn has_sorted<V: Column>(values: [V], value: V) -> Bool {
-  values.get(values.partition_point(each => each < value)) == value
-}
-
-fn clear<K: Column, V: Column>(edit target: Table<K, V>, edit file: PageFile, keys: [K]) {
-  target.update(edit file, keys, (_, edit values) => values.clear())
 }

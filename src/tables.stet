@@ -100,6 +100,59 @@ pub fn Table.update<K: Column, V: Column, E>(
   @pages = pages
 }
 
+// Gives each key just this value. The rows are sorted, and have different keys.
+pub fn Table.put<K: Column, V: Column>(edit self, edit file: PageFile, rows: [(K, V)]) {
+  @update(edit file, keys_of(rows), (at, edit values) => values = [rows[at].1])
+}
+
+// Adds the rows that aren't there yet, and keeps each key's values sorted.
+pub fn Table.insert<K: Column, V: Column>(edit self, edit file: PageFile, rows: [(K, V)]) {
+  in_order = rows.sorted()
+  groups = in_order.chunks_by(row => row.0)
+  @update(edit file, keys_of(in_order), (at, edit values) => {
+    for (_, value) in groups[at] { values.push(value) }
+    values.sort()
+    values.dedup()
+  })
+}
+
+// Removes rows that `insert` added. Returns the first that wasn't there, if any.
+pub fn Table.delete<K: Column, V: Column>(
+  edit self,
+  edit file: PageFile,
+  rows: [(K, V)],
+) -> (K, V)? {
+  in_order = rows.sorted()
+  groups = in_order.chunks_by(row => row.0)
+  var absent: (K, V)? = none
+  @update(edit file, keys_of(in_order), (at, edit values) => {
+    if absent is none {
+      absent = groups[at].first_where(row => not has_sorted(values, row.1))
+    }
+
+    unwanted = groups[at].map(row => row.1)
+    values.retain(value => not has_sorted(unwanted, value))
+  })
+
+  absent
+}
+
+// Removes all the rows of these keys, which are in order.
+pub fn Table.clear<K: Column, V: Column>(edit self, edit file: PageFile, keys: [K]) {
+  @update(edit file, keys, (_, edit values) => values.clear())
+}
+
+// Returns the keys of sorted rows, once each.
+pub fn keys_of<K: Column, V>(rows: [(K, V)]) -> List<K> {
+  var keys = rows.map(row => row.0)
+  keys.dedup()
+  keys
+}
+
+fn has_sorted<V: Column>(values: [V], value: V) -> Bool {
+  values.get(values.partition_point(each => each < value)) == value
+}
+
 // Copies the pages to another file, and points the table at the copies.
 pub fn Table.move(edit self, from: PageFile, edit to: PageFile) {
   for edit page in @pages { page.extent = to.append(from.read(page.extent)) }
