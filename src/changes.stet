@@ -1,17 +1,14 @@
-// Applies a batch of rows to the tables, and refuses one that would leave them inconsistent.
-import cores
-import ./batches { Batch, Range }
+// Applies a batch of rows to the tables, and refuses one that would leave them inconsistent. The
+// rules are in three modules, which run in this order: berth_changes, crew_changes and
+// signon_changes.
+import ./batches { Batch }
 import ./berth_changes
-import ./columns
 import ./crew_changes { Change, Numbered }
 import ./database { Database }
-import ./page_file { Draft, PageFile }
-import ./recent
-import ./roster { Ids }
-import ./rows { Row }
-import ./shards { Crew, Shard, ShardSize, Terms }
-import ./signon_changes
+import ./jobs { Work }
 import ./refusals { Refused }
+import ./shards { ShardSize }
+import ./signon_changes
 
 // Removals come first. A row that's there already is left as it is, and a seafarer or a berth
 // that's there is updated, but can't also be removed. With `allows_short`, a new sign-on's person
@@ -36,6 +33,8 @@ pub fn apply_except_signons(
   shard_size: ShardSize,
 ) {
   terms_before = database.terms()
+
+  // This refusal has to wait, since a mistake in the seafarers' rows may rank ahead of it.
   var refusal: Refused? = none
   berth_changes.apply(edit database, removed, added) catch Refused(found) { refusal = found }
   database.number_substitutes()
@@ -53,139 +52,5 @@ pub fn apply_except_signons(
 
   terms = database.terms()
   work = Work { change, terms, is_index_stale: not terms.is_like(terms_before), shard_size }
-  done = cores.fold(
-    jobs_for(database.schema.shards, added, shard_size),
-    :in_order,
-    Progress { end: database.file.end, refusal },
-    job => work.run(job, database),
-    (edit progress, take outcome) => progress.add(outcome, database.file),
-  )
-
-  if done.refusal is some(first) { fail first }
-  database.schema.shards = take done.shards
-  database.file.grow_to(done.end)
-}
-
-// One core's work: a range of ids, in the shard with this position. There's none at first.
-data Job { range: Range, shard: Size?, is_whole_shard: Bool }
-
-// A job may get this many shards' worth of people that its samples didn't stand for. With the four
-// or fewer that it's known to have, that's well within the 32 that a row's key can number.
-const max_unsampled_shards = 16
-
-// Makes a job of each shard, or several if it would gain a shard's worth of people.
-fn jobs_for(present: [Shard], added: Batch, shard_size: ShardSize) -> List<Job> {
-  // Each run may have `stride - 1` ids in a range after its last sample there. Those can all fall
-  // in one job, so the more runs there are, the closer the samples have to be.
-  unsampled_per_run = max_unsampled_shards * shard_size / max(added.seafarers.size, 1)
-  stride = min(shard_size.ceil_div(64), unsampled_per_run + 1)
-  samples = batches.sample_ids(added.seafarers, stride)
-  var jobs = List<Job>(), sample: Size = 0
-  for at in 0..max(present.size, 1) {
-    shard = if present.is_empty() { none } else { some(at) }
-    end = present.get(at + 1)?.first_id
-    var start = if at == 0 { List<u8>() } else { copy present[at].first_id }
-    var gained = 0, is_whole_shard = true
-    while samples.get(sample) is some(id) and batches.is_before(id, end) {
-      if gained >= shard_size and start < id {
-        is_whole_shard = false
-        jobs.push(Job { range: Range { start, end: id }, shard, is_whole_shard })
-        (start, gained) = (id, 0)
-      }
-
-      gained += stride
-      sample += 1
-    }
-
-    jobs.push(Job { range: Range { start, end }, shard, is_whole_shard })
-  }
-
-  jobs
-}
-
-data Work { change: Change, terms: Terms, is_index_stale: Bool, shard_size: ShardSize }
-
-// The shards that a job leaves in its range, with their new pages.
-type Outcome = done(List<Shard>, Draft) | refused(Refused)
-
-fn Work.run(self, job: Job, database: Database) -> Outcome {
-  var draft = database.file.draft(), crew = Crew.new(@terms.substitutes.size)
-  if job.shard is some(at) {
-    shard = database.schema.shards[at]
-    if job.is_whole_shard and @amended(shard, job.range, database.file, edit draft) is some(kept) {
-      return :done([kept], draft)
-    }
-
-    crew = shard.read_crew(database.file, @terms.substitutes.size)
-    if not job.is_whole_shard { crew = part_in(crew, job.range) }
-  }
-
-  crew_changes.apply(edit crew, @change, job.range) catch refusal { return :refused(refusal) }
-  written = write_shards(crew, @terms, @shard_size, edit draft)
-  :done(written, draft)
-}
-
-// Returns the shard as it is after the change, unless it has to be built again. It doesn't if all
-// that it gets is a few more certificates, or a new index.
-fn Work.amended(self, shard: Shard, range: Range, file: PageFile, edit draft: Draft) -> Shard? {
-  (removed, added) = (@change.removed.batch, @change.added.batch)
-  if batches.has_any(removed.seafarers, range)
-      or batches.has_any(removed.certificates, range)
-      or batches.has_any(added.seafarers, range) {
-    return none
-  }
-
-  count = batches.count_certificates(added.certificates, range)
-  var amended = copy shard
-  if count == 0 {
-    if @is_index_stale { amended.reindex(file, @terms, edit draft) }
-    return amended
-  }
-
-  if @is_index_stale or count > recent.limit(shard.people) { return none }
-  var new = List.filled(@terms.substitutes.size, List<Row>())
-  id_page = file.read(shard.ids)
-  ids = Ids.read(id_page)
-  if crew_changes.gather(edit new, @change.added, range, (id, _) => ids.find(id)) is not none {
-    return none  // Building it will find the stranger, and refuse the change.
-  }
-
-  if amended.add_recent(file, new, @terms, edit draft) { amended } else { none }
-}
-
-fn part_in(crew: Crew, range: Range) -> Crew {
-  ids = crew.roster.ids
-  start = columns.search(0, ids.count(), at => ids.at(at).less(range.start))
-  end = columns.search(start, ids.count(), at => batches.is_before(ids.at(at), range.end))
-  crew.part(start, end)
-}
-
-fn write_shards(crew: Crew, terms: Terms, shard_size: ShardSize, edit draft: Draft) -> List<Shard> {
-  people = crew.roster.count()
-  if people == 0 { return [] }
-  if people <= 2 * shard_size { return [crew.write(terms, edit draft)] }
-  count = people / shard_size
-  List.filled_by(count, n => {
-    crew.part(people * n / count, people * (n + 1) / count).write(terms, edit draft)
-  })
-}
-
-// `end` is where the next draft goes. All jobs run, so that the refusal is always the same one.
-data Progress { shards: List<Shard> = [], end: Size, refusal: Refused? }
-
-fn Progress.add(edit self, take outcome: Outcome, file: PageFile) {
-  match take outcome {
-    :refused(found) => if not (@refusal is some(first) and first.rank.comes_before(found.rank)) {
-      @refusal = found
-    }
-    :done(written, draft) => if @refusal is none {
-      file.write_draft(draft, @end)
-      for shard in take written {
-        @shards.push(shard)
-        @shards[@shards.size - 1].each_extent((edit extent) => extent = draft.placed(extent, @end))
-      }
-
-      @end += draft.size()
-    }
-  }
+  jobs.run_all(edit database, work, refusal)
 }

@@ -3,6 +3,7 @@ import random
 import system { FakeDisk }
 import ./audit
 import ./batches { Collector }
+import ./changes
 import ./schema { Schema }
 
 with Fs, Disk, FileInfo, FileControl = FakeDisk.new()
@@ -46,7 +47,7 @@ test "however seafarers are ordered and divided, no job has too many, and they a
   }
 
   if has_people {
-    apply(edit database, Batch {}, files_of(numbers[..2 * shard_size], 24), shard_size)
+    changes.apply(edit database, Batch {}, files_of(numbers[..2 * shard_size], 24), shard_size)
   }
 
   added = files_of(numbers, file_size)
@@ -57,7 +58,7 @@ test "however seafarers are ordered and divided, no job has too many, and they a
     expect people <= shards_in_keys * shard_size
   }
 
-  apply(edit database, Batch {}, added, shard_size)
+  changes.apply(edit database, Batch {}, added, shard_size)
   expect database.schema.people() == numbers.size
   audit.verify(database)
 }
