@@ -7,7 +7,7 @@ import ./lapses
 import ./page_file { Damaged, PageFile }
 import ./recent { Recent }
 import ./rows
-import ./shards { Crew, Kind, Shard, Terms }
+import ./shards { Kind, Shard, ShardContents, Terms }
 import ./signons
 import ./spans { Span }
 
@@ -52,11 +52,11 @@ pub fn verify(database: Database) {
   names = schema.kinds.keys()
   _ = cores.map(schema.shard_positions(), at => {
     shard = schema.shards[at]
-    crew = shard.read_crew(database.file, names.size)
-    verify_roster(shard, crew, schema.shards.get(at + 1)?.first_id)
+    contents = shard.read_contents(database.file, names.size)
+    verify_roster(shard, contents, schema.shards.get(at + 1)?.first_id)
     added = shard.read_recent(database.file)
     for kind, name in names {
-      if not is_index_sound(database.file, shard, added, crew, kind, terms) {
+      if not is_index_sound(database.file, shard, added, contents, kind, terms) {
         fail Damaged { reason: "the index for {name} doesn't match the certificates" }
       }
     }
@@ -79,17 +79,17 @@ fn verify_signons(database: Database, berths: Map<Text, Span>) {
   if signons.first_clash(all) is some(clash) { fail Damaged { reason: clash.reason() } }
 }
 
-fn verify_roster(shard: Shard, crew: Crew, end: List<u8>?) {
-  ids = crew.roster.ids
+fn verify_roster(shard: Shard, contents: ShardContents, end: List<u8>?) {
+  ids = contents.roster.ids
   if ids.at(0) != shard.first_id[..]
       or not ids.is_ascending()
       or not batches.is_before(ids.at(ids.count() - 1), end)
-      or crew.roster.names.count() != shard.people
-      or crew.roster.count() != shard.people {
+      or contents.roster.names.count() != shard.people
+      or contents.roster.count() != shard.people {
     fail Damaged { reason: "the index of ids doesn't match the seafarers" }
   }
 
-  if crew.certificates.any(own => own.any(row => rows.key(row) >= shard.people)) {
+  if contents.certificates.any(own => own.any(row => rows.key(row) >= shard.people)) {
     fail Damaged { reason: "a certificate belongs to no seafarer" }
   }
 }
@@ -98,11 +98,11 @@ fn is_index_sound(
   file: PageFile,
   shard: Shard,
   added: Recent,
-  crew: Crew,
+  contents: ShardContents,
   kind: Kind,
   terms: Terms,
 ) -> Bool {
-  accepted = shards.accepted(crew.certificates, kind, terms)
+  accepted = shards.accepted(contents.certificates, kind, terms)
   holding = shard.holding(kind) else return accepted.is_empty() and not added.has(kind)
   var held = bitmaps.no_slots(shard.people)
   for row in accepted { bitmaps.add(edit held, rows.key(row)) }

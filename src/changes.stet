@@ -1,12 +1,12 @@
 // Applies a batch of rows to the tables, and refuses one that would leave them inconsistent. The
-// rules are in three modules, which run in this order: berth_changes, crew_changes and
+// rules are in three modules, which run in this order: berth_changes, seafarer_changes and
 // signon_changes.
 import ./batches { Batch }
 import ./berth_changes
-import ./crew_changes { Change, Numbered }
 import ./database { Database }
 import ./jobs { Work }
 import ./refusals { Refused }
+import ./seafarer_changes { Change, Numbered }
 import ./shards { ShardSize }
 import ./signon_changes
 

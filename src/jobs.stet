@@ -3,14 +3,14 @@
 import cores
 import ./batches { Batch, Range }
 import ./columns
-import ./crew_changes { Change }
 import ./database { Database }
 import ./page_file { Draft, PageFile }
 import ./recent
 import ./refusals { Refused }
 import ./roster { Ids }
 import ./rows { Row }
-import ./shards { Crew, Shard, ShardSize, Terms }
+import ./seafarer_changes { Change }
+import ./shards { Shard, ShardContents, ShardSize, Terms }
 
 // What all of a change's jobs have in common.
 pub data Work { change: Change, terms: Terms, is_index_stale: Bool, shard_size: ShardSize }
@@ -72,19 +72,22 @@ fn jobs_for(present: [Shard], added: Batch, shard_size: ShardSize) -> List<Job> 
 type Outcome = done(List<Shard>, Draft) | refused(Refused)
 
 fn Work.run(self, job: Job, database: Database) -> Outcome {
-  var draft = database.file.draft(), crew = Crew.new(@terms.substitutes.size)
+  var draft = database.file.draft(), contents = ShardContents.new(@terms.substitutes.size)
   if job.shard is some(at) {
     shard = database.schema.shards[at]
     if job.is_whole_shard and @amended(shard, job.range, database.file, edit draft) is some(kept) {
       return :done([kept], draft)
     }
 
-    crew = shard.read_crew(database.file, @terms.substitutes.size)
-    if not job.is_whole_shard { crew = part_in(crew, job.range) }
+    contents = shard.read_contents(database.file, @terms.substitutes.size)
+    if not job.is_whole_shard { contents = part_in(contents, job.range) }
   }
 
-  crew_changes.apply(edit crew, @change, job.range) catch refusal { return :refused(refusal) }
-  written = write_shards(crew, @terms, @shard_size, edit draft)
+  seafarer_changes.apply(edit contents, @change, job.range) catch refusal {
+    return :refused(refusal)
+  }
+
+  written = write_shards(contents, @terms, @shard_size, edit draft)
   :done(written, draft)
 }
 
@@ -109,27 +112,32 @@ fn Work.amended(self, shard: Shard, range: Range, file: PageFile, edit draft: Dr
   var new = List.filled(@terms.substitutes.size, List<Row>())
   id_page = file.read(shard.ids)
   ids = Ids.read(id_page)
-  if crew_changes.gather(edit new, @change.added, range, (id, _) => ids.find(id)) is not none {
+  if seafarer_changes.gather(edit new, @change.added, range, (id, _) => ids.find(id)) is not none {
     return none  // Building it will find the stranger, and refuse the change.
   }
 
   if amended.add_recent(file, new, @terms, edit draft) { amended } else { none }
 }
 
-fn part_in(crew: Crew, range: Range) -> Crew {
-  ids = crew.roster.ids
+fn part_in(contents: ShardContents, range: Range) -> ShardContents {
+  ids = contents.roster.ids
   start = columns.search(0, ids.count(), at => ids.at(at).less(range.start))
   end = columns.search(start, ids.count(), at => batches.is_before(ids.at(at), range.end))
-  crew.part(start, end)
+  contents.part(start, end)
 }
 
-fn write_shards(crew: Crew, terms: Terms, shard_size: ShardSize, edit draft: Draft) -> List<Shard> {
-  people = crew.roster.count()
+fn write_shards(
+  contents: ShardContents,
+  terms: Terms,
+  shard_size: ShardSize,
+  edit draft: Draft,
+) -> List<Shard> {
+  people = contents.roster.count()
   if people == 0 { return [] }
-  if people <= 2 * shard_size { return [crew.write(terms, edit draft)] }
+  if people <= 2 * shard_size { return [contents.write(terms, edit draft)] }
   count = people / shard_size
   List.filled_by(count, n => {
-    crew.part(people * n / count, people * (n + 1) / count).write(terms, edit draft)
+    contents.part(people * n / count, people * (n + 1) / count).write(terms, edit draft)
   })
 }
 

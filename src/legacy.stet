@@ -3,7 +3,7 @@
 import ./database { Database }
 import ./page_file { Damaged }
 import ./rows
-import ./shards { Crew }
+import ./shards { ShardContents }
 import ./tables { Table }
 
 const shard_size = shards.default_size
@@ -14,9 +14,9 @@ pub fn convert(edit database: Database) {
   database.number_substitutes()
   database.schema.horizon = database.needed_horizon()
   terms = database.terms()
-  for crew in take read_crews(database) {
+  for contents in take read_shards(database) {
     var draft = database.file.draft()
-    database.schema.shards.push(crew.write(terms, edit draft))
+    database.schema.shards.push(contents.write(terms, edit draft))
     _ = database.file.append_draft(draft)
   }
 
@@ -25,17 +25,18 @@ pub fn convert(edit database: Database) {
   database.schema.is_converted = true
 }
 
-fn read_crews(database: Database) -> List<Crew> {
+fn read_shards(database: Database) -> List<ShardContents> {
   var people = List<(Text, Text, u32)>()
   database.schema.old_seafarers.each_row(database.file, (number, it) => {
     people.push((it.id, it.name, number))
   })
 
   people.sort_by(person => person.0[..])
-  var crews = List.filled(people.size.ceil_div(shard_size), Crew.new(database.schema.kinds.size))
+  var all_contents =
+    List.filled(people.size.ceil_div(shard_size), ShardContents.new(database.schema.kinds.size))
   var positions = Map<u32, Size>()
   for position, (id, name, number) in people {
-    crews[position / shard_size].roster.push(id, name, number)
+    all_contents[position / shard_size].roster.push(id, name, number)
     positions[number] = position
   }
 
@@ -45,15 +46,15 @@ fn read_crews(database: Database) -> List<Crew> {
       position = positions.get(number)
         else fail Damaged { reason: "a certificate belongs to no seafarer" }
 
-      crews[position / shard_size].certificates[kind].push(
+      all_contents[position / shard_size].certificates[kind].push(
         rows.of_span(position % shard_size, valid)
       )
     })
   }
 
-  for edit crew in crews {
-    for edit own in crew.certificates { rows.tidy(edit own) }
+  for edit contents in all_contents {
+    for edit own in contents.certificates { rows.tidy(edit own) }
   }
 
-  crews
+  all_contents
 }

@@ -14,9 +14,9 @@ import ./merges
 import ./page_file { Damaged, PageFile }
 import ./plans { Method }
 import ./records { Purpose, Sheet }
+import ./refusals { Refused }
 import ./report
 import ./store
-import ./refusals { Refused }
 
 // No command can save a catalog without syncing its pages. `create` writes no pages.
 claim never uses store.save_catalog except [store.commit, store.create]
@@ -54,26 +54,37 @@ claim never uses files except [
 
 // Finds the seafarers who hold every certificate that a berth requires.
 type Command =
-  | init(database: cli.File)  // make an empty database in a folder
-  | add(database: cli.File, files: Files, Add)  // add the rows of CSV files, all or nothing
-  | remove(database: cli.File, files: Files)  // remove the rows of CSV files, all or nothing
-  | merge(database: cli.File, keep: Text, duplicate: Text)  // make one seafarer of two, by id
-  | find(database: cli.File, berths: List<Text>, Find)  // match people to some berths, or to all
-  | crew(database: cli.File, berths: List<Text>, Crew)  // show who is in some berths, or in all
-  | dump(database: cli.File, table: Sheet)  // print a table as CSV
-  | stats(database: cli.File)  // count the rows, and each certificate's holders
-  | verify(database: cli.File)  // check every page and index
-  | compact(database: cli.File)  // give back the space that changes have left unused
-  | invent(folder: cli.File, Agency)  // write CSV files of invented records in a new folder
+  // make an empty database in a folder
+  | init(database: cli.File)
+  // add the rows of CSV files, all or nothing
+  | add(database: cli.File, files: Files, AddOptions)
+  // remove the rows of CSV files, all or nothing
+  | remove(database: cli.File, files: Files)
+  // make one seafarer of two, by id
+  | merge(database: cli.File, keep: Text, duplicate: Text)
+  // match people to some berths, or to all
+  | find(database: cli.File, berths: List<Text>, FindOptions)
+  // show who is in some berths, or in all
+  | crew(database: cli.File, berths: List<Text>, CrewOptions)
+  // print a table as CSV
+  | dump(database: cli.File, table: Sheet)
+  // count the rows, and each certificate's holders
+  | stats(database: cli.File)
+  // check every page and index
+  | verify(database: cli.File)
+  // give back the space that changes have left unused
+  | compact(database: cli.File)
+  // write CSV files of invented records in a new folder
+  | invent(folder: cli.File, Agency)
 
 type Files = List<cli.FileOrDash> where it.size > 0
 
-data Add {
+data AddOptions {
   remove: List<cli.FileOrDash>,  // first remove this file's rows, in the same change
   allow_short: Bool,             // sign people on even if they aren't qualified
 }
 
-data Find {
+data FindOptions {
   missing: Size = 2,  // also list those who lack up to N requirements
   method: Method?,    // use this method, whichever looks cheapest
   csv: Bool,          // print CSV, for another program
@@ -81,15 +92,15 @@ data Find {
   with_away: Bool,    // also list those who are signed on to another berth on those days
 }
 
-data Crew {
+data CrewOptions {
   csv: Bool,       // print CSV, for another program
   problems: Bool,  // show only the berths that are open, or whose person is short
 }
 
 Command is cli.Cli
-Crew is cli.Cli
-Find is cli.Cli { missing as "-m --missing N", method as "--method" }
-Add is cli.Cli { remove as "--remove FILE" }
+CrewOptions is cli.Cli
+FindOptions is cli.Cli { missing as "-m --missing N", method as "--method" }
+AddOptions is cli.Cli { remove as "--remove FILE" }
 
 fn run(command: Command) {
   // A command works in one folder from start to end, whatever happens to the folder's name. It's
@@ -119,7 +130,7 @@ fn run(command: Command) {
   }
 }
 
-fn find(folder: Path, berths: [Text], options: Find) {
+fn find(folder: Path, berths: [Text], options: FindOptions) {
   // Nothing is printed until every berth has been found, so a refusal can't pass for an answer.
   claim before io.with_stdout(_) { executor.chosen_berths returned _ }
 
@@ -141,7 +152,7 @@ fn find(folder: Path, berths: [Text], options: Find) {
   if is_header_due { report.print(report.csv_header) }  // There are no berths.
 }
 
-fn crew(folder: Path, berths: [Text], options: Crew) {
+fn crew(folder: Path, berths: [Text], options: CrewOptions) {
   claim before io.with_stdout(_) { executor.manning returned _ }
 
   manning = executor.manning(store.open(folder), berths, if options.csv { :csv } else { :text })

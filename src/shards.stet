@@ -42,14 +42,14 @@ pub fn Terms.is_like(self, earlier: Terms) -> Bool {
 }
 
 // A shard's people in memory, with the sorted certificates of each kind.
-pub data Crew { roster: Roster = Roster {}, certificates: List<List<Row>> }
+pub data ShardContents { roster: Roster = Roster {}, certificates: List<List<Row>> }
 
-pub fn Crew.new(kind_count: Size) -> Crew {
-  Crew { certificates: List.filled(kind_count, List<Row>()) }
+pub fn ShardContents.new(kind_count: Size) -> ShardContents {
+  ShardContents { certificates: List.filled(kind_count, List<Row>()) }
 }
 
 // Returns the people from `start` up to `end`.
-pub fn Crew.part(self, start: Size, end: Size) -> Crew {
+pub fn ShardContents.part(self, start: Size, end: Size) -> ShardContents {
   var people = Roster {}
   people.extend(@roster, start, end)
   certificates = @certificates.map(all => {
@@ -59,11 +59,11 @@ pub fn Crew.part(self, start: Size, end: Size) -> Crew {
     )
   })
 
-  Crew { roster: people, certificates }
+  ShardContents { roster: people, certificates }
 }
 
 // Changes to a new roster. `moved` has everyone's new slot, in the same order, unless they've left.
-pub fn Crew.renumber(edit self, take people: Roster, moved: [Key?]) {
+pub fn ShardContents.renumber(edit self, take people: Roster, moved: [Key?]) {
   @roster = people
   for edit own in @certificates {
     own = own.filter_map(row => moved[rows.key(row)].map(slot => rows.with_key(row, slot)))
@@ -83,7 +83,7 @@ pub fn accepted(certificates: [List<Row>], kind: Kind, terms: Terms) -> List<Row
   all
 }
 
-pub fn Crew.write(self, terms: Terms, edit draft: Draft) -> Shard {
+pub fn ShardContents.write(self, terms: Terms, edit draft: Draft) -> Shard {
   require @roster.count() > 0
 
   var all = write_indexes(@certificates, @roster.count(), terms, edit draft)
@@ -216,8 +216,11 @@ fn Shard.read_all_certificates(self, file: PageFile, kind_count: Size) -> List<L
   all
 }
 
-pub fn Shard.read_crew(self, file: PageFile, kind_count: Size) -> Crew {
-  Crew { roster: @read_roster(file), certificates: @read_all_certificates(file, kind_count) }
+pub fn Shard.read_contents(self, file: PageFile, kind_count: Size) -> ShardContents {
+  ShardContents {
+    roster: @read_roster(file),
+    certificates: @read_all_certificates(file, kind_count),
+  }
 }
 
 pub fn Shard.read_cover(self, file: PageFile, kind: Kind, added: Recent, terms: Terms) -> Cover {

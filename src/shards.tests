@@ -7,10 +7,13 @@ fn held(slot: rows.Key, from: spans.Day, until: spans.Day) -> Row {
   rows.of_span(slot, Span { from, until })
 }
 
-fn sample() -> Crew {
+fn sample() -> ShardContents {
   var people = Roster {}
   for n, id in ["a", "b", "c"] { people.push(id, "Name of {id}", n % 2) }
-  Crew { roster: people, certificates: [[held(0, 1, 9), held(2, 1, 4)], [held(2, 5, 9)], [], []] }
+  ShardContents {
+    roster: people,
+    certificates: [[held(0, 1, 9), held(2, 1, 4)], [held(2, 5, 9)], [], []],
+  }
 }
 
 // Kind 1 stands in for kinds 0 and 2, and kind 2 for kind 3.
@@ -18,8 +21,8 @@ fn terms() -> Terms {
   Terms { horizon: Span { from: 0, until: 20 }, substitutes: [[1], [], [1], [2]] }
 }
 
-fn stored(crew: Crew, edit file: PageFile) -> Shard {
-  var draft = file.draft(), shard = crew.write(terms(), edit draft)
+fn stored(contents: ShardContents, edit file: PageFile) -> Shard {
+  var draft = file.draft(), shard = contents.write(terms(), edit draft)
   _ = file.append("another shard's")
   position = file.append_draft(draft)
   shard.each_extent((edit extent) => extent = draft.placed(extent, position))
@@ -27,9 +30,9 @@ fn stored(crew: Crew, edit file: PageFile) -> Shard {
   shard
 }
 
-test "a crew reads back from its shard" {
+test "a shard's contents read back" {
   var file = PageFile.create(io.Folder.open_to_edit("."), "pages")
-  expect stored(sample(), edit file).read_crew(file, 4) == sample()
+  expect stored(sample(), edit file).read_contents(file, 4) == sample()
 }
 
 test "the index counts a substitute, but not a substitute's own" {
@@ -42,7 +45,7 @@ test "the index counts a substitute, but not a substitute's own" {
   expect shard.read_cover(file, 3, Recent.empty(), terms()).held == [0]
 }
 
-test "a part of a crew has its own slots" {
+test "a part of a shard's contents has its own slots" {
   part = sample().part(1, 3)
   expect part.roster.ids.at(0) == "b".bytes and part.roster.joined == [1, 0]
   expect part.certificates == [[held(1, 1, 4)], [held(1, 5, 9)], [], []]

@@ -6,7 +6,7 @@ import ./refusals { Fault, Rank, Refused }
 import ./roster { Roster }
 import ./rows { Key, Row }
 import ./schema { Schema }
-import ./shards { Crew, Kind }
+import ./shards { Kind, ShardContents }
 
 // A batch, with the number of each kind in each of its runs. `order` has the numbers in the order
 // that the kinds first appear.
@@ -33,16 +33,16 @@ pub fn Numbered.new(batch: Batch, edit schema: Schema) -> Numbered {
 pub data Change { removed: Numbered, added: Numbered, joined: Size }
 
 // Some rows of seafarers, in order of id.
-data People { ids: Labels, names: Labels }
+data SeafarerRows { ids: Labels, names: Labels }
 
-pub fn apply(edit crew: Crew, change: Change, range: Range) {
+pub fn apply(edit contents: ShardContents, change: Change, range: Range) {
   leavers = seafarers_in(change.removed.batch.seafarers, range)
   joiners = seafarers_in(change.added.batch.seafarers, range)
   expect_apart(leavers.ids, joiners.ids)
-  revoke(edit crew, change.removed, range)
-  dismiss(edit crew, leavers)
-  enlist(edit crew, joiners, change.joined)
-  gather_for(edit crew.certificates, crew.roster.ids, change.added, range, :unknown_holder)
+  revoke(edit contents, change.removed, range)
+  dismiss(edit contents, leavers)
+  enlist(edit contents, joiners, change.joined)
+  gather_for(edit contents.certificates, contents.roster.ids, change.added, range, :unknown_holder)
 }
 
 fn expect_apart(leavers: Labels, joiners: Labels) {
@@ -101,21 +101,21 @@ pub inline fn gather(
 }
 
 // Every row has to be there, so that a mistyped one can't pass for a certificate that was revoked.
-fn revoke(edit crew: Crew, given: Numbered, range: Range) {
+fn revoke(edit contents: ShardContents, given: Numbered, range: Range) {
   if given.order.is_empty() { return }
-  var unwanted = List.filled(crew.certificates.size, List<Row>())
-  gather_for(edit unwanted, crew.roster.ids, given, range, :unknown_former_holder)
+  var unwanted = List.filled(contents.certificates.size, List<Row>())
+  gather_for(edit unwanted, contents.roster.ids, given, range, :unknown_former_holder)
   for kind_order, kind in given.order.keys() {
-    absent = without(unwanted[kind], crew.certificates[kind])
-    if absent.min_by(row => crew.roster.joined[rows.key(row)]) is some(row) {
-      (id, joined) = (crew.roster.ids.at(rows.key(row)), crew.roster.joined[rows.key(row)])
+    absent = without(unwanted[kind], contents.certificates[kind])
+    if absent.min_by(row => contents.roster.joined[rows.key(row)]) is some(row) {
+      (id, joined) = (contents.roster.ids.at(rows.key(row)), contents.roster.joined[rows.key(row)])
       fail Refused {
         reason: "{labels.text(id)} has no {given.order[kind]} certificate for {rows.span(row)}",
         rank: Rank { fault: :absent_certificate, kind_order, joined, id: copy id },
       }
     }
 
-    crew.certificates[kind] = without(crew.certificates[kind], unwanted[kind])
+    contents.certificates[kind] = without(contents.certificates[kind], unwanted[kind])
   }
 }
 
@@ -129,13 +129,14 @@ fn without(all: [Row], unwanted: [Row]) -> List<Row> {
 }
 
 // A seafarer takes their certificates with them.
-fn dismiss(edit crew: Crew, leavers: People) {
+fn dismiss(edit contents: ShardContents, leavers: SeafarerRows) {
   if leavers.ids.count() == 0 { return }
-  var moved = List<Key?>.filled(crew.roster.count(), 0), slot: Size = 0
+  var moved = List<Key?>.filled(contents.roster.count(), 0), slot: Size = 0
   for at in 0..leavers.ids.count() {
     id = leavers.ids.at(at)
-    slot = crew.roster.ids.find_from(id, slot) else fail refusals.no_seafarer(id, :absent_leaver)
-    (saved, given) = (crew.roster.names.at(slot), leavers.names.at(at))
+    slot =
+      contents.roster.ids.find_from(id, slot) else fail refusals.no_seafarer(id, :absent_leaver)
+    (saved, given) = (contents.roster.names.at(slot), leavers.names.at(at))
     if saved != given {
       fail refusals.not_as_saved("seafarer", id, saved, given, :absent_leaver)
     }
@@ -147,22 +148,22 @@ fn dismiss(edit crew: Crew, leavers: People) {
   for old_slot, edit new_slot in moved {
     if new_slot is none { continue }
     new_slot = Key(kept.count())
-    kept.extend(crew.roster, old_slot, old_slot + 1)
+    kept.extend(contents.roster, old_slot, old_slot + 1)
   }
 
-  crew.renumber(kept, moved)
+  contents.renumber(kept, moved)
 }
 
 // A seafarer who is there already gets the new name.
-fn enlist(edit crew: Crew, take joiners: People, joined: Size) {
-  People { ids, names } = take joiners
+fn enlist(edit contents: ShardContents, take joiners: SeafarerRows, joined: Size) {
+  SeafarerRows { ids, names } = take joiners
   if ids.count() == 0 { return }
-  if crew.roster.count() == 0 and ids.is_ascending() {
-    crew.roster = Roster { joined: List.filled(ids.count(), joined), ids, names }
+  if contents.roster.count() == 0 and ids.is_ascending() {
+    contents.roster = Roster { joined: List.filled(ids.count(), joined), ids, names }
     return
   }
 
-  present = replace(edit crew.roster, Roster {})
+  present = replace(edit contents.roster, Roster {})
   var all = Roster {}, moved = List<Key?>()
   for at in 0..ids.count() {
     id = ids.at(at)
@@ -179,7 +180,7 @@ fn enlist(edit crew: Crew, take joiners: People, joined: Size) {
   }
 
   carry_over(present, present.count(), edit all, edit moved)
-  crew.renumber(all, moved)
+  contents.renumber(all, moved)
 }
 
 // Copies the people before `end` who haven't been given a new slot yet.
@@ -190,7 +191,7 @@ inline fn carry_over(present: Roster, end: Size, edit all: Roster, edit moved: L
   all.extend(present, start, end)
 }
 
-simd fn seafarers_in(runs: [Run], range: Range) -> People {
+simd fn seafarers_in(runs: [Run], range: Range) -> SeafarerRows {
   var ids = Labels.new(), names = Labels.new(), is_sorted = true
   for run in runs {
     (start, end) = run.part(range)
@@ -206,7 +207,7 @@ simd fn seafarers_in(runs: [Run], range: Range) -> People {
     if first > 0 and ids.at(first).less(ids.at(first - 1)) { is_sorted = false }
   }
 
-  if is_sorted { return People { ids, names } }
+  if is_sorted { return SeafarerRows { ids, names } }
   order = ids.sorted_order()
-  People { ids: ids.picked(order), names: names.picked(order) }
+  SeafarerRows { ids: ids.picked(order), names: names.picked(order) }
 }
