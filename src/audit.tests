@@ -1,11 +1,11 @@
 import io
 import system { FakeDisk }
-import ./changes
 import ./batches { Batch }
+import ./changes
 import ./holdings { Holdings }
 import ./records
 import ./schema { Schema }
-import ./signons { Posting }
+import ./signons { StoredSignon }
 import ./tables { Table }
 
 with Fs, Disk, FileInfo, FileControl = FakeDisk.new()
@@ -64,8 +64,8 @@ test "verify notices a sign-on that no change would have saved" {
   bad = each(BadSignon.all)
   days = database.voyages_of([if bad is :two_people { "B1" } else { "B2" }])[0]
   voyage = Span { ..days, until: spans.Day(days.until + bad.extra_days) }
-  database.schema.signons.update(edit database.file, [Text(bad.seafarer)], (_, edit postings) => {
-    postings.push(Posting { berth: bad.berth, voyage })
+  database.schema.signons.update(edit database.file, [Text(bad.seafarer)], (_, edit saved) => {
+    saved.push(StoredSignon { berth: bad.berth, voyage })
   })
 
   expect verify(database) fails Damaged { reason: bad.reason }

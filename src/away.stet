@@ -3,14 +3,14 @@
 part of executor
 
 // The person is signed on to another berth, which shares a day with this one.
-spec fn is_away(located: [Located], slot: Int, berth: Berth) -> Bool {
-  any one in located {
+spec fn is_away(signed_on: [ShardSignon], slot: Int, berth: Berth) -> Bool {
+  any one in signed_on {
     one.slot == slot and one.berth != berth.id and spans.share_a_day(one.voyage, berth.voyage)
   }
 }
 
-// Finds who to list for a berth. `located` has the sign-ons of the shard's people.
-fn Executor.offer(edit self, inquiry: Inquiry, allowed: Size, located: [Located]) -> Finding {
+// Finds who to list for a berth. `signed_on` has the sign-ons of the shard's people.
+fn Executor.offer(edit self, inquiry: Inquiry, allowed: Size, signed_on: [ShardSignon]) -> Finding {
   claim if succeeds {
     result.tiers.size == min(allowed, inquiry.by_rarity.size) + 1
   }
@@ -19,7 +19,7 @@ fn Executor.offer(edit self, inquiry: Inquiry, allowed: Size, located: [Located]
   claim if succeeds {
     every tier in result.tiers {
       every slot: Int {
-        if is_in(tier.slots, slot) { not is_away(located, slot, inquiry.berth) }
+        if is_in(tier.slots, slot) { not is_away(signed_on, slot, inquiry.berth) }
       }
     }
   }
@@ -31,26 +31,26 @@ fn Executor.offer(edit self, inquiry: Inquiry, allowed: Size, located: [Located]
         every slot: Int {
           is_in(result.tiers[n].slots, slot)
             == (0 <= slot < @shard.people
-              and gaps(index, inquiry.by_rarity, slot, inquiry.berth.voyage) == n
-              and not is_away(located, slot, inquiry.berth))
+              and miss_count(index, inquiry.by_rarity, slot, inquiry.berth.voyage) == n
+              and not is_away(signed_on, slot, inquiry.berth))
         }
       }
     }
   }
 
   found = @find(inquiry, allowed)
-  if located.is_empty() { return found }
-  away = away_from(inquiry.berth, located, @shard.people)
+  if signed_on.is_empty() { return found }
+  away = away_from(inquiry.berth, signed_on, @shard.people)
   tiers = found.tiers.map(tier => tier.without(away))
   left_out = found.tiers.sum(tier => tier.count) - tiers.sum(tier => tier.count)
   Finding { tiers, pages_read: found.pages_read, away: left_out }
 }
 
-fn away_from(berth: Berth, located: [Located], people: Size) -> Slots {
-  claim every slot: Int { is_in(result, slot) == is_away(located, slot, berth) }
+fn away_from(berth: Berth, signed_on: [ShardSignon], people: Size) -> Slots {
+  claim every slot: Int { is_in(result, slot) == is_away(signed_on, slot, berth) }
 
   var away = bitmaps.no_slots(people)
-  for one in located {
+  for one in signed_on {
     if one.voyage.overlaps(berth.voyage) and one.berth != berth.id {
       bitmaps.add(edit away, one.slot)
     }

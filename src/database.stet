@@ -1,13 +1,13 @@
 // An open database, and the lookups that several commands share.
 import ./labels
 import ./page_file { Damaged, PageFile }
+import ./refusals { Fault }
 import ./roster { Ids }
 import ./rows { Key }
 import ./schema { Schema }
 import ./shards { Kind, Terms }
-import ./signons { Posting, Signon }
+import ./signons { Signon, StoredSignon }
 import ./spans { Day, Span }
-import ./refusals { Fault }
 
 // The tables as of one moment, and the file that has their pages.
 pub data Database { schema: Schema, file: PageFile }
@@ -74,28 +74,28 @@ pub fn Database.voyages_by_berth(
 
 pub fn Database.signons(self) -> List<Signon> { signons.read(@schema.signons, @file) }
 
-// A sign-on, with its person's slot in their shard.
-pub data Located { slot: Key, berth: Text, voyage: Span }
+// A sign-on as a query uses it, with its person's slot in their shard in place of their id.
+pub data ShardSignon { slot: Key, berth: Text, voyage: Span }
 
 // Returns the sign-ons of the people in the shard with this position.
-pub fn Database.signons_in(self, at: Size) -> List<Located> {
+pub fn Database.signons_in(self, at: Size) -> List<ShardSignon> {
   shard = @schema.shards[at]
   end = @schema.shards.get(at + 1).map(next => labels.text(next.first_id))
-  var found = List<(Text, Posting)>()
-  @schema.signons.each_row_in(@file, labels.text(shard.first_id), end, (id, posting) => {
-    found.push((id, posting))
+  var found = List<(Text, StoredSignon)>()
+  @schema.signons.each_row_in(@file, labels.text(shard.first_id), end, (id, signon) => {
+    found.push((id, signon))
   })
 
   if found.is_empty() { return [] }
   page = @file.read(shard.ids)
   ids = Ids.read(page)
-  var located = List<Located>()
-  for (id, posting) in take found {
+  var signed_on = List<ShardSignon>()
+  for (id, signon) in take found {
     slot = ids.find(id) else fail Damaged { reason: "a sign-on belongs to no seafarer" }
-    located.push(Located { slot: Key(slot), berth: take posting.berth, voyage: posting.voyage })
+    signed_on.push(ShardSignon { slot: Key(slot), berth: take signon.berth, voyage: signon.voyage })
   }
 
-  located
+  signed_on
 }
 
 // Returns the first of these ids that's no seafarer's. It's quickest if they're in order.

@@ -18,7 +18,7 @@ pub fn write_sheet(database: Database, sheet: Sheet, add: fn([u8]) fails io.Erro
     })
     :requirements => schema.requirements.each_row(file, (berth, kind) => add(row_of([berth, kind])))
     :substitutes => schema.substitutes.each_row(file, (kind, other) => add(row_of([kind, other])))
-    :signons => schema.signons.each_row(file, (id, posting) => add(row_of([id, posting.berth])))
+    :signons => schema.signons.each_row(file, (id, signon) => add(row_of([id, signon.berth])))
   }
 }
 

@@ -1,11 +1,11 @@
 // Answers a question about any number of berths. Each core takes a shard at a time, and answers a
 // group of berths from it. They share each page that's read, and those on the same voyage share
 // their bitmaps too.
-part away, methods, posts, proofs/executor
+part away, methods, crew, proofs/executor
 
 import cores
 import ./bitmaps { Slots, is_in, is_listed }
-import ./database { Database, Located }
+import ./database { Database, ShardSignon }
 import ./division { Counters, Probe }
 import ./lapses { Cover }
 import ./listing { Format, Listing }
@@ -67,8 +67,16 @@ pub fn run<E>(database: Database, question: Question, report: fn(Answers) fails 
 
     group = inquiries[start..end]
     shares = cores.map(database.schema.shard_positions(), at => {
-      located = if question.with_away { [] } else { database.signons_in(at) }
-      share_of(database.file, database.schema.shards[at], located, terms, numbers, group, question)
+      signed_on = if question.with_away { [] } else { database.signons_in(at) }
+      share_of(
+        database.file,
+        database.schema.shards[at],
+        signed_on,
+        terms,
+        numbers,
+        group,
+        question,
+      )
     })
 
     report(Answers { inquiries: copy group, shares, format: question.format })
@@ -197,7 +205,7 @@ fn chosen_berths(database: Database, asked: [Text]) -> List<Berth> {
 fn share_of(
   file: PageFile,
   shard: Shard,
-  located: [Located],
+  signed_on: [ShardSignon],
   terms: Terms,
   numbers: [Kind?],
   group: [Inquiry],
@@ -206,7 +214,7 @@ fn share_of(
   var executor = Executor.new(file, shard, terms, numbers)
   var findings = List<Finding>(), listed = bitmaps.no_slots(shard.people)
   for inquiry in group {
-    finding = executor.offer(inquiry, question.allowed, located)
+    finding = executor.offer(inquiry, question.allowed, signed_on)
     for tier in finding.tiers {
       for n, word in tier.slots { listed[n] |= word }
     }

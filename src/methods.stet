@@ -56,7 +56,7 @@ spec fn is_covered(index: [Cover], kind: Int, slot: Int, voyage: Span) -> Bool {
 }
 
 // Counts the requirements that a person lacks on one or more days of the voyage.
-spec fn gaps(index: [Cover], kinds: [Size], slot: Int, voyage: Span) -> Int {
+spec fn miss_count(index: [Cover], kinds: [Size], slot: Int, voyage: Span) -> Int {
   kinds.count(kind => not is_covered(index, kind, slot, voyage))
 }
 
@@ -64,7 +64,8 @@ spec fn gaps(index: [Cover], kinds: [Size], slot: Int, voyage: Span) -> Int {
 spec fn are_tiers(tiers: [Tier], index: [Cover], kinds: [Size], voyage: Span, people: Int) -> Bool {
   every n in 0..tiers.size {
     every slot: Int {
-      is_in(tiers[n].slots, slot) == (0 <= slot < people and gaps(index, kinds, slot, voyage) == n)
+      is_in(tiers[n].slots, slot)
+        == (0 <= slot < people and miss_count(index, kinds, slot, voyage) == n)
     }
   }
 }
@@ -219,7 +220,7 @@ fn Executor.sort_into_tiers(
   }
 
   var misses = List<Size>.filled(found.size, 0)
-  if allowed > 0 and not found.is_empty() { misses = @count_gaps(found, kinds, voyage) }
+  if allowed > 0 and not found.is_empty() { misses = @count_misses(found, kinds, voyage) }
   tiers = tiers_of(found, misses, @shard.people, allowed)
   prove every index: List<Cover> {
     if @has_read_from(index) and are_within(found, index, kinds, voyage, allowed) {
@@ -236,7 +237,7 @@ fn Executor.sort_into_tiers(
   tiers
 }
 
-fn Executor.count_gaps(edit self, slots: [u32], kinds: [Size], voyage: Span) -> List<Size> {
+fn Executor.count_misses(edit self, slots: [u32], kinds: [Size], voyage: Span) -> List<Size> {
   claim if succeeds { result.size == slots.size }
   claim every index: List<Cover> {
     if @has_read_from(index) { (old self).has_read_from(index) }
@@ -244,7 +245,7 @@ fn Executor.count_gaps(edit self, slots: [u32], kinds: [Size], voyage: Span) -> 
 
   claim every index: List<Cover> {
     if succeeds and @has_read_from(index) and bitmaps.are_ascending(slots) {
-      every at in 0..slots.size { result[at] == gaps(index, kinds, slots[at], voyage) }
+      every at in 0..slots.size { result[at] == miss_count(index, kinds, slots[at], voyage) }
     }
   }
 

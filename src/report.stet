@@ -3,7 +3,7 @@ import cores
 import io
 import ./bitmaps
 import ./dates
-import ./executor { Answers, Berth, Inquiry, Manning, Post }
+import ./executor { Answers, Berth, BerthStatus, CrewAnswer, Inquiry }
 import ./labels { Labels, Phrase }
 import ./lapses { Cover }
 import ./listing { Format, Listing }
@@ -155,35 +155,35 @@ fn heading(answers: Answers, at: Size) -> Text {
   line + "\n"
 }
 
-pub fn print_crew(manning: Manning, only_problems: Bool) {
+pub fn print_crew(crew: CrewAnswer, only_problems: Bool) {
   var out = List<u8>()
-  if manning.format is :csv { out.extend(csv_header) }
-  for post in manning.posts {
-    if post.is_problem() or not only_problems { write_post(edit out, manning, post) }
+  if crew.format is :csv { out.extend(csv_header) }
+  for status in crew.statuses {
+    if status.is_problem() or not only_problems { write_status(edit out, crew, status) }
   }
 
   print(out)
 }
 
 // A berth's person is written as a tier of one.
-fn write_post(edit out: List<u8>, manning: Manning, post: Post) {
-  wording = Wording.new(post.berth, manning.format)
-  if manning.format is :text {
-    state = if post.hand is none { "open" } else { "signed on" }
-    out.extend("{post.berth.id}, {post.berth.voyage}: {state}\n")
-  } else if post.hand is none {
+fn write_status(edit out: List<u8>, crew: CrewAnswer, status: BerthStatus) {
+  wording = Wording.new(status.berth, crew.format)
+  if crew.format is :text {
+    state = if status.occupant is none { "open" } else { "signed on" }
+    out.extend("{status.berth.id}, {status.berth.voyage}: {state}\n")
+  } else if status.occupant is none {
     out.extend(concat([wording.berth, ",,,,,,\n"]))
   }
 
-  hand = post.hand else return
-  (papers, misses, bit) = (manning.papers[hand.shard], hand.lacking.size, hand.slot % 64)
+  occupant = status.occupant else return
+  (share, misses, bit) = (crew.shares[occupant.shard], occupant.lacking.size, occupant.slot % 64)
   (before, after) = wording.around_person(misses)
   slots = [u64(1) << bit]
-  people = People { listing: papers.listing, slots, start: hand.slot - bit, before, after }
+  people = People { listing: share.listing, slots, start: occupant.slot - bit, before, after }
   if misses == 0 {
     write_qualified(edit out, people)
   } else {
-    write_short(edit out, people, misses, post.by_name, papers.covers, wording)
+    write_short(edit out, people, misses, status.by_name, share.covers, wording)
   }
 }
 

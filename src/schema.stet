@@ -2,7 +2,7 @@
 import bytes { Bytes }
 import ./page_file { PageFile }
 import ./shards { Kind, Shard }
-import ./signons { Posting }
+import ./signons { StoredSignon }
 import ./spans { Span }
 import ./tables { Column, Table }
 
@@ -19,7 +19,8 @@ pub data Schema {
   berths: Table<Text, Span> = Table.new(),  // Each berth's voyage.
   requirements: Table<Text, Text> = Table.new(),  // The kinds that each berth requires.
   substitutes: Table<Text, Text> = Table.new(),  // The kinds that may stand in for each kind.
-  signons: Table<Text, Posting> = Table.new(),  // The berths that each seafarer is signed on to.
+  // The berths that each seafarer is signed on to.
+  signons: Table<Text, StoredSignon> = Table.new(),
 
   // The first release had these in place of shards. See legacy.stet.
   is_converted: Bool = false,

@@ -3,11 +3,11 @@
 import ./batches { Batch }
 import ./database { Database }
 import ./executor
-import ./signons { Signon }
 import ./refusals { Refused }
+import ./signons { Signon }
 
-// A seafarer's id and a berth's.
-type Pair = (Text, Text)
+// A sign-on as a file gives it, which is a seafarer's id and a berth's.
+type SignonIds = (Text, Text)
 
 pub fn apply(edit database: Database, removed: Batch, added: Batch, allows_short: Bool) {
   if not may_affect(database, removed, added) { return }
@@ -27,10 +27,10 @@ pub fn apply(edit database: Database, removed: Batch, added: Batch, allows_short
 // Asks what `crew` would show if the change were committed, so the two can't disagree.
 fn expect_qualified(database: Database, new: [Signon]) {
   hired = Map.of(new, signon => (signon.berth, signon.seafarer))
-  for post in executor.manning(database, hired.keys(), :text).posts {
-    hand = post.hand else panic("someone has just been signed on")
-    if hand.lacking.first() is some(kind) {
-      berth = post.berth.id
+  for status in executor.crew_of(database, hired.keys(), :text).statuses {
+    occupant = status.occupant else panic("someone has just been signed on")
+    if occupant.lacking.first() is some(kind) {
+      berth = status.berth.id
       fail Refused { reason: "{hired[berth]} isn't qualified for {berth}: {kind} is lacking" }
     }
   }
@@ -44,7 +44,7 @@ fn may_affect(database: Database, removed: Batch, added: Batch) -> Bool {
 }
 
 // Every sign-on that's removed has to be there. A seafarer or a berth takes its sign-ons with it.
-fn remaining(saved: [Signon], removed: Batch) -> List<Pair> {
+fn remaining(saved: [Signon], removed: Batch) -> List<SignonIds> {
   pairs = saved.map(signon => (signon.seafarer, signon.berth))
   (present, unwanted) = (Set.of(pairs), Set.of(removed.signons))
   if removed.signons.filter(pair => not present.has(pair)).min() is some((seafarer, berth)) {
@@ -59,8 +59,8 @@ fn remaining(saved: [Signon], removed: Batch) -> List<Pair> {
   )
 }
 
-// Sorts the pairs, drops repeats, and looks up each berth's voyage as it is now.
-fn with_voyages(database: Database, take pairs: List<Pair>) -> List<Signon> {
+// Sorts the sign-ons, drops repeats, and looks up each berth's voyage as it is now.
+fn with_voyages(database: Database, take pairs: List<SignonIds>) -> List<Signon> {
   var distinct = pairs.sorted()
   distinct.dedup()
   voyages = database.voyages_by_berth(distinct.map(pair => pair.1))

@@ -1,20 +1,20 @@
 // Who is signed on to which berth.
 import bytes { Bytes }
 import ./page_file { PageFile }
+import ./refusals { Refused }
 import ./spans { Span, share_a_day }
 import ./tables { Column, Table }
-import ./refusals { Refused }
 
 // A query reads each shard's sign-ons by themselves, so a page shouldn't have many of another's.
 const page_rows = 64
 
-// What's stored for a seafarer. It repeats the berth's voyage, so that a query can tell who is away
-// without reading every berth.
-pub data Posting { berth: Text, voyage: Span }
+// A sign-on as it's stored, under its seafarer's id. It repeats the berth's voyage, so that a query
+// can tell who is away without reading every berth.
+pub data StoredSignon { berth: Text, voyage: Span }
 
-pub Posting is Ordered
-pub Posting is Bytes
-pub Posting is Column
+pub StoredSignon is Ordered
+pub StoredSignon is Bytes
+pub StoredSignon is Column
 
 pub data Signon { seafarer: Text, berth: Text, voyage: Span }
 
@@ -95,10 +95,10 @@ fn two_berths(all: [Signon]) -> Clash? {
 }
 
 // Returns them in order of seafarer, and then of berth.
-pub fn read(stored: Table<Text, Posting>, file: PageFile) -> List<Signon> {
+pub fn read(stored: Table<Text, StoredSignon>, file: PageFile) -> List<Signon> {
   var all = List<Signon>()
-  stored.each_row(file, (seafarer, posting) => {
-    all.push(Signon { seafarer, berth: posting.berth, voyage: posting.voyage })
+  stored.each_row(file, (seafarer, signon) => {
+    all.push(Signon { seafarer, berth: signon.berth, voyage: signon.voyage })
   })
 
   all
@@ -106,7 +106,7 @@ pub fn read(stored: Table<Text, Posting>, file: PageFile) -> List<Signon> {
 
 // Replaces all that's stored with these, which are in the order that `read` returns. Only the pages
 // that differ are written.
-pub fn write(edit stored: Table<Text, Posting>, edit file: PageFile, all: [Signon]) {
+pub fn write(edit stored: Table<Text, StoredSignon>, edit file: PageFile, all: [Signon]) {
   proved require has_one_to_a_berth(all) and has_nobody_in_two_places(all)
 
   var people = all.map(signon => signon.seafarer)
@@ -118,14 +118,19 @@ pub fn write(edit stored: Table<Text, Posting>, edit file: PageFile, all: [Signo
 
 // Gives `duplicate`'s sign-ons to `keep`, who has to be someone else. Every berth keeps one person,
 // so nobody else's sign-ons need to be read.
-pub fn merge(edit stored: Table<Text, Posting>, edit file: PageFile, keep: Text, duplicate: Text) {
+pub fn merge(
+  edit stored: Table<Text, StoredSignon>,
+  edit file: PageFile,
+  keep: Text,
+  duplicate: Text,
+) {
   people = [keep, duplicate].sorted()
   var theirs = List<Signon>(), reader = stored.reader()
   reader.look_up(
     file,
     people,
-    (at, postings) => for posting in postings {
-      theirs.push(Signon { seafarer: people[at], berth: posting.berth, voyage: posting.voyage })
+    (at, saved) => for signon in saved {
+      theirs.push(Signon { seafarer: people[at], berth: signon.berth, voyage: signon.voyage })
     },
   )
 
@@ -163,7 +168,7 @@ fn given_to(keep: Text, theirs: [Signon]) -> List<Signon> {
 
 // Replaces the sign-ons of these people, who are in order. `all` has only theirs.
 fn write_for(
-  edit stored: Table<Text, Posting>,
+  edit stored: Table<Text, StoredSignon>,
   edit file: PageFile,
   people: [Text],
   all: [Signon],
@@ -171,10 +176,10 @@ fn write_for(
   proved require has_one_to_a_berth(all) and has_nobody_in_two_places(all)
 
   var next: Size = 0
-  stored.update(edit file, people, page_rows, (at, edit postings) => {
-    postings.clear()
+  stored.update(edit file, people, page_rows, (at, edit saved) => {
+    saved.clear()
     while all.get(next) is some(signon) and signon.seafarer == people[at] {
-      postings.push(Posting { berth: signon.berth, voyage: signon.voyage })
+      saved.push(StoredSignon { berth: signon.berth, voyage: signon.voyage })
       next += 1
     }
   })

@@ -18,7 +18,7 @@ fn fleet() -> List<Signon> {
 
 test "a merge moves one person's sign-ons, whichever pages the two are in" {
   var file = PageFile.create(io.Folder.open_to_edit("."), "pages")
-  var stored = Table<Text, Posting>.new()
+  var stored = Table<Text, StoredSignon>.new()
   write(edit stored, edit file, fleet())
   ids = ["A", "S000", "S001", "S100", "S100x", "S199", "T"]
   (keep, duplicate) = (each(ids), each(ids))

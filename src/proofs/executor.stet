@@ -34,7 +34,7 @@ spec fn are_within(
   allowed: Int,
 ) -> Bool {
   bitmaps.are_ascending(found) and every slot: Int {
-    is_listed(found, slot) == (gaps(index, kinds, slot, voyage) <= allowed)
+    is_listed(found, slot) == (miss_count(index, kinds, slot, voyage) <= allowed)
   }
 }
 
@@ -43,23 +43,25 @@ spec fn has_asked(probe: Probe, done: Int, index: [Cover], kinds: [Size], voyage
   0 <= done <= kinds.size
     and probe.misses.size == probe.candidates.size
     and (every n in 0..probe.candidates.size {
-      probe.misses[n] == gaps(index, kinds[..done], probe.candidates[n], voyage)
+      probe.misses[n] == miss_count(index, kinds[..done], probe.candidates[n], voyage)
     })
     and every slot: Int {
-      if gaps(index, kinds, slot, voyage) <= probe.allowed { is_listed(probe.candidates, slot) }
+      if miss_count(index, kinds, slot, voyage) <= probe.allowed {
+        is_listed(probe.candidates, slot)
+      }
     }
 }
 
 proof fn one_more_kind(index: [Cover], kinds: [Size], done: Int, voyage: Span) {
   require 0 <= done < kinds.size
   claim every slot: Int {
-    gaps(index, kinds[..done + 1], slot, voyage)
-      == gaps(index, kinds[..done], slot, voyage)
+    miss_count(index, kinds[..done + 1], slot, voyage)
+      == miss_count(index, kinds[..done], slot, voyage)
         + Int(not is_covered(index, kinds[done], slot, voyage))
   }
 
   claim every slot: Int {
-    gaps(index, kinds[..done + 1], slot, voyage) <= gaps(index, kinds, slot, voyage)
+    miss_count(index, kinds[..done + 1], slot, voyage) <= miss_count(index, kinds, slot, voyage)
   }
 }
 
@@ -77,7 +79,7 @@ proof fn counting_finds_all(
   }
 
   claim every slot: Int {
-    is_listed(found, slot) == (gaps(index, kinds, slot, voyage) <= allowed)
+    is_listed(found, slot) == (miss_count(index, kinds, slot, voyage) <= allowed)
   }
 }
 
@@ -99,14 +101,14 @@ proof fn probing_starts(
   // Someone who is in none of the first groups has missed too many already.
   prove every slot: Int {
     is_listed(probe.candidates, slot)
-      == (gaps(index, kinds[..probe.allowed + 1], slot, voyage) <= probe.allowed)
+      == (miss_count(index, kinds[..probe.allowed + 1], slot, voyage) <= probe.allowed)
   }
 }
 
 // Someone who is covered for anything is in the shard.
 proof fn is_in_shard(index: [Cover], kinds: [Size], slot: Int, voyage: Span, people: Int) {
   require is_sound(index, people)
-  claim if gaps(index, kinds, slot, voyage) < kinds.size { slot < people }
+  claim if miss_count(index, kinds, slot, voyage) < kinds.size { slot < people }
 
   if kinds.first_where(kind => is_covered(index, kind, slot, voyage)) is some(kind) {
     lapses.only_holders_are_covered(index[kind], slot, voyage)
