@@ -12,13 +12,13 @@ pub fn BerthStatus.is_problem(self) -> Bool {
 }
 
 // One shard's occupants, each with the position of their berth, and what it takes to print them.
-pub data CrewShare { occupants: List<(Size, Occupant)>, listing: Listing, covers: List<Cover?> }
+pub data CrewShare { occupants: List<(Size, Occupant)>, people: Source, covers: List<Cover?> }
 
 // All that it takes to print some berths' crew, with nothing left to read.
-pub data CrewAnswer { statuses: List<BerthStatus>, shares: List<CrewShare>, format: Format }
+pub data CrewAnswer { statuses: List<BerthStatus>, shares: List<CrewShare> }
 
 // With no berths, it's about all of them. They're in order of their voyages.
-pub fn crew_of(database: Database, asked: [Text], format: Format) -> CrewAnswer {
+pub fn crew_of(database: Database, asked: [Text]) -> CrewAnswer {
   var kinds = Kinds {}, statuses = List<BerthStatus>(), positions = Map<Text, Size>()
   berths = chosen_berths(database, asked)
   for berth in berths {
@@ -31,7 +31,7 @@ pub fn crew_of(database: Database, asked: [Text], format: Format) -> CrewAnswer 
   shares = cores.map(database.schema.shard_positions(), at => {
     signed_on = database.signons_in(at).filter(one => positions.has(one.berth))
     if signed_on.is_empty() {
-      return CrewShare { occupants: [], listing: Listing.empty(), covers: [] }
+      return CrewShare { occupants: [], people: Source.nobody(), covers: [] }
     }
 
     shard = database.schema.shards[at]
@@ -44,15 +44,15 @@ pub fn crew_of(database: Database, asked: [Text], format: Format) -> CrewAnswer 
       bitmaps.add(edit listed, one.slot)
     }
 
-    listing = Listing.read(database.file, shard, listed, format)
-    CrewShare { occupants, listing, covers: take executor.covers }
+    people = Source.read(database.file, shard, listed)
+    CrewShare { occupants, people, covers: take executor.covers }
   })
 
   for share in shares {
     for (position, occupant) in share.occupants { statuses[position].occupant = occupant }
   }
 
-  CrewAnswer { statuses, shares, format }
+  CrewAnswer { statuses, shares }
 }
 
 // Names each of a berth's requirements that this person lacks on some day of the voyage.

@@ -8,7 +8,7 @@ import ./bitmaps { Slots, is_in, is_listed }
 import ./database { Database, ShardSignon }
 import ./division { Counters, Probe }
 import ./lapses { Cover }
-import ./listing { Format, Listing }
+import ./listing { Format, Listing, Source }
 import ./page_file { Damaged, PageFile }
 import ./plans { Method, Need, Plan }
 import ./recent { Recent }
@@ -225,7 +225,7 @@ fn share_of(
   has_gaps = findings.any(finding => finding.tiers[1..].any(tier => tier.count > 0))
   Share {
     findings,
-    listing: Listing.read(file, shard, listed, question.format),
+    listing: Listing.new(Source.read(file, shard, listed), question.format),
     covers: if has_gaps { take executor.covers } else { [] },
   }
 }

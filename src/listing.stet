@@ -16,12 +16,20 @@ pub type Listing {
   pub readonly people: Labels = Labels.new(),
 }
 
-pub fn Listing.empty() -> Listing { Listing { slots: [] } }
+// Who to list, with the pages that have their ids and names. It isn't in any format yet.
+pub type Source { slots: Slots = [], id_page: List<u8> = [], name_page: List<u8> = [] }
 
-pub fn Listing.read(file: PageFile, shard: Shard, take slots: Slots, format: Format) -> Listing {
-  if slots.all(word => word == 0) { return Listing.empty() }
-  (id_page, name_page) = (file.read(shard.ids), file.read(shard.names))
-  (ids, names) = (Ids.read(id_page), Names.read(name_page))
+pub fn Source.nobody() -> Source { Source {} }
+
+pub fn Source.read(file: PageFile, shard: Shard, take slots: Slots) -> Source {
+  if slots.all(word => word == 0) { return Source.nobody() }
+  Source { slots, id_page: file.read(shard.ids), name_page: file.read(shard.names) }
+}
+
+pub fn Listing.new(source: Source, format: Format) -> Listing {
+  slots = source.slots
+  if slots.is_empty() { return Listing { slots } }
+  (ids, names) = (Ids.read(source.id_page), Names.read(source.name_page))
   var people = joined(ids, names, slots, if format is :csv { ',' } else { ' ' })
   if format is :csv and may_need_quotes(people) { people = quoted(ids, names, slots) }
   people.pad()

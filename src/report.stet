@@ -3,6 +3,7 @@ import cores
 import io
 import ./executor { Answers, BerthStatus, CrewAnswer, Inquiry }
 import ./groups { Group }
+import ./listing { Format, Listing }
 import ./rows { Key }
 import ./wording { Wording }
 
@@ -107,31 +108,34 @@ fn heading(answers: Answers, at: Size) -> Text {
   line + "\n"
 }
 
-pub fn print_crew(crew: CrewAnswer, only_problems: Bool) {
+pub fn print_crew(crew: CrewAnswer, format: Format, only_problems: Bool) {
+  listings = crew.shares.map(share => Listing.new(share.people, format))
   var out = List<u8>()
-  if crew.format is :csv { out.extend(csv_header) }
+  if format is :csv { out.extend(csv_header) }
   for status in crew.statuses {
-    if status.is_problem() or not only_problems { write_status(edit out, crew, status) }
+    if only_problems and not status.is_problem() { continue }
+    wording = Wording.new(status.berth, format)
+    write_crew_heading(edit out, status, wording)
+
+    // A berth's person is written as a group of one.
+    occupant = status.occupant else continue
+    (shard, bit, misses) = (occupant.shard, occupant.slot % 64, occupant.lacking.size)
+    slots = [u64(1) << bit]
+    group = Group.new(listings[shard], slots, occupant.slot - bit, misses, wording)
+    group.write(edit out, status.by_name, crew.shares[shard].covers)
   }
 
   print(out)
 }
 
-// A berth's person is written as a group of one.
-fn write_status(edit out: List<u8>, crew: CrewAnswer, status: BerthStatus) {
-  wording = Wording.new(status.berth, crew.format)
-  if crew.format is :text {
+// CSV has no headings, so an open berth needs a line of its own there.
+fn write_crew_heading(edit out: List<u8>, status: BerthStatus, wording: Wording) {
+  if wording.format is :text {
     state = if status.occupant is none { "open" } else { "signed on" }
     out.extend("{status.berth.id}, {status.berth.voyage}: {state}\n")
   } else if status.occupant is none {
     out.extend(concat([wording.berth, ",,,,,,\n"]))
   }
-
-  occupant = status.occupant else return
-  (share, bit) = (crew.shares[occupant.shard], occupant.slot % 64)
-  slots = [u64(1) << bit]
-  group = Group.new(share.listing, slots, occupant.slot - bit, occupant.lacking.size, wording)
-  group.write(edit out, status.by_name, share.covers)
 }
 
 fn explanation(answers: Answers, at: Size) -> Text {
