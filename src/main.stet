@@ -163,17 +163,35 @@ fn change(path: Path, to_remove: [cli.FileOrDash], to_add: [cli.FileOrDash], all
   // A failure to save is never passed over.
   claim if succeeds { store.change returned _ }
 
-  folder = store.open_folder(path) catch failure {
-    _ = read_batches(to_remove, to_add)  // A mistake in the input is reported first.
-    fail failure
-  }
-
-  (removed, added) = read_batches(to_remove, to_add)
+  // The folder is opened before the input is read, but a mistake in the input is reported first.
+  opening = Opening.new(path)
+  (removed, added) = (read_batch(to_remove, :remove), read_batch(to_add, :add))
+  folder = opening.folder()
   store.change(folder, (edit database) => {
     changes.apply(edit database, removed, added, allows_short: allows_short)
   })
 
   give_back_space(folder)
+}
+
+// How an attempt to open a database's folder ended, for a caller that isn't ready to fail yet.
+type Opening = opened(io.Folder) | no_database | failed(io.Error)
+
+fn Opening.new(path: Path) -> Opening {
+  Opening.opened(store.open_folder(path)) catch failure {
+    match failure {
+      store.NoDatabase(_) => :no_database
+      io.Error(e) => :failed(e)
+    }
+  }
+}
+
+fn Opening.folder(take self) -> io.Folder {
+  match take self {
+    :opened(folder) => folder
+    :no_database => fail store.NoDatabase {}
+    :failed(e) => fail e
+  }
 }
 
 fn merge(path: Path, keep: Text, duplicate: Text) {
@@ -200,10 +218,6 @@ fn give_back_space(folder: io.Folder) {
   }
 }
 
-fn read_batches(to_remove: [cli.FileOrDash], to_add: [cli.FileOrDash]) -> (Batch, Batch) {
-  (read_batch(to_remove, :remove), read_batch(to_add, :add))
-}
-
 fn read_batch(files: [cli.FileOrDash], purpose: Purpose) -> Batch {
   var batch = Batch {}
   for file in files { batch.append(intake.read(file.path(), file.text(), purpose)) }
@@ -221,6 +235,9 @@ fn write_invented(path: Path, agency: Agency) {
 
 // A shell makes several files of `--remove revoked*.csv`, and all but the first would be added.
 // Returns the first file to add that's in such a place. The arguments have to be a valid `add`.
+//
+// It has to go through the arguments a second time. `cli.read` puts the files to add and those to
+// remove in separate lists, so a `Command` doesn't say which argument came straight after which.
 fn file_after_removal(arguments: [Text]) -> Text? {
   var has_database = false, follows_removal = false
   for at in 1..arguments.size {

@@ -50,6 +50,20 @@ test "only init makes a database" with scenarios {
   })
 }
 
+test "a mistake in the input is reported before a database that can't be opened" with scenarios {
+  with_tool(() => {
+    write_file("good", "seafarer,name\nS1,Ana")
+    write_file("bad", "seafarer,name\nS1,")
+    command = each("add", "remove")
+    expect run_command("{command} db good")
+      == failure(2, "there's no database there; `muster init` makes one")
+    expect run_command("{command} good good") == failure(2, `"good/": it isn't a folder`)
+    for folder in ["db", "good"] {
+      expect run_command("{command} {folder} bad") == failure(1, "bad:2: name is blank")
+    }
+  })
+}
+
 test "init doesn't overwrite what it can't read" with scenarios {
   with_tool(() => {
     write_file("a/catalog", "someone else's")

@@ -89,23 +89,20 @@ pub fn change<E>(folder: io.Folder, work: fn(edit Database) fails E) {
 
   _lock = folder.lock()
   catalog = read_catalog(folder)
-  file = PageFile.open_to_append(folder, page_file_name(catalog.generation), catalog.end) else {
-    generation = commit_to_new_file(folder, catalog, work)
-
-    // It's saved, and `compact` tries again.
-    remove_other_page_files(folder, generation) catch _ {}
-    return
+  match take PageFile.open_to_append(folder, page_file_name(catalog.generation), catalog.end) {
+    some(file) => commit_in_place(folder, catalog, file, work)
+    none => change_linked_copy(folder, catalog, work)
   }
+}
 
-  var database = Database { schema: catalog.schema, file }
-  {
-    legacy.convert(edit database)
-    work(edit database)
-    commit(folder, catalog.generation, database.schema, database.file)
-  } catch e {
-    drop_uncommitted(folder)
-    fail e
-  }
+// The page file is shared, so the change goes in a new one.
+fn change_linked_copy<E>(
+  folder: io.Folder,
+  take catalog: Catalog,
+  work: fn(edit Database) fails E,
+) {
+  generation = commit_to_new_file(folder, catalog, work)
+  remove_other_page_files(folder, generation) catch _ {}  // It's saved, and `compact` tries again.
 }
 
 // Copies the pages that are in use to a new file, and removes the old one. Unless `is_forced`, it
@@ -133,6 +130,20 @@ pub fn compact(folder: io.Folder, is_forced: Bool) {
   remove_other_page_files(folder, generation)
 }
 
+// Commits what `work` does at the end of the page file that's in use.
+fn commit_in_place<E>(
+  folder: io.Folder,
+  take catalog: Catalog,
+  take file: PageFile,
+  work: fn(edit Database) fails E,
+) {
+  present = Database { schema: take catalog.schema, file }
+  commit_or_drop(folder, catalog.generation, present, (edit database) => {
+    legacy.convert(edit database)
+    work(edit database)
+  })
+}
+
 // Copies the pages that are in use to a new file, and commits them with what `work` does there. The
 // old file is only read. Returns the new one's generation.
 fn commit_to_new_file<E>(
@@ -141,19 +152,32 @@ fn commit_to_new_file<E>(
   work: fn(edit Database) fails E,
 ) -> Size {
   generation = catalog.generation + 1
-  present = open_to_read(folder, catalog)
+  commit_or_drop(folder, generation, open_to_read(folder, catalog), (edit database) => {
+    new_file = start_page_file(folder, generation, replacing: generation - 1)
+    old_file = replace(edit database.file, new_file)
+    database.schema.move(old_file, edit database.file)
+    work(edit database)
+  })
+
+  generation
+}
+
+// Commits what `work` does to the database, or gives back the space that it took.
+fn commit_or_drop<E>(
+  folder: io.Folder,
+  generation: Size,
+  take present: Database,
+  work: fn(edit Database) fails E,
+) {
   {
-    file = start_page_file(folder, generation, replacing: catalog.generation)
-    var database = Database { schema: take present.schema, file }
-    database.schema.move(present.file, edit database.file)
+    // If this block fails, it closes the page file, so that removing it frees the space at once.
+    var database = present
     work(edit database)
     commit(folder, generation, database.schema, database.file)
   } catch e {
     drop_uncommitted(folder)
     fail e
   }
-
-  generation
 }
 
 fn start_page_file(folder: io.Folder, generation: Size, replacing: Size) -> PageFile {
