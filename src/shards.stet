@@ -116,11 +116,11 @@ fn write_indexes(
     has_others = terms.substitutes[kind].any(other => not certificates[other].is_empty())
     if own.is_empty() and not has_others { continue }
     merged = if has_others { accepted(certificates, kind, terms) } else { [] }
+    accepted_rows = if has_others { merged[..] } else { own[..] }
     var holders: Size = 0
     index = draft.add((edit page) => {
-      holders =
-        // allow(slow-guard): The index's proof needs them in order, and it's one quick pass.
-        lapses.put(edit page, if has_others { merged[..] } else { own[..] }, people, terms.horizon)
+      // allow(slow-guard): The index's proof needs them in order, and it's one quick pass.
+      holders = lapses.put(edit page, accepted_rows, people, terms.horizon)
     })
 
     all.push(Holding { kind, holders, index })

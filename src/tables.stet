@@ -2,6 +2,7 @@
 // are always in the same page. A change writes new copies of the pages that it touches, so it has
 // no effect until the new list of pages is committed.
 import bytes { Bytes }
+import ./columns
 import ./page_file { Damaged, Extent, PageFile }
 
 const default_page_rows = 1024
@@ -13,6 +14,8 @@ pub data Rows<K, V> { keys: List<K> = [], values: List<V> = [] }
 
 Rows<K: Bytes<For>, V: Bytes<For>> is Bytes
 
+// Nothing reads `key_count` now. It's still saved, since earlier releases can't open a catalog
+// without it.
 data Page<K> { first_key: K, key_count: Size, row_count: Size, extent: Extent }
 
 pub type Table<K, V> { pages: List<Page<K>> = [] }
@@ -26,8 +29,6 @@ u32 is Column
 Text is Column
 
 pub fn Table.new() -> Table<K, V> { Table {} }
-
-pub fn Table.key_count(self) -> Size { @pages.sum(page => page.key_count) }
 
 pub fn Table.row_count(self) -> Size { @pages.sum(page => page.row_count) }
 
@@ -192,13 +193,7 @@ fn is_ascending<K: Column>(keys: [K]) -> Bool {
 
 // Finds a key's rows, which are at `from` or later. It gallops, so that a near key is found soon.
 fn Rows.range_of<K: Column, V>(self, key: K, from: Int) -> (Int, Int) {
-  var low = from, step = 1
-  while low + step <= @keys.size and @keys[low + step - 1] < key {
-    low += step
-    step *= 2
-  }
-
-  start = low + @keys[low..min(low + step - 1, @keys.size)].partition_point(each => each < key)
+  start = columns.gallop(from, @keys.size, at => @keys[at] < key)
   var end = start
   while end < @keys.size and @keys[end] == key { end += 1 }
   (start, end)
@@ -236,11 +231,7 @@ fn read_page<K: Column, V: Column>(file: PageFile, page: Page<K>) -> Rows<K, V> 
 }
 
 // Reads a table's pages as they're needed, and keeps them for later lookups.
-pub type Reader<K, V> {
-  pages: List<Page<K>>,
-  cache: List<Rows<K, V>>,
-  pub readonly pages_read: Size = 0,
-}
+pub type Reader<K, V> { pages: List<Page<K>>, cache: List<Rows<K, V>> }
 
 pub fn Table.reader<K: Column, V: Column>(self) -> Reader<K, V> {
   Reader { pages: @pages, cache: List.filled(@pages.size, Rows<K, V> {}) }
@@ -277,7 +268,5 @@ pub fn Reader.look_up<K: Column, V: Column, E>(
 
 // No stored page is empty, so an empty one hasn't been read yet.
 fn Reader.load<K: Column, V: Column>(edit self, file: PageFile, at: Size) {
-  if not @cache[at].keys.is_empty() { return }
-  @cache[at] = read_page<K, V>(file, @pages[at])
-  @pages_read += 1
+  if @cache[at].keys.is_empty() { @cache[at] = read_page<K, V>(file, @pages[at]) }
 }

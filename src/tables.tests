@@ -41,7 +41,7 @@ fn expect_holds(table: Table<u32, u32>, file: PageFile, model: [List<u32>]) {
   }
 
   expect table.row_count() == expected.size
-  expect table.key_count() == model.count(values => not values.is_empty())
+  expect table.pages.sum(page => page.key_count) == model.count(values => not values.is_empty())
   for stride in [5, 2, 1] {
     keys = List.filled_by(12.ceil_div(stride), n => u32(n * stride))
     expect found(edit reader, file, keys) == keys.map(key => model[key])
@@ -82,7 +82,8 @@ test "a lookup reads one page, and a change writes only what it touches" {
   var file = PageFile.create(io.Folder.open_to_edit("."), "pages")
   var table = squares(edit file)
   var reader = table.reader()
-  expect found(edit reader, file, [57]) == [[3249]] and reader.pages_read == 1
+  expect found(edit reader, file, [57]) == [[3249]]
+  expect reader.cache.count(page => not page.keys.is_empty()) == 1
 
   before = copy table.pages
   table.update(edit file, [3, 57], 10, (at, edit values) => if at == 1 { values[0] = 0 })
