@@ -6,6 +6,7 @@ part proofs/of_holders, proofs/index_page, proofs/cover
 
 import ./bitmaps { Slots, is_in }
 import ./columns { Numbers }
+import ./plain_cover
 import ./rows { Key, Offset, Packed, Row }
 import ./spans { Span }
 
@@ -108,7 +109,7 @@ fn plain_of_holder(own: [Row], horizon: Span) -> List<Row> {
 
   slot = rows.key(own[0])
   valid = own.map(row => rows.span(row))
-  lapses = spans.uncovered(spans.join(valid), horizon)
+  lapses = plain_cover.uncovered(plain_cover.join(valid), horizon)
   found = lapses.map(lapse => rows.of_span(slot, lapse))
   proof rows.have_same_days(found, slot, lapses)
   proof if every row in own { rows.key(row) == slot } { rows.have_same_days(own, slot, valid) }

@@ -1,6 +1,7 @@
 import ./bitmaps
+import ./plain_cover
 
-// The plain version is a person at a time, by the proved functions of spans.stet.
+// The plain version is a person at a time, by the proved functions of plain_cover.stet.
 const people = 200
 
 type Pick = u8 where it < 6
@@ -23,7 +24,7 @@ fn rows_of(given: [Held]) -> List<Row> {
 }
 
 fn runs_of(certificates: [Row], slot: Int) -> List<Span> {
-  spans.join(certificates.filter(row => rows.key(row) == slot).map(row => rows.span(row)))
+  plain_cover.join(certificates.filter(row => rows.key(row) == slot).map(row => rows.span(row)))
 }
 
 fn expect_agrees(cover: Cover, certificates: [Row], voyage: Span) {
@@ -32,8 +33,8 @@ fn expect_agrees(cover: Cover, certificates: [Row], voyage: Span) {
     runs = runs_of(certificates, slot)
     if runs.is_empty() { continue }
     bitmaps.add(edit held, slot)
-    if spans.covers(runs, voyage) { bitmaps.add(edit covered, slot) }
-    lapses.append(spans.uncovered(runs, voyage).map(lapse => rows.of_span(slot, lapse)))
+    if plain_cover.covers(runs, voyage) { bitmaps.add(edit covered, slot) }
+    lapses.append(plain_cover.uncovered(runs, voyage).map(lapse => rows.of_span(slot, lapse)))
   }
 
   expect cover.held == held and cover.covered(voyage) == covered
