@@ -198,6 +198,16 @@ test "invisible spaces and unended lines load wherever they do no harm" with sce
   })
 }
 
+// Adds rows to `db` even if they have invisible spaces, as earlier releases did. It reads them as
+// rows to remove, since only those may have one now.
+fn add_as_earlier_release(csv: Str) {
+  write_file("earlier", csv)
+  saved = intake.read("./earlier", "earlier", :remove)
+  store.change(store.open_folder("db"), (edit database) => {
+    changes.apply(edit database, Batch {}, saved)
+  })
+}
+
 test "rows that were saved with invisible spaces are answered, dumped and removed" with scenarios {
   with_examples(() => {
     before = dumps()
@@ -210,14 +220,9 @@ test "rows that were saved with invisible spaces are answered, dumped and remove
       "{signons}S6\u{200b},\u{202f}ICE\n",
     ]
 
-    // This saves them as an earlier release did.
     for sheet in Sheet.all {
       write_file(sheet.name, files[Int(sheet)])
-      saved = intake.read("./{sheet.name}", sheet.name, :remove)
-      store.change(
-        store.open_folder("db"),
-        (edit database) => changes.apply(edit database, Batch {}, saved),
-      )
+      add_as_earlier_release(files[Int(sheet)])
     }
 
     expect output_of("find db \u{202f}ICE -m 0").ends_with("qualified  S6\u{200b} Nena\n")
@@ -278,49 +283,51 @@ test "removing a row that isn't there refuses the whole change" with scenarios {
   })
 }
 
-// Writes files for commands that correct a certificate, add a seafarer and put off a voyage.
-fn write_corrections() {
+fn write_act_files() {
   write_file("wrong", "{certificates}S3,MEDICAL,2027-06-04,2029-06-03")
   write_file("right", "{certificates}S3,MEDICAL,2027-06-01,2029-05-31")
   write_file("person", "seafarer,name\nS9,Nena")
   write_file("voyage", "berth,first_day,last_day\nLUZON-AB,2028-06-01,2029-12-31")
+  write_file("stranger", "seafarer,name\nS404,Nobody")
 }
 
 test "whatever fails, a correction is saved whole or not at all" with scenarios {
   with_examples(() => {
-    write_corrections()
+    write_act_files()
     check_all_or_nothing("add db right --remove wrong", reads: ["dump db certificates"])
   })
 }
 
 test "whatever fails, a renewal is saved whole or not at all" with scenarios {
   with_examples(() => {
-    write_corrections()
+    write_act_files()
     check_all_or_nothing("add db right", reads: ["dump db certificates", "find db"])
   })
 }
 
-table Concurrent | arguments: Str {
-  correct        | "add db right --remove wrong"
-  renew          | "add db right"
-  enlist         | "add db person"
-  dismiss        | "remove db seafarers.csv"
-  reschedule     | "add db voyage"
-  disallow       | "remove db substitutes.csv"
-  sign_on        | "add db signons.csv"
-  merge          | "merge db S3 S1"
-  compact        | "compact db"
-  init           | "init db"
-  read           | "dump db certificates"
+// One command of each kind, for any database that has the examples. Most need `write_act_files`.
+table Act    | command: Str | rest: Str {
+  correct    | "add"        | "right --remove wrong"
+  renew      | "add"        | "right"
+  enlist     | "add"        | "person"
+  reschedule | "add"        | "voyage"
+  sign_on    | "add"        | "signons.csv"
+  dismiss    | "remove"     | "seafarers.csv"
+  disallow   | "remove"     | "substitutes.csv"
+  refused    | "remove"     | "stranger"
+  merge      | "merge"      | "S3 S1"
+  compact    | "compact"    | ""
+  init       | "init"       | ""
+  read       | "dump"       | "certificates"
 }
 
-test "two commands at once act as if one ran after the other" (
-  first: Concurrent,
-  second: Concurrent,
-) with scenarios {
+fn Act.on(self, folder: Str) -> Text { "{@command} {folder} {@rest}" }
+
+test "two commands at once act as if one ran after the other" (first: Act, second: Act)
+    with scenarios {
   with_examples(() => {
-    write_corrections()
-    check_concurrent(first.arguments, second.arguments, reads: [
+    write_act_files()
+    check_concurrent(first.on("db"), second.on("db"), reads: [
       "dump db seafarers",
       "dump db certificates",
       "dump db signons",
@@ -332,8 +339,8 @@ test "a query beside any other command has the answer from before it or from aft
     with scenarios {
   set_time_limit(120s)
   with_examples(() => {
-    write_corrections()
-    (query, other) = ("find db", each(Concurrent.all).arguments)
+    write_act_files()
+    (query, other) = ("find db", each(Act.all).on("db"))
     (paused, running) = each((query, other), (other, query))
     check_concurrent(paused, running, reads: [query])
   })
@@ -341,7 +348,7 @@ test "a query beside any other command has the answer from before it or from aft
 
 test "whatever fails, a new voyage is saved with its index or not at all" with scenarios {
   with_examples(() => {
-    write_corrections()
+    write_act_files()
     check_all_or_nothing("add db voyage", reads: ["find db", "verify db"])
   })
 }
@@ -650,8 +657,7 @@ test "a change to a linked copy, even a refused one, leaves the database whole" 
 // copy is behind if an earlier release changed `db` after they were linked.
 fn with_copies(is_first_release: Bool, is_behind: Bool, scene: fn()) {
   with_examples(() => {
-    write_corrections()
-    write_file("stranger", "seafarer,name\nS404,Nobody")
+    write_act_files()
     if is_first_release {
       io.remove_tree("db")
       for (name, contents) in first_release { write_file("db/{name}", contents) }
@@ -671,18 +677,6 @@ fn with_copies(is_first_release: Bool, is_behind: Bool, scene: fn()) {
     scene()
   })
 }
-
-table Act    | command: Str | rest: Str {
-  enlist     | "add"        | "person"
-  correct    | "add"        | "right --remove wrong"
-  reschedule | "add"        | "voyage"
-  merge      | "merge"      | "S4 S5"
-  refused    | "remove"     | "stranger"
-  compact    | "compact"    | ""
-  init       | "init"       | ""
-}
-
-fn Act.on(self, folder: Str) -> Text { "{@command} {folder} {@rest}" }
 
 fn reads_of(folder: Str) -> List<Text> {
   ["verify {folder}", "find {folder} -m 9", "dump {folder} certificates"]
@@ -924,7 +918,7 @@ test "someone who is short is signed on only if that's allowed, and then stays" 
 
 test "a new sign-on is judged by the papers and the voyage that its change leaves" with scenarios {
   with_examples(() => {
-    write_corrections()
+    write_act_files()
     write_file("ana", "{signons}S1,LUZON-AB")
     write_file("benigno", "{signons}S2,LUZON-AB")
     write_file("carmela", "{signons}S3,LUZON-AB")
@@ -1260,15 +1254,8 @@ test "a database of the first release can be merged in" with scenarios {
 
 test "rows that were saved with invisible spaces can be merged" with scenarios {
   with_ana_twice(() => {
-    write_file("person", "seafarer,name\nS2\u{a0},Benigno Santos")
-    write_file("polar", "{certificates}S2\u{a0},POLAR\u{200b},2020-01-01,\n")
-    for name in ["person", "polar"] {
-      saved = intake.read("./{name}", name, :remove)  // As an earlier release saved it.
-      store.change(
-        store.open_folder("db"),
-        (edit database) => changes.apply(edit database, Batch {}, saved),
-      )
-    }
+    add_as_earlier_release("seafarer,name\nS2\u{a0},Benigno Santos")
+    add_as_earlier_release("{certificates}S2\u{a0},POLAR\u{200b},2020-01-01,\n")
 
     (keep, duplicate) = each(("S2", "S2\u{a0}"), ("S2\u{a0}", "S2"))
     _ = output_of("merge db {keep} {duplicate}")
@@ -1299,8 +1286,7 @@ fn files_in(folder: Path) -> List<(Text, List<u8>)> {
 // links, it's from before the last change.
 fn with_backup(swap: Swap, scene: fn()) {
   with_examples(() => {
-    write_corrections()
-    write_file("stranger", "seafarer,name\nS404,Nobody")
+    write_act_files()
     earlier = files_in("db")
     _ = output_of("add db -", "seafarer,name\nS6,Lito")
     write_file("db/pages-7", "")  // This leftover makes a compaction follow a change.
@@ -1321,7 +1307,7 @@ fn with_backup(swap: Swap, scene: fn()) {
 }
 
 const commands_on_db: List<Text> =
-  Act.all.filter(act => act is not :init).map(act => act.on("db")) + reads_of("db")
+  Act.all.filter(act => act is not :init).map(act => act.on("db")) + ["verify db", "find db -m 9"]
 
 const max_file_operations = 100
 
