@@ -8,8 +8,8 @@ import server/scenarios {
 
 const examples = embed "../examples/"
 
-const add_examples =
-  "add db berths.csv certificates.csv requirements.csv seafarers.csv substitutes.csv"
+// These are all of them but signons.csv.
+const example_files = "berths.csv certificates.csv requirements.csv seafarers.csv substitutes.csv"
 
 const signons = "seafarer,berth\n"
 
@@ -17,12 +17,16 @@ const certificates = "seafarer,certificate,valid_from,valid_until\n"
 
 fn with_tool(scene: fn()) { scenarios.run(main, autostart: false, scene) }
 
+fn write_examples() {
+  for (name, contents) in examples { write_file(name, contents) }
+}
+
 // Runs the scene with the files of examples/ loaded into `db`, apart from the sign-ons.
 fn with_examples(scene: fn()) {
   with_tool(() => {
-    for (name, contents) in examples { write_file(name, contents) }
+    write_examples()
     expect output_of("init db") == ""
-    expect output_of(add_examples) == ""
+    expect output_of("add db {example_files}") == ""
     scene()
   })
 }
@@ -87,7 +91,7 @@ test "what's added is dumped, and adding it again changes nothing" with scenario
       expect before[Int(sheet)].lines().sorted() == added.lines().sorted()
     }
 
-    _ = output_of("{add_examples} signons.csv")
+    _ = output_of("add db {example_files} signons.csv")
     _ = output_of("compact db")
     _ = output_of("init db")
     expect dumps() == before
@@ -257,7 +261,7 @@ test "a seafarer or a berth takes its rows with it" with scenarios {
 test "removing all that was added leaves the tables empty" with scenarios {
   with_examples(() => {
     _ = output_of("add db signons.csv")
-    _ = output_of("{add_examples.replace("add", "remove")} signons.csv")
+    _ = output_of("remove db {example_files} signons.csv")
     expect dumps() == Sheet.all.map(sheet => "{sheet.header}\n")
   })
 }
@@ -561,8 +565,11 @@ fn with_first_release(scene: fn()) {
 test "a database of the first release has the same answers, before and after it's changed"
     with scenarios {
   with_first_release(() => {
-    for (name, contents) in examples { write_file(name, contents) }
-    for command in ["init db", add_examples, "add db person held"] { _ = output_of(command) }
+    write_examples()
+    for command in ["init db", "add db {example_files}", "add db person held"] {
+      _ = output_of(command)
+    }
+
     for change in ["verify old", each("compact old", "add old held")] {
       _ = output_of(change)
       for command in ["find", "stats", "verify"] {
@@ -963,45 +970,22 @@ test "find leaves out those who are away, and counts the ones that it would have
   })
 }
 
-test "the ticket's crew is signed on, relieved and shown" with scenarios {
+test "people are signed on to voyages that touch, relieved, and shown as they stand"
+    with scenarios {
   with_tool(() => {
-    write_file(
-      "people",
-      """
-        seafarer,name
-        S1,Ana Reyes
-        S2,Benigno Santos
-        S3,Carmela Dizon
-        S4,Danilo Peña
-        """,
-    )
-    write_file(
-      "held",
-      certificates + """
-        S1,ABLE-DECK,2024-05-02,
-        S1,MEDICAL,2025-06-01,2027-05-31
-        S1,MEDICAL,2027-06-01,2029-05-31
-        S2,DECK-OFFICER,2026-02-01,2031-01-31
-        S2,MEDICAL,2026-11-15,2028-11-14
-        S3,ABLE-DECK,2022-08-19,
-        S3,MEDICAL,2025-06-01,2027-05-31
-        S3,MEDICAL,2027-06-04,2029-06-03
-        S4,MEDICAL,2026-12-01,2028-11-30
-        """,
-    )
+    write_examples()
     write_file(
       "berths",
       """
         berth,first_day,last_day
-        LUZON-AB,2027-03-01,2027-08-31
         CEBU-AB,2027-09-01,2027-12-31
         BOHOL-MATE,2027-08-31,2027-10-15
         PANAY-AB,2027-05-01,2027-08-30
         """,
     )
-    able = ["LUZON-AB", "CEBU-AB", "PANAY-AB"].map(id => "{id},ABLE-DECK\n{id},MEDICAL\n").join("")
-    write_file("required", "berth,certificate\n{able}BOHOL-MATE,DECK-OFFICER\nBOHOL-MATE,MEDICAL")
-    write_file("substitutes", "certificate,substitute\nABLE-DECK,DECK-OFFICER")
+    ranks = [("CEBU-AB", "ABLE-DECK"), ("PANAY-AB", "ABLE-DECK"), ("BOHOL-MATE", "DECK-OFFICER")]
+    required = ranks.map(((id, rank)) => "{id},{rank}\n{id},BASIC-TRAINING\n{id},MEDICAL\n")
+    write_file("required", "berth,certificate\n{required.join("")}")
     write_file("hired", "{signons}S1,LUZON-AB\nS1,CEBU-AB\nS2,BOHOL-MATE\nS1,LUZON-AB")
     write_file("late", "berth,first_day,last_day\nLUZON-AB,2027-03-01,2027-09-01")
     write_file("relief", "{signons}S3,LUZON-AB")
@@ -1009,7 +993,7 @@ test "the ticket's crew is signed on, relieved and shown" with scenarios {
     write_file("revoked", "{certificates}S2,MEDICAL,2026-11-15,2028-11-14")
 
     _ = output_of("init db")
-    _ = output_of("add db hired people held berths required substitutes")
+    _ = output_of("add db hired berths required {example_files}")
     expect run_command("add db late --allow-short")
       == failure(1, "S1 can't be in both LUZON-AB and CEBU-AB, which share a day")
     expect run_command("add db relief --remove leaving")
@@ -1037,9 +1021,11 @@ test "the ticket's crew is signed on, relieved and shown" with scenarios {
       """
     _ = output_of("add db relief --remove leaving --remove revoked --allow-short")
     expect output_of("crew db") == """
+      LUZON-GUEST, 2027-03-01 to 2027-03-07: open
       LUZON-AB, 2027-03-01 to 2027-08-31: signed on
         missing 1  S3 Carmela Dizon
                      MEDICAL: not valid 2027-06-01 to 2027-06-03
+      VISAYAS-MATE, 2027-04-15 to 2028-01-14: open
       PANAY-AB, 2027-05-01 to 2027-08-30: open
       BOHOL-MATE, 2027-08-31 to 2027-10-15: signed on
         missing 1  S2 Benigno Santos
@@ -1050,7 +1036,9 @@ test "the ticket's crew is signed on, relieved and shown" with scenarios {
       """
     expect output_of("crew db --problems --csv") == """
       berth,seafarer,name,missing,certificate,first_day,last_day
+      LUZON-GUEST,,,,,,
       LUZON-AB,S3,Carmela Dizon,1,MEDICAL,2027-06-01,2027-06-03
+      VISAYAS-MATE,,,,,,
       PANAY-AB,,,,,,
       BOHOL-MATE,S2,Benigno Santos,1,MEDICAL,2027-08-31,2027-10-15
 
@@ -1058,82 +1046,61 @@ test "the ticket's crew is signed on, relieved and shown" with scenarios {
   })
 }
 
-// Runs the scene with the ticket's records, in which Ana is both S1 and S7.
+// Runs the scene with Ana on file as both S1 and S7. Both have her basic training, but only S7 has
+// the renewal of her medical. S1 is in VISAYAS-MATE, which she's short for, and S7 in LUZON-GUEST.
 fn with_ana_twice(scene: fn()) {
-  with_tool(() => {
-    write_file("people", "seafarer,name\nS1,Ana M. Reyes\nS2,Benigno Santos\nS7,Ana Reyes")
-    write_file(
-      "held",
-      certificates + """
-        S1,BASIC,2025-01-10,2030-01-09
-        S1,MEDICAL,2025-06-01,2027-05-31
-        S2,BASIC,2023-09-01,
-        S2,MEDICAL,2026-11-15,2028-11-14
-        S7,BASIC,2025-01-10,2030-01-09
-        S7,MEDICAL,2027-06-01,2029-05-31
-        """,
-    )
-    write_file(
-      "berths",
-      """
-        berth,first_day,last_day
-        LUZON-AB,2027-03-01,2027-08-31
-        BOHOL-AB,2027-01-10,2027-02-10
-        CEBU-AB,2027-02-01,2027-02-20
-        PALAWAN-AB,2027-10-01,2027-12-31
-        """,
-    )
-    write_file(
-      "required",
-      """
-        berth,certificate
-        LUZON-AB,BASIC
-        LUZON-AB,MEDICAL
-        BOHOL-AB,BASIC
-        BOHOL-AB,TANKER
-        CEBU-AB,BASIC
-        PALAWAN-AB,MEDICAL
-        """,
-    )
-    write_file("hired", "{signons}S1,BOHOL-AB\nS7,PALAWAN-AB")
-    _ = output_of("init db")
-    _ = output_of("add db people held berths required hired --allow-short")
+  with_examples(() => {
+    renewal = "MEDICAL,2027-06-01,2029-05-31"
+    write_file("person", "seafarer,name\nS7,Ana M. Reyes")
+    write_file("taken", "{certificates}S1,{renewal}")
+    write_file("held", "{certificates}S7,{renewal}\nS7,BASIC-TRAINING,2025-01-10,2030-01-09")
+    write_file("hired", "{signons}S1,VISAYAS-MATE\nS7,LUZON-GUEST")
+    _ = output_of("add db person held hired --remove taken --allow-short")
     scene()
   })
+}
+
+// Returns the lines of `dump db certificates` that are, or aren't, Ana's.
+fn held(by_ana: Bool) -> List<Text> {
+  lines = output_of("dump db certificates").lines().map(line => Text(line))
+  lines.filter(line => (line.starts_with("S1,") or line.starts_with("S7,")) == by_ana)
 }
 
 test "a merge makes one person who qualifies, and keeps a sign-on that they're short for"
     with scenarios {
   with_ana_twice(() => {
+    others = held(by_ana: false)
     expect run_command("merge db S7 S1") == CommandResult {}
-    expect output_of("find db LUZON-AB CEBU-AB") == """
-      CEBU-AB, 2027-02-01 to 2027-02-20: 1 qualified, 1 away
+    expect output_of("find db LUZON-AB -m 0") == """
+      LUZON-AB, 2027-03-01 to 2027-08-31: 1 qualified, 1 away
         qualified  S2 Benigno Santos
+
+      """
+    expect output_of("find db LUZON-AB -m 0 --with-away") == """
       LUZON-AB, 2027-03-01 to 2027-08-31: 2 qualified
         qualified  S2 Benigno Santos
-        qualified  S7 Ana Reyes
+        qualified  S7 Ana M. Reyes
 
       """
     expect output_of("crew db") == """
-      BOHOL-AB, 2027-01-10 to 2027-02-10: signed on
-        missing 1  S7 Ana Reyes
-                     TANKER: not held
-      CEBU-AB, 2027-02-01 to 2027-02-20: open
+      LUZON-GUEST, 2027-03-01 to 2027-03-07: signed on
+        qualified  S7 Ana M. Reyes
       LUZON-AB, 2027-03-01 to 2027-08-31: open
-      PALAWAN-AB, 2027-10-01 to 2027-12-31: signed on
-        qualified  S7 Ana Reyes
+      VISAYAS-MATE, 2027-04-15 to 2028-01-14: signed on
+        missing 2  S7 Ana M. Reyes
+                     DECK-OFFICER: not held
+                     TANKER: not held
 
       """
     expect run_command("merge db S1 S2") == failure(1, "there's no seafarer S1")
-    expect output_of("dump db certificates") == certificates + """
-      S2,BASIC,2023-09-01,
-      S7,BASIC,2025-01-10,2030-01-09
-      S2,MEDICAL,2026-11-15,2028-11-14
-      S7,MEDICAL,2025-06-01,2027-05-31
-      S7,MEDICAL,2027-06-01,2029-05-31
-
-      """
-    expect output_of("stats db").ends_with("  BASIC 2\n  MEDICAL 2\n")
+    expect held(by_ana: false) == others
+    expect held(by_ana: true) == [
+      "S7,ABLE-DECK,2024-05-02,",
+      "S7,BASIC-TRAINING,2025-01-10,2030-01-09",
+      "S7,MEDICAL,2025-06-01,2027-05-31",
+      "S7,MEDICAL,2027-06-01,2029-05-31",
+    ]
+    expect output_of("stats db").ends_with("  ABLE-DECK 3\n  BASIC-TRAINING 4\n  MEDICAL 4\n")
     expect output_of("verify db") == "ok\n"
   })
 }
@@ -1141,8 +1108,9 @@ test "a merge makes one person who qualifies, and keeps a sign-on that they're s
 test "a merged person keeps their name and place, and the other id starts afresh" with scenarios {
   with_ana_twice(() => {
     _ = output_of("add db -", "seafarer,name\nS0,Ana Cruz")
+    people = output_of("dump db seafarers").replace("S1,Ana Reyes\n", "")
+    expect people.ends_with("S5,Efren Bautista\nS7,Ana M. Reyes\nS0,Ana Cruz\n")
     _ = output_of("merge db S0 S1")
-    people = "seafarer,name\nS2,Benigno Santos\nS7,Ana Reyes\nS0,Ana Cruz\n"
     expect output_of("dump db seafarers") == people
     before = dumps()
     _ = output_of("add db -", "seafarer,name\nS1,Lito")
@@ -1157,12 +1125,12 @@ table BadMerge | ids: Str | message: Str {
   no_duplicate | "S1 S0"  | "there's no seafarer S0"
   neither      | "S9 S0"  | "there's no seafarer S9"
   nor_reversed | "S0 S9"  | "there's no seafarer S0"
-  at_sea       | "S2 S1"  | "S2 can't be in both BOHOL-AB and CEBU-AB, which share a day"
+  at_sea       | "S2 S1"  | "S2 can't be in both LUZON-AB and VISAYAS-MATE, which share a day"
 }
 
 test "a merge that's refused says why, and changes nothing" with scenarios {
   with_ana_twice(() => {
-    _ = output_of("add db -", "{signons}S2,CEBU-AB")
+    _ = output_of("add db -", "{signons}S2,LUZON-AB")
     before = dumps()
     for bad in BadMerge.all {
       expect run_command("merge db {bad.ids}") == failure(1, bad.message)
@@ -1179,7 +1147,7 @@ test "a merge reports a wrong command line, a missing database and damage as add
       expect run_command("merge db {ids}").exit_code == 2
     }
 
-    expect run_command("merge other S7 S1") == run_command("add other people")
+    expect run_command("merge other S7 S1") == run_command("add other person")
     _ = output_of("init other")
     expect run_command("merge other S7 S1") == failure(1, "there's no seafarer S7")
     write_file("db/pages-1", "")
@@ -1212,7 +1180,8 @@ test "a merge beside another change to the same people loses nothing and books n
   set_time_limit(120s)
   with_ana_twice(() => {
     write_file("renewal", "{certificates}S1,TANKER,2027-01-01,\n")
-    write_file("cebu", "{signons}S7,CEBU-AB")  // That shares days with S1's berth.
+    _ = output_of("add db -", "berth,first_day,last_day\nCEBU,2027-09-01,2027-12-31")
+    write_file("cebu", "{signons}S7,CEBU")  // That shares days with S1's berth.
     (merging, other) = ("merge db S7 S1", each(MergeRival.all).arguments)
     (paused, running) = each((merging, other), (other, merging))
     check_concurrent(paused, running, reads: merge_reads)
@@ -1237,8 +1206,8 @@ test "with a changed byte, a merge reports damage and saves nothing, or moves ev
 
     // The byte is in a page that a merge doesn't read, such as an index.
     expect outcome == CommandResult {}
-    expect output_of("dump db certificates").count("S7,") == 3
-    expect output_of("dump db signons") == "{signons}S7,BOHOL-AB\nS7,PALAWAN-AB\n"
+    expect output_of("dump db certificates").count("S7,") == 4
+    expect output_of("dump db signons") == "{signons}S7,LUZON-GUEST\nS7,VISAYAS-MATE\n"
   })
 }
 
@@ -1255,12 +1224,12 @@ test "a database of the first release can be merged in" with scenarios {
 test "rows that were saved with invisible spaces can be merged" with scenarios {
   with_ana_twice(() => {
     add_as_earlier_release("seafarer,name\nS2\u{a0},Benigno Santos")
-    add_as_earlier_release("{certificates}S2\u{a0},POLAR\u{200b},2020-01-01,\n")
+    add_as_earlier_release("{certificates}S2\u{a0},WELDING\u{200b},2020-01-01,\n")
 
     (keep, duplicate) = each(("S2", "S2\u{a0}"), ("S2\u{a0}", "S2"))
     _ = output_of("merge db {keep} {duplicate}")
-    expect output_of("dump db certificates").ends_with("{keep},POLAR\u{200b},2020-01-01,\n")
-    expect output_of("stats db").starts_with("seafarers 3\ncertificates 7\n")
+    expect output_of("dump db certificates").ends_with("{keep},WELDING\u{200b},2020-01-01,\n")
+    expect output_of("stats db").starts_with("seafarers 6\ncertificates 17\n")
   })
 }
 
@@ -1354,34 +1323,15 @@ test "whenever a database is deleted for a backup, a command on it spares the ba
   })
 }
 
-// Runs the scene with Ana signed on to LUZON-AB, and files for right and wrong ways to change that.
-fn with_luzon(scene: fn()) {
-  with_tool(() => {
-    write_file("people.csv", "seafarer,name\nS1,Ana Reyes\nS2,Benigno Santos\nS5,Efren Bautista\n")
-    write_file(
-      "held.csv",
-      certificates + """
-        S1,BASIC,2025-01-10,2030-01-09
-        S1,MEDICAL,2025-06-01,2027-05-31
-        S1,MEDICAL,2027-06-01,2029-05-31
-        S2,BASIC,2023-09-01,2028-08-31
-        S2,MEDICAL,2026-11-15,2028-11-14
-        """,
-    )
-    write_file("luzon.csv", "berth,first_day,last_day\nLUZON-AB,2027-03-01,2027-08-31\n")
-    write_file("required.csv", "berth,certificate\nLUZON-AB,BASIC\nLUZON-AB,MEDICAL\n")
-    write_file("signons.csv", "{signons}S1,LUZON-AB\n")
-    _ = output_of("init db")
-    _ = output_of("add db people.csv held.csv luzon.csv required.csv signons.csv")
-
-    write_file("new.csv", "seafarer,name\nS9,Jose Cruz\n")
-    write_file("revoked1.csv", "{certificates}S1,MEDICAL,2025-06-01,2027-05-31\n")
-    write_file("revoked2.csv", "{certificates}S2,MEDICAL,2026-11-15,2028-11-14\n")
-    write_file("moved.csv", "berth,first_day,last_day\nLUZON-AB,2027-03-02,2027-08-31\n")
-    write_file("ana.csv", "seafarer,name\nS1,Ana Reyes\n")
-    write_file("married.csv", "seafarer,name\nS1,Ana Reyes-Cruz\n")
-    scene()
-  })
+// Writes files for right and wrong ways to change Ana, her berth, and her and Benigno's medicals.
+fn write_corrections() {
+  write_file("new.csv", "seafarer,name\nS9,Jose Cruz\n")
+  write_file("revoked1.csv", "{certificates}S1,MEDICAL,2025-06-01,2027-05-31\n")
+  write_file("revoked2.csv", "{certificates}S2,MEDICAL,2026-11-15,2028-11-14\n")
+  write_file("luzon.csv", "berth,first_day,last_day\nLUZON-AB,2027-03-01,2027-08-31\n")
+  write_file("moved.csv", "berth,first_day,last_day\nLUZON-AB,2027-03-02,2027-08-31\n")
+  write_file("ana.csv", "seafarer,name\nS1,Ana Reyes\n")
+  write_file("married.csv", "seafarer,name\nS1,Ana Reyes-Cruz\n")
 }
 
 fn follows_removal(file: Str) -> CommandResult {
@@ -1393,7 +1343,8 @@ fn follows_removal(file: Str) -> CommandResult {
 }
 
 test "a second file after --remove isn't taken for one to add" with scenarios {
-  with_luzon(() => {
+  with_signons(() => {
+    write_corrections()
     before = dumps()
     expect run_command("add db new.csv --remove revoked1.csv revoked2.csv")
       == follows_removal("revoked2.csv")
@@ -1449,18 +1400,20 @@ fn added_again(what: Str) -> CommandResult {
 }
 
 test "a seafarer or a berth can't be corrected by removing it in the same change" with scenarios {
-  with_luzon(() => {
+  with_signons(() => {
+    write_corrections()
     before = dumps()
     expect run_command("add db moved.csv --remove luzon.csv") == added_again("berth LUZON-AB")
     expect run_command("add db married.csv --remove ana.csv") == added_again("seafarer S1")
-    expect run_command("add db luzon.csv required.csv signons.csv --remove luzon.csv")
+    expect run_command("add db luzon.csv requirements.csv signons.csv --remove luzon.csv")
       == added_again("berth LUZON-AB")
     expect dumps() == before
   })
 }
 
 test "a row that isn't the saved one removes no seafarer and no berth" with scenarios {
-  with_luzon(() => {
+  with_signons(() => {
+    write_corrections()
     before = dumps()
     write_file("mistyped.csv", "seafarer,name\nS1,Efren Bautista\n")
     for command in ["remove db", "add db new.csv --remove"] {
@@ -1481,19 +1434,25 @@ test "a row that isn't the saved one removes no seafarer and no berth" with scen
 }
 
 test "one change corrects a berth and a name, revokes papers and removes someone" with scenarios {
-  with_luzon(() => {
+  with_signons(() => {
+    write_corrections()
     write_file("efren.csv", "seafarer,name\nS5,Efren Bautista\n")
     removals = "--remove revoked1.csv --remove revoked2.csv --remove efren.csv"
     _ = output_of("add db moved.csv married.csv {removals}")
     expect output_of("find db LUZON-AB") == """
-      LUZON-AB, 2027-03-02 to 2027-08-31: 0 qualified, 2 short
+      LUZON-AB, 2027-03-02 to 2027-08-31: 0 qualified, 4 short
         missing 1  S1 Ana Reyes-Cruz
                      MEDICAL: not valid 2027-03-02 to 2027-05-31
         missing 1  S2 Benigno Santos
                      MEDICAL: not held
+        missing 1  S3 Carmela Dizon
+                     MEDICAL: not valid 2027-06-01 to 2027-06-03
+        missing 1  S4 Danilo Peña
+                     ABLE-DECK: not held
 
       """
-    expect output_of("dump db signons") == "{signons}S1,LUZON-AB\n"
+    expect output_of("dump db signons") == "{signons}S1,LUZON-AB\nS2,CEBU\n"
+    expect not output_of("dump db seafarers").contains("S5")
   })
 }
 
