@@ -1,4 +1,5 @@
-// These tests run the real main on a simulated machine.
+// What the tests in end_to_end/ share. They run the real main on a simulated machine, and most
+// start from the agency in examples/.
 import file_details
 import sim
 import server/scenarios {
@@ -9,20 +10,21 @@ import server/scenarios {
 const examples = embed "../examples/"
 
 // These are all of them but signons.csv.
-const example_files = "berths.csv certificates.csv requirements.csv seafarers.csv substitutes.csv"
+pub const example_files =
+  "berths.csv certificates.csv requirements.csv seafarers.csv substitutes.csv"
 
-const signons = "seafarer,berth\n"
+pub const signons = "seafarer,berth\n"
 
-const certificates = "seafarer,certificate,valid_from,valid_until\n"
+pub const certificates = "seafarer,certificate,valid_from,valid_until\n"
 
-fn with_tool(scene: fn()) { scenarios.run(main, autostart: false, scene) }
+pub fn with_tool(scene: fn()) { scenarios.run(main, autostart: false, scene) }
 
-fn write_examples() {
+pub fn write_examples() {
   for (name, contents) in examples { write_file(name, contents) }
 }
 
 // Runs the scene with the files of examples/ loaded into `db`, apart from the sign-ons.
-fn with_examples(scene: fn()) {
+pub fn with_examples(scene: fn()) {
   with_tool(() => {
     write_examples()
     expect output_of("init db") == ""
@@ -31,180 +33,48 @@ fn with_examples(scene: fn()) {
   })
 }
 
+// Runs the scene with S1 in LUZON-AB, and S2 in CEBU, which starts on the day after that ends.
+pub fn with_signons(scene: fn()) {
+  with_examples(() => {
+    write_file("cebu", "berth,first_day,last_day\nCEBU,2027-09-01,2027-12-31")
+    write_file("hired", "{signons}S1,LUZON-AB\nS2,CEBU")
+    _ = output_of("add db cebu hired")
+    scene()
+  })
+}
+
+// The first release wrote this. It has the examples, and then S0 was added with one certificate.
+pub const first_release = embed "../test/first_release/"
+
+pub fn with_first_release(scene: fn()) {
+  with_tool(() => {
+    for (name, contents) in first_release { write_file("old/{name}", contents) }
+    write_file("person", "seafarer,name\nS0,Nena")
+    write_file("held", "{certificates}S0,MEDICAL,2027-01-01,\n")
+    scene()
+  })
+}
+
 // Runs a command that has to succeed.
-fn output_of(arguments: Str, input: Str = "") -> Text {
+pub fn output_of(arguments: Str, input: Str = "") -> Text {
   outcome = run_command(arguments, input: input)
   expect outcome.exit_code == 0 and outcome.stderr == ""
   outcome.stdout
 }
 
-fn dumps() -> List<Text> { Sheet.all.map(sheet => output_of("dump db {sheet.name}")) }
+pub fn dumps() -> List<Text> { Sheet.all.map(sheet => output_of("dump db {sheet.name}")) }
 
-fn failure(exit_code: u8, message: Str) -> CommandResult {
+pub fn failure(exit_code: u8, message: Str) -> CommandResult {
   CommandResult { exit_code, stderr: "muster: {message}\n" }
 }
 
-test "only init makes a database" with scenarios {
-  with_tool(() => {
-    expect run_command("compact db")
-      == failure(2, "there's no database there; `muster init` makes one")
-    expect run_command("init db") == CommandResult {}
-    expect run_command("compact db") == CommandResult {}
-    expect read_file("db/pages-1") is none and read_file("db/pages-2") == ""
-  })
-}
-
-test "a mistake in the input is reported before a database that can't be opened" with scenarios {
-  with_tool(() => {
-    write_file("good", "seafarer,name\nS1,Ana")
-    write_file("bad", "seafarer,name\nS1,")
-    command = each("add", "remove")
-    expect run_command("{command} db good")
-      == failure(2, "there's no database there; `muster init` makes one")
-    expect run_command("{command} good good") == failure(2, `"good/": it isn't a folder`)
-    for folder in ["db", "good"] {
-      expect run_command("{command} {folder} bad") == failure(1, "bad:2: name is blank")
-    }
-  })
-}
-
-test "init doesn't overwrite what it can't read" with scenarios {
-  with_tool(() => {
-    write_file("a/catalog", "someone else's")
-    expect run_command("init a")
-      == failure(3, "the database is damaged: the catalog has the wrong checksum")
-    write_file("b/pages-1", "rows")
-    expect run_command("init b") == failure(3, "the database is damaged: the catalog is missing")
-  })
-}
-
-test "whatever fails during init, it can be run again" with scenarios {
-  with_tool(() => check_all_or_nothing("init db", reads: ["compact db"]))
-}
-
-test "what's added is dumped, and adding it again changes nothing" with scenarios {
-  with_examples(() => {
-    _ = output_of("add db signons.csv")
-    before = dumps()
-    for sheet in Sheet.all {
-      added = read_file("{sheet.name}.csv") else panic("there's an example of each table")
-      expect before[Int(sheet)].lines().sorted() == added.lines().sorted()
-    }
-
-    _ = output_of("add db {example_files} signons.csv")
-    _ = output_of("compact db")
-    _ = output_of("init db")
-    expect dumps() == before
-  })
-}
-
-test "adding a seafarer or a berth that's there updates it" with scenarios {
-  with_examples(() => {
-    held = output_of("dump db certificates")
-    _ = output_of("add db -", "seafarer,name\nS1,Ana Cruz")
-    _ = output_of("add db -", "berth,first_day,last_day\nLUZON-AB,2028-01-01,2028-01-01")
-    expect output_of("dump db seafarers").starts_with("seafarer,name\nS1,Ana Cruz\nS2,")
-    expect output_of("dump db berths").contains("LUZON-AB,2028-01-01,2028-01-01\n")
-    expect output_of("dump db certificates") == held
-  })
-}
-
-table BadAddition | input: Str                       | message: Str {
-  no_seafarer     | "seafarer,certificate,valid_from,valid_until\nS0,BT,2027-01-01,\n" | "there's no seafarer S0"
-  no_berth        | "berth,certificate\nB0,BT"       | "there's no berth B0"
-  two_names       | "seafarer,name\nS9,Other"        | "seafarer S9 is given twice, with different details"
-  bad_row         | "berth,certificate\n\nLUZON-AB," | "-:3: certificate is blank"
-  no_hand         | "seafarer,berth\nS0,LUZON-GUEST" | "there's no seafarer S0"
-  no_post         | "seafarer,berth\nS9,B0"          | "there's no berth B0"
-}
-
-test "one bad row refuses the whole change" with scenarios {
-  with_examples(() => {
-    before = dumps()
-    write_file("good", "seafarer,name\nS9,Nena")
-    for bad in BadAddition.all {
-      expect run_command("add db good -", input: bad.input) == failure(1, bad.message)
-    }
-
-    expect run_command("add db good x") == failure(2, `"x": no such file or folder`)
-    expect dumps() == before
-  })
-}
-
-test "files that were joined into one are refused" with scenarios {
-  with_examples(() => {
-    before = dumps()
-    joined = "certificate,substitute\nA,B\nberth,certificate\nLUZON-GUEST,MEDICAL\n"
-    expect run_command("add db -", input: joined)
-      == failure(1, "-:3: this is another header, so it has to start a file of its own")
-    expect dumps() == before
-  })
-}
-
-const cut_off = "the file may be cut off after this line's last comma; "
-  + "if the certificate really never expires, end the line"
-
-test "a file that's cut off after a certificate's last comma is refused" with scenarios {
-  with_examples(() => {
-    before = dumps()
-    blank = each("", " ", "\t", `""`, `" "`)
-    cut = "{certificates}S4,TANKER,2026-01-01,2030-12-31\nS4,ABLE-DECK,2020-01-01,{blank}"
-    write_file("cut", cut)
-    for command in ["add db", "remove db", "add db berths.csv --remove"] {
-      for name in ["cut", "-"] {
-        expect run_command("{command} {name}", input: cut) == failure(1, "{name}:3: {cut_off}")
-      }
-    }
-
-    expect dumps() == before
-    _ = output_of("add db -", cut + each("\n", "\r\n"))
-    expect output_of("find db LUZON-AB").contains("qualified  S4")
-  })
-}
-
-test "a certificate's name that ends with an invisible space is refused" with scenarios {
-  with_examples(() => {
-    before = dumps()
-    write_file("pasted", "{certificates}S4,TANKER,2020-01-01,\nS4,ABLE-DECK\u{a0} ,2020-01-01,\n")
-    expect run_command("add db pasted")
-      == failure(1, "pasted:3: certificate begins or ends with an invisible space")
-    expect dumps() == before
-  })
-}
-
-test "invisible spaces and unended lines load wherever they do no harm" with scenarios {
-  with_tool(() => {
-    write_file("seafarers", "\u{feff}seafarer,name\nS1,Ana Reyes\u{a0}\nS2,Danilo Peña")
-    write_file("berths", "berth,first_day,last_day\nLUZON-AB,2027-03-01,2027-08-31")
-    write_file("required", "berth,certificate\nLUZON-AB,ABLE\u{a0}DECK\nLUZON-AB,MEDICAL")
-    write_file(
-      "held",
-      "{certificates}S1,ABLE\u{a0}DECK,2024-05-02,\nS1,MEDICAL,2026-06-01,2028-05-31\n"
-        + "S2,ABLE\u{a0}DECK,2020-01-01,\r\nS2,MEDICAL,2025-07-01,2027-06-30",
-    )
-
-    _ = output_of("init db")
-    _ = output_of("add db seafarers berths required held")
-    expect run_command("add db -", input: "{certificates}S2,MEDICAL,2027-07-01, ")
-      == failure(1, "-:2: {cut_off}")
-    expect run_command("remove db -", input: "{certificates}S1,ABLE\u{a0}DECK,2024-05-02,")
-      == failure(1, "-:2: {cut_off}")
-    substitutes = "certificate,substitute\nMEDICAL,ABLE\u{a0}DECK\nMEDICAL,\u{200b}SEA-MEDICAL\n"
-    expect run_command("add db -", input: substitutes)
-      == failure(1, "-:3: substitute begins or ends with an invisible space")
-    expect output_of("find db LUZON-AB") == """
-      LUZON-AB, 2027-03-01 to 2027-08-31: 1 qualified, 1 short
-        qualified  S1 Ana Reyes\u{a0}
-        missing 1  S2 Danilo Peña
-                     MEDICAL: not valid 2027-07-01 to 2027-08-31
-
-      """
-  })
+pub fn added_again(what: Str) -> CommandResult {
+  failure(1, "{what} is both removed and added; to correct it, add the new row by itself")
 }
 
 // Adds rows to `db` even if they have invisible spaces, as earlier releases did. It reads them as
 // rows to remove, since only those may have one now.
-fn add_as_earlier_release(csv: Str) {
+pub fn add_as_earlier_release(csv: Str) {
   write_file("earlier", csv)
   saved = intake.read("./earlier", "earlier", :remove)
   store.change(store.open_folder("db"), (edit database) => {
@@ -212,29 +82,42 @@ fn add_as_earlier_release(csv: Str) {
   })
 }
 
-test "rows that were saved with invisible spaces are answered, dumped and removed" with scenarios {
-  with_examples(() => {
-    before = dumps()
-    files = [
-      "seafarer,name\nS6\u{200b},Nena\n",
-      "{certificates}S6\u{200b},POLAR\u{a0},2020-01-01,\n",
-      "berth,first_day,last_day\n\u{202f}ICE,2027-03-01,2027-03-07\n",
-      "berth,certificate\n\u{202f}ICE,POLAR\u{a0}\n",
-      "certificate,substitute\nPOLAR\u{a0},\"\u{feff}ARCTIC\"\n",
-      "{signons}S6\u{200b},\u{202f}ICE\n",
-    ]
+// One command of each kind, for any database that has the examples. Most need `write_act_files`.
+pub table Act | command: Str | rest: Str {
+  correct     | "add"        | "right --remove wrong"
+  renew       | "add"        | "right"
+  enlist      | "add"        | "person"
+  reschedule  | "add"        | "voyage"
+  sign_on     | "add"        | "signons.csv"
+  dismiss     | "remove"     | "seafarers.csv"
+  disallow    | "remove"     | "substitutes.csv"
+  refused     | "remove"     | "stranger"
+  merge       | "merge"      | "S3 S1"
+  compact     | "compact"    | ""
+  init        | "init"       | ""
+  read        | "dump"       | "certificates"
+}
 
-    for sheet in Sheet.all {
-      write_file(sheet.name, files[Int(sheet)])
-      add_as_earlier_release(files[Int(sheet)])
-    }
+pub fn Act.on(self, folder: Str) -> Text { "{@command} {folder} {@rest}" }
 
-    expect output_of("find db \u{202f}ICE -m 0").ends_with("qualified  S6\u{200b} Nena\n")
-    for at, dumped in dumps() { expect dumped.lines().has(files[at].lines()[1]) }
-    _ = output_of("remove db certificates requirements substitutes signons")
-    _ = output_of("add db berths.csv --remove seafarers --remove berths")
-    expect dumps() == before
-  })
+pub fn write_act_files() {
+  write_file("wrong", "{certificates}S3,MEDICAL,2027-06-04,2029-06-03")
+  write_file("right", "{certificates}S3,MEDICAL,2027-06-01,2029-05-31")
+  write_file("person", "seafarer,name\nS9,Nena")
+  write_file("voyage", "berth,first_day,last_day\nLUZON-AB,2028-06-01,2029-12-31")
+  write_file("stranger", "seafarer,name\nS404,Nobody")
+}
+
+pub fn reads_of(folder: Str) -> List<Text> {
+  ["verify {folder}", "find {folder} -m 9", "dump {folder} certificates"]
+}
+
+pub fn answers_of(folder: Str) -> List<Text> { reads_of(folder).map(read => output_of(read)) }
+
+// Does what `cp -al` does.
+pub fn link(from: Path, to: Path) {
+  io.make_folders(to)
+  for name in io.list_names(from) { file_details.make_hard_link("{from}/{name}", "{to}/{name}") }
 }
 
 test "whatever fails, an addition is saved whole or not at all" with scenarios {
@@ -287,14 +170,6 @@ test "removing a row that isn't there refuses the whole change" with scenarios {
   })
 }
 
-fn write_act_files() {
-  write_file("wrong", "{certificates}S3,MEDICAL,2027-06-04,2029-06-03")
-  write_file("right", "{certificates}S3,MEDICAL,2027-06-01,2029-05-31")
-  write_file("person", "seafarer,name\nS9,Nena")
-  write_file("voyage", "berth,first_day,last_day\nLUZON-AB,2028-06-01,2029-12-31")
-  write_file("stranger", "seafarer,name\nS404,Nobody")
-}
-
 test "whatever fails, a correction is saved whole or not at all" with scenarios {
   with_examples(() => {
     write_act_files()
@@ -308,24 +183,6 @@ test "whatever fails, a renewal is saved whole or not at all" with scenarios {
     check_all_or_nothing("add db right", reads: ["dump db certificates", "find db"])
   })
 }
-
-// One command of each kind, for any database that has the examples. Most need `write_act_files`.
-table Act    | command: Str | rest: Str {
-  correct    | "add"        | "right --remove wrong"
-  renew      | "add"        | "right"
-  enlist     | "add"        | "person"
-  reschedule | "add"        | "voyage"
-  sign_on    | "add"        | "signons.csv"
-  dismiss    | "remove"     | "seafarers.csv"
-  disallow   | "remove"     | "substitutes.csv"
-  refused    | "remove"     | "stranger"
-  merge      | "merge"      | "S3 S1"
-  compact    | "compact"    | ""
-  init       | "init"       | ""
-  read       | "dump"       | "certificates"
-}
-
-fn Act.on(self, folder: Str) -> Text { "{@command} {folder} {@rest}" }
 
 test "two commands at once act as if one ran after the other" (first: Act, second: Act)
     with scenarios {
@@ -354,30 +211,6 @@ test "whatever fails, a new voyage is saved with its index or not at all" with s
   with_examples(() => {
     write_act_files()
     check_all_or_nothing("add db voyage", reads: ["find db", "verify db"])
-  })
-}
-
-test "a holder is counted once, with duplicates and substitutes" with scenarios {
-  with_examples(() => {
-    _ = output_of("add db -", "{certificates}S1,DECK-OFFICER,2020-01-01,2020-12-31")
-    expect output_of("stats db") == """
-      seafarers 5
-      certificates 16
-      berths 3
-      requirements 7
-      substitutes 1
-      signons 0
-      holders, counting substitutes, rarest first:
-        TANKER 1
-        DECK-OFFICER 2
-        ABLE-DECK 3
-        BASIC-TRAINING 4
-        MEDICAL 4
-
-      """
-    _ = output_of("remove db substitutes.csv")
-    expect output_of("stats db").contains("ABLE-DECK 2")
-    expect output_of("verify db") == "ok\n"
   })
 }
 
@@ -424,113 +257,6 @@ test "damage that's met after a change is saved is reported in words" with scena
   })
 }
 
-test "every method finds who qualifies and who falls short, and names each gap" with scenarios {
-  with_examples(
-    () => for option in [""] + Method.all.map(method => "--method {method.name}") {
-      expect output_of("find db LUZON-AB {option}") == """
-        LUZON-AB, 2027-03-01 to 2027-08-31: 2 qualified, 2 short
-          qualified  S1 Ana Reyes
-          qualified  S2 Benigno Santos
-          missing 1  S3 Carmela Dizon
-                       MEDICAL: not valid 2027-06-01 to 2027-06-03
-          missing 1  S4 Danilo Peña
-                       ABLE-DECK: not held
-
-        """
-    }
-  )
-}
-
-test "all berths are answered at once, and one with no requirements matches everyone"
-    with scenarios {
-  with_examples(() => {
-    expect output_of("find db --missing 0") == """
-      LUZON-GUEST, 2027-03-01 to 2027-03-07: 5 qualified
-        qualified  S1 Ana Reyes
-        qualified  S2 Benigno Santos
-        qualified  S3 Carmela Dizon
-        qualified  S4 Danilo Peña
-        qualified  S5 Efren Bautista
-      LUZON-AB, 2027-03-01 to 2027-08-31: 2 qualified
-        qualified  S1 Ana Reyes
-        qualified  S2 Benigno Santos
-      VISAYAS-MATE, 2027-04-15 to 2028-01-14: 1 qualified
-        qualified  S2 Benigno Santos
-
-      """
-  })
-}
-
-test "a berth that isn't there is refused before anything is printed" with scenarios {
-  with_examples(() => {
-    expect run_command("find db LUZON-AB NONE") == failure(1, "there's no berth NONE")
-    expect run_command("find db NONE --csv") == failure(1, "there's no berth NONE")
-    expect run_command("crew db LUZON-AB NONE --csv") == failure(1, "there's no berth NONE")
-    expect run_command("find db --missing -1").exit_code == 2
-  })
-}
-
-test "CSV has one header, however many groups of berths there are" with scenarios {
-  with_tool(() => {
-    berths = List.filled_by(each(0, 1, 300), n => "B{n},2027-01-01,2027-01-01\n")
-    _ = output_of("init db")
-    _ = output_of("add db -", "berth,first_day,last_day\n{berths.join("")}")
-    expect output_of("find db --csv") == report.csv_header
-    expect output_of("crew db --csv").count(report.csv_header) == 1
-  })
-}
-
-test "CSV has a row for each stretch of days that's missing" with scenarios {
-  with_examples(() => {
-    _ = output_of("add db -", "{certificates}S4,ABLE-DECK,2027-03-02,2027-07-31")
-    expect output_of("find db LUZON-AB --csv") == """
-      berth,seafarer,name,missing,certificate,first_day,last_day
-      LUZON-AB,S1,Ana Reyes,0,,,
-      LUZON-AB,S2,Benigno Santos,0,,,
-      LUZON-AB,S3,Carmela Dizon,1,MEDICAL,2027-06-01,2027-06-03
-      LUZON-AB,S4,Danilo Peña,1,ABLE-DECK,2027-03-01,2027-03-01
-      LUZON-AB,S4,Danilo Peña,1,ABLE-DECK,2027-08-01,2027-08-31
-
-      """
-  })
-}
-
-test "probing starts with the fewest holders, however many rows they have" with scenarios {
-  with_examples(() => {
-    for year in 2001..2010 {
-      _ = output_of("add db -", "{certificates}S2,TANKER,{year}-01-01,{year}-01-01")
-    }
-
-    expect run_command("find db -m 0 --method probing --explain").stderr == """
-      LUZON-GUEST: everyone is listed
-      LUZON-AB: probing read 3 pages: ABLE-DECK (3), BASIC-TRAINING (4), MEDICAL (4)
-      VISAYAS-MATE: probing read 2 pages: DECK-OFFICER (1), TANKER (1), BASIC-TRAINING (4), MEDICAL (4)
-
-      """
-  })
-}
-
-test "probing reads nothing else if nobody holds the rarest requirement" with scenarios {
-  with_examples(() => {
-    _ = output_of("add db -", "berth,certificate\nLUZON-AB,POLAR")
-    outcome = run_command("find db LUZON-AB -m 0 --explain")
-    expect outcome.stdout == "LUZON-AB, 2027-03-01 to 2027-08-31: 0 qualified\n"
-    expect outcome.stderr.starts_with("LUZON-AB: probing read 0 pages: POLAR (0), ")
-  })
-}
-
-test "invented records load, and never replace a folder" with scenarios {
-  with_tool(() => {
-    _ = output_of("invent crew --seafarers 50 --berths 7")
-    _ = output_of("init db")
-    expect io.list_names("crew").size == 5
-    _ = output_of("add db {io.list_names("crew").map(name => "crew/{name}").join(" ")}")
-    stats = output_of("stats db")
-    expect stats.starts_with("seafarers 50\n") and stats.contains("berths 7\n")
-    expect run_command("invent crew") == failure(2, `"crew": it already exists`)
-  })
-}
-
 test "a change that doesn't fit leaves the disk no fuller" with scenarios {
   with_examples(() => {
     _ = output_of("invent crew --seafarers 1000")
@@ -547,18 +273,6 @@ test "nothing is added to a page file that's cut short" with scenarios {
     expect run_command("add db seafarers.csv")
       == failure(3, "the database is damaged: the page file is cut short")
     expect read_file("db/pages-1") == ""
-  })
-}
-
-// The first release wrote this. It has the examples, and then S0 was added with one certificate.
-const first_release = embed "../test/first_release/"
-
-fn with_first_release(scene: fn()) {
-  with_tool(() => {
-    for (name, contents) in first_release { write_file("old/{name}", contents) }
-    write_file("person", "seafarer,name\nS0,Nena")
-    write_file("held", "{certificates}S0,MEDICAL,2027-01-01,\n")
-    scene()
   })
 }
 
@@ -593,52 +307,6 @@ test "whatever fails, converting the first release's database loses nothing" wit
   with_first_release(() => check_all_or_nothing("remove old held", reads: [
     "dump old certificates",
   ]))
-}
-
-// Each is also given with all of those after it, in one change.
-table Mistake   | option: Str | input: Str                        | message: Str {
-  added_again   | "--remove"  | "seafarer,name\nT4,Nena"          | "seafarer T4 is both removed and added; to correct it, add the new row by itself"
-  former_holder | "--remove"  | "seafarer,certificate,valid_from,valid_until\nT2,A,2027-01-01,\nT1,A,2027-01-01,\n" | "there's no seafarer T1"
-  certificate   | "--remove"  | "seafarer,certificate,valid_from,valid_until\nS2,Z,2027-01-01,2027-01-01\nS1,A,2027-01-01,\n" | "S2 has no Z certificate for 2027-01-01"
-  requirement   | "--remove"  | "berth,certificate\nB1,A"         | "B1 doesn't require A"
-  leaver        | "--remove"  | "seafarer,name\nT3,Nena"          | "there's no seafarer T3"
-  former_berth  | "--remove"  | "berth,first_day,last_day\nB2,2027-01-01,2027-01-01" | "there's no berth B2"
-  two_names     | ""          | "seafarer,name\nT4,Nena\nT4,Lito" | "seafarer T4 is given twice, with different details"
-  holder        | ""          | "seafarer,certificate,valid_from,valid_until\nT5,A,2027-01-01,\n" | "there's no seafarer T5"
-  berth         | ""          | "berth,certificate\nB3,A"         | "there's no berth B3"
-  signon        | ""          | "seafarer,berth\nT6,LUZON-GUEST"  | "there's no seafarer T6"
-}
-
-test "of several mistakes, the same one is always reported" with scenarios {
-  with_examples(() => {
-    var arguments = "add db berths.csv"
-    for mistake in reverse Mistake.all {
-      write_file(mistake.name, mistake.input)
-      arguments.add(" {mistake.option} {mistake.name}")
-      expect run_command(arguments) == failure(1, mistake.message)
-    }
-  })
-}
-
-test "a voyage that's far from the others gets the right answer" with scenarios {
-  with_examples(() => {
-    _ = output_of("add db -", "{certificates}S5,MEDICAL,2040-01-01,\n")
-    _ = output_of("add db -", "berth,first_day,last_day\nLUZON-AB,2039-12-31,9999-12-31")
-    expect output_of("find db LUZON-AB -m 3").contains("""
-        missing 3  S5 Efren Bautista
-                     ABLE-DECK: not held
-                     BASIC-TRAINING: not held
-                     MEDICAL: not valid 2039-12-31
-
-      """)
-    expect output_of("verify db") == "ok\n"
-  })
-}
-
-// Does what `cp -al` does.
-fn link(from: Path, to: Path) {
-  io.make_folders(to)
-  for name in io.list_names(from) { file_details.make_hard_link("{from}/{name}", "{to}/{name}") }
 }
 
 test "a change to a linked copy, even a refused one, leaves the database whole" with scenarios {
@@ -684,12 +352,6 @@ fn with_copies(is_first_release: Bool, is_behind: Bool, scene: fn()) {
     scene()
   })
 }
-
-fn reads_of(folder: Str) -> List<Text> {
-  ["verify {folder}", "find {folder} -m 9", "dump {folder} certificates"]
-}
-
-fn answers_of(folder: Str) -> List<Text> { reads_of(folder).map(read => output_of(read)) }
 
 type Acts = List<(Bool, Act)> where 1 <= it.size <= 5
 
@@ -786,16 +448,6 @@ test "a database of the first release has no sign-ons, and takes some" with scen
     _ = output_of("add old -", "{signons}S1,LUZON-AB")
     expect output_of("dump old signons") == "{signons}S1,LUZON-AB\n"
     expect output_of("verify old") == "ok\n"
-  })
-}
-
-// Runs the scene with S1 in LUZON-AB, and S2 in CEBU, which starts on the day after that ends.
-fn with_signons(scene: fn()) {
-  with_examples(() => {
-    write_file("cebu", "berth,first_day,last_day\nCEBU,2027-09-01,2027-12-31")
-    write_file("hired", "{signons}S1,LUZON-AB\nS2,CEBU")
-    _ = output_of("add db cebu hired")
-    scene()
   })
 }
 
@@ -1393,10 +1045,6 @@ test "in any order, each file is added or removed as it seems to be, or nothing 
     expect output_of("dump db seafarers").lines().map(line => Text(line))
       == if unclear is none { expected } else { before }
   })
-}
-
-fn added_again(what: Str) -> CommandResult {
-  failure(1, "{what} is both removed and added; to correct it, add the new row by itself")
 }
 
 test "a seafarer or a berth can't be corrected by removing it in the same change" with scenarios {
