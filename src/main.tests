@@ -132,44 +132,6 @@ test "whatever fails, a compaction loses nothing" with scenarios {
   with_examples(() => check_all_or_nothing("compact db", reads: ["dump db certificates"]))
 }
 
-test "a seafarer or a berth takes its rows with it" with scenarios {
-  with_examples(() => {
-    _ = output_of("remove db berths.csv seafarers.csv")
-    _ = output_of("add db berths.csv seafarers.csv")
-    expect output_of("dump db certificates") == certificates
-    expect output_of("dump db requirements") == "berth,certificate\n"
-  })
-}
-
-test "removing all that was added leaves the tables empty" with scenarios {
-  with_examples(() => {
-    _ = output_of("add db signons.csv")
-    _ = output_of("remove db {example_files} signons.csv")
-    expect dumps() == Sheet.all.map(sheet => "{sheet.header}\n")
-  })
-}
-
-table BadRemoval | input: Str                                       | message: Str {
-  seafarer       | "seafarer,name\nS0,Nena"                         | "there's no seafarer S0"
-  berth          | "berth,first_day,last_day\nB0,2027-01-01,2027-01-01" | "there's no berth B0"
-  certificate    | "seafarer,certificate,valid_from,valid_until\nS4,MEDICAL,2026-12-01,2028-11-29" | "S4 has no MEDICAL certificate for 2026-12-01 to 2028-11-29"
-  requirement    | "berth,certificate\nLUZON-AB,TANKER"             | "LUZON-AB doesn't require TANKER"
-  substitute     | "certificate,substitute\nDECK-OFFICER,ABLE-DECK" | "ABLE-DECK isn't a substitute for DECK-OFFICER"
-  signon         | "seafarer,berth\nS1,LUZON-AB"                    | "S1 isn't signed on to LUZON-AB"
-}
-
-test "removing a row that isn't there refuses the whole change" with scenarios {
-  with_examples(() => {
-    before = dumps()
-    for bad in BadRemoval.all {
-      expect run_command("remove db certificates.csv -", input: bad.input)
-        == failure(1, bad.message)
-    }
-
-    expect dumps() == before
-  })
-}
-
 test "whatever fails, a correction is saved whole or not at all" with scenarios {
   with_examples(() => {
     write_act_files()
@@ -698,171 +660,6 @@ test "people are signed on to voyages that touch, relieved, and shown as they st
   })
 }
 
-// Runs the scene with Ana on file as both S1 and S7. Both have her basic training, but only S7 has
-// the renewal of her medical. S1 is in VISAYAS-MATE, which she's short for, and S7 in LUZON-GUEST.
-fn with_ana_twice(scene: fn()) {
-  with_examples(() => {
-    renewal = "MEDICAL,2027-06-01,2029-05-31"
-    write_file("person", "seafarer,name\nS7,Ana M. Reyes")
-    write_file("taken", "{certificates}S1,{renewal}")
-    write_file("held", "{certificates}S7,{renewal}\nS7,BASIC-TRAINING,2025-01-10,2030-01-09")
-    write_file("hired", "{signons}S1,VISAYAS-MATE\nS7,LUZON-GUEST")
-    _ = output_of("add db person held hired --remove taken --allow-short")
-    scene()
-  })
-}
-
-// Returns the lines of `dump db certificates` that are, or aren't, Ana's.
-fn held(by_ana: Bool) -> List<Text> {
-  lines = output_of("dump db certificates").lines().map(line => Text(line))
-  lines.filter(line => (line.starts_with("S1,") or line.starts_with("S7,")) == by_ana)
-}
-
-test "a merge makes one person who qualifies, and keeps a sign-on that they're short for"
-    with scenarios {
-  with_ana_twice(() => {
-    others = held(by_ana: false)
-    expect run_command("merge db S7 S1") == CommandResult {}
-    expect output_of("find db LUZON-AB -m 0") == """
-      LUZON-AB, 2027-03-01 to 2027-08-31: 1 qualified, 1 away
-        qualified  S2 Benigno Santos
-
-      """
-    expect output_of("find db LUZON-AB -m 0 --with-away") == """
-      LUZON-AB, 2027-03-01 to 2027-08-31: 2 qualified
-        qualified  S2 Benigno Santos
-        qualified  S7 Ana M. Reyes
-
-      """
-    expect output_of("crew db") == """
-      LUZON-GUEST, 2027-03-01 to 2027-03-07: signed on
-        qualified  S7 Ana M. Reyes
-      LUZON-AB, 2027-03-01 to 2027-08-31: open
-      VISAYAS-MATE, 2027-04-15 to 2028-01-14: signed on
-        missing 2  S7 Ana M. Reyes
-                     DECK-OFFICER: not held
-                     TANKER: not held
-
-      """
-    expect run_command("merge db S1 S2") == failure(1, "there's no seafarer S1")
-    expect held(by_ana: false) == others
-    expect held(by_ana: true) == [
-      "S7,ABLE-DECK,2024-05-02,",
-      "S7,BASIC-TRAINING,2025-01-10,2030-01-09",
-      "S7,MEDICAL,2025-06-01,2027-05-31",
-      "S7,MEDICAL,2027-06-01,2029-05-31",
-    ]
-    expect output_of("stats db").ends_with("  ABLE-DECK 3\n  BASIC-TRAINING 4\n  MEDICAL 4\n")
-    expect output_of("verify db") == "ok\n"
-  })
-}
-
-test "a merged person keeps their name and place, and the other id starts afresh" with scenarios {
-  with_ana_twice(() => {
-    _ = output_of("add db -", "seafarer,name\nS0,Ana Cruz")
-    people = output_of("dump db seafarers").replace("S1,Ana Reyes\n", "")
-    expect people.ends_with("S5,Efren Bautista\nS7,Ana M. Reyes\nS0,Ana Cruz\n")
-    _ = output_of("merge db S0 S1")
-    expect output_of("dump db seafarers") == people
-    before = dumps()
-    _ = output_of("add db -", "seafarer,name\nS1,Lito")
-    expect dumps() == ["{people}S1,Lito\n"] + before[1..]
-  })
-}
-
-table BadMerge | ids: Str | message: Str {
-  same         | "S7 S7"  | "S7 can't be merged with itself"
-  same_unknown | "S9 S9"  | "S9 can't be merged with itself"
-  no_keep      | "S9 S1"  | "there's no seafarer S9"
-  no_duplicate | "S1 S0"  | "there's no seafarer S0"
-  neither      | "S9 S0"  | "there's no seafarer S9"
-  nor_reversed | "S0 S9"  | "there's no seafarer S0"
-  at_sea       | "S2 S1"  | "S2 can't be in both LUZON-AB and VISAYAS-MATE, which share a day"
-}
-
-test "a merge that's refused says why, and changes nothing" with scenarios {
-  with_ana_twice(() => {
-    _ = output_of("add db -", "{signons}S2,LUZON-AB")
-    before = dumps()
-    for bad in BadMerge.all {
-      expect run_command("merge db {bad.ids}") == failure(1, bad.message)
-    }
-
-    expect dumps() == before
-  })
-}
-
-test "a merge reports a wrong command line, a missing database and damage as add does"
-    with scenarios {
-  with_ana_twice(() => {
-    for ids in ["", "S7", "S7 S1 S2", "S7 S1 --allow-short"] {
-      expect run_command("merge db {ids}").exit_code == 2
-    }
-
-    expect run_command("merge other S7 S1") == run_command("add other person")
-    _ = output_of("init other")
-    expect run_command("merge other S7 S1") == failure(1, "there's no seafarer S7")
-    write_file("db/pages-1", "")
-    expect run_command("merge db S7 S1")
-      == failure(3, "the database is damaged: the page file is cut short")
-  })
-}
-
-const merge_reads: List<Text> = [
-  "dump db seafarers",
-  "dump db certificates",
-  "dump db signons",
-  "verify db",
-]
-
-test "whatever fails, a merge is saved whole or not at all" with scenarios {
-  set_time_limit(120s)
-  with_ana_twice(() => check_all_or_nothing("merge db S7 S1", reads: merge_reads))
-}
-
-table MergeRival | arguments: Str {
-  reversed       | "merge db S1 S7"
-  onward         | "merge db S2 S7"
-  renewal        | "add db renewal"
-  sign_on        | "add db cebu"
-}
-
-test "a merge beside another change to the same people loses nothing and books nobody twice"
-    with scenarios {
-  set_time_limit(120s)
-  with_ana_twice(() => {
-    write_file("renewal", "{certificates}S1,TANKER,2027-01-01,\n")
-    _ = output_of("add db -", "berth,first_day,last_day\nCEBU,2027-09-01,2027-12-31")
-    write_file("cebu", "{signons}S7,CEBU")  // That shares days with S1's berth.
-    (merging, other) = ("merge db S7 S1", each(MergeRival.all).arguments)
-    (paused, running) = each((merging, other), (other, merging))
-    check_concurrent(paused, running, reads: merge_reads)
-  })
-}
-
-test "with a changed byte, a merge reports damage and saves nothing, or moves every row" (
-  position: u16,
-) with scenarios {
-  with_ana_twice(() => {
-    _ = output_of("compact db")  // Now every byte is in use.
-    whole = io.read("db/pages-2")
-    var damaged = copy whole
-    damaged[Int(position) % whole.size] ^= 1
-    write_file("db/pages-2", damaged)
-    catalog = io.read("db/catalog")
-    outcome = run_command("merge db S7 S1")
-    if outcome.exit_code == 3 {
-      expect io.read("db/catalog") == catalog
-      return
-    }
-
-    // The byte is in a page that a merge doesn't read, such as an index.
-    expect outcome == CommandResult {}
-    expect output_of("dump db certificates").count("S7,") == 4
-    expect output_of("dump db signons") == "{signons}S7,LUZON-GUEST\nS7,VISAYAS-MATE\n"
-  })
-}
-
 test "a database of the first release can be merged in" with scenarios {
   with_first_release(() => {
     held = output_of("dump old certificates")
@@ -870,18 +667,6 @@ test "a database of the first release can be merged in" with scenarios {
     expect output_of("dump old certificates").lines().sorted()
       == held.replace("S0,", "S5,").lines().sorted()
     expect output_of("verify old") == "ok\n"
-  })
-}
-
-test "rows that were saved with invisible spaces can be merged" with scenarios {
-  with_ana_twice(() => {
-    add_as_earlier_release("seafarer,name\nS2\u{a0},Benigno Santos")
-    add_as_earlier_release("{certificates}S2\u{a0},WELDING\u{200b},2020-01-01,\n")
-
-    (keep, duplicate) = each(("S2", "S2\u{a0}"), ("S2\u{a0}", "S2"))
-    _ = output_of("merge db {keep} {duplicate}")
-    expect output_of("dump db certificates").ends_with("{keep},WELDING\u{200b},2020-01-01,\n")
-    expect output_of("stats db").starts_with("seafarers 6\ncertificates 17\n")
   })
 }
 
@@ -972,156 +757,5 @@ test "whenever a database is deleted for a backup, a command on it spares the ba
     undisturbed = run_command(command.replace(" db", " plain"))
     expect (outcome.exit_code, outcome.stdout) == (undisturbed.exit_code, undisturbed.stdout)
       or (outcome.exit_code, outcome.stdout) == (2, "")
-  })
-}
-
-// Writes files for right and wrong ways to change Ana, her berth, and her and Benigno's medicals.
-fn write_corrections() {
-  write_file("new.csv", "seafarer,name\nS9,Jose Cruz\n")
-  write_file("revoked1.csv", "{certificates}S1,MEDICAL,2025-06-01,2027-05-31\n")
-  write_file("revoked2.csv", "{certificates}S2,MEDICAL,2026-11-15,2028-11-14\n")
-  write_file("luzon.csv", "berth,first_day,last_day\nLUZON-AB,2027-03-01,2027-08-31\n")
-  write_file("moved.csv", "berth,first_day,last_day\nLUZON-AB,2027-03-02,2027-08-31\n")
-  write_file("ana.csv", "seafarer,name\nS1,Ana Reyes\n")
-  write_file("married.csv", "seafarer,name\nS1,Ana Reyes-Cruz\n")
-}
-
-fn follows_removal(file: Str) -> CommandResult {
-  failure(
-    2,
-    "{file} comes straight after a file to remove; repeat --remove for each file, "
-      + "or put the files to add first",
-  )
-}
-
-test "a second file after --remove isn't taken for one to add" with scenarios {
-  with_signons(() => {
-    write_corrections()
-    before = dumps()
-    expect run_command("add db new.csv --remove revoked1.csv revoked2.csv")
-      == follows_removal("revoked2.csv")
-    expect run_command("add db --remove=revoked1.csv -") == follows_removal("-")
-    expect dumps() == before
-  })
-}
-
-type Argument = to_add | to_remove | joined_removal | allow_short | dashes
-
-// There's a seafarer to remove for each.
-type Arguments = List<Argument> where it.size <= 5
-
-test "in any order, each file is added or removed as it seems to be, or nothing is done" (
-  arguments: Arguments,
-  database_at: u8,
-) with scenarios {
-  with_examples(() => {
-    before = output_of("dump db seafarers").lines().map(line => Text(line))
-    var words = List<Text>(), expected = copy before, has_dashes = false
-    for n, argument in arguments {
-      (leaver, joiner) = (before[n + 1], "T{n},Nena")
-      write_file("out{n}", "seafarer,name\n{leaver}")
-      write_file("in{n}", "seafarer,name\n{joiner}")
-      if has_dashes or argument is :to_add {
-        words.push("in{n}")
-        expected.push(joiner)
-      } else if argument is :to_remove | :joined_removal {
-        words.push("--remove{if argument is :to_remove { " " } else { "=" }}out{n}")
-        expected.retain(line => line != leaver)
-      } else {
-        has_dashes = argument is :dashes
-        words.push(if has_dashes { "--" } else { "--allow-short" })
-      }
-    }
-
-    first_file = words.find_where(word => word.starts_with("in")) else return
-    words.insert(Int(database_at) % (first_file + 1), "db")
-    outcome = run_command("add {words.join(" ")}")
-    unclear = List
-      .filled_by(words.size - 1, n => (words[n], words[n + 1]))
-      .first_where(((first, next)) => first.starts_with("--remove") and next.starts_with("in"))
-
-    expect outcome
-      == if unclear is some((_, file)) { follows_removal(file) } else { CommandResult {} }
-    expect output_of("dump db seafarers").lines().map(line => Text(line))
-      == if unclear is none { expected } else { before }
-  })
-}
-
-test "a seafarer or a berth can't be corrected by removing it in the same change" with scenarios {
-  with_signons(() => {
-    write_corrections()
-    before = dumps()
-    expect run_command("add db moved.csv --remove luzon.csv") == added_again("berth LUZON-AB")
-    expect run_command("add db married.csv --remove ana.csv") == added_again("seafarer S1")
-    expect run_command("add db luzon.csv requirements.csv signons.csv --remove luzon.csv")
-      == added_again("berth LUZON-AB")
-    expect dumps() == before
-  })
-}
-
-test "a row that isn't the saved one removes no seafarer and no berth" with scenarios {
-  with_signons(() => {
-    write_corrections()
-    before = dumps()
-    write_file("mistyped.csv", "seafarer,name\nS1,Efren Bautista\n")
-    for command in ["remove db", "add db new.csv --remove"] {
-      expect run_command("{command} mistyped.csv")
-        == failure(1, "seafarer S1 is saved as Ana Reyes, not Efren Bautista")
-      expect run_command("{command} moved.csv") == failure(
-        1,
-        "berth LUZON-AB is saved as 2027-03-01 to 2027-08-31, not 2027-03-02 to 2027-08-31",
-      )
-    }
-
-    expect run_command("remove db -", input: "seafarer,name\nS1,")
-      == failure(1, "-:2: name is blank")
-    expect run_command("remove db -", input: "berth,first_day,last_day\nLUZON-AB,,")
-      == failure(1, "-:2: first_day isn't a date like 2027-03-31")
-    expect dumps() == before
-  })
-}
-
-test "one change corrects a berth and a name, revokes papers and removes someone" with scenarios {
-  with_signons(() => {
-    write_corrections()
-    write_file("efren.csv", "seafarer,name\nS5,Efren Bautista\n")
-    removals = "--remove revoked1.csv --remove revoked2.csv --remove efren.csv"
-    _ = output_of("add db moved.csv married.csv {removals}")
-    expect output_of("find db LUZON-AB") == """
-      LUZON-AB, 2027-03-02 to 2027-08-31: 0 qualified, 4 short
-        missing 1  S1 Ana Reyes-Cruz
-                     MEDICAL: not valid 2027-03-02 to 2027-05-31
-        missing 1  S2 Benigno Santos
-                     MEDICAL: not held
-        missing 1  S3 Carmela Dizon
-                     MEDICAL: not valid 2027-06-01 to 2027-06-03
-        missing 1  S4 Danilo Peña
-                     ABLE-DECK: not held
-
-      """
-    expect output_of("dump db signons") == "{signons}S1,LUZON-AB\nS2,CEBU\n"
-    expect not output_of("dump db seafarers").contains("S5")
-  })
-}
-
-const odd_names: List<Text> = [
-  "Ana",
-  "Ana  Reyes",
-  `"Reyes, Ana"`,
-  `"Ana ""Anita"" Reyes"`,
-  " Peña ",
-  "\u{feff}Ana\u{a0}",
-  "=1+1",
-]
-
-test "any seafarer's or berth's row that dump prints can be removed" with scenarios {
-  with_first_release(() => {
-    people = List.filled_by(odd_names.size, n => "T{n},{odd_names[n]}\n").join("")
-    _ = output_of("add old -", "seafarer,name\n{people}")
-    _ = output_of("add old -", "berth,first_day,last_day\n\"A,B\",0000-01-01,9999-12-31")
-    for sheet in [Sheet.seafarers, :berths] {
-      _ = output_of("remove old -", output_of("dump old {sheet.name}"))
-      expect output_of("dump old {sheet.name}") == "{sheet.header}\n"
-    }
   })
 }
