@@ -1,6 +1,6 @@
-// What `find` and `stats` print when nobody is signed on.
-import server/scenarios { run_command }
-import ../main { certificates, failure, output_of, signons, with_examples, with_tool }
+// What `find` and `stats` print. Most tests of who is away are in signons.tests.
+import server/scenarios { run_command, write_file }
+import ../main { certificates, failure, output_of, with_examples, with_tool }
 import ../plans { Method }
 import ../report
 
@@ -135,5 +135,96 @@ test "a holder is counted once, with duplicates and substitutes" with scenarios 
     _ = output_of("remove db substitutes.csv")
     expect output_of("stats db").contains("ABLE-DECK 2")
     expect output_of("verify db") == "ok\n"
+  })
+}
+
+// These have a leap day, names that need quotes, ids that sort unlike their numbers, a repeated
+// row, a substitute's own substitute, and two voyages that share just one day.
+fn with_awkward_records(scene: fn()) {
+  with_tool(() => {
+    write_file("people", "seafarer,name\nS3,Carmela Dizon\nS1,Ana Reyes")
+    write_file("quoted", "seafarer,name\nS2,\"Jose \"\"Boy\"\" Cruz\"\nS10,\"Peña, Danilo\"")
+    write_file(
+      "held",
+      certificates + """
+        S1,ABLE-DECK,2025-01-01,2028-02-28
+        S1,DECK-OFFICER,2028-02-29,
+        S1,MEDICAL,2027-01-01,2028-12-31
+        S10,ABLE-DECK,2020-01-01,
+        S10,MEDICAL,2028-02-02,2028-02-28
+        S10,MEDICAL,2028-03-02,2029-03-01
+        S2,MASTER,2020-01-01,
+        S2,MEDICAL,2027-06-01,2029-05-31
+        S2,MEDICAL,2027-06-01,2029-05-31
+        """,
+    )
+    voyages = "CEBU-GUEST,2028-03-31,2028-04-02\nLUZON-AB,2028-02-01,2028-03-31"
+    write_file("berths", "berth,first_day,last_day\n{voyages}")
+    write_file("required", "berth,certificate\nLUZON-AB,MEDICAL\nLUZON-AB,ABLE-DECK")
+    write_file("others", "certificate,substitute\nABLE-DECK,DECK-OFFICER\nDECK-OFFICER,MASTER")
+    write_file("hired", "seafarer,berth\nS1,CEBU-GUEST")
+    for command in [
+      "init db",
+      "add db people quoted held berths required others hired",
+      "compact db",
+    ] {
+      expect output_of(command) == ""
+    }
+
+    scene()
+  })
+}
+
+test "awkward records are verified and counted" with scenarios {
+  with_awkward_records(() => {
+    expect output_of("verify db") == "ok\n"
+    expect output_of("stats db") == """
+      seafarers 4
+      certificates 8
+      berths 2
+      requirements 2
+      substitutes 2
+      signons 1
+      holders, counting substitutes, rarest first:
+        MASTER 1
+        ABLE-DECK 2
+        DECK-OFFICER 2
+        MEDICAL 3
+
+      """
+  })
+}
+
+test "awkward records are answered, as CSV and as text" with scenarios {
+  with_awkward_records(() => {
+    expect output_of("find db LUZON-AB --csv") == """
+      berth,seafarer,name,missing,certificate,first_day,last_day
+      LUZON-AB,S10,"Peña, Danilo",1,MEDICAL,2028-02-01,2028-02-01
+      LUZON-AB,S10,"Peña, Danilo",1,MEDICAL,2028-02-29,2028-03-01
+      LUZON-AB,S2,"Jose ""Boy"" Cruz",1,ABLE-DECK,2028-02-01,2028-03-31
+      LUZON-AB,S3,Carmela Dizon,2,ABLE-DECK,2028-02-01,2028-03-31
+      LUZON-AB,S3,Carmela Dizon,2,MEDICAL,2028-02-01,2028-03-31
+
+      """
+    probed = run_command("find db LUZON-AB --missing 0 --with-away --method probing --explain")
+    expect probed.exit_code == 0 and probed.stderr.starts_with("LUZON-AB: probing ")
+    expect probed.stdout == """
+      LUZON-AB, 2028-02-01 to 2028-03-31: 1 qualified
+        qualified  S1 Ana Reyes
+
+      """
+    expect output_of("find db -m 1 --method counting") == """
+      LUZON-AB, 2028-02-01 to 2028-03-31: 0 qualified, 2 short, 1 away
+        missing 1  S10 Peña, Danilo
+                     MEDICAL: not valid 2028-02-01, 2028-02-29 to 2028-03-01
+        missing 1  S2 Jose "Boy" Cruz
+                     ABLE-DECK: not held
+      CEBU-GUEST, 2028-03-31 to 2028-04-02: 4 qualified
+        qualified  S1 Ana Reyes
+        qualified  S10 Peña, Danilo
+        qualified  S2 Jose "Boy" Cruz
+        qualified  S3 Carmela Dizon
+
+      """
   })
 }
