@@ -3,11 +3,11 @@
 import os
 import subprocess
 
-PROGRAM = os.environ["PROGRAM"]
+from helpers import PROGRAM, load_invented, muster
 
 
-def output(*command):
-    return subprocess.run(command, check=True, stdout=subprocess.PIPE, text=True, timeout=60).stdout
+def run(*command):
+    subprocess.run(command, check=True, timeout=60)
 
 
 def is_writing():
@@ -21,8 +21,8 @@ def is_writing():
 
 def check(arguments, people, copy_option):
     """Swaps the folders once the command has started to write, or to read its file."""
-    output("cp", "-a", "loaded", "db")
-    output("cp", copy_option, "db", "backup")
+    run("cp", "-a", "loaded", "db")
+    run("cp", copy_option, "db", "backup")
     running = subprocess.Popen([PROGRAM, *arguments])
     pipe = open("pipe", "w") if "pipe" in arguments else None
     while not pipe and running.poll() is None and not is_writing():
@@ -35,15 +35,13 @@ def check(arguments, people, copy_option):
             pipe.write("seafarer,name\nNEW,Nena\n")
 
     assert running.wait(timeout=60) == 0
-    output("diff", "-r", "loaded", "db")
-    assert output(PROGRAM, "verify", "old") == "ok\n"
-    assert output(PROGRAM, "stats", "old").startswith(f"seafarers {people}\n")
-    output("rm", "-r", "db", "old")
+    run("diff", "-r", "loaded", "db")
+    assert muster("verify", "old") == "ok\n"
+    assert muster("stats", "old").startswith(f"seafarers {people}\n")
+    run("rm", "-r", "db", "old")
 
 
-output(PROGRAM, "invent", "crew", "--seafarers", "1000000")
-output(PROGRAM, "init", "loaded")
-output(PROGRAM, "add", "loaded", *(f"crew/{name}" for name in os.listdir("crew")))
+load_invented("loaded", "--seafarers", "1000000")
 os.mkfifo("pipe")
 for copy_option in ["-a", "-al"]:
     check(["compact", "db"], 1_000_000, copy_option)

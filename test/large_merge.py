@@ -1,20 +1,13 @@
 #!/usr/bin/env python3
 """Merges some of a million seafarers, who are all signed on, and compares every row afterwards."""
-import os
-import subprocess
 import time
+
+from helpers import load_invented, muster
 
 COUNT = 1_000_000
 
 # KEEP and DUPLICATE: far apart each way, side by side, and then someone who was kept before.
 MERGES = [(COUNT, 1), (2, COUNT - 1), (500_000, 500_001), (300_001, COUNT)]
-
-
-def muster(*arguments, text=None):
-    command = [os.environ["PROGRAM"], *arguments]
-    return subprocess.run(
-        command, check=True, input=text, stdout=subprocess.PIPE, encoding="utf-8", timeout=60
-    ).stdout
 
 
 def person(n):
@@ -28,9 +21,7 @@ def split(table, ids):
     return theirs, hash(tuple(line for line in lines if line[:8] not in ids))
 
 
-muster("invent", "crew", "--seafarers", str(COUNT))
-muster("init", "db")
-muster("add", "db", *(f"crew/{name}" for name in os.listdir("crew")))
+load_invented("db", "--seafarers", str(COUNT))
 
 # Those who are merged each have a day of their own.
 days = {n: day for day, n in enumerate(sorted({n for pair in MERGES for n in pair}), 2)}

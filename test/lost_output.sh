@@ -3,9 +3,9 @@
 set -e
 test -c /dev/full || { echo "there is no /dev/full" > "$SKIP_FILE"; exit 0; }
 
-"$PROGRAM" invent crew
+"$PROGRAM" invent invented
 "$PROGRAM" init db
-"$PROGRAM" add db crew/*.csv
+"$PROGRAM" add db invented/*.csv
 for command in "find db" "find db --csv" "crew db" \
     "dump db certificates" "stats db" "verify db"; do
   code=0

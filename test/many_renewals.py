@@ -1,22 +1,18 @@
 #!/usr/bin/env python3
 """A query stays quick when one person has thousands of certificates, however they were added."""
-import os
-import subprocess
 from datetime import date, timedelta
+from functools import partial
 
-CERTIFICATES = "seafarer,certificate,valid_from,valid_until"
+import helpers
+from helpers import CERTIFICATES
+
 COUNT = 4000  # A shard of 32,000 people has room for this many recent certificates.
 
-
-def muster(*arguments, given=""):
-    command = [os.environ["PROGRAM"], *arguments]
-    return subprocess.run(
-        command, check=True, input=given, stdout=subprocess.PIPE, encoding="utf-8", timeout=10
-    ).stdout
+muster = partial(helpers.muster, timeout=10)
 
 
 def add(database, header, rows):
-    muster("add", database, "-", given="\n".join([header, *rows, ""]))
+    muster("add", database, "-", text="\n".join([header, *rows, ""]))
 
 
 def day(number):

@@ -1,21 +1,16 @@
 #!/usr/bin/env python3
 """Signs 10,000 of a million seafarers on, checks the answers, and prints each step's time."""
-import csv
-import io
-import os
 import re
-import subprocess
 import time
+from functools import partial
+
+import helpers
+from helpers import CERTIFICATES, load_invented, rows
 
 COUNT = 10_000
-CERTIFICATES = "seafarer,certificate,valid_from,valid_until"
+TIMEOUT = 20
 
-
-def muster(*arguments):
-    command = [os.environ["PROGRAM"], *arguments]
-    return subprocess.run(
-        command, check=True, stdout=subprocess.PIPE, encoding="utf-8", timeout=20
-    ).stdout
+muster = partial(helpers.muster, timeout=TIMEOUT)
 
 
 def timed(*arguments):
@@ -25,18 +20,12 @@ def timed(*arguments):
     return output
 
 
-def rows(text):
-    return list(csv.reader(io.StringIO(text)))[1:]
-
-
 def write(name, header, lines):
     with open(name, "w", encoding="utf-8") as file:
         file.write("\n".join([header, *lines, ""]))
 
 
-muster("invent", "crew", "--seafarers", "1000000", "--berths", str(COUNT))
-muster("init", "db")
-muster("add", "db", *(f"crew/{name}" for name in os.listdir("crew")))
+load_invented("db", "--seafarers", "1000000", "--berths", str(COUNT), timeout=TIMEOUT)
 voyages = {berth: (first, last) for berth, first, last in rows(muster("dump", "db", "berths"))}
 hands = {berth: f"S{100 * n + 1 + n % 97:07}" for n, berth in enumerate(voyages)}
 required = rows(muster("dump", "db", "requirements"))
@@ -73,6 +62,6 @@ for berth in ["SHIP1-MASTER", "SHIP999-COOK"]:
     own = re.findall(f"\n({berth},{hands[berth]},.*)", answer)
     assert muster("crew", "db", berth, "--csv").splitlines()[1:] == own
 
-timed("remove", "db", "crew/seafarers.csv")
+timed("remove", "db", "invented/seafarers.csv")
 assert muster("dump", "db", "signons") == "seafarer,berth\n"
 assert muster("verify", "db") == "ok\n"

@@ -1,22 +1,12 @@
 #!/usr/bin/env python3
 """Compares the built program with a day-by-day reference, on tables that take many pages."""
 import csv
-import io
-import os
-import subprocess
 from collections import defaultdict
 from datetime import date
 
+from helpers import load_invented, muster, rows
+
 SHEETS = ["seafarers", "certificates", "berths", "requirements", "substitutes"]
-
-
-def muster(*arguments):
-    command = [os.environ["PROGRAM"], *arguments]
-    return subprocess.run(command, check=True, stdout=subprocess.PIPE, encoding="utf-8").stdout
-
-
-def rows(text):
-    return list(csv.reader(io.StringIO(text)))[1:]
 
 
 def days(first, last):
@@ -66,10 +56,8 @@ def compare(tables):
             assert all(lines == sorted(lines) for lines in order.values()), (allowed, method)
 
 
-muster("invent", "crew", "--seafarers", "5000", "--berths", "48")
-muster("init", "db")
-muster("add", "db", *(f"crew/{sheet}.csv" for sheet in SHEETS))
-tables = {sheet: rows(open(f"crew/{sheet}.csv", encoding="utf-8").read()) for sheet in SHEETS}
+load_invented("db", "--seafarers", "5000", "--berths", "48")
+tables = {sheet: rows(open(f"invented/{sheet}.csv", encoding="utf-8").read()) for sheet in SHEETS}
 compare(tables)
 
 revoked = {tuple(row) for row in tables["certificates"][::11]}

@@ -2,17 +2,11 @@
 """Loads 1.1 million seafarers who come in no order, in many small files."""
 import os
 import random
-import subprocess
+
+from helpers import muster
 
 COUNT = 1_100_000
 EXAMPLE = "S1,Ana Reyes\n"
-
-
-def muster(*arguments, text=None):
-    command = [os.environ["PROGRAM"], *arguments]
-    return subprocess.run(
-        command, check=True, input=text, stdout=subprocess.PIPE, encoding="utf-8", timeout=60
-    ).stdout
 
 
 def write_parts(size):
@@ -23,16 +17,16 @@ def write_parts(size):
     return [f"{size}/{start}.csv" for start in range(0, COUNT, size)]
 
 
-muster("invent", "crew", "--seafarers", str(COUNT))
-with open("crew/seafarers.csv", encoding="utf-8") as file:
+muster("invent", "invented", "--seafarers", str(COUNT))
+with open("invented/seafarers.csv", encoding="utf-8") as file:
     header, *people = file.readlines()
 shuffled = random.Random(1).sample(people, COUNT)
 
 muster("init", "whole")
-muster("add", "whole", "crew/seafarers.csv", "crew/certificates.csv")
+muster("add", "whole", "invented/seafarers.csv", "invented/certificates.csv")
 muster("init", "db")
 parts = write_parts(500)
-muster("add", "db", *parts, "crew/certificates.csv")
+muster("add", "db", *parts, "invented/certificates.csv")
 assert muster("verify", "db") == "ok\n"
 assert muster("stats", "db") == muster("stats", "whole")
 
