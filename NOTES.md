@@ -38,7 +38,7 @@ None.
 ### Changes
 - A certificate needs its seafarer, a requirement its berth, and a sign-on both, in the database or in the same change.
 - An identical row is stored once, and overlapping certificates are all kept. Two different versions of a seafarer or a berth in one change are refused.
-- Removing a row that isn't there refuses the whole change. Each row to remove for a seafarer or a berth has to be the saved one, and the refusal shows what's saved.
+- Removing a row that isn't there refuses the whole change. Each row to remove for a seafarer or a berth has to be the saved one, and the refusal shows what's saved. A row of any other table may be removed and added in one change.
 - Only a new sign-on's person has to be qualified. A sign-on that's already saved isn't new, unless the change also removes it.
 - Of several mistakes in a change whose files can be read, an id that's both removed and added is reported first. One in another table is reported before any in its sign-ons, and someone who is short is reported last.
 - A merge leaves KEEP's name and place in `dump` as they were, and the person needn't be qualified for a sign-on that moves.
