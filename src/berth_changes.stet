@@ -7,16 +7,16 @@ import ./tables
 
 // It stops at the first mistake, so these steps have to be in the order of `refusals.Fault`.
 pub fn apply(edit database: Database, removed: Batch, added: Batch) {
-  expect_apart(removed.berths, added.berths)
+  removed_ids = tables.keys_of(removed.berths.sorted())
+  expect_apart(removed_ids, added.berths)
   remove_listings(edit database, removed)
-  remove_berths(edit database, removed.berths)
+  remove_berths(edit database, removed.berths, removed_ids)
   database.schema.berths.put(edit database.file, one_each(added.berths))
   add_listings(edit database, added)
 }
 
-fn expect_apart(removed: [(Text, Span)], added: [(Text, Span)]) {
-  closed = Set.of(removed.map(row => row.0))
-  if added.map(row => row.0).filter(id => closed.has(id)).min() is some(id) {
+fn expect_apart(removed_ids: [Text], added: [(Text, Span)]) {
+  if added.map(row => row.0).filter(id => tables.has_sorted(removed_ids, id)).min() is some(id) {
     fail refusals.added_again("berth", id)
   }
 }
@@ -35,9 +35,9 @@ fn remove_listings(edit database: Database, removed: Batch) {
   }
 }
 
-// A berth is removed only by its saved row, and takes its requirements with it.
-fn remove_berths(edit database: Database, berths: [(Text, Span)]) {
-  ids = tables.keys_of(berths.sorted())
+// A berth is removed only by its saved row, and takes its requirements with it. `ids` has the
+// berths' ids in order, once each.
+fn remove_berths(edit database: Database, berths: [(Text, Span)], ids: [Text]) {
   saved = database.voyages_by_berth(ids, if_unknown: :absent_berth)
   if berths.filter(((id, voyage)) => saved[id] != voyage).min() is some((id, given)) {
     fail refusals.not_as_saved("berth", id, "{saved[id]}", "{given}", :absent_berth)

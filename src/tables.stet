@@ -150,7 +150,7 @@ pub fn keys_of<K: Column, V>(rows: [(K, V)]) -> List<K> {
   keys
 }
 
-fn has_sorted<V: Column>(values: [V], value: V) -> Bool {
+pub fn has_sorted<V: Column>(values: [V], value: V) -> Bool {
   values.get(values.partition_point(each => each < value)) == value
 }
 
