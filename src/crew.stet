@@ -12,13 +12,28 @@ pub fn BerthStatus.is_problem(self) -> Bool {
 }
 
 // One shard's occupants, each with the position of their berth, and what it takes to print them.
-pub data CrewShare { occupants: List<(Size, Occupant)>, people: Source, covers: List<Cover?> }
+pub data CrewShare { occupants: List<(Size, Occupant)>, listing: Listing, covers: List<Cover?> }
 
 // All that it takes to print some berths' crew, with nothing left to read.
-pub data CrewAnswer { statuses: List<BerthStatus>, shares: List<CrewShare> }
+pub data CrewAnswer { statuses: List<BerthStatus>, shares: List<CrewShare>, format: Format }
 
 // With no berths, it's about all of them. They're in order of their voyages.
-pub fn crew_of(database: Database, asked: [Text]) -> CrewAnswer {
+pub fn crew_of(database: Database, asked: [Text], format: Format) -> CrewAnswer {
+  (statuses, shares) = look_up_crew(database, asked, format)
+  CrewAnswer { statuses, shares, format }
+}
+
+// Finds what `crew_of` does, and meets the same damage, but makes nothing ready to print.
+pub fn statuses_of(database: Database, asked: [Text]) -> List<BerthStatus> {
+  (statuses, _) = look_up_crew(database, asked, format: none)
+  statuses
+}
+
+fn look_up_crew(
+  database: Database,
+  asked: [Text],
+  format: Format?,
+) -> (List<BerthStatus>, List<CrewShare>) {
   var kinds = Kinds {}, statuses = List<BerthStatus>(), positions = Map<Text, Size>()
   berths = chosen_berths(database, asked)
   for berth in berths {
@@ -31,7 +46,7 @@ pub fn crew_of(database: Database, asked: [Text]) -> CrewAnswer {
   shares = cores.map(database.schema.shard_positions(), at => {
     signed_on = database.signons_in(at).filter(one => positions.has(one.berth))
     if signed_on.is_empty() {
-      return CrewShare { occupants: [], people: Source.nobody(), covers: [] }
+      return CrewShare { occupants: [], listing: Listing.empty(), covers: [] }
     }
 
     shard = database.schema.shards[at]
@@ -45,14 +60,15 @@ pub fn crew_of(database: Database, asked: [Text]) -> CrewAnswer {
     }
 
     people = Source.read(database.file, shard, listed)
-    CrewShare { occupants, people, covers: take executor.covers }
+    listing = if format is some(chosen) { Listing.new(people, chosen) } else { Listing.empty() }
+    CrewShare { occupants, listing, covers: take executor.covers }
   })
 
   for share in shares {
     for (position, occupant) in share.occupants { statuses[position].occupant = occupant }
   }
 
-  CrewAnswer { statuses, shares }
+  (statuses, shares)
 }
 
 // Names each of a berth's requirements that this person lacks on some day of the voyage.

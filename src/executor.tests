@@ -300,7 +300,7 @@ fn expect_crew_agrees(database: Database, model: Model) {
   for format in Format.all {
     for only_problems in [false, true] {
       before = Stdout.out.size
-      report.print_crew(crew_of(database, []), format, only_problems)
+      report.print_crew(crew_of(database, [], format), only_problems)
       expect Stdout.out[before..].utf8_lossy() == model.crew(format, only_problems)
     }
   }
@@ -632,5 +632,5 @@ test "a voyage that the index doesn't reach is reported as damage, and isn't ans
   database.schema.horizon = each(too_short)
   question = Question { berths: [], allowed: 0, method: each(Method.all), format: :text }
   expect run(database, question, _ => panic("there's no answer")) fails Damaged { .. }
-  expect crew_of(database, []) fails Damaged { .. }
+  expect crew_of(database, [], :text) fails Damaged { .. }
 }

@@ -49,21 +49,24 @@ inline fn Group.add_person(self, edit out: List<u8>, at: Size) {
 simd fn Group.write_short(self, edit out: List<u8>, gaps: Gaps) {
   var first_place: Size = 0
   bitmaps.each_slot(@slots, at => {
-    for n, number in gaps.of_person(at, first_place, @misses) {
-      if n == 0 or @wording.format is :csv { @add_person(edit out, at) }
+    numbers = gaps.of_person(at, first_place, @misses)
+    first_place += @misses
+    @add_person(edit out, at)
+    gaps.texts.add_long_to(edit out, numbers[0])
+    for number in numbers[1..] {
+      if @wording.format is :csv { @add_person(edit out, at) }
       gaps.texts.add_long_to(edit out, number)
     }
-
-    first_place += @misses
   })
 }
 
 // Looks up every requirement again, for all of the people at once.
 simd fn Group.find_gaps(self, kinds: [Size], covers: [Cover?]) -> Gaps {
-  var gaps = Gaps.new(self)
+  var gaps = Gaps.new(self), non_holders = List.filled(@slots.size, u64(0))
   for requirement, kind in kinds {
     cover = covers[kind] else panic("a tier with gaps has had every index read")
-    @find_not_held(edit gaps, requirement, cover)
+    @find_non_holders(edit non_holders, cover)
+    bitmaps.each_slot(non_holders, at => gaps.give(at, text_number: requirement))
     @find_lapsed(edit gaps, requirement, cover)
   }
 
@@ -71,9 +74,9 @@ simd fn Group.find_gaps(self, kinds: [Size], covers: [Cover?]) -> Gaps {
   gaps
 }
 
-inline fn Group.find_not_held(self, edit gaps: Gaps, requirement: Size, cover: Cover) {
-  without = List.filled_by(@slots.size, n => @slots[n] & ~cover.held[@start / 64 + n])
-  bitmaps.each_slot(without, at => gaps.give(at, text_number: requirement))
+// Sets `found` to those who have neither the certificate nor a substitute, for any dates.
+inline fn Group.find_non_holders(self, edit found: [u64], cover: Cover) {
+  for n, edit word in found { word = @slots[n] & ~cover.held[@start / 64 + n] }
 }
 
 // All of a person's lapses in one requirement make one gap.

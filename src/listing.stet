@@ -19,16 +19,16 @@ pub type Listing {
 // Who to list, with the pages that have their ids and names. It isn't in any format yet.
 pub type Source { slots: Slots = [], id_page: List<u8> = [], name_page: List<u8> = [] }
 
-pub fn Source.nobody() -> Source { Source {} }
-
 pub fn Source.read(file: PageFile, shard: Shard, take slots: Slots) -> Source {
-  if slots.all(word => word == 0) { return Source.nobody() }
+  if slots.all(word => word == 0) { return Source {} }
   Source { slots, id_page: file.read(shard.ids), name_page: file.read(shard.names) }
 }
 
+pub fn Listing.empty() -> Listing { Listing { slots: [] } }
+
 pub fn Listing.new(source: Source, format: Format) -> Listing {
   slots = source.slots
-  if slots.is_empty() { return Listing { slots } }
+  if slots.is_empty() { return Listing.empty() }
   (ids, names) = (Ids.read(source.id_page), Names.read(source.name_page))
   var people = joined(ids, names, slots, if format is :csv { ',' } else { ' ' })
   if format is :csv and may_need_quotes(people) { people = quoted(ids, names, slots) }

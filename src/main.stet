@@ -155,8 +155,8 @@ fn find(folder: Path, berths: [Text], options: FindOptions) {
 fn crew(folder: Path, berths: [Text], options: CrewOptions) {
   claim before io.with_stdout(_) { executor.crew_of returned _ }
 
-  answer = executor.crew_of(store.open(folder), berths)
-  report.print_crew(answer, if options.csv { :csv } else { :text }, only_problems: options.problems)
+  answer = executor.crew_of(store.open(folder), berths, if options.csv { :csv } else { :text })
+  report.print_crew(answer, only_problems: options.problems)
 }
 
 fn change(path: Path, to_remove: [cli.FileOrDash], to_add: [cli.FileOrDash], allows_short: Bool) {

@@ -3,7 +3,6 @@ import cores
 import io
 import ./executor { Answers, BerthStatus, CrewAnswer, Inquiry }
 import ./groups { Group }
-import ./listing { Format, Listing }
 import ./rows { Key }
 import ./wording { Wording }
 
@@ -108,21 +107,20 @@ fn heading(answers: Answers, at: Size) -> Text {
   line + "\n"
 }
 
-pub fn print_crew(crew: CrewAnswer, format: Format, only_problems: Bool) {
-  listings = crew.shares.map(share => Listing.new(share.people, format))
+pub fn print_crew(crew: CrewAnswer, only_problems: Bool) {
   var out = List<u8>()
-  if format is :csv { out.extend(csv_header) }
+  if crew.format is :csv { out.extend(csv_header) }
   for status in crew.statuses {
     if only_problems and not status.is_problem() { continue }
-    wording = Wording.new(status.berth, format)
+    wording = Wording.new(status.berth, crew.format)
     write_crew_heading(edit out, status, wording)
 
     // A berth's person is written as a group of one.
     occupant = status.occupant else continue
-    (shard, bit, misses) = (occupant.shard, occupant.slot % 64, occupant.lacking.size)
+    (share, bit, misses) = (crew.shares[occupant.shard], occupant.slot % 64, occupant.lacking.size)
     slots = [u64(1) << bit]
-    group = Group.new(listings[shard], slots, occupant.slot - bit, misses, wording)
-    group.write(edit out, status.by_name, crew.shares[shard].covers)
+    group = Group.new(share.listing, slots, occupant.slot - bit, misses, wording)
+    group.write(edit out, status.by_name, share.covers)
   }
 
   print(out)

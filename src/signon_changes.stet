@@ -27,7 +27,7 @@ pub fn apply(edit database: Database, removed: Batch, added: Batch, allows_short
 // Asks what `crew` would show if the change were committed, so the two can't disagree.
 fn expect_qualified(database: Database, new: [Signon]) {
   hired = Map.of(new, signon => (signon.berth, signon.seafarer))
-  for status in executor.crew_of(database, hired.keys()).statuses {
+  for status in executor.statuses_of(database, hired.keys()) {
     occupant = status.occupant else panic("someone has just been signed on")
     if occupant.lacking.first() is some(kind) {
       berth = status.berth.id
